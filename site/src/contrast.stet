@@ -1,0 +1,58 @@
+// Measures contrast, and decides whether it's enough.
+import ./paint { Rgb }
+
+pub type Hundredths = Decimal(2)
+
+// A contrast ratio as it's shown, or as it's asked for.
+pub type Ratio = Hundredths where 1.00 <= it <= 21.00, "Enter a ratio from 1 to 21."
+
+// A contrast ratio as it's measured.
+pub type ExactRatio = F64 where 1.0 <= it <= 21.0
+
+pub table Status | label: Str {
+  below          | "Below target"
+  unknown        | "Unknown"
+  passes         | "Passes"
+}
+
+// WCAG 2's contrast ratio.
+pub fn between(a: Rgb, b: Rgb) -> ExactRatio {
+  (first, second) = (a.luminance() + 0.05, b.luminance() + 0.05)
+
+  // A blend of whites can come out one bit over 1.
+  min(max(first, second) / min(first, second), 21.0)
+}
+
+pub fn to_float(ratio: Ratio) -> F64 { F64(ratio.units) / 100.0 }
+
+// Cuts a ratio to two places, so that 4.499 is shown as 4.49.
+pub fn round_down(exact: ExactRatio) -> Ratio {
+  claim F64(result.units) / 100.0 <= exact < F64(result.units + 1) / 100.0
+
+  // Multiplying rounds too, so `floor` alone could land on the wrong side.
+  nearest = (exact * 100.0).round().to_int_clamped(100, 2100)
+  Hundredths.units(if F64(nearest) / 100.0 <= exact { nearest } else { nearest - 1 })
+}
+
+// `exact` is none if the contrast couldn't be measured.
+pub fn judge(exact: ExactRatio?, target: Ratio) -> Status {
+  claim (result == :unknown) == (exact is none)
+  claim if exact is some(ratio) { (result == :passes) == (ratio >= F64(target.units) / 100.0) }
+
+  measured = exact else return :unknown
+  if measured >= to_float(target) { :passes } else { :below }
+}
+
+// Nobody sees "4.50" beside a failure to reach 4.5, or "4.49" beside a pass.
+pub proof fn shown_ratio_agrees_with_status(exact: ExactRatio, target: Ratio) {
+  claim (judge(exact, target) == :passes) == (round_down(exact) >= target)
+
+  dividing_keeps_order(target.units, round_down(exact).units)
+  dividing_keeps_order(round_down(exact).units + 1, target.units)
+}
+
+proof fn dividing_keeps_order(a: Int, b: Int) {
+  require 100 <= a <= 2101, 100 <= b <= 2101
+
+  claim if a < b { F64(a) / 100.0 < F64(b) / 100.0 }
+}
