@@ -1,0 +1,37 @@
+// What HTML says about each kind of tag. Names are in lower case.
+
+pub const headings: List<Str> = ["h1", "h2", "h3", "h4", "h5", "h6"]
+
+pub table is_block(name: Str) -> Bool {
+  "html" or "body" or "div" or "p" or "pre" or "hr" or "center" => true
+  "h1" or "h2" or "h3" or "h4" or "h5" or "h6" or "hgroup" => true
+  "ul" or "ol" or "menu" or "li" or "dl" or "dt" or "dd" => true
+  "article" or "section" or "main" or "aside" or "nav" or "address" => true
+  "header" or "footer" or "blockquote" or "figure" or "figcaption" => true
+  "details" or "summary" or "form" or "fieldset" or "table" => true
+  else => is_table_part(name)
+}
+
+pub fn is_table_part(name: Str) -> Bool {
+  name is "caption" | "colgroup" | "col" | "thead" | "tbody" | "tfoot" | "tr" | "td" | "th"
+}
+
+pub fn holds_only_table_parts(name: Str) -> Bool {
+  name is "table" | "thead" | "tbody" | "tfoot" | "tr"
+}
+
+// These go on into the next block if they're left open.
+pub fn is_formatting(name: Str) -> Bool {
+  name is "a" | "b" | "big" | "code" | "em" | "font" | "i" | "nobr"
+    or name is "s" | "small" | "strike" | "strong" | "tt" | "u"
+}
+
+// A tag inside one of these doesn't close anything outside it.
+pub fn is_scope(name: Str) -> Bool {
+  name is "table" | "caption" | "td" | "th" | "template" | "object" | "foreignobject"
+}
+
+// A list item closes the one before it, unless one of these is between them.
+pub fn ends_search_for_item(name: Str) -> Bool {
+  is_block(name) and name is not "div" | "p" | "address"
+}

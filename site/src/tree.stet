@@ -1,0 +1,180 @@
+// Builds a tree from pasted HTML. Such HTML often leaves tags open or closes them out of order,
+// which decides what inherits from what, so this follows the standard's main rules for mending it.
+import html { Tag }
+import ./tags
+
+const deepest_nesting = 250
+
+pub type NestedTooDeep {}
+
+// Each `at` is an offset in the source. An element that was reopened shares its original's.
+pub type Node = text(text: Text, at: Size) | element(Element)
+pub data Element { tag: Tag, at: Size, children: List<Node> = [] }
+
+// `open` begins with a root that's never closed. `interrupted` has the formatting elements that
+// were closed only by another's end, and that will be reopened around the next text.
+type Builder { open: List<Element>, interrupted: List<Element> = [] }
+
+pub fn parse(source: Str) -> List<Node> {
+  var builder = Builder { open: [Element { tag: Tag { name: "" }, at: 0 }] }
+  var tokens = html.tokenizer(source)
+  loop {
+    at = tokens.position
+    token = tokens.next() else break
+    match token {
+      :start(tag) => builder.start(tag, at)
+      :end(name) => builder.end(name)
+      :text(text) => builder.add_text(text, at)
+      :comment(_) => {}
+    }
+
+    if builder.open.size > deepest_nesting { fail NestedTooDeep {} }
+  }
+
+  builder.close_from(1)
+  builder.open.remove(0).children
+}
+
+fn Builder.start(edit self, take tag: Tag, at: Size) {
+  if tags.is_table_part(tag.name) and @find(["table"], _ => false) is none { return }
+
+  @close_implied_by(tag.name)
+  if not tags.is_block(tag.name) { @reopen_formatting() }
+
+  is_foreign = tag.foreign or tag.name is "svg" | "math"
+  is_empty = html.is_void(tag.name) or (is_foreign and tag.is_self_closing)
+  @open.push(Element { tag, at })
+  if is_empty { @close_last() }
+}
+
+fn Builder.close_implied_by(edit self, name: Str) {
+  match name {
+    "li" => @close(["li"], tags.ends_search_for_item)
+    "dt" | "dd" => @close(["dt", "dd"], tags.ends_search_for_item)
+    "td" | "th" => @close_inside(["tr", "thead", "tbody", "tfoot", "table"])
+    "tr" => @close_inside(["thead", "tbody", "tfoot", "table"])
+    "thead" | "tbody" | "tfoot" | "caption" | "colgroup" => @close_inside(["table"])
+    "a" => @end_formatting("a")
+    else => {}
+  }
+
+  if tags.is_block(name) { @close(["p"], tags.is_scope) }
+  if tags.headings.has(name) { @close(tags.headings, _ => true) }
+}
+
+fn Builder.end(edit self, name: Str) {
+  // Whatever follows the body is still put inside it.
+  if name is "body" | "html" { return }
+
+  if tags.is_formatting(name) {
+    @end_formatting(name)
+  } else if tags.headings.has(name) {
+    @close(tags.headings, tags.is_scope)
+  } else if name == "table" or tags.is_table_part(name) {
+    @close([name], other => other == "table")
+  } else if tags.is_block(name) {
+    @close([name], tags.is_scope)
+  } else {
+    @close([name], tags.is_block)
+  }
+}
+
+// Ends an element such as <b>. A block that's still open inside it moves out, and takes a copy of
+// the element for what it holds so far, so `<b><p>1</b>2` becomes `<p><b>1</b>2`.
+fn Builder.end_formatting(edit self, name: Str) {
+  if @interrupted.find_last_where(element => element.tag.name == name) is some(index) {
+    _ = @interrupted.remove(index)
+    return
+  }
+
+  while @find([name], tags.is_scope) is some(depth) {
+    offset = @open[depth..].find_where(element => tags.is_block(element.tag.name))
+      else return @close_at(depth)
+
+    var moved = List<Element>()
+    while @open.size > depth + offset { moved.push(@open.remove(depth + offset)) }
+
+    children = replace(edit moved[0].children, [])
+    moved.insert(1, Element { ..@open[depth].emptied(), children })
+    @close_at(depth)
+    @reopen_formatting()
+    @open.append(moved)
+  }
+}
+
+fn Builder.add_text(edit self, text: Str, at: Size) {
+  if not text.is_blank() { @reopen_formatting() }
+  @append(:text(text, at))
+}
+
+fn Builder.reopen_formatting(edit self) {
+  // Formatting from before a table waits until after it.
+  if @find(["table"], _ => false) is some(depth) {
+    start = @open[depth].at
+    @open.append(@interrupted.filter(element => element.at > start))
+    @interrupted.retain(element => element.at < start)
+  } else {
+    @open.append(replace(edit @interrupted, []))
+  }
+}
+
+// The depth of the innermost open element with one of these names, unless a barrier is nearer.
+fn Builder.find(self, names: [Str], is_barrier: fn(Str) -> Bool) -> Size? {
+  for depth, element in reverse @open {
+    if names.has(element.tag.name) { return depth }
+    if is_barrier(element.tag.name) { return none }
+  }
+
+  none
+}
+
+fn Builder.close(edit self, names: [Str], is_barrier: fn(Str) -> Bool) {
+  if @find(names, is_barrier) is some(depth) { @close_at(depth) }
+}
+
+fn Builder.close_inside(edit self, names: [Str]) {
+  if @find(names, _ => false) is some(depth) { @close_from(depth + 1) }
+}
+
+fn Builder.close_at(edit self, depth: Size) {
+  @close_from(depth + 1)
+  @close_last()
+}
+
+// Closes elements whose own end tags haven't come.
+fn Builder.close_from(edit self, depth: Size) {
+  while @open.size > depth {
+    last = @open[@open.size - 1]
+    if tags.is_formatting(last.tag.name) { @interrupted.insert(0, last.emptied()) }
+    @close_last()
+  }
+}
+
+fn Builder.close_last(edit self) {
+  element = @open.remove(@open.size - 1)
+
+  // Formatting never leaks out of a cell.
+  if tags.is_scope(element.tag.name) { @interrupted.retain(other => other.at < element.at) }
+  @append(:element(element))
+}
+
+fn Builder.append(edit self, take node: Node) {
+  depth = @depth_for(node)
+  edit siblings = @open[depth].children
+  if node is :text(more, _) and edit siblings.last() is some(:text(text, _)) {
+    text.add(more)
+  } else {
+    siblings.push(node)
+  }
+}
+
+// What's in a table but outside its cells goes before the table.
+fn Builder.depth_for(self, node: Node) -> Size {
+  innermost = @open.size - 1
+  if not tags.holds_only_table_parts(@open[innermost].tag.name) { return innermost }
+  if node is :element(element) and tags.is_table_part(element.tag.name) { return innermost }
+
+  (@find(["table"], _ => false) else panic("a row is always in a table")) - 1
+}
+
+fn Element.emptied(self) -> Element { Element { tag: @tag, at: @at } }

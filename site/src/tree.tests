@@ -1,0 +1,63 @@
+fn outline(nodes: [Node]) -> Text {
+  parts = nodes.map(node => match node {
+    :text(text, _) => text
+    :element(element) => "{element.tag.name}({outline(element.children)})"
+  })
+
+  parts.join(" ")
+}
+
+fn shape(source: Str) -> Text { outline(parse(source)) }
+
+test "text is one node across references, comments and stray end tags" {
+  expect shape("<p>fish&amp;<!-- x -->chi</span>ps</p>") == "p(fish&chips)"
+}
+
+test "paragraphs, items and cells close themselves" {
+  expect shape("<p>1<p>2<div>3</div>") == "p(1) p(2) div(3)"
+  expect shape("<ul><li>1<ul><li>2</ul><li>3</ul>") == "ul(li(1 ul(li(2))) li(3))"
+  expect shape("<table><tr><td>1<td>2<tr><th>3</table>4") == "table(tr(td(1) td(2)) tr(th(3))) 4"
+  expect shape("<h1>1<h2>2</h3>3") == "h1(1) h2(2) 3"
+}
+
+test "only void and foreign elements are empty" {
+  expect shape("<br>1<span/>2") == "br() 1 span(2)"
+  expect shape("<svg/>1") == "svg() 1"
+}
+
+test "formatting that's left open goes on, and a span doesn't" {
+  expect shape("<p><font>1</p><p>2</font>3") == "p(font(1)) p(font(2) 3)"
+  expect shape("<p><span>1</p><p>2") == "p(span(1)) p(2)"
+  expect shape("<p><font>1</p></font>2") == "p(font(1)) 2"
+}
+
+test "tags that close out of order are untangled" {
+  expect shape("<b>1<i>2</b>3</i>4") == "b(1 i(2)) i(3) 4"
+  expect shape("<b>1<p>2</b>3</p>") == "b(1) p(b(2) 3)"
+  expect shape("<span><p>1</span>2</p>") == "span(p(12))"
+}
+
+test "formatting neither enters nor leaves a table" {
+  expect shape("<table><tr><td><b>1<td>2</table>3") == "table(tr(td(b(1)) td(2))) 3"
+  expect shape("<p><b>1</p><table><tr><td>2</table>3") == "p(b(1)) table(tr(td(2))) b(3)"
+}
+
+test "what's outside a table's cells goes before it, and a cell needs a table" {
+  expect shape("<table><tr><td>1</td><i>2</i></table>") == "i(2) table(tr(td(1)))"
+  expect shape("<td>1</td>") == "1"
+}
+
+expect parse("<div>".repeat(300)) fails NestedTooDeep {}
+
+type Name = p | b | a | font | span | div | li | ul | table | tr | td | h1
+type Piece = open(Name) | close(Name) | letter
+
+test "no text is lost or repeated, however tangled the tags are" (pieces: List<Piece>) {
+  parts = pieces.map(piece => match piece {
+    :open(tag) => "<{tag.name}>"
+    :close(tag) => "</{tag.name}>"
+    :letter => "X"
+  })
+
+  expect shape(parts.join("")).bytes.count(c => c == 'X') == pieces.count(piece => piece is :letter)
+}
