@@ -1,4 +1,5 @@
 // What HTML says about each kind of tag. Names are in lower case.
+import html { Tag }
 
 pub const headings: List<Str> = ["h1", "h2", "h3", "h4", "h5", "h6"]
 
@@ -34,4 +35,25 @@ pub fn is_scope(name: Str) -> Bool {
 // A list item closes the one before it, unless one of these is between them.
 pub fn ends_search_for_item(name: Str) -> Bool {
   is_block(name) and name is not "div" | "p" | "address"
+}
+
+// The parts of a browser's own style sheet that bear on contrast, or on the preview.
+pub fn default_style(tag: Tag) -> Str {
+  match tag.name {
+    "h1" => "font-size: 2em; font-weight: bold"
+    "h2" => "font-size: 1.5em; font-weight: bold"
+    "h3" => "font-size: 1.17em; font-weight: bold"
+    "h4" | "th" => "font-weight: bold"
+    "h5" => "font-size: 0.83em; font-weight: bold"
+    "h6" => "font-size: 0.67em; font-weight: bold"
+    "b" | "strong" => "font-weight: bolder"
+    "i" | "em" | "cite" | "address" => "font-style: italic"
+    "small" | "sub" | "sup" => "font-size: smaller"
+    "big" => "font-size: larger"
+    "mark" => "color: black; background-color: yellow"
+    "a" if tag.get("href") is not none => "color: linktext"
+    "button" | "select" | "textarea" => "color: fieldtext; background-color: field; font: 10pt sans"
+    "script" | "style" | "title" | "desc" | "template" | "noscript" | "iframe" => "display: none"
+    else => ""
+  }
 }

@@ -1,0 +1,85 @@
+// Finds the declarations that apply to an element.
+import colors
+import html { Tag }
+import html/css_syntax
+import ./tags
+
+// Where a declaration comes from. They're in the order in which each overrides the one before.
+pub type Origin = browser | attribute(name: Text, value: Text) | style | important
+
+// `property` and `value` are in lower case. `at` is the offset of the element's start tag.
+pub data Declaration { property: Text, value: Text, origin: Origin, tag: Text, at: Size }
+
+// How it's written in the article.
+pub fn Declaration.text(self) -> Text {
+  match @origin {
+    :browser => "<{@tag}>"
+    :attribute(name, value) => "{name}=\"{value}\""
+    :style | :important => "{@property}: {@value}"
+  }
+}
+
+// Two declarations are the same one, repeated, if they differ only in spaces and capitals.
+pub fn Declaration.key(self) -> Text { @text().lower_ascii().words().list().join("") }
+
+// A later one overrides an earlier one.
+pub fn of(tag: Tag, at: Size) -> List<Declaration> {
+  var found = read(tags.default_style(tag), tag.name, at)
+  for edit declaration in found { declaration.origin = :browser }
+
+  for (name, written) in tag.attributes {
+    (property, value) = from_attribute(tag.name, name, written.trim().lower_ascii()) else continue
+    origin = Origin.attribute(name, written)
+    found.push(Declaration { property, value, origin, tag: tag.name, at })
+  }
+
+  found + read(tag.get("style") else "", tag.name, at).sorted_by(it => it.origin is :important)
+}
+
+// The declarations of a style attribute, as they're written.
+pub fn split(style: Str) -> List<Text> {
+  css = css_syntax.strip_comments(style)
+  css_syntax.split_outside(css, ";").filter(part => not part.is_empty()).map(part => "{part}")
+}
+
+pub fn read(style: Str, tag: Str, at: Size) -> List<Declaration> {
+  split(style.lower_ascii()).filter_map(part => {
+    (property, rest) = part.cut(':')
+    (value, flag) = css_syntax.cut_outside(try rest, "!")
+    if flag is some(word) and word.trim() != "important" { return none }
+
+    origin: Origin = if flag is none { :style } else { :important }
+    Declaration { property: property.trim(), value: value.trim(), origin, tag, at }
+  })
+}
+
+// The CSS that an old attribute, such as bgcolor, stands for.
+fn from_attribute(tag: Str, name: Str, value: Str) -> (Text, Text)? {
+  if name == "hidden" { return ("display", "none") }
+  if value is "" | "transparent" { return none }
+
+  has_background = tag is "body" | "table" or tags.is_table_part(tag)
+  match name {
+    "bgcolor" if has_background => ("background-color", legacy_color(value))
+    "background" if has_background => ("background-image", "url()")
+    "color" if tag == "font" => ("color", legacy_color(value))
+    "text" if tag == "body" => ("color", legacy_color(value))
+    "size" if tag == "font" => ("font-size", try legacy_size(value))
+    else => none
+  }
+}
+
+// A browser makes a color of any text here. The odd ones become a value that's read as unknown.
+fn legacy_color(value: Str) -> Text {
+  if value.size == 6 and value.parse_digits(16) is not none { return "#{value}" }
+
+  is_plain = if value.starts_with("#") { value.size is 4 | 7 } else { not value.has('(') }
+  if is_plain and colors.parse(value) is not none { value } else { "unknown()" }
+}
+
+fn legacy_size(value: Str) -> Text? {
+  sizes = ["x-small", "small", "medium", "large", "x-large", "xx-large", "xxx-large"]
+  number = (try value.to_int()).clamp(-7, 7)
+  is_relative = value.starts_with("+") or value.starts_with("-")
+  sizes[(if is_relative { number + 3 } else { number }).clamp(1, 7) - 1]
+}

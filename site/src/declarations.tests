@@ -1,0 +1,27 @@
+fn found_in(source: Str) -> List<Declaration> {
+  some(:start(tag)) = html.tokens(source).first() else panic("not a tag")
+  of(tag, 0)
+}
+
+fn values(source: Str) -> List<Text> { found_in(source).map(it => it.value) }
+
+test "attributes come before styles, and important styles come last" {
+  source = `<font style="color: RED ! important; /* ; */ color: blue" color="FFCC00">`
+  expect values(source) == ["#ffcc00", "blue", "red"]
+  expect found_in(source).map(it => it.text()) == [`color="FFCC00"`, "color: blue", "color: red"]
+}
+
+test "a semicolon in an address or a string doesn't end a declaration" {
+  expect values(`<p style="background:url(data:a;b);font-family:'x;y';;oops">`)
+    == ["url(data:a;b)", "'x;y'"]
+}
+
+test "spaces and capitals don't make a different declaration" {
+  keys = found_in(`<p style="COLOR:RGB(1,2,3); color : rgb(1, 2, 3)">`).map(it => it.key())
+  expect keys == ["color:rgb(1,2,3)", "color:rgb(1,2,3)"]
+}
+
+expect values(`<font size="+2">`) == ["x-large"]
+expect values(`<font size="2">`) == ["small"]
+expect values(`<td bgcolor="chucknorris">`) == ["unknown()"]
+expect values(`<div bgcolor="red" color="red">`) == []

@@ -1,0 +1,83 @@
+// Reads CSS's colors and backgrounds. A reader returns none for what a browser would ignore.
+import colors
+import html/css_syntax
+import ./paint { Alpha, Paint, Rgb }
+
+// A color as an article gives it, before a theme is chosen. `current` is the element's own text
+// color, and `unreadable` is one that a browser accepts but this page can't work out.
+pub type Ink = paint(Paint) | theme_text | theme_link | current | unreadable
+
+pub const transparent = Ink.paint(Paint { rgb: paint.black, alpha: 0.0 })
+
+pub data Background { ink: Ink = transparent, has_picture: Bool = false }
+
+// These depend on the reader's system.
+const system_colors = """
+  accentcolor accentcolortext activeborder activecaption activetext appworkspace background
+  buttonborder buttonface buttonhighlight buttonshadow buttontext captiontext field fieldtext
+  graytext highlight highlighttext inactiveborder inactivecaption inactivecaptiontext infobackground
+  infotext mark marktext menu menutext scrollbar selecteditem selecteditemtext threeddarkshadow
+  threedface threedhighlight threedlightshadow threedshadow visitedtext windowframe -webkit-link
+  """
+
+const separators = ascii_set(" \t\n,/")
+const placement_words = """
+  none repeat repeat-x repeat-y no-repeat space round scroll fixed local left right top bottom
+  center auto cover contain border-box padding-box content-box
+  """
+
+pub fn Ink.is_transparent(self) -> Bool { self is :paint(paint) and paint.alpha == 0.0 }
+
+pub fn read(value: Str) -> Ink? {
+  if colors.parse(value) is some(color) {
+    alpha = written_alpha(value) else (F64(color.alpha()) / 255.0)
+    return :paint(Paint { rgb: Rgb(color), alpha })
+  }
+
+  match value {
+    "currentcolor" => :current
+    "linktext" => :theme_link
+    // Word writes windowtext for its automatic color. It doesn't follow the site's theme.
+    "windowtext" | "canvastext" => :paint(Paint { rgb: paint.black })
+    "window" | "canvas" => :paint(Paint { rgb: paint.white })
+    _ if is_indirect(value) or system_colors.words().any(word => word == value) => :unreadable
+    else => none
+  }
+}
+
+// Whether a value has to be looked up or calculated, as with var() or calc().
+pub fn is_indirect(value: Str) -> Bool { value.has('(') or value is "revert" | "revert-layer" }
+
+// `colors.parse` rounds alpha to 8 bits, which is enough to move a ratio past its target.
+fn written_alpha(value: Str) -> Alpha? {
+  arguments = try value.strip_suffix(")")
+  separator = if arguments.bytes.count(c => c == ',') == 3 { u8(',') } else { u8('/') }
+  read_alpha((try arguments.cut_last(separator).1).trim())
+}
+
+pub fn read_alpha(value: Str) -> Alpha? {
+  (digits, whole) = if value.strip_suffix("%") is some(rest) { (rest, 100.0) } else { (value, 1.0) }
+  ((try digits.to_float()) / whole).clamp(0.0, 1.0)
+}
+
+// Reads the shorthand property.
+pub fn read_background(value: Str) -> Background? {
+  if value.is_empty() { return none }
+
+  var background = Background {}
+  for word in css_syntax.split_outside(value, separators) {
+    if word.is_empty() or is_placement(word) { continue }
+
+    ink = try read(word)
+    if ink is :unreadable { background.has_picture = true } else { background.ink = ink }
+  }
+
+  background
+}
+
+fn is_placement(word: Str) -> Bool {
+  is_length = ["%", "px", "pt", "em", "rem", "cm", "mm", "in"].any(
+    unit => word.strip_suffix(unit)?.to_float() is not none
+  )
+  word == "0" or is_length or placement_words.words().any(other => other == word)
+}

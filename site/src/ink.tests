@@ -1,0 +1,27 @@
+import ./helpers { rgb }
+
+fn solid(css: Str) -> Ink { :paint(Paint { rgb: rgb(css) }) }
+
+test "alpha is read as it's written" {
+  value = each("rgba(255, 0, 0, .5)", "rgb(255 0 0 / 50%)", "hsla(0,100%,50%,0.5)")
+  expect read(value) == Ink.paint(Paint { rgb: rgb("red"), alpha: 0.5 })
+}
+
+expect read("#ff000033") == Ink.paint(Paint { rgb: rgb("red"), alpha: 0.2 })
+expect read("rgb(255, 0, 0)") == solid("red")
+expect read("windowtext") == solid("black")
+expect read_alpha("140%") == 1.0
+
+test "a color that depends on something else is unreadable, and a mistake is ignored" {
+  expect read(each("var(--brand)", "color-mix(in srgb, red, blue)", "graytext")) == Ink.unreadable
+  expect read(each("", "auto", "#12", "999999")) is none
+}
+
+test "the background shorthand has a color and perhaps a picture" {
+  expect read_background("none") == Background {}
+  expect read_background("none 0% 0% / auto repeat scroll red") == Background { ink: solid("red") }
+  expect read_background("red url(a/b.png) no-repeat")
+    == Background { ink: solid("red"), has_picture: true }
+  expect read_background("linear-gradient(red, blue)") == Background { has_picture: true }
+  expect read_background(each("", "333333", "reddish")) is none
+}
