@@ -1,0 +1,120 @@
+// Works out a font's size and weight, which decide the target that its text is held to.
+import html/css_syntax
+import ./ink
+
+pub const points_per_pixel = 0.75
+
+// Sizes are in points, since WCAG's limits are exact in those. `points` is none if it depends on
+// something that isn't known here, such as the window's width.
+pub data Font { points: F64?, weight: Int = 400, is_italic: Bool = false }
+
+table keyword_pixels(word: Str) -> F64? {
+  "xx-small"            => 9.0
+  "x-small"             => 10.0
+  "small"               => 13.0
+  "medium" or "initial" => 16.0
+  "large"               => 18.0
+  "x-large"             => 24.0
+  "xx-large"            => 32.0
+  "xxx-large"           => 48.0
+  else                  => none
+}
+
+pub fn Font.is_bold(self) -> Bool { @weight >= 700 }
+
+pub fn Font.pixels(self) -> F64? { (try @points) / points_per_pixel }
+
+// WCAG's "large text".
+pub fn Font.is_large(self) -> Bool {
+  @points is some(points) and (points >= 18.0 or (points >= 14.0 and @is_bold()))
+}
+
+// Ignores other properties, and values that a browser would ignore.
+pub fn Font.apply(edit self, property: Str, value: Str, parent: Font) {
+  is_inherited = value is "inherit" | "unset"
+  match property {
+    "font" if is_inherited => self = parent
+    "font" => self = read_shorthand(value, parent) else return
+    "font-size" if is_inherited => @points = parent.points
+    "font-size" => @points = (read_size(value) else return).points_within(parent)
+    "font-weight" if is_inherited => @weight = parent.weight
+    "font-weight" => @weight = read_weight(value, parent.weight) else return
+    "font-style" => @is_italic = if is_inherited { parent.is_italic } else { is_slanted(value) }
+    else => {}
+  }
+}
+
+type FontSize = points(F64) | times_parent(F64) | unknown
+
+fn FontSize.points_within(self, parent: Font) -> F64? {
+  match self {
+    :points(points) => points
+    :times_parent(factor) => factor * (try parent.points)
+    :unknown => none
+  }
+}
+
+fn read_size(value: Str) -> FontSize? {
+  if keyword_pixels(value) is some(pixels) { return :points(pixels * points_per_pixel) }
+
+  match value {
+    "0" => :points(0.0)
+    "larger" => :times_parent(1.2)
+    "smaller" => :times_parent(1.0 / 1.2)
+    _ if ink.is_indirect(value) => :unknown
+    else => read_length(value)
+  }
+}
+
+fn read_length(value: Str) -> FontSize? {
+  end = value.bytes.skip(0, ascii_set("+.0123456789"))
+  number = try value[..end].to_float()
+  match value[end..] {
+    "px" => :points(number * points_per_pixel)
+    "pt" => :points(number)
+    // The root element is taken to keep the browser's 16px.
+    "pc" | "rem" => :points(number * 12.0)
+    "in" => :points(number * 72.0)
+    "cm" => :points(number * 72.0 / 2.54)
+    "mm" => :points(number * 72.0 / 25.4)
+    "em" => :times_parent(number)
+    "%" => :times_parent(number / 100.0)
+    "ex" | "ch" | "lh" | "vw" | "vh" | "vmin" | "vmax" | "dvw" | "dvh" | "cqw" | "cqi" => :unknown
+    else => none
+  }
+}
+
+fn read_weight(value: Str, parent: Int) -> Int? {
+  match value {
+    "normal" | "initial" => 400
+    "bold" => 700
+    "bolder" => if parent < 350 { 400 } else if parent < 550 { 700 } else { 900 }
+    "lighter" => if parent < 550 { 100 } else if parent < 750 { 400 } else { 700 }
+    // Text that may not be bold doesn't get bold text's easier target.
+    _ if ink.is_indirect(value) => 400
+    else => if value.to_int() is some(number) and 1 <= number <= 1000 { number } else { none }
+  }
+}
+
+// Reads a value such as `italic bold 12pt/1.5 Calibri`.
+fn read_shorthand(value: Str, parent: Font) -> Font? {
+  if ink.is_indirect(value) { return Font { points: none } }
+
+  var font = Font { points: none }
+  words = css_syntax.split_at_spaces(value)
+  for index, word in words {
+    is_before_family = index + 1 < words.size
+    if is_before_family and read_size(word.cut('/').0) is some(size) {
+      return Font { ..font, points: size.points_within(parent) }
+    }
+
+    if is_slanted(word) { font.is_italic = true }
+    if word != "normal" {
+      font.weight = read_weight(word, parent.weight) else font.weight
+    }
+  }
+
+  none
+}
+
+fn is_slanted(value: Str) -> Bool { value is "italic" | "oblique" }

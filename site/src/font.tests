@@ -1,0 +1,38 @@
+const parent = Font { points: 20.0, weight: 700 }
+
+fn given(property: Str, value: Str) -> Font {
+  var font = parent
+  font.apply(property, value, parent)
+  font
+}
+
+fn points(value: Str) -> F64? { given("font-size", value).points }
+
+test "sizes are absolute, or follow the parent's" {
+  expect points(each("24px", "18.0pt", "1.5rem", ".25in", "x-large", "90%", "0.9em")) == 18.0
+  expect points("larger") == 24.0
+}
+
+test "a size that can't be worked out is unknown, and a mistaken one is ignored" {
+  expect points(each("3vw", "calc(1em + 2px)")) is none
+  expect points(each("12", "-3px", "big", "")) == 20.0
+}
+
+test "large text begins at 18 points, or at 14 if it's bold" {
+  expect Font { points: 18.0 }.is_large()
+  expect not Font { points: 17.99 }.is_large()
+  expect given("font-size", "14pt").is_large()
+  expect not given("font-size", "18.66px").is_large()
+  expect not Font { points: 14.0, weight: 600 }.is_large()
+  expect not Font { points: none, weight: 700 }.is_large()
+}
+
+test "the shorthand resets what it leaves out, and needs a family" {
+  expect given("font", `7.0pt "times new roman"`) == Font { points: 7.0 }
+  expect given("font", "italic 600 normal 50%/1.4 serif")
+    == Font { points: 10.0, weight: 600, is_italic: true }
+  expect given("font", "9pt") == parent
+}
+
+expect given("font-weight", "lighter").weight == 400
+expect given("font-weight", "heavy").weight == 700
