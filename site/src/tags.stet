@@ -52,6 +52,7 @@ pub fn default_style(tag: Tag) -> Str {
     "big" => "font-size: larger"
     "mark" => "color: black; background-color: yellow"
     "a" if tag.get("href") is not none => "color: linktext"
+    "svg" => "fill: black"
     "button" | "select" | "textarea" => "color: fieldtext; background-color: field; font: 10pt sans"
     "script" | "style" | "title" | "desc" | "template" | "noscript" | "iframe" => "display: none"
     else => ""

@@ -7,8 +7,9 @@ const deepest_nesting = 250
 
 pub type NestedTooDeep {}
 
-// Each `at` is an offset in the source. An element that was reopened shares its original's.
-pub type Node = text(text: Text, at: Size) | element(Element)
+pub type Node = text(Text) | element(Element)
+
+// `at` is the offset of the start tag. An element that was reopened shares its original's.
 pub data Element { tag: Tag, at: Size, children: List<Node> = [] }
 
 // `open` begins with a root that's never closed. `interrupted` has the formatting elements that
@@ -24,7 +25,7 @@ pub fn parse(source: Str) -> List<Node> {
     match token {
       :start(tag) => builder.start(tag, at)
       :end(name) => builder.end(name)
-      :text(text) => builder.add_text(text, at)
+      :text(text) => builder.add_text(text)
       :comment(_) => {}
     }
 
@@ -102,9 +103,9 @@ fn Builder.end_formatting(edit self, name: Str) {
   }
 }
 
-fn Builder.add_text(edit self, text: Str, at: Size) {
+fn Builder.add_text(edit self, text: Str) {
   if not text.is_blank() { @reopen_formatting() }
-  @append(:text(text, at))
+  @append(:text(text))
 }
 
 fn Builder.reopen_formatting(edit self) {
@@ -161,7 +162,7 @@ fn Builder.close_last(edit self) {
 fn Builder.append(edit self, take node: Node) {
   depth = @depth_for(node)
   edit siblings = @open[depth].children
-  if node is :text(more, _) and edit siblings.last() is some(:text(text, _)) {
+  if node is :text(more) and edit siblings.last() is some(:text(text)) {
     text.add(more)
   } else {
     siblings.push(node)

@@ -1,6 +1,6 @@
 fn outline(nodes: [Node]) -> Text {
   parts = nodes.map(node => match node {
-    :text(text, _) => text
+    :text(text) => text
     :element(element) => "{element.tag.name}({outline(element.children)})"
   })
 

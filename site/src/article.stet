@@ -1,0 +1,79 @@
+// Turns HTML into runs of text, each with all that it inherits. Nothing here depends on the theme.
+import unicode
+import ./font { Font }
+import ./style { Display, Layer, Style, TextColor }
+import ./tree { Element, Node }
+
+// A stretch of visible text between two tags. `layers` goes from the outermost element inward.
+pub data Run { text: Text, font: Font, color: TextColor, layers: List<Layer> }
+
+// The article's shape, for the preview. A run is given by its place in `Article.runs`.
+pub type Piece = run(Size) | space(Text) | part(Part)
+pub data Part { tag: Text, display: Display, layers: List<Layer>, children: List<Piece> }
+
+pub data Article { runs: List<Run> = [], pieces: List<Piece> = [], has_style_sheet: Bool = false }
+
+pub fn read(source: Str, base_pixels: Int) -> Article {
+  var article = Article {}
+  site = Style { font: Font { points: F64(base_pixels) * font.points_per_pixel } }
+  article.pieces = article.add_nodes(tree.parse(source), site, Behind {})
+  article
+}
+
+// The run's words on one line.
+pub fn Run.words(self) -> Text { unicode.trim(@text.words().list().join(" ")) }
+
+// An inline element's background is painted behind its text, but not behind a block inside it.
+data Behind { text: List<Layer> = [], blocks: List<Layer> = [] }
+
+fn Behind.inside(self, style: Style) -> Behind {
+  own = style.layers()
+  match style.display {
+    :block => Behind { text: @blocks + own, blocks: @blocks + own }
+    :inline_block => Behind { text: @text + own, blocks: @text + own }
+    :inline => Behind { text: @text + own, blocks: @blocks + own.filter(reaches_blocks) }
+    :contents | :hidden => self
+  }
+}
+
+fn reaches_blocks(layer: Layer) -> Bool {
+  layer.coat is :opacity(_) | :distortion | :color(:unreadable)
+}
+
+fn Article.add_nodes(edit self, nodes: [Node], parent: Style, behind: Behind) -> List<Piece> {
+  var pieces = List<Piece>()
+  for node in nodes {
+    piece = match node {
+      :text(text) => @add_text(text, parent, behind)
+      :element(element) => @add_element(element, parent, behind)
+    }
+
+    pieces.push(piece else continue)
+  }
+
+  pieces
+}
+
+fn Article.add_text(edit self, text: Str, style: Style, behind: Behind) -> Piece? {
+  if not style.is_visible or style.font.points == 0.0 { return none }
+  if leaves_no_mark(text) { return :space(text) }
+
+  @runs.push(Run { text, font: style.font, color: style.text_color(), layers: behind.text })
+  :run(@runs.size - 1)
+}
+
+fn Article.add_element(edit self, element: Element, parent: Style, around: Behind) -> Piece? {
+  tag = element.tag
+  if tag.name == "style" or tag.get("rel") == "stylesheet" { @has_style_sheet = true }
+
+  own = parent.child(tag, element.at)
+  if own.display == :hidden { return none }
+
+  behind = around.inside(own)
+  children = @add_nodes(element.children, own, behind)
+  :part(Part { tag: tag.name, display: own.display, layers: behind.text, children })
+}
+
+fn leaves_no_mark(text: Str) -> Bool {
+  text.chars.all(char => unicode.trim("{char}").is_empty() or unicode.is_default_ignorable(char))
+}

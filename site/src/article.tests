@@ -1,0 +1,65 @@
+fn runs(source: Str) -> List<Run> { read(source, 16).runs }
+
+fn texts(source: Str) -> List<Text> { runs(source).map(run => run.words()) }
+
+fn color_sources(source: Str) -> List<Text> {
+  runs(source).map(run => run.color.source?.text() else "theme")
+}
+
+fn layers(source: Str) -> List<Text> {
+  runs(source).map(run => run.layers.map(layer => layer.source.text()).join("; "))
+}
+
+test "a run is the visible text between two tags" {
+  expect texts("<p>one\n two <b>three</b> </p><p>&nbsp;<o:p>&#8203;</o:p></p>")
+    == ["one two", "three"]
+}
+
+test "text that no reader sees isn't a run" {
+  source = """
+    <title>a</title><script>b</script><p hidden>c</p><p style="display:none"><b>d</b></p>
+    <p style="visibility:hidden">e<b style="visibility:visible">f</b></p>
+    <p style="font-size:0">g<b style="font-size:9pt">h</b></p>
+    """
+  expect texts(source) == ["f", "h"]
+}
+
+test "color is inherited until something sets it, and a link sets it" {
+  source = """
+    a<p style="color:red"><i>b</i><i style="color:nonsense">c</i><a href="/">d</a>
+    <a href="/" style="color:inherit">e</a><font color="blue" style="color:green">f</font></p>g
+    """
+  expect color_sources(source)
+    == ["theme", "color: red", "color: red", "<a>", "color: red", "color: green", "theme"]
+}
+
+expect color_sources(`<p style="-webkit-text-fill-color:red"><b style="color:blue">a`)
+  == ["-webkit-text-fill-color: red"]
+
+test "relative sizes compound" {
+  found = runs(`<div style="font-size:150%">a<h1>b<span style="font-size:.5em">c</span></h1></div>`)
+  expect found.map(run => (run.font.pixels() else 0.0, run.font.weight))
+    == [(24.0, 400), (48.0, 700), (24.0, 700)]
+}
+
+test "layers go from the outside in, and end with their elements" {
+  source = `<div style="background:red;opacity:.5"><p style="background:blue">a</p>b</div>c`
+  expect layers(source)
+    == ["opacity: .5; background: red; background: blue", "opacity: .5; background: red", ""]
+}
+
+test "the shorthand takes a picture away, and a color alone doesn't" {
+  expect layers(`<p style="background-image:url(a);background:red">a`) == ["background: red"]
+  expect layers(`<p style="background:url(a);background-color:red">a`)
+    == ["background-color: red; background: url(a)"]
+  expect layers(`<mark style="background:none;opacity:1;filter:none">a`) == [""]
+}
+
+test "an inline background isn't behind a block inside it" {
+  expect layers(`<span style="background:red;opacity:.5">a<div>b</div></span>`)
+    == ["opacity: .5; background: red", "opacity: .5"]
+  expect layers(`<span style="background:red;display:inline-block"><div>a`) == ["background: red"]
+}
+
+expect read("<style>p \{ color: red }</style>", 16).has_style_sheet
+expect not read("<p>a", 16).has_style_sheet

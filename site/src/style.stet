@@ -1,0 +1,141 @@
+// Works out an element's style from its parent's and its own declarations.
+import html { Tag }
+import ./declarations { Declaration }
+import ./font { Font }
+import ./ink { Background, Ink }
+import ./paint { Alpha, Paint }
+import ./tags
+
+// What an element puts behind or around its text. `distortion` is a filter or the like.
+pub type Coat = color(Ink) | opacity(Alpha) | distortion
+
+pub data Layer { coat: Coat, source: Declaration }
+
+// `source` is none for the theme's own text color.
+pub data TextColor { ink: Ink = :theme_text, source: Declaration? = none }
+
+pub type Display = inline | inline_block | block | contents | hidden
+
+pub data Style {
+  // These are inherited. `fill` is -webkit-text-fill-color, which is drawn in place of `color`.
+  font: Font,
+  color: TextColor = TextColor {},
+  fill: TextColor? = none,
+  is_visible: Bool = true,
+  // These aren't. `obstacles` has the declarations that can't be evaluated, by their kind.
+  display: Display = :block,
+  background: Layer? = none,
+  opacity: Layer? = none,
+  obstacles: Map<Obstacle, Declaration> = Map(),
+}
+
+pub type Obstacle = position | backdrop | picture | shadow | filter | blending | mask | clip | svg
+
+pub fn Style.child(self, tag: Tag, at: Size) -> Style {
+  display: Display = if tags.is_block(tag.name) { :block } else { :inline }
+  var style = Style { font: @font, color: @color, fill: @fill, is_visible: @is_visible, display }
+  for declaration in declarations.of(tag, at) {
+    style.font.apply(declaration.property, declaration.value, @font)
+    style.apply(declaration, self)
+  }
+
+  style
+}
+
+pub fn Style.text_color(self) -> TextColor { @fill else @color }
+
+// The element's own layers, in the order in which they're painted.
+pub fn Style.layers(self) -> List<Layer> {
+  var layers = @obstacle_layers([:position, :backdrop], :color(:unreadable))
+  layers += @obstacle_layers([:filter, :blending, :mask, :clip, :svg], :distortion)
+  if @opacity is some(layer) and layer.coat != :opacity(1.0) { layers.push(layer) }
+  if @background is some(Layer { coat: :color(given), source }) {
+    color = if given is :current { @color.ink } else { given }
+    if not color.is_transparent() { layers.push(Layer { coat: :color(color), source }) }
+  }
+
+  layers + @obstacle_layers([:picture, :shadow], :color(:unreadable))
+}
+
+fn Style.obstacle_layers(self, kinds: [Obstacle], coat: Coat) -> List<Layer> {
+  kinds.filter_map(kind => Layer { coat, source: try @obstacles.get(kind) })
+}
+
+fn Style.apply(edit self, source: Declaration, parent: Style) {
+  value = source.value
+  match source.property {
+    "color" => @color = read_text_color(source, parent.color) else return
+    "-webkit-text-fill-color" if value is "currentcolor" | "initial" => @fill = none
+    "-webkit-text-fill-color" => @fill = TextColor { ink: ink.read(value) else return, source }
+    "background" | "background-color" => @apply_background(source, parent)
+    "opacity" => @opacity = Layer { coat: read_opacity(value, parent) else return, source }
+    "display" => @display = read_display(value) else return
+    "visibility" if value is "visible" | "hidden" | "collapse" => @is_visible = value == "visible"
+    else => if read_obstacle(source) is some((kind, is_on)) { @set_obstacle(kind, is_on, source) }
+  }
+}
+
+fn Style.apply_background(edit self, source: Declaration, parent: Style) {
+  is_shorthand = source.property == "background"
+  background = match source.value {
+    "inherit" | "initial" | "unset" => Background {}
+    _ if is_shorthand => ink.read_background(source.value) else return
+    else => Background { ink: ink.read(source.value) else return }
+  }
+
+  own = Layer { coat: :color(background.ink), source }
+  @background = if source.value == "inherit" { parent.background } else { own }
+  if is_shorthand { @set_obstacle(:picture, background.has_picture, source) }
+}
+
+fn Style.set_obstacle(edit self, kind: Obstacle, is_on: Bool, source: Declaration) {
+  if is_on { @obstacles[kind] = source } else { _ = @obstacles.swap_remove(kind) }
+}
+
+fn read_text_color(source: Declaration, inherited: TextColor) -> TextColor? {
+  match source.value {
+    "inherit" | "unset" | "currentcolor" => inherited
+    "initial" => TextColor { ink: :paint(Paint { rgb: paint.black }), source }
+    else => TextColor { ink: try ink.read(source.value), source }
+  }
+}
+
+fn read_opacity(value: Str, parent: Style) -> Coat? {
+  match value {
+    "inherit" => parent.opacity?.coat else :opacity(1.0)
+    "initial" | "unset" => :opacity(1.0)
+    _ if ink.is_indirect(value) => :distortion
+    else => :opacity(try ink.read_alpha(value))
+  }
+}
+
+fn read_display(value: Str) -> Display? {
+  match value {
+    "none" => :hidden
+    "contents" => :contents
+    "inline" | "initial" | "unset" => :inline
+    "block" | "flex" | "grid" | "flow-root" | "list-item" => :block
+    _ if value.starts_with("table") => :block
+    _ if value.starts_with("inline-") => :inline_block
+    else => none
+  }
+}
+
+// Returns the obstacle that a declaration is about, and whether it puts it there or takes it away.
+fn read_obstacle(source: Declaration) -> (Obstacle, Bool)? {
+  value = source.value
+  is_set = value is not "" | "none" | "normal" | "initial" | "unset"
+  match source.property.strip_prefix("-webkit-") else source.property {
+    // What's behind an element that has been moved depends on the layout.
+    "position" => (:position, value is "absolute" | "fixed")
+    "backdrop-filter" => (:backdrop, is_set)
+    "background-image" => (:picture, is_set)
+    "box-shadow" => (:shadow, value.contains("inset"))
+    "filter" => (:filter, is_set)
+    "mix-blend-mode" => (:blending, is_set)
+    "mask" | "mask-image" => (:mask, is_set)
+    "background-clip" => (:clip, value == "text")
+    "fill" if source.tag == "svg" => (:svg, true)
+    else => none
+  }
+}
