@@ -1,0 +1,58 @@
+// The ratios here were worked out separately, from WCAG's formula.
+
+fn on_theme(source: Str, theme: Theme) -> Reading {
+  Reading(article.read(source, 16).runs[0], theme, Settings {})
+}
+
+fn summary(source: Str, theme: Theme) -> Text {
+  it = on_theme(source, theme)
+  (text, background) = (it.text?.hex() else "?", it.background?.hex() else "?")
+  "{text} on {background}, {it.ratio_text()}, {it.status.name}"
+}
+
+test "plain text and links take each theme's colors" {
+  expect summary("a", :light) == "#1f2328 on #ffffff, 15.79:1, passes"
+  expect summary(`<a href="/">a`, :dark) == "#8ab4f8 on #16181d, 8.42:1, passes"
+}
+
+test "translucent backgrounds and text are blended over each theme's page" {
+  source = """
+    <div style="background:rgba(255,0,0,.6)"><p style="background:rgba(0,0,255,.25)">
+    <span style="color:rgba(255,255,255,.8)">a
+    """
+  expect summary(source, :light) == "#f2dbe8 on #bf4d8c, 3.46:1, below"
+  expect summary(source, :dark) == "#e4cdda on #790748, 7.25:1, passes"
+}
+
+test "the same color can pass as large text and fail as small" {
+  expect on_theme(`<p style="color:#888;font-size:24px">a`, :light).status == :passes
+  expect on_theme(`<p style="color:#888;font-size:23.9px">a`, :light).status == :below
+}
+
+test "a blend isn't rounded up to a color that would pass" {
+  // This background is 116.79 of 255, which a screen shows as 117.
+  expect summary(`<p style="color:#020202;background:rgba(0,0,0,0.542)">a`, :light)
+    == "#020202 on #757575, 4.48:1, below"
+  expect summary(`<p style="color:#020202;background:#757575">a`, :light)
+    == "#020202 on #757575, 4.50:1, passes"
+}
+
+test "what can't be evaluated is unknown" {
+  style = each(
+    "background:url(a.png)",
+    "background:#fff linear-gradient(red,blue)",
+    "background-color:var(--panel)",
+    "color:var(--ink)",
+    "opacity:calc(1/2)",
+    "filter:invert(1);background:#fff",
+    "mix-blend-mode:multiply",
+    "position:absolute",
+    "background:#fff;box-shadow:inset 0 0 0 99px #000",
+    "background:#fff;-webkit-background-clip:text",
+  )
+  expect on_theme("<div style='{style}'><p><b>a", each(Theme.light, Theme.dark)).status == :unknown
+}
+
+expect on_theme("<svg><text>a</text></svg>", :light).status == :unknown
+expect on_theme(`<table background="a.png"><tr><td>a`, :light).status == :unknown
+expect on_theme(`<table background="a.png"><tr><td bgcolor="white">a`, :light).status == :passes
