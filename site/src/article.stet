@@ -1,11 +1,12 @@
 // Turns HTML into runs of text, each with all that it inherits. Nothing here depends on the theme.
 import unicode
 import ./font { Font }
-import ./style { Display, Layer, Style, TextColor }
+import ./style { Display, Layer, Style }
 import ./tree { Element, Node }
 
-// A stretch of visible text between two tags. `layers` goes from the outermost element inward.
-pub data Run { text: Text, font: Font, color: TextColor, layers: List<Layer> }
+// A stretch of visible text between two tags. Both lists go from the outermost element inward, so
+// the text is drawn in the last of `colors`.
+pub data Run { text: Text, font: Font, colors: List<Layer>, layers: List<Layer> }
 
 // The article's shape, for the preview. A run is given by its place in `Article.runs`.
 pub type Piece = run(Size) | space(Text) | part(Part)
@@ -58,7 +59,7 @@ fn Article.add_text(edit self, text: Str, style: Style, behind: Behind) -> Piece
   if not style.is_visible or style.font.points == 0.0 { return none }
   if leaves_no_mark(text) { return :space(text) }
 
-  @runs.push(Run { text, font: style.font, color: style.text_color(), layers: behind.text })
+  @runs.push(Run { text, font: style.font, colors: style.text_colors(), layers: behind.text })
   :run(@runs.size - 1)
 }
 

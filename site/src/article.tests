@@ -3,7 +3,7 @@ fn runs(source: Str) -> List<Run> { read(source, 16).runs }
 fn texts(source: Str) -> List<Text> { runs(source).map(run => run.words()) }
 
 fn color_sources(source: Str) -> List<Text> {
-  runs(source).map(run => run.color.source?.text() else "theme")
+  runs(source).map(run => run.colors.last()?.source.text() else "theme")
 }
 
 fn layers(source: Str) -> List<Text> {

@@ -11,16 +11,14 @@ pub type Coat = color(Ink) | opacity(Alpha) | distortion
 
 pub data Layer { coat: Coat, source: Declaration }
 
-// `source` is none for the theme's own text color.
-pub data TextColor { ink: Ink = :theme_text, source: Declaration? = none }
-
 pub type Display = inline | inline_block | block | contents | hidden
 
 pub data Style {
-  // These are inherited. `fill` is -webkit-text-fill-color, which is drawn in place of `color`.
+  // These are inherited. Each of `colors` overrides those before it, and `fill`, which is
+  // -webkit-text-fill-color, overrides them all.
   font: Font,
-  color: TextColor = TextColor {},
-  fill: TextColor? = none,
+  colors: List<Layer> = [],
+  fill: Layer? = none,
   is_visible: Bool = true,
   // These aren't. `obstacles` has the declarations that can't be evaluated, by their kind.
   display: Display = :block,
@@ -33,7 +31,7 @@ pub type Obstacle = position | backdrop | picture | shadow | filter | blending |
 
 pub fn Style.child(self, tag: Tag, at: Size) -> Style {
   display: Display = if tags.is_block(tag.name) { :block } else { :inline }
-  var style = Style { font: @font, color: @color, fill: @fill, is_visible: @is_visible, display }
+  var style = Style { font: @font, colors: @colors, fill: @fill, is_visible: @is_visible, display }
   for declaration in declarations.of(tag, at) {
     style.font.apply(declaration.property, declaration.value, @font)
     style.apply(declaration, self)
@@ -42,7 +40,11 @@ pub fn Style.child(self, tag: Tag, at: Size) -> Style {
   style
 }
 
-pub fn Style.text_color(self) -> TextColor { @fill else @color }
+pub fn Style.text_colors(self) -> List<Layer> {
+  if @fill is some(fill) { @colors + [fill] } else { @colors }
+}
+
+pub fn winning_color(colors: [Layer]) -> Coat { colors.last()?.coat else :color(:theme_text) }
 
 // The element's own layers, in the order in which they're painted.
 pub fn Style.layers(self) -> List<Layer> {
@@ -50,8 +52,8 @@ pub fn Style.layers(self) -> List<Layer> {
   layers += @obstacle_layers([:filter, :blending, :mask, :clip, :svg], :distortion)
   if @opacity is some(layer) and layer.coat != :opacity(1.0) { layers.push(layer) }
   if @background is some(Layer { coat: :color(given), source }) {
-    color = if given is :current { @color.ink } else { given }
-    if not color.is_transparent() { layers.push(Layer { coat: :color(color), source }) }
+    coat = if given is :current { winning_color(@colors) } else { Coat.color(given) }
+    if not given.is_transparent() { layers.push(Layer { coat, source }) }
   }
 
   layers + @obstacle_layers([:picture, :shadow], :color(:unreadable))
@@ -64,9 +66,10 @@ fn Style.obstacle_layers(self, kinds: [Obstacle], coat: Coat) -> List<Layer> {
 fn Style.apply(edit self, source: Declaration, parent: Style) {
   value = source.value
   match source.property {
-    "color" => @color = read_text_color(source, parent.color) else return
+    "color" if value is "inherit" | "unset" | "currentcolor" => @colors = parent.colors
+    "color" => @colors.push(read_text_color(source) else return)
     "-webkit-text-fill-color" if value is "currentcolor" | "initial" => @fill = none
-    "-webkit-text-fill-color" => @fill = TextColor { ink: ink.read(value) else return, source }
+    "-webkit-text-fill-color" => @fill = read_text_color(source) else return
     "background" | "background-color" => @apply_background(source, parent)
     "opacity" => @opacity = Layer { coat: read_opacity(value, parent) else return, source }
     "display" => @display = read_display(value) else return
@@ -92,12 +95,9 @@ fn Style.set_obstacle(edit self, kind: Obstacle, is_on: Bool, source: Declaratio
   if is_on { @obstacles[kind] = source } else { _ = @obstacles.swap_remove(kind) }
 }
 
-fn read_text_color(source: Declaration, inherited: TextColor) -> TextColor? {
-  match source.value {
-    "inherit" | "unset" | "currentcolor" => inherited
-    "initial" => TextColor { ink: :paint(Paint { rgb: paint.black }), source }
-    else => TextColor { ink: try ink.read(source.value), source }
-  }
+fn read_text_color(source: Declaration) -> Layer? {
+  color = try ink.read(if source.value == "initial" { "canvastext" } else { source.value })
+  Layer { coat: :color(color), source }
 }
 
 fn read_opacity(value: Str, parent: Style) -> Coat? {

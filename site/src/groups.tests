@@ -1,0 +1,50 @@
+import ./article
+
+fn groups_in(source: Str, chosen: Settings = Settings {}) -> List<Text> {
+  of(Audit(article.read(source, 16).runs, chosen), chosen).map(group => {
+    spots = group.findings.map(finding => "{finding.spot.run} {finding.spot.theme.name}")
+    "{group.title()} = {spots.join(", ")}"
+  })
+}
+
+test "a declaration that's repeated is one group, and the largest is first" {
+  source = `<i style="color:#aaa">a</i><b style="color:black">b</b><p style="COLOR: Black">c`
+  expect groups_in(source) == ["color: black = 1 dark, 2 dark", "color: #aaa = 0 light"]
+}
+
+test "different colors that fail on one background have that in common" {
+  source = `<p style="background:#444"><i style="color:navy">a</i><i style="color:maroon">b</i>`
+  expect groups_in(source) == ["background: #444 = 0 light, 0 dark, 1 light, 1 dark"]
+}
+
+test "a background that's shared but harmless isn't blamed" {
+  source = `<p style="background:#fff"><i style="color:#aaa">a</i><i style="color:#bbb">b</i>`
+  expect groups_in(source) == ["color: #aaa = 0 light, 0 dark", "color: #bbb = 1 light, 1 dark"]
+}
+
+test "a covered or overridden declaration isn't blamed" {
+  source = `<div style="background:red;color:red"><p style="background:#000;color:#111">a`
+  expect groups_in(source) == ["color: #111 = 0 light, 0 dark"]
+
+  // Here the inherited color would fail too, so taking #111 away is no cure.
+  expect groups_in(source.replace("color:red", "color:navy"))
+    == ["background: #000 = 0 light, 0 dark"]
+}
+
+test "opacity can be the cause" {
+  expect groups_in(`<p style="opacity:.3">a<a href="/">b`)
+    == ["opacity: .3 = 0 light, 0 dark, 1 light, 1 dark"]
+}
+
+test "unknown runs go last, under what hides their colors" {
+  source = `<p style="background:url(a);color:red">a<b>b</b></p><p style="color:black">c`
+  expect groups_in(source)
+    == ["color: black = 2 dark", "background: url(a) = 0 light, 0 dark, 1 light, 1 dark"]
+}
+
+test "with no declaration to blame, it's the site's colors" {
+  strict = Settings { targets: settings.Targets { normal: 15.00, large: 15.00 } }
+  expect groups_in("a", chosen: strict) == ["The site's own colors = 0 dark"]
+}
+
+expect groups_in("") == []
