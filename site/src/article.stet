@@ -10,7 +10,9 @@ pub data Run { text: Text, font: Font, colors: List<Layer>, layers: List<Layer> 
 
 // The article's shape, for the preview. A run is given by its place in `Article.runs`.
 pub type Piece = run(Size) | space(Text) | part(Part)
-pub data Part { tag: Text, display: Display, layers: List<Layer>, children: List<Piece> }
+
+// `layers` is none for an element that has no background of its own.
+pub data Part { tag: Text, display: Display, layers: List<Layer>?, children: List<Piece> }
 
 pub data Article { runs: List<Run> = [], pieces: List<Piece> = [], has_style_sheet: Bool = false }
 
@@ -72,7 +74,8 @@ fn Article.add_element(edit self, element: Element, parent: Style, around: Behin
 
   behind = around.inside(own)
   children = @add_nodes(element.children, own, behind)
-  :part(Part { tag: tag.name, display: own.display, layers: behind.text, children })
+  layers = if own.layers().any(layer => layer.coat is :color(_)) { some(behind.text) } else { none }
+  :part(Part { tag: tag.name, display: own.display, layers, children })
 }
 
 fn leaves_no_mark(text: Str) -> Bool {

@@ -36,6 +36,9 @@ pub fn Rgb.luminance(self) -> F64 {
     + 0.0722 * colors.srgb_to_linear(@blue)
 }
 
+// Whether white shows up on it better than black does.
+pub fn Rgb.is_dark(self) -> Bool { @luminance() < 0.18 }
+
 // The nearest color that a screen can show.
 pub fn Rgb.color(self) -> Color { colors.rgb(to_byte(@red), to_byte(@green), to_byte(@blue)) }
 
