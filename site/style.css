@@ -1,7 +1,7 @@
 @import "stet/look";
 
 /* The frame stays nearly gray, so that the only strong colors are the article's. */
-@palette { color: #5b4bdb; gray: warm }
+@palette { color: #5b4bdb; gray: cool }
 
 :root { --font-code: ui-monospace, "SF Mono", Menlo, Consolas, "DejaVu Sans Mono", monospace; }
 

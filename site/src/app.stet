@@ -1,4 +1,5 @@
 import ./desk
+import ./fan { Tracer }
 import ./preview { Previews }
 
 view Page() {
@@ -12,6 +13,7 @@ view Page() {
     </header>
     <main class="work">
       <div class="stage"><Stage/></div>
+      if desk.selected is some(spot) { <Tracer spot={spot}/> }
     </main>
   </div>
 }

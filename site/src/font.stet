@@ -24,6 +24,12 @@ pub fn Font.is_bold(self) -> Bool { @weight >= 700 }
 
 pub fn Font.pixels(self) -> F64? { (try @points) / points_per_pixel }
 
+pub fn Font.label(self) -> Text {
+  pixels = @pixels() else return "Unknown"
+  digits = pixels.to_fixed(2)
+  "{digits.strip_suffix(".00") else digits}px{if @is_bold() { " bold" } else { "" }}"
+}
+
 // WCAG's "large text".
 pub fn Font.is_large(self) -> Bool {
   @points is some(points) and (points >= 18.0 or (points >= 14.0 and @is_bold()))

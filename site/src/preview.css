@@ -49,8 +49,11 @@
 .part:is([data-tag="td"], [data-tag="th"]) { display: table-cell; padding: 0.3em 0.6em; border: 1px solid #8885; border-radius: 0; }
 
 /* An underline has to show on whatever is behind its run, which may not match the theme. */
-.run { --wave: #d4113c; --dots: #8a5a00; text-underline-offset: 0.2em; text-decoration-skip-ink: none; }
-.run.on-dark { --wave: #ff7a93; --dots: #ffc94d; }
+.run { --wave: #d4113c; --dots: #8a5a00; --ring-color: #5b4bdb; text-underline-offset: 0.2em; text-decoration-skip-ink: none; }
+.run.on-dark { --wave: #ff7a93; --dots: #ffc94d; --ring-color: #b3a9ff; }
+.run { border-radius: 2px; cursor: pointer; outline-offset: 2px; }
+.run:hover { outline: 1px solid var(--ring-color); }
+.run:is(.selected, :focus-visible) { position: relative; outline: 3px solid var(--ring-color); }
 .run.italic { font-style: italic; }
 .run.below { text-decoration: underline wavy var(--wave) 1.5px; }
 .run.unknown { text-decoration: underline dotted var(--dots) 3px; }

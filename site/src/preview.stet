@@ -86,13 +86,21 @@ view RunText(spot: Spot) {
   (font, result) = (row.run.font, row.on(spot.theme))
 
   <span
+    id={desk.id_of(spot)}
+    role="button"
+    tabindex={if result.status == :passes { -1 } else { 0 }}
+    title={result.ratio_text()}
     class="run {result.status.name}"
+    class.selected={desk.selected == spot}
     class.italic={font.is_italic}
     class.on-dark={result.background?.is_dark() else (spot.theme == :dark)}
     style.color={if result.text is some(color) and result.status != :unknown { "{color.color()}" }}
     style.background-color={if result.background is some(color) { "{color.color()}" }}
     style.font-size={if font.pixels() is some(size) { "{size.clamp(least_pixels, most_pixels)}px" }}
     style.font-weight="{font.weight}"
+    on.click={desk.select(spot)}
+    on.keydown.enter={desk.select(spot)}
+    on.keydown.space.prevent={desk.select(spot)}
   >
     {row.run.text}
   </span>
