@@ -20,4 +20,7 @@
 @media (width < 60rem) or (height < 34rem) {
   .app { display: block; height: auto; }
   .stage { overflow: visible; }
+
+  /* The layers are fixed to the bottom of the window, so leave room to scroll clear of them. */
+  .app.tracing { padding-bottom: 60dvh; }
 }

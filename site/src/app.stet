@@ -1,9 +1,10 @@
 import ./desk
 import ./fan { Tracer }
+import ./findings { Findings }
 import ./preview { Previews }
 
 view Page() {
-  <div class="app">
+  <div class="app" class.tracing={desk.selected is not none}>
     <header class="top">
       <img src="/icon.svg" alt="" width="34" height="34"/>
       <hgroup>
@@ -15,6 +16,7 @@ view Page() {
       <div class="stage"><Stage/></div>
       if desk.selected is some(spot) { <Tracer spot={spot}/> }
     </main>
+    <Findings/>
   </div>
 }
 

@@ -43,6 +43,8 @@ q { display: block; overflow: hidden; color: var(--muted-foreground); text-overf
 @keyframes spread {
   from { transform: translateX(calc(var(--place) * -96%)) rotate(-6deg); }
 }
+.leaf.blamed { z-index: 1; border-color: var(--primary); outline: 1px solid var(--primary); }
+.leaf strong { position: absolute; top: -0.6rem; left: 0.8rem; padding: 0 0.5rem; border-radius: 1rem; background: var(--primary); color: var(--primary-foreground); font-size: 0.6875rem; line-height: 1.15rem; }
 .leaf h3 { margin: 0.2rem 0 0; font-size: 0.8125rem; overflow-wrap: anywhere; }
 .leaf small { font-size: 0.75rem; font-weight: 400; }
 .leaf :is(p, code, del) { margin: 0; padding: 0; border: 0; background: none; color: var(--muted-foreground); font-size: 0.75rem; line-height: 1.35; }

@@ -2,6 +2,7 @@
 import icons { Icon }
 import ./article { Run }
 import ./audit { Row, Spot }
+import ./declarations { Declaration }
 import ./desk
 import ./font { Font }
 import ./paint { Rgb }
@@ -70,17 +71,27 @@ view Fan(row: Row, theme: Theme) {
       <p>"From the site's {theme.name} theme"</p>
     </Chip>
     for index, step in @steps key index {
-      <Chip place={index + 1} count={@count} outcome={step.so_far}><LayerFace step={step}/></Chip>
+      <Chip place={index + 1} count={@count} outcome={step.so_far} source={step.source}>
+        <LayerFace step={step}/>
+      </Chip>
     }
-    <Chip place={@count - 1} count={@count} outcome={row.on(theme).text}>
+    <Chip
+      place={@count - 1}
+      count={@count}
+      outcome={row.on(theme).text}
+      source={row.run.colors.last()?.source}
+    >
       <TextFace run={row.run} result={row.on(theme)}/>
     </Chip>
   </ol>
 }
 
 // The chips lie on an arc, and each slides out from under the first.
-view Chip(place: Int, count: Int, outcome: Rgb?, children: view()) {
-  <li class="leaf" style.--place="{place}" style.--count="{count}">
+view Chip(place: Int, count: Int, outcome: Rgb?, source: Declaration? = none, children: view()) {
+  is_blamed = source is some(own) and desk.open_group?.cause()?.key() == own.key()
+
+  <li class="leaf" class.blamed={is_blamed} style.--place="{place}" style.--count="{count}">
+    if is_blamed { <strong>"Cause"</strong> }
     children()
     <p class="outcome">
       if outcome is some(color) {

@@ -3,7 +3,7 @@ import ./audit { Audit, Spot }
 import ./blame
 import ./contrast { Status }
 import ./declarations { Declaration }
-import ./settings { Settings }
+import ./settings { Settings, Theme }
 
 // `cause` is none if it's the theme's own colors that fall short.
 pub data Finding { spot: Spot, status: Status, cause: Declaration? }
@@ -15,6 +15,20 @@ pub fn Finding.group_id(self) -> Text { "{@status.name} {@cause?.key() else "the
 pub fn Group.status(self) -> Status { @findings[0].status }
 pub fn Group.cause(self) -> Declaration? { @findings[0].cause }
 pub fn Group.title(self) -> Text { @cause()?.text() else "The site's own colors" }
+
+pub fn Group.reach(self) -> Text {
+  counts = Theme.all.filter_map(theme => {
+    count = @findings.count(finding => finding.spot.theme == theme)
+    if count > 0 { some("{count} on {theme.name}") } else { none }
+  })
+
+  "{@status().label}: {counts.join(", ")}"
+}
+
+pub fn summary(groups: [Group]) -> Text {
+  total: Int = groups.sum(group => group.findings.size)
+  "{total.with_noun("finding", "findings")} in {groups.size.with_noun("group", "groups")}."
+}
 
 // The largest comes first, and the unknown come last.
 pub fn of(audit: Audit, settings: Settings) -> List<Group> {

@@ -53,6 +53,7 @@
 .run.on-dark { --wave: #ff7a93; --dots: #ffc94d; --ring-color: #b3a9ff; }
 .run { border-radius: 2px; cursor: pointer; outline-offset: 2px; }
 .run:hover { outline: 1px solid var(--ring-color); }
+.run.related { position: relative; outline: 1.5px dashed var(--ring-color); }
 .run:is(.selected, :focus-visible) { position: relative; outline: 3px solid var(--ring-color); }
 .run.italic { font-style: italic; }
 .run.below { text-decoration: underline wavy var(--wave) 1.5px; }

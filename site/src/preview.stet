@@ -92,6 +92,7 @@ view RunText(spot: Spot) {
     title={result.ratio_text()}
     class="run {result.status.name}"
     class.selected={desk.selected == spot}
+    class.related={desk.related.has(spot)}
     class.italic={font.is_italic}
     class.on-dark={result.background?.is_dark() else (spot.theme == :dark)}
     style.color={if result.text is some(color) and result.status != :unknown { "{color.color()}" }}

@@ -1,0 +1,48 @@
+import test_tabs { css, open_tab }
+
+with test_tabs
+
+test "the sample's findings are grouped by their declarations" {
+  tab = open_tab("/")
+  expect tab.texts(css(".group .name code")) == [
+    "opacity: 0.45",
+    "color: black",
+    "color: #c00000",
+    `color="#00b050"`,
+    "color: #777",
+    "color: #a6a6a6",
+    "background: yellow",
+    "background: linear-gradient(120deg, #0f766e, #fbbf24)",
+  ]
+  expect tab.texts(css(".heading b")) == ["4", "3", "2", "2", "2", "1", "1", "2"]
+  expect tab.texts(css(".name small"))[..2]
+    == ["Below target: 2 on light, 2 on dark", "Below target: 3 on dark"]
+  expect tab.texts(css(".findings header p"))
+    == ["17 findings in 8 groups. Click one, or any text, to trace it."]
+}
+
+test "opening a group lists its runs, and traces the first" {
+  tab = open_tab("/")
+  tab.click(css(".heading code", text: `color="#00b050"`))
+  expect tab.texts(css(".member .words")) == ["February 25", "February 26"]
+  expect tab.texts(css(".member .figure")) == ["2.86:1", "2.86:1"]
+  expect tab.texts(css(".light .run.selected")) == ["February 25"]
+  expect tab.texts(css(".run.related")) == ["February 25", "February 26"]
+
+  tab.click(css(".member .words", text: "February 26"))
+  expect tab.texts(css(".tracer q")) == ["February 26"]
+
+  tab.click(css("#open-group .heading"))
+  expect tab.count(css(".member, .tracer, .related")) == 0
+}
+
+test "clicking a run opens its group, unless it passes" {
+  tab = open_tab("/")
+  tab.click(css(".dark .run", text: "have to be renewed"))
+  expect tab.texts(css("#open-group .name code")) == ["background: yellow"]
+  expect tab.texts(css(".leaf.blamed code")) == ["background: yellow"]
+
+  tab.click(css(".light .run", text: "have to be renewed"))
+  expect tab.count(css("#open-group, .blamed")) == 0
+  expect tab.texts(css(".ruling")) == ["Meets its target of 4.50:1"]
+}
