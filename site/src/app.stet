@@ -1,27 +1,49 @@
+import icons { Icon }
+import widgets/tabs
+import widgets/toasts
+import widgets/tooltips
 import ./desk
+import ./editor { Editor }
 import ./fan { Tracer }
 import ./findings { Findings }
+import ./paste { PasteDialog }
 import ./preview { Previews }
+import ./toolbar { Toolbar }
 
 view Page() {
-  <div class="app" class.tracing={desk.selected is not none}>
+  var is_pasting = false
+
+  <div
+    class="app"
+    class.tracing={desk.selected is not none}
+    on.paste={if not event.in_text_field and paste.receive(event) { @is_pasting = false }}
+  >
     <header class="top">
       <img src="/icon.svg" alt="" width="34" height="34"/>
       <hgroup>
         <h1>"Article Contrast Tracer"</h1>
         <p>"Find the text that's hard to read, and the style that made it so."</p>
       </hgroup>
+      <button class="primary" on.click={@is_pasting = true}>
+        <Icon name={icons.clipboard_paste}/>"Paste an article"
+      </button>
     </header>
     <main class="work">
-      <div class="stage"><Stage/></div>
+      <Toolbar/>
+      <tabs.Panel id="panes" class="stage"><Stage/></tabs.Panel>
       if desk.selected is some(spot) { <Tracer spot={spot}/> }
     </main>
     <Findings/>
+    if @is_pasting { <PasteDialog on.close={@is_pasting = false}/> }
+    <toasts.ToastList/>
+    <tooltips.Tooltips/>
   </div>
 }
 
 view Stage() {
-  if desk.is_too_deep {
+  if desk.pane == :html {
+    <Editor/>
+  } else if desk.is_too_deep {
     <p class="empty" role="alert">
       "This HTML is nested too deeply to check. Look for tags that are opened again and again, and never closed."
     </p>

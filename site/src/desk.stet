@@ -1,4 +1,5 @@
 // The article that's being checked, and all that's worked out from it.
+import extra/undo
 import ./article { Article }
 import ./audit { Audit, Spot }
 import ./groups
@@ -7,21 +8,81 @@ import ./settings { Settings }
 pub const sample: Str = embed "sample.html"
 const one_column = "(width < 60rem) or (height < 34rem)"
 
-pub var source: Text = sample
+pub table Pane | label: Str {
+  preview      | "Preview"
+  html         | "HTML"
+}
+
+// A spot only means the same text while the article has as many runs as it had then.
+data Selection { spot: Spot, run_count: Int }
+
+pub var source: Text = Storage.get(:session, "article") else sample
+pub var history = undo.History<Text>.new(max_steps: 100)
+
+// This counts the changes that didn't come from typing.
+pub var revision = 0
+var is_typing = false
+
+pub var pane = Pane.preview
 pub var chosen = Settings {}
-pub var selected: Spot? = none
+var selection: Selection? = none
 
 live parsed: Article? = article.read(@source, @chosen.site.base_pixels) catch _ { none }
 
 pub live is_too_deep = @parsed is none
 pub live content = @parsed else Article {}
 pub live results = Audit(@content.runs, @chosen)
+
+pub live selected: Spot? = if @selection?.run_count == @content.runs.size {
+  @selection?.spot
+} else {
+  none
+}
+
 pub live grouped = groups.of(@results, @chosen)
 pub live open_group = @grouped.first_where(group => group.findings.any(it => it.spot == @selected))
 pub live related = Set.of((@open_group?.findings else []).map(finding => finding.spot))
 
+// Each tab keeps its own article. If one is too large to keep, an older one mustn't come back.
+task keep_source {
+  restart on @source
+
+  if not Storage.set(:session, "article", @source) { _ = Storage.set(:session, "article", none) }
+}
+
+pub fn load(text: Str) {
+  @history.change(edit @source, it => it = text)
+  @pane = :preview
+  start_afresh()
+}
+
+pub fn undo_change() {
+  if @history.undo(edit @source) { start_afresh() }
+}
+
+pub fn redo_change() {
+  if @history.redo(edit @source) { start_afresh() }
+}
+
+fn start_afresh() {
+  @revision += 1
+  @is_typing = false
+  @selection = none
+}
+
+// A stretch of typing is one step of the history.
+pub fn retype(text: Str) {
+  if text == @source { return }
+  if not @is_typing { @history.record(@source) }
+
+  @is_typing = true
+  @source = text
+}
+
+pub fn show(next: Pane) { @pane = next }
+
 pub fn select(spot: Spot) {
-  @selected = spot
+  @selection = Selection { spot, run_count: @content.runs.size }
 
   // In one column, the run and its group can't both be in view.
   if Window.matches_media(one_column) { return }
@@ -29,11 +90,11 @@ pub fn select(spot: Spot) {
   Window.scroll_into_view("open-group")
 }
 
-pub fn close_group() { @selected = none }
+pub fn close_group() { @selection = none }
 
 pub fn deselect() {
   if @selected is some(spot) { Window.focus(id_of(spot)) }
-  @selected = none
+  @selection = none
 }
 
 pub fn id_of(spot: Spot) -> HtmlName { "run-{spot.theme.name}-{spot.run}" }

@@ -114,7 +114,7 @@ view LayerFace(step: Step) {
     }
   </div>
   <h3>"<{step.source.tag}> " <small>{step.summary()}</small></h3>
-  <code title={step.source.text()}>{step.source.text()}</code>
+  <code data-tip={step.source.text()}>{step.source.text()}</code>
 }
 
 view TextFace(run: Run, result: Reading) {
@@ -127,9 +127,9 @@ view TextFace(run: Run, result: Reading) {
   </div>
   if run.colors.last() is some(winner) {
     <h3>"Text " <small>"from <{winner.source.tag}>"</small></h3>
-    <code title={winner.source.text()}>{winner.source.text()}</code>
+    <code data-tip={winner.source.text()}>{winner.source.text()}</code>
     if run.colors.get(run.colors.size - 2) is some(loser) {
-      <del title="Overridden">{loser.source.text()}</del>
+      <del data-tip="Overridden">{loser.source.text()}</del>
     }
   } else {
     <h3>"Text"</h3>

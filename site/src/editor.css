@@ -1,0 +1,1 @@
+.editor { --code-min-height: 16rem; padding: 1rem; }

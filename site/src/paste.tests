@@ -1,0 +1,61 @@
+import test_tabs { css, open_tab }
+import ./page_helpers { open_with }
+
+expect markup_in("<p>a</p>", "<span>&lt;p&gt;a</span>") == "<p>a</p>"
+expect markup_in("a < b", "<b>a &lt; b</b>") == "<b>a &lt; b</b>"
+expect markup_in("a", "") == "a"
+
+const box = "Its HTML, or text copied with its formatting"
+
+test "a paste replaces the article and its selection, and can be undone" with test_tabs {
+  tab = open_with("<p>Old</p>")
+  tab.click(css(".light .run"))
+  tab.paste(css(".light .run"), `<p style="color:#000">New</p>`)
+  expect tab.texts(css(".dark .run.below")) == ["New"]
+  expect tab.count(css(".tracer")) == 0
+
+  tab.click("Undo")
+  expect tab.texts(css(".run")) == ["Old", "Old"]
+  tab.click("Redo")
+  expect tab.texts(css(".run")) == ["New", "New"]
+}
+
+test "a paste into the dialog is checked at once, unless it's blank" with test_tabs {
+  tab = open_tab("/")
+  tab.click("Paste an article")
+  tab.paste(box, " ")
+  expect tab.is_disabled("Check it")
+  tab.paste(box, "<p>Fine</p>")
+  expect tab.count(css("dialog")) == 0
+  expect tab.is_visible("Every run meets its target on both themes.")
+}
+
+test "canceling keeps the article, and so does a reload" with test_tabs {
+  tab = open_with("<p>Kept</p>")
+  tab.click("Paste an article")
+  tab.type(box, "<p>Half")
+  tab.click("Cancel")
+  tab.reload()
+  expect tab.texts(css(".light .run")) == ["Kept"]
+}
+
+test "none of an article's markup reaches the page" with test_tabs {
+  tab = open_with(
+    `<script>x()</script><img src="/a" onerror="x()"><a href="javascript:x()">&lt;b&gt;</a>`
+  )
+  expect tab.texts(css(".light .run")) == ["<b>"]
+  expect tab.count(css(".sheet :not(span)")) == 0
+}
+
+test "an article that can't be checked isn't called fine" with test_tabs {
+  empty = open_with("<p>&nbsp;</p>")
+  expect empty.has_text(css(".stage"), "There's no text to check.")
+  expect empty.is_visible("Nothing has been checked yet.")
+
+  deep = open_with("<div>a".repeat(300))
+  expect deep.has_text(css(".stage"), "nested too deeply")
+  expect deep.is_visible("Nothing has been checked yet.")
+
+  styled = open_with("<style></style>a")
+  expect styled.has_text(css(".alert"), "Only inline styles are checked")
+}

@@ -1,0 +1,58 @@
+// The bar above the article.
+import icons { Icon }
+import widgets/tabs
+import widgets/toasts
+import ./desk { Pane }
+
+action copy_source() {
+  skip if running
+
+  if await Clipboard.write(desk.source) {
+    toasts.show("The HTML is copied.", kind: :success)
+  } else {
+    toasts.show("This browser wouldn't copy it. Select it in the HTML tab instead.", kind: :error)
+  }
+}
+
+pub view Toolbar() {
+  <div class="toolbar">
+    <tabs.Tabs
+      id="panes"
+      aria-label="Views"
+      items={Pane.all}
+      selected={desk.pane}
+      on.select={desk.show(value)}
+    >
+      view label(pane) { {pane.label} }
+    </tabs.Tabs>
+    <div class="tools">
+      <button
+        class="ghost icon"
+        aria-label="Undo"
+        data-tip="Undo"
+        disabled={not desk.history.can_undo()}
+        on.click={desk.undo_change()}
+      >
+        <Icon name={icons.undo_2}/>
+      </button>
+      <button
+        class="ghost icon"
+        aria-label="Redo"
+        data-tip="Redo"
+        disabled={not desk.history.can_redo()}
+        on.click={desk.redo_change()}
+      >
+        <Icon name={icons.redo_2}/>
+      </button>
+      <button
+        class="ghost"
+        aria-label="Copy HTML"
+        disabled={desk.source.is_blank()}
+        on.click={copy_source()}
+      >
+        <Icon name={icons.clipboard_copy}/>
+        <span class="wide-only">"Copy HTML"</span>
+      </button>
+    </div>
+  </div>
+}
