@@ -6,6 +6,7 @@ import ./desk
 import ./editor { Editor }
 import ./fan { Tracer }
 import ./findings { Findings }
+import ./options { SiteControls, TargetControls }
 import ./paste { PasteDialog }
 import ./preview { Previews }
 import ./toolbar { Toolbar }
@@ -24,6 +25,8 @@ view Page() {
         <h1>"Article Contrast Tracer"</h1>
         <p>"Find the text that's hard to read, and the style that made it so."</p>
       </hgroup>
+      <TargetControls/>
+      <SiteControls/>
       <button class="primary" on.click={@is_pasting = true}>
         <Icon name={icons.clipboard_paste}/>"Paste an article"
       </button>

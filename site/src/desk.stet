@@ -1,4 +1,5 @@
 // The article that's being checked, and all that's worked out from it.
+import storage
 import extra/undo
 import ./article { Article }
 import ./audit { Audit, Spot }
@@ -24,10 +25,13 @@ pub var revision = 0
 var is_typing = false
 
 pub var pane = Pane.preview
-pub var chosen = Settings {}
 var selection: Selection? = none
 
-live parsed: Article? = article.read(@source, @chosen.site.base_pixels) catch _ { none }
+live saved_settings = storage.slot("settings", Settings {})
+pub live chosen = @saved_settings.value
+live base_pixels = @chosen.site.base_pixels
+
+live parsed: Article? = article.read(@source, @base_pixels) catch _ { none }
 
 pub live is_too_deep = @parsed is none
 pub live content = @parsed else Article {}
@@ -78,6 +82,8 @@ pub fn retype(text: Str) {
   @is_typing = true
   @source = text
 }
+
+pub fn choose(next: Settings) { @saved_settings.set(next) }
 
 pub fn show(next: Pane) { @pane = next }
 

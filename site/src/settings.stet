@@ -1,5 +1,6 @@
 // What the editor chooses: the contrast targets, and how the site looks behind an article.
 import colors { Color }
+import json { Json }
 import ./contrast { Ratio }
 import ./font { Font }
 
@@ -32,6 +33,8 @@ pub const level_aa = Targets { normal: 4.50, large: 3.00 }
 pub const level_aaa = Targets { normal: 7.00, large: 4.50 }
 
 pub data Settings { site: Site = Site {}, targets: Targets = level_aa }
+
+pub Settings is Json
 
 pub fn Site.colors(self, theme: Theme) -> edit ThemeColors {
   match theme {
