@@ -23,7 +23,7 @@ pub fn parse(source: Str) -> List<Node> {
     at = tokens.position
     token = tokens.next() else break
     match token {
-      :start(tag) => builder.start(tag, at)
+      :start(tag) => builder.start(tag, tag_start(source, at))
       :end(name) => builder.end(name)
       :text(text) => builder.add_text(text)
       :comment(_) => {}
@@ -34,6 +34,14 @@ pub fn parse(source: Str) -> List<Node> {
 
   builder.close_from(1)
   builder.open.remove(0).children
+}
+
+// The tokenizer passes over `</>` without a token.
+fn tag_start(source: Str, from: Size) -> Size {
+  var at = from
+  while source[at..].starts_with("</>") { at += 3 }
+
+  at
 }
 
 fn Builder.start(edit self, take tag: Tag, at: Size) {

@@ -1,0 +1,34 @@
+import ./article
+
+// Changes every declaration that reads as `text`.
+fn edited(source: Str, text: Str, change: Change) -> Text {
+  layers = article.read(source, 16).runs.flat_map(run => run.colors + run.layers)
+  apply(source, layers.map(layer => layer.source).filter(it => it.text() == text), change)
+}
+
+test "only the tags with that declaration change" {
+  source = `é<P CLASS=a>1<b style='COLOR:RED'>2<br>3</b><!-- x --><i style="color:blue">4`
+  expect edited(source, "color: red", :remove)
+    == `é<P CLASS=a>1<b>2<br>3</b><!-- x --><i style="color:blue">4`
+}
+
+test "a tag keeps its other attributes and declarations" {
+  source = `<a href="?a&amp;b" style='font-family:"A; B";color:red!important;top:0' id=x>1`
+  expect edited(source, "color: red", :set_value("#111"))
+    == `<a href="?a&amp;b" style="font-family:&quot;A; B&quot;; color: #111 !important; top:0" id="x">1`
+}
+
+test "old attributes and a browser's defaults can be changed too" {
+  expect edited("<font color=red size=2>1", `color="red"`, :remove) == `<font size="2">1`
+  expect edited("<font color=red>1", `color="red"`, :set_value("#111")) == `<font color="#111">1`
+  expect edited("<a href=x>1", "<a>", :set_value("#111")) == `<a href="x" style="color: #111">1`
+}
+
+expect edited("<b style=background:red>1", "background: red", :set_text_color("#000"))
+  == `<b style="background:red; color: #000">1`
+
+test "a tag is found whatever comes before it" {
+  before =
+    each("\u{feff}", "\r\n", "&amp", "< ", "</>", "a</></>", "<?x>", "<title></title>", "\u{0}")
+  expect edited("{before}<b style=color:red>1", "color: red", :remove) == "{before}<b>1"
+}
