@@ -20,7 +20,11 @@ pub fn Declaration.text(self) -> Text {
 }
 
 // Two declarations are the same one, repeated, if they differ only in spaces and capitals.
-pub fn Declaration.key(self) -> Text { @text().lower_ascii().words().list().join("") }
+pub fn Declaration.key(self) -> Text {
+  if @origin is :browser { return "<{@tag}> {@property}" }
+
+  @text().lower_ascii().words().list().join("")
+}
 
 // A later one overrides an earlier one.
 pub fn of(tag: Tag, at: Size) -> List<Declaration> {

@@ -25,3 +25,4 @@ expect values(`<font size="+2">`) == ["x-large"]
 expect values(`<font size="2">`) == ["small"]
 expect values(`<td bgcolor="chucknorris">`) == ["unknown()"]
 expect values(`<div bgcolor="red" color="red">`) == []
+expect Set.of(found_in("<mark>").map(it => it.key())).size == 2

@@ -55,8 +55,12 @@ task keep_source {
 }
 
 pub fn load(text: Str) {
-  @history.change(edit @source, it => it = text)
+  change_source(text)
   @pane = :preview
+}
+
+pub fn change_source(text: Str) {
+  @history.change(edit @source, it => it = text)
   start_afresh()
 }
 

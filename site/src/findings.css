@@ -25,6 +25,9 @@ li { margin: 0; }
 .words { flex: 1; overflow: hidden; text-overflow: ellipsis; white-space: nowrap; }
 .figure { color: var(--status-ink); font-variant-numeric: tabular-nums; font-weight: 600; }
 
+.remedies { display: grid; gap: 0.4rem; padding: 0.6rem 0.8rem; border-top: 1px solid var(--border); background: var(--muted); }
+.remedy { display: flex; flex-wrap: wrap; align-items: center; justify-content: space-between; gap: 0.2rem 0.6rem; }
+
 @media (width < 60rem) or (height < 34rem) {
   .findings { width: auto; border-top: 1px solid var(--border); border-left: 0; }
 }

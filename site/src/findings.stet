@@ -1,8 +1,10 @@
 // The findings, in their groups. The open group is the one that holds the chosen run.
 import icons { Icon }
+import widgets/toasts
 import ./audit { Spot }
 import ./desk
 import ./groups { Group }
+import ./remedies { Remedy }
 import ./settings { Theme }
 
 pub view Findings() {
@@ -53,6 +55,7 @@ view GroupCard(group: Group) {
           <li><Member spot={finding.spot}/></li>
         }
       </ul>
+      <Remedies group={group}/>
     }
   </section>
 }
@@ -82,4 +85,28 @@ view Member(spot: Spot) {
     <span class="words">{row.run.words()}</span>
     <span class="figure">{row.on(spot.theme).ratio_text()}</span>
   </button>
+}
+
+view Remedies(group: Group) {
+  live offered = remedies.for_group(group, desk.source, desk.results, desk.chosen)
+
+  <div class="remedies">
+    for remedy in @offered {
+      <div class="remedy">
+        <button class="small" on.click={apply(remedy)}>{remedy.label}</button>
+        <small class.danger={remedy.outcome.added > 0}>{remedy.outcome.summary()}</small>
+      </div>
+    }
+    if group.cause() is none {
+      <small>"No style in the article causes this. Look at the targets, and at Site themes."</small>
+    } else if @offered.is_empty() {
+      <small>"No one edit was found that clears this. You can change it in the HTML tab."</small>
+    }
+  </div>
+}
+
+fn apply(remedy: Remedy) {
+  toasts.show("Cleared {remedy.outcome.cleared.with_noun("finding", "findings")}.", kind: :success)
+  desk.change_source(remedy.source)
+  Window.focus("findings-title")
 }

@@ -1,4 +1,5 @@
 import test_tabs { css, open_tab }
+import ./page_helpers { open_with }
 
 with test_tabs
 
@@ -45,4 +46,27 @@ test "clicking a run opens its group, unless it passes" {
   tab.click(css(".light .run", text: "have to be renewed"))
   expect tab.count(css("#open-group, .blamed")) == 0
   expect tab.texts(css(".ruling")) == ["Meets its target of 4.50:1"]
+}
+
+test "a remedy does what it says, to the HTML that's copied, and can be undone" {
+  tab = open_with(`<p style="color:#000;margin:0">a<b>b</b></p><p style="color:#aaa">c</p>`)
+  tab.click(css(".heading code", text: "color: #000"))
+  expect tab.texts(css(".remedy small")) == ["Clears 2, adds none"]
+
+  tab.click("Remove it")
+  expect tab.texts(css(".run.below")) == ["c"]
+  tab.click("Copy HTML")
+  expect tab.copied() == `<p style="margin:0">a<b>b</b></p><p style="color:#aaa">c</p>`
+
+  tab.click("Undo")
+  expect tab.texts(css(".run.below")) == ["c", "a", "b"]
+}
+
+test "a remedy keeps what was typed after its group was opened" {
+  tab = open_with(`<p style="color:#000">a</p>`)
+  tab.click(css(".heading"))
+  tab.click("HTML")
+  tab.type("Article HTML", `<hr><p style="color:#000">typed</p>`)
+  tab.click("Remove it")
+  expect tab.value("Article HTML") == "<hr><p>typed</p>"
 }

@@ -47,15 +47,19 @@ test "none of an article's markup reaches the page" with test_tabs {
   expect tab.count(css(".sheet :not(span)")) == 0
 }
 
-test "an article that can't be checked isn't called fine" with test_tabs {
-  empty = open_with("<p>&nbsp;</p>")
-  expect empty.has_text(css(".stage"), "There's no text to check.")
-  expect empty.is_visible("Nothing has been checked yet.")
+test "an article with no text isn't called fine" with test_tabs {
+  tab = open_with("<p>&nbsp;</p>")
+  expect tab.has_text(css(".stage"), "There's no text to check.")
+  expect tab.is_visible("Nothing has been checked yet.")
+}
 
-  deep = open_with("<div>a".repeat(300))
-  expect deep.has_text(css(".stage"), "nested too deeply")
-  expect deep.is_visible("Nothing has been checked yet.")
+test "an article that's nested too deeply isn't called fine" with test_tabs {
+  tab = open_tab("/")
+  tab.paste(css(".top h1"), "<div>a".repeat(300))
+  expect tab.has_text(css(".stage"), "nested too deeply")
+  expect tab.is_visible("Nothing has been checked yet.")
+}
 
-  styled = open_with("<style></style>a")
-  expect styled.has_text(css(".alert"), "Only inline styles are checked")
+test "a style sheet gets a warning" with test_tabs {
+  expect open_with("<style></style>a").has_text(css(".alert"), "Only inline styles are checked")
 }

@@ -1,0 +1,66 @@
+fn remedies(source: Str) -> List<Remedy> {
+  results = Audit(article.read(source, 16).runs, Settings {})
+  for_group(groups.of(results, Settings {})[0], source, results, Settings {})
+}
+
+fn offers(source: Str) -> List<Text> {
+  remedies(source).map(remedy => "{remedy.label}. {remedy.outcome.summary()}")
+}
+
+test "no color is offered if none can pass on both themes" {
+  expect offers(`<p style="color:black">a`) == ["Remove it. Clears 1, adds none"]
+}
+
+test "the nearest passing shade is offered, ahead of an edit that does less" {
+  expect offers(`<p style="background:white;color:#777">a`)
+    == ["Change it to #747474. Clears 2, adds none", "Remove it. Clears 1, adds none"]
+}
+
+test "an edit that would harm other text says so, and comes last" {
+  source = `<p style="background:navy">a<b style="color:white">b</b>`
+  expect offers(source).first() == "Add color: #ffffff. Clears 1, adds none"
+  expect offers(source).has("Remove it. Clears 1, but adds 1")
+}
+
+test "a declaration stays where it does no harm, and goes wherever it's inherited from" {
+  harmless = `<p style="color:#fff;background:#000">a</p>`
+  source = harmless + `<p style="color:#fff"><b style="color:#fff">b`
+  expect remedies(source).map(remedy => remedy.source) == [harmless + "<p><b>b"]
+}
+
+test "a link on a dark banner gets a color of its own" {
+  source = `<p style="background:#000;color:#fff"><a href="/">a</a></p>`
+  best = remedies(source + source.replace("#000", "#111"))[0]
+  expect best.source.contains(`<a href="/" style="color: #`)
+  expect best.outcome == Outcome { cleared: 2, added: 0 }
+}
+
+test "an unknown run that turns out to be too faint counts as added" {
+  expect offers(`<p style="background:url(a);color:#fff">a`) == ["Remove it. Clears 1, but adds 1"]
+}
+
+table Markup | html: Str {
+  text       | "a"
+  gray       | `<font color="gray">`
+  faint      | `<p style="opacity:.5;color:#0008!important">`
+  tint       | `<span style="background:rgba(255,0,0,.3)">`
+  current    | `<b style="background:currentcolor">`
+  inherited  | `<i style="background-color:inherit;opacity:inherit">`
+  picture    | `<div style="background:red url(a)">`
+  cell       | `<table bgcolor=navy><td>`
+  link       | `<a href="/">`
+  mark       | "<mark>"
+  svg        | "<svg><text>"
+  ends       | "</font></p></span>"
+}
+
+test "any article's remedies keep its text" (pieces: List<Markup>) {
+  source = pieces[..min(pieces.size, 12)].map(piece => piece.html).join("") + "z"
+  results = Audit(article.read(source, 16).runs, Settings {})
+  for group in groups.of(results, Settings {}) {
+    for remedy in for_group(group, source, results, Settings {}) {
+      expect article.read(remedy.source, 16).runs.map(run => run.text)
+        == results.rows.map(row => row.run.text)
+    }
+  }
+}
