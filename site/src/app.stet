@@ -9,6 +9,7 @@ import ./findings { Findings }
 import ./options { SiteControls, TargetControls }
 import ./paste { PasteDialog }
 import ./preview { Previews }
+import ./run_table { RunTable }
 import ./toolbar { Toolbar }
 
 view Page() {
@@ -52,6 +53,8 @@ view Stage() {
     </p>
   } else if desk.content.runs.is_empty() {
     <p class="empty">"There's no text to check. Paste an article's HTML to begin."</p>
+  } else if desk.pane == :runs {
+    <RunTable/>
   } else {
     <Previews/>
   }

@@ -11,6 +11,7 @@ const one_column = "(width < 60rem) or (height < 34rem)"
 
 pub table Pane | label: Str {
   preview      | "Preview"
+  runs         | "All runs"
   html         | "HTML"
 }
 
