@@ -6,6 +6,7 @@ import ./desk
 import ./editor { Editor }
 import ./fan { Tracer }
 import ./findings { Findings }
+import ./keys
 import ./options { SiteControls, TargetControls }
 import ./paste { PasteDialog }
 import ./preview { Previews }
@@ -18,6 +19,7 @@ view Page() {
   <div
     class="app"
     class.tracing={desk.selected is not none}
+    on.keydown={keys.press(event)}
     on.paste={if not event.in_text_field and paste.receive(event) { @is_pasting = false }}
   >
     <header class="top">

@@ -101,6 +101,15 @@ pub fn select(spot: Spot) {
   Window.scroll_into_view("open-group")
 }
 
+// Moves through the findings in the order in which they're listed, and wraps around.
+pub fn step(distance: Int) {
+  spots = @grouped.flat_map(group => group.findings.map(finding => finding.spot))
+  if spots.is_empty() { return }
+
+  current = spots.find_where(spot => spot == @selected) else if distance > 0 { -1 } else { 0 }
+  select(spots[(current + distance).floor_mod(spots.size)])
+}
+
 pub fn close_group() { @selection = none }
 
 pub fn deselect() {

@@ -3,6 +3,7 @@ import icons { Icon }
 import widgets/tabs
 import widgets/toasts
 import ./desk { Pane }
+import ./keys { KeyHelp }
 
 action copy_source() {
   skip if running
@@ -26,6 +27,11 @@ pub view Toolbar() {
       view label(pane) { {pane.label} }
     </tabs.Tabs>
     <div class="tools">
+      <button class="ghost wide-only" disabled={desk.grouped.is_empty()} on.click={desk.step(1)}>
+        <Icon name={icons.scan_search}/>
+        "Next finding"
+      </button>
+      <KeyHelp/>
       <button
         class="ghost icon"
         aria-label="Undo"
