@@ -37,3 +37,10 @@ test "a paste into the field is only typing" {
   tab.click("Preview")
   expect tab.texts(css(".light .run")).sorted() == ["a", "b"]
 }
+
+test "the tags that cause the open group are marked" {
+  tab = open_with("<p>é<b\nstyle=color:#000>a</b>\n<i style=color:#ccc>b")
+  tab.click(css(".heading code", text: "color: #000"))
+  tab.click("HTML")
+  expect tab.texts(css(".editor .is-marked")).join("") == "<bstyle=color:#000>"
+}

@@ -36,7 +36,7 @@ pub fn for_group(group: Group, source: Str, audit: Audit, settings: Settings) ->
 
 // The group's declaration wherever it lies behind one of its findings, by the offset of its tag.
 // Where it does no harm, it's left alone.
-fn culprits_of(group: Group, audit: Audit) -> Map<Int, Layer> {
+pub fn culprits_of(group: Group, audit: Audit) -> Map<Int, Layer> {
   var culprits = Map<Int, Layer>()
   key = group.cause()?.key()
   for finding in group.findings {
