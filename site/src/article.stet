@@ -26,6 +26,16 @@ pub fn read(source: Str, base_pixels: Int) -> Article {
 // The run's words on one line.
 pub fn Run.words(self) -> Text { unicode.trim(@text.words().list().join(" ")) }
 
+// The runs and spaces inside it, at any depth.
+pub fn Part.leaves(self) -> List<Piece> {
+  var leaves = List<Piece>()
+  for piece in @children {
+    if piece is :part(part) { leaves += part.leaves() } else { leaves.push(piece) }
+  }
+
+  leaves
+}
+
 // An inline element's background is painted behind its text, but not behind a block inside it.
 data Behind { text: List<Layer> = [], blocks: List<Layer> = [] }
 

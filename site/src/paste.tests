@@ -1,4 +1,5 @@
 import test_tabs { css, open_tab }
+import ./tree
 import ./page_helpers { open_with }
 
 expect markup_in("<p>a</p>", "<span>&lt;p&gt;a</span>") == "<p>a</p>"
@@ -62,4 +63,11 @@ test "an article that's nested too deeply isn't called fine" with test_tabs {
 
 test "a style sheet gets a warning" with test_tabs {
   expect open_with("<style></style>a").has_text(css(".alert"), "Only inline styles are checked")
+}
+
+test "the deepest article that's taken is drawn in full" with test_tabs {
+  tab = open_tab("/")
+  depth = tree.deepest_nesting - 1
+  tab.paste(css(".top h1"), "<div>a".repeat(depth))
+  expect tab.count(css(".dark .run")) == depth
 }

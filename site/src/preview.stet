@@ -12,6 +12,9 @@ import ./settings { Theme }
 const least_pixels = 7.0
 const most_pixels = 64.0
 
+// Views that nest much deeper overflow the stack. Runs below this still have their own colors.
+const deepest_box = 32
+
 pub view Previews() {
   <div class="previews">
     for theme in Theme.all { <Preview theme={theme}/> }
@@ -29,7 +32,7 @@ view Preview(theme: Theme) {
       style.color="{@colors.text}"
       style.font-size="{desk.chosen.site.base_pixels}px"
     >
-      <Pieces pieces={desk.content.pieces} theme={theme}/>
+      <Pieces pieces={desk.content.pieces} theme={theme} depth={0}/>
     </div>
   </section>
 }
@@ -52,17 +55,18 @@ view Score(theme: Theme) {
   </header>
 }
 
-view Pieces(pieces: [Piece], theme: Theme) {
+view Pieces(pieces: [Piece], theme: Theme, depth: Int) {
   for index, piece in pieces key index {
     match piece {
       :run(run) => <RunText spot={Spot { run, theme }}/>
       :space(text) => "{text}"
-      :part(part) => <PartBox part={part} theme={theme}/>
+      :part(part) => <PartBox part={part} theme={theme} depth={depth + 1}/>
     }
   }
 }
 
-view PartBox(part: Part, theme: Theme) {
+view PartBox(part: Part, theme: Theme, depth: Int) {
+  live inside = if depth < deepest_box { part.children } else { part.leaves() }
   live colors = desk.chosen.site.colors(theme)
   live background = if part.layers is some(layers) {
     blend.flatten(Rgb(@colors.page), reading.effects(layers, @colors)).seen()
@@ -77,7 +81,7 @@ view PartBox(part: Part, theme: Theme) {
     data-tag={part.tag}
     style.background-color={if @background is some(color) { "{color.color()}" }}
   >
-    <Pieces pieces={part.children} theme={theme}/>
+    <Pieces pieces={@inside} theme={theme} depth={depth}/>
   </span>
 }
 

@@ -17,6 +17,8 @@ pub fn is_table_part(name: Str) -> Bool {
   name is "caption" | "colgroup" | "col" | "thead" | "tbody" | "tfoot" | "tr" | "td" | "th"
 }
 
+pub fn is_cell(name: Str) -> Bool { name is "td" | "th" | "caption" }
+
 pub fn holds_only_table_parts(name: Str) -> Bool {
   name is "table" | "thead" | "tbody" | "tfoot" | "tr"
 }
@@ -29,7 +31,7 @@ pub fn is_formatting(name: Str) -> Bool {
 
 // A tag inside one of these doesn't close anything outside it.
 pub fn is_scope(name: Str) -> Bool {
-  name is "table" | "caption" | "td" | "th" | "template" | "object" | "foreignobject"
+  is_cell(name) or name is "table" | "template" | "object" | "foreignobject"
 }
 
 // A list item closes the one before it, unless one of these is between them.

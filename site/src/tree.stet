@@ -3,7 +3,7 @@
 import html { Tag }
 import ./tags
 
-const deepest_nesting = 250
+pub const deepest_nesting = 250
 
 pub type NestedTooDeep {}
 
@@ -13,8 +13,13 @@ pub type Node = text(Text) | element(Element)
 pub data Element { tag: Tag, at: Size, children: List<Node> = [] }
 
 // `open` begins with a root that's never closed. `interrupted` has the formatting elements that
-// were closed only by another's end, and that will be reopened around the next text.
-type Builder { open: List<Element>, interrupted: List<Element> = [] }
+// were closed only by another's end, and that will be reopened around the next text. Formatting
+// neither enters nor leaves a table's cell, so each open cell has put such a list in `set_aside`.
+type Builder {
+  open: List<Element>,
+  interrupted: List<Element> = [],
+  set_aside: List<List<Element>> = [],
+}
 
 pub fn parse(source: Str) -> List<Node> {
   var builder = Builder { open: [Element { tag: Tag { name: "" }, at: 0 }] }
@@ -52,6 +57,7 @@ fn Builder.start(edit self, take tag: Tag, at: Size) {
 
   is_foreign = tag.foreign or tag.name is "svg" | "math"
   is_empty = html.is_void(tag.name) or (is_foreign and tag.is_self_closing)
+  if tags.is_cell(tag.name) { @set_aside.push(replace(edit @interrupted, [])) }
   @open.push(Element { tag, at })
   if is_empty { @close_last() }
 }
@@ -63,6 +69,7 @@ fn Builder.close_implied_by(edit self, name: Str) {
     "td" | "th" => @close_inside(["tr", "thead", "tbody", "tfoot", "table"])
     "tr" => @close_inside(["thead", "tbody", "tfoot", "table"])
     "thead" | "tbody" | "tfoot" | "caption" | "colgroup" => @close_inside(["table"])
+    "table" => @close(["table"], tags.is_cell)
     "a" => @end_formatting("a")
     else => {}
   }
@@ -81,6 +88,8 @@ fn Builder.end(edit self, name: Str) {
     @close(tags.headings, tags.is_scope)
   } else if name == "table" or tags.is_table_part(name) {
     @close([name], other => other == "table")
+  } else if name == "li" {
+    @close([name], other => other is "ul" | "ol" or tags.is_scope(other))
   } else if tags.is_block(name) {
     @close([name], tags.is_scope)
   } else {
@@ -116,16 +125,7 @@ fn Builder.add_text(edit self, text: Str) {
   @append(:text(text))
 }
 
-fn Builder.reopen_formatting(edit self) {
-  // Formatting from before a table waits until after it.
-  if @find(["table"], _ => false) is some(depth) {
-    start = @open[depth].at
-    @open.append(@interrupted.filter(element => element.at > start))
-    @interrupted.retain(element => element.at < start)
-  } else {
-    @open.append(replace(edit @interrupted, []))
-  }
-}
+fn Builder.reopen_formatting(edit self) { @open.append(replace(edit @interrupted, [])) }
 
 // The depth of the innermost open element with one of these names, unless a barrier is nearer.
 fn Builder.find(self, names: [Str], is_barrier: fn(Str) -> Bool) -> Size? {
@@ -154,16 +154,17 @@ fn Builder.close_at(edit self, depth: Size) {
 fn Builder.close_from(edit self, depth: Size) {
   while @open.size > depth {
     last = @open[@open.size - 1]
-    if tags.is_formatting(last.tag.name) { @interrupted.insert(0, last.emptied()) }
+
+    // The standard reopens at most three copies of a tag, so one that's never closed can't pile up.
+    copies = @interrupted.count(other => other.tag == last.tag)
+    if tags.is_formatting(last.tag.name) and copies < 3 { @interrupted.insert(0, last.emptied()) }
     @close_last()
   }
 }
 
 fn Builder.close_last(edit self) {
   element = @open.remove(@open.size - 1)
-
-  // Formatting never leaks out of a cell.
-  if tags.is_scope(element.tag.name) { @interrupted.retain(other => other.at < element.at) }
+  if tags.is_cell(element.tag.name) { @interrupted = @set_aside.remove(@set_aside.size - 1) }
   @append(:element(element))
 }
 

@@ -47,6 +47,13 @@ test "what's outside a table's cells goes before it, and a cell needs a table" {
   expect shape("<td>1</td>") == "1"
 }
 
+test "cases that a comparison with Chromium found" {
+  expect shape("<table><b>1<td>2</table>3") == "b(1) table(td(2)) b(3)"
+  expect shape("<table><table><td>1") == "table() table(td(1))"
+  expect shape("<li><ul>1</li>2") == "li(ul(12))"
+  expect shape("<p><b>1</p>".repeat(200)).ends_with(" p(b(b(b(b(1)))))")
+}
+
 expect parse("<div>".repeat(300)) fails NestedTooDeep {}
 
 type Name = p | b | a | font | span | div | li | ul | table | tr | td | h1
