@@ -82,10 +82,26 @@ fn Article.add_element(edit self, element: Element, parent: Style, around: Behin
   own = parent.child(tag, element.at)
   if own.display == :hidden { return none }
 
-  behind = around.inside(own)
+  var behind = around.inside(own)
+  if tag.name == "table" { behind.blocks += column_layers(element.children, own) }
+
   children = @add_nodes(element.children, own, behind)
   layers = if own.layers().any(layer => layer.coat is :color(_)) { some(behind.text) } else { none }
   :part(Part { tag: tag.name, display: own.display, layers, children })
+}
+
+// Which cells a column's background lies behind depends on the table's layout, so it's unreadable.
+fn column_layers(nodes: [Node], parent: Style) -> List<Layer> {
+  var layers = List<Layer>()
+  for node in nodes {
+    if node is :element(element) and element.tag.name is "col" | "colgroup" {
+      column = parent.child(element.tag, element.at)
+      layers += column.layers().map(layer => Layer { ..layer, coat: :color(:unreadable) })
+      layers += column_layers(element.children, column)
+    }
+  }
+
+  layers
 }
 
 fn leaves_no_mark(text: Str) -> Bool {

@@ -59,6 +59,7 @@ test "an inline background isn't behind a block inside it" {
   expect layers(`<span style="background:red;opacity:.5">a<div>b</div></span>`)
     == ["opacity: .5; background: red", "opacity: .5"]
   expect layers(`<span style="background:red;display:inline-block"><div>a`) == ["background: red"]
+  expect layers(`<span style="background:red"><b style="float:right">a`) == [""]
 }
 
 expect read("<style>p \{ color: red }</style>", 16).has_style_sheet

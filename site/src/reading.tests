@@ -56,3 +56,8 @@ test "what can't be evaluated is unknown" {
 expect on_theme("<svg><text>a</text></svg>", :light).status == :unknown
 expect on_theme(`<table background="a.png"><tr><td>a`, :light).status == :unknown
 expect on_theme(`<table background="a.png"><tr><td bgcolor="white">a`, :light).status == :passes
+expect on_theme("<table><colgroup><col bgcolor=navy><tr><td>a", :light).status == :unknown
+expect on_theme("<table><col width=9><tr><td>a", :light).status == :passes
+
+expect on_theme(`<p style="background:#fff url(a)"><b style="background:inherit">a`, :light).status
+  == :unknown

@@ -73,6 +73,7 @@ fn Style.apply(edit self, source: Declaration, parent: Style) {
     "background" | "background-color" => @apply_background(source, parent)
     "opacity" => @opacity = Layer { coat: read_opacity(value, parent) else return, source }
     "display" => @display = read_display(value) else return
+    "float" if value is "left" | "right" and @display != :hidden => @display = :block
     "visibility" if value is "visible" | "hidden" | "collapse" => @is_visible = value == "visible"
     else => if read_obstacle(source) is some((kind, is_on)) { @set_obstacle(kind, is_on, source) }
   }
@@ -81,7 +82,8 @@ fn Style.apply(edit self, source: Declaration, parent: Style) {
 fn Style.apply_background(edit self, source: Declaration, parent: Style) {
   is_shorthand = source.property == "background"
   background = match source.value {
-    "inherit" | "initial" | "unset" => Background {}
+    "inherit" => Background { has_picture: parent.obstacles.has(:picture) }
+    "initial" | "unset" => Background {}
     _ if is_shorthand => ink.read_background(source.value) else return
     else => Background { ink: ink.read(source.value) else return }
   }
