@@ -53,6 +53,8 @@ fn Builder.start(edit self, take tag: Tag, at: Size) {
   if tags.is_table_part(tag.name) and @find(["table"], _ => false) is none { return }
 
   @close_implied_by(tag.name)
+  if tag.name is "tr" | "td" | "th" { @imply("tbody", ["table"], at) }
+  if tag.name is "td" | "th" { @imply("tr", ["thead", "tbody", "tfoot"], at) }
   if not tags.is_block(tag.name) { @reopen_formatting() }
 
   is_foreign = tag.foreign or tag.name is "svg" | "math"
@@ -60,6 +62,11 @@ fn Builder.start(edit self, take tag: Tag, at: Size) {
   if tags.is_cell(tag.name) { @set_aside.push(replace(edit @interrupted, [])) }
   @open.push(Element { tag, at })
   if is_empty { @close_last() }
+}
+
+// Opens an element whose start tag was left out, if one of its `parents` is the innermost.
+fn Builder.imply(edit self, name: Str, parents: [Str], at: Size) {
+  if @find(parents, _ => true) is not none { @open.push(Element { tag: Tag { name }, at }) }
 }
 
 fn Builder.close_implied_by(edit self, name: Str) {

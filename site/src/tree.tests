@@ -16,7 +16,8 @@ test "text is one node across references, comments and stray end tags" {
 test "paragraphs, items and cells close themselves" {
   expect shape("<p>1<p>2<div>3</div>") == "p(1) p(2) div(3)"
   expect shape("<ul><li>1<ul><li>2</ul><li>3</ul>") == "ul(li(1 ul(li(2))) li(3))"
-  expect shape("<table><tr><td>1<td>2<tr><th>3</table>4") == "table(tr(td(1) td(2)) tr(th(3))) 4"
+  expect shape("<table><tr><td>1<td>2<tr><th>3</table>4")
+    == "table(tbody(tr(td(1) td(2)) tr(th(3)))) 4"
   expect shape("<h1>1<h2>2</h3>3") == "h1(1) h2(2) 3"
 }
 
@@ -38,18 +39,18 @@ test "tags that close out of order are untangled" {
 }
 
 test "formatting neither enters nor leaves a table" {
-  expect shape("<table><tr><td><b>1<td>2</table>3") == "table(tr(td(b(1)) td(2))) 3"
-  expect shape("<p><b>1</p><table><tr><td>2</table>3") == "p(b(1)) table(tr(td(2))) b(3)"
+  expect shape("<table><tr><td><b>1<td>2</table>3") == "table(tbody(tr(td(b(1)) td(2)))) 3"
+  expect shape("<p><b>1</p><table><tr><td>2</table>3") == "p(b(1)) table(tbody(tr(td(2)))) b(3)"
 }
 
 test "what's outside a table's cells goes before it, and a cell needs a table" {
-  expect shape("<table><tr><td>1</td><i>2</i></table>") == "i(2) table(tr(td(1)))"
+  expect shape("<table><tr><td>1</td><i>2</i></table>") == "i(2) table(tbody(tr(td(1))))"
   expect shape("<td>1</td>") == "1"
 }
 
 test "cases that a comparison with Chromium found" {
-  expect shape("<table><b>1<td>2</table>3") == "b(1) table(td(2)) b(3)"
-  expect shape("<table><table><td>1") == "table() table(td(1))"
+  expect shape("<table><b>1<td>2</table>3") == "b(1) table(tbody(tr(td(2)))) b(3)"
+  expect shape("<table><table><td>1") == "table() table(tbody(tr(td(1))))"
   expect shape("<li><ul>1</li>2") == "li(ul(12))"
   expect shape("<p><b>1</p>".repeat(200)).ends_with(" p(b(b(b(b(1)))))")
 }
