@@ -29,8 +29,15 @@ test "color is inherited until something sets it, and a link sets it" {
     a<p style="color:red"><i>b</i><i style="color:nonsense">c</i><a href="/">d</a>
     <a href="/" style="color:inherit">e</a><font color="blue" style="color:green">f</font></p>g
     """
-  expect color_sources(source)
-    == ["theme", "color: red", "color: red", "<a>", "color: red", "color: green", "theme"]
+  expect color_sources(source) == [
+    "theme",
+    "color: red",
+    "color: red",
+    "default color of <a>",
+    "color: red",
+    "color: green",
+    "theme",
+  ]
 }
 
 expect color_sources(`<p style="-webkit-text-fill-color:red"><b style="color:blue">a`)

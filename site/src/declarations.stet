@@ -13,18 +13,14 @@ pub data Declaration { property: Text, value: Text, origin: Origin, tag: Text, a
 // How it's written in the article.
 pub fn Declaration.text(self) -> Text {
   match @origin {
-    :browser => "<{@tag}>"
+    :browser => "default {@property} of <{@tag}>"
     :attribute(name, value) => "{name}=\"{value}\""
     :style | :important => "{@property}: {@value}"
   }
 }
 
 // Two declarations are the same one, repeated, if they differ only in spaces and capitals.
-pub fn Declaration.key(self) -> Text {
-  if @origin is :browser { return "<{@tag}> {@property}" }
-
-  @text().lower_ascii().words().list().join("")
-}
+pub fn Declaration.key(self) -> Text { @text().lower_ascii().words().list().join("") }
 
 // A later one overrides an earlier one.
 pub fn of(tag: Tag, at: Size) -> List<Declaration> {

@@ -25,6 +25,9 @@ pub fn for_group(group: Group, source: Str, audit: Audit, settings: Settings) ->
       panic("an edit adds no tags")
     }
 
+    // Rewriting a badly broken style can change what's hidden.
+    if content.runs.size != audit.rows.size { return none }
+
     outcome = compare(audit.rows, Audit(content.runs, settings).rows)
     if outcome.cleared == 0 { return none }
 
@@ -98,7 +101,7 @@ fn recoat(layers: [Layer], culprits: Map<Int, Layer>, coat: Coat) -> List<Layer>
 }
 
 fn compare(before: [Row], after: [Row]) -> Outcome {
-  require before.size == after.size
+  proved require before.size == after.size
 
   // An edit that's said to add nothing never makes a passing run stop passing.
   claim if result.added == 0 {

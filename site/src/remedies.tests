@@ -39,6 +39,10 @@ test "an unknown run that turns out to be too faint counts as added" {
   expect offers(`<p style="background:url(a);color:#fff">a`) == ["Remove it. Clears 1, but adds 1"]
 }
 
+test "an edit that would uncover hidden text isn't offered" {
+  expect offers(`<p style="color:#000;a:b\ ;font-size:0">a<b style="font-size:9pt">b`) == []
+}
+
 table Markup | html: Str {
   text       | "a"
   gray       | `<font color="gray">`

@@ -21,7 +21,8 @@ test "a tag keeps its other attributes and declarations" {
 test "old attributes and a browser's defaults can be changed too" {
   expect edited("<font color=red size=2>1", `color="red"`, :remove) == `<font size="2">1`
   expect edited("<font color=red>1", `color="red"`, :set_value("#111")) == `<font color="#111">1`
-  expect edited("<a href=x>1", "<a>", :set_value("#111")) == `<a href="x" style="color: #111">1`
+  expect edited("<a href=x>1", "default color of <a>", :set_value("#111"))
+    == `<a href="x" style="color: #111">1`
 }
 
 expect edited("<b style=background:red>1", "background: red", :set_text_color("#000"))
