@@ -11,3 +11,8 @@
 
 /* Stripes stand for a color that can't be worked out. */
 .hatched { background-image: repeating-linear-gradient(135deg, #8884 0 6px, #8881 6px 12px); }
+
+/* Whatever is scrolled to stays clear of the layers, which are fixed to the bottom here. */
+@media (width < 60rem) or (height < 34rem) {
+  :root:has(.tracer) { scroll-padding-block: 4rem 50dvh; }
+}

@@ -26,7 +26,7 @@ view Page() {
       <img src="/icon.svg" alt="" width="34" height="34"/>
       <hgroup>
         <h1>"Article Contrast Tracer"</h1>
-        <p>"Find the text that's hard to read, and the style that made it so."</p>
+        <p class="wide-only">"Find the text that's hard to read, and the style that made it so."</p>
       </hgroup>
       <TargetControls/>
       <SiteControls/>

@@ -7,6 +7,8 @@ import ./groups
 import ./settings { Settings }
 
 pub const sample: Str = embed "sample.html"
+
+// The style sheets have this query too.
 const one_column = "(width < 60rem) or (height < 34rem)"
 
 pub table Pane | label: Str {
@@ -92,13 +94,13 @@ pub fn choose(next: Settings) { @saved_settings.set(next) }
 
 pub fn show(next: Pane) { @pane = next }
 
-pub fn select(spot: Spot) {
+pub fn select(spot: Spot, is_from_list: Bool = false) {
   @selection = Selection { spot, run_count: @content.runs.size }
 
-  // In one column, the run and its group can't both be in view.
-  if Window.matches_media(one_column) { return }
-  Window.scroll_into_view(id_of(spot))
-  Window.scroll_into_view("open-group")
+  // In one column, the run and its group can't both be in view, so stay with what was clicked.
+  shows_both = not Window.matches_media(one_column)
+  if shows_both or not is_from_list { Window.scroll_into_view(id_of(spot)) }
+  if shows_both or is_from_list { Window.scroll_into_view("open-group") }
 }
 
 // Moves through the findings in the order in which they're listed, and wraps around.

@@ -70,8 +70,8 @@ q { display: block; overflow: hidden; color: var(--muted-foreground); text-overf
   .verdict { gap: 0.4rem; padding: 0.7rem 3rem 0 1rem; }
   .verdict .ratio { float: left; margin-right: 0.7rem; font-size: 1.75rem; line-height: 1.5; }
   .ruling { font-size: 0.8125rem; }
-  .fan { padding: 0.6rem 1.5rem 2.6rem; }
-  .legend { left: 0; }
+  .fan { padding: 0.6rem 1.5rem 1.5rem; }
+  .legend { position: static; padding-bottom: 0.35rem; }
   .leaf { min-height: 0; }
   .swatch { height: 2.5rem; }
   .swatch span { font-size: 1.4rem; }

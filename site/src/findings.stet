@@ -40,7 +40,7 @@ view GroupCard(group: Group) {
     <button
       class="plain heading"
       aria-expanded={@is_open}
-      on.click={if @is_open { desk.close_group() } else { desk.select(@first) }}
+      on.click={if @is_open { desk.close_group() } else { desk.select(@first, is_from_list: true) }}
     >
       <Specimen spot={@first}/>
       <span class="name">
@@ -80,7 +80,11 @@ view Specimen(spot: Spot) {
 view Member(spot: Spot) {
   row = desk.results.rows[spot.run]
 
-  <button class="plain member" aria-pressed={desk.selected == spot} on.click={desk.select(spot)}>
+  <button
+    class="plain member"
+    aria-pressed={desk.selected == spot}
+    on.click={desk.select(spot, is_from_list: true)}
+  >
     <span class="theme">{spot.theme.label}</span>
     <span class="words">{row.run.words()}</span>
     <span class="figure">{row.on(spot.theme).ratio_text()}</span>

@@ -93,7 +93,7 @@ view RunText(spot: Spot) {
     id={desk.id_of(spot)}
     role="button"
     tabindex={if result.status == :passes { -1 } else { 0 }}
-    data-tip={result.ratio_text()}
+    data-tip={result.summary()}
     class="run {result.status.name}"
     class.selected={desk.selected == spot}
     class.related={desk.related.has(spot)}

@@ -37,6 +37,10 @@ pub fn Reading.ratio_text(self) -> Text {
   if @ratio() is some(ratio) { "{ratio}:1" } else { "Unknown" }
 }
 
+pub fn Reading.summary(self) -> Text {
+  if @status == :unknown { @status.label } else { "{@status.label}, {@ratio_text()}" }
+}
+
 pub fn effects(layers: [Layer], colors: ThemeColors) -> List<Effect> {
   layers.map(layer => effect(layer.coat, colors))
 }

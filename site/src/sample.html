@@ -1,5 +1,5 @@
 <div style="background: linear-gradient(120deg, #0f766e, #fbbf24)">
-  <h1 style="color: white">We're moving to Harbor Street</h1>
+  <h1 style="color: white">Hello, Harbor Street</h1>
 </div>
 <p style="color: #a6a6a6; font-size: 10pt">Priya Nair, Facilities · 3 minute read</p>
 <p>After eleven years at Mill Road, we open our new doors on <b>Monday, March 1</b>.</p>

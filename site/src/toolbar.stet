@@ -26,6 +26,7 @@ pub view Toolbar() {
     >
       view label(pane) { {pane.label} }
     </tabs.Tabs>
+    if desk.source == desk.sample { <span class="badge wide-only">"Sample article"</span> }
     <div class="tools">
       <button class="ghost wide-only" disabled={desk.grouped.is_empty()} on.click={desk.step(1)}>
         <Icon name={icons.scan_search}/>
