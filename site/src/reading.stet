@@ -20,10 +20,12 @@ pub type Reading {
 pub fn Reading.new(run: Run, theme: Theme, settings: Settings) -> Reading {
   colors = settings.site.colors(theme)
   backdrop = blend.flatten(Rgb(colors.page), effects(run.layers, colors))
-  background = backdrop.seen()
   text = backdrop.under(effect(style.winning_color(run.colors), colors)).seen()
+  judged(text, backdrop.seen(), settings.targets.for_font(run.font))
+}
+
+fn judged(text: Rgb?, background: Rgb?, target: Ratio) -> Reading {
   exact = measure(text, background)
-  target = settings.targets.for_font(run.font)
   Reading { text, background, target, exact, status: contrast.judge(exact, target) }
 }
 
