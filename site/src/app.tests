@@ -19,6 +19,13 @@ test "the page opens on a sample, with its hard-to-read runs underlined" {
   expect tab.texts(css(".dark .score li")) == ["8 below target", "1 unknown", "18 passing"]
 }
 
+test "a theme's bar is divided as its runs are" {
+  tab = open_tab("/")
+  expect tab.attribute(css(".dark .shares .below"), "style") == "flex-grow: 8;"
+  expect tab.attribute(css(".dark .shares .unknown"), "style") == "flex-grow: 1;"
+  expect tab.attribute(css(".dark .shares .passes"), "style") == "flex-grow: 18;"
+}
+
 test "the preview draws a run in the colors and size that were measured" {
   tab = open_with(`<p style="background:rgba(255,0,0,.2);color:rgba(0,0,255,.6);font-size:15pt">a`)
   style = tab.attribute(css(".light .run"), "style") else ""

@@ -1,5 +1,6 @@
 // The colors and ratios here were worked out separately, from WCAG's formula.
 import test_tabs { css, open_tab }
+import ./page_helpers { open_with }
 
 with test_tabs
 
@@ -33,4 +34,19 @@ test "the keyboard opens the layers, and closing them gives the focus back" {
   expect tab.texts(css(".ratio")) == ["4.47:1"]
   tab.click("Close the layers")
   expect tab.count(css(".tracer")) == 0 and tab.is_focused(gray)
+}
+
+test "the chips show what's covered, faded and overridden" {
+  tab = open_with("""
+    <div style="background:url(a);color:red"><p style="background:#fff">
+    <b style="opacity:.8;background:#00f3;color:#000">a
+    """)
+  tab.click(css(".dark .run"))
+  expect tab.texts(css(".leaf h3"))
+    == ["Page", "<div> covered", "<p> solid", "<b> fades to 80%", "<b> 20% tint", "Text from <b>"]
+  expect tab.texts(css(".outcome"))
+    == ["#16181d", "unknown", "#ffffff", "#ffffff", "#d6d6ff", "#333333"]
+  expect tab.texts(css(".leaf del")) == ["color: red"]
+  expect tab.attribute(css(".leaf:nth-child(5) .swatch span"), "style")
+    == "background-color: rgba(0, 0, 255, 0.2);"
 }

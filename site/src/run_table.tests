@@ -18,3 +18,14 @@ test "each run has one row, with a result for each theme" {
   tab.click(css(".result.below"))
   expect tab.texts(css(".tracer.dark q")) == ["Body"]
 }
+
+test "each theme's column sorts by its own ratios" {
+  tab = open_with(
+    `<p style="color:gray">Gray<p style="color:black">Black<p style="color:white">White`
+  )
+  tab.click("All runs")
+  tab.click("Light")
+  expect tab.texts(css("tbody tr > :first-child")) == ["White", "Gray", "Black"]
+  tab.click("Dark")
+  expect tab.texts(css("tbody tr > :first-child")) == ["Black", "Gray", "White"]
+}
