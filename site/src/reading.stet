@@ -25,12 +25,11 @@ pub fn Reading.new(run: Run, theme: Theme, settings: Settings) -> Reading {
 }
 
 fn judged(text: Rgb?, background: Rgb?, target: Ratio) -> Reading {
-  exact = measure(text, background)
-  Reading { text, background, target, exact, status: contrast.judge(exact, target) }
-}
+  (some(front), some(back)) = (text, background)
+    else return Reading { text, background, target, exact: none, status: :unknown }
 
-fn measure(text: Rgb?, background: Rgb?) -> ExactRatio? {
-  contrast.between(try text, try background)
+  exact = contrast.between(front, back)
+  Reading { text, background, target, exact, status: contrast.judge(exact, target) }
 }
 
 pub fn Reading.ratio(self) -> Ratio? { contrast.round_down(try @exact) }
