@@ -121,8 +121,12 @@ fn Builder.end_formatting(edit self, name: Str) {
 
     children = replace(edit moved[0].children, [])
     moved.insert(1, Element { ..@open[depth].emptied(), children })
+
+    // Only the formatting that was around the block is reopened around it.
+    waiting = replace(edit @interrupted, [])
     @close_at(depth)
     @reopen_formatting()
+    @interrupted = waiting
     @open.append(moved)
   }
 }
