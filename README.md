@@ -43,7 +43,7 @@ All that's drawn is only tested, by page tests that read it back.
 - **Nothing is laid out,** so an element that overlaps another isn't noticed. A text shadow earns no credit, and a list's bullets aren't measured.
 - **A finding's cause** is a declaration whose removal would cure it, or failing that one whose removal would help, or any that shows. Of those, it's the one that the most findings share. Declarations are the same if they differ only in spaces and capitals, so `#000` and `black` make two groups.
 - **An edit** changes a declaration only in the tags behind that group's findings. Those tags are written out again with double quotes, and the rest of the HTML stays as it was.
-- HTML that's nested 250 deep is refused.
+- Once tags are nested 250 deep, the rest of the article is unknown.
 
 ## The code
 

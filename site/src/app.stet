@@ -49,10 +49,6 @@ view Page() {
 view Stage() {
   if desk.pane == :html {
     <Editor/>
-  } else if desk.is_too_deep {
-    <p class="empty" role="alert">
-      "This HTML is nested too deeply to check. Look for tags that are opened again and again, and never closed."
-    </p>
   } else if desk.content.runs.is_empty() {
     <p class="empty">"There's no text to check. Paste an article's HTML to begin."</p>
   } else if desk.pane == :runs {

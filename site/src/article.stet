@@ -1,5 +1,6 @@
 // Turns HTML into runs of text, each with all that it inherits. Nothing here depends on the theme.
 import unicode
+import ./declarations { Declaration }
 import ./font { Font }
 import ./style { Display, Layer, Style }
 import ./tree { Element, Node }
@@ -59,6 +60,7 @@ fn Article.add_nodes(edit self, nodes: [Node], parent: Style, behind: Behind) ->
     piece = match node {
       :text(text) => @add_text(text, parent, behind)
       :element(element) => @add_element(element, parent, behind)
+      :untraced(tag, texts) => @add_untraced(tag, texts)
     }
 
     pieces.push(piece else continue)
@@ -88,6 +90,14 @@ fn Article.add_element(edit self, element: Element, parent: Style, around: Behin
   children = @add_nodes(element.children, own, behind)
   layers = if own.layers().any(layer => layer.coat is :color(_)) { some(behind.text) } else { none }
   :part(Part { tag: tag.name, display: own.display, layers, children })
+}
+
+fn Article.add_untraced(edit self, tag: Str, texts: [Text]) -> Piece? {
+  source = Declaration { property: "", value: "", origin: :too_deep, tag, at: 0 }
+  behind = Behind { text: [Layer { coat: :distortion, source }] }
+  nodes = texts.map(text => Node.text("{text} "))
+  children = @add_nodes(nodes, Style { font: Font { points: none } }, behind)
+  :part(Part { tag: "div", display: :block, layers: behind.text, children })
 }
 
 // Which cells a column's background lies behind depends on the table's layout, so it's unreadable.

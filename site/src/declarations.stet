@@ -5,7 +5,8 @@ import html/css_syntax
 import ./tags
 
 // Where a declaration comes from. They're in the order in which each overrides the one before.
-pub type Origin = browser | attribute(name: Text, value: Text) | style | important
+// `too_deep` stands in for all those that were nested too deeply to read.
+pub type Origin = browser | attribute(name: Text, value: Text) | style | important | too_deep
 
 // `property` and `value` are in lower case. `at` is the offset of the element's start tag.
 pub data Declaration { property: Text, value: Text, origin: Origin, tag: Text, at: Size }
@@ -16,6 +17,7 @@ pub fn Declaration.text(self) -> Text {
     :browser => "default {@property} of <{@tag}>"
     :attribute(name, value) => "{name}=\"{value}\""
     :style | :important => "{@property}: {@value}"
+    :too_deep => "tags nested too deeply"
   }
 }
 

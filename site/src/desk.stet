@@ -1,7 +1,7 @@
 // The article that's being checked, and all that's worked out from it.
 import storage
 import extra/undo
-import ./article { Article }
+import ./article
 import ./audit { Audit, Spot }
 import ./groups
 import ./settings { Settings }
@@ -34,10 +34,7 @@ live saved_settings = storage.slot("settings", Settings {})
 pub live chosen = @saved_settings.value
 live base_pixels = @chosen.site.base_pixels
 
-live parsed: Article? = article.read(@source, @base_pixels) catch _ { none }
-
-pub live is_too_deep = @parsed is none
-pub live content = @parsed else Article {}
+pub live content = article.read(@source, @base_pixels)
 pub live results = Audit(@content.runs, @chosen)
 
 pub live selected: Spot? = if @selection?.run_count == @content.runs.size {

@@ -54,18 +54,20 @@ test "an article with no text isn't called fine" with test_tabs {
   expect tab.is_visible("Nothing has been checked yet.")
 }
 
-test "an article that's nested too deeply isn't called fine" with test_tabs {
+test "text that's nested too deeply is unknown" with test_tabs {
   tab = open_tab("/")
-  tab.paste(css(".top h1"), "<div>a".repeat(300))
-  expect tab.has_text(css(".stage"), "nested too deeply")
-  expect tab.is_visible("Nothing has been checked yet.")
+  tab.paste(css(".top h1"), "Traced" + "<div>".repeat(300) + "Lost")
+  expect tab.texts(css(".light .run.passes")) == ["Traced"]
+  expect tab.texts(css(".light .run.unknown")) == ["Lost"]
+  tab.click(css(".heading code", text: "tags nested too deeply"))
+  expect tab.has_text(css(".remedies"), "No one edit was found")
 }
 
 test "a style sheet gets a warning" with test_tabs {
   expect open_with("<style></style>a").has_text(css(".alert"), "Only inline styles are checked")
 }
 
-test "the deepest article that's taken is drawn in full" with test_tabs {
+test "the deepest article that's traced is drawn in full" with test_tabs {
   tab = open_tab("/")
   depth = tree.deepest_nesting - 1
   tab.paste(css(".top h1"), "<div>a".repeat(depth))

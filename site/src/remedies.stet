@@ -21,9 +21,7 @@ pub fn for_group(group: Group, source: Str, audit: Audit, settings: Settings) ->
   culprits = culprits_of(group, audit)
   remedies = proposals(group, culprits, audit, settings).filter_map(change => {
     edited = rewrite.apply(source, culprits.values().map(layer => layer.source), change)
-    content = article.read(edited, settings.site.base_pixels) catch _ {
-      panic("an edit adds no tags")
-    }
+    content = article.read(edited, settings.site.base_pixels)
 
     // Rewriting a badly broken style can change what's hidden.
     if content.runs.size != audit.rows.size { return none }
@@ -60,7 +58,7 @@ fn proposals(
 ) -> List<Change> {
   var changes = List<Change>()
   culprit = culprits.values().first() else return changes
-  if culprit.source.origin is not :browser { changes.push(:remove) }
+  if culprit.source.origin is not :browser | :too_deep { changes.push(:remove) }
 
   candidates = if culprit.coat is :color(:theme_link) {
     nearby.shades(Paint { rgb: Rgb(settings.site.light.link) })

@@ -3,11 +3,11 @@
 import html { Tag }
 import ./tags
 
+// Nesting has a limit so that walking the tree can't overflow the stack.
 pub const deepest_nesting = 250
 
-pub type NestedTooDeep {}
-
-pub type Node = text(Text) | element(Element)
+// `untraced` has all the text that follows the tag where the nesting got too deep.
+pub type Node = text(Text) | element(Element) | untraced(tag: Text, texts: List<Text>)
 
 // `at` is the offset of the start tag. An element that was reopened shares its original's.
 pub data Element { tag: Tag, at: Size, children: List<Node> = [] }
@@ -24,7 +24,7 @@ type Builder {
 pub fn parse(source: Str) -> List<Node> {
   var builder = Builder { open: [Element { tag: Tag { name: "" }, at: 0 }] }
   var tokens = html.tokenizer(source)
-  loop {
+  while builder.open.size <= deepest_nesting {
     at = tokens.position
     token = tokens.next() else break
     match token {
@@ -33,12 +33,29 @@ pub fn parse(source: Str) -> List<Node> {
       :text(text) => builder.add_text(text)
       :comment(_) => {}
     }
-
-    if builder.open.size > deepest_nesting { fail NestedTooDeep {} }
   }
 
+  innermost = copy builder.open[builder.open.size - 1].tag.name
   builder.close_from(1)
+  rest = texts_in(source[tokens.position..])
+  if not rest.is_empty() { builder.append(:untraced(innermost, rest)) }
+
   builder.open.remove(0).children
+}
+
+fn texts_in(source: Str) -> List<Text> {
+  var texts = List<Text>(), continues = false, is_code = false
+  for token in html.tokens(source) {
+    if token is :text(text) and not is_code {
+      if continues { texts[texts.size - 1].add(text) } else { texts.push(text) }
+      continues = true
+    } else if token is :start(_) | :end(_) {
+      continues = false
+      is_code = token is :start(tag) and tag.name is "script" | "style"
+    }
+  }
+
+  texts
 }
 
 // The tokenizer passes over `</>` without a token.

@@ -2,6 +2,7 @@ fn outline(nodes: [Node]) -> Text {
   parts = nodes.map(node => match node {
     :text(text) => text
     :element(element) => "{element.tag.name}({outline(element.children)})"
+    :untraced(_, texts) => "untraced({texts.join(" ")})"
   })
 
   parts.join(" ")
@@ -56,7 +57,11 @@ test "cases that a comparison with Chromium found" {
   expect shape("<p><b>1</p>".repeat(200)).ends_with(" p(b(b(b(b(1)))))")
 }
 
-expect parse("<div>".repeat(300)) fails NestedTooDeep {}
+test "text that's nested too deeply is kept, but not traced" {
+  deep = "<div>".repeat(250)
+  expect shape(deep) == "div(".repeat(250) + ")".repeat(250)
+  expect shape("{deep}1&amp;2<script>x</script><b>3").ends_with(") untraced(1&2 3)")
+}
 
 type Name = p | b | a | font | span | div | li | ul | table | tr | td | h1
 type Piece = open(Name) | close(Name) | letter
