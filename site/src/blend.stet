@@ -51,7 +51,7 @@ pub fn flatten(page: Rgb, effects: [Effect]) -> Backdrop {
 }
 
 // The innermost layer goes on last, over the blend of all those around it.
-spec fn nested(page: Rgb, effects: [Effect]) -> Backdrop {
+pub spec fn nested(page: Rgb, effects: [Effect]) -> Backdrop {
   innermost = effects.last() else return Backdrop { surface: page }
   nested(page, effects[..effects.size - 1]).under(innermost)
 }

@@ -15,8 +15,16 @@ pub table Status | label: Str {
   passes         | "Passes"
 }
 
-// WCAG 2's contrast ratio.
+// WCAG 2's contrast ratio is the lighter color's luminance over the darker's, each with 0.05 added.
+pub spec fn wcag_ratio(a: Rgb, b: Rgb) -> F64 {
+  lighter = max(a.luminance() + 0.05, b.luminance() + 0.05)
+  darker = min(a.luminance() + 0.05, b.luminance() + 0.05)
+  min(lighter / darker, 21.0)
+}
+
 pub fn between(a: Rgb, b: Rgb) -> ExactRatio {
+  claim result == wcag_ratio(a, b)
+
   (first, second) = (a.luminance() + 0.05, b.luminance() + 0.05)
 
   // A blend of whites can come out one bit over 1.

@@ -27,3 +27,14 @@ test "the ratio agrees with Stet's own" (first: (u8, u8, u8), second: (u8, u8, u
   (a, b) = (colors.rgb(first.0, first.1, first.2), colors.rgb(second.0, second.1, second.2))
   expect (between(Rgb(a), Rgb(b)) - palette.contrast(a, b)).abs() < 0.001
 }
+
+// The claims take luminance as given. These ratios were worked out separately, to 28 digits.
+test "each channel has WCAG's weight and curve" {
+  (color, ratio) = each(
+    ("#ff0000", 3.998476770753998),
+    ("#00ff00", 1.372190277051751),
+    ("#0000ff", 8.592471358428805),
+    ("#0a0b0c", 19.69826587515174),
+  )
+  expect (between(rgb(color), rgb("white")) - ratio).abs() < 1e-12
+}

@@ -1,6 +1,6 @@
 // Measures one run of text on one theme.
 import ./article { Run }
-import ./blend { Effect }
+import ./blend { Backdrop, Effect }
 import ./contrast { ExactRatio, Ratio, Status }
 import ./paint { Paint, Rgb }
 import ./settings { Settings, Theme, ThemeColors }
@@ -16,12 +16,47 @@ pub type Reading {
 }
   claim (@status == :unknown) == (@text is none or @background is none)
   claim @status == contrast.judge(@exact, @target)
+  claim if @text is some(text) and @background is some(background) {
+    @exact is some(exact) and exact == contrast.wcag_ratio(text, background)
+  }
 
 pub fn Reading.new(run: Run, theme: Theme, settings: Settings) -> Reading {
+  spec asked_for = if theme == :light { settings.site.light } else { settings.site.dark }
+  claim identical(result.background, behind(run, asked_for).seen())
+  claim identical(result.text, behind(run, asked_for).under(lettering(run, asked_for)).seen())
+  claim result.target == settings.targets.for_font(run.font)
+
+  // Nobody is given a verdict on text that's filtered, or that lies straight on a picture.
+  claim if any layer in run.layers { layer.coat is :distortion } { result.status == :unknown }
+  claim if run.layers.last()?.coat is some(:color(:unreadable)) { result.status == :unknown }
+
   colors = settings.site.colors(theme)
   backdrop = blend.flatten(Rgb(colors.page), effects(run.layers, colors))
   text = backdrop.under(effect(style.winning_color(run.colors), colors)).seen()
   judged(text, backdrop.seen(), settings.targets.for_font(run.font))
+}
+
+// The theme's page, under all of the run's layers in nesting order.
+pub spec fn behind(run: Run, colors: ThemeColors) -> Backdrop {
+  blend.nested(Rgb(colors.page), run.layers.map(layer => meaning(layer.coat, colors)))
+}
+
+// Text is painted in the innermost color that it inherits, or else in the theme's.
+spec fn lettering(run: Run, colors: ThemeColors) -> Effect {
+  if run.colors.is_empty() { return :fill(Paint { rgb: Rgb(colors.text), alpha: 1.0 }) }
+
+  meaning(run.colors[run.colors.size - 1].coat, colors)
+}
+
+spec fn meaning(coat: Coat, colors: ThemeColors) -> Effect {
+  match coat {
+    :color(:paint(paint)) => :fill(paint)
+    :color(:theme_text) => :fill(Paint { rgb: Rgb(colors.text), alpha: 1.0 })
+    :color(:theme_link) => :fill(Paint { rgb: Rgb(colors.link), alpha: 1.0 })
+    :color(_) => :picture
+    :opacity(opacity) => :fade(opacity)
+    :distortion => :distortion
+  }
 }
 
 fn judged(text: Rgb?, background: Rgb?, target: Ratio) -> Reading {
@@ -32,7 +67,16 @@ fn judged(text: Rgb?, background: Rgb?, target: Ratio) -> Reading {
   Reading { text, background, target, exact, status: contrast.judge(exact, target) }
 }
 
-pub fn Reading.ratio(self) -> Ratio? { contrast.round_down(try @exact) }
+// The ratio that's shown, which is on the same side of the target as the one that was measured.
+pub fn Reading.ratio(self) -> Ratio? {
+  claim (result is none) == (@status == :unknown)
+  claim if result is some(shown) { (shown >= @target) == (@status == :passes) }
+  claim if @exact is some(exact) { result == contrast.round_down(exact) }
+
+  exact = try @exact
+  proof contrast.shown_ratio_agrees_with_status(exact, @target)
+  contrast.round_down(exact)
+}
 
 pub fn Reading.ratio_text(self) -> Text {
   if @ratio() is some(ratio) { "{ratio}:1" } else { "Unknown" }

@@ -37,6 +37,12 @@ test "a blend isn't rounded up to a color that would pass" {
     == "#020202 on #757575, 4.50:1, passes"
 }
 
+test "the colors that come nearest to 4.5 on white fall on their own sides of it" {
+  // Their ratios are 4.49999985 and 4.50000064.
+  expect summary(`<p style="color:#9a6c5a">a`, :light) == "#9a6c5a on #ffffff, 4.49:1, below"
+  expect summary(`<p style="color:#7c7290">a`, :light) == "#7c7290 on #ffffff, 4.50:1, passes"
+}
+
 test "what can't be evaluated is unknown" {
   style = each(
     "background:url(a.png)",
