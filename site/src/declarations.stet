@@ -4,6 +4,8 @@ import html { Tag }
 import html/css_syntax
 import ./tags
 
+const punctuation = ascii_set(":,/()=\"")
+
 // Where a declaration comes from. They're in the order in which each overrides the one before.
 // `too_deep` stands in for all those that were nested too deeply to read.
 pub type Origin = browser | attribute(name: Text, value: Text) | style | important | too_deep
@@ -21,8 +23,18 @@ pub fn Declaration.text(self) -> Text {
   }
 }
 
-// Two declarations are the same one, repeated, if they differ only in spaces and capitals.
-pub fn Declaration.key(self) -> Text { @text().lower_ascii().words().list().join("") }
+// Two declarations are the same one, repeated, if they differ only in spaces and capitals. A space
+// that parts two words or numbers counts, since rgb(20 0 200) isn't rgb(200 20 0).
+pub fn Declaration.key(self) -> Text {
+  var key = "", follows_word = false
+  for word in @text().lower_ascii().words() {
+    if follows_word and not punctuation.has(word[0]) { key.push(' ') }
+    key.add(word)
+    follows_word = not punctuation.has(word[word.size - 1])
+  }
+
+  key
+}
 
 // A later one overrides an earlier one.
 pub fn of(tag: Tag, at: Size) -> List<Declaration> {

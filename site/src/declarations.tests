@@ -21,6 +21,12 @@ test "spaces and capitals don't make a different declaration" {
   expect keys == ["color:rgb(1,2,3)", "color:rgb(1,2,3)"]
 }
 
+test "a space between two numbers does make a difference, but not how wide it is" {
+  keys =
+    found_in(`<p style="color:rgb( 20  0 200 / .5 );color:rgb(200 20 0/.5)">`).map(it => it.key())
+  expect keys == ["color:rgb(20 0 200/.5)", "color:rgb(200 20 0/.5)"]
+}
+
 expect values(`<font size="+2">`) == ["x-large"]
 expect values(`<font size="2">`) == ["small"]
 expect values(`<td bgcolor="chucknorris">`) == ["unknown()"]

@@ -12,6 +12,11 @@ test "a declaration that's repeated is one group, and the largest is first" {
   expect groups_in(source) == ["color: black = 1 dark, 2 dark", "color: #aaa = 0 light"]
 }
 
+test "two colors that have the same digits are two groups" {
+  expect groups_in(`<p style="color:rgb(20 0 200)">a<p style="color:rgb(200 20 0)">b`)
+    == ["color: rgb(20 0 200) = 0 dark", "color: rgb(200 20 0) = 1 dark"]
+}
+
 test "different colors that fail on one background have that in common" {
   source = `<p style="background:#444"><i style="color:navy">a</i><i style="color:maroon">b</i>`
   expect groups_in(source) == ["background: #444 = 0 light, 0 dark, 1 light, 1 dark"]
