@@ -41,7 +41,13 @@ All that's drawn is only tested, by page tests that read it back.
 - **Inline styles are read,** with old attributes such as `bgcolor` and `<font>`, and the defaults of tags such as `<a>` and `<mark>`. Style sheets and classes aren't, and an article that has a sheet gets a warning. A value that isn't CSS is ignored, as in a browser.
 - **Unknown** covers pictures, gradients, `var()` and `calc()` in colors, most system colors, filters, blend modes, masks, inset shadows, absolute positions, the backgrounds of a table's columns, and SVG text.
 - **Nothing is laid out,** so an element that overlaps another isn't noticed. A text shadow earns no credit, and a list's bullets aren't measured.
-- **A finding's cause** is a declaration whose removal would cure it, or failing that one whose removal would help, or any that shows. Of those, it's the one that the most findings share. Declarations are the same if they differ only in spaces and capitals, so `#000` and `black` make two groups.
+- **A finding's cause** is a declaration that shows: the text's color, or a layer that nothing solid covers. If there's none, it's the site's own colors.
+  - If the run is unknown, the *suspects* are those that can't be evaluated.
+  - Otherwise the run is measured again with each one left out. The suspects are those without which it passes, or failing that those without which its ratio rises, or else all of them.
+  - A run that has the same colors on both themes is taken to be written for a light page, so both of its findings are tried on the light theme. Navy on `background: #444` is one group, though leaving that background out cures only the light finding.
+  - Of the suspects, the cause is the one that the most findings suspect. A tie goes to the one nearest the text.
+  - Leaving a declaration out only takes away what it paints. Unlike deleting it from the HTML, that doesn't bring back a background, opacity or text fill that it overrode, or change a `currentcolor` background. An edit's counts do come from the edited HTML.
+- **Declarations are the same** if they differ only in capitals and in spaces that CSS ignores, so `#000` and `black` make two groups.
 - **An edit** changes a declaration only in the tags behind that group's findings. Those tags are written out again with double quotes, and the rest of the HTML stays as it was.
 - Once tags are nested 250 deep, the rest of the article is unknown.
 

@@ -2,49 +2,113 @@
 import ./article { Run }
 import ./audit { Row }
 import ./blend
-import ./declarations { Declaration }
 import ./reading { Reading }
 import ./settings { Settings, Theme, ThemeColors }
-import ./style { Layer }
+import ./style { Coat, Layer }
 
-// The likeliest comes first. There are none if the theme's own colors are all that shows.
-pub fn suspects(row: Row, theme: Theme, settings: Settings) -> List<Declaration> {
+// What leaving a declaration out does for a run, from the least good to the most.
+pub type Relief = no_help | helps | cures
+
+// The nearest to the text comes first. There are none if the theme's own colors are all that shows.
+pub fn suspects(row: Row, theme: Theme, settings: Settings) -> List<Layer> {
+  claim every layer in result { is_suspect(layer, row, theme, settings) }
+  claim every layer: Layer {
+    if is_suspect(layer, row, theme, settings) {
+      any found in result { identical(found, layer) }
+    }
+  }
+
   showing = showing_layers(row.run, settings.site.colors(theme))
-  ratio = row.on(theme).exact
-    else return sources(showing.filter(layer => layer.coat is :distortion | :color(:unreadable)))
+  if row.on(theme).status == :unknown {
+    return showing.filter(layer => layer.coat is :distortion | :color(:unreadable))
+  }
+
+  trials = showing.map(layer => (layer, Int(relief(layer, row, theme, settings))))
+  best = trials.map(trial => trial.1).max()
+  prove every layer in showing {
+    best is some(most) and Int(relief(layer, row, theme, settings)) <= most
+  }
+
+  trials.filter(trial => trial.1 == best).map(trial => trial.0)
+}
+
+// A suspect shows. It can't be evaluated if the run is unknown, and otherwise no other that shows
+// would do more good by being left out.
+pub spec fn is_suspect(layer: Layer, row: Row, theme: Theme, settings: Settings) -> Bool {
+  if not shows(layer, row.run) { return false }
+  if row.on(theme).status == :unknown { return layer.coat is :distortion | :color(:unreadable) }
+
+  every other: Layer {
+    if shows(other, row.run) {
+      Int(relief(other, row, theme, settings)) <= Int(relief(layer, row, theme, settings))
+    }
+  }
+}
+
+// Measures the run again without the colors and layers that come from this layer's declaration.
+pub fn relief(layer: Layer, row: Row, theme: Theme, settings: Settings) -> Relief {
+  spec judged_on = if theme == :dark and row.dark != row.light { Theme.dark } else { Theme.light }
+  spec after = Reading(without(row.run, layer.source.key()), judged_on, settings)
+  spec rises = row.on(theme).exact is some(from) and after.exact is some(to) and to > from
+  claim (result == :cures) == (after.status == :passes)
+  claim (result == :helps) == (after.status != :passes and rises)
 
   // A run that looks the same on both themes has one cause. It was written for a light page.
   tried_on = if row.light == row.dark { Theme.light } else { theme }
-  var curing = List<Layer>(), helping = List<Layer>()
-  for layer in showing {
-    trial = Reading(without(row.run, layer.source.key()), tried_on, settings)
-    if trial.status == :passes { curing.push(layer) }
-    if trial.exact is some(changed) and changed > ratio { helping.push(layer) }
-  }
+  trial = Reading(without(row.run, layer.source.key()), tried_on, settings)
+  if trial.status == :passes { return :cures }
 
-  sources([curing, helping].first_where(layers => not layers.is_empty()) else showing)
+  (some(ratio), some(changed)) = (row.on(theme).exact, trial.exact) else return :no_help
+  if changed > ratio { :helps } else { :no_help }
+}
+
+// Whether it's the text's own color, or one of the run's layers that isn't covered.
+pub spec fn shows(layer: Layer, run: Run) -> Bool {
+  (run.colors.last() is some(color) and identical(color, layer))
+    or any i, other in run.layers { identical(other, layer) and not is_covered(run.layers, i) }
+}
+
+// A background is covered by a solid one inside it, unless a fade comes between them.
+spec fn is_covered(layers: [Layer], at: Int) -> Bool {
+  layers[at].coat is :color(_) and any later in at + 1..layers.size {
+    is_solid(layers[later].coat) and every i in at + 1..later { layers[i].coat is not :opacity(_) }
+  }
+}
+
+spec fn is_solid(coat: Coat) -> Bool {
+  coat is :color(:theme_text | :theme_link)
+    or (coat is :color(:paint(paint)) and paint.alpha == 1.0)
 }
 
 // The text's color, and then the layers that aren't covered, from the nearest outward.
 fn showing_layers(run: Run, colors: ThemeColors) -> List<Layer> {
+  claim every layer in result { shows(layer, run) }
+  claim every layer: Layer {
+    if shows(layer, run) {
+      any found in result { identical(found, layer) }
+    }
+  }
+
   var showing = List<Layer>()
   if run.colors.last() is some(color) { showing.push(color) }
 
   effects = reading.effects(run.layers, colors)
   for index, layer in reverse run.layers {
-    is_covered = layer.coat is :color(_) and blend.is_covered_by(effects[index + 1..])
-    if not is_covered { showing.push(layer) }
+    is_hidden = layer.coat is :color(_) and blend.is_covered_by(effects[index + 1..])
+    if not is_hidden { showing.push(layer) }
   }
 
   showing
 }
 
 fn without(run: Run, key: Str) -> Run {
+  claim identical(result.font, run.font)
+  claim identical(result.colors, run.colors.filter(layer => layer.source.key() != key))
+  claim identical(result.layers, run.layers.filter(layer => layer.source.key() != key))
+
   Run {
     ..run,
     colors: run.colors.filter(layer => layer.source.key() != key),
     layers: run.layers.filter(layer => layer.source.key() != key),
   }
 }
-
-fn sources(layers: [Layer]) -> List<Declaration> { layers.map(layer => layer.source) }

@@ -70,6 +70,10 @@ spec fn spoils_for_good(effects: [Effect], at: Int) -> Bool {
 
 // Whether nothing of a background shows through the layers `above` it.
 pub fn is_covered_by(above: [Effect]) -> Bool {
+  claim result == any i in 0..above.size {
+    (above[i] is :fill(fill) and fill.alpha == 1.0) and every j in 0..i { above[j] is not :fade(_) }
+  }
+
   for effect in above {
     if effect is :fade(_) { return false }
     if effect is :fill(fill) and fill.is_opaque() { return true }

@@ -4,6 +4,7 @@ import ./blame
 import ./contrast { Status }
 import ./declarations { Declaration }
 import ./settings { Settings, Theme }
+import ./style { Layer }
 
 // `cause` is none if it's the theme's own colors that fall short.
 pub data Finding { spot: Spot, status: Status, cause: Declaration? }
@@ -54,15 +55,15 @@ fn explain(audit: Audit, settings: Settings) -> List<Finding> {
   List.filled_by(spots.size, i => Finding {
     spot: spots[i],
     status: audit.at(spots[i]).status,
-    cause: suspects[i].min_by(suspect => -(shared_by.get(suspect.key()) else 0)),
+    cause: suspects[i].min_by(suspect => -(shared_by.get(suspect.source.key()) else 0))?.source,
   })
 }
 
 // How many findings suspect each declaration.
-fn count_keys(suspects: [List<Declaration>]) -> Map<Text, Int> {
+fn count_keys(suspects: [List<Layer>]) -> Map<Text, Int> {
   var counts = Map<Text, Int>()
-  for declarations in suspects {
-    for key in Set.of(declarations.map(it => it.key())) { counts.get_or_insert(key, 0) += 1 }
+  for layers in suspects {
+    for key in Set.of(layers.map(it => it.source.key())) { counts.get_or_insert(key, 0) += 1 }
   }
 
   counts
