@@ -1,4 +1,5 @@
 // Puts each finding under the one declaration that it shares with the most others.
+import ./article { Run }
 import ./audit { Audit, Spot }
 import ./blame
 import ./contrast { Status }
@@ -9,9 +10,11 @@ import ./style { Layer }
 // `cause` is none if it's the theme's own colors that fall short.
 pub data Finding { spot: Spot, status: Status, cause: Declaration? }
 
-pub data Group { key id: Text, findings: List<Finding> }
+pub data GroupId { status: Status, cause_key: Text? }
 
-pub fn Finding.group_id(self) -> Text { "{@status.name} {@cause?.key() else "theme"}" }
+pub data Group { key id: GroupId, findings: List<Finding> }
+
+pub fn Finding.group_id(self) -> GroupId { GroupId { status: @status, cause_key: @cause?.key() } }
 
 pub fn Group.status(self) -> Status { @findings[0].status }
 pub fn Group.cause(self) -> Declaration? { @findings[0].cause }
@@ -33,21 +36,58 @@ pub fn summary(groups: [Group]) -> Text {
 
 // The largest comes first, and the unknown come last.
 pub fn of(audit: Audit, settings: Settings) -> List<Group> {
-  // Each finding is in exactly one group, with others that have the same cause.
+  // Each finding is in exactly one group.
   claim every spot: Spot {
     result.sum(group => times_in(group.findings, spot)) == audit.findings().count(it => it == spot)
   }
 
+  // A group's findings have one status and one cause, and no other group has both of those.
   claim every group in result {
-    every finding in group.findings { finding.group_id() == group.id }
+    not group.findings.is_empty() and every finding in group.findings {
+      finding.status == group.id.status and finding.cause?.key() == group.id.cause_key
+    }
+  }
+
+  claim every i in 0..result.size {
+    every j in 0..result.size { i == j or result[i].id != result[j].id }
+  }
+
+  claim every group in result {
+    every finding in group.findings { is_explained(finding, audit, settings) }
+  }
+
+  // Nobody is sent to look for a declaration that the run doesn't have.
+  claim every group in result {
+    every finding in group.findings {
+      if finding.cause is some(cause) { has_declaration(audit.rows[finding.spot.run].run, cause) }
+    }
   }
 
   groups = gather(explain(audit, settings)).map((id, findings) => Group { id, findings })
   groups.sorted_by(group => (Int(group.status()), -group.findings.size))
 }
 
+// A finding has its reading's status. Its cause is a suspect, and is none only if there aren't any.
+spec fn is_explained(finding: Finding, audit: Audit, settings: Settings) -> Bool {
+  opaque
+
+  row = audit.rows.get(finding.spot.run) else return false
+  theme = finding.spot.theme
+  finding.status == row.on(theme).status and match finding.cause {
+    some(cause) => any layer: Layer {
+      blame.is_suspect(layer, row, theme, settings) and identical(layer.source, cause)
+    }
+    none => every layer: Layer { not blame.is_suspect(layer, row, theme, settings) }
+  }
+}
+
+spec fn has_declaration(run: Run, declaration: Declaration) -> Bool {
+  any layer in run.colors + run.layers { identical(layer.source, declaration) }
+}
+
 fn explain(audit: Audit, settings: Settings) -> List<Finding> {
   claim result.map(finding => finding.spot) == audit.findings()
+  claim every finding in result { is_explained(finding, audit, settings) }
 
   spots = audit.findings()
   suspects = spots.map(spot => blame.suspects(audit.rows[spot.run], spot.theme, settings))
@@ -55,8 +95,23 @@ fn explain(audit: Audit, settings: Settings) -> List<Finding> {
   List.filled_by(spots.size, i => Finding {
     spot: spots[i],
     status: audit.at(spots[i]).status,
-    cause: suspects[i].min_by(suspect => -(shared_by.get(suspect.source.key()) else 0))?.source,
+    cause: most_shared(suspects[i], shared_by)?.source,
   })
+}
+
+fn most_shared(suspects: [Layer], shared_by: Map<Text, Int>) -> Layer? {
+  claim (result is none) == suspects.is_empty()
+  claim if result is some(chosen) {
+    any layer in suspects { identical(layer, chosen) }
+  }
+
+  claim if result is some(chosen) {
+    every layer in suspects {
+      (shared_by.get(layer.source.key()) else 0) <= (shared_by.get(chosen.source.key()) else 0)
+    }
+  }
+
+  suspects.min_by(suspect => -(shared_by.get(suspect.source.key()) else 0))
 }
 
 // How many findings suspect each declaration.
@@ -69,7 +124,7 @@ fn count_keys(suspects: [List<Layer>]) -> Map<Text, Int> {
   counts
 }
 
-fn gather(findings: [Finding]) -> Map<Text, List<Finding>> {
+fn gather(findings: [Finding]) -> Map<GroupId, List<Finding>> {
   claim every finding in findings { result.has(finding.group_id()) }
   claim every id, members in result {
     not members.is_empty() and members == findings.filter(finding => finding.group_id() == id)
@@ -79,7 +134,7 @@ fn gather(findings: [Finding]) -> Map<Text, List<Finding>> {
     result.values().sum(members => times_in(members, spot)) == times_in(findings, spot)
   }
 
-  var groups = Map<Text, List<Finding>>()
+  var groups = Map<GroupId, List<Finding>>()
   for finding in findings { groups.get_or_insert(finding.group_id(), []).push(finding) }
 
   groups

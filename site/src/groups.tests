@@ -53,3 +53,42 @@ test "with no declaration to blame, it's the site's colors" {
 }
 
 expect groups_in("") == []
+
+test "a tie goes to the suspect that's nearest the text" {
+  source = `<p style="background:#999"><i style="color:#666">a`
+  expect groups_in(source) == ["color: #666 = 0 light, 0 dark"]
+}
+
+test "a declaration that's repeated behind one run is still suspected once" {
+  source = `<p style="background:#0002"><i style="background:#0002;color:#707070">a`
+  expect groups_in(source) == ["color: #707070 = 0 light, 0 dark"]
+}
+
+table Markup | html: Str {
+  text       | "a"
+  navy       | `<div style="color:navy">a`
+  gray       | `<div style="color:#666">a`
+  variable   | `<div style="color:var(--a)">`
+  silver     | `<div style="background:#999">`
+  shade      | `<div style="background:#0004">`
+  faded      | `<div style="opacity:.6">`
+  picture    | `<div style="background:url(a)">`
+  end        | "</div>"
+}
+
+test "a cause is the suspect that the most findings share" (pieces: List<Markup>) {
+  source = pieces[..min(pieces.size, 16)].map(piece => piece.html).join("") + "z"
+  results = Audit(article.read(source, 16).runs, Settings {})
+  findings = of(results, Settings {}).flat_map(group => group.findings)
+  suspected = findings.map(finding => {
+    layers = blame.suspects(results.rows[finding.spot.run], finding.spot.theme, Settings {})
+    layers.map(layer => layer.source.text())
+  })
+
+  for i, finding in findings {
+    // The site's own colors pass, so something in the article is always the cause.
+    cause = (finding.cause else panic("it has no cause")).text()
+    shared_by = suspected.count(it => it.has(cause))
+    expect suspected[i].all(other => suspected.count(it => it.has(other)) <= shared_by)
+  }
+}
