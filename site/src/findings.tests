@@ -70,3 +70,26 @@ test "a remedy keeps what was typed after its group was opened" {
   tab.click("Remove it")
   expect tab.value("Article HTML") == "<hr><p>typed</p>"
 }
+
+// The claims end at `for_group`, so this checks what the page gives it, and does with its answer.
+test "a remedy's counts follow the settings, and are what happens" {
+  tab = open_with(`<p style="background:#000">a<b style="color:#888">b</b></p>`)
+  tab.click(css(".heading code", text: "background: #000"))
+  expect tab.texts(css(".remedy button")).last() == "Remove it"
+  expect tab.texts(css(".remedy small")).last() == "Clears 1, but adds 1"
+  tab.click("Remove it")
+  expect tab.texts(css(".run.below")) == ["b"]
+  tab.click("Undo")
+  expect tab.texts(css(".run.below")) == ["a"]
+
+  // As large text, the gray passes on white too.
+  tab.click(css(".heading code", text: "background: #000"))
+  tab.click("Site themes")
+  tab.type("Base text size, in pixels", "24")
+  tab.press("enter")
+  expect tab.texts(css(".remedy button")).first() == "Remove it"
+  expect tab.texts(css(".remedy small")).first() == "Clears 1, adds none"
+  tab.click("Site themes")
+  tab.click("Remove it")
+  expect tab.texts(css(".run.below")) == []
+}

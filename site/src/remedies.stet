@@ -18,21 +18,74 @@ pub data Remedy { key label: Text, source: Text, outcome: Outcome }
 
 // The most helpful comes first.
 pub fn for_group(group: Group, source: Str, audit: Audit, settings: Settings) -> List<Remedy> {
+  // What an edit says of itself is true of the very HTML that it puts in the article's place.
+  claim every remedy in result { outcome_of(remedy.source, audit, settings) == remedy.outcome }
+  claim every remedy in result { remedy.outcome.cleared > 0 }
+
   culprits = culprits_of(group, audit)
-  remedies = proposals(group, culprits, audit, settings).filter_map(change => {
+  var remedies = List<Remedy>()
+  for change in proposals(group, culprits, audit, settings) {
     edited = rewrite.apply(source, culprits.values().map(layer => layer.source), change)
-    content = article.read(edited, settings.site.base_pixels)
-
-    // Rewriting a badly broken style can change what's hidden.
-    if content.runs.size != audit.rows.size { return none }
-
-    outcome = compare(audit.rows, Audit(content.runs, settings).rows)
-    if outcome.cleared == 0 { return none }
-
-    Remedy { label: label_of(change), source: edited, outcome }
-  })
+    if outcome_of(edited, audit, settings) is some(outcome) and outcome.cleared > 0 {
+      remedies.push(Remedy { label: label_of(change), source: edited, outcome })
+    }
+  }
 
   remedies.sorted_by(remedy => (remedy.outcome.added, -remedy.outcome.cleared))
+}
+
+// What comes of putting `edited` in place of the article that was audited. It's none if their text
+// differs, since rewriting a badly broken style can change what's hidden.
+fn outcome_of(edited: Str, audit: Audit, settings: Settings) -> Outcome? {
+  spec after = Audit(article.read(edited, settings.site.base_pixels).runs, settings).rows
+  claim (result is not none) == has_same_text(audit.rows, after)
+  claim if result is some(outcome) { is_outcome(outcome, audit.rows, after) }
+
+  // An edit that's said to add nothing never makes a passing run stop passing.
+  claim if result is some(outcome) and outcome.added == 0 { does_no_harm(audit.rows, after) }
+
+  rows = Audit(article.read(edited, settings.site.base_pixels).runs, settings).rows
+  if rows.size != audit.rows.size { return none }
+  for i, row in rows {
+    if row.run.text != audit.rows[i].run.text { return none }
+  }
+
+  compare(audit.rows, rows)
+}
+
+spec fn has_same_text(before: [Row], after: [Row]) -> Bool {
+  before.size == after.size and every i, row in before { row.run.text == after[i].run.text }
+}
+
+spec fn does_no_harm(before: [Row], after: [Row]) -> Bool {
+  before.size == after.size and every i, row in before {
+    every theme: Theme {
+      row.on(theme).status != :passes or after[i].on(theme).status == :passes
+    }
+  }
+}
+
+// A finding is cleared if it comes to pass. One is added if it wasn't there, or had another status.
+spec fn is_outcome(outcome: Outcome, before: [Row], after: [Row]) -> Bool {
+  if before.size != after.size { return false }
+
+  all_cleared = range_list(0, before.size).sum(i => {
+    cleared(before[i].light, after[i].light) + cleared(before[i].dark, after[i].dark)
+  })
+
+  all_added = range_list(0, before.size).sum(i => {
+    added(before[i].light, after[i].light) + added(before[i].dark, after[i].dark)
+  })
+
+  outcome.cleared == all_cleared and outcome.added == all_added
+}
+
+spec fn cleared(before: Reading, after: Reading) -> Int {
+  if before.status != :passes and after.status == :passes { 1 } else { 0 }
+}
+
+spec fn added(before: Reading, after: Reading) -> Int {
+  if after.status != :passes and after.status != before.status { 1 } else { 0 }
 }
 
 // The group's declaration wherever it lies behind one of its findings, by the offset of its tag.
@@ -101,14 +154,8 @@ fn recoat(layers: [Layer], culprits: Map<Int, Layer>, coat: Coat) -> List<Layer>
 fn compare(before: [Row], after: [Row]) -> Outcome {
   proved require before.size == after.size
 
-  // An edit that's said to add nothing never makes a passing run stop passing.
-  claim if result.added == 0 {
-    every i, row in before {
-      every theme: Theme {
-        row.on(theme).status != :passes or after[i].on(theme).status == :passes
-      }
-    }
-  }
+  claim is_outcome(result, before, after)
+  claim if result.added == 0 { does_no_harm(before, after) }
 
   var outcome = Outcome { cleared: 0, added: 0 }
   for i, row in before {

@@ -43,6 +43,12 @@ test "an edit that would uncover hidden text isn't offered" {
   expect offers(`<p style="color:#000;a:b\ ;font-size:0">a<b style="font-size:9pt">b`) == []
 }
 
+test "nor is one that would hide as many runs as it uncovers" {
+  source = `<p style="color:#000;a:b\ ;font-size:0">secret<b style="font-size:9pt">b</b></p>`
+    + `<div style="visibility:hidden"><p style="color:#000;a:b\ ;visibility:visible">shown`
+  expect offers(source) == []
+}
+
 table Markup | html: Str {
   text       | "a"
   gray       | `<font color="gray">`
@@ -65,6 +71,27 @@ test "any article's remedies keep its text" (pieces: List<Markup>) {
     for remedy in for_group(group, source, results, Settings {}) {
       expect article.read(remedy.source, 16).runs.map(run => run.text)
         == results.rows.map(row => row.run.text)
+    }
+  }
+}
+
+test "an edit rewrites only the tags behind its group's findings" (pieces: List<Markup>) {
+  source = pieces[..min(pieces.size, 12)].map(piece => piece.html).join("") + "z"
+  results = Audit(article.read(source, 16).runs, Settings {})
+  before = source.split('<').list()
+  for group in groups.of(results, Settings {}) {
+    runs = group.findings.map(finding => results.rows[finding.spot.run].run)
+    layers = runs.flat_map(run => run.colors + run.layers)
+    blamed = layers.filter(it => it.source.text() == group.title()).map(it => Int(it.source.at))
+    for remedy in for_group(group, source, results, Settings {}) {
+      after = remedy.source.split('<').list()
+      expect after.size == before.size
+      var at = -1
+      for i, tag in before {
+        expect after[i] == tag or blamed.has(at)
+        expect after[i].cut('>').1 == tag.cut('>').1
+        at += tag.size + 1
+      }
     }
   }
 }
