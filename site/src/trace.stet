@@ -10,6 +10,14 @@ import ./settings { ThemeColors }
 pub data Step { source: Declaration, effect: Effect, so_far: Rgb?, is_covered: Bool }
 
 pub fn steps(run: Run, colors: ThemeColors) -> List<Step> {
+  claim result.size == run.layers.size
+  claim every i, step in result { identical(step.source, run.layers[i].source) }
+
+  // The trace ends in the background that the run is judged on.
+  claim if result.last() is some(step) {
+    identical(step.so_far, reading.behind(run, colors).seen())
+  }
+
   effects = reading.effects(run.layers, colors)
   List.filled_by(effects.size, index => Step {
     source: run.layers[index].source,
