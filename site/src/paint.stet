@@ -39,6 +39,9 @@ pub fn Rgb.luminance(self) -> F64 {
 // Whether white shows up on it better than black does.
 pub fn Rgb.is_dark(self) -> Bool { @luminance() < 0.18 }
 
+// Whether only a color that's nearly black or nearly white stands out on it.
+pub fn Rgb.is_midtone(self) -> Bool { 0.08 < @luminance() < 0.56 }
+
 // The nearest color that a screen can show.
 pub fn Rgb.color(self) -> Color { colors.rgb(to_byte(@red), to_byte(@green), to_byte(@blue)) }
 

@@ -51,6 +51,9 @@
 /* An underline has to show on whatever is behind its run, which may not match the theme. */
 .run { --wave: #d4113c; --dots: #8a5a00; --ring-color: #5b4bdb; text-underline-offset: 0.2em; text-decoration-skip-ink: none; }
 .run.on-dark { --wave: #ff7a93; --dots: #ffc94d; --ring-color: #b3a9ff; }
+.run.on-midtone { --wave: #40000f; --dots: #2e1e00; }
+.run.on-midtone.on-dark { --wave: #ffe3e8; --dots: #ffeab8; }
+.run:is(.below, .unknown) { padding-bottom: 6px; } /* An underline hangs below its text's box. */
 .run { border-radius: 2px; cursor: pointer; outline-offset: 2px; }
 .run:hover { outline: 1px solid var(--ring-color); }
 .run.related { position: relative; outline: 1.5px dashed var(--ring-color); }

@@ -99,6 +99,7 @@ view RunText(spot: Spot) {
     class.related={desk.related.has(spot)}
     class.italic={font.is_italic}
     class.on-dark={result.background?.is_dark() else (spot.theme == :dark)}
+    class.on-midtone={result.background?.is_midtone() else false}
     style.color={if result.text is some(color) and result.status != :unknown { "{color.color()}" }}
     style.background-color={if result.background is some(color) { "{color.color()}" }}
     style.font-size={if font.pixels() is some(size) { "{size.clamp(least_pixels, most_pixels)}px" }}
