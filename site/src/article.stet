@@ -37,8 +37,9 @@ pub fn Part.leaves(self) -> List<Piece> {
   leaves
 }
 
-// An inline element's background is painted behind its text, but not behind a block inside it.
-data Behind { text: List<Layer> = [], blocks: List<Layer> = [] }
+// An inline element's background is painted behind its text, but not behind a block inside it. Nor
+// is a table's behind its caption.
+data Behind { text: List<Layer> = [], blocks: List<Layer> = [], caption: List<Layer>? = none }
 
 fn Behind.inside(self, style: Style) -> Behind {
   own = style.layers()
@@ -84,8 +85,16 @@ fn Article.add_element(edit self, element: Element, parent: Style, around: Behin
   own = parent.child(tag, element.at)
   if own.display == :hidden { return none }
 
-  var behind = around.inside(own)
-  if tag.name == "table" { behind.blocks += column_layers(element.children, own) }
+  var behind = if tag.name == "caption" and around.caption is some(outside) {
+    Behind { text: outside, blocks: outside }.inside(own)
+  } else {
+    around.inside(own)
+  }
+
+  if tag.name == "table" {
+    behind.blocks += column_layers(element.children, own)
+    behind.caption = around.inside(Style { ..own, background: none }).blocks
+  }
 
   children = @add_nodes(element.children, own, behind)
   layers = if own.layers().any(layer => layer.coat is :color(_)) { some(behind.text) } else { none }

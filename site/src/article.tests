@@ -69,5 +69,10 @@ test "an inline background isn't behind a block inside it" {
   expect layers(`<span style="background:red"><b style="float:right">a`) == [""]
 }
 
+test "a table's background isn't behind its caption" {
+  expect layers(`<table style="background:red;opacity:.5"><caption>a<td>b`)
+    == ["opacity: .5", "opacity: .5; background: red"]
+}
+
 expect read("<style>p \{ color: red }</style>", 16).has_style_sheet
 expect not read("<p>a", 16).has_style_sheet

@@ -72,7 +72,7 @@ fn from_attribute(tag: Str, name: Str, value: Str) -> (Text, Text)? {
   if name == "hidden" { return ("display", "none") }
   if value is "" | "transparent" { return none }
 
-  has_background = tag is "body" | "table" or tags.is_table_part(tag)
+  has_background = tag is "body" | "table" or (tags.is_table_part(tag) and tag != "caption")
   match name {
     "bgcolor" if has_background => ("background-color", legacy_color(value))
     "background" if has_background => ("background-image", "url()")

@@ -30,5 +30,6 @@ test "a space between two numbers does make a difference, but not how wide it is
 expect values(`<font size="+2">`) == ["x-large"]
 expect values(`<font size="2">`) == ["small"]
 expect values(`<td bgcolor="chucknorris">`) == ["unknown()"]
+expect values(`<caption bgcolor="red">`) == []
 expect values(`<div bgcolor="red" color="red">`) == []
 expect Set.of(found_in("<mark>").map(it => it.key())).size == 2

@@ -114,6 +114,9 @@ fn Builder.end(edit self, name: Str) {
     @close([name], other => other == "table")
   } else if name == "li" {
     @close([name], other => other is "ul" | "ol" or tags.is_scope(other))
+  } else if name is "p" | "br" and @find([name], tags.is_scope) is none {
+    // With nothing to close, each of these is an empty element, and so it ends a run.
+    @append(:element(Element { tag: Tag { name }, at: 0 }))
   } else if tags.is_block(name) {
     @close([name], tags.is_scope)
   } else {

@@ -1,0 +1,67 @@
+"""Makes badly nested articles, as lists of tags and texts. A seed always gives the same one."""
+import random
+import re
+
+TAGS = """
+  p div span span b i u s em strong font a h1 h2 h3 h4 h5 h6 ul li dl dt dd blockquote center
+  table tbody tr td th caption mark small big o:p
+""".split()
+
+COLORS = [
+    "black", "white", "navy", "#777", "#A6A6A6", "#c00000", "#ff0", "#0008", "#ffffff99",
+    "rgb(0, 176, 80)", "rgba(0,120,212,.18)", "rgb(232 17 35 / 60%)", "hsl(40, 90%, 50%)",
+    "transparent", "currentcolor", "inherit", "initial", "unset", "windowtext", "nonsense",
+]
+
+STYLES = [
+    ("color", COLORS),
+    ("color", COLORS),
+    ("background", COLORS + ["none", "linear-gradient(lime, aqua)", "no-repeat teal"]),
+    ("background-color", COLORS),
+    ("opacity", [".5", "80%", "1", "2", "inherit", "initial", "half"]),
+    ("font-size", "11pt 14pt 18pt 23px 150% .8em 1.5rem larger x-large inherit 12".split()),
+    ("font-weight", ["bold", "normal", "bolder", "lighter", "600", "inherit", "heavy"]),
+    ("font", ["bold 14pt Calibri", "italic 20px/1.5 Arial", "inherit", "9pt"]),
+]
+
+ATTRIBUTES = ['href="#"', 'color="green"', "color=00B050", "size=5", 'size="-1"', 'bgcolor="#1f3864"']
+
+
+def text(number):
+    """A block shows the text's color, and the gap after it shows the background."""
+    return f"█&nbsp;&nbsp;&nbsp;{number} "
+
+
+def declaration(rng):
+    name, values = rng.choice(STYLES)
+    return f"{name}:{rng.choice(values)}" + (" !important" if rng.random() < 0.1 else "")
+
+
+def start_tag(rng, name):
+    attributes = rng.sample(ATTRIBUTES, rng.randrange(4))
+    if rng.random() < 0.7:
+        style = ";".join(declaration(rng) for _ in range(rng.randint(1, 3)))
+        attributes.append(f'style="{style}"')
+    return f"<{' '.join([name, *attributes])}>"
+
+
+def from_pattern(pattern):
+    parts = re.findall("@|[^@]+", pattern)
+    return [text(number) if part == "@" else part for number, part in enumerate(parts)]
+
+
+def random_article(seed):
+    rng = random.Random(seed)
+    parts, opened = [], []
+    for number in range(rng.randint(6, 40)):
+        roll = rng.random()
+        if roll < 0.45:
+            name = rng.choice(TAGS)
+            for each in ["table", "tr", "td"] if name == "td" and rng.random() < 0.5 else [name]:
+                opened.append(each)
+                parts.append(start_tag(rng, each))
+        elif roll < 0.65:
+            parts.append(f"</{rng.choice(opened[-5:] or TAGS)}>")
+        else:
+            parts.append(text(number))
+    return parts
