@@ -24,6 +24,11 @@ KEPT = [
     "<p><big>@</p>" * 6,
     "<b>@</p>@</br>@",
     "<table bgcolor=navy style=color:white><caption>@<td>@",
+    "<p style=visibility:hidden;background:#000>@<b style=visibility:visible;color:#fff>@",
+    "<table><tr bgcolor=navy style=visibility:hidden><td style=visibility:visible>@",
+    "<table><tr bgcolor=navy><td style=visibility:hidden><b style=visibility:visible>@",
+    "<b><big><u><s><span><p></b>@",
+    "<video>@</video><canvas>@</canvas><audio>@</audio><ruby>@<rp>@</rp></ruby>",
 ]
 
 DRAW = """(source, page, text, link) => {
@@ -35,7 +40,17 @@ DRAW = """(source, page, text, link) => {
   </style><body>${source}`)
   document.close()
 
-  const runs = [], range = new Range(), walker = document.createTreeWalker(document.body, NodeFilter.SHOW_TEXT)
+  // These are the only excuses for an unknown run.
+  const isUnreadable = element => {
+    if (element == document.documentElement) return false
+    const style = getComputedStyle(element), parent = element.parentElement
+    return style.backgroundImage != 'none'
+      || parent.matches('table, tbody, tr') && style.visibility != getComputedStyle(parent).visibility
+      || isUnreadable(parent)
+  }
+
+  const runs = [], range = new Range()
+  const walker = document.createTreeWalker(document.body, NodeFilter.SHOW_TEXT)
   while (walker.nextNode()) {
     const node = walker.currentNode, style = getComputedStyle(node.parentElement)
     const boxes = [0, 2].map(at => {
@@ -45,16 +60,12 @@ DRAW = """(source, page, text, link) => {
     })
     if (boxes[0].width == 0 || style.visibility != 'visible') continue
 
-    let hasPicture = false
-    for (let element = node.parentElement; element; element = element.parentElement) {
-      hasPicture ||= getComputedStyle(element).backgroundImage != 'none'
-    }
     runs.push({
       text: node.data,
       size: parseFloat(style.fontSize),
       weight: Number(style.fontWeight),
       points: boxes.map(box => [box.x + box.width / 2, box.y + box.height / 2].map(Math.floor)),
-      may_be_unknown: hasPicture,
+      may_be_unknown: isUnreadable(node.parentElement),
     })
   }
   return runs

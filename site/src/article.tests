@@ -24,6 +24,15 @@ test "text that no reader sees isn't a run" {
   expect texts(source) == ["f", "h"]
 }
 
+test "an invisible element has no background, and its child can be visible" {
+  source =
+    `<p style="visibility:hidden;background:#000;opacity:.5">a<b style="visibility:initial">b`
+  expect texts(source) == ["b"]
+  expect layers(source) == ["opacity: .5"]
+}
+
+expect texts("<video>Your browser can't play this.</video>a") == ["a"]
+
 test "color is inherited until something sets it, and a link sets it" {
   source = """
     a<p style="color:red"><i>b</i><i style="color:nonsense">c</i><a href="/">d</a>

@@ -59,6 +59,11 @@ test "what can't be evaluated is unknown" {
   expect on_theme("<div style='{style}'><p><b>a", each(Theme.light, Theme.dark)).status == :unknown
 }
 
+test "a visible cell in an invisible row is unknown" {
+  source = "<table><tr bgcolor=navy style=visibility:hidden><td style=visibility:visible>a"
+  expect on_theme(source, :light).status == :unknown
+}
+
 expect on_theme("<svg><text>a</text></svg>", :light).status == :unknown
 expect on_theme(`<table background="a.png"><tr><td>a`, :light).status == :unknown
 expect on_theme(`<table background="a.png"><tr><td bgcolor="white">a`, :light).status == :passes

@@ -27,7 +27,17 @@ pub data Style {
   obstacles: Map<Obstacle, Declaration> = Map(),
 }
 
-pub type Obstacle = position | backdrop | picture | shadow | filter | blending | mask | clip | svg
+pub type Obstacle =
+  | position
+  | backdrop
+  | row
+  | picture
+  | shadow
+  | filter
+  | blending
+  | mask
+  | clip
+  | svg
 
 pub fn Style.child(self, tag: Tag, at: Size) -> Style {
   display: Display = if tags.is_block(tag.name) { :block } else { :inline }
@@ -48,9 +58,13 @@ pub fn winning_color(colors: [Layer]) -> Coat { colors.last()?.coat else :color(
 
 // The element's own layers, in the order in which they're painted.
 pub fn Style.layers(self) -> List<Layer> {
-  var layers = @obstacle_layers([:position, :backdrop], :color(:unreadable))
+  var layers = @obstacle_layers([:position, :backdrop, :row], :color(:unreadable))
   layers += @obstacle_layers([:filter, :blending, :mask, :clip, :svg], :distortion)
   if @opacity is some(layer) and layer.coat != :opacity(1.0) { layers.push(layer) }
+
+  // An invisible element paints no background, even behind a child that's visible.
+  if not @is_visible { return layers }
+
   if @background is some(Layer { coat: :color(given), source }) {
     coat = if given is :current { winning_color(@colors) } else { Coat.color(given) }
     if not given.is_transparent() { layers.push(Layer { coat, source }) }
@@ -69,12 +83,13 @@ fn Style.apply(edit self, source: Declaration, parent: Style) {
     "color" if value is "inherit" | "unset" | "currentcolor" => @colors = parent.colors
     "color" => @colors.push(read_text_color(source) else return)
     "-webkit-text-fill-color" if value is "currentcolor" | "initial" => @fill = none
+    "-webkit-text-fill-color" if value is "inherit" | "unset" => @fill = parent.fill
     "-webkit-text-fill-color" => @fill = read_text_color(source) else return
     "background" | "background-color" => @apply_background(source, parent)
     "opacity" => @opacity = Layer { coat: read_opacity(value, parent) else return, source }
     "display" => @display = read_display(value) else return
     "float" if value is "left" | "right" and @display != :hidden => @display = :block
-    "visibility" if value is "visible" | "hidden" | "collapse" => @is_visible = value == "visible"
+    "visibility" => @apply_visibility(source, parent)
     else => if read_obstacle(source) is some((kind, is_on)) { @set_obstacle(kind, is_on, source) }
   }
 }
@@ -91,6 +106,18 @@ fn Style.apply_background(edit self, source: Declaration, parent: Style) {
   own = Layer { coat: :color(background.ink), source }
   @background = if source.value == "inherit" { parent.background } else { own }
   if is_shorthand { @set_obstacle(:picture, background.has_picture, source) }
+}
+
+fn Style.apply_visibility(edit self, source: Declaration, parent: Style) {
+  @is_visible = match source.value {
+    "visible" | "initial" => true
+    "hidden" | "collapse" => false
+    "inherit" | "unset" => parent.is_visible
+    else => return
+  }
+
+  // It's the cells that paint a row's background, so it's unknown if only some parts are visible.
+  @set_obstacle(:row, tags.is_table_part(source.tag) and @is_visible != parent.is_visible, source)
 }
 
 fn Style.set_obstacle(edit self, kind: Obstacle, is_on: Bool, source: Declaration) {

@@ -57,6 +57,8 @@ pub fn default_style(tag: Tag) -> Str {
     "svg" => "fill: black"
     "button" | "select" | "textarea" => "color: fieldtext; background-color: field; font: 10pt sans"
     "script" | "style" | "title" | "desc" | "template" | "noscript" | "iframe" => "display: none"
+    // Their text is only for a browser that lacks them.
+    "audio" | "video" | "canvas" | "rp" => "display: none"
     else => ""
   }
 }

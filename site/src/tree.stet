@@ -142,11 +142,12 @@ fn Builder.end_formatting(edit self, name: Str) {
     children = replace(edit moved[0].children, [])
     moved.insert(1, Element { ..@open[depth].emptied(), children })
 
-    // Only the formatting that was around the block is reopened around it.
+    // Of the three elements nearest the block, the formatting is reopened around it.
+    nearest = @open[max(depth + 1, @open.size - 3)..].map(element => element.emptied())
     waiting = replace(edit @interrupted, [])
     @close_at(depth)
-    @reopen_formatting()
     @interrupted = waiting
+    @open.append(nearest.filter(element => tags.is_formatting(element.tag.name)))
     @open.append(moved)
   }
 }

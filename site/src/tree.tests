@@ -54,6 +54,7 @@ test "cases that a comparison with Chromium found" {
   expect shape("<table><table><td>1") == "table() table(tbody(tr(td(1))))"
   expect shape("<b><p><i>1<h2></b>2") == "b(p(i(1))) h2(b() i(2))"
   expect shape("1</p>2</br>3") == "1 p() 2 br() 3"
+  expect shape("<b><i><u><s><span><p></b>1") == "b(i(u(s(span())))) u(s(p(b() 1)))"
   expect shape("<li><ul>1</li>2") == "li(ul(12))"
   expect shape("<p><b>1</p>".repeat(200)).ends_with(" p(b(b(b(b(1)))))")
 }
