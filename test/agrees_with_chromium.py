@@ -28,6 +28,11 @@ KEPT = [
     "<table><tr bgcolor=navy style=visibility:hidden><td style=visibility:visible>@",
     "<table><tr bgcolor=navy><td style=visibility:hidden><b style=visibility:visible>@",
     "<b><big><u><s><span><p></b>@",
+    "<div style=display:flex><a style=background:red><p>@",
+    "<i style=background:red><b style=float:left;display:inline>@",
+    "<i style=background:red><b style=float:left;float:none>@",
+    "<mark><b style=display:inline-block>@</b><b style=display:inline-block>@<br>@",
+    "<table bgcolor=navy style=display:block><caption>@",
     "<video>@</video><canvas>@</canvas><audio>@</audio><ruby>@<rp>@</rp></ruby>",
 ]
 
@@ -40,12 +45,20 @@ DRAW = """(source, page, text, link) => {
   </style><body>${source}`)
   document.close()
 
+  const isHighlighted = element => {
+    const {display, backgroundColor} = getComputedStyle(element)
+    return display == 'inline' && backgroundColor != 'rgba(0, 0, 0, 0)'
+      || display.match(/inline|contents/) && isHighlighted(element.parentElement)
+  }
+
   // These are the only excuses for an unknown run.
   const isUnreadable = element => {
     if (element == document.documentElement) return false
     const style = getComputedStyle(element), parent = element.parentElement
     return style.backgroundImage != 'none'
       || parent.matches('table, tbody, tr') && style.visibility != getComputedStyle(parent).visibility
+      || style.display.startsWith('table-') && isHighlighted(parent)
+      || style.display.startsWith('inline-') && element.children.length && isHighlighted(parent)
       || isUnreadable(parent)
   }
 

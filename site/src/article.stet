@@ -51,6 +51,35 @@ fn Behind.inside(self, style: Style) -> Behind {
   }
 }
 
+// What's behind this element, before its own layers.
+fn Behind.reaching(self, element: Element, style: Style) -> Behind {
+  is_table_part = style.layout == :table_part
+  if is_table_part and element.tag.name == "caption" and @caption is some(outside) {
+    return Behind { text: outside, blocks: outside }
+  }
+
+  // An inline background is one line high, so it lies behind only some of a box of several lines.
+  if @text.size > @blocks.size
+      and (is_table_part
+        or (style.display == :inline_block and breaks_line(element.children, style))) {
+    unsure = @text.map(layer => if @blocks.has(layer) { layer } else { unreadable(layer) })
+    return Behind { text: unsure, blocks: unsure }
+  }
+
+  self
+}
+
+fn breaks_line(nodes: [Node], parent: Style) -> Bool {
+  nodes.any(node => {
+    :element(element) = node else return false
+    own = parent.child(element.tag, element.at)
+    own.display != :hidden
+      and (own.display == :block or element.tag.name == "br" or breaks_line(element.children, own))
+  })
+}
+
+fn unreadable(layer: Layer) -> Layer { Layer { ..layer, coat: :color(:unreadable) } }
+
 fn reaches_blocks(layer: Layer) -> Bool {
   layer.coat is :opacity(_) | :distortion | :color(:unreadable)
 }
@@ -85,15 +114,11 @@ fn Article.add_element(edit self, element: Element, parent: Style, around: Behin
   own = parent.child(tag, element.at)
   if own.display == :hidden { return none }
 
-  var behind = if tag.name == "caption" and around.caption is some(outside) {
-    Behind { text: outside, blocks: outside }.inside(own)
-  } else {
-    around.inside(own)
-  }
-
-  if tag.name == "table" {
-    behind.blocks += column_layers(element.children, own)
-    behind.caption = around.inside(Style { ..own, background: none }).blocks
+  outside = around.reaching(element, own)
+  var behind = outside.inside(own)
+  if tag.name == "table" { behind.blocks += column_layers(element.children, own) }
+  if own.layout == :table {
+    behind.caption = outside.inside(Style { ..own, background: none }).blocks
   }
 
   children = @add_nodes(element.children, own, behind)
@@ -115,7 +140,7 @@ fn column_layers(nodes: [Node], parent: Style) -> List<Layer> {
   for node in nodes {
     if node is :element(element) and element.tag.name is "col" | "colgroup" {
       column = parent.child(element.tag, element.at)
-      layers += column.layers().map(layer => Layer { ..layer, coat: :color(:unreadable) })
+      layers += column.layers().map(unreadable)
       layers += column_layers(element.children, column)
     }
   }

@@ -78,6 +78,13 @@ test "an inline background isn't behind a block inside it" {
   expect layers(`<span style="background:red"><b style="float:right">a`) == [""]
 }
 
+test "a float and a flex box's items are blocks, whatever their own display" {
+  expect layers(`<div style="display:flex"><a style="background:red"><p>a`) == ["background: red"]
+  expect layers(`<i style="background:red"><b style="float:left;display:inline">a`) == [""]
+  expect layers(`<i style="background:red"><b style="float:left;float:none">a`)
+    == ["background: red"]
+}
+
 test "a table's background isn't behind its caption" {
   expect layers(`<table style="background:red;opacity:.5"><caption>a<td>b`)
     == ["opacity: .5", "opacity: .5; background: red"]

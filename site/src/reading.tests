@@ -53,6 +53,7 @@ test "what can't be evaluated is unknown" {
     "filter:invert(1);background:#fff",
     "mix-blend-mode:multiply",
     "position:absolute",
+    "all:initial",
     "background:#fff;box-shadow:inset 0 0 0 99px #000",
     "background:#fff;-webkit-background-clip:text",
   )
@@ -62,6 +63,11 @@ test "what can't be evaluated is unknown" {
 test "a visible cell in an invisible row is unknown" {
   source = "<table><tr bgcolor=navy style=visibility:hidden><td style=visibility:visible>a"
   expect on_theme(source, :light).status == :unknown
+}
+
+test "a highlight is unknown behind a box of several lines" {
+  expect on_theme("<mark><b style=display:inline-block>a", :dark).status == :passes
+  expect on_theme("<mark><b style=display:inline-block>a<br>b", :dark).status == :unknown
 }
 
 expect on_theme("<svg><text>a</text></svg>", :light).status == :unknown

@@ -13,6 +13,9 @@ pub data Layer { coat: Coat, source: Declaration }
 
 pub type Display = inline | inline_block | block | contents | hidden
 
+// `items` is a flex box or a grid.
+pub type Layout = flow | items | table | table_part
+
 pub data Style {
   // These are inherited. Each of `colors` overrides those before it, and `fill`, which is
   // -webkit-text-fill-color, overrides them all.
@@ -22,6 +25,8 @@ pub data Style {
   is_visible: Bool = true,
   // These aren't. `obstacles` has the declarations that can't be evaluated, by their kind.
   display: Display = :block,
+  is_floated: Bool = false,
+  layout: Layout = :flow,
   background: Layer? = none,
   opacity: Layer? = none,
   obstacles: Map<Obstacle, Declaration> = Map(),
@@ -38,13 +43,23 @@ pub type Obstacle =
   | mask
   | clip
   | svg
+  | reset
 
 pub fn Style.child(self, tag: Tag, at: Size) -> Style {
   display: Display = if tags.is_block(tag.name) { :block } else { :inline }
   var style = Style { font: @font, colors: @colors, fill: @fill, is_visible: @is_visible, display }
+  if tag.name == "table" { style.layout = :table }
+  if tags.is_table_part(tag.name) { style.layout = :table_part }
+
   for declaration in declarations.of(tag, at) {
     style.font.apply(declaration.property, declaration.value, @font)
     style.apply(declaration, self)
+  }
+
+  // A float is a block, and so is each item of a flex box or a grid.
+  if style.display == :contents { style.layout = @layout }
+  if style.display is :inline | :inline_block and (style.is_floated or @layout == :items) {
+    style.display = :block
   }
 
   style
@@ -59,7 +74,7 @@ pub fn winning_color(colors: [Layer]) -> Coat { colors.last()?.coat else :color(
 // The element's own layers, in the order in which they're painted.
 pub fn Style.layers(self) -> List<Layer> {
   var layers = @obstacle_layers([:position, :backdrop, :row], :color(:unreadable))
-  layers += @obstacle_layers([:filter, :blending, :mask, :clip, :svg], :distortion)
+  layers += @obstacle_layers([:filter, :blending, :mask, :clip, :svg, :reset], :distortion)
   if @opacity is some(layer) and layer.coat != :opacity(1.0) { layers.push(layer) }
 
   // An invisible element paints no background, even behind a child that's visible.
@@ -87,8 +102,8 @@ fn Style.apply(edit self, source: Declaration, parent: Style) {
     "-webkit-text-fill-color" => @fill = read_text_color(source) else return
     "background" | "background-color" => @apply_background(source, parent)
     "opacity" => @opacity = Layer { coat: read_opacity(value, parent) else return, source }
-    "display" => @display = read_display(value) else return
-    "float" if value is "left" | "right" and @display != :hidden => @display = :block
+    "display" => @apply_display(value, parent)
+    "float" if value is "left" | "right" | "none" => @is_floated = value != "none"
     "visibility" => @apply_visibility(source, parent)
     else => if read_obstacle(source) is some((kind, is_on)) { @set_obstacle(kind, is_on, source) }
   }
@@ -106,6 +121,16 @@ fn Style.apply_background(edit self, source: Declaration, parent: Style) {
   own = Layer { coat: :color(background.ink), source }
   @background = if source.value == "inherit" { parent.background } else { own }
   if is_shorthand { @set_obstacle(:picture, background.has_picture, source) }
+}
+
+fn Style.apply_display(edit self, value: Str, parent: Style) {
+  if value == "inherit" {
+    @display = parent.display
+    @layout = parent.layout
+  } else {
+    @display = read_display(value) else return
+    @layout = read_layout(value)
+  }
 }
 
 fn Style.apply_visibility(edit self, source: Declaration, parent: Style) {
@@ -150,6 +175,15 @@ fn read_display(value: Str) -> Display? {
   }
 }
 
+fn read_layout(display: Str) -> Layout {
+  match display {
+    "flex" | "inline-flex" | "grid" | "inline-grid" => :items
+    "table" | "inline-table" => :table
+    _ if display.starts_with("table-") => :table_part
+    else => :flow
+  }
+}
+
 // Returns the obstacle that a declaration is about, and whether it puts it there or takes it away.
 fn read_obstacle(source: Declaration) -> (Obstacle, Bool)? {
   value = source.value
@@ -164,6 +198,7 @@ fn read_obstacle(source: Declaration) -> (Obstacle, Bool)? {
     "mix-blend-mode" => (:blending, is_set)
     "mask" | "mask-image" => (:mask, is_set)
     "background-clip" => (:clip, value == "text")
+    "all" => (:reset, true)
     "fill" if source.tag == "svg" => (:svg, true)
     else => none
   }

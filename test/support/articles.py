@@ -20,6 +20,7 @@ STYLES = [
     ("background-color", COLORS),
     ("-webkit-text-fill-color", ["teal", "#f008", "currentcolor", "inherit", "initial", "unset"]),
     ("visibility", ["hidden", "visible", "visible", "inherit", "initial"]),
+    ("display", "block inline inline-block contents none flex grid inherit".split()),
     ("opacity", [".5", "80%", "1", "2", "inherit", "initial", "half"]),
     ("font-size", "11pt 14pt 18pt 23px 150% .8em 1.5rem larger x-large inherit 12".split()),
     ("font-weight", ["bold", "normal", "bolder", "lighter", "600", "inherit", "heavy"]),
