@@ -93,7 +93,10 @@ fn legacy_color(value: Str) -> Text {
 
 fn legacy_size(value: Str) -> Text? {
   sizes = ["x-small", "small", "medium", "large", "x-large", "xx-large", "xxx-large"]
-  number = (try value.to_int()).clamp(-7, 7)
   is_relative = value.starts_with("+") or value.starts_with("-")
+
+  // Whatever follows the digits is ignored, so "2px" is size 2.
+  end = value.bytes.skip(if is_relative { 1 } else { 0 }, ascii_set("0123456789"))
+  number = (try value[..end].to_int()).clamp(-7, 7)
   sizes[(if is_relative { number + 3 } else { number }).clamp(1, 7) - 1]
 }

@@ -74,7 +74,7 @@ fn read_size(value: Str) -> FontSize? {
 
 fn read_length(value: Str) -> FontSize? {
   end = value.bytes.skip(0, ascii_set("+.0123456789"))
-  number = try value[..end].to_float()
+  number = try ink.read_number(value[..end])
   match value[end..] {
     "px" => :points(number * points_per_pixel)
     "pt" => :points(number)
@@ -86,6 +86,7 @@ fn read_length(value: Str) -> FontSize? {
     "em" => :times_parent(number)
     "%" => :times_parent(number / 100.0)
     "ex" | "ch" | "lh" | "vw" | "vh" | "vmin" | "vmax" | "dvw" | "dvh" | "cqw" | "cqi" => :unknown
+    "q" | "cap" | "ic" | "rlh" | "vi" | "vb" | "svw" | "svh" | "lvw" | "lvh" | "cqh" => :unknown
     else => none
   }
 }
@@ -104,7 +105,8 @@ fn read_weight(value: Str, parent: Int) -> Int? {
 
 // Reads a value such as `italic bold 12pt/1.5 Calibri`.
 fn read_shorthand(value: Str, parent: Font) -> Font? {
-  if ink.is_indirect(value) { return Font { points: none } }
+  is_system = value is "caption" | "icon" | "menu" | "message-box" | "small-caption" | "status-bar"
+  if is_system or ink.is_indirect(value) { return Font { points: none } }
 
   var font = Font { points: none }
   words = css_syntax.split_at_spaces(value)

@@ -14,8 +14,8 @@ test "sizes are absolute, or follow the parent's" {
 }
 
 test "a size that can't be worked out is unknown, and a mistaken one is ignored" {
-  expect points(each("3vw", "calc(1em + 2px)")) is none
-  expect points(each("12", "-3px", "big", "")) == 20.0
+  expect points(each("3vw", "2cap", "calc(1em + 2px)")) is none
+  expect points(each("12", "-3px", "30.px", "big", "")) == 20.0
 }
 
 test "large text begins at 18 points, or at 14 if it's bold" {
@@ -34,5 +34,6 @@ test "the shorthand resets what it leaves out, and needs a family" {
   expect given("font", "9pt") == parent
 }
 
+expect given("font", "caption").points is none
 expect given("font-weight", "lighter").weight == 400
 expect given("font-weight", "heavy").weight == 700

@@ -57,19 +57,30 @@ fn written_alpha(value: Str) -> Alpha? {
 
 pub fn read_alpha(value: Str) -> Alpha? {
   (digits, whole) = if value.strip_suffix("%") is some(rest) { (rest, 100.0) } else { (value, 1.0) }
-  ((try digits.to_float()) / whole).clamp(0.0, 1.0)
+  ((try read_number(digits)) / whole).clamp(0.0, 1.0)
+}
+
+// In CSS, a point has to be followed by a digit.
+pub fn read_number(digits: Str) -> F64? {
+  if digits.ends_with(".") { none } else { digits.to_float() }
 }
 
 // Reads the shorthand property.
 pub fn read_background(value: Str) -> Background? {
   if value.is_empty() { return none }
 
-  var background = Background {}
+  var background = Background {}, has_color = false
   for word in css_syntax.split_outside(value, separators) {
     if word.is_empty() or is_placement(word) { continue }
 
     ink = try read(word)
-    if ink is :unreadable { background.has_picture = true } else { background.ink = ink }
+    if ink is :unreadable {
+      background.has_picture = true
+    } else {
+      if has_color { return none }
+      background.ink = ink
+      has_color = true
+    }
   }
 
   background

@@ -11,6 +11,7 @@ expect read("#ff000033") == Ink.paint(Paint { rgb: rgb("red"), alpha: 0.2 })
 expect read("rgb(255, 0, 0)") == solid("red")
 expect read("windowtext") == solid("black")
 expect read_alpha("140%") == 1.0
+expect read_alpha("0.") is none
 
 test "a color that depends on something else is unreadable, and a mistake is ignored" {
   expect read(each("var(--brand)", "color-mix(in srgb, red, blue)", "graytext")) == Ink.unreadable
@@ -23,5 +24,5 @@ test "the background shorthand has a color and perhaps a picture" {
   expect read_background("red url(a/b.png) no-repeat")
     == Background { ink: solid("red"), has_picture: true }
   expect read_background("linear-gradient(red, blue)") == Background { has_picture: true }
-  expect read_background(each("", "333333", "reddish")) is none
+  expect read_background(each("", "333333", "reddish", "red blue")) is none
 }

@@ -16,18 +16,18 @@ COLORS = [
 STYLES = [
     ("color", COLORS),
     ("color", COLORS),
-    ("background", COLORS + ["none", "linear-gradient(lime, aqua)", "no-repeat teal"]),
+    ("background", COLORS + ["none", "linear-gradient(lime, aqua)", "no-repeat teal", "red blue"]),
     ("background-color", COLORS),
     ("-webkit-text-fill-color", ["teal", "#f008", "currentcolor", "inherit", "initial", "unset"]),
     ("visibility", ["hidden", "visible", "visible", "inherit", "initial"]),
     ("display", "block inline inline-block contents none flex grid inherit".split()),
-    ("opacity", [".5", "80%", "1", "2", "inherit", "initial", "half"]),
-    ("font-size", "11pt 14pt 18pt 23px 150% .8em 1.5rem larger x-large inherit 12".split()),
+    ("opacity", [".5", "80%", "1", "2", "inherit", "initial", "half", "0."]),
+    ("font-size", "11pt 14pt 18pt 23px 150% .8em 1.5rem larger x-large inherit 12 30.px".split()),
     ("font-weight", ["bold", "normal", "bolder", "lighter", "600", "inherit", "heavy"]),
     ("font", ["bold 14pt Calibri", "italic 20px/1.5 Arial", "inherit", "9pt"]),
 ]
 
-ATTRIBUTES = ['href="#"', 'color="green"', "color=00B050", "size=5", 'size="-1"', 'bgcolor="#1f3864"']
+ATTRIBUTES = ['href="#"', 'color="green"', "color=00B050", "size=5", "size=2px", 'size="-1"', "bgcolor=navy"]
 
 
 def text(number):
