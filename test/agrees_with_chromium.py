@@ -56,7 +56,8 @@ DRAW = """(source, page, text, link) => {
     if (element == document.documentElement) return false
     const style = getComputedStyle(element), parent = element.parentElement
     return style.backgroundImage != 'none'
-      || parent.matches('table, tbody, tr') && style.visibility != getComputedStyle(parent).visibility
+      || parent.matches('table, tbody, tr')
+        && style.visibility != getComputedStyle(parent).visibility
       || style.display.startsWith('table-') && isHighlighted(parent)
       || style.display.startsWith('inline-') && element.children.length && isHighlighted(parent)
       || isUnreadable(parent)
@@ -88,7 +89,7 @@ READ_PREVIEW = """theme => [...document.querySelectorAll(`.preview.${theme} .run
   text: run.textContent,
   size: parseFloat(run.style.fontSize),
   weight: Number(run.style.fontWeight),
-  colors: [run.style.color, run.style.backgroundColor].map(color => color.match(/\\d+/g)?.map(Number)),
+  colors: [run.style.color, run.style.backgroundColor].map(css => css.match(/\\d+/g)?.map(Number)),
   status: ['passes', 'below', 'unknown'].find(name => run.classList.contains(name)),
 }))"""
 
@@ -162,7 +163,10 @@ def shrink(parts, differs):
 
 def main(first_seed=0, count=100):
     cases = {source: articles.from_pattern(source) for source in KEPT}
-    cases |= {f"seed {seed}": articles.random_article(seed) for seed in range(first_seed, first_seed + count)}
+    cases |= {name: articles.from_pattern(source) for name, source in articles.SURVEYS.items()}
+    for seed in range(first_seed, first_seed + count):
+        cases[f"seed {seed}"] = articles.random_article(seed)
+
     counts, failures = collections.Counter(), 0
     with browser.start() as chromium:
         page, reference = chromium.open_site(), browser.Tab(chromium)

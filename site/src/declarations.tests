@@ -30,6 +30,7 @@ test "a space between two numbers does make a difference, but not how wide it is
 expect values(`<font size="+2">`) == ["x-large"]
 expect values(`<font size="2">`) == ["small"]
 expect values(`<font size="2px">`) == ["small"]
+expect values(`<p style="color:red !ie">`) == []
 expect values(`<td bgcolor="chucknorris">`) == ["unknown()"]
 expect values(`<caption bgcolor="red">`) == []
 expect values(`<div bgcolor="red" color="red">`) == []

@@ -53,6 +53,9 @@ test "what can't be evaluated is unknown" {
     "filter:invert(1);background:#fff",
     "mix-blend-mode:multiply",
     "position:absolute",
+    "position:fixed",
+    "backdrop-filter:blur(2px)",
+    "mask-image:url(a.png);background:#fff",
     "all:initial",
     "background:#fff;box-shadow:inset 0 0 0 99px #000",
     "background:#fff;-webkit-background-clip:text",
@@ -70,6 +73,7 @@ test "a highlight is unknown behind a box of several lines" {
   expect on_theme("<mark><b style=display:inline-block>a<br>b", :dark).status == :unknown
 }
 
+expect on_theme("<button>a", :light).status == :unknown
 expect on_theme("<svg><text>a</text></svg>", :light).status == :unknown
 expect on_theme(`<table background="a.png"><tr><td>a`, :light).status == :unknown
 expect on_theme(`<table background="a.png"><tr><td bgcolor="white">a`, :light).status == :passes

@@ -27,7 +27,30 @@ STYLES = [
     ("font", ["bold 14pt Calibri", "italic 20px/1.5 Arial", "inherit", "9pt"]),
 ]
 
-ATTRIBUTES = ['href="#"', 'color="green"', "color=00B050", "size=5", "size=2px", 'size="-1"', "bgcolor=navy"]
+ATTRIBUTES = 'href="#" color="green" color=00B050 size=5 size=2px size="-1" bgcolor=navy'.split()
+
+RARER_TAGS = """
+  article section main aside nav address header footer figure figcaption hgroup ol menu pre summary
+  form fieldset code tt nobr strike sub sup cite
+""".split()
+
+SIZES = """
+  xx-small x-small small medium large x-large xx-large xxx-large smaller initial unset 0
+  1.5pc .3in .6cm 7mm
+""".split()
+
+# Between them, these use the entries of the page's tables that the random articles leave out.
+SURVEYS = {
+    **{tag: f"<div><mark><{tag} style=color:red>@</mark></div>@" for tag in RARER_TAGS},
+    "sizes": "<h2>" + "".join(f"<span style=font-size:{size}>@</span>" for size in SIZES),
+    "old sizes": "".join(f"<font size={size}>@</font>" for size in [*range(9), "+1", "+9", "-9"]),
+    "weights": "".join(
+        f"<p style=font-weight:{weight}>@<b>@</b><i style=font-weight:lighter>@</i>"
+        for weight in [100, 349, 350, 549, 550, 749, 750, 900, 1001]
+    ),
+    "body": "<body bgcolor=navy text=yellow>@<p style=background:window;color:canvastext>@",
+    "rows": "<table><thead bgcolor=red><th>@<tfoot style=background:#0008><td style=opacity:.5>@",
+}
 
 
 def text(number):

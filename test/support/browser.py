@@ -28,7 +28,8 @@ PASTE = """async source => {
 }"""
 
 READ_PIXELS = """async (png, points) => {
-  const image = await createImageBitmap(new Blob([Uint8Array.from(atob(png), c => c.charCodeAt(0))]))
+  const bytes = Uint8Array.from(atob(png), c => c.charCodeAt(0))
+  const image = await createImageBitmap(new Blob([bytes]))
   const canvas = new OffscreenCanvas(image.width, image.height).getContext('2d')
   canvas.drawImage(image, 0, 0)
   const {data} = canvas.getImageData(0, 0, image.width, image.height)
@@ -86,7 +87,9 @@ class Tab:
     def call(self, function, *arguments):
         """Calls a JavaScript function, which is given as its source."""
         code = f"({function})(...{json.dumps(arguments)})"
-        reply = self.send("Runtime.evaluate", expression=code, awaitPromise=True, returnByValue=True)
+        reply = self.send(
+            "Runtime.evaluate", expression=code, awaitPromise=True, returnByValue=True
+        )
         if "exceptionDetails" in reply:
             raise RuntimeError(reply["result"].get("description"))
         return reply["result"].get("value")
@@ -127,7 +130,8 @@ def start():
 
         # Chromium listens on descriptor 3 and answers on 4. It quits when they're closed.
         shell = ["sh", "-c", 'exec "$@" 3<&0 4>&1 </dev/null >/dev/null 2>&1', "sh"]
-        with subprocess.Popen(shell + command, stdin=subprocess.PIPE, stdout=subprocess.PIPE) as process:
+        pipes = {"stdin": subprocess.PIPE, "stdout": subprocess.PIPE}
+        with subprocess.Popen(shell + command, **pipes) as process:
             try:
                 yield Browser(process, f"http://127.0.0.1:{server.server_port}/")
             finally:
