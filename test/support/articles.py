@@ -48,6 +48,7 @@ SURVEYS = {
         f"<p style=font-weight:{weight}>@<b>@</b><i style=font-weight:lighter>@</i>"
         for weight in [100, 349, 350, 549, 550, 749, 750, 900, 1001]
     ),
+    "items": "".join(f"<{tag} style=opacity:.8>@" for tag in "dd dt dd li li p p h1 h2".split()),
     "body": "<body bgcolor=navy text=yellow>@<p style=background:window;color:canvastext>@",
     "rows": "<table><thead bgcolor=red><th>@<tfoot style=background:#0008><td style=opacity:.5>@",
 }
