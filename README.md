@@ -13,7 +13,7 @@ The settings are kept in the browser. The article is kept until its tab closes, 
 
     stet run --watch                 # serves the page
     stet prove --thorough            # proves its claims
-    stet test --thorough --scripts   # runs its tests, some of which need Chromium
+    stet test --thorough --scripts   # runs its tests, some of which need Chromium and Python 3.10
     stet release                     # writes the site to site/dist
 
 ## Open questions
@@ -23,23 +23,30 @@ The settings are kept in the browser. The article is kept until its tab closes, 
 
 ## The rules
 
+The proofs begin with an article's runs, and end with the values that the views are given. **Reading the HTML and CSS is only tested, and so is all that's drawn.** No proof says that a call returns without a panic.
+
 | Rule | Proved | Only tested |
 |-|-|-|
-| Translucent backgrounds are blended in nesting order. | A list of layers is applied from the first to the last, each over the blend of those before it. | Building that list from the HTML, and the arithmetic of one blend, which is compared with a separate model. |
-| A ratio just below the target never passes through rounding. | A run passes exactly when its measured ratio reaches the target. The ratio that's shown is cut to two places, and is always on the same side of the target. | The measuring itself, which is in double precision, and doesn't round an alpha or a blend to 8 bits. |
+| Translucent backgrounds are blended in nesting order. | A run's background is the page of the theme that was asked for, with the run's layers applied from the outermost in. Its text is its innermost color, or the theme's, over that. The fan has a step for each layer, in order, and the last is that same background. | The arithmetic of one blend, which is compared with a separate model. The fan's earlier colors, and what it calls covered. |
+| A ratio just below the target never passes through rounding. | A run's ratio is WCAG's, from the luminance of those two colors. It passes exactly when that reaches the target. The ratio that's shown is cut to two places, and is always on the same side of the target. | Luminance, which is in double precision, and that no alpha or blend is rounded to 8 bits. That a ratio is from 1 to 21 is checked on every call. |
 | Text over a background that can't be evaluated is unknown. | A blend is unknown exactly when it has an effect such as a filter, or an unreadable layer that nothing opaque covers. A run is unknown exactly when its text's color or its background is. | Recognizing which styles can't be evaluated. |
+| Large text has its own target. | A run's target is the one for its own font. The large one applies from 18pt, or from 14pt if bold. Text of unknown size is held to at least both targets. | Working out sizes and weights. |
 | Each run is counted once per theme. | Each theme's three counts are right, and add up to the number of runs. A run that doesn't pass is one finding for that theme. | Cutting the HTML into runs. |
-| Findings are grouped by one declaration. | Each finding is in exactly one group, and all in a group were given the same cause. | Choosing that cause. |
-| Large text has its own target. | It applies from 18pt, or from 14pt if bold. Text of unknown size is held to at least both targets. | Working out sizes and weights. |
-| An edit that "adds none" does no harm. | If comparing the results before and after counts none added, every run that passed still passes. | Rewriting the HTML, and the other counts. |
+| Findings are grouped by one declaration. | Each finding is in exactly one group, and has its run's status. All in a group have one cause and one status, and no other group has both. | Telling whether two declarations are the same, and the groups' order. |
+| A cause is to blame. | It's a declaration that its run has, and is one of the suspects that are described below. The site's own colors are blamed only if there's no suspect. | Counting how many findings share each suspect, and breaking ties. That leaving a declaration out is like deleting it from the HTML. |
+| An edit does what it says. | An offered edit's counts are those of the very HTML that it applies, against the results that it was given. It clears at least one finding, and keeps every run's text. If it "adds none", every run that passed still passes. | That any edit is found, that it's the change that its button names, and that it leaves other tags alone. That the page passes in its current results. |
+| Runs below their target are underlined. | | All of it. |
 
-All that's drawn is only tested, by page tests that read it back.
+Page tests read back what's shown, and two scripts run the built page in Chromium:
+
+- **test/underlines.py** reads each kind of underline, and checks in the pixels that it has a contrast of 3:1 on light, dark and midtone backgrounds.
+- **test/agrees_with_chromium.py** has Chromium draw 100 random, badly nested articles and some 50 fixed ones, on both themes. It compares the runs, their fonts, their colors (to 3/255 a channel) and their verdicts with the page's, and shrinks any article that differs. After changing how HTML is read, try more seeds: `stet build --dev && test/agrees_with_chromium.py 1000 2000` takes about five minutes.
 
 ## What was decided
 
 - A **run** is the visible text between two tags. Hidden and blank text isn't counted.
 - **Inline styles are read,** with old attributes such as `bgcolor` and `<font>`, and the defaults of tags such as `<a>` and `<mark>`. Style sheets and classes aren't, and an article that has a sheet gets a warning. A value that isn't CSS is ignored, as in a browser.
-- **Unknown** covers pictures, gradients, `var()` and `calc()` in colors, most system colors, filters, blend modes, masks, inset shadows, absolute positions, the backgrounds of a table's columns, and SVG text.
+- **Unknown** covers pictures, gradients, `var()` and `calc()` in colors, most system colors, filters, blend modes, masks, inset shadows, absolute positions, `all`, SVG text, and backgrounds that depend on the layout: a table's columns, a table that's only partly visible, and a highlight around a box of several lines.
 - **Nothing is laid out,** so an element that overlaps another isn't noticed. A text shadow earns no credit, and a list's bullets aren't measured.
 - **A finding's cause** is a declaration that shows: the text's color, or a layer that nothing solid covers. If there's none, it's the site's own colors.
   - If the run is unknown, the *suspects* are those that can't be evaluated.
@@ -49,6 +56,12 @@ All that's drawn is only tested, by page tests that read it back.
   - Leaving a declaration out only takes away what it paints. Unlike deleting it from the HTML, that doesn't bring back a background, opacity or text fill that it overrode, or change a `currentcolor` background. An edit's counts do come from the edited HTML.
 - **Declarations are the same** if they differ only in capitals and in spaces that CSS ignores, so `#000` and `black` make two groups.
 - **An edit** changes a declaration only in the tags behind that group's findings. Those tags are written out again with double quotes, and the rest of the HTML stays as it was.
+- **Some rare markup is known to differ from Chromium,** and the comparison leaves it out:
+  - A `<body>` is an ordinary block where it stands, since a site's editor decides what becomes of it.
+  - Text in a closed `<details>` or `<dialog>` is checked, since it can be opened.
+  - A keyword size such as `x-large` isn't made smaller in a monospace font.
+  - CSS escapes, sizes with an exponent, fractional weights and `<marquee bgcolor>` are ignored. A stray word in `font` isn't a mistake, a `<nobr>` or a `<form>` can nest in another, and `background` doesn't reset `background-clip`.
+  - A weight that has to be looked up, such as `revert`, is taken to be normal.
 - Once tags are nested 250 deep, the rest of the article is unknown.
 
 ## The code
