@@ -46,7 +46,7 @@ Page tests read back what's shown, and two scripts run the built page in Chromiu
 
 - A **run** is the visible text between two tags. Hidden and blank text isn't counted.
 - **Inline styles are read,** with old attributes such as `bgcolor` and `<font>`, and the defaults of tags such as `<a>` and `<mark>`. Style sheets and classes aren't, and an article that has a sheet gets a warning. A value that isn't CSS is ignored, as in a browser.
-- **Unknown** covers pictures, gradients, `var()` and `calc()` in colors, most system colors, filters, blend modes, masks, inset shadows, absolute positions, `all`, SVG text, and backgrounds that depend on the layout: a table's columns, a table that's only partly visible, and a highlight around a box of several lines.
+- **Unknown** covers pictures, gradients, `var()` and `calc()` in colors, most system colors, filters, blend modes, masks, inset shadows, absolute positions, `all`, SVG text, and backgrounds that depend on the layout: a table's columns, a table that's only partly visible, and a highlight around a box of several lines, or around text of over twice its size.
 - **Nothing is laid out,** so an element that overlaps another isn't noticed. A text shadow earns no credit, and a list's bullets aren't measured.
 - **A finding's cause** is a declaration that shows: the text's color, or a layer that nothing solid covers. If there's none, it's the site's own colors.
   - If the run is unknown, the *suspects* are those that can't be evaluated.

@@ -33,6 +33,7 @@ KEPT = [
     "<i style=background:red><b style=float:left;float:none>@",
     "<mark><b style=display:inline-block>@</b><b style=display:inline-block>@<br>@",
     "<table bgcolor=navy style=display:block><caption>@",
+    "<mark>@<b style=font-size:30px>@</b><b style=font-size:48px>@",
     "<video>@</video><canvas>@</canvas><audio>@</audio><ruby>@<rp>@</rp></ruby>",
 ]
 
@@ -45,10 +46,10 @@ DRAW = """(source, page, text, link) => {
   </style><body>${source}`)
   document.close()
 
-  const isHighlighted = element => {
-    const {display, backgroundColor} = getComputedStyle(element)
-    return display == 'inline' && backgroundColor != 'rgba(0, 0, 0, 0)'
-      || display.match(/inline|contents/) && isHighlighted(element.parentElement)
+  const isHighlighted = (element, largest = Infinity) => {
+    const {display, backgroundColor: color, fontSize} = getComputedStyle(element)
+    return display == 'inline' && color != 'rgba(0, 0, 0, 0)' && parseFloat(fontSize) <= largest
+      || display.match(/inline|contents/) && isHighlighted(element.parentElement, largest)
   }
 
   // These are the only excuses for an unknown run.
@@ -60,6 +61,7 @@ DRAW = """(source, page, text, link) => {
         && style.visibility != getComputedStyle(parent).visibility
       || style.display.startsWith('table-') && isHighlighted(parent)
       || style.display.startsWith('inline-') && element.children.length && isHighlighted(parent)
+      || isHighlighted(parent, parseFloat(style.fontSize) / 2)
       || isUnreadable(parent)
   }
 

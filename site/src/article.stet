@@ -38,35 +38,58 @@ pub fn Part.leaves(self) -> List<Piece> {
 }
 
 // An inline element's background is painted behind its text, but not behind a block inside it. Nor
-// is a table's behind its caption.
-data Behind { text: List<Layer> = [], blocks: List<Layer> = [], caption: List<Layer>? = none }
+// is a table's behind its caption. `highlight_sizes` has each inline background's font size.
+data Behind {
+  text: List<Layer> = [],
+  blocks: List<Layer> = [],
+  caption: List<Layer>? = none,
+  highlight_sizes: List<F64> = [],
+}
 
 fn Behind.inside(self, style: Style) -> Behind {
   own = style.layers()
   match style.display {
     :block => Behind { text: @blocks + own, blocks: @blocks + own }
     :inline_block => Behind { text: @text + own, blocks: @text + own }
-    :inline => Behind { text: @text + own, blocks: @blocks + own.filter(reaches_blocks) }
+    :inline => {
+      var highlight_sizes = @highlight_sizes
+      if not own.all(reaches_blocks) and style.font.points is some(points) {
+        highlight_sizes.push(points)
+      }
+
+      Behind { text: @text + own, blocks: @blocks + own.filter(reaches_blocks), highlight_sizes }
+    }
     :contents | :hidden => self
   }
 }
 
 // What's behind this element, before its own layers.
 fn Behind.reaching(self, element: Element, style: Style) -> Behind {
-  is_table_part = style.layout == :table_part
-  if is_table_part and element.tag.name == "caption" and @caption is some(outside) {
+  if style.layout == :table_part and element.tag.name == "caption" and @caption is some(outside) {
     return Behind { text: outside, blocks: outside }
   }
 
   // An inline background is one line high, so it lies behind only some of a box of several lines.
-  if @text.size > @blocks.size
-      and (is_table_part
-        or (style.display == :inline_block and breaks_line(element.children, style))) {
-    unsure = @text.map(layer => if @blocks.has(layer) { layer } else { unreadable(layer) })
-    return Behind { text: unsure, blocks: unsure }
+  if @text.size > @blocks.size and is_tall_box(element, style) {
+    return Behind { text: @unsure_text(), blocks: @unsure_text() }
+  }
+
+  // Text of over twice its size stands mostly above it.
+  if style.font.points is some(points) and @highlight_sizes.any(size => points > 2.0 * size) {
+    return Behind { ..self, text: @unsure_text() }
   }
 
   self
+}
+
+fn Behind.unsure_text(self) -> List<Layer> {
+  @text.map(layer => if @blocks.has(layer) { layer } else { unreadable(layer) })
+}
+
+fn is_tall_box(element: Element, style: Style) -> Bool {
+  if style.layout == :table_part { return true }
+
+  style.display == :inline_block and breaks_line(element.children, style)
 }
 
 fn breaks_line(nodes: [Node], parent: Style) -> Bool {
