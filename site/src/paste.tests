@@ -73,3 +73,11 @@ test "the deepest article that's traced is drawn in full" with test_tabs {
   tab.paste(css(".top h1"), "<div>a".repeat(depth))
   expect tab.count(css(".dark .run")) == depth
 }
+
+test "a document keeps its formatting, though its words look like HTML" with test_tabs {
+  tab = open_tab("/")
+  tab.paste(css(".top h1"), "<Draft> News", html: `<p style="color:#eee">&lt;Draft&gt; News`)
+  expect tab.texts(css(".light .run.below")) == ["<Draft> News"]
+  tab.paste(css(".top h1"), "End with </b>", html: `<p style="color:#eee">End with &lt;/b&gt;`)
+  expect tab.texts(css(".light .run.below")) == ["End with </b>"]
+}
