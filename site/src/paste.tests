@@ -81,3 +81,34 @@ test "a document keeps its formatting, though its words look like HTML" with tes
   tab.paste(css(".top h1"), "End with </b>", html: `<p style="color:#eee">End with &lt;/b&gt;`)
   expect tab.texts(css(".light .run.below")) == ["End with </b>"]
 }
+
+table Words | text: Str {
+  plain     | "News"
+  arrow     | "< Back"
+  label     | "<Draft>"
+  phrase    | "<A note from Sam>"
+  address   | "<https://example.com/?a=b>"
+  start_tag | `<font color="red">`
+  end_tag   | "</font>"
+  comment   | "<!-- x -->"
+}
+
+type Sentence = List<Words> where 1 <= it.size <= 3
+
+// Words alone can't always tell a document from source, so a wrong guess has to be easy to mend.
+test "either form of a paste can be checked, whatever its words" (words: Sentence) with test_tabs {
+  text = words.map(it => it.text).join(" ")
+  formatted = `<p style="color:#eee">` + text.replace("<", "&lt;")
+  tab = open_tab("/")
+  tab.paste(css(".top h1"), text, html: formatted)
+  var checked = Set.of([tab.stored(:session, "article")])
+  for offer in ["Use its formatting", "Read it as HTML"] {
+    if tab.is_visible(offer) {
+      tab.click(offer)
+      checked.add(tab.stored(:session, "article"))
+    }
+  }
+
+  expect checked.has(formatted)
+  expect checked.has(text) or not words.has(:start_tag)
+}
