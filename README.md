@@ -4,7 +4,7 @@ A web page that finds the hard-to-read text in a pasted article, on a site's lig
 
 ## Using it
 
-1. **Paste** an article's HTML onto the page, or text that was copied with its formatting.
+1. **Paste** an article's HTML onto the page, or text that was copied with its formatting. If it could be either, it's taken as HTML when it begins with a tag, and a notice offers the other choice.
 2. Choose the **targets** (WCAG's AA, AAA or your own), and match **Site themes** to your intranet.
 3. A wavy underline is below its target, and a dotted one is unknown. **Click any text** to fan out the layers behind it. N and P step through the findings, and **All runs** lists every result.
 4. **Open a group** of findings to see the edits that would help, each with what it clears and adds. Apply one, or edit the HTML yourself, and then **Copy HTML**. Undo takes a change back.

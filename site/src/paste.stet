@@ -1,13 +1,26 @@
 // Takes in an article from the clipboard.
+import html
 import widgets/dialog
 import widgets/toasts
 import ./desk
+import ./tags
 
 // Text that's copied from a document has its formatting in the clipboard's HTML. Source that's
 // copied from a code editor has HTML too, but that only holds the editor's syntax colors.
-fn markup_in(text: Str, html: Str) -> Text {
-  is_source = text.trim().starts_with("<") or text.contains("</")
-  if is_source or html.is_blank() { text } else { html }
+fn markup_in(text: Str, formatted: Str) -> Text {
+  if formatted.is_blank() or begins_as_source(text) { text } else { formatted }
+}
+
+// A document may begin with `<Draft>` or `<A note from Sam>`, and neither is taken for a tag.
+fn begins_as_source(text: Str) -> Bool {
+  var tokens = html.tokenizer(text.trim())
+  match tokens.next() {
+    some(:start(tag)) => {
+      is_phrase = not tag.attributes.is_empty() and tag.attributes.all(it => it.1.is_empty())
+      tags.is_common(tag.name) and not is_phrase
+    }
+    else => text.trim().starts_with("<!") or text.trim().starts_with("<?xml")
+  }
 }
 
 // Returns false if there was nothing to take.
@@ -17,8 +30,23 @@ pub fn receive(event: TextEvent) -> Bool {
 
   event.prevent_default()
   desk.load(source)
-  toasts.show("Pasted. Undo brings back the last article.")
+  announce(event.text, event.html)
   true
+}
+
+// Where the words could be source or a document, this says which was taken, and offers the other.
+action announce(text: Text, formatted: Text) {
+  restart if running
+
+  if formatted.is_blank() or not text.has('<') {
+    toasts.show("Pasted. Undo brings back the last article.")
+  } else if begins_as_source(text) {
+    if await toasts.show_with_button("Pasted as HTML source.", "Use its formatting") {
+      desk.load(formatted)
+    }
+  } else if await toasts.show_with_button("Pasted as formatted text.", "Read it as HTML") {
+    desk.load(text)
+  }
 }
 
 pub view PasteDialog(on.close) {

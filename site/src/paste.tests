@@ -5,6 +5,8 @@ import ./page_helpers { open_with }
 expect markup_in("<p>a</p>", "<span>&lt;p&gt;a</span>") == "<p>a</p>"
 expect markup_in("a < b", "<b>a &lt; b</b>") == "<b>a &lt; b</b>"
 expect markup_in("a", "") == "a"
+expect markup_in(each("<A note from Sam>", "<https://a.test/?b=c>", "< Back"), "<p>a") == "<p>a"
+expect markup_in(each(" <!doctype html>", "<!-- a -->", "<span id=a>"), "<p>a") != "<p>a"
 
 const box = "Its HTML, or text copied with its formatting"
 
@@ -93,22 +95,23 @@ table Words | text: Str {
   comment   | "<!-- x -->"
 }
 
-type Sentence = List<Words> where 1 <= it.size <= 3
-
 // Words alone can't always tell a document from source, so a wrong guess has to be easy to mend.
-test "either form of a paste can be checked, whatever its words" (words: Sentence) with test_tabs {
-  text = words.map(it => it.text).join(" ")
-  formatted = `<p style="color:#eee">` + text.replace("<", "&lt;")
+test "either form of a paste can be checked, whatever its words" with test_tabs {
   tab = open_tab("/")
-  tab.paste(css(".top h1"), text, html: formatted)
-  var checked = Set.of([tab.stored(:session, "article")])
-  for offer in ["Use its formatting", "Read it as HTML"] {
-    if tab.is_visible(offer) {
-      tab.click(offer)
-      checked.add(tab.stored(:session, "article"))
+  first = each(Words.all)
+  for rest in [""] + Words.all.map(it => " {it.text}") {
+    text = first.text + rest
+    formatted = `<p style="color:#eee">` + text.replace("<", "&lt;")
+    tab.paste(css(".top h1"), text, html: formatted)
+    var checked = Set.of([tab.stored(:session, "article")])
+    for offer in ["Use its formatting", "Read it as HTML"] {
+      if tab.is_visible(offer) {
+        tab.click(offer)
+        checked.add(tab.stored(:session, "article"))
+      }
     }
-  }
 
-  expect checked.has(formatted)
-  expect checked.has(text) or not words.has(:start_tag)
+    expect checked.has(formatted)
+    expect checked.has(text) or not text.contains(Words.start_tag.text)
+  }
 }

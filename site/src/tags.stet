@@ -13,6 +13,12 @@ pub table is_block(name: Str) -> Bool {
   else => is_table_part(name)
 }
 
+// Whether an article's source might well begin with it.
+pub fn is_common(name: Str) -> Bool {
+  is_block(name) or is_formatting(name) or html.is_void(name)
+    or name is "span" | "mark" | "head" | "title" | "style" | "script" | "svg"
+}
+
 pub fn is_table_part(name: Str) -> Bool {
   name is "caption" | "colgroup" | "col" | "thead" | "tbody" | "tfoot" | "tr" | "td" | "th"
 }
