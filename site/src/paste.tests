@@ -115,3 +115,13 @@ test "either form of a paste can be checked, whatever its words" with test_tabs 
     expect checked.has(text) or not text.contains(Words.start_tag.text)
   }
 }
+
+const not_kept =
+  "This browser can't keep the article, so a reload would lose it. Copy its HTML before you leave."
+
+test "an article that's too large to keep gets a warning" with test_tabs {
+  tab = open_tab("/")
+  tab.set_storage_full(true)
+  tab.paste(css(".top h1"), "<p>Large</p>")
+  expect tab.is_visible(not_kept)
+}
