@@ -125,3 +125,33 @@ test "an article that's too large to keep gets a warning" with test_tabs {
   tab.paste(css(".top h1"), "<p>Large</p>")
   expect tab.is_visible(not_kept)
 }
+
+type Act = paste | retype | mend | undo
+
+test "however it changed, a reload brings the article back unless the page warned" with test_tabs {
+  tab = open_tab("/")
+  tab.paste(css(".top h1"), `<p style="color:#eee">Old`)
+
+  // The storage either fills up or gets room again.
+  is_full = each(true, false)
+  tab.set_storage_full(not is_full)
+  tab.paste(css(".top h1"), `<p style="color:#eee">New`)
+  tab.set_storage_full(is_full)
+  match each(Act.all) {
+    :paste => tab.paste(css(".top h1"), "<p>Pasted")
+    :retype => {
+      tab.click("HTML")
+      tab.type("Article HTML", "<p>Typed")
+    }
+    :undo => tab.click("Undo")
+    :mend => {
+      tab.click(css(".heading"))
+      tab.click("Remove it")
+    }
+  }
+
+  tab.click("Preview")
+  (shown, has_warned) = (tab.texts(css(".run")), tab.is_visible(not_kept))
+  tab.reload()
+  expect has_warned == (tab.texts(css(".run")) != shown)
+}
