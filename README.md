@@ -9,7 +9,7 @@ A web page that finds the hard-to-read text in a pasted article, on a site's lig
 3. A wavy underline is below its target, and a dotted one is unknown. **Click any text** to fan out the layers behind it. N and P step through the findings, and **All runs** lists every result.
 4. **Open a group** of findings to see the edits that would help, each with what it clears and adds. Apply one, or edit the HTML yourself, and then **Copy HTML**. Undo takes a change back.
 
-The settings are kept in the browser. The article is kept until its tab closes, unless it's too large to store.
+The settings are kept in the browser. The article is kept until its tab closes, and the page warns if it's too large to store.
 
     stet run --watch                 # serves the page
     stet prove --thorough            # proves its claims

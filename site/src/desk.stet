@@ -21,6 +21,7 @@ pub table Pane | label: Str {
 data Selection { spot: Spot, run_count: Int }
 
 pub var source: Text = Storage.get(:session, "article") else sample
+pub var is_kept = true
 pub var history = undo.History<Text>.new(max_steps: 100)
 
 // This counts the changes that didn't come from typing.
@@ -51,7 +52,8 @@ pub live related = Set.of((@open_group?.findings else []).map(finding => finding
 task keep_source {
   restart on @source
 
-  if not Storage.set(:session, "article", @source) { _ = Storage.set(:session, "article", none) }
+  @is_kept = Storage.set(:session, "article", @source)
+  if not @is_kept { _ = Storage.set(:session, "article", none) }
 }
 
 pub fn load(text: Str) {

@@ -15,6 +15,11 @@ pub view Findings() {
         <p>{groups.summary(desk.grouped)}" Click one, or any text, to trace it."</p>
       }
     </header>
+    if not desk.is_kept {
+      <p class="alert warning" role="alert">
+        "This browser can't keep the article, so a reload would lose it. Copy its HTML before you leave."
+      </p>
+    }
     if desk.content.has_style_sheet {
       <p class="alert warning">
         "This article has a style sheet. Only inline styles are checked, so its rules may change these results."
