@@ -35,3 +35,12 @@ expect values(`<td bgcolor="chucknorris">`) == ["unknown()"]
 expect values(`<caption bgcolor="red">`) == []
 expect values(`<div bgcolor="red" color="red">`) == []
 expect Set.of(found_in("<mark>").map(it => it.key())).size == 2
+
+test "a color is found after an odd address, and when it has an escape" {
+  style = each(
+    "cursor:url(a/*/b.png),auto;color:white",
+    "cursor:url(it's.png);color:white",
+    `c\olor:whit\65`,
+  )
+  expect read(style, "p", 0).last()?.text() == "color: white"
+}

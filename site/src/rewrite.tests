@@ -33,3 +33,9 @@ test "a tag is found whatever comes before it" {
     each("\u{feff}", "\r\n", "&amp", "< ", "</>", "a</></>", "<?x>", "<title></title>", "\u{0}")
   expect edited("{before}<b style=color:red>1", "color: red", :remove) == "{before}<b>1"
 }
+
+test "an edit doesn't cut off an address that has /* in it, or what follows" {
+  source = `<ul style="color:red;list-style:url(a/*/b.png);margin:0">1`
+  expect edited(source, "color: red", :remove).contains("url(a/*/b.png)")
+  expect edited(source, "color: red", :remove).contains("margin:0")
+}
