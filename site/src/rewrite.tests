@@ -39,3 +39,33 @@ test "an edit doesn't cut off an address that has /* in it, or what follows" {
   expect edited(source, "color: red", :remove).contains("url(a/*/b.png)")
   expect edited(source, "color: red", :remove).contains("margin:0")
 }
+
+// To a browser, each of these ends at the next semicolon, and none of them sets a color.
+table Neighbor   | css: Str {
+  plain          | " MARGIN : 0 "
+  empty          | ""
+  comment        | "/* a;color:blue */"
+  string         | "font-family:'a;color:blue/*'"
+  broken_string  | "font-family:'a\n"
+  escaped_space  | `a:b\ `
+  escaped_end    | `a:b\;color:blue`
+  address        | "cursor:URL(a/*/b;color:blue)"
+  broken_address | "cursor:url(it's.png)"
+  quoted_address | "cursor:url( ');color:blue' )"
+  brackets       | "--a:\{(];color:blue)}"
+}
+
+test "an edit leaves a style's other parts as written" (
+  front: List<Neighbor>,
+  back: List<Neighbor>,
+) {
+  before = "top:0;" + front.map(it => "{it.css};").join("")
+  after = back.map(it => ";{it.css}").join("") + ";left:0"
+  source = "<p style=\"{before}color:red{after}\">1"
+  expect article.read(source, 16).runs[0].colors.map(it => it.source.text()) == ["color: red"]
+
+  expect edited(source, "color: red", :remove) == source.replace(";color:red", "")
+  expect edited(source, "color: red", :set_value("#111")) == source.replace(":red", ": #111")
+  expect edited(source, "color: red", :set_text_color("#111"))
+    == source.replace("left:0", "left:0; color: #111")
+}
