@@ -55,12 +55,12 @@ Page tests read back what's shown, and two scripts run the built page in Chromiu
   - Of the suspects, the cause is the one that the most findings suspect. A tie goes to the one nearest the text.
   - Leaving a declaration out only takes away what it paints. Unlike deleting it from the HTML, that doesn't bring back a background, opacity or text fill that it overrode, or change a `currentcolor` background. An edit's counts do come from the edited HTML.
 - **Declarations are the same** if they differ only in capitals and in spaces that CSS ignores, so `#000` and `black` make two groups.
-- **An edit** changes a declaration only in the tags behind that group's findings. Those tags are written out again with double quotes, and the rest of the HTML stays as it was.
+- **An edit** changes a declaration only in the tags behind that group's findings. Those tags are written out again with double quotes. Their other declarations, and the rest of the HTML, stay as they were.
 - **Some rare markup is known to differ from Chromium,** and the comparison leaves it out:
   - A `<body>` is an ordinary block where it stands, since a site's editor decides what becomes of it.
   - Text in a closed `<details>` or `<dialog>` is checked, since it can be opened.
   - A keyword size such as `x-large` isn't made smaller in a monospace font.
-  - CSS escapes, sizes with an exponent, fractional weights and `<marquee bgcolor>` are ignored. A stray word in `font` isn't a mistake, a `<nobr>` or a `<form>` can nest in another, and `background` doesn't reset `background-clip`.
+  - Sizes with an exponent, fractional weights and `<marquee bgcolor>` are ignored. A stray word in `font` isn't a mistake, a `<nobr>` or a `<form>` can nest in another, and `background` doesn't reset `background-clip`.
   - A weight that has to be looked up, such as `revert`, is taken to be normal.
 - Once tags are nested 250 deep, the rest of the article is unknown.
 
@@ -68,7 +68,7 @@ Page tests read back what's shown, and two scripts run the built page in Chromiu
 
 It's all in site/src. The rules have no vars or views:
 
-- `tree`, `declarations`, `ink`, `font`, `style` and `article` turn HTML into runs.
+- `tree`, `css`, `declarations`, `ink`, `font`, `style` and `article` turn HTML into runs.
 - `paint`, `blend`, `contrast`, `reading` and `audit` measure and count them.
 - `trace`, `blame` and `groups` explain the findings, and `nearby`, `rewrite` and `remedies` mend them.
 

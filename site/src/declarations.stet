@@ -2,6 +2,7 @@
 import colors
 import html { Tag }
 import html/css_syntax
+import ./css
 import ./tags
 
 const punctuation = ascii_set(":,/()=\"")
@@ -50,14 +51,8 @@ pub fn of(tag: Tag, at: Size) -> List<Declaration> {
   found + read(tag.get("style") else "", tag.name, at).sorted_by(it => it.origin is :important)
 }
 
-// The declarations of a style attribute, as they're written.
-pub fn split(style: Str) -> List<Text> {
-  css = css_syntax.strip_comments(style)
-  css_syntax.split_outside(css, ";").filter(part => not part.is_empty()).map(part => "{part}")
-}
-
 pub fn read(style: Str, tag: Str, at: Size) -> List<Declaration> {
-  split(style.lower_ascii()).filter_map(part => {
+  css.split(style).map(css.plain).filter_map(part => {
     (property, rest) = part.cut(':')
     (value, flag) = css_syntax.cut_outside(try rest, "!")
     if flag is some(word) and word.trim() != "important" { return none }

@@ -35,7 +35,7 @@ pub fn for_group(group: Group, source: Str, audit: Audit, settings: Settings) ->
 }
 
 // What comes of putting `edited` in place of the article that was audited. It's none if their text
-// differs, since rewriting a badly broken style can change what's hidden.
+// differs, since removing a declaration such as `visibility` can change what's hidden.
 fn outcome_of(edited: Str, audit: Audit, settings: Settings) -> Outcome? {
   spec after = Audit(article.read(edited, settings.site.base_pixels).runs, settings).rows
   claim (result is not none) == has_same_text(audit.rows, after)

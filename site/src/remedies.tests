@@ -40,13 +40,15 @@ test "an unknown run that turns out to be too faint counts as added" {
 }
 
 test "an edit that would uncover hidden text isn't offered" {
-  expect offers(`<p style="color:#000;a:b\ ;font-size:0">a<b style="font-size:9pt">b`) == []
+  source = "<table><tr style=visibility:hidden><td>secret<td><b style=visibility:visible>a"
+  expect offers(source) == []
 }
 
 test "nor is one that would hide as many runs as it uncovers" {
-  source = `<p style="color:#000;a:b\ ;font-size:0">secret<b style="font-size:9pt">b</b></p>`
-    + `<div style="visibility:hidden"><p style="color:#000;a:b\ ;visibility:visible">shown`
-  expect offers(source) == []
+  before = Audit(article.read("<p hidden>secret<p style=color:#000>shown", 16).runs, Settings {})
+  expect outcome_of("<p>secret<p hidden>shown", before, Settings {}) is none
+  expect outcome_of("<p hidden>secret<p>shown", before, Settings {})
+    == Outcome { cleared: 1, added: 0 }
 }
 
 table Markup | html: Str {

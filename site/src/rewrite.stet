@@ -1,5 +1,6 @@
 // Changes declarations in an article's source. Only the start tags that hold them are rewritten.
 import html { Tag }
+import ./css
 import ./declarations { Declaration }
 
 // `set_text_color` leaves the declaration alone, and gives its element a text color too.
@@ -22,10 +23,11 @@ pub fn apply(source: Str, targets: [Declaration], change: Change) -> Text {
 }
 
 fn changed(take tag: Tag, target: Declaration, change: Change) -> Tag {
-  style = declarations.split(tag.get("style") else "")
+  style = css.split(tag.get("style") else "")
   match (target.origin, change) {
-    (_, :set_text_color(color)) => set_style(edit tag, style + ["color: {color}"])
-    (:browser, :set_value(value)) => set_style(edit tag, style + ["{target.property}: {value}"])
+    (_, :set_text_color(color)) => set_style(edit tag, extended(style, "color: {color}"))
+    (:browser, :set_value(value)) =>
+      set_style(edit tag, extended(style, "{target.property}: {value}"))
     (:browser, :remove) => {}
     (:attribute(name, _), :set_value(value)) => set_attribute(edit tag, name, value)
     (:attribute(name, _), :remove) => set_attribute(edit tag, name, "")
@@ -35,15 +37,25 @@ fn changed(take tag: Tag, target: Declaration, change: Change) -> Tag {
   tag
 }
 
+fn extended(style: [Str], declaration: Str) -> List<Text> {
+  var parts = style.map(part => "{part}")
+  if parts.last()?.is_blank() == true { _ = parts.pop() }
+
+  parts + [" {declaration}"]
+}
+
 fn changed_part(part: Str, target: Declaration, change: Change) -> Text? {
   [found] = declarations.read(part, target.tag, target.at) else return part
   if found.key() != target.key() { return part }
 
   :set_value(value) = change else return none
-  "{found.property}: {value}{if found.origin is :important { " !important" } else { "" }}"
+  indent = part[..part.size - part.trim_start().size]
+  "{indent}{found.property}: {value}{if found.origin is :important { " !important" } else { "" }}"
 }
 
-fn set_style(edit tag: Tag, parts: [Text]) { set_attribute(edit tag, "style", parts.join("; ")) }
+fn set_style(edit tag: Tag, parts: [Text]) {
+  set_attribute(edit tag, "style", parts.join(";").trim_start())
+}
 
 // An empty value removes the attribute.
 fn set_attribute(edit tag: Tag, name: Str, value: Str) {

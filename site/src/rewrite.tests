@@ -15,7 +15,7 @@ test "only the tags with that declaration change" {
 test "a tag keeps its other attributes and declarations" {
   source = `<a href="?a&amp;b" style='font-family:"A; B";color:red!important;top:0' id=x>1`
   expect edited(source, "color: red", :set_value("#111"))
-    == `<a href="?a&amp;b" style="font-family:&quot;A; B&quot;; color: #111 !important; top:0" id="x">1`
+    == `<a href="?a&amp;b" style="font-family:&quot;A; B&quot;;color: #111 !important;top:0" id="x">1`
 }
 
 test "old attributes and a browser's defaults can be changed too" {
@@ -27,6 +27,12 @@ test "old attributes and a browser's defaults can be changed too" {
 
 expect edited("<b style=background:red>1", "background: red", :set_text_color("#000"))
   == `<b style="background:red; color: #000">1`
+
+expect edited("<b style='top:0; color:red;'>1", "color: red", :set_value("#111"))
+  == `<b style="top:0; color: #111;">1`
+
+expect edited("<mark style='top:0; '>1", "default color of <mark>", :set_value("#111"))
+  == `<mark style="top:0; color: #111">1`
 
 test "a tag is found whatever comes before it" {
   before =
