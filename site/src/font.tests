@@ -37,3 +37,6 @@ test "the shorthand resets what it leaves out, and needs a family" {
 expect given("font", "caption").points is none
 expect given("font-weight", "lighter").weight == 400
 expect given("font-weight", "heavy").weight == 700
+
+// This is how Google Docs writes 14pt.
+expect given("font-size", "13.999999999999998pt").is_large()
