@@ -40,3 +40,14 @@ expect given("font-weight", "heavy").weight == 700
 
 // This is how Google Docs writes 14pt.
 expect given("font-size", "13.999999999999998pt").is_large()
+
+test "a limit is met however a size comes to it, and a visibly smaller size misses it" {
+  (limit, weight) = each((14.0, 700), (18.0, 400))
+  percent = each(50..=300)
+  outer = Font { points: limit * 100.0 / F64(percent), weight }
+  for (size, is_large) in [("{percent}%", true), ("{percent - 1}.99%", false)] {
+    var font = copy outer
+    font.apply("font-size", size, outer)
+    expect font.is_large() == is_large
+  }
+}
