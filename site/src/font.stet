@@ -52,12 +52,15 @@ pub fn Font.apply(edit self, property: Str, value: Str, parent: Font) {
 
 type FontSize = points(F64) | times_parent(F64) | unknown
 
+// A browser keeps only some seven digits of a size, so to it 13.999999999999998pt is 14pt.
 fn FontSize.points_within(self, parent: Font) -> F64? {
-  match self {
+  exact = match self {
     :points(points) => points
     :times_parent(factor) => factor * (try parent.points)
-    :unknown => none
+    :unknown => return none
   }
+
+  (exact * 1e5).round() / 1e5
 }
 
 fn read_size(value: Str) -> FontSize? {
