@@ -92,3 +92,4 @@ test "a table's background isn't behind its caption" {
 
 expect read("<style>p \{ color: red }</style>", 16).has_style_sheet
 expect not read("<p>a", 16).has_style_sheet
+expect read("<div hidden><style>p \{ color: #eee }</style></div><p>a", 16).has_style_sheet
