@@ -93,3 +93,18 @@ test "a table's background isn't behind its caption" {
 expect read("<style>p \{ color: red }</style>", 16).has_style_sheet
 expect not read("<p>a", 16).has_style_sheet
 expect read("<div hidden><style>p \{ color: #eee }</style></div><p>a", 16).has_style_sheet
+
+table Wrapper | html: Str {
+  plain       | "<p>a"
+  hidden      | `<div style="display:none">`
+  video       | "<video>"
+  table       | "<table>"
+  picture     | "<svg><foreignObject>"
+}
+
+test "a style sheet is noticed wherever it is" (wrappers: List<Wrapper>) {
+  around = wrappers.map(it => it.html).join("") + "<div>".repeat(each(0, 250))
+  sheet = each("<STYLE></STYLE>", "<link rel=stylesheet>", `<link rel="preload StyleSheet">`)
+  expect read(around + sheet, 16).has_style_sheet
+  expect not read(around + "<!--{sheet}--><link rel=File-List>", 16).has_style_sheet
+}
