@@ -1,4 +1,5 @@
 // Turns HTML into runs of text, each with all that it inherits. Nothing here depends on the theme.
+import html
 import unicode
 import ./declarations { Declaration }
 import ./font { Font }
@@ -18,10 +19,16 @@ pub data Part { tag: Text, display: Display, layers: List<Layer>?, children: Lis
 pub data Article { runs: List<Run> = [], pieces: List<Piece> = [], has_style_sheet: Bool = false }
 
 pub fn read(source: Str, base_pixels: Int) -> Article {
-  var article = Article {}
+  var article = Article { has_style_sheet: html.tokens(source).any(is_style_sheet) }
   site = Style { font: Font { points: F64(base_pixels) * font.points_per_pixel } }
   article.pieces = article.add_nodes(tree.parse(source), site, Behind {})
   article
+}
+
+// A sheet applies even from inside an element that's hidden.
+fn is_style_sheet(token: html.Token) -> Bool {
+  :start(tag) = token else return false
+  tag.name == "style" or (tag.get("rel") else "").lower_ascii().contains("stylesheet")
 }
 
 // The run's words on one line.
@@ -132,8 +139,6 @@ fn Article.add_text(edit self, text: Str, style: Style, behind: Behind) -> Piece
 
 fn Article.add_element(edit self, element: Element, parent: Style, around: Behind) -> Piece? {
   tag = element.tag
-  if tag.name == "style" or tag.get("rel") == "stylesheet" { @has_style_sheet = true }
-
   own = parent.child(tag, element.at)
   if own.display == :hidden { return none }
 
