@@ -108,3 +108,23 @@ test "a style sheet is noticed wherever it is" (wrappers: List<Wrapper>) {
   expect read(around + sheet, 16).has_style_sheet
   expect not read(around + "<!--{sheet}--><link rel=File-List>", 16).has_style_sheet
 }
+
+// Each run has its own copy of its declarations, and each finding works out their keys.
+test "a run's declarations stay short wherever a picture is embedded, and still tell two apart" {
+  markup = each(
+    `<p style="background:url(@)">a`,
+    `<p style="background:red URL( '@' ) no-repeat">a`,
+    `<p style='background-image:image-set("@" 1x)'>a`,
+    `<p style="mask:url(@)">a`,
+    `<p style="filter:url('@">a`,
+    `<table background="@"><td>a`,
+  )
+  half = "é".repeat(5000)
+  sources = ["1", "1", "2"].map(middle => {
+    runs(markup.replace("@", "data:,{half}{middle}{half}"))[0].layers.map(layer => layer.source)
+  })
+
+  expect sources[0].all(source => source.text().size < 300 and source.value.size < 300)
+  keys = sources.map(found => found.map(source => source.key()))
+  expect keys[0] == keys[1] and keys[0] != keys[2]
+}
