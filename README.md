@@ -37,9 +37,10 @@ The proofs begin with an article's runs, and end with the values that the views 
 | An edit does what it says. | An offered edit's counts are those of the very HTML that it applies, against the results that it was given. It clears at least one finding, and keeps every run's text. If it "adds none", every run that passed still passes. | That any edit is found, that it's the change that its button names, and that it leaves other tags alone. That the page passes in its current results. |
 | Runs below their target are underlined. | | All of it. |
 
-Page tests read back what's shown, and two scripts run the built page in Chromium:
+Page tests read back what's shown, and these scripts run the built page in Chromium:
 
 - **test/underlines.py** reads each kind of underline, and checks in the pixels that it has a contrast of 3:1 on light, dark and midtone backgrounds.
+- **test/large_articles.py** checks that an embedded picture doesn't slow down the runs that lie on it.
 - **test/agrees_with_chromium.py** has Chromium draw 100 random, badly nested articles and some 50 fixed ones, on both themes. It compares the runs, their fonts, their colors (to 3/255 a channel) and their verdicts with the page's, and shrinks any article that differs. After changing how HTML is read, try more seeds: `stet build --dev && test/agrees_with_chromium.py 1000 2000` takes about five minutes.
 
 ## What was decided
@@ -54,7 +55,7 @@ Page tests read back what's shown, and two scripts run the built page in Chromiu
   - A run that has the same colors on both themes is taken to be written for a light page, so both of its findings are tried on the light theme. Navy on `background: #444` is one group, though leaving that background out cures only the light finding.
   - Of the suspects, the cause is the one that the most findings suspect. A tie goes to the one nearest the text.
   - Leaving a declaration out only takes away what it paints. Unlike deleting it from the HTML, that doesn't bring back a background, opacity or text fill that it overrode, or change a `currentcolor` background. An edit's counts do come from the edited HTML.
-- **Declarations are the same** if they differ only in capitals and in spaces that CSS ignores, so `#000` and `black` make two groups.
+- **Declarations are the same** if they differ only in capitals and in spaces that CSS ignores, so `#000` and `black` make two groups. An address of over 200 bytes, such as an embedded picture, is shown by its beginning and a hash.
 - **An edit** changes a declaration only in the tags behind that group's findings. Those tags are written out again with double quotes. Their other declarations, and the rest of the HTML, stay as they were.
 - **Some rare markup is known to differ from Chromium,** and the comparison leaves it out:
   - A `<body>` is an ordinary block where it stands, since a site's editor decides what becomes of it.

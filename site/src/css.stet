@@ -1,6 +1,9 @@
 // Cuts a style attribute into its parts. `css_syntax` can't do this alone, since it finds comments
 // and strings inside an unquoted url(), where a browser doesn't.
+import xxh
 import html/css_syntax
+
+const longest_address = 200
 
 const spaces = ascii_set(" \t\n\r\u{c}")
 const hex_digits = ascii_set("0123456789abcdefABCDEF")
@@ -26,7 +29,8 @@ pub fn split(style: Str) -> List<Str> {
   parts + [style[start..]]
 }
 
-// A part in lower case, with a space for each comment, and with escaped letters spelled out.
+// A part in lower case, with a space for each comment, with escaped letters spelled out, and with
+// long strings and addresses abridged.
 pub fn plain(part: Str) -> Text {
   var output = List<u8>(), at = 0
   while at < part.size {
@@ -35,6 +39,8 @@ pub fn plain(part: Str) -> Text {
       output.push(' ')
     } else if escaped_letter(token) is some(letter) {
       output.push(letter)
+    } else if token.size > longest_address {
+      output.extend(abridged(token.utf8_lossy()))
     } else {
       output.extend(token)
     }
@@ -43,6 +49,14 @@ pub fn plain(part: Str) -> Text {
   }
 
   output.utf8_lossy().lower_ascii()
+}
+
+// An address can hold a whole picture, which is too much to copy into each run that lies on it.
+// Its hash keeps two pictures apart, and its last byte closes any quote or bracket.
+pub fn abridged(address: Str) -> Text {
+  if address.size <= longest_address { return address }
+
+  "{address.first_bytes(40)}…{Int(xxh.xxh32(address.bytes)).hex(8)}…{address.last_bytes(1)}"
 }
 
 // A comment, a string, an escape or an unquoted url() is one token, and so is any other byte.

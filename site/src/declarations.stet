@@ -44,7 +44,7 @@ pub fn of(tag: Tag, at: Size) -> List<Declaration> {
 
   for (name, written) in tag.attributes {
     (property, value) = from_attribute(tag.name, name, written.trim().lower_ascii()) else continue
-    origin = Origin.attribute(name, written)
+    origin = Origin.attribute(name, css.abridged(written))
     found.push(Declaration { property, value, origin, tag: tag.name, at })
   }
 
