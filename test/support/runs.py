@@ -1,0 +1,84 @@
+"""Reads an article's runs, as the page has them and as Chromium draws them."""
+
+# The page, text and link colors of the site's default themes.
+SITE = {"light": ("#ffffff", "#1f2328", "#0b57d0"), "dark": ("#16181d", "#e6e8eb", "#8ab4f8")}
+WIDTH, HEIGHT = 1000, 1000
+
+# Chromium rounds each layer to 8 bits, and the page doesn't.
+CHANNEL_TOLERANCE = 3
+
+DRAW = """(source, page, text, link) => {
+  document.open()
+  document.write(`<!doctype html><style>
+    html { background: ${page}; color: ${text}; font: 16px sans-serif }
+    a[href] { color: ${link} }
+    * { text-decoration: none !important; list-style: none; line-height: 1.5 !important }
+  </style><body>${source}`)
+  document.close()
+
+  const isHighlighted = (element, largest = Infinity) => {
+    const {display, backgroundColor: color, fontSize} = getComputedStyle(element)
+    return display == 'inline' && color != 'rgba(0, 0, 0, 0)' && parseFloat(fontSize) <= largest
+      || display.match(/inline|contents/) && isHighlighted(element.parentElement, largest)
+  }
+
+  // These are the only excuses for an unknown run.
+  const isUnreadable = element => {
+    if (element == document.documentElement) return false
+    const style = getComputedStyle(element), parent = element.parentElement
+    return style.backgroundImage != 'none'
+      || parent.matches('table, tbody, tr')
+        && style.visibility != getComputedStyle(parent).visibility
+      || style.display.startsWith('table-') && isHighlighted(parent)
+      || style.display.startsWith('inline-') && element.children.length && isHighlighted(parent)
+      || isHighlighted(parent, parseFloat(style.fontSize) / 2)
+      || isUnreadable(parent)
+  }
+
+  const runs = [], range = new Range()
+  const walker = document.createTreeWalker(document.body, NodeFilter.SHOW_TEXT)
+  while (walker.nextNode()) {
+    const node = walker.currentNode, style = getComputedStyle(node.parentElement)
+    const boxes = [0, 2].map(at => {
+      range.setStart(node, at)
+      range.setEnd(node, at + 1)
+      return range.getBoundingClientRect()
+    })
+    if (boxes[0].width == 0 || style.visibility != 'visible') continue
+
+    runs.push({
+      text: node.data,
+      size: parseFloat(style.fontSize),
+      weight: Number(style.fontWeight),
+      points: boxes.map(box => [box.x + box.width / 2, box.y + box.height / 2].map(Math.floor)),
+      may_be_unknown: isUnreadable(node.parentElement),
+    })
+  }
+  return runs
+}"""
+
+READ_PREVIEW = """theme => [...document.querySelectorAll(`.preview.${theme} .run`)].map(run => ({
+  text: run.textContent,
+  size: parseFloat(run.style.fontSize),
+  weight: Number(run.style.fontWeight),
+  colors: [run.style.color, run.style.backgroundColor].map(css => css.match(/\\d+/g)?.map(Number)),
+  status: ['passes', 'below', 'unknown'].find(name => run.classList.contains(name)),
+}))"""
+
+
+def drawn_runs(reference, source, theme):
+    """A run has no colors if it's too small to sample, or is outside the window."""
+    runs = reference.call(DRAW, source, *SITE[theme])
+    sampled = [
+        run for run in runs
+        if run["size"] >= 6 and all(0 <= x < WIDTH and 0 <= y < HEIGHT for x, y in run["points"])
+    ]
+    pixels = reference.pixels([point for run in sampled for point in run["points"]])
+    for index, run in enumerate(sampled):
+        run["colors"] = pixels[2 * index : 2 * index + 2]
+    return runs
+
+
+def colors_differ(ours, drawn):
+    channels = zip(sum(ours["colors"], []), sum(drawn["colors"], []), strict=True)
+    return any(abs(a - b) > CHANNEL_TOLERANCE for a, b in channels)
