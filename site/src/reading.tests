@@ -88,3 +88,21 @@ expect on_theme("<table><col width=9><tr><td>a", :light).status == :passes
 
 expect on_theme(`<p style="background:#fff url(a)"><b style="background:inherit">a`, :light).status
   == :unknown
+
+test "valid CSS that the page doesn't read isn't taken for a mistake" {
+  style = each(
+    "background:url(a.png) 0 0 / 100vw auto",
+    "background:var(--panel);background-image:none",
+    "background:#fff text",
+    "background-image:url(a.png);background-image:",
+    "box-shadow:var(--inner)",
+    "border-image:url(a.png) fill 0",
+    "display:var(--box)",
+  )
+  expect on_theme("<p style='{style}'>a", :light).status == :unknown
+}
+
+test "a heading that's made small doesn't keep large text's target" {
+  style = each("font:initial", "font-size:1e1px", "font-size:1svmin", "zoom:.4", "scale:.4")
+  expect on_theme("<h1 style='color:#888;{style}'><b>a", :light).status == :below
+}
