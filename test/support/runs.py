@@ -49,6 +49,8 @@ DRAW = """(source, page, text, link) => {
     runs.push({
       text: node.data,
       size: parseFloat(style.fontSize),
+      scale: node.parentElement.currentCSSZoom * new DOMMatrix(style.transform).a
+        * (parseFloat(style.scale) || 1),
       weight: Number(style.fontWeight),
       points: boxes.map(box => [box.x + box.width / 2, box.y + box.height / 2].map(Math.floor)),
       may_be_unknown: isUnreadable(node.parentElement),
