@@ -41,13 +41,15 @@ Page tests read back what's shown, and these scripts run the built page in Chrom
 
 - **test/underlines.py** reads each kind of underline, and checks in the pixels that it has a contrast of 3:1 on light, dark and midtone backgrounds.
 - **test/large_articles.py** checks that an embedded picture doesn't slow down the runs that lie on it.
+- **test/never_misleads.py** tries every CSS property that Chromium has, with a few values each. The page may say unknown, but any color or size that it gives has to be what's drawn.
 - **test/agrees_with_chromium.py** has Chromium draw 100 random, badly nested articles and some 50 fixed ones, on both themes. It compares the runs, their fonts, their colors (to 3/255 a channel) and their verdicts with the page's, and shrinks any article that differs. After changing how HTML is read, try more seeds: `stet build --dev && test/agrees_with_chromium.py 1000 2000` takes about five minutes.
 
 ## What was decided
 
 - A **run** is the visible text between two tags. Hidden and blank text isn't counted.
 - **Inline styles are read,** with old attributes such as `bgcolor` and `<font>`, and the defaults of tags such as `<a>` and `<mark>`. Style sheets and classes aren't, and an article that has a sheet gets a warning. A value that isn't CSS is ignored, as in a browser.
-- **Unknown** covers pictures, gradients, `var()` and `calc()` in colors, most system colors, filters, blend modes, masks, inset shadows, absolute positions, `all`, SVG text, and backgrounds that depend on the layout: a table's columns, a table that's only partly visible, and a highlight around a box of several lines, or around text of over twice its size.
+- **Unknown** covers pictures, gradients, `var()` and `calc()` in colors, most system colors, filters, blend modes, masks, inset shadows, filled border images, absolute positions, `all`, a rare or looked-up `display`, SVG text, and backgrounds that depend on the layout: a table's columns, a table that's only partly visible, and a highlight around a box of several lines, or around text of over twice its size.
+- **A size is unknown** if it depends on the window or the typeface, or if the text is zoomed or scaled.
 - **Nothing is laid out,** so an element that overlaps another isn't noticed. A text shadow earns no credit, and a list's bullets aren't measured.
 - **A finding's cause** is a declaration that shows: the text's color, or a layer that nothing solid covers. If there's none, it's the site's own colors.
   - If the run is unknown, the *suspects* are those that can't be evaluated.
@@ -61,7 +63,7 @@ Page tests read back what's shown, and these scripts run the built page in Chrom
   - A `<body>` is an ordinary block where it stands, since a site's editor decides what becomes of it.
   - Text in a closed `<details>` or `<dialog>` is checked, since it can be opened.
   - A keyword size such as `x-large` isn't made smaller in a monospace font.
-  - Sizes with an exponent, fractional weights and `<marquee bgcolor>` are ignored. A stray word in `font` isn't a mistake, a `<nobr>` or a `<form>` can nest in another, and `background` doesn't reset `background-clip`.
+  - `<marquee bgcolor>` is ignored, and a `<nobr>` or a `<form>` can nest in another.
   - A weight that has to be looked up, such as `revert`, is taken to be normal.
 - Once tags are nested 250 deep, the rest of the article is unknown.
 
@@ -69,7 +71,7 @@ Page tests read back what's shown, and these scripts run the built page in Chrom
 
 It's all in site/src. The rules have no vars or views:
 
-- `tree`, `css`, `declarations`, `ink`, `font`, `style` and `article` turn HTML into runs.
+- `tree`, `css`, `declarations`, `ink`, `font`, `obstacles`, `style` and `article` turn HTML into runs.
 - `paint`, `blend`, `contrast`, `reading` and `audit` measure and count them.
 - `trace`, `blame` and `groups` explain the findings, and `nearby`, `rewrite` and `remedies` mend them.
 

@@ -133,7 +133,13 @@ fn Article.add_text(edit self, text: Str, style: Style, behind: Behind) -> Piece
   if not style.is_visible or style.font.points == 0.0 { return none }
   if leaves_no_mark(text) { return :space(text) }
 
-  @runs.push(Run { text, font: style.font, colors: style.text_colors(), layers: behind.text })
+  @runs.push(Run {
+    text,
+    font: style.drawn_font(),
+    colors: style.text_colors(),
+    layers: behind.text,
+  })
+
   :run(@runs.size - 1)
 }
 

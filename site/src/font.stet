@@ -67,18 +67,18 @@ fn read_size(value: Str) -> FontSize? {
   if keyword_pixels(value) is some(pixels) { return :points(pixels * points_per_pixel) }
 
   match value {
-    "0" => :points(0.0)
     "larger" => :times_parent(1.2)
     "smaller" => :times_parent(1.0 / 1.2)
-    _ if ink.is_indirect(value) => :unknown
+    _ if value is "math" | "-webkit-xxx-large" or ink.is_indirect(value) => :unknown
     else => read_length(value)
   }
 }
 
 fn read_length(value: Str) -> FontSize? {
-  end = value.bytes.skip(0, ascii_set("+.0123456789"))
-  number = try ink.read_number(value[..end])
-  match value[end..] {
+  (number, unit) = try ink.read_length(value)
+  if number < 0.0 { return none }
+
+  match unit {
     "px" => :points(number * points_per_pixel)
     "pt" => :points(number)
     // The root element is taken to keep the browser's 16px.
@@ -88,9 +88,7 @@ fn read_length(value: Str) -> FontSize? {
     "mm" => :points(number * 72.0 / 25.4)
     "em" => :times_parent(number)
     "%" => :times_parent(number / 100.0)
-    "ex" | "ch" | "lh" | "vw" | "vh" | "vmin" | "vmax" | "dvw" | "dvh" | "cqw" | "cqi" => :unknown
-    "q" | "cap" | "ic" | "rlh" | "vi" | "vb" | "svw" | "svh" | "lvw" | "lvh" | "cqh" => :unknown
-    else => none
+    else => :unknown
   }
 }
 
@@ -102,12 +100,17 @@ fn read_weight(value: Str, parent: Int) -> Int? {
     "lighter" => if parent < 550 { 100 } else if parent < 750 { 400 } else { 700 }
     // Text that may not be bold doesn't get bold text's easier target.
     _ if ink.is_indirect(value) => 400
-    else => if value.to_int() is some(number) and 1 <= number <= 1000 { number } else { none }
+    else => {
+      number = try ink.read_number(value)
+      if 1.0 <= number <= 1000.0 { number.floor().to_int() } else { none }
+    }
   }
 }
 
 // Reads a value such as `italic bold 12pt/1.5 Calibri`.
 fn read_shorthand(value: Str, parent: Font) -> Font? {
+  if value == "initial" { return Font { points: 12.0 } }
+
   is_system = value is "caption" | "icon" | "menu" | "message-box" | "small-caption" | "status-bar"
   if is_system or ink.is_indirect(value) { return Font { points: none } }
 
@@ -119,13 +122,19 @@ fn read_shorthand(value: Str, parent: Font) -> Font? {
       return Font { ..font, points: size.points_within(parent) }
     }
 
-    if is_slanted(word) { font.is_italic = true }
-    if word != "normal" {
-      font.weight = read_weight(word, parent.weight) else font.weight
+    if is_slanted(word) {
+      font.is_italic = true
+    } else if not only_shapes_letters(word) {
+      font.weight = try read_weight(word, parent.weight)
     }
   }
 
   none
+}
+
+fn only_shapes_letters(word: Str) -> Bool {
+  word is "normal" | "small-caps"
+    or ["condensed", "expanded", "deg"].any(end => word.ends_with(end))
 }
 
 fn is_slanted(value: Str) -> Bool { value is "italic" | "oblique" }

@@ -9,7 +9,8 @@ pub type Ink = paint(Paint) | theme_text | theme_link | current | unreadable
 
 pub const transparent = Ink.paint(Paint { rgb: paint.black, alpha: 0.0 })
 
-pub data Background { ink: Ink = transparent, has_picture: Bool = false }
+// `is_clipped` means that it's painted only inside the letters, or on the border.
+pub data Background { ink: Ink = transparent, has_picture: Bool = false, is_clipped: Bool = false }
 
 // These depend on the reader's system.
 const system_colors = """
@@ -24,6 +25,10 @@ const separators = ascii_set(" \t\n,/")
 const placement_words = """
   none repeat repeat-x repeat-y no-repeat space round scroll fixed local left right top bottom
   center auto cover contain border-box padding-box content-box
+  """
+
+const units = """
+  % px pt pc in cm mm q em rem ex rex ch rch cap rcap ic ric lh rlh cqw cqh cqi cqb cqmin cqmax
   """
 
 pub fn Ink.is_transparent(self) -> Bool { self is :paint(paint) and paint.alpha == 0.0 }
@@ -65,6 +70,19 @@ pub fn read_number(digits: Str) -> F64? {
   if digits.ends_with(".") { none } else { digits.to_float() }
 }
 
+// Reads a number and its unit, such as `1.5em` or `50%`. Only zero can do without a unit.
+pub fn read_length(word: Str) -> (F64, Str)? {
+  digits = word.trim_end_chars(ascii_set("abcdefghijklmnopqrstuvwxyz%"))
+  (number, unit) = (try read_number(digits), word[digits.size..])
+  if not number.is_finite() { return none }
+  if unit.is_empty() and number == 0.0 { return (0.0, "px") }
+
+  is_of_window = ["", "s", "l", "d"].any(
+    kind => unit.strip_prefix(kind) is some("vw" | "vh" | "vi" | "vb" | "vmin" | "vmax")
+  )
+  if is_of_window or units.words().any(other => other == unit) { (number, unit) } else { none }
+}
+
 // Reads the shorthand property.
 pub fn read_background(value: Str) -> Background? {
   if value.is_empty() { return none }
@@ -72,10 +90,19 @@ pub fn read_background(value: Str) -> Background? {
   var background = Background {}, has_color = false
   for word in css_syntax.split_outside(value, separators) {
     if word.is_empty() or is_placement(word) { continue }
+    if is_clip(word) {
+      background.is_clipped = true
+      continue
+    }
 
     ink = try read(word)
     if ink is :unreadable {
       background.has_picture = true
+
+      // What isn't plainly a picture may be a color, which outlasts `background-image: none`.
+      if not word.starts_with("url(") and not word.cut('(').0.ends_with("gradient") {
+        background.ink = :unreadable
+      }
     } else {
       if has_color { return none }
       background.ink = ink
@@ -86,9 +113,8 @@ pub fn read_background(value: Str) -> Background? {
   background
 }
 
+pub fn is_clip(word: Str) -> Bool { word is "text" | "border-area" }
+
 fn is_placement(word: Str) -> Bool {
-  is_length = ["%", "px", "pt", "em", "rem", "cm", "mm", "in"].any(
-    unit => word.strip_suffix(unit)?.to_float() is not none
-  )
-  word == "0" or is_length or placement_words.words().any(other => other == word)
+  read_length(word) is not none or placement_words.words().any(other => other == word)
 }

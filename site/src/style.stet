@@ -3,6 +3,7 @@ import html { Tag }
 import ./declarations { Declaration }
 import ./font { Font }
 import ./ink { Background, Ink }
+import ./obstacles { Obstacle, Place }
 import ./paint { Alpha, Paint }
 import ./tags
 
@@ -23,6 +24,7 @@ pub data Style {
   colors: List<Layer> = [],
   fill: Layer? = none,
   is_visible: Bool = true,
+  is_scaled: Bool = false,
   // These aren't. `obstacles` has the declarations that can't be evaluated, by their kind.
   display: Display = :block,
   is_floated: Bool = false,
@@ -32,22 +34,9 @@ pub data Style {
   obstacles: Map<Obstacle, Declaration> = Map(),
 }
 
-pub type Obstacle =
-  | position
-  | backdrop
-  | row
-  | picture
-  | shadow
-  | filter
-  | blending
-  | mask
-  | clip
-  | svg
-  | reset
-
 pub fn Style.child(self, tag: Tag, at: Size) -> Style {
   display: Display = if tags.is_block(tag.name) { :block } else { :inline }
-  var style = Style { font: @font, colors: @colors, fill: @fill, is_visible: @is_visible, display }
+  var style = Style { font: @font, colors: @colors, fill: @fill, is_visible: @is_visible, is_scaled: @is_scaled, display }
   if tag.name == "table" { style.layout = :table }
   if tags.is_table_part(tag.name) { style.layout = :table_part }
 
@@ -65,6 +54,10 @@ pub fn Style.child(self, tag: Tag, at: Size) -> Style {
   style
 }
 
+pub fn Style.drawn_font(self) -> Font {
+  if @is_scaled { Font { ..@font, points: none } } else { @font }
+}
+
 pub fn Style.text_colors(self) -> List<Layer> {
   if @fill is some(fill) { @colors + [fill] } else { @colors }
 }
@@ -73,8 +66,7 @@ pub fn winning_color(colors: [Layer]) -> Coat { colors.last()?.coat else :color(
 
 // The element's own layers, in the order in which they're painted.
 pub fn Style.layers(self) -> List<Layer> {
-  var layers = @obstacle_layers([:position, :backdrop, :row], :color(:unreadable))
-  layers += @obstacle_layers([:filter, :blending, :mask, :clip, :svg, :reset], :distortion)
+  var layers = @obstacle_layers(:behind) + @obstacle_layers(:throughout)
   if @opacity is some(layer) and layer.coat != :opacity(1.0) { layers.push(layer) }
 
   // An invisible element paints no background, even behind a child that's visible.
@@ -85,10 +77,13 @@ pub fn Style.layers(self) -> List<Layer> {
     if not given.is_transparent() { layers.push(Layer { coat, source }) }
   }
 
-  layers + @obstacle_layers([:picture, :shadow], :color(:unreadable))
+  // One shorthand can give both a color and a picture that are unreadable.
+  layers + @obstacle_layers(:in_front).filter(layer => layers.last() != layer)
 }
 
-fn Style.obstacle_layers(self, kinds: [Obstacle], coat: Coat) -> List<Layer> {
+fn Style.obstacle_layers(self, place: Place) -> List<Layer> {
+  coat: Coat = if place == :throughout { :distortion } else { :color(:unreadable) }
+  kinds = Obstacle.all.filter(kind => kind.place == place)
   kinds.filter_map(kind => Layer { coat, source: try @obstacles.get(kind) })
 }
 
@@ -101,11 +96,21 @@ fn Style.apply(edit self, source: Declaration, parent: Style) {
     "-webkit-text-fill-color" if value is "inherit" | "unset" => @fill = parent.fill
     "-webkit-text-fill-color" => @fill = read_text_color(source) else return
     "background" | "background-color" => @apply_background(source, parent)
-    "opacity" => @opacity = Layer { coat: read_opacity(value, parent) else return, source }
-    "display" => @apply_display(value, parent)
-    "float" if value is "left" | "right" | "none" => @is_floated = value != "none"
+    "opacity" | "-webkit-opacity" => @opacity = Layer { coat: read_opacity(value, parent) else return, source }
+    "display" => @apply_display(source, parent)
+    "float" | "visibility" if obstacles.is_looked_up(value) => {
+      @set_obstacle(:lookup, true, source)
+      @is_visible = true
+    }
+    "float" if value is "left" | "right" | "inline-start" | "inline-end" => @is_floated = true
+    "float" if value is "none" | "initial" | "unset" => @is_floated = false
     "visibility" => @apply_visibility(source, parent)
-    else => if read_obstacle(source) is some((kind, is_on)) { @set_obstacle(kind, is_on, source) }
+    "all" => {
+      @set_obstacle(:reset, true, source)
+      @display = :inline
+    }
+    _ if obstacles.is_scaling(source) => @is_scaled = true
+    else => if obstacles.read(source) is some((kind, is_on)) { @set_obstacle(kind, is_on, source) }
   }
 }
 
@@ -120,17 +125,23 @@ fn Style.apply_background(edit self, source: Declaration, parent: Style) {
 
   own = Layer { coat: :color(background.ink), source }
   @background = if source.value == "inherit" { parent.background } else { own }
-  if is_shorthand { @set_obstacle(:picture, background.has_picture, source) }
+  if is_shorthand {
+    @set_obstacle(:picture, background.has_picture, source)
+    @set_obstacle(:clip, background.is_clipped, source)
+  }
 }
 
-fn Style.apply_display(edit self, value: Str, parent: Style) {
-  if value == "inherit" {
-    @display = parent.display
-    @layout = parent.layout
-  } else {
-    @display = read_display(value) else return
-    @layout = read_layout(value)
+fn Style.apply_display(edit self, source: Declaration, parent: Style) {
+  is_rare = is_rare_display(source.value)
+  (display, layout) = match source.value {
+    "inherit" => (parent.display, parent.layout)
+    _ if is_rare => (Display.block, Layout.flow)
+    else => read_display(source.value) else return
   }
+
+  @display = display
+  @layout = layout
+  @set_obstacle(:display, is_rare, source)
 }
 
 fn Style.apply_visibility(edit self, source: Declaration, parent: Style) {
@@ -163,43 +174,23 @@ fn read_opacity(value: Str, parent: Style) -> Coat? {
   }
 }
 
-fn read_display(value: Str) -> Display? {
-  match value {
-    "none" => :hidden
-    "contents" => :contents
-    "inline" | "initial" | "unset" => :inline
-    "block" | "flex" | "grid" | "flow-root" | "list-item" => :block
-    _ if value.starts_with("table") => :block
-    _ if value.starts_with("inline-") => :inline_block
-    else => none
-  }
+table read_display(value: Str) -> (Display, Layout)? {
+  "none" => (:hidden, :flow)
+  "contents" => (:contents, :flow)
+  "inline" or "initial" or "unset" => (:inline, :flow)
+  "block" or "flow" or "flow-root" or "list-item" or "-webkit-box" => (:block, :flow)
+  "flex" or "grid" or "-webkit-flex" => (:block, :items)
+  "inline-block" or "-webkit-inline-box" => (:inline_block, :flow)
+  "inline-flex" or "inline-grid" or "-webkit-inline-flex" => (:inline_block, :items)
+  "table" => (:block, :table)
+  "inline-table" => (:inline_block, :table)
+  "table-row-group" or "table-header-group" or "table-footer-group" => (:block, :table_part)
+  "table-row" or "table-cell" or "table-caption" => (:block, :table_part)
+  "table-column" or "table-column-group" => (:block, :table_part)
+  else => none
 }
 
-fn read_layout(display: Str) -> Layout {
-  match display {
-    "flex" | "inline-flex" | "grid" | "inline-grid" => :items
-    "table" | "inline-table" => :table
-    _ if display.starts_with("table-") => :table_part
-    else => :flow
-  }
-}
-
-// Returns the obstacle that a declaration is about, and whether it puts it there or takes it away.
-fn read_obstacle(source: Declaration) -> (Obstacle, Bool)? {
-  value = source.value
-  is_set = value is not "" | "none" | "normal" | "initial" | "unset"
-  match source.property.strip_prefix("-webkit-") else source.property {
-    // What's behind an element that has been moved depends on the layout.
-    "position" => (:position, value is "absolute" | "fixed")
-    "backdrop-filter" => (:backdrop, is_set)
-    "background-image" => (:picture, is_set)
-    "box-shadow" => (:shadow, value.contains("inset"))
-    "filter" => (:filter, is_set)
-    "mix-blend-mode" => (:blending, is_set)
-    "mask" | "mask-image" => (:mask, is_set)
-    "background-clip" => (:clip, value == "text")
-    "all" => (:reset, true)
-    "fill" if source.tag == "svg" => (:svg, true)
-    else => none
-  }
+// These may well be CSS, such as `inline flex`, but aren't worked out here.
+fn is_rare_display(value: Str) -> Bool {
+  value is "ruby" | "ruby-text" | "math" or value.words().list().size > 1 or ink.is_indirect(value)
 }

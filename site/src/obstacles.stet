@@ -1,0 +1,79 @@
+// Recognizes the declarations whose effect on the colors can't be evaluated.
+import ./declarations { Declaration }
+import ./ink
+
+// An obstacle lies behind its element's background, changes the whole element, or lies in front of
+// its background.
+pub type Place = behind | throughout | in_front
+
+// `off` has the values that take it away, besides `initial` and `unset`.
+pub table Obstacle | place: Place | off: Str {
+  position     | :behind     | "static relative sticky"
+  backdrop     | :behind     | "none"
+  row          | :behind     | ""
+  filter       | :throughout | "none"
+  blending     | :throughout | "normal"
+  mask         | :throughout | "none"
+  mask_border  | :throughout | "none"
+  clip         | :throughout | "border-box padding-box content-box"
+  content      | :throughout | "none normal"
+  skipping     | :throughout | "visible auto"
+  display      | :throughout | ""
+  lookup       | :throughout | ""
+  svg          | :throughout | ""
+  reset        | :throughout | ""
+  picture      | :in_front   | "none"
+  shadow       | :in_front   | "none"
+  border_image | :in_front   | "none"
+}
+
+// Returns the obstacle that a declaration is about, and whether it puts it there or takes it away.
+// Any other value may be a mistake that a browser ignores, so it leaves the obstacle as it was.
+pub fn read(source: Declaration) -> (Obstacle, Bool)? {
+  (kind, is_on) = try recognize(source)
+  if is_on or source.value == "inherit" or is_looked_up(source.value) { return (kind, true) }
+
+  is_off = source.value is "initial" | "unset" or kind.off.words().any(word => word == source.value)
+  if is_off { (kind, false) } else { none }
+}
+
+fn recognize(source: Declaration) -> (Obstacle, Bool)? {
+  value = source.value
+  has_function = value.has('(')
+  match source.property.trim_prefix("-webkit-") {
+    // What's behind an element that has been moved depends on the layout.
+    "position" => (:position, value is "absolute" | "fixed")
+    "backdrop-filter" => (:backdrop, has_function)
+    "filter" => (:filter, has_function)
+    "mix-blend-mode" => (:blending, value is not "" | "normal" | "initial" | "unset")
+    "mask" | "mask-image" => (:mask, has_function)
+    "mask-box-image" | "mask-box-image-source" => (:mask_border, has_function)
+    "background-clip" => (:clip, value.split(',').any(box => ink.is_clip(box.trim())))
+    "content" => (:content, has_function)
+    "content-visibility" => (:skipping, value == "hidden")
+    "fill" if source.tag == "svg" => (:svg, true)
+    "background-image" => (:picture, has_function)
+    "box-shadow" => (:shadow, value.contains("inset"))
+    // The prefixed property fills the box without being told to.
+    "border-image" | "border-image-slice" => {
+      is_prefixed = source.property.starts_with("-")
+      (:border_image, value.contains("fill") or (is_prefixed and has_function))
+    }
+    else => none
+  }
+}
+
+// Whether a value comes from somewhere else, and so could be anything.
+pub fn is_looked_up(value: Str) -> Bool {
+  value.starts_with("revert") or ["var(", "env(", "attr(", "if("].any(name => value.contains(name))
+}
+
+// Whether it may draw its element at another size than the font's.
+pub fn is_scaling(source: Declaration) -> Bool {
+  value = source.value
+  match source.property.trim_prefix("-webkit-") {
+    "zoom" | "scale" => value is not "" | "1" | "100%" | "none" | "normal" | "initial" | "unset"
+    "transform" => value.contains("scale") or value.contains("matrix") or is_looked_up(value)
+    else => false
+  }
+}
