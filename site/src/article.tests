@@ -128,3 +128,9 @@ test "a run's declarations stay short wherever a picture is embedded, and still 
   keys = sources.map(found => found.map(source => source.key()))
   expect keys[0] == keys[1] and keys[0] != keys[2]
 }
+
+expect texts(`<video style="display:block">Your browser can't play this.</video>a`) == ["a"]
+expect layers("<marquee bgcolor=black>a") == [`bgcolor="black"`]
+expect layers(`<form><form style="background:black">a`) == [""]
+expect color_sources(`<p style="color:red"><button style="color:#eee"><div>a`) == ["color: #eee"]
+expect runs("<h2><ruby>a<rt>b").map(run => run.font.pixels() else 0.0) == [24.0, 12.0]
