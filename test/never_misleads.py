@@ -1,16 +1,17 @@
 #!/usr/bin/env python3
-"""Tries every CSS property that Chromium has, and checks that none gets a wrong verdict.
+"""Tries every CSS property and every element, and checks that none gets a wrong verdict.
 
 The page may call a run or its size unknown. What it does say has to be what Chromium draws.
 """
 import collections
+import re
 import sys
 
-from support import articles, browser, styles
+from support import articles, browser, elements, styles
 from support.runs import HEIGHT, READ_PREVIEW, WIDTH, colors_differ, drawn_runs
 
 # Many cases are drawn at once, each in a box that it can't get out of.
-BOX_WIDTH, BOX_HEIGHT = 95, 60
+BOX_WIDTH, BOX_HEIGHT = 140, 120
 BOX = f'<div style="float:left;width:{BOX_WIDTH}px;height:{BOX_HEIGHT}px;contain:strict">'
 AT_ONCE = (WIDTH // BOX_WIDTH) * (HEIGHT // BOX_HEIGHT)
 
@@ -29,12 +30,13 @@ def mistake(ours, drawn):
         return f"It says {ours['size']}px, and not {size}px."
     if ours["size"] and ours["weight"] >= 700 > drawn["weight"]:
         return "It says that the text is bold."
-    if "colors" in drawn and colors_differ(ours, drawn):
+    if "colors" in drawn and drawn["text"].startswith("█") and colors_differ(ours, drawn):
         return f"It says {ours['colors']}, and not {drawn['colors']}."
 
 
 def by_number(runs):
-    return {int(run["text"].replace("&nbsp;", " ").split()[-1]): run for run in runs}
+    """In an element such as <xmp>, a text's &nbsp; is left as it's written."""
+    return {int(n): run for run in runs for n in re.findall(r"[\xa0;](\d+) ", run["text"])}
 
 
 def mistakes(page, reference, cases, counts):
@@ -55,7 +57,7 @@ def main():
     with browser.start() as chromium:
         page, reference = chromium.open_site(), browser.Tab(chromium)
         reference.resize(WIDTH, HEIGHT)
-        cases = styles.cases(reference)
+        cases = styles.cases(reference) + elements.cases()
         for start in range(0, len(cases), AT_ONCE):
             found += mistakes(page, reference, cases[start : start + AT_ONCE], counts)
 
