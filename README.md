@@ -41,7 +41,7 @@ Page tests read back what's shown, and these scripts run the built page in Chrom
 
 - **test/underlines.py** reads each kind of underline, and checks in the pixels that it has a contrast of 3:1 on light, dark and midtone backgrounds.
 - **test/large_articles.py** checks that an embedded picture doesn't slow down the runs that lie on it.
-- **test/never_misleads.py** tries every CSS property that Chromium has, with a few values each. The page may say unknown, but any color or size that it gives has to be what's drawn.
+- **test/never_misleads.py** tries every CSS property that Chromium has, with a few values each, and some 130 elements. The page may say unknown, but any color or size that it gives has to be what's drawn.
 - **test/agrees_with_chromium.py** has Chromium draw 100 random, badly nested articles and some 50 fixed ones, on both themes. It compares the runs, their fonts, their colors (to 3/255 a channel) and their verdicts with the page's, and shrinks any article that differs. After changing how HTML is read, try more seeds: `stet build --dev && test/agrees_with_chromium.py 1000 2000` takes about five minutes.
 
 ## What was decided
@@ -63,7 +63,6 @@ Page tests read back what's shown, and these scripts run the built page in Chrom
   - A `<body>` is an ordinary block where it stands, since a site's editor decides what becomes of it.
   - Text in a closed `<details>` or `<dialog>` is checked, since it can be opened.
   - A keyword size such as `x-large` isn't made smaller in a monospace font.
-  - `<marquee bgcolor>` is ignored, and a `<nobr>` or a `<form>` can nest in another.
   - A weight that has to be looked up, such as `revert`, is taken to be normal.
 - Once tags are nested 250 deep, the rest of the article is unknown.
 

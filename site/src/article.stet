@@ -4,6 +4,7 @@ import unicode
 import ./declarations { Declaration }
 import ./font { Font }
 import ./style { Display, Layer, Style }
+import ./tags
 import ./tree { Element, Node }
 
 // A stretch of visible text between two tags. Both lists go from the outermost element inward, so
@@ -146,7 +147,7 @@ fn Article.add_text(edit self, text: Str, style: Style, behind: Behind) -> Piece
 fn Article.add_element(edit self, element: Element, parent: Style, around: Behind) -> Piece? {
   tag = element.tag
   own = parent.child(tag, element.at)
-  if own.display == :hidden { return none }
+  if own.display == :hidden or tags.hides_contents(tag.name) { return none }
 
   outside = around.reaching(element, own)
   var behind = outside.inside(own)

@@ -69,11 +69,13 @@ fn from_attribute(tag: Str, name: Str, value: Str) -> (Text, Text)? {
 
   has_background = tag is "body" | "table" or (tags.is_table_part(tag) and tag != "caption")
   match name {
-    "bgcolor" if has_background => ("background-color", legacy_color(value))
+    "bgcolor" if has_background or tag == "marquee" => ("background-color", legacy_color(value))
     "background" if has_background => ("background-image", "url()")
     "color" if tag == "font" => ("color", legacy_color(value))
     "text" if tag == "body" => ("color", legacy_color(value))
     "size" if tag == "font" => ("font-size", try legacy_size(value))
+    "mathcolor" => ("color", value)
+    "mathbackground" => ("background-color", value)
     else => none
   }
 }

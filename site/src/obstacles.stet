@@ -8,23 +8,23 @@ pub type Place = behind | throughout | in_front
 
 // `off` has the values that take it away, besides `initial` and `unset`.
 pub table Obstacle | place: Place | off: Str {
-  position     | :behind     | "static relative sticky"
-  backdrop     | :behind     | "none"
-  row          | :behind     | ""
-  filter       | :throughout | "none"
-  blending     | :throughout | "normal"
-  mask         | :throughout | "none"
-  mask_border  | :throughout | "none"
-  clip         | :throughout | "border-box padding-box content-box"
-  content      | :throughout | "none normal"
-  skipping     | :throughout | "visible auto"
-  display      | :throughout | ""
-  lookup       | :throughout | ""
-  svg          | :throughout | ""
-  reset        | :throughout | ""
-  picture      | :in_front   | "none"
-  shadow       | :in_front   | "none"
-  border_image | :in_front   | "none"
+  position         | :behind      | "static relative sticky"
+  backdrop         | :behind      | "none"
+  row              | :behind      | ""
+  filter           | :throughout  | "none"
+  blending         | :throughout  | "normal"
+  mask             | :throughout  | "none"
+  mask_border      | :throughout  | "none"
+  clip             | :throughout  | "border-box padding-box content-box"
+  content          | :throughout  | "none normal"
+  skipping         | :throughout  | "visible auto"
+  display          | :throughout  | ""
+  lookup           | :throughout  | ""
+  svg              | :throughout  | ""
+  reset            | :throughout  | ""
+  picture          | :in_front    | "none"
+  shadow           | :in_front    | "none"
+  border_image     | :in_front    | "none"
 }
 
 // Returns the obstacle that a declaration is about, and whether it puts it there or takes it away.

@@ -26,6 +26,7 @@ pub data Style {
   is_visible: Bool = true,
   is_scaled: Bool = false,
   // These aren't. `obstacles` has the declarations that can't be evaluated, by their kind.
+  tag: Text = "",
   display: Display = :block,
   is_floated: Bool = false,
   layout: Layout = :flow,
@@ -36,7 +37,17 @@ pub data Style {
 
 pub fn Style.child(self, tag: Tag, at: Size) -> Style {
   display: Display = if tags.is_block(tag.name) { :block } else { :inline }
-  var style = Style { font: @font, colors: @colors, fill: @fill, is_visible: @is_visible, is_scaled: @is_scaled, display }
+  var style = Style {
+    font: @font,
+    colors: @colors,
+    fill: @fill,
+    is_visible: @is_visible,
+    is_scaled: @is_scaled,
+    tag: tag.name,
+    display,
+  }
+
+  if tag.name == "rt" and @tag == "ruby" { style.font.apply("font-size", "50%", @font) }
   if tag.name == "table" { style.layout = :table }
   if tags.is_table_part(tag.name) { style.layout = :table_part }
 
@@ -96,7 +107,10 @@ fn Style.apply(edit self, source: Declaration, parent: Style) {
     "-webkit-text-fill-color" if value is "inherit" | "unset" => @fill = parent.fill
     "-webkit-text-fill-color" => @fill = read_text_color(source) else return
     "background" | "background-color" => @apply_background(source, parent)
-    "opacity" | "-webkit-opacity" => @opacity = Layer { coat: read_opacity(value, parent) else return, source }
+    "opacity" | "-webkit-opacity" => @opacity = Layer {
+      coat: read_opacity(value, parent) else return,
+      source,
+    }
     "display" => @apply_display(source, parent)
     "float" | "visibility" if obstacles.is_looked_up(value) => {
       @set_obstacle(:lookup, true, source)
@@ -175,19 +189,19 @@ fn read_opacity(value: Str, parent: Style) -> Coat? {
 }
 
 table read_display(value: Str) -> (Display, Layout)? {
-  "none" => (:hidden, :flow)
-  "contents" => (:contents, :flow)
-  "inline" or "initial" or "unset" => (:inline, :flow)
+  "none"                                 => (:hidden, :flow)
+  "contents"                             => (:contents, :flow)
+  "inline" or "initial" or "unset"       => (:inline, :flow)
   "block" or "flow" or "flow-root" or "list-item" or "-webkit-box" => (:block, :flow)
-  "flex" or "grid" or "-webkit-flex" => (:block, :items)
+  "flex" or "grid" or "-webkit-flex"     => (:block, :items)
   "inline-block" or "-webkit-inline-box" => (:inline_block, :flow)
   "inline-flex" or "inline-grid" or "-webkit-inline-flex" => (:inline_block, :items)
-  "table" => (:block, :table)
-  "inline-table" => (:inline_block, :table)
+  "table"                                => (:block, :table)
+  "inline-table"                         => (:inline_block, :table)
   "table-row-group" or "table-header-group" or "table-footer-group" => (:block, :table_part)
   "table-row" or "table-cell" or "table-caption" => (:block, :table_part)
   "table-column" or "table-column-group" => (:block, :table_part)
-  else => none
+  else                                   => none
 }
 
 // These may well be CSS, such as `inline flex`, but aren't worked out here.

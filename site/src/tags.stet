@@ -10,12 +10,15 @@ pub table is_block(name: Str) -> Bool {
   "article" or "section" or "main" or "aside" or "nav" or "address" => true
   "header" or "footer" or "blockquote" or "figure" or "figcaption" => true
   "details" or "summary" or "form" or "fieldset" or "table" => true
+  "dialog" or "search" or "dir" or "listing" or "xmp" or "plaintext" => true
   else => is_table_part(name)
 }
 
 // Whether an article's source might well begin with it.
 pub fn is_common(name: Str) -> Bool {
-  is_block(name) or is_formatting(name) or html.is_void(name)
+  is_block(name)
+    or is_formatting(name)
+    or html.is_void(name)
     or name is "span" | "mark" | "head" | "title" | "style" | "script" | "svg"
 }
 
@@ -37,7 +40,19 @@ pub fn is_formatting(name: Str) -> Bool {
 
 // A tag inside one of these doesn't close anything outside it.
 pub fn is_scope(name: Str) -> Bool {
-  is_cell(name) or name is "table" | "template" | "object" | "foreignobject"
+  is_cell(name)
+    or name is "table" | "template" | "noscript" | "foreignobject"
+    or name is "object" | "applet" | "marquee"
+}
+
+pub fn ends_search_for_paragraph(name: Str) -> Bool { is_scope(name) or name == "button" }
+
+// Whatever their style, what's inside these isn't shown. Most have it for a browser that lacks
+// them.
+pub table hides_contents(name: Str) -> Bool {
+  "audio" or "video" or "canvas" or "iframe" or "meter" or "progress" => true
+  "noscript" or "noembed" or "template" => true
+  else                                  => false
 }
 
 // A list item closes the one before it, unless one of these is between them.
@@ -57,14 +72,19 @@ pub fn default_style(tag: Tag) -> Str {
     "b" | "strong" => "font-weight: bolder"
     "i" | "em" | "cite" | "address" => "font-style: italic"
     "small" | "sub" | "sup" => "font-size: smaller"
+    "math" => "font-size: math"
     "big" => "font-size: larger"
     "mark" => "color: black; background-color: yellow"
     "a" if tag.get("href") is not none => "color: linktext"
     "svg" => "fill: black"
-    "button" | "select" | "textarea" => "color: fieldtext; background-color: field; font: 10pt sans"
-    "script" | "style" | "title" | "desc" | "template" | "noscript" | "iframe" => "display: none"
-    // Their text is only for a browser that lacks them.
-    "audio" | "video" | "canvas" | "rp" => "display: none"
+    "button" | "select" | "textarea" => {
+      "display: inline-block; color: fieldtext; background-color: field; font: 10pt sans"
+    }
+    "dialog" => "color: canvastext; background-color: canvas"
+    "script" | "style" | "title" | "desc" | "rp" | "datalist" | "noframes" => "display: none"
+    "legend" => "display: block"
+    "marquee" => "display: inline-block"
+    "slot" => "display: contents"
     else => ""
   }
 }

@@ -68,6 +68,7 @@ fn tag_start(source: Str, from: Size) -> Size {
 
 fn Builder.start(edit self, take tag: Tag, at: Size) {
   if tags.is_table_part(tag.name) and @find(["table"], _ => false) is none { return }
+  if tag.name == "form" and @find(["form"], _ => false) is not none { return }
 
   @close_implied_by(tag.name)
   if tag.name is "tr" | "td" | "th" { @imply("tbody", ["table"], at) }
@@ -75,7 +76,8 @@ fn Builder.start(edit self, take tag: Tag, at: Size) {
   if not tags.is_block(tag.name) { @reopen_formatting() }
 
   is_foreign = tag.foreign or tag.name is "svg" | "math"
-  is_empty = html.is_void(tag.name) or (is_foreign and tag.is_self_closing)
+  is_void = html.is_void(tag.name) or tag.name == "image"
+  is_empty = is_void or (is_foreign and tag.is_self_closing)
   if tags.is_cell(tag.name) { @set_aside.push(replace(edit @interrupted, [])) }
   @open.push(Element { tag, at })
   if is_empty { @close_last() }
@@ -94,11 +96,11 @@ fn Builder.close_implied_by(edit self, name: Str) {
     "tr" => @close_inside(["thead", "tbody", "tfoot", "table"])
     "thead" | "tbody" | "tfoot" | "caption" | "colgroup" => @close_inside(["table"])
     "table" => @close(["table"], tags.is_cell)
-    "a" => @end_formatting("a")
+    "a" | "nobr" => @end_formatting(name)
     else => {}
   }
 
-  if tags.is_block(name) { @close(["p"], tags.is_scope) }
+  if tags.is_block(name) { @close(["p"], tags.ends_search_for_paragraph) }
   if tags.headings.has(name) { @close(tags.headings, _ => true) }
 }
 
@@ -112,12 +114,14 @@ fn Builder.end(edit self, name: Str) {
     @close(tags.headings, tags.is_scope)
   } else if name == "table" or tags.is_table_part(name) {
     @close([name], other => other == "table")
+  } else if name is "template" | "noscript" {
+    @close([name], _ => false)
   } else if name == "li" {
     @close([name], other => other is "ul" | "ol" or tags.is_scope(other))
-  } else if name is "p" | "br" and @find([name], tags.is_scope) is none {
+  } else if name is "p" | "br" and @find([name], tags.ends_search_for_paragraph) is none {
     // With nothing to close, each of these is an empty element, and so it ends a run.
     @append(:element(Element { tag: Tag { name }, at: 0 }))
-  } else if tags.is_block(name) {
+  } else if tags.is_block(name) or name is "button" | "marquee" | "applet" | "object" {
     @close([name], tags.is_scope)
   } else {
     @close([name], tags.is_block)

@@ -24,13 +24,18 @@ PATTERNS = [
 ]
 
 OTHERS = [
+    "<noscript><p></noscript><template><p></template>@",
     "<h2><ruby><rt>@</rt></ruby></h2>",
     "<math><mi mathcolor=red mathbackground=lime>@</mi></math>",
     "<h2><math><mfrac><mi>@</mi><mi></mi></mfrac></math></h2>",
 ]
 
-# These show what's closed, and keep a marquee in its place.
-ATTRIBUTES = {"details": "open", "dialog": "open", "marquee": "behavior=alternate scrollamount=0"}
+# These show what's closed, and keep the text inside its box.
+ATTRIBUTES = {
+    **dict.fromkeys(["details", "dialog"], "open"),
+    **dict.fromkeys(["canvas", "svg", "video"], "height=9"),
+    "marquee": "behavior=alternate scrollamount=0",
+}
 
 
 def cases():
