@@ -106,3 +106,11 @@ test "a heading that's made small doesn't keep large text's target" {
   style = each("font:initial", "font-size:1e1px", "font-size:1svmin", "zoom:.4", "scale:.4")
   expect on_theme("<h1 style='color:#888;{style}'><b>a", :light).status == :below
 }
+
+test "a banner's heading is unknown over a picture that's positioned behind it" {
+  source = """
+    <div style="position:relative"><img src="night.jpg" style="position:absolute;inset:0">
+    <h1 style="position:relative">a</h1></div>
+    """
+  expect on_theme(source, :light).status == :unknown
+}
