@@ -30,6 +30,8 @@ OTHERS = [
     "<h2><math><mfrac><mi>@</mi><mi></mi></mfrac></math></h2>",
 ]
 
+LIME_PICTURE = "data:image/svg+xml,<svg xmlns='http://www.w3.org/2000/svg' style='background:lime'/>"
+
 # These show what's closed, and keep the text inside its box.
 ATTRIBUTES = {
     **dict.fromkeys(["details", "dialog"], "open"),
@@ -38,9 +40,30 @@ ATTRIBUTES = {
 }
 
 
+def banners():
+    """Text lies on a lime backdrop that's none of its ancestors."""
+    placed = "position:absolute;inset:0;width:100%;height:100%"
+    backdrops = [
+        f'<div style="{placed};background:lime"></div>',
+        f'<i style="{placed};background:#00ff0080"></i>',
+        f'<i style="{placed};box-shadow:inset 0 0 0 99px lime"></i>',
+        f'<img style="{placed}" src="{LIME_PICTURE}">',
+        f'<span style="{placed}"><img width=140 height=120 src="{LIME_PICTURE}"></span>',
+        f'<svg style="{placed}"><rect width=140 height=120 fill=lime></rect></svg>',
+    ]
+    texts = ['<h2 style="position:relative">@</h2>', '<b style="position:relative">@</b>']
+    frames = ["{0}{1}", "{1}{0}", "<div><a>{0}</a></div><div>{1}</div>"]
+    return [
+        f'<div style="position:relative;background:white">{frame.format(backdrop, text)}</div>'
+        for backdrop in backdrops
+        for text in texts
+        for frame in frames
+    ]
+
+
 def cases():
     """Each @ stands for some text."""
-    return OTHERS + [
+    return OTHERS + banners() + [
         pattern.format(name=name).replace("TAG", f"{name} {ATTRIBUTES.get(name, '')}".strip())
         for name in NAMES
         for pattern in PATTERNS
