@@ -48,7 +48,8 @@ Page tests read back what's shown, and these scripts run the built page in Chrom
 
 - A **run** is the visible text between two tags. Hidden and blank text isn't counted.
 - **Inline styles are read,** with old attributes such as `bgcolor` and `<font>`, and the defaults of tags such as `<a>` and `<mark>`. Style sheets and classes aren't, and an article that has a sheet gets a warning. A value that isn't CSS is ignored, as in a browser.
-- **Unknown** covers pictures, gradients, `var()` and `calc()` in colors, most system colors, filters, blend modes, masks, inset shadows, filled border images, absolute positions, `all`, a rare or looked-up `display`, SVG text, and backgrounds that depend on the layout: a table's columns, a table that's only partly visible, and a highlight around a box of several lines, or around text of over twice its size.
+- **Unknown** covers pictures, gradients, `var()` and `calc()` in colors, most system colors, filters, blend modes, masks, inset shadows, filled border images, `all`, a rare or looked-up `display`, SVG text, and backgrounds that depend on the layout: positioned text, a table's columns, a table that's only partly visible, and a highlight around a box of several lines, or around text of over twice its size.
+- **A positioned picture or backdrop** (`absolute` or `fixed`) may lie behind its neighbors. So the text in its parent, and in the nearest positioned element around it, is unknown unless it has a solid background of its own.
 - **A size is unknown** if it depends on the window or the typeface, or if the text is zoomed or scaled.
 - **Nothing is laid out,** so an element that overlaps another isn't noticed. A text shadow earns no credit, and a list's bullets aren't measured.
 - **A finding's cause** is a declaration that shows: the text's color, or a layer that nothing solid covers. If there's none, it's the site's own colors.
@@ -70,7 +71,7 @@ Page tests read back what's shown, and these scripts run the built page in Chrom
 
 It's all in site/src. The rules have no vars or views:
 
-- `tree`, `css`, `declarations`, `ink`, `font`, `obstacles`, `style` and `article` turn HTML into runs.
+- `tree`, `css`, `declarations`, `ink`, `font`, `obstacles`, `style`, `overlays` and `article` turn HTML into runs.
 - `paint`, `blend`, `contrast`, `reading` and `audit` measure and count them.
 - `trace`, `blame` and `groups` explain the findings, and `nearby`, `rewrite` and `remedies` mend them.
 

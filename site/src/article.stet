@@ -3,6 +3,7 @@ import html
 import unicode
 import ./declarations { Declaration }
 import ./font { Font }
+import ./overlays
 import ./style { Display, Layer, Style }
 import ./tags
 import ./tree { Element, Node }
@@ -22,7 +23,8 @@ pub data Article { runs: List<Run> = [], pieces: List<Piece> = [], has_style_she
 pub fn read(source: Str, base_pixels: Int) -> Article {
   var article = Article { has_style_sheet: html.tokens(source).any(is_style_sheet) }
   site = Style { font: Font { points: F64(base_pixels) * font.points_per_pixel } }
-  article.pieces = article.add_nodes(tree.parse(source), site, Behind {})
+  nodes = tree.parse(source)
+  article.pieces = article.add_nodes(nodes, site, Behind {}.with_overlay(nodes, site))
   article
 }
 
@@ -69,6 +71,12 @@ fn Behind.inside(self, style: Style) -> Behind {
     }
     :contents | :hidden => self
   }
+}
+
+fn Behind.with_overlay(take self, children: [Node], parent: Style) -> Behind {
+  source = overlays.among(children, parent) else return self
+  layer = Layer { coat: :color(:unreadable), source }
+  Behind { ..self, text: @text + [layer], blocks: @blocks + [layer] }
 }
 
 // What's behind this element, before its own layers.
@@ -138,10 +146,20 @@ fn Article.add_text(edit self, text: Str, style: Style, behind: Behind) -> Piece
     text,
     font: style.drawn_font(),
     colors: style.text_colors(),
-    layers: behind.text,
+    layers: without_repeats(behind.text),
   })
 
   :run(@runs.size - 1)
+}
+
+// One declaration can make a background unreadable in two ways, and is shown once.
+fn without_repeats(layers: [Layer]) -> List<Layer> {
+  var kept = List<Layer>()
+  for layer in layers {
+    if layer.coat is not :color(:unreadable) or kept.last() != layer { kept.push(layer) }
+  }
+
+  kept
 }
 
 fn Article.add_element(edit self, element: Element, parent: Style, around: Behind) -> Piece? {
@@ -150,7 +168,7 @@ fn Article.add_element(edit self, element: Element, parent: Style, around: Behin
   if own.display == :hidden or tags.hides_contents(tag.name) { return none }
 
   outside = around.reaching(element, own)
-  var behind = outside.inside(own)
+  var behind = outside.inside(own).with_overlay(element.children, own)
   if tag.name == "table" { behind.blocks += column_layers(element.children, own) }
   if own.layout == :table {
     behind.caption = outside.inside(Style { ..own, background: none }).blocks

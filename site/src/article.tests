@@ -134,3 +134,15 @@ expect layers("<marquee bgcolor=black>a") == [`bgcolor="black"`]
 expect layers(`<form><form style="background:black">a`) == [""]
 expect color_sources(`<p style="color:red"><button style="color:#eee"><div>a`) == ["color: #eee"]
 expect runs("<h2><ruby>a<rt>b").map(run => run.font.pixels() else 0.0) == [24.0, 12.0]
+
+test "a positioned backdrop lies behind its neighbors, and no further" {
+  badge = `<b style="position:absolute;background:red">`
+  expect layers("<p>a{badge}b</b></p><p>c")
+    == ["position: absolute", "position: absolute; background: red", ""]
+  expect layers(`<div style="position:relative">a<p style="position:relative">b` + badge)
+    == ["", "position: absolute"]
+  expect layers(`<p>a<b style="position:absolute">b</b><img hidden style="position:absolute">`)
+    == ["", "position: absolute"]
+}
+
+expect layers(`<p style="background:var(--a)">a`) == ["background: var(--a)"]

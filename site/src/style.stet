@@ -29,6 +29,7 @@ pub data Style {
   tag: Text = "",
   display: Display = :block,
   is_floated: Bool = false,
+  is_positioned: Bool = false,
   layout: Layout = :flow,
   background: Layer? = none,
   opacity: Layer? = none,
@@ -88,8 +89,13 @@ pub fn Style.layers(self) -> List<Layer> {
     if not given.is_transparent() { layers.push(Layer { coat, source }) }
   }
 
-  // One shorthand can give both a color and a picture that are unreadable.
-  layers + @obstacle_layers(:in_front).filter(layer => layers.last() != layer)
+  layers + @obstacle_layers(:in_front)
+}
+
+// Whether it paints anything across its own box.
+pub fn Style.has_backdrop(self) -> Bool {
+  (@background?.coat is some(:color(given)) and not given.is_transparent())
+    or not @obstacle_layers(:in_front).is_empty()
 }
 
 fn Style.obstacle_layers(self, place: Place) -> List<Layer> {
@@ -100,6 +106,8 @@ fn Style.obstacle_layers(self, place: Place) -> List<Layer> {
 
 fn Style.apply(edit self, source: Declaration, parent: Style) {
   value = source.value
+  if source.property == "position" { @is_positioned = value is not "static" | "initial" | "unset" }
+
   match source.property {
     "color" if value is "inherit" | "unset" | "currentcolor" => @colors = parent.colors
     "color" => @colors.push(read_text_color(source) else return)

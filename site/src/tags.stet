@@ -26,6 +26,10 @@ pub fn is_table_part(name: Str) -> Bool {
   name is "caption" | "colgroup" | "col" | "thead" | "tbody" | "tfoot" | "tr" | "td" | "th"
 }
 
+pub fn is_picture(name: Str) -> Bool {
+  name is "img" | "image" | "svg" | "video" | "canvas" | "iframe" | "object" | "embed"
+}
+
 pub fn is_cell(name: Str) -> Bool { name is "td" | "th" | "caption" }
 
 pub fn holds_only_table_parts(name: Str) -> Bool {
