@@ -32,7 +32,7 @@ def main():
         page = chromium.open_site()
         linked, embedded = seconds_to_check(page, "a.png"), seconds_to_check(page, PICTURE)
 
-    print(f"1,000 runs took {linked:.1f} s on a linked picture, {embedded:.1f} s on an embedded one.")
+    print(f"1,000 runs took {linked:.1f} s on a linked picture, and {embedded:.1f} s if embedded.")
     sys.exit(embedded > 3 * linked + 3)
 
 

@@ -29,9 +29,7 @@ fn search(nodes: [Node], parent: Style, looks_further: Bool) -> Declaration? {
 fn paints(element: Element, own: Style) -> Bool {
   if own.display == :hidden { return false }
 
-  tags.is_picture(element.tag.name)
-    or own.has_backdrop()
-    or element.children.any(node => {
-      node is :element(child) and paints(child, own.child(child.tag, child.at))
-    })
+  tags.is_picture(element.tag.name) or own.has_backdrop() or element.children.any(node => {
+    node is :element(child) and paints(child, own.child(child.tag, child.at))
+  })
 }

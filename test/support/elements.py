@@ -30,7 +30,9 @@ OTHERS = [
     "<h2><math><mfrac><mi>@</mi><mi></mi></mfrac></math></h2>",
 ]
 
-LIME_PICTURE = "data:image/svg+xml,<svg xmlns='http://www.w3.org/2000/svg' style='background:lime'/>"
+LIME_PICTURE = (
+    "data:image/svg+xml,<svg xmlns='http://www.w3.org/2000/svg' style='background:lime'/>"
+)
 
 # These show what's closed, and keep the text inside its box.
 ATTRIBUTES = {
