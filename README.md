@@ -19,7 +19,11 @@ The settings are kept in the browser. The article is kept until its tab closes, 
 ## Open questions
 
 - **What are the site's real colors?** The brief doesn't say, so the defaults are stand-ins. Headings get a browser's usual sizes.
-- **Does the dark theme set `color-scheme: dark`?** This assumes not, so Word's `windowtext` stays black there, and is reported.
+- **Does the dark theme set `color-scheme: dark`?** This assumes not, so Word's `windowtext` stays black there, and is reported. An article's own `color-scheme` is ignored too.
+- **Should more of what depends on the layout be unknown?** Text that leaves its parent's box is still judged on its parent's background, and can pass wrongly. White text passes in a float inside an otherwise empty navy `<div>`, though that box has no height. A negative margin or a fixed height can do the same. Calling all of these unknown would catch many sound articles too.
+- **Should an edit say when it makes a finding worse?** "Adds none" only means that no new finding appears. Removing `background: #777` from behind white text and plain text can clear three findings, while the white text goes from 4.47:1 to 1:1 on the light theme. It stays underlined.
+- **Does the site keep a pasted `<body>`?** Here it's an ordinary block where it stands. If the site's editor drops it, white text that passed on its `bgcolor` is left on the page.
+- **Does the site name a font for `<code>`?** This assumes so. In a plain `monospace` font, Chromium draws `x-large` at 20px and not 24px, which is no longer large text.
 
 ## The rules
 
@@ -34,7 +38,7 @@ The proofs begin with an article's runs, and end with the values that the views 
 | Each run is counted once per theme. | Each theme's three counts are right, and add up to the number of runs. A run that doesn't pass is one finding for that theme. | Cutting the HTML into runs. |
 | Findings are grouped by one declaration. | Each finding is in exactly one group, and has its run's status. All in a group have one cause and one status, and no other group has both. | Telling whether two declarations are the same, and the groups' order. |
 | A cause is to blame. | It's a declaration that its run has, and is one of the suspects that are described below. The site's own colors are blamed only if there's no suspect. | Counting how many findings share each suspect, and breaking ties. That leaving a declaration out is like deleting it from the HTML. |
-| An edit does what it says. | An offered edit's counts are those of the very HTML that it applies, against the results that it was given. It clears at least one finding, and keeps every run's text. If it "adds none", every run that passed still passes. | That any edit is found, that it's the change that its button names, and that it leaves other tags alone. That the page passes in its current results. |
+| An edit does what it says. | An offered edit's counts are those of the very HTML that it applies, against the results that it was given. It clears at least one finding, and keeps every run's text. If it "adds none", every run that passed still passes. | That any edit is found, that it's the change that its button names, and that it leaves other tags and declarations alone. That the page passes in its current results. |
 | Runs below their target are underlined. | | All of it. |
 
 Page tests read back what's shown, and these scripts run the built page in Chromium:
@@ -47,11 +51,12 @@ Page tests read back what's shown, and these scripts run the built page in Chrom
 ## What was decided
 
 - A **run** is the visible text between two tags. Hidden and blank text isn't counted.
+- **A color is taken to 8 bits a channel,** as Chromium draws it, so `hsl(0, 0%, 35%)` is `#595959`. Alphas and blends aren't rounded.
 - **Inline styles are read,** with old attributes such as `bgcolor` and `<font>`, and the defaults of tags such as `<a>` and `<mark>`. Style sheets and classes aren't, and an article that has a sheet gets a warning. A value that isn't CSS is ignored, as in a browser.
 - **Unknown** covers pictures, gradients, `var()` and `calc()` in colors, most system colors, filters, blend modes, masks, inset shadows, filled border images, `all`, a rare or looked-up `display`, SVG text, and backgrounds that depend on the layout: positioned text, a table's columns, a table that's only partly visible, and a highlight around a box of several lines, or around text of over twice its size.
 - **A positioned picture or backdrop** (`absolute` or `fixed`) may lie behind its neighbors. So the text in its parent, and in the nearest positioned element around it, is unknown unless it has a solid background of its own.
 - **A size is unknown** if it depends on the window or the typeface, or if the text is zoomed or scaled.
-- **Nothing is laid out,** so an element that overlaps another isn't noticed. A text shadow earns no credit, and a list's bullets aren't measured.
+- **Nothing is laid out,** so no other overlap is noticed. A text shadow earns no credit, and a list's bullets aren't measured.
 - **A finding's cause** is a declaration that shows: the text's color, or a layer that nothing solid covers. If there's none, it's the site's own colors.
   - If the run is unknown, the *suspects* are those that can't be evaluated.
   - Otherwise the run is measured again with each one left out. The suspects are those without which it passes, or failing that those without which its ratio rises, or else all of them.
@@ -61,9 +66,9 @@ Page tests read back what's shown, and these scripts run the built page in Chrom
 - **Declarations are the same** if they differ only in capitals and in spaces that CSS ignores, so `#000` and `black` make two groups. An address of over 200 bytes, such as an embedded picture, is shown by its beginning and a hash.
 - **An edit** changes a declaration only in the tags behind that group's findings. Those tags are written out again with double quotes. Their other declarations, and the rest of the HTML, stay as they were.
 - **Some rare markup is known to differ from Chromium,** and the comparison leaves it out:
-  - A `<body>` is an ordinary block where it stands, since a site's editor decides what becomes of it.
-  - Text in a closed `<details>` or `<dialog>` is checked, since it can be opened.
-  - A keyword size such as `x-large` isn't made smaller in a monospace font.
+  - A `<body>`, `color-scheme` and keyword sizes in a monospace font are among the open questions above.
+  - Text in a closed `<details>`, `<dialog>`, `<select>` or popover is checked, since it can be opened, and so is an `<object>`'s fallback. A popover's own default colors aren't known, and an `<input>`'s text isn't checked.
+  - A `background` whose words are all CSS is read even if their order is wrong, and `</form>` closes what's still open inside it.
   - A weight that has to be looked up, such as `revert`, is taken to be normal.
 - Once tags are nested 250 deep, the rest of the article is unknown.
 

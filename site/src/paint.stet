@@ -1,4 +1,4 @@
-// Colors with fractional channels. Nothing is rounded to 8 bits until it's drawn, since that could
+// Colors with fractional channels. No blend is rounded to 8 bits until it's drawn, since that could
 // lift a ratio over its target.
 import colors { Color }
 
