@@ -18,12 +18,9 @@ The settings are kept in the browser. The article is kept until its tab closes, 
 
 ## Open questions
 
-- **What are the site's real colors?** The brief doesn't say, so the defaults are stand-ins. Headings get a browser's usual sizes.
-- **Does the dark theme set `color-scheme: dark`?** This assumes not, so Word's `windowtext` stays black there, and is reported. An article's own `color-scheme` is ignored too.
 - **Should more of what depends on the layout be unknown?** Text that leaves its parent's box is still judged on its parent's background, and can pass wrongly. White text passes in a float inside an otherwise empty navy `<div>`, though that box has no height. A negative margin or a fixed height can do the same. Calling all of these unknown would catch many sound articles too.
 - **Should an edit say when it makes a finding worse?** "Adds none" only means that no new finding appears. Removing `background: #777` from behind white text and plain text can clear three findings, while the white text goes from 4.47:1 to 1:1 on the light theme. It stays underlined.
 - **Does the site keep a pasted `<body>`?** Here it's an ordinary block where it stands. If the site's editor drops it, white text that passed on its `bgcolor` is left on the page.
-- **Does the site name a font for `<code>`?** This assumes so. In a plain `monospace` font, Chromium draws `x-large` at 20px and not 24px, which is no longer large text.
 
 ## The rules
 
@@ -50,6 +47,9 @@ Page tests read back what's shown, and these scripts run the built page in Chrom
 
 ## What was decided
 
+- **The site's colors are stand-ins,** which the editor can set in Site themes. Headings get a browser's usual sizes.
+- **The dark theme sets no `color-scheme`,** so Word's `windowtext` stays black there, and is reported.
+- **The site names a font for `<code>`,** so its sizes are the usual ones.
 - A **run** is the visible text between two tags. Hidden and blank text isn't counted.
 - **A color is taken to 8 bits a channel,** as Chromium draws it, so `hsl(0, 0%, 35%)` is `#595959`. Alphas and blends aren't rounded.
 - **Inline styles are read,** with old attributes such as `bgcolor` and `<font>`, and the defaults of tags such as `<a>` and `<mark>`. Style sheets and classes aren't, and an article that has a sheet gets a warning. A value that isn't CSS is ignored, as in a browser.
@@ -66,7 +66,8 @@ Page tests read back what's shown, and these scripts run the built page in Chrom
 - **Declarations are the same** if they differ only in capitals and in spaces that CSS ignores, so `#000` and `black` make two groups. An address of over 200 bytes, such as an embedded picture, is shown by its beginning and a hash.
 - **An edit** changes a declaration only in the tags behind that group's findings. Those tags are written out again with double quotes. Their other declarations, and the rest of the HTML, stay as they were.
 - **Some rare markup is known to differ from Chromium,** and the comparison leaves it out:
-  - A `<body>`, `color-scheme` and keyword sizes in a monospace font are among the open questions above.
+  - A `<body>` is among the open questions above, and an article's own `color-scheme` is ignored.
+  - Chromium draws a keyword size smaller in a plain `monospace` font, so that `x-large` is 20px and not 24px.
   - Text in a closed `<details>`, `<dialog>`, `<select>` or popover is checked, since it can be opened, and so is an `<object>`'s fallback. A popover's own default colors aren't known, and an `<input>`'s text isn't checked.
   - A `background` whose words are all CSS is read even if their order is wrong, and `</form>` closes what's still open inside it.
   - A weight that has to be looked up, such as `revert`, is taken to be normal.
