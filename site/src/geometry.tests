@@ -50,3 +50,84 @@ test "text can't leave the page" {
   expect verdicts(`<p style="float:left;margin-left:-5pt;height:20px;color:#949494">Plain</p>`)
     == ["Below target, 3.03:1 / Passes, 5.85:1"]
 }
+
+table Fill | css: Str {
+  bare     | ""
+  navy     | "background:navy"
+  black    | "background:#000"
+  tint     | "background:#0008"
+}
+
+table Shape | css: Str {
+  plain     | ""
+  left      | "float:left"
+  right     | "float:right"
+  clipping  | "overflow:hidden"
+  root      | "display:flow-root"
+  cell      | "display:table-cell;height:20px"
+  fixed     | "height:20px"
+  capped    | "max-height:2em"
+  scrolling | "height:20px;overflow:auto"
+  tall      | "min-height:20px"
+  pulled    | "margin:0 0 0 -9px"
+  indented  | "margin-left:.5in;text-indent:-.25in"
+  offset    | "position:relative;top:9px"
+  unmoved   | "top:9px"
+  shifted   | "transform:translateY(9px)"
+}
+
+// What follows a level's contents, inside it.
+type Ending = nothing | left | right | both
+
+data Level { fill: Fill, shape: Shape, ending: Ending }
+type Levels = List<Level> where it.size <= 5
+
+fn nest(levels: [Level]) -> Text {
+  var source = `<b style="color:#999">a</b>`
+  for level in reverse levels {
+    ending = if level.ending == :nothing { "" } else { "<hr style='clear:{level.ending.name}'>" }
+    source = "<div style='{level.fill.css};{level.shape.css}'>{source}{ending}</div>"
+  }
+
+  source
+}
+
+// The ticket's rule, for the box at `outer` and one level that's no further out.
+fn model_leaves(levels: [Level], outer: Int, inner: Int) -> Bool {
+  shape = levels[inner].shape
+  is_held = levels[outer..inner].any(level => {
+    level.shape is :clipping | :root | :cell | :scrolling | :left | :right
+      or level.ending == :both
+      or level.ending.name == shape.name
+  })
+
+  match shape {
+    :left | :right => inner > outer and not is_held
+    :fixed | :capped => true
+    :pulled | :offset | :shifted => inner > outer
+    else => false
+  }
+}
+
+test "text is unknown just when it may have left a background that shows" (levels: Levels) {
+  var ways_out = List<Text>()
+  for outer, box in levels {
+    is_covered = levels[outer + 1..].any(level => level.fill is :navy | :black)
+    if box.fill == :bare or is_covered { continue }
+
+    for inner in outer..levels.size {
+      if model_leaves(levels, outer, inner) { ways_out.push(levels[inner].shape.css) }
+    }
+  }
+
+  source = nest(levels)
+  if ways_out.is_empty() {
+    plain = nest(levels.map(level => Level { ..level, shape: :plain }))
+    expect verdicts(source) == verdicts(plain)
+    expect causes(source) == causes(plain)
+  } else {
+    expect verdicts(source) == [unknown]
+    cause = causes(source)[0].replace(": ", ":").trim_suffix(" (2)")
+    expect ways_out.any(css => css.ends_with(cause))
+  }
+}
