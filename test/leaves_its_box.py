@@ -46,7 +46,7 @@ def boxed(inside, style=""):
 def moves(reference):
     for move in declarations(reference, MOVES, DISTANCES):
         for style in disguises(move):
-            yield boxed(f'<div style="position:relative;{style}">@</div>')
+            yield boxed(f'<div style="position:relative;{style}">@</div>', "width:max-content")
 
 
 def heights(reference):

@@ -2,6 +2,7 @@
 import html
 import unicode
 import ./declarations { Declaration }
+import ./exits
 import ./font { Font }
 import ./overlays
 import ./style { Display, Layer, Style }
@@ -79,11 +80,16 @@ fn Behind.with_overlay(take self, children: [Node], parent: Style) -> Behind {
   Behind { ..self, text: @text + [layer], blocks: @blocks + [layer] }
 }
 
+fn Behind.left_by(take self, ways_out: [Declaration]) -> Behind {
+  @text += exits.from(@text, ways_out)
+  @blocks += exits.from(@blocks, ways_out)
+  self
+}
+
 // What's behind this element, before its own layers.
 fn Behind.reaching(self, element: Element, style: Style) -> Behind {
-  if style.layout == :table_part and element.tag.name == "caption" and @caption is some(outside) {
-    return Behind { text: outside, blocks: outside }
-  }
+  is_caption = style.layout is :table_part | :caption and element.tag.name == "caption"
+  if is_caption and @caption is some(outside) { return Behind { text: outside, blocks: outside } }
 
   // An inline background is one line high, so it lies behind only some of a box of several lines.
   if @text.size > @blocks.size and is_tall_box(element, style) {
@@ -103,7 +109,7 @@ fn Behind.unsure_text(self) -> List<Layer> {
 }
 
 fn is_tall_box(element: Element, style: Style) -> Bool {
-  if style.layout == :table_part { return true }
+  if style.layout is :table_part | :caption { return true }
 
   style.display == :inline_block and breaks_line(element.children, style)
 }
@@ -146,7 +152,7 @@ fn Article.add_text(edit self, text: Str, style: Style, behind: Behind) -> Piece
     text,
     font: style.drawn_font(),
     colors: style.text_colors(),
-    layers: without_repeats(behind.text),
+    layers: without_repeats(exits.without_covered(behind.text)),
   })
 
   :run(@runs.size - 1)
@@ -167,15 +173,15 @@ fn Article.add_element(edit self, element: Element, parent: Style, around: Behin
   own = parent.child(tag, element.at)
   if own.display == :hidden or tags.hides_contents(tag.name) { return none }
 
-  outside = around.reaching(element, own)
+  outside = around.reaching(element, own).left_by(own.geometry.moves())
   var behind = outside.inside(own).with_overlay(element.children, own)
   if tag.name == "table" { behind.blocks += column_layers(element.children, own) }
   if own.layout == :table {
     behind.caption = outside.inside(Style { ..own, background: none }).blocks
   }
 
-  children = @add_nodes(element.children, own, behind)
   layers = if own.layers().any(layer => layer.coat is :color(_)) { some(behind.text) } else { none }
+  children = @add_nodes(element.children, own, behind.left_by(own.overflows()))
   :part(Part { tag: tag.name, display: own.display, layers, children })
 }
 

@@ -74,6 +74,7 @@ fn from_attribute(tag: Str, name: Str, value: Str) -> (Text, Text)? {
     "color" if tag == "font" => ("color", legacy_color(value))
     "text" if tag == "body" => ("color", legacy_color(value))
     "size" if tag == "font" => ("font-size", try legacy_size(value))
+    "height" if tag == "table" or tags.is_table_part(tag) => ("height", legacy_length(value))
     "mathcolor" => ("color", value)
     "mathbackground" => ("background-color", value)
     else => none
@@ -87,6 +88,8 @@ fn legacy_color(value: Str) -> Text {
   is_plain = if value.starts_with("#") { value.size is 4 | 7 } else { not value.has('(') }
   if is_plain and colors.parse(value) is not none { value } else { "unknown()" }
 }
+
+fn legacy_length(value: Str) -> Text { if value.to_float() is none { value } else { "{value}px" } }
 
 fn legacy_size(value: Str) -> Text? {
   sizes = ["x-small", "small", "medium", "large", "x-large", "xx-large", "xxx-large"]

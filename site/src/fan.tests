@@ -50,3 +50,11 @@ test "the chips show what's covered, faded and overridden" {
   expect tab.attribute(css(".leaf:nth-child(5) .swatch span"), "style")
     == "background-color: rgba(0, 0, 255, 0.2);"
 }
+
+test "the fan shows where text may have left its background" {
+  tab = open_with(`<div style="background:navy;color:#fff;height:20px">One<br>Two</div>`)
+  tab.click(css(".light .run.hatched", text: "Two"))
+  expect tab.texts(css(".leaf code")) == ["background: navy", "height: 20px", "color: #fff"]
+  expect tab.texts(css(".leaf.blamed code")) == ["height: 20px"]
+  expect tab.texts(css(".outcome")) == ["#ffffff", "#000080", "unknown", "#ffffff"]
+}

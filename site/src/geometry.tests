@@ -131,3 +131,79 @@ test "text is unknown just when it may have left a background that shows" (level
     expect ways_out.any(css => css.ends_with(cause))
   }
 }
+
+fn in_box(style: Str) -> Text { "<div style='NAVY'><div style='{style}'>a</div></div>" }
+
+test "each way to write a height or a move is its finding's cause" {
+  cause = each(
+    "margin: 0 -1em",
+    "margin-bottom: -5%",
+    "margin-inline-start: -1px",
+    "margin-top: calc(1em - 40px)",
+    "margin: var(--gap)",
+    "inset: auto auto 2px",
+    "translate: 0 2px",
+    "transform: rotate(1deg)translatex(2px)",
+    "transform: matrix(1, 0, 0, 1, 0, 9)",
+    "height: 0",
+    "height: 50%",
+    "max-block-size: 2em",
+  )
+  expect causes(in_box("position:relative;{cause}")) == ["{cause} (2)"]
+}
+
+test "a height or a move that does nothing, or is overridden, leaves the text as it was" {
+  style = each(
+    "margin:0 auto -0px",
+    "margin-left:-9",
+    "margin:-9px junk",
+    "margin-left:-9px;margin-inline-end:-9px;margin:0",
+    "margin:0 0 0 -9px;margin-left:0",
+    "margin-left:0!important;margin-left:-9px",
+    "margin:inherit",
+    "position:relative;top:0;left:auto",
+    "position:relative;position:sticky;top:9px",
+    "transform:translateZ(0) rotate(calc(1deg))",
+    "translate:9px;translate:none",
+    "height:9px;height:auto",
+    "height:fit-content;max-height:none",
+    "height:9px;overflow:clip",
+    "height:9px;overflow-x:hidden",
+  )
+  expect verdicts(in_box(style)) == [on_navy]
+}
+
+test "one that's only partly overridden, or overridden by a mistake, still counts" {
+  style = each(
+    "margin:-9px;margin-left:0",
+    "margin-left:-9px;margin-left:junk",
+    "max-height:9px;max-height:auto",
+    "height:9px;overflow:hidden;overflow:visible",
+    "height:9px;overflow-x:clip",
+  )
+  expect verdicts(in_box(style)) == [unknown]
+}
+
+expect verdicts(`<div style="NAVY;margin:-9px"><p style="margin-top:inherit">a`) == [unknown]
+expect verdicts(`<mark><b style="position:relative;top:1em">a`) == [unknown]
+
+test "a table grows to fit, but its caption doesn't" {
+  source = `<table style="NAVY;height:9px"><caption style="NAVY;height:9px">a<tr height=9><td>b`
+  expect verdicts(source) == [unknown, on_navy]
+}
+
+test "a solid background doesn't help if it's faded over the one that may be left" {
+  moved = `<p style="margin:-9px;background:#000">a`
+  expect verdicts(`<div style="NAVY;opacity:.5">` + moved)
+    == verdicts(`<div style="NAVY;opacity:.5"><p style="background:#000">a`)
+  expect causes(`<div style="NAVY"><div style="opacity:.5">` + moved) == ["margin: -9px (2)"]
+  expect causes(`<div style="NAVY"><p style="opacity:.5;margin:-9px;background:#000">a`)
+    == ["margin: -9px (2)"]
+}
+
+test "text that takes a solid background with it keeps its cause" {
+  source = `<div style="background:#fff"><p style="margin:-9px;background:#333;color:#000">a`
+  expect causes(source) == ["background: #333 (2)"]
+}
+
+expect causes(`<p style="position:absolute;height:9px">a`) == ["position: absolute (2)"]

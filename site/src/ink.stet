@@ -33,6 +33,10 @@ const units = """
 
 pub fn Ink.is_transparent(self) -> Bool { self is :paint(paint) and paint.alpha == 0.0 }
 
+pub fn Ink.is_solid(self) -> Bool {
+  self is :theme_text | :theme_link or (self is :paint(paint) and paint.is_opaque())
+}
+
 pub fn read(value: Str) -> Ink? {
   if colors.parse(value) is some(color) {
     alpha = written_alpha(value) else (F64(color.alpha()) / 255.0)

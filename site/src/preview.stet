@@ -4,6 +4,7 @@ import ./article { Part, Piece }
 import ./audit { Spot }
 import ./blend
 import ./desk
+import ./exits
 import ./paint { Rgb }
 import ./reading
 import ./settings { Theme }
@@ -97,6 +98,7 @@ view RunText(spot: Spot) {
     class="run {result.status.name}"
     class.selected={desk.selected == spot}
     class.related={desk.related.has(spot)}
+    class.hatched={row.run.layers.any(exits.is_exit)}
     class.italic={font.is_italic}
     class.on-dark={result.background?.is_dark() else (spot.theme == :dark)}
     class.on-midtone={result.background?.is_midtone() else false}

@@ -2,6 +2,7 @@
 import html { Tag }
 import ./declarations { Declaration }
 import ./font { Font }
+import ./geometry { Geometry }
 import ./ink { Background, Ink }
 import ./obstacles { Obstacle, Place }
 import ./paint { Alpha, Paint }
@@ -15,7 +16,7 @@ pub data Layer { coat: Coat, source: Declaration }
 pub type Display = inline | inline_block | block | contents | hidden
 
 // `items` is a flex box or a grid.
-pub type Layout = flow | items | table | table_part
+pub type Layout = flow | items | table | table_part | caption
 
 pub data Style {
   // These are inherited. Each of `colors` overrides those before it, and `fill`, which is
@@ -31,6 +32,8 @@ pub data Style {
   is_floated: Bool = false,
   is_positioned: Bool = false,
   layout: Layout = :flow,
+  is_item: Bool = false,
+  geometry: Geometry = Geometry(),
   background: Layer? = none,
   opacity: Layer? = none,
   obstacles: Map<Obstacle, Declaration> = Map(),
@@ -46,20 +49,23 @@ pub fn Style.child(self, tag: Tag, at: Size) -> Style {
     is_scaled: @is_scaled,
     tag: tag.name,
     display,
+    is_item: @layout == :items,
   }
 
   if tag.name == "rt" and @tag == "ruby" { style.font.apply("font-size", "50%", @font) }
   if tag.name == "table" { style.layout = :table }
   if tags.is_table_part(tag.name) { style.layout = :table_part }
+  if tag.name == "caption" { style.layout = :caption }
 
   for declaration in declarations.of(tag, at) {
     style.font.apply(declaration.property, declaration.value, @font)
+    style.geometry.apply(declaration, @geometry)
     style.apply(declaration, self)
   }
 
   // A float is a block, and so is each item of a flex box or a grid.
   if style.display == :contents { style.layout = @layout }
-  if style.display is :inline | :inline_block and (style.is_floated or @layout == :items) {
+  if style.display is :inline | :inline_block and (style.is_floated or style.is_item) {
     style.display = :block
   }
 
@@ -96,6 +102,13 @@ pub fn Style.layers(self) -> List<Layer> {
 pub fn Style.has_backdrop(self) -> Bool {
   (@background?.coat is some(:color(given)) and not given.is_transparent())
     or not @obstacle_layers(:in_front).is_empty()
+}
+
+// The declarations by which its contents may overflow it. A table and its rows and cells grow to
+// fit, but a part that's floated, or is a flex box's item, has become a plain block.
+pub fn Style.overflows(self) -> List<Declaration> {
+  is_in_table = @layout == :table_part and not (@is_floated or @is_item)
+  if @layout == :table or is_in_table { [] } else { @geometry.heights() }
 }
 
 fn Style.obstacle_layers(self, place: Place) -> List<Layer> {
@@ -207,7 +220,8 @@ table read_display(value: Str) -> (Display, Layout)? {
   "table"                                => (:block, :table)
   "inline-table"                         => (:inline_block, :table)
   "table-row-group" or "table-header-group" or "table-footer-group" => (:block, :table_part)
-  "table-row" or "table-cell" or "table-caption" => (:block, :table_part)
+  "table-row" or "table-cell"            => (:block, :table_part)
+  "table-caption"                        => (:block, :caption)
   "table-column" or "table-column-group" => (:block, :table_part)
   else                                   => none
 }

@@ -1,0 +1,35 @@
+// An exit is a layer that stands where text may leave the backgrounds behind it. What it lies on
+// from there can't be evaluated, unless a solid background goes with it.
+import ./declarations { Declaration }
+import ./geometry
+import ./style { Coat, Layer }
+
+// The exits to put on top of `layers`. There are none if only the page is behind.
+pub fn from(layers: [Layer], ways_out: [Declaration]) -> List<Layer> {
+  if ways_out.is_empty() { return [] }
+
+  // A background still shows through whatever is faded over it, so nothing can cover this exit.
+  first = layers.find_where(is_background) else return []
+  is_faded = layers[first..].any(layer => layer.coat is :opacity(_))
+  coat: Coat = if is_faded { :distortion } else { :color(:unreadable) }
+  ways_out.map(source => Layer { coat, source })
+}
+
+pub fn is_exit(layer: Layer) -> Bool { geometry.is_way_out(layer.source) }
+
+// Text that takes a solid background with it is traced and blamed as if it had stayed.
+pub fn without_covered(layers: [Layer]) -> List<Layer> {
+  var kept = List<Layer>(), is_covered = false
+  for layer in reverse layers {
+    if not (is_covered and layer.coat is :color(:unreadable) and is_exit(layer)) { kept.push(layer) }
+    if layer.coat is :opacity(_) { is_covered = false }
+    if layer.coat is :color(ink) and ink.is_solid() { is_covered = true }
+  }
+
+  kept.reverse()
+  kept
+}
+
+fn is_background(layer: Layer) -> Bool {
+  layer.coat is :color(_) and layer.source.property.starts_with("background")
+}

@@ -1,0 +1,166 @@
+// Reads the declarations that size and place an element's box. Nothing is laid out here, so all
+// that's asked is whether they may take text away from a background.
+import html/css_syntax
+import ./declarations { Declaration }
+import ./ink
+import ./obstacles
+
+type Kind = margin | offset | position | translation | height | max_height | overflow
+
+// `value` is this longhand's own part of `source`.
+type Setting { kind: Kind, value: Text, source: Declaration }
+
+// It has the longhands whose values matter, such as a margin that's negative.
+pub type Geometry { settings: Map<Text, Setting> = Map() }
+
+const sides: List<Text> = ["top", "right", "bottom", "left"]
+
+pub fn Geometry.new() -> Geometry { Geometry {} }
+
+// Ignores other properties, and values that a browser would ignore.
+pub fn Geometry.apply(edit self, source: Declaration, parent: Geometry) {
+  kind = kind_of(source.property) else return
+  names = longhands(source.property)
+  is_whole = names.size == 1 or obstacles.is_looked_up(source.value)
+  words = if is_whole { [source.value[..]] } else { css_syntax.split_at_spaces(source.value) }
+  if not 1 <= words.size <= names.size or words.any(word => matters(kind, word) is none) { return }
+
+  // These override the logical sides too, which are otherwise kept apart from the physical ones.
+  if source.property is "margin" | "inset" { @settings.retain((_, other) => other.kind != kind) }
+
+  for index, name in names {
+    // A side that's left out is like the opposite one, or else like the first.
+    word = words.get(index) else words.get(index - 2) else words[0]
+    value = if word == "inherit" { parent.value(name) else "initial" } else { word }
+    if matters(kind, value) == true {
+      @settings[name] = Setting { kind, value, source }
+    } else {
+      _ = @settings.swap_remove(name)
+    }
+  }
+}
+
+// The declarations that move the element from its place.
+pub fn Geometry.moves(self) -> List<Declaration> {
+  offsets = if @settings.has("position") { @sources(:offset) } else { [] }
+  @sources(:margin) + offsets + @sources(:translation)
+}
+
+// The declarations that fix its height, if its contents can then overflow.
+pub fn Geometry.heights(self) -> List<Declaration> {
+  if @scrolls() or @value("overflow-y") == "clip" { return [] }
+
+  @sources(:height) + @sources(:max_height)
+}
+
+// Whether such a declaration can take text out of a box.
+pub fn is_way_out(source: Declaration) -> Bool {
+  kind_of(source.property) is some(:margin | :offset | :translation | :height | :max_height)
+}
+
+// A box that hides or scrolls its overflow one way does so both ways.
+fn Geometry.scrolls(self) -> Bool {
+  is_scrolling(@value("overflow-x") else "") or is_scrolling(@value("overflow-y") else "")
+}
+
+fn is_scrolling(overflow: Str) -> Bool { overflow is "hidden" | "auto" | "scroll" | "overlay" }
+
+fn Geometry.value(self, name: Str) -> Str? { (try @settings.get(name)).value }
+
+fn Geometry.sources(self, kind: Kind) -> List<Declaration> {
+  var sources = List<Declaration>()
+  for _, setting in @settings {
+    if setting.kind == kind and not sources.has(setting.source) { sources.push(setting.source) }
+  }
+
+  sources
+}
+
+table kind_of(property: Str) -> Kind? {
+  "margin" or "margin-top" or "margin-right" or "margin-bottom" or "margin-left" => :margin
+  "margin-block" or "margin-block-start" or "margin-block-end" => :margin
+  "margin-inline" or "margin-inline-start" or "margin-inline-end" => :margin
+  "-webkit-margin-before" or "-webkit-margin-after" => :margin
+  "-webkit-margin-start" or "-webkit-margin-end" => :margin
+  "inset" or "top" or "right" or "bottom" or "left" => :offset
+  "inset-block" or "inset-block-start" or "inset-block-end" => :offset
+  "inset-inline" or "inset-inline-start" or "inset-inline-end" => :offset
+  "position" => :position
+  "translate" or "transform" or "-webkit-transform" => :translation
+  "height" or "block-size" or "-webkit-logical-height" => :height
+  "max-height" or "max-block-size" or "-webkit-max-logical-height" => :max_height
+  "overflow" or "overflow-x" or "overflow-y" or "overflow-inline" or "overflow-block" => :overflow
+  else       => none
+}
+
+fn longhands(property: Str) -> List<Text> {
+  match property {
+    "margin" => sides.map(side => "margin-{side}")
+    "inset" => sides
+    "margin-block" | "margin-inline" | "inset-block" | "inset-inline" => {
+      ["{property}-start", "{property}-end"]
+    }
+    "overflow" => ["overflow-x", "overflow-y"]
+    "overflow-inline" => ["overflow-x"]
+    "overflow-block" => ["overflow-y"]
+    "block-size" => ["height"]
+    "max-block-size" => ["max-height"]
+    "-webkit-transform" => ["transform"]
+    else => [property]
+  }
+}
+
+// It's none if a browser would ignore the value. One that has to be looked up may be anything.
+fn matters(kind: Kind, value: Str) -> Bool? {
+  if value is "inherit" | "initial" | "unset" | "revert" | "revert-layer" { return false }
+  if obstacles.is_looked_up(value) { return true }
+
+  match kind {
+    :margin | :offset | :height if value == "auto" => false
+    :translation | :max_height if value == "none" => false
+    :margin if value.has('(') => value.has('-')
+    :margin => (try ink.read_length(value)).0 < 0.0
+    :offset => value.has('(') or (try ink.read_length(value)).0 != 0.0
+    :position if value is "static" | "absolute" | "fixed" | "sticky" => false
+    :position if value == "relative" => true
+    :translation => is_translation(value)
+    :height | :max_height => is_fixed(value)
+    :overflow if value == "visible" => false
+    :overflow if value == "clip" or is_scrolling(value) => true
+    else => none
+  }
+}
+
+// A percentage may be of a height that's fixed.
+fn is_fixed(height: Str) -> Bool? {
+  if height is "min-content" | "max-content" | "fit-content" { return false }
+  if height is "stretch" | "-webkit-fill-available" or height.has('(') { return true }
+
+  if (try ink.read_length(height)).0 >= 0.0 { true } else { none }
+}
+
+// Reads `translate`, which has lengths, or `transform`, which has functions.
+fn is_translation(value: Str) -> Bool? {
+  words = css_syntax.split_at_spaces(value.replace(")", ") "))
+  if words.is_empty() or words.any(word => not word.has('(') and ink.read_length(word) is none) {
+    return none
+  }
+
+  words.any(word => not distances_in(word).all(is_zero))
+}
+
+fn distances_in(word: Str) -> List<Str> {
+  (name, some(inside)) = word.trim_suffix(")").cut('(') else return [word]
+  if ["rotate", "scale", "skew", "perspective"].any(kind => name.starts_with(kind)) { return [] }
+
+  arguments = css_syntax.split_outside(inside, ",")
+  match name {
+    "matrix" if arguments.size == 6 => arguments[4..]
+    "matrix3d" if arguments.size == 16 => arguments[12..15]
+    else => arguments
+  }
+}
+
+fn is_zero(length: Str) -> Bool {
+  ink.read_length(length.trim()) is some((number, _)) and number == 0.0
+}
