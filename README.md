@@ -18,7 +18,6 @@ The settings are kept in the browser. The article is kept until its tab closes, 
 
 ## Open questions
 
-- **Should more of what depends on the layout be unknown?** Text that leaves its parent's box is still judged on its parent's background, and can pass wrongly. White text passes in a float inside an otherwise empty navy `<div>`, though that box has no height. A negative margin or a fixed height can do the same. Calling all of these unknown would catch many sound articles too.
 - **Should an edit say when it makes a finding worse?** "Adds none" only means that no new finding appears. Removing `background: #777` from behind white text and plain text can clear three findings, while the white text goes from 4.47:1 to 1:1 on the light theme. It stays underlined.
 - **Does the site keep a pasted `<body>`?** Here it's an ordinary block where it stands. If the site's editor drops it, white text that passed on its `bgcolor` is left on the page.
 
@@ -31,6 +30,7 @@ The proofs begin with an article's runs, and end with the values that the views 
 | Translucent backgrounds are blended in nesting order. | A run's background is the page of the theme that was asked for, with the run's layers applied from the outermost in. Its text is its innermost color, or the theme's, over that. The fan has a step for each layer, in order, and the last is that same background. | The arithmetic of one blend, which is compared with a separate model. The fan's earlier colors, and what it calls covered. |
 | A ratio just below the target never passes through rounding. | A run's ratio is WCAG's, from the luminance of those two colors. It passes exactly when that reaches the target. The ratio that's shown is cut to two places, and is always on the same side of the target. | Luminance, which is in double precision, and that no alpha or blend is rounded to 8 bits. That a ratio is from 1 to 21 is checked on every call. |
 | Text over a background that can't be evaluated is unknown. | A blend is unknown exactly when it has an effect such as a filter, or an unreadable layer that nothing opaque covers. A run is unknown exactly when its text's color or its background is. | Recognizing which styles can't be evaluated. |
+| Text never passes on a background that it may have left by a float, a height or a move. | | All of it, against a model of the rule and against Chromium. |
 | Large text has its own target. | A run's target is the one for its own font. The large one applies from 18pt, or from 14pt if bold. Text of unknown size is held to at least both targets. | Working out sizes and weights. |
 | Each run is counted once per theme. | Each theme's three counts are right, and add up to the number of runs. A run that doesn't pass is one finding for that theme. | Cutting the HTML into runs. |
 | Findings are grouped by one declaration. | Each finding is in exactly one group, and has its run's status. All in a group have one cause and one status, and no other group has both. | Telling whether two declarations are the same, and the groups' order. |
@@ -43,6 +43,7 @@ Page tests read back what's shown, and these scripts run the built page in Chrom
 - **test/underlines.py** reads each kind of underline, and checks in the pixels that it has a contrast of 3:1 on light, dark and midtone backgrounds.
 - **test/large_articles.py** checks that an embedded picture doesn't slow down the runs that lie on it.
 - **test/never_misleads.py** tries every CSS property that Chromium has, with a few values each, and some 130 elements. The page may say unknown, but any color or size that it gives has to be what's drawn.
+- **test/leaves_its_box.py** tries some 2,400 ways to write a float, a height or a move, and to hold a float in. Text that isn't unknown has to be drawn on the background that it's judged on.
 - **test/agrees_with_chromium.py** has Chromium draw 100 random, badly nested articles and some 50 fixed ones, on both themes. It compares the runs, their fonts, their colors (to 3/255 a channel) and their verdicts with the page's, and shrinks any article that differs. After changing how HTML is read, try more seeds: `stet build --dev && test/agrees_with_chromium.py 1000 2000` takes about five minutes.
 
 ## What was decided
@@ -55,14 +56,19 @@ Page tests read back what's shown, and these scripts run the built page in Chrom
 - **Inline styles are read,** with old attributes such as `bgcolor` and `<font>`, and the defaults of tags such as `<a>` and `<mark>`. Style sheets and classes aren't, and an article that has a sheet gets a warning. A value that isn't CSS is ignored, as in a browser.
 - **Unknown** covers pictures, gradients, `var()` and `calc()` in colors, most system colors, filters, blend modes, masks, inset shadows, filled border images, `all`, a rare or looked-up `display`, SVG text, and backgrounds that depend on the layout: positioned text, a table's columns, a table that's only partly visible, and a highlight around a box of several lines, or around text of over twice its size.
 - **A positioned picture or backdrop** (`absolute` or `fixed`) may lie behind its neighbors. So the text in its parent, and in the nearest positioned element around it, is unknown unless it has a solid background of its own.
+- **Text is unknown if it may have left a box whose background shows behind it,** in one of three ways. The float, the height or the move is its cause, and has a chip in the fan. This flags some sound articles.
+  - It's in a *float* inside that box, or in a table aligned left or right, and nothing is known to hold that float in. It's held by a table cell, `overflow` of `hidden`, `auto` or `scroll`, `display: flow-root`, an inline block, a flex box, a grid or another float. So it is by a later element inside the box that clears its side, unless that's laid out apart from it, or is a `<br>` that ends an inline element, which Chromium doesn't clear at.
+  - The box, or an element between it and the text, has a fixed *height* or `max-height` and lets its contents overflow. Any length or percentage counts, even on an inline element. `min-height` doesn't, and nor do tables and their parts, which grow to fit. A caption doesn't grow, so it counts.
+  - An element between the box and the text is *moved* by a negative margin on any side, a relative offset or a translation. A `var()` may be any of these. `text-indent` doesn't count.
+  - None of this applies if only the page is behind the text, or if a solid background goes with it. One that's faded by `opacity` over the box isn't solid.
 - **A size is unknown** if it depends on the window or the typeface, or if the text is zoomed or scaled.
-- **Nothing is laid out,** so no other overlap is noticed. A text shadow earns no credit, and a list's bullets aren't measured.
+- **Nothing is laid out,** so no other overflow or overlap is noticed, such as a line that's too long for its box. A text shadow earns no credit, and a list's bullets aren't measured.
 - **A finding's cause** is a declaration that shows: the text's color, or a layer that nothing solid covers. If there's none, it's the site's own colors.
   - If the run is unknown, the *suspects* are those that can't be evaluated.
   - Otherwise the run is measured again with each one left out. The suspects are those without which it passes, or failing that those without which its ratio rises, or else all of them.
   - A run that has the same colors on both themes is taken to be written for a light page, so both of its findings are tried on the light theme. Navy on `background: #444` is one group, though leaving that background out cures only the light finding.
   - Of the suspects, the cause is the one that the most findings suspect. A tie goes to the one nearest the text.
-  - Leaving a declaration out only takes away what it paints. Unlike deleting it from the HTML, that doesn't bring back a background, opacity or text fill that it overrode, or change a `currentcolor` background. An edit's counts do come from the edited HTML.
+  - Leaving a declaration out only takes away what it paints. Unlike deleting it from the HTML, that doesn't bring back a background, opacity or text fill that it overrode, uncover a float or a move, or change a `currentcolor` background. An edit's counts do come from the edited HTML.
 - **Declarations are the same** if they differ only in capitals and in spaces that CSS ignores, so `#000` and `black` make two groups. An address of over 200 bytes, such as an embedded picture, is shown by its beginning and a hash.
 - **An edit** changes a declaration only in the tags behind that group's findings. Those tags are written out again with double quotes. Their other declarations, and the rest of the HTML, stay as they were.
 - **Some rare markup is known to differ from Chromium,** and the comparison leaves it out:
@@ -77,7 +83,7 @@ Page tests read back what's shown, and these scripts run the built page in Chrom
 
 It's all in site/src. The rules have no vars or views:
 
-- `tree`, `css`, `declarations`, `ink`, `font`, `obstacles`, `style`, `overlays` and `article` turn HTML into runs.
+- `tree`, `css`, `declarations`, `ink`, `font`, `obstacles`, `geometry`, `style`, `overlays`, `floats`, `exits` and `article` turn HTML into runs.
 - `paint`, `blend`, `contrast`, `reading` and `audit` measure and count them.
 - `trace`, `blame` and `groups` explain the findings, and `nearby`, `rewrite` and `remedies` mend them.
 

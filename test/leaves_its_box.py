@@ -57,8 +57,8 @@ def heights(reference):
     for overflow in ["overflow:visible", "overflow-x:clip", "overflow:auto;overflow:visible"]:
         yield boxed("@", f"height:4px;{overflow}")
     for display in ["table", "table-row", "table-cell", "table-caption", "inline-block", "flex"]:
-        yield boxed("@", f"height:4px;display:{display}")
-        yield boxed("@", f"height:4px;display:{display};float:left")
+        for place in ["", "float:left", "position:absolute"]:
+            yield boxed("@", f"height:4px;display:{display};{place}")
         yield f'<div style="display:flex">{boxed("@", f"height:4px;display:{display}")}</div>'
     for part in ["caption", "td", "td height=4", "th"]:
         for style in ["", "height:4px", "display:block"]:
@@ -77,7 +77,8 @@ def floats(reference):
             yield boxed(f'{FLOAT.replace("left", side)}<div style="{clear}"></div>')
     for side in ["left", "RIGHT", "center"]:
         for clear in ["all", "left", "right", "none"]:
-            yield boxed(f"<table align={side} style=margin-top:30px><td>@</table><br clear={clear}>")
+            table = f"<table align={side} style=margin-top:30px><td>@</table>"
+            yield boxed(f"{table}<br clear={clear}>")
 
     # An element that clears may be laid out apart from the float, or not at all.
     apart = declarations(reference, r"(?!.*(color|margin|border|padding|zoom)).*", LAYOUTS)

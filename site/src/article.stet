@@ -3,6 +3,7 @@ import html
 import unicode
 import ./declarations { Declaration }
 import ./exits
+import ./floats { Container }
 import ./font { Font }
 import ./overlays
 import ./style { Display, Layer, Style }
@@ -25,7 +26,8 @@ pub fn read(source: Str, base_pixels: Int) -> Article {
   var article = Article { has_style_sheet: html.tokens(source).any(is_style_sheet) }
   site = Style { font: Font { points: F64(base_pixels) * font.points_per_pixel } }
   nodes = tree.parse(source)
-  article.pieces = article.add_nodes(nodes, site, Behind {}.with_overlay(nodes, site))
+  var page = Container([], site)
+  article.pieces = article.add_nodes(nodes, site, Behind {}.with_overlay(nodes, site), edit page)
   article
 }
 
@@ -129,12 +131,19 @@ fn reaches_blocks(layer: Layer) -> Bool {
   layer.coat is :opacity(_) | :distortion | :color(:unreadable)
 }
 
-fn Article.add_nodes(edit self, nodes: [Node], parent: Style, behind: Behind) -> List<Piece> {
+// `box` is the nearest one around them that has a background. It's empty if there's only the page.
+fn Article.add_nodes(
+  edit self,
+  nodes: [Node],
+  parent: Style,
+  behind: Behind,
+  edit box: Container,
+) -> List<Piece> {
   var pieces = List<Piece>()
   for node in nodes {
     piece = match node {
       :text(text) => @add_text(text, parent, behind)
-      :element(element) => @add_element(element, parent, behind)
+      :element(element) => @add_element(element, parent, behind, edit box)
       :untraced(tag, texts) => @add_untraced(tag, texts)
     }
 
@@ -168,12 +177,21 @@ fn without_repeats(layers: [Layer]) -> List<Layer> {
   kept
 }
 
-fn Article.add_element(edit self, element: Element, parent: Style, around: Behind) -> Piece? {
+fn Article.add_element(
+  edit self,
+  element: Element,
+  parent: Style,
+  around: Behind,
+  edit box: Container,
+) -> Piece? {
   tag = element.tag
   own = parent.child(tag, element.at)
   if own.display == :hidden or tags.hides_contents(tag.name) { return none }
 
-  outside = around.reaching(element, own).left_by(own.geometry.moves())
+  var ways_out = own.geometry.moves()
+  if own.geometry.float() is some(float) and box.may_lose(element.at) { ways_out.push(float) }
+
+  outside = around.reaching(element, own).left_by(ways_out)
   var behind = outside.inside(own).with_overlay(element.children, own)
   if tag.name == "table" { behind.blocks += column_layers(element.children, own) }
   if own.layout == :table {
@@ -181,15 +199,22 @@ fn Article.add_element(edit self, element: Element, parent: Style, around: Behin
   }
 
   layers = if own.layers().any(layer => layer.coat is :color(_)) { some(behind.text) } else { none }
-  children = @add_nodes(element.children, own, behind.left_by(own.overflows()))
+  behind = behind.left_by(own.overflows())
+  children = if floats.is_backed(own) {
+    var inner = Container(element.children, own)
+    @add_nodes(element.children, own, behind, edit inner)
+  } else {
+    @add_nodes(element.children, own, behind, edit box)
+  }
+
   :part(Part { tag: tag.name, display: own.display, layers, children })
 }
 
 fn Article.add_untraced(edit self, tag: Str, texts: [Text]) -> Piece? {
   source = Declaration { property: "", value: "", origin: :too_deep, tag, at: 0 }
   behind = Behind { text: [Layer { coat: :distortion, source }] }
-  nodes = texts.map(text => Node.text("{text} "))
-  children = @add_nodes(nodes, Style { font: Font { points: none } }, behind)
+  unknown = Style { font: Font { points: none } }
+  children = texts.filter_map(text => @add_text("{text} ", unknown, behind))
   :part(Part { tag: "div", display: :block, layers: behind.text, children })
 }
 

@@ -75,6 +75,8 @@ fn from_attribute(tag: Str, name: Str, value: Str) -> (Text, Text)? {
     "text" if tag == "body" => ("color", legacy_color(value))
     "size" if tag == "font" => ("font-size", try legacy_size(value))
     "height" if tag == "table" or tags.is_table_part(tag) => ("height", legacy_length(value))
+    "align" if tag == "table" and value is "left" | "right" => ("float", value)
+    "clear" if tag == "br" => ("clear", if value == "all" { "both" } else { value })
     "mathcolor" => ("color", value)
     "mathbackground" => ("background-color", value)
     else => none

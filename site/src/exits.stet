@@ -21,7 +21,9 @@ pub fn is_exit(layer: Layer) -> Bool { geometry.is_way_out(layer.source) }
 pub fn without_covered(layers: [Layer]) -> List<Layer> {
   var kept = List<Layer>(), is_covered = false
   for layer in reverse layers {
-    if not (is_covered and layer.coat is :color(:unreadable) and is_exit(layer)) { kept.push(layer) }
+    if is_covered and layer.coat is :color(:unreadable) and is_exit(layer) { continue }
+
+    kept.push(layer)
     if layer.coat is :opacity(_) { is_covered = false }
     if layer.coat is :color(ink) and ink.is_solid() { is_covered = true }
   }

@@ -5,7 +5,18 @@ import ./declarations { Declaration }
 import ./ink
 import ./obstacles
 
-type Kind = margin | offset | position | translation | height | max_height | overflow
+// `isolation` is a property such as `contain`, which may have a box laid out apart from the rest.
+type Kind =
+  | margin
+  | offset
+  | position
+  | translation
+  | height
+  | max_height
+  | overflow
+  | float
+  | clear
+  | isolation
 
 // `value` is this longhand's own part of `source`.
 type Setting { kind: Kind, value: Text, source: Declaration }
@@ -20,6 +31,11 @@ pub fn Geometry.new() -> Geometry { Geometry {} }
 // Ignores other properties, and values that a browser would ignore.
 pub fn Geometry.apply(edit self, source: Declaration, parent: Geometry) {
   kind = kind_of(source.property) else return
+
+  // Word gives nearly every paragraph a margin, and few are worth reading.
+  is_plain = not (source.value.has('-') or source.value.has('(') or source.value == "inherit")
+  if kind == :margin and is_plain and @settings.is_empty() { return }
+
   names = longhands(source.property)
   is_whole = names.size == 1 or obstacles.is_looked_up(source.value)
   words = if is_whole { [source.value[..]] } else { css_syntax.split_at_spaces(source.value) }
@@ -53,17 +69,35 @@ pub fn Geometry.heights(self) -> List<Declaration> {
   @sources(:height) + @sources(:max_height)
 }
 
+pub fn Geometry.float(self) -> Declaration? {
+  if is_side(try @value("float")) { @sources(:float).first() } else { none }
+}
+
+// The side of `inline-start` depends on the text's direction, so only `both` is sure to clear it.
+pub fn Geometry.clears(self, other: Geometry) -> Bool {
+  clear = @value("clear") else return false
+  clear == "both" or (clear is "left" | "right" and clear == other.value("float"))
+}
+
+// Whether what's inside it may have no effect on the layout around it.
+pub fn Geometry.may_isolate(self) -> Bool {
+  @settings.any((_, setting) => setting.kind is :height | :max_height | :overflow | :isolation)
+}
+
 // Whether such a declaration can take text out of a box.
 pub fn is_way_out(source: Declaration) -> Bool {
-  kind_of(source.property) is some(:margin | :offset | :translation | :height | :max_height)
+  kind_of(source.property)
+    is some(:margin | :offset | :translation | :height | :max_height | :float)
 }
 
 // A box that hides or scrolls its overflow one way does so both ways.
-fn Geometry.scrolls(self) -> Bool {
+pub fn Geometry.scrolls(self) -> Bool {
   is_scrolling(@value("overflow-x") else "") or is_scrolling(@value("overflow-y") else "")
 }
 
 fn is_scrolling(overflow: Str) -> Bool { overflow is "hidden" | "auto" | "scroll" | "overlay" }
+
+fn is_side(value: Str) -> Bool { value is "left" | "right" | "inline-start" | "inline-end" }
 
 fn Geometry.value(self, name: Str) -> Str? { (try @settings.get(name)).value }
 
@@ -90,7 +124,15 @@ table kind_of(property: Str) -> Kind? {
   "height" or "block-size" or "-webkit-logical-height" => :height
   "max-height" or "max-block-size" or "-webkit-max-logical-height" => :max_height
   "overflow" or "overflow-x" or "overflow-y" or "overflow-inline" or "overflow-block" => :overflow
-  else       => none
+  "float"    => :float
+  "clear"    => :clear
+  else       => if is_isolating(property.trim_prefix("-webkit-")) { :isolation } else { none }
+}
+
+fn is_isolating(property: Str) -> Bool {
+  property is "contain" | "container" | "container-type" | "align-content" | "place-content"
+    or property is "columns" | "column-count" | "column-width" | "column-height" | "column-span"
+    or property == "writing-mode"
 }
 
 fn longhands(property: Str) -> List<Text> {
@@ -117,7 +159,7 @@ fn matters(kind: Kind, value: Str) -> Bool? {
 
   match kind {
     :margin | :offset | :height if value == "auto" => false
-    :translation | :max_height if value == "none" => false
+    :translation | :max_height | :float | :clear if value == "none" => false
     :margin if value.has('(') => value.has('-')
     :margin => (try ink.read_length(value)).0 < 0.0
     :offset => value.has('(') or (try ink.read_length(value)).0 != 0.0
@@ -127,6 +169,9 @@ fn matters(kind: Kind, value: Str) -> Bool? {
     :height | :max_height => is_fixed(value)
     :overflow if value == "visible" => false
     :overflow if value == "clip" or is_scrolling(value) => true
+    :float | :clear if is_side(value) => true
+    :clear if value == "both" => true
+    :isolation => value is not "none" | "normal" | "auto" | "horizontal-tb"
     else => none
   }
 }

@@ -73,7 +73,7 @@ table Shape | css: Str {
   indented  | "margin-left:.5in;text-indent:-.25in"
   offset    | "position:relative;top:9px"
   unmoved   | "top:9px"
-  shifted   | "transform:translateY(9px)"
+  shifted   | "transform:translatey(9px)"
 }
 
 // What follows a level's contents, inside it.
@@ -207,3 +207,43 @@ test "text that takes a solid background with it keeps its cause" {
 }
 
 expect causes(`<p style="position:absolute;height:9px">a`) == ["position: absolute (2)"]
+
+fn after_float(markup: Str) -> List<Text> {
+  verdicts("<div style='NAVY'><div><p style='float:right'>a</p></div>{markup}</div>")
+}
+
+test "a float is held by a later element that clears its side" {
+  clearing = each(
+    "<br clear=ALL>",
+    "<p><br style=clear:right></p>",
+    "<span><hr style=clear:both></span>",
+    "<div style='clear:both;height:0;overflow:hidden'></div>",
+    "<div style='background:red'><div style=clear:both></div></div>",
+  )
+  expect after_float(clearing) == [on_navy]
+}
+
+test "it isn't held by one that's elsewhere, or that can't clear it" {
+  other = each(
+    "</div><hr style=clear:both>",
+    "<br clear=left>",
+    "<div clear=all></div>",
+    "<span style=clear:both></span>",
+    "<span><br clear=all></span>",
+    "<hr hidden style=clear:both>",
+    "<hr style=clear:both;float:left>",
+    "<div style=overflow:hidden><hr style=clear:both></div>",
+    "<div style=height:0><hr style=clear:both></div>",
+    "<table><td><hr style=clear:both></table>",
+  )
+  expect after_float(other) == [unknown]
+}
+
+expect verdicts(`<div style="NAVY"><hr style="clear:both"><p style="float:left">a`) == [unknown]
+expect verdicts(`<table><td style="NAVY"><table align=right><td>a`) == [on_navy]
+expect verdicts(`<table><td><div style="NAVY"><p style="float:left">a`) == [unknown]
+expect verdicts(`<div style="NAVY"><table align=left style="float:none"><td>a`) == [on_navy]
+expect verdicts(`<div style="NAVY"><img style="float:left">a`) == [on_navy]
+
+expect verdicts(`<div style="NAVY"><table align=left bgcolor=black><caption>a<td>b`)
+  == [unknown, on_black]

@@ -15,8 +15,8 @@ pub data Layer { coat: Coat, source: Declaration }
 
 pub type Display = inline | inline_block | block | contents | hidden
 
-// `items` is a flex box or a grid.
-pub type Layout = flow | items | table | table_part | caption
+// `items` is a flex box or a grid, and a `flow_root` holds its floats in.
+pub type Layout = flow | flow_root | items | table | table_part | caption
 
 pub data Style {
   // These are inherited. Each of `colors` overrides those before it, and `fill`, which is
@@ -29,7 +29,6 @@ pub data Style {
   // These aren't. `obstacles` has the declarations that can't be evaluated, by their kind.
   tag: Text = "",
   display: Display = :block,
-  is_floated: Bool = false,
   is_positioned: Bool = false,
   layout: Layout = :flow,
   is_item: Bool = false,
@@ -65,7 +64,7 @@ pub fn Style.child(self, tag: Tag, at: Size) -> Style {
 
   // A float is a block, and so is each item of a flex box or a grid.
   if style.display == :contents { style.layout = @layout }
-  if style.display is :inline | :inline_block and (style.is_floated or style.is_item) {
+  if style.display is :inline | :inline_block and (style.is_floated() or style.is_item) {
     style.display = :block
   }
 
@@ -104,11 +103,14 @@ pub fn Style.has_backdrop(self) -> Bool {
     or not @obstacle_layers(:in_front).is_empty()
 }
 
+pub fn Style.is_floated(self) -> Bool { @display != :contents and @geometry.float() is not none }
+
 // The declarations by which its contents may overflow it. A table and its rows and cells grow to
-// fit, but a part that's floated, or is a flex box's item, has become a plain block.
+// fit, but a part that's floated, positioned or a flex box's item has become a plain block.
 pub fn Style.overflows(self) -> List<Declaration> {
-  is_in_table = @layout == :table_part and not (@is_floated or @is_item)
-  if @layout == :table or is_in_table { [] } else { @geometry.heights() }
+  is_detached = @is_floated() or @obstacles.has(:position) or @is_item
+  grows = @layout == :table or (@layout == :table_part and not is_detached)
+  if grows { [] } else { @geometry.heights() }
 }
 
 fn Style.obstacle_layers(self, place: Place) -> List<Layer> {
@@ -137,8 +139,6 @@ fn Style.apply(edit self, source: Declaration, parent: Style) {
       @set_obstacle(:lookup, true, source)
       @is_visible = true
     }
-    "float" if value is "left" | "right" | "inline-start" | "inline-end" => @is_floated = true
-    "float" if value is "none" | "initial" | "unset" => @is_floated = false
     "visibility" => @apply_visibility(source, parent)
     "all" => {
       @set_obstacle(:reset, true, source)
@@ -213,7 +213,8 @@ table read_display(value: Str) -> (Display, Layout)? {
   "none"                                 => (:hidden, :flow)
   "contents"                             => (:contents, :flow)
   "inline" or "initial" or "unset"       => (:inline, :flow)
-  "block" or "flow" or "flow-root" or "list-item" or "-webkit-box" => (:block, :flow)
+  "block" or "flow" or "list-item"       => (:block, :flow)
+  "flow-root" or "-webkit-box"           => (:block, :flow_root)
   "flex" or "grid" or "-webkit-flex"     => (:block, :items)
   "inline-block" or "-webkit-inline-box" => (:inline_block, :flow)
   "inline-flex" or "inline-grid" or "-webkit-inline-flex" => (:inline_block, :items)
