@@ -93,3 +93,17 @@ test "a remedy's counts follow the settings, and are what happens" {
   tab.click("Remove it")
   expect tab.texts(css(".run.below")) == []
 }
+
+test "an edit that makes a finding worse warns of it, and comes after one that doesn't" {
+  tab = open_with(`<div style="background:#777"><span style="color:#fff">White</span> plain</div>`)
+  expect tab.texts(css(".heading b")) == ["4"]
+  tab.click(css(".heading"))
+  expect tab.texts(css(".remedy button")) == ["Add color: #000000", "Remove it"]
+  expect tab.texts(css(".remedy small"))
+    == ["Clears 2, adds none", "Clears 3, adds none, but worsens 1"]
+  expect tab.texts(css(".remedy .danger")) == ["Clears 3, adds none, but worsens 1"]
+
+  tab.click("Remove it")
+  tab.click(css(".heading"))
+  expect tab.texts(css(".member .figure")) == ["1.00:1"]
+}
