@@ -103,7 +103,7 @@ view Remedies(group: Group) {
     for remedy in @offered {
       <div class="remedy">
         <button class="small" on.click={apply(remedy)}>{remedy.label}</button>
-        <small class.danger={remedy.outcome.added > 0}>{remedy.outcome.summary()}</small>
+        <small class.danger={remedy.outcome.needs_warning()}>{remedy.outcome.summary()}</small>
       </div>
     }
     if group.cause() is none {

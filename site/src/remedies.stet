@@ -44,6 +44,11 @@ fn outcome_of(edited: Str, audit: Audit, settings: Settings) -> Outcome? {
   // An edit that's said to add nothing never makes a passing run stop passing.
   claim if result is some(outcome) and outcome.added == 0 { does_no_harm(audit.rows, after) }
 
+  // Nor does one that carries no warning make any finding harder to read.
+  claim if result is some(outcome) and not outcome.needs_warning() {
+    lowers_none(audit.rows, after)
+  }
+
   rows = Audit(article.read(edited, settings.site.base_pixels).runs, settings).rows
   if rows.size != audit.rows.size { return none }
   for i, row in rows {
@@ -62,6 +67,21 @@ spec fn does_no_harm(before: [Row], after: [Row]) -> Bool {
     every theme: Theme {
       row.on(theme).status != :passes or after[i].on(theme).status == :passes
     }
+  }
+}
+
+spec fn lowers_none(before: [Row], after: [Row]) -> Bool {
+  before.size == after.size and every i, row in before {
+    every theme: Theme { is_no_worse(row.on(theme), after[i].on(theme)) }
+  }
+}
+
+// It passes now, or shows at least the ratio that it did, or had none to show and still has none.
+spec fn is_no_worse(before: Reading, after: Reading) -> Bool {
+  after.status == :passes or match (before.ratio(), after.ratio()) {
+    (some(was), some(now)) => now >= was
+    (none, none) => true
+    else => false
   }
 }
 
@@ -170,6 +190,8 @@ fn Outcome.count(edit self, before: Status, after: Status) {
   if after == before { return }
   if after == :passes { @cleared += 1 } else { @added += 1 }
 }
+
+pub fn Outcome.needs_warning(self) -> Bool { @added > 0 }
 
 pub fn Outcome.summary(self) -> Text {
   "Clears {@cleared}, {if @added == 0 { "adds none" } else { "but adds {@added}" }}"
