@@ -7,7 +7,7 @@ A web page that finds the hard-to-read text in a pasted article, on a site's lig
 1. **Paste** an article's HTML onto the page, or text that was copied with its formatting. If it could be either, it's taken as HTML when it begins with a tag, and a notice offers the other choice.
 2. Choose the **targets** (WCAG's AA, AAA or your own), and match **Site themes** to your intranet.
 3. A wavy underline is below its target, and a dotted one is unknown. **Click any text** to fan out the layers behind it. N and P step through the findings, and **All runs** lists every result.
-4. **Open a group** of findings to see the edits that would help, each with what it clears and adds. Apply one, or edit the HTML yourself, and then **Copy HTML**. Undo takes a change back.
+4. **Open a group** of findings to see the edits that would help, each with what it clears, adds and worsens. Apply one, or edit the HTML yourself, and then **Copy HTML**. Undo takes a change back.
 
 The settings are kept in the browser. The article is kept until its tab closes, and the page warns if it's too large to store.
 
@@ -18,7 +18,6 @@ The settings are kept in the browser. The article is kept until its tab closes, 
 
 ## Open questions
 
-- **Should an edit say when it makes a finding worse?** "Adds none" only means that no new finding appears. Removing `background: #777` from behind white text and plain text can clear three findings, while the white text goes from 4.47:1 to 1:1 on the light theme. It stays underlined.
 - **Does the site keep a pasted `<body>`?** Here it's an ordinary block where it stands. If the site's editor drops it, white text that passed on its `bgcolor` is left on the page.
 
 ## The rules
@@ -35,7 +34,7 @@ The proofs begin with an article's runs, and end with the values that the views 
 | Each run is counted once per theme. | Each theme's three counts are right, and add up to the number of runs. A run that doesn't pass is one finding for that theme. | Cutting the HTML into runs. |
 | Findings are grouped by one declaration. | Each finding is in exactly one group, and has its run's status. All in a group have one cause and one status, and no other group has both. | Telling whether two declarations are the same, and the groups' order. |
 | A cause is to blame. | It's a declaration that its run has, and is one of the suspects that are described below. The site's own colors are blamed only if there's no suspect. | Counting how many findings share each suspect, and breaking ties. That leaving a declaration out is like deleting it from the HTML. |
-| An edit does what it says. | An offered edit's counts are those of the very HTML that it applies, against the results that it was given. It clears at least one finding, and keeps every run's text. If it "adds none", every run that passed still passes. | That any edit is found, that it's the change that its button names, and that it leaves other tags and declarations alone. That the page passes in its current results. |
+| An edit does what it says. | An offered edit's three counts are those of the very HTML that it applies, against the results that it was given. It clears at least one finding, and keeps every run's text. If it "adds none", every run that passed still passes. If it worsens none either, no finding that remains shows a lower ratio. Edits are listed by the fewest added and worsened together, and then by the most cleared. | That any edit is found, that it's the change that its button names, and that it leaves other tags and declarations alone. That the page passes in its current results, and the words and color that it gives the counts. |
 | Runs below their target are underlined. | | All of it. |
 
 Page tests read back what's shown, and these scripts run the built page in Chromium:
@@ -71,6 +70,7 @@ Page tests read back what's shown, and these scripts run the built page in Chrom
   - Leaving a declaration out only takes away what it paints. Unlike deleting it from the HTML, that doesn't bring back a background, opacity or text fill that it overrode, uncover a float or a move, or change a `currentcolor` background. An edit's counts do come from the edited HTML.
 - **Declarations are the same** if they differ only in capitals and in spaces that CSS ignores, so `#000` and `black` make two groups. An address of over 200 bytes, such as an embedded picture, is shown by its beginning and a hash.
 - **An edit** changes a declaration only in the tags behind that group's findings. Those tags are written out again with double quotes. Their other declarations, and the rest of the HTML, stay as they were.
+- **An edit's counts** are of runs on themes, across the whole article. It *clears* a finding that comes to pass, and *adds* one that wasn't there or had another status. It *worsens* one that's below its target both before and after, and whose shown ratio falls. An edit that adds or worsens any is still offered, in a warning's color.
 - **Some rare markup is known to differ from Chromium,** and the comparison leaves it out:
   - A `<body>` is among the open questions above, and an article's own `color-scheme` is ignored.
   - Chromium draws a keyword size smaller in a plain `monospace` font, so that `x-large` is 20px and not 24px.

@@ -91,7 +91,9 @@ fn legacy_color(value: Str) -> Text {
   if is_plain and colors.parse(value) is not none { value } else { "unknown()" }
 }
 
-fn legacy_length(value: Str) -> Text { if value.to_float() is none { value } else { "{value}px" } }
+fn legacy_length(value: Str) -> Text {
+  if value.to_float() is none { value } else { "{value}px" }
+}
 
 fn legacy_size(value: Str) -> Text? {
   sizes = ["x-small", "small", "medium", "large", "x-large", "xx-large", "xxx-large"]

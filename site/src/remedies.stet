@@ -2,7 +2,6 @@
 // by checking the edited article from the start.
 import ./article { Run }
 import ./audit { Audit, Row }
-import ./contrast { Status }
 import ./groups { Group }
 import ./nearby { Candidate }
 import ./paint { Paint, Rgb }
@@ -12,7 +11,7 @@ import ./settings { Settings, Theme }
 import ./style { Coat, Layer }
 
 // Each count is of runs on themes, across the whole article.
-pub data Outcome { cleared: Int, added: Int }
+pub data Outcome { cleared: Int, added: Int, worsened: Int }
 
 pub data Remedy { key label: Text, source: Text, outcome: Outcome }
 
@@ -21,6 +20,7 @@ pub fn for_group(group: Group, source: Str, audit: Audit, settings: Settings) ->
   // What an edit says of itself is true of the very HTML that it puts in the article's place.
   claim every remedy in result { outcome_of(remedy.source, audit, settings) == remedy.outcome }
   claim every remedy in result { remedy.outcome.cleared > 0 }
+  claim every i in 1..result.size { may_precede(result[i - 1].outcome, result[i].outcome) }
 
   culprits = culprits_of(group, audit)
   var remedies = List<Remedy>()
@@ -31,7 +31,13 @@ pub fn for_group(group: Group, source: Str, audit: Audit, settings: Settings) ->
     }
   }
 
-  remedies.sorted_by(remedy => (remedy.outcome.added, -remedy.outcome.cleared))
+  remedies.sorted_by(it => (it.outcome.added + it.outcome.worsened, -it.outcome.cleared))
+}
+
+// The fewest added and worsened together come first, and then the most cleared.
+spec fn may_precede(first: Outcome, second: Outcome) -> Bool {
+  (harm, other_harm) = (first.added + first.worsened, second.added + second.worsened)
+  harm < other_harm or (harm == other_harm and first.cleared >= second.cleared)
 }
 
 // What comes of putting `edited` in place of the article that was audited. It's none if their text
@@ -71,6 +77,8 @@ spec fn does_no_harm(before: [Row], after: [Row]) -> Bool {
 }
 
 spec fn lowers_none(before: [Row], after: [Row]) -> Bool {
+  opaque
+
   before.size == after.size and every i, row in before {
     every theme: Theme { is_no_worse(row.on(theme), after[i].on(theme)) }
   }
@@ -86,6 +94,7 @@ spec fn is_no_worse(before: Reading, after: Reading) -> Bool {
 }
 
 // A finding is cleared if it comes to pass. One is added if it wasn't there, or had another status.
+// One is worsened if it's below its target both before and after, and its shown ratio falls.
 spec fn is_outcome(outcome: Outcome, before: [Row], after: [Row]) -> Bool {
   if before.size != after.size { return false }
 
@@ -97,7 +106,11 @@ spec fn is_outcome(outcome: Outcome, before: [Row], after: [Row]) -> Bool {
     added(before[i].light, after[i].light) + added(before[i].dark, after[i].dark)
   })
 
-  outcome.cleared == all_cleared and outcome.added == all_added
+  all_worsened = range_list(0, before.size).sum(i => {
+    worsened(before[i].light, after[i].light) + worsened(before[i].dark, after[i].dark)
+  })
+
+  outcome.cleared == all_cleared and outcome.added == all_added and outcome.worsened == all_worsened
 }
 
 spec fn cleared(before: Reading, after: Reading) -> Int {
@@ -106,6 +119,11 @@ spec fn cleared(before: Reading, after: Reading) -> Int {
 
 spec fn added(before: Reading, after: Reading) -> Int {
   if after.status != :passes and after.status != before.status { 1 } else { 0 }
+}
+
+spec fn worsened(before: Reading, after: Reading) -> Int {
+  falls = before.ratio() is some(was) and after.ratio() is some(now) and now < was
+  if before.status == :below and after.status == :below and falls { 1 } else { 0 }
 }
 
 // The group's declaration wherever it lies behind one of its findings, by the offset of its tag.
@@ -176,25 +194,40 @@ fn compare(before: [Row], after: [Row]) -> Outcome {
 
   claim is_outcome(result, before, after)
   claim if result.added == 0 { does_no_harm(before, after) }
+  claim if result.added == 0 and result.worsened == 0 { lowers_none(before, after) }
 
-  var outcome = Outcome { cleared: 0, added: 0 }
+  var outcome = Outcome { cleared: 0, added: 0, worsened: 0 }
   for i, row in before {
-    outcome.count(row.light.status, after[i].light.status)
-    outcome.count(row.dark.status, after[i].dark.status)
+    outcome.count(row.light, after[i].light)
+    outcome.count(row.dark, after[i].dark)
   }
 
   outcome
 }
 
-fn Outcome.count(edit self, before: Status, after: Status) {
-  if after == before { return }
-  if after == :passes { @cleared += 1 } else { @added += 1 }
+fn Outcome.count(edit self, before: Reading, after: Reading) {
+  claim @cleared == old @cleared + cleared(before, after)
+  claim @added == old @added + added(before, after)
+  claim @worsened == old @worsened + worsened(before, after)
+
+  if after.status != before.status {
+    if after.status == :passes { @cleared += 1 } else { @added += 1 }
+  } else if after.status == :below and (before.ratio(), after.ratio()) is (some(was), some(now)) {
+    if now < was { @worsened += 1 }
+  }
 }
 
-pub fn Outcome.needs_warning(self) -> Bool { @added > 0 }
+pub fn Outcome.needs_warning(self) -> Bool { @added > 0 or @worsened > 0 }
 
 pub fn Outcome.summary(self) -> Text {
-  "Clears {@cleared}, {if @added == 0 { "adds none" } else { "but adds {@added}" }}"
+  harm = match (@added, @worsened) {
+    (0, 0) => "adds none"
+    (0, _) => "adds none, but worsens {@worsened}"
+    (_, 0) => "but adds {@added}"
+    else => "but adds {@added} and worsens {@worsened}"
+  }
+
+  "Clears {@cleared}, {harm}"
 }
 
 fn label_of(change: Change) -> Text {

@@ -7,19 +7,37 @@ fn offers(source: Str) -> List<Text> {
   remedies(source).map(remedy => "{remedy.label}. {remedy.outcome.summary()}")
 }
 
+fn counted(before: Str, after: Str) -> Outcome? {
+  results = Audit(article.read("<p style=background:#fff;{before}>a", 16).runs, Settings {})
+  outcome_of("<p style=background:#fff;{after}>a", results, Settings {})
+}
+
 test "no color is offered if none can pass on both themes" {
   expect offers(`<p style="color:black">a`) == ["Remove it. Clears 1, adds none"]
 }
 
 test "the nearest passing shade is offered, ahead of an edit that does less" {
-  expect offers(`<p style="background:white;color:#777">a`)
-    == ["Change it to #747474. Clears 2, adds none", "Remove it. Clears 1, adds none"]
+  expect offers(`<p style="background:white;color:#777">a`) == [
+    "Change it to #747474. Clears 2, adds none",
+    "Remove it. Clears 1, adds none, but worsens 1",
+  ]
 }
 
 test "an edit that would harm other text says so, and comes last" {
   source = `<p style="background:navy">a<b style="color:white">b</b>`
   expect offers(source).first() == "Add color: #ffffff. Clears 1, adds none"
   expect offers(source).has("Remove it. Clears 1, but adds 1")
+}
+
+test "an edit says what it worsens beside what it adds, in any group" {
+  source = `<p style="background:#777">a<b style="color:#fff">b</b><i style="color:#000">c</i>`
+  expect offers(source).has("Remove it. Clears 3, but adds 1 and worsens 1")
+}
+
+test "a fall isn't counted if the run still passes, or shows the same ratio" {
+  expect counted("color:#000", "color:#333") == Outcome { cleared: 0, added: 0, worsened: 0 }
+  expect counted("color:#fefefe", "color:#fff") == Outcome { cleared: 0, added: 0, worsened: 0 }
+  expect counted("color:#fdfdfd", "color:#fff") == Outcome { cleared: 0, added: 0, worsened: 2 }
 }
 
 test "a declaration stays where it does no harm, and goes wherever it's inherited from" {
@@ -32,7 +50,7 @@ test "a link on a dark banner gets a color of its own" {
   source = `<p style="background:#000;color:#fff"><a href="/">a</a></p>`
   best = remedies(source + source.replace("#000", "#111"))[0]
   expect best.source.contains(`<a href="/" style="color: #`)
-  expect best.outcome == Outcome { cleared: 2, added: 0 }
+  expect best.outcome == Outcome { cleared: 2, added: 0, worsened: 0 }
 }
 
 test "an unknown run that turns out to be too faint counts as added" {
@@ -48,7 +66,7 @@ test "nor is one that would hide as many runs as it uncovers" {
   before = Audit(article.read("<p hidden>secret<p style=color:#000>shown", 16).runs, Settings {})
   expect outcome_of("<p>secret<p hidden>shown", before, Settings {}) is none
   expect outcome_of("<p hidden>secret<p>shown", before, Settings {})
-    == Outcome { cleared: 1, added: 0 }
+    == Outcome { cleared: 1, added: 0, worsened: 0 }
 }
 
 table Markup | html: Str {
