@@ -107,3 +107,22 @@ test "an edit that makes a finding worse warns of it, and comes after one that d
   tab.click(css(".heading"))
   expect tab.texts(css(".member .figure")) == ["1.00:1"]
 }
+
+test "a pasted body gives the article nothing, and is copied as it was" {
+  source = `<body bgcolor="navy" style="font-size:24px"><p style="color:#fff">Hello</p></body>`
+  tab = open_with(source)
+  expect tab.texts(css(".group .name code")) == ["color: #fff"]
+  tab.click(css(".heading"))
+  expect tab.texts(css(".verdict p"))
+    == ["1.00:1", "Below its target of 4.50:1", "16px, which is normal text"]
+  expect tab.texts(css(".leaf h3")) == ["Page", "Text from <p>"]
+  tab.click("Dark 17.75:1")
+  expect tab.texts(css(".ruling")) == ["Meets its target of 4.50:1"]
+
+  tab.click("Copy HTML")
+  expect tab.copied() == source
+  tab.click(css(".heading"))
+  tab.click("Remove it")
+  tab.click("Copy HTML")
+  expect tab.copied() == source.replace(` style="color:#fff"`, "")
+}
