@@ -146,3 +146,35 @@ test "a positioned backdrop lies behind its neighbors, and no further" {
 }
 
 expect layers(`<p style="background:var(--a)">a`) == ["background: var(--a)"]
+
+table Fragment | html: Str {
+  text         | "a"
+  paragraph    | `<p style="color:#fff">`
+  highlight    | "<mark>"
+  bold         | "<b>"
+  cell         | "<table><td>"
+  backdrop     | `<img style="position:absolute">`
+  ends         | "</b></p></table>"
+}
+
+table Frame | html: Str {
+  absent    | ""
+  painted   | `<body bgcolor=navy text=yellow background=a.png style="font-size:24px">`
+  styled    | `<HTML style="opacity:.5;position:relative;color-scheme:dark" rel=stylesheet>`
+  hidden    | "<body hidden>"
+  ends      | "</body></html>"
+}
+
+// A declaration has its tag's offset, so the other article has comments of the same sizes.
+test "an article reads as it would without its html and body tags" (
+  parts: List<(Frame, Fragment)>,
+) {
+  var framed = "<div>".repeat(each(0, 248)), bare = copy framed
+  for (frame, fragment) in parts[..min(parts.size, 12)] {
+    comment = if frame == :absent { "" } else { "<!--{"x".repeat(frame.html.size - 7)}-->" }
+    framed += frame.html + fragment.html
+    bare += comment + fragment.html
+  }
+
+  expect read(framed, 16) == read(bare, 16)
+}

@@ -1,7 +1,7 @@
 """Makes cases for the elements that HTML has or once had.
 
-It leaves out a document's frame, an <object>, whose text shows only if it fails to load, and the
-parts of a <select>, whose text has no place on the page.
+It leaves out a <head>, frames, an <object>, whose text shows only if it fails to load, and the parts
+of a <select>, whose text has no place on the page.
 """
 
 NAMES = """
@@ -12,7 +12,7 @@ NAMES = """
   marquee menu meta meter nav nobr noembed noframes noscript ol output p param picture pre progress
   q rb rp rt rtc ruby s samp script search section slot small source span strike strong style sub
   summary sup svg table tbody td template textarea tfoot th thead time title tr track tt u ul var
-  video wbr xmp
+  video wbr xmp html body
 """.split()
 
 PATTERNS = [

@@ -7,13 +7,14 @@ WIDTH, HEIGHT = 1000, 1000
 # Chromium rounds each layer to 8 bits, and the page doesn't.
 CHANNEL_TOLERANCE = 3
 
+# Like the site, this puts the article in a page of its own, without its <html> and <body> tags.
 DRAW = """(source, page, text, link) => {
   document.open()
   document.write(`<!doctype html><style>
     html { background: ${page}; color: ${text}; font: 16px sans-serif }
     a[href] { color: ${link} }
     * { text-decoration: none !important; list-style: none; line-height: 1.5 !important }
-  </style><body>${source}`)
+  </style><body>${source.replace(/<\\/?(html|body)\\b[^>]*>/gi, '')}`)
   document.close()
 
   const isHighlighted = (element, largest = Infinity) => {
