@@ -16,10 +16,6 @@ The settings are kept in the browser. The article is kept until its tab closes, 
     stet test --thorough --scripts   # runs its tests, some of which need Chromium and Python 3.10
     stet release                     # writes the site to site/dist
 
-## Open questions
-
-- **Does the site keep a pasted `<body>`?** Here it's an ordinary block where it stands. If the site's editor drops it, white text that passed on its `bgcolor` is left on the page.
-
 ## The rules
 
 The proofs begin with an article's runs, and end with the values that the views are given. **Reading the HTML and CSS is only tested, and so is all that's drawn.** No proof says that a call returns without a panic.
@@ -50,6 +46,7 @@ Page tests read back what's shown, and these scripts run the built page in Chrom
 - **The site's colors are stand-ins,** which the editor can set in Site themes. Headings get a browser's usual sizes.
 - **The dark theme sets no `color-scheme`,** so Word's `windowtext` stays black there, and is reported.
 - **The site names a font for `<code>`,** so its sizes are the usual ones.
+- **The site drops `<html>` and `<body>` tags** with all their attributes, so an article is read as if they weren't there. Their contents are checked, and Copy HTML keeps the tags as written.
 - A **run** is the visible text between two tags. Hidden and blank text isn't counted.
 - **A color is taken to 8 bits a channel,** as Chromium draws it, so `hsl(0, 0%, 35%)` is `#595959`. Alphas and blends aren't rounded.
 - **Inline styles are read,** with old attributes such as `bgcolor` and `<font>`, and the defaults of tags such as `<a>` and `<mark>`. Style sheets and classes aren't, and an article that has a sheet gets a warning. A value that isn't CSS is ignored, as in a browser.
@@ -72,7 +69,7 @@ Page tests read back what's shown, and these scripts run the built page in Chrom
 - **An edit** changes a declaration only in the tags behind that group's findings. Those tags are written out again with double quotes. Their other declarations, and the rest of the HTML, stay as they were.
 - **An edit's counts** are of runs on themes, across the whole article. It *clears* a finding that comes to pass, and *adds* one that wasn't there or had another status. It *worsens* one that's below its target both before and after, and whose shown ratio falls. An edit that adds or worsens any is still offered, in a warning's color.
 - **Some rare markup is known to differ from Chromium,** and the comparison leaves it out:
-  - A `<body>` is among the open questions above, and an article's own `color-scheme` is ignored.
+  - An article's own `color-scheme` is ignored.
   - Chromium draws a keyword size smaller in a plain `monospace` font, so that `x-large` is 20px and not 24px.
   - Text in a closed `<details>`, `<dialog>`, `<select>` or popover is checked, since it can be opened, and so is an `<object>`'s fallback. A popover's own default colors aren't known, and an `<input>`'s text isn't checked.
   - A `background` whose words are all CSS is read even if their order is wrong, and `</form>` closes what's still open inside it.

@@ -34,6 +34,8 @@ pub fn read(source: Str, base_pixels: Int) -> Article {
 // A sheet applies even from inside an element that's hidden.
 fn is_style_sheet(token: html.Token) -> Bool {
   :start(tag) = token else return false
+  if tags.is_dropped(tag.name) { return false }
+
   tag.name == "style" or (tag.get("rel") else "").lower_ascii().contains("stylesheet")
 }
 

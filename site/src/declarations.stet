@@ -67,12 +67,11 @@ fn from_attribute(tag: Str, name: Str, value: Str) -> (Text, Text)? {
   if name == "hidden" { return ("display", "none") }
   if value is "" | "transparent" { return none }
 
-  has_background = tag is "body" | "table" or (tags.is_table_part(tag) and tag != "caption")
+  has_background = tag == "table" or (tags.is_table_part(tag) and tag != "caption")
   match name {
     "bgcolor" if has_background or tag == "marquee" => ("background-color", legacy_color(value))
     "background" if has_background => ("background-image", "url()")
     "color" if tag == "font" => ("color", legacy_color(value))
-    "text" if tag == "body" => ("color", legacy_color(value))
     "size" if tag == "font" => ("font-size", try legacy_size(value))
     "height" if tag == "table" or tags.is_table_part(tag) => ("height", legacy_length(value))
     "align" if tag == "table" and value is "left" | "right" => ("float", value)

@@ -4,7 +4,7 @@ import html { Tag }
 pub const headings: List<Str> = ["h1", "h2", "h3", "h4", "h5", "h6"]
 
 pub table is_block(name: Str) -> Bool {
-  "html" or "body" or "div" or "p" or "pre" or "hr" or "center" => true
+  "div" or "p" or "pre" or "hr" or "center" => true
   "h1" or "h2" or "h3" or "h4" or "h5" or "h6" or "hgroup" => true
   "ul" or "ol" or "menu" or "li" or "dl" or "dt" or "dd" => true
   "article" or "section" or "main" or "aside" or "nav" or "address" => true
@@ -18,9 +18,13 @@ pub table is_block(name: Str) -> Bool {
 pub fn is_common(name: Str) -> Bool {
   is_block(name)
     or is_formatting(name)
+    or is_dropped(name)
     or html.is_void(name)
     or name is "span" | "mark" | "head" | "title" | "style" | "script" | "svg"
 }
+
+// The site puts an article in its own page, and drops these tags with all their attributes.
+pub fn is_dropped(name: Str) -> Bool { name is "html" | "body" }
 
 pub fn is_table_part(name: Str) -> Bool {
   name is "caption" | "colgroup" | "col" | "thead" | "tbody" | "tfoot" | "tr" | "td" | "th"

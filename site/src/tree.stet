@@ -27,6 +27,8 @@ pub fn parse(source: Str) -> List<Node> {
   while builder.open.size <= deepest_nesting {
     at = tokens.position
     token = tokens.next() else break
+    if is_dropped(token) { continue }
+
     match token {
       :start(tag) => builder.start(tag, tag_start(source, at))
       :end(name) => builder.end(name)
@@ -49,13 +51,21 @@ fn texts_in(source: Str) -> List<Text> {
     if token is :text(text) and not is_code {
       if continues { texts[texts.size - 1].add(text) } else { texts.push(text) }
       continues = true
-    } else if token is :start(_) | :end(_) {
+    } else if token is :start(_) | :end(_) and not is_dropped(token) {
       continues = false
       is_code = token is :start(tag) and tag.name is "script" | "style"
     }
   }
 
   texts
+}
+
+fn is_dropped(token: html.Token) -> Bool {
+  match token {
+    :start(tag) => tags.is_dropped(tag.name)
+    :end(name) => tags.is_dropped(name)
+    else => false
+  }
 }
 
 // The tokenizer passes over `</>` without a token.
@@ -105,9 +115,6 @@ fn Builder.close_implied_by(edit self, name: Str) {
 }
 
 fn Builder.end(edit self, name: Str) {
-  // Whatever follows the body is still put inside it.
-  if name is "body" | "html" { return }
-
   if tags.is_formatting(name) {
     @end_formatting(name)
   } else if tags.headings.has(name) {
