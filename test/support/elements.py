@@ -17,6 +17,7 @@ NAMES = """
 
 PATTERNS = [
     "<mark><TAG>@</{name}></mark>",
+    "<TAG style=color-scheme:dark>@</{name}>",
     "<TAG bgcolor=lime color=red>@</{name}>",
     '<TAG style="margin:0;display:block;background:lime">@</{name}>',
     '<TAG style="margin:0;color:red"><TAG style="margin:0;background:lime">@</{name}></{name}>',

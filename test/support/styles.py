@@ -36,6 +36,20 @@ OTHERS = [
     "display:none;all:initial",
 ]
 
+SYSTEM_COLORS = """
+  accentcolor accentcolortext activeborder activecaption activetext appworkspace background
+  buttonborder buttonface buttonhighlight buttonshadow buttontext canvas canvastext captiontext
+  field fieldtext graytext highlight highlighttext inactiveborder inactivecaption
+  inactivecaptiontext infobackground infotext linktext mark marktext menu menutext scrollbar
+  selecteditem selecteditemtext threeddarkshadow threedface threedhighlight threedlightshadow
+  threedshadow visitedtext window windowframe windowtext -webkit-link initial
+""".split()
+OTHERS += [
+    f"color-scheme:dark;{name}:{color}"
+    for name in ["color", "background"]
+    for color in SYSTEM_COLORS
+]
+
 SUPPORTED = """values => {
   const names = Object.keys(document.body.style).map(name =>
     name.replace(/^webkit/, 'Webkit').replace(/[A-Z]/g, letter => '-' + letter.toLowerCase()))
