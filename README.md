@@ -45,6 +45,7 @@ Page tests read back what's shown, and these scripts run the built page in Chrom
 
 - **The site's colors are stand-ins,** which the editor can set in Site themes. Headings get a browser's usual sizes.
 - **The dark theme sets no `color-scheme`,** so Word's `windowtext` stays black there, and is reported.
+- **A system color is unknown wherever the article's own `color-scheme` names `dark`,** in a style or in a `<meta>`. That covers one that's inherited there, `color: initial` and a `<dialog>`'s defaults. Other colors are unaffected, and a link keeps the site's.
 - **The site names a font for `<code>`,** so its sizes are the usual ones.
 - **The site drops `<html>` and `<body>` tags** with all their attributes, so an article is read as if they weren't there. Their contents are checked, and Copy HTML keeps the tags as written.
 - A **run** is the visible text between two tags. Hidden and blank text isn't counted.
@@ -69,7 +70,6 @@ Page tests read back what's shown, and these scripts run the built page in Chrom
 - **An edit** changes a declaration only in the tags behind that group's findings. Those tags are written out again with double quotes. Their other declarations, and the rest of the HTML, stay as they were.
 - **An edit's counts** are of runs on themes, across the whole article. It *clears* a finding that comes to pass, and *adds* one that wasn't there or had another status. It *worsens* one that's below its target both before and after, and whose shown ratio falls. An edit that adds or worsens any is still offered, in a warning's color.
 - **Some rare markup is known to differ from Chromium,** and the comparison leaves it out:
-  - An article's own `color-scheme` is ignored.
   - Chromium draws a keyword size smaller in a plain `monospace` font, so that `x-large` is 20px and not 24px.
   - Text in a closed `<details>`, `<dialog>`, `<select>` or popover is checked, since it can be opened, and so is an `<object>`'s fallback. A popover's own default colors aren't known, and an `<input>`'s text isn't checked.
   - A `background` whose words are all CSS is read even if their order is wrong, and `</form>` closes what's still open inside it.
@@ -80,7 +80,7 @@ Page tests read back what's shown, and these scripts run the built page in Chrom
 
 It's all in site/src. The rules have no vars or views:
 
-- `tree`, `css`, `declarations`, `ink`, `font`, `obstacles`, `geometry`, `style`, `overlays`, `floats`, `exits` and `article` turn HTML into runs.
+- `tree`, `css`, `declarations`, `ink`, `font`, `obstacles`, `scheme`, `geometry`, `style`, `overlays`, `floats`, `exits` and `article` turn HTML into runs.
 - `paint`, `blend`, `contrast`, `reading` and `audit` measure and count them.
 - `trace`, `blame` and `groups` explain the findings, and `nearby`, `rewrite` and `remedies` mend them.
 

@@ -6,6 +6,7 @@ import ./exits
 import ./floats { Container }
 import ./font { Font }
 import ./overlays
+import ./scheme
 import ./style { Display, Layer, Style }
 import ./tags
 import ./tree { Element, Node }
@@ -23,8 +24,10 @@ pub data Part { tag: Text, display: Display, layers: List<Layer>?, children: Lis
 pub data Article { runs: List<Run> = [], pieces: List<Piece> = [], has_style_sheet: Bool = false }
 
 pub fn read(source: Str, base_pixels: Int) -> Article {
-  var article = Article { has_style_sheet: html.tokens(source).any(is_style_sheet) }
-  site = Style { font: Font { points: F64(base_pixels) * font.points_per_pixel } }
+  tokens = html.tokens(source)
+  var article = Article { has_style_sheet: tokens.any(is_style_sheet) }
+  base = Font { points: F64(base_pixels) * font.points_per_pixel }
+  site = Style { font: base, scheme: scheme.of_page(tokens) }
   nodes = tree.parse(source)
   var page = Container([], site)
   article.pieces = article.add_nodes(nodes, site, Behind {}.with_overlay(nodes, site), edit page)

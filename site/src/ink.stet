@@ -43,15 +43,24 @@ pub fn read(value: Str) -> Ink? {
     return :paint(Paint { rgb: Rgb(color), alpha })
   }
 
-  match value {
-    "currentcolor" => :current
-    "linktext" => :theme_link
-    // Word writes windowtext for its automatic color. It doesn't follow the site's theme.
-    "windowtext" | "canvastext" => :paint(Paint { rgb: paint.black })
-    "window" | "canvas" => :paint(Paint { rgb: paint.white })
-    _ if is_indirect(value) or system_colors.words().any(word => word == value) => :unreadable
-    else => none
-  }
+  if value == "currentcolor" { return :current }
+  if light_system_color(value) is some(ink) { return ink }
+
+  is_css = is_indirect(value) or system_colors.words().any(word => word == value)
+  if is_css { :unreadable } else { none }
+}
+
+// Word writes windowtext for its automatic color. It doesn't follow the site's theme.
+table light_system_color(name: Str) -> Ink? {
+  "linktext" => :theme_link
+  "windowtext" or "canvastext" => :paint(Paint { rgb: paint.black })
+  "window" or "canvas" => :paint(Paint { rgb: paint.white })
+  else => none
+}
+
+// Whether a color or a background names one that's only known in a light scheme.
+pub fn has_scheme_color(value: Str) -> Bool {
+  css_syntax.split_outside(value, separators).any(word => light_system_color(word) is not none)
 }
 
 // Whether a value has to be looked up or calculated, as with var() or calc().

@@ -6,6 +6,7 @@ import ./geometry { Geometry }
 import ./ink { Background, Ink }
 import ./obstacles { Obstacle, Place }
 import ./paint { Alpha, Paint }
+import ./scheme { Scheme }
 import ./tags
 
 // What an element puts behind or around its text. `distortion` is a filter or the like.
@@ -26,6 +27,7 @@ pub data Style {
   fill: Layer? = none,
   is_visible: Bool = true,
   is_scaled: Bool = false,
+  scheme: Scheme = Scheme {},
   // These aren't. `obstacles` has the declarations that can't be evaluated, by their kind.
   tag: Text = "",
   display: Display = :block,
@@ -46,6 +48,7 @@ pub fn Style.child(self, tag: Tag, at: Size) -> Style {
     fill: @fill,
     is_visible: @is_visible,
     is_scaled: @is_scaled,
+    scheme: @scheme,
     tag: tag.name,
     display,
     is_item: @layout == :items,
@@ -60,6 +63,13 @@ pub fn Style.child(self, tag: Tag, at: Size) -> Style {
     style.font.apply(declaration.property, declaration.value, @font)
     style.geometry.apply(declaration, @geometry)
     style.apply(declaration, self)
+  }
+
+  // The scheme may be declared after the colors that it changes.
+  if style.scheme.is_dark {
+    style.colors = style.colors.map(in_dark_scheme)
+    style.fill = style.fill.map(in_dark_scheme)
+    style.background = style.background.map(in_dark_scheme)
   }
 
   // A float is a block, and so is each item of a flex box or a grid.
@@ -134,6 +144,7 @@ fn Style.apply(edit self, source: Declaration, parent: Style) {
       coat: read_opacity(value, parent) else return,
       source,
     }
+    "color-scheme" => @scheme.apply(value, parent.scheme)
     "display" => @apply_display(source, parent)
     "float" | "visibility" if obstacles.is_looked_up(value) => {
       @set_obstacle(:lookup, true, source)
@@ -193,6 +204,10 @@ fn Style.apply_visibility(edit self, source: Declaration, parent: Style) {
 
 fn Style.set_obstacle(edit self, kind: Obstacle, is_on: Bool, source: Declaration) {
   if is_on { @obstacles[kind] = source } else { _ = @obstacles.swap_remove(kind) }
+}
+
+fn in_dark_scheme(layer: Layer) -> Layer {
+  if scheme.sways(layer.source) { Layer { ..layer, coat: :color(:unreadable) } } else { layer }
 }
 
 fn read_text_color(source: Declaration) -> Layer? {
