@@ -16,6 +16,7 @@ CASES = [
     ("background:url(a)", "dotted", "dotted"),
     ("background:#000;color:var(--a)", "dotted", "dotted"),
     ("background:#fff;color:var(--a)", "dotted", "dotted"),
+    ("background:navy;color:#fff;height:9px", "dotted", "dotted"),
     # These backgrounds are close to an underline's usual colors.
     *[(f"background:{c};color:{c}", "wavy", "wavy") for c in ["red", "#c00000", "#ff7a93", "#bbb"]],
     *[(f"background:{c};color:{c}", "wavy", "wavy") for c in ["#757575", "#767676"]],
