@@ -90,6 +90,11 @@ view RunText(spot: Spot) {
   row = desk.results.rows.get(spot.run) else return
   (font, result) = (row.run.font, row.on(spot.theme))
 
+  // Text that may have left its box is drawn on the striped page, and not on that box.
+  may_have_left = row.run.layers.any(exits.is_exit)
+  page = Rgb(desk.chosen.site.colors(spot.theme).page)
+  behind = if may_have_left { some(page) } else { result.background }
+
   <span
     id={desk.id_of(spot)}
     role="button"
@@ -98,12 +103,12 @@ view RunText(spot: Spot) {
     class="run {result.status.name}"
     class.selected={desk.selected == spot}
     class.related={desk.related.has(spot)}
-    class.hatched={row.run.layers.any(exits.is_exit)}
+    class.hatched={may_have_left}
     class.italic={font.is_italic}
     class.on-dark={result.background?.is_dark() else (spot.theme == :dark)}
     class.on-midtone={result.background?.is_midtone() else false}
     style.color={if result.text is some(color) and result.status != :unknown { "{color.color()}" }}
-    style.background-color={if result.background is some(color) { "{color.color()}" }}
+    style.background-color={if behind is some(color) { "{color.color()}" }}
     style.font-size={if font.pixels() is some(size) { "{size.clamp(least_pixels, most_pixels)}px" }}
     style.font-weight="{font.weight}"
     on.click={desk.select(spot)}
