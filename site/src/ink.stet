@@ -52,10 +52,10 @@ pub fn read(value: Str) -> Ink? {
 
 // Word writes windowtext for its automatic color. It doesn't follow the site's theme.
 table light_system_color(name: Str) -> Ink? {
-  "linktext" => :theme_link
+  "linktext"                   => :theme_link
   "windowtext" or "canvastext" => :paint(Paint { rgb: paint.black })
-  "window" or "canvas" => :paint(Paint { rgb: paint.white })
-  else => none
+  "window" or "canvas"         => :paint(Paint { rgb: paint.white })
+  else                         => none
 }
 
 // Whether a color or a background names one that's only known in a light scheme.

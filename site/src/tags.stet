@@ -11,7 +11,7 @@ pub table is_block(name: Str) -> Bool {
   "header" or "footer" or "blockquote" or "figure" or "figcaption" => true
   "details" or "summary" or "form" or "fieldset" or "table" => true
   "dialog" or "search" or "dir" or "listing" or "xmp" or "plaintext" => true
-  else => is_table_part(name)
+  else                                      => is_table_part(name)
 }
 
 // Whether an article's source might well begin with it.
