@@ -54,7 +54,7 @@ Page tests read back what's shown, and these scripts run the built page in Chrom
 - **Unknown** covers pictures, gradients, `var()` and `calc()` in colors, most system colors, filters, blend modes, masks, inset shadows, filled border images, `all`, a rare or looked-up `display`, SVG text, and backgrounds that depend on the layout: positioned text, a table's columns, a table that's only partly visible, and a highlight around a box of several lines, or around text of over twice its size.
 - **A positioned picture or backdrop** (`absolute` or `fixed`) may lie behind its neighbors. So the text in its parent, and in the nearest positioned element around it, is unknown unless it has a solid background of its own.
 - **Text is unknown if it may have left a box whose background shows behind it,** in one of three ways. The float, the height or the move is its cause, and has a chip in the fan. The preview draws the text on stripes. This flags some sound articles.
-  - It's in a *float* inside that box, or in a table aligned left or right, and nothing is known to hold that float in. It's held by a table cell, `overflow` of `hidden`, `auto` or `scroll`, `display: flow-root`, an inline block, a flex box, a grid or another float. So it is by a later element inside the box that clears its side, unless that's laid out apart from it, or is a `<br>` that ends an inline element, which Chromium doesn't clear at.
+  - It's in a *float* inside that box, or in a table aligned left or right, and nothing is known to hold that float in. It's held by a table cell, `overflow` of `hidden`, `auto` or `scroll`, `display: flow-root`, an inline block, a flex box, a grid or another float. A later element inside the box that clears its side holds it too, unless that's in a cell or the like of its own. Chromium ignores a `<br clear>` at the very end of an inline element, so that doesn't count.
   - The box, or an element between it and the text, has a fixed *height* or `max-height` and lets its contents overflow. Any length or percentage counts, even on an inline element. `min-height` doesn't, and nor do tables and their parts, which grow to fit. A caption doesn't grow, so it counts.
   - An element between the box and the text is *moved* by a negative margin on any side, a relative offset or a translation. A `var()` may be any of these. `text-indent` doesn't count.
   - None of this applies if only the page is behind the text, or if a solid background goes with it. One that's faded by `opacity` over the box isn't solid.

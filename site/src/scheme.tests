@@ -3,7 +3,8 @@ import ./helpers { causes, verdicts }
 const unknown = "Unknown / Unknown"
 
 test "a system color is unknown in a dark color-scheme, and another color isn't" {
-  source = `<p style="color-scheme:dark;color:windowtext">A</p><p style="color-scheme:dark;color:#000">B</p>`
+  source = `<p style="color-scheme:dark;color:windowtext">A</p>`
+    + `<p style="color-scheme:dark;color:#000">B</p>`
   expect verdicts(source) == [unknown, "Passes, 21.00:1 / Below target, 1.18:1"]
   expect causes(source) == ["color: #000 (1)", "color: windowtext (2)"]
 }
@@ -25,7 +26,7 @@ table Place | is_dark: Bool | html: Str {
   outside   | true          | `<div style="color-scheme:dark;@"><p style="color-scheme:light">a`
   mistaken  | true          | `<p style="color-scheme:dark;color-scheme:12;@">a`
   looked_up | true          | `<p style="color-scheme:var(--a);@">a`
-  meta      | true          | `<p style="color-scheme:normal;@">a<meta name=color-scheme content="dark">`
+  meta      | true          | `<p style="color-scheme:normal;@">a<meta name=color-scheme content=dark>`
   light     | false         | `<div style="color-scheme:dark"><p style="color-scheme:light;@">a`
   normal    | false         | `<p style="color-scheme:dark;color-scheme:normal;@">a`
   beside    | false         | `<hr style="color-scheme:dark"><p style="color-scheme:darker;@">a`

@@ -1,7 +1,7 @@
 """Makes cases for the elements that HTML has or once had.
 
-It leaves out a <head>, frames, an <object>, whose text shows only if it fails to load, and the parts
-of a <select>, whose text has no place on the page.
+It leaves out a <head>, frames, an <object>, whose text shows only if it fails to load, and the
+parts of a <select>, whose text has no place on the page.
 """
 
 NAMES = """
