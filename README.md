@@ -44,7 +44,10 @@ Page tests read back what's shown, and these scripts run the built page in Chrom
 ## What was decided
 
 - **The site's colors are stand-ins,** which the editor can set in Site themes. Headings get a browser's usual sizes.
-- **The dark theme sets no `color-scheme`,** so Word's `windowtext` stays black there, and is reported.
+- **The site sets no `color-scheme`,** unless "The site sets color-scheme" is ticked in Site themes. While it isn't, Word's `windowtext` stays black on the dark theme and is reported, and `light-dark()` is unknown. While it is:
+  - A *pair*, `light-dark(A, B)`, is A on the light theme and B on the dark. It's unknown on both if either half can't be read on its own theme, or is `currentcolor` or another pair.
+  - On the dark theme, `windowtext`, `canvastext` and `color: initial` are white, and other system colors are unknown.
+  - Pairs and system colors are unknown under any `color-scheme` of the article's own, even `light` or `normal`. That covers a `<meta>`, and a color that's only inherited there.
 - **A system color is unknown wherever the article's own `color-scheme` names `dark`,** in a style or in a `<meta>`. That covers one that's inherited there, `color: initial` and a `<dialog>`'s defaults. Other colors are unaffected, and a link keeps the site's.
 - **The site names a font for `<code>`,** so its sizes are the usual ones.
 - **The site drops `<html>` and `<body>` tags** with all their attributes, so an article is read as if they weren't there. Their contents are checked, and Copy HTML keeps the tags as written.
@@ -75,6 +78,18 @@ Page tests read back what's shown, and these scripts run the built page in Chrom
   - A `background` whose words are all CSS is read even if their order is wrong, and `</form>` closes what's still open inside it.
   - A weight that has to be looked up, such as `revert`, is taken to be normal.
 - Once tags are nested 250 deep, the rest of the article is unknown.
+
+## Fix all
+
+Each run that's below a target gets the first of these that passes on both themes:
+
+1. **The site's own color,** if it's in a link, or is gray on both themes, with channels that differ by 16 at most. The colors that hid the site's are removed, unless other text prevents that.
+2. **One shade,** the nearest to its color on a theme where it passes, or else on the light one.
+3. **A pair,** if the site sets `color-scheme`. Each theme keeps its color if that passes, and otherwise gets the nearest shade.
+
+The shades are the color itself, then those that "Change it to" tries, and then ones that go on to white or black. Every other run keeps exactly its colors, and so does unfaded text in the site's own colors on the bare page. Only text colors change, and a run is wrapped in a `<span>` only where no existing tag will do.
+
+The plan comes first. It has a row for the runs that go from the same text colors to the same text colors, and an unticked row's runs keep theirs. It counts the findings that Apply clears, and those that it leaves by reason. Apply is one step of Undo.
 
 ## The code
 
