@@ -23,11 +23,12 @@ pub data Part { tag: Text, display: Display, layers: List<Layer>?, children: Lis
 
 pub data Article { runs: List<Run> = [], pieces: List<Piece> = [], has_style_sheet: Bool = false }
 
-pub fn read(source: Str, base_pixels: Int) -> Article {
+// `has_pairs` says whether the site sets color-scheme.
+pub fn read(source: Str, base_pixels: Int, has_pairs: Bool = false) -> Article {
   tokens = html.tokens(source)
   var article = Article { has_style_sheet: tokens.any(is_style_sheet) }
   base = Font { points: F64(base_pixels) * font.points_per_pixel }
-  site = Style { font: base, scheme: scheme.of_page(tokens) }
+  site = Style { font: base, scheme: scheme.of_page(tokens, has_pairs) }
   nodes = tree.parse(source)
   var page = Container([], site)
   article.pieces = article.add_nodes(nodes, site, Behind {}.with_overlay(nodes, site), edit page)

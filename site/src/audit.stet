@@ -27,6 +27,11 @@ pub fn Audit.new(runs: [Run], settings: Settings) -> Audit {
   Audit { rows }
 }
 
+pub fn Audit.of(source: Str, settings: Settings) -> Audit {
+  site = settings.site
+  Audit(article.read(source, site.base_pixels, has_pairs: site.sets_color_scheme).runs, settings)
+}
+
 pub fn Row.on(self, theme: Theme) -> Reading {
   match theme {
     :light => @light

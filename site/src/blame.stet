@@ -3,7 +3,7 @@ import ./article { Run }
 import ./audit { Row }
 import ./blend
 import ./reading { Reading }
-import ./settings { Settings, Theme, ThemeColors }
+import ./settings { Settings, Site, Theme }
 import ./style { Coat, Layer }
 
 // What leaving a declaration out does for a run, from the least good to the most.
@@ -18,9 +18,9 @@ pub fn suspects(row: Row, theme: Theme, settings: Settings) -> List<Layer> {
     }
   }
 
-  showing = showing_layers(row.run, settings.site.colors(theme))
+  showing = showing_layers(row.run, theme, settings.site)
   if row.on(theme).status == :unknown {
-    return showing.filter(layer => layer.coat is :distortion | :color(:unreadable))
+    return showing.filter(layer => layer.coat.on(theme) is :distortion | :color(:unreadable))
   }
 
   trials = showing.map(layer => (layer, Int(relief(layer, row, theme, settings))))
@@ -35,11 +35,13 @@ pub fn suspects(row: Row, theme: Theme, settings: Settings) -> List<Layer> {
 // A suspect shows. It can't be evaluated if the run is unknown, and otherwise no other that shows
 // would do more good by being left out.
 pub spec fn is_suspect(layer: Layer, row: Row, theme: Theme, settings: Settings) -> Bool {
-  if not shows(layer, row.run) { return false }
-  if row.on(theme).status == :unknown { return layer.coat is :distortion | :color(:unreadable) }
+  if not shows(layer, row.run, theme) { return false }
+  if row.on(theme).status == :unknown {
+    return layer.coat.on(theme) is :distortion | :color(:unreadable)
+  }
 
   every other: Layer {
-    if shows(other, row.run) {
+    if shows(other, row.run, theme) {
       Int(relief(other, row, theme, settings)) <= Int(relief(layer, row, theme, settings))
     }
   }
@@ -63,15 +65,17 @@ pub fn relief(layer: Layer, row: Row, theme: Theme, settings: Settings) -> Relie
 }
 
 // Whether it's the text's own color, or one of the run's layers that isn't covered.
-pub spec fn shows(layer: Layer, run: Run) -> Bool {
-  (run.colors.last() is some(color) and identical(color, layer))
-    or any i, other in run.layers { identical(other, layer) and not is_covered(run.layers, i) }
+pub spec fn shows(layer: Layer, run: Run, theme: Theme) -> Bool {
+  (run.colors.last() is some(color) and identical(color, layer)) or any i, other in run.layers {
+    identical(other, layer) and not is_covered(run.layers, i, theme)
+  }
 }
 
 // A background is covered by a solid one inside it, unless a fade comes between them.
-spec fn is_covered(layers: [Layer], at: Int) -> Bool {
+spec fn is_covered(layers: [Layer], at: Int, theme: Theme) -> Bool {
   layers[at].coat is :color(_) and any later in at + 1..layers.size {
-    is_solid(layers[later].coat) and every i in at + 1..later { layers[i].coat is not :opacity(_) }
+    is_solid(layers[later].coat.on(theme))
+      and every i in at + 1..later { layers[i].coat is not :opacity(_) }
   }
 }
 
@@ -81,10 +85,10 @@ spec fn is_solid(coat: Coat) -> Bool {
 }
 
 // The text's color, and then the layers that aren't covered, from the nearest outward.
-fn showing_layers(run: Run, colors: ThemeColors) -> List<Layer> {
-  claim every layer in result { shows(layer, run) }
+fn showing_layers(run: Run, theme: Theme, site: Site) -> List<Layer> {
+  claim every layer in result { shows(layer, run, theme) }
   claim every layer: Layer {
-    if shows(layer, run) {
+    if shows(layer, run, theme) {
       any found in result { identical(found, layer) }
     }
   }
@@ -92,7 +96,7 @@ fn showing_layers(run: Run, colors: ThemeColors) -> List<Layer> {
   var showing = List<Layer>()
   if run.colors.last() is some(color) { showing.push(color) }
 
-  effects = reading.effects(run.layers, colors)
+  effects = reading.effects(run.layers, theme, site)
   for index, layer in reverse run.layers {
     is_hidden = layer.coat is :color(_) and blend.is_covered_by(effects[index + 1..])
     if not is_hidden { showing.push(layer) }

@@ -34,8 +34,9 @@ var selection: Selection? = none
 live saved_settings = storage.slot("settings", Settings {})
 pub live chosen = @saved_settings.value
 live base_pixels = @chosen.site.base_pixels
+live has_pairs = @chosen.site.sets_color_scheme
 
-pub live content = article.read(@source, @base_pixels)
+pub live content = article.read(@source, @base_pixels, has_pairs: @has_pairs)
 pub live results = Audit(@content.runs, @chosen)
 
 pub live selected: Spot? = if @selection?.run_count == @content.runs.size {

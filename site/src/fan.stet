@@ -61,7 +61,7 @@ fn describe(font: Font) -> Text {
 
 view Fan(row: Row, theme: Theme) {
   live colors = desk.chosen.site.colors(theme)
-  live steps = trace.steps(row.run, @colors)
+  live steps = trace.steps(row.run, theme, desk.chosen.site)
   live count = @steps.size + 2
 
   <ol class="fan" tabindex="0" aria-label="Layers, from the page to the text">

@@ -1,20 +1,20 @@
 import colors
-import ./article
 import ./audit { Audit }
 import ./groups
 import ./paint { Rgb }
-import ./settings { Settings }
+import ./settings { Settings, Site }
 
 pub fn rgb(css: Str) -> Rgb { Rgb(colors.parse(css) else panic("not a color")) }
 
-fn audit_of(source: Str) -> Audit { Audit(article.read(source, 16).runs, Settings {}) }
+pub const with_pairs = Settings { site: Site { sets_color_scheme: true } }
 
-// Each run's results on the light theme and the dark, with the default settings.
-pub fn verdicts(source: Str) -> List<Text> {
-  audit_of(source).rows.map(row => "{row.light.summary()} / {row.dark.summary()}")
+// Each run's results on the light theme and the dark.
+pub fn verdicts(source: Str, chosen: Settings = Settings {}) -> List<Text> {
+  Audit.of(source, chosen).rows.map(row => "{row.light.summary()} / {row.dark.summary()}")
 }
 
 // Each group's title, and how many findings it has.
-pub fn causes(source: Str) -> List<Text> {
-  groups.of(audit_of(source), Settings {}).map(group => "{group.title()} ({group.findings.size})")
+pub fn causes(source: Str, chosen: Settings = Settings {}) -> List<Text> {
+  found = groups.of(Audit.of(source, chosen), chosen)
+  found.map(group => "{group.title()} ({group.findings.size})")
 }

@@ -2,10 +2,18 @@
 import colors
 import html/css_syntax
 import ./paint { Alpha, Paint, Rgb }
+import ./settings { Theme }
 
 // A color as an article gives it, before a theme is chosen. `current` is the element's own text
-// color, and `unreadable` is one that a browser accepts but this page can't work out.
-pub type Ink = paint(Paint) | theme_text | theme_link | current | unreadable
+// color, and `unreadable` is one that a browser accepts but this page can't work out. A `pair`
+// follows the site's color-scheme, and its halves aren't pairs.
+pub type Ink =
+  | paint(Paint)
+  | theme_text
+  | theme_link
+  | current
+  | unreadable
+  | pair(light: Ink, dark: Ink)
 
 pub const transparent = Ink.paint(Paint { rgb: paint.black, alpha: 0.0 })
 
@@ -31,13 +39,46 @@ const units = """
   % px pt pc in cm mm q em rem ex rex ch rch cap rcap ic ric lh rlh cqw cqh cqi cqb cqmin cqmax
   """
 
-pub fn Ink.is_transparent(self) -> Bool { self is :paint(paint) and paint.alpha == 0.0 }
-
-pub fn Ink.is_solid(self) -> Bool {
-  self is :theme_text | :theme_link or (self is :paint(paint) and paint.is_opaque())
+pub fn Ink.on(self, theme: Theme) -> Ink {
+  :pair(light, dark) = self else return self
+  if theme == :light { light } else { dark }
 }
 
-pub fn read(value: Str) -> Ink? {
+pub fn Ink.is_transparent(self) -> Bool {
+  Theme.all.all(theme => @on(theme) is :paint(paint) and paint.alpha == 0.0)
+}
+
+pub fn Ink.is_solid(self) -> Bool {
+  Theme.all.all(theme => match @on(theme) {
+    :theme_text | :theme_link => true
+    :paint(paint) => paint.is_opaque()
+    else => false
+  })
+}
+
+// `has_pairs` says whether the site sets color-scheme.
+pub fn read(value: Str, has_pairs: Bool = false) -> Ink? {
+  if has_pairs and value.starts_with("light-dark(") { return read_pair(value) else :unreadable }
+  if has_pairs and light_system_color(value) is some(light) {
+    return :pair(light, dark_system_color(value))
+  }
+
+  read_single(value)
+}
+
+fn read_pair(value: Str) -> Ink? {
+  arguments = try (try value.strip_prefix("light-dark(")).strip_suffix(")")
+  [light, dark] = css_syntax.split_outside(arguments, ",") else return none
+  :pair(try read_half(light, :light), try read_half(dark, :dark))
+}
+
+fn read_half(value: Str, theme: Theme) -> Ink? {
+  is_system = theme == :dark and light_system_color(value) is not none
+  half = if is_system { dark_system_color(value) } else { try read_single(value) }
+  if half is :current | :unreadable { none } else { half }
+}
+
+fn read_single(value: Str) -> Ink? {
   if colors.parse(value) is some(color) {
     alpha = written_alpha(value) else (F64(color.alpha()) / 255.0)
     return :paint(Paint { rgb: Rgb(color), alpha })
@@ -50,12 +91,17 @@ pub fn read(value: Str) -> Ink? {
   if is_css { :unreadable } else { none }
 }
 
-// Word writes windowtext for its automatic color. It doesn't follow the site's theme.
+// Word writes windowtext for its automatic color. It only follows a site that sets color-scheme.
 table light_system_color(name: Str) -> Ink? {
   "linktext"                   => :theme_link
   "windowtext" or "canvastext" => :paint(Paint { rgb: paint.black })
   "window" or "canvas"         => :paint(Paint { rgb: paint.white })
   else                         => none
+}
+
+table dark_system_color(name: Str) -> Ink {
+  "windowtext" or "canvastext" => :paint(Paint { rgb: paint.white })
+  else                         => :unreadable
 }
 
 // Whether a color or a background names one that's only known in a light scheme.
@@ -97,7 +143,7 @@ pub fn read_length(word: Str) -> (F64, Str)? {
 }
 
 // Reads the shorthand property.
-pub fn read_background(value: Str) -> Background? {
+pub fn read_background(value: Str, has_pairs: Bool = false) -> Background? {
   if value.is_empty() { return none }
 
   var background = Background {}, has_color = false
@@ -108,7 +154,7 @@ pub fn read_background(value: Str) -> Background? {
       continue
     }
 
-    ink = try read(word)
+    ink = try read(word, has_pairs: has_pairs)
     if ink is :unreadable {
       background.has_picture = true
 

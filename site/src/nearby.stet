@@ -7,7 +7,7 @@ pub data Candidate { css: Text, coat: Coat }
 
 pub fn candidates(coat: Coat) -> List<Candidate> {
   match coat {
-    :color(:paint(paint)) => shades(paint)
+    :color(:paint(paint) | :pair(:paint(paint), _)) => shades(paint)
     :opacity(opacity) => stronger_opacities(opacity)
     else => []
   }

@@ -57,6 +57,14 @@ pub view SiteControls() {
           on.change={set_site(Site { ..@site, base_pixels: value })}
         />
       </label>
+      <label>
+        <input
+          type="checkbox"
+          checked={@site.sets_color_scheme}
+          on.change={set_site(Site { ..@site, sets_color_scheme: checked })}
+        />
+        "The site sets color-scheme"
+      </label>
       <button on.click={set_site(Site {})}>"Reset the themes"</button>
     </div>
   </menus.Popover>

@@ -60,3 +60,32 @@ test "each theme's text and links have their own colors" {
   expect tab.texts(css(".light .run.below")) == ["Plain"]
   expect tab.texts(css(".dark .run.below")) == ["Link"]
 }
+
+const scheme_box = "The site sets color-scheme"
+
+test "once the site sets color-scheme, pairs show in the previews and the fan" {
+  tab = open_with(`<p style="background:light-dark(#eee, #222);color:light-dark(#777, #aaa)">A`)
+  expect tab.count(css(".run.unknown")) == 2
+  tab.click("Site themes")
+  expect not tab.is_checked(scheme_box)
+  tab.click(scheme_box)
+  tab.reload()
+  expect tab.attribute(css(".light .part"), "style") == "background-color: rgb(238, 238, 238);"
+  expect tab.attribute(css(".dark .part"), "style") == "background-color: rgb(34, 34, 34);"
+  tab.click(css(".light .run.below"))
+  expect tab.texts(css(".outcome")) == ["#ffffff", "#eeeeee", "#777777"]
+  tab.click(css(".dark .run.passes"))
+  expect tab.texts(css(".outcome")) == ["#16181d", "#222222", "#aaaaaa"]
+}
+
+test "settings that were saved before there was a checkbox still load" {
+  tab = open_with(grays)
+  saved = `{"site":{"light":{"page":"#ffffff","text":"#1f2328","link":"#0b57d0"},`
+    + `"dark":{"page":"#101010","text":"#e6e8eb","link":"#8ab4f8"},"base_pixels":16},`
+    + `"targets":{"normal":7.00,"large":4.50}}`
+  tab.store(:local, "settings", saved)
+  tab.reload()
+  tab.click("Site themes")
+  expect (tab.value("Normal text"), tab.value("Dark page")) == ("7.00", "#101010")
+  expect not tab.is_checked(scheme_box)
+}

@@ -70,7 +70,7 @@ view PartBox(part: Part, theme: Theme, depth: Int) {
   live inside = if depth < deepest_box { part.children } else { part.leaves() }
   live colors = desk.chosen.site.colors(theme)
   live background = if part.layers is some(layers) {
-    blend.flatten(Rgb(@colors.page), reading.effects(layers, @colors)).seen()
+    blend.flatten(Rgb(@colors.page), reading.effects(layers, theme, desk.chosen.site)).seen()
   } else {
     none
   }

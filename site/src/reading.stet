@@ -3,7 +3,7 @@ import ./article { Run }
 import ./blend { Backdrop, Effect }
 import ./contrast { ExactRatio, Ratio, Status }
 import ./paint { Paint, Rgb }
-import ./settings { Settings, Theme, ThemeColors }
+import ./settings { Settings, Site, Theme, ThemeColors }
 import ./style { Coat, Layer }
 
 // `text` and `background` are the colors that reach the eye, or none if they can't be worked out.
@@ -21,35 +21,48 @@ pub type Reading {
   }
 
 pub fn Reading.new(run: Run, theme: Theme, settings: Settings) -> Reading {
-  spec asked_for = if theme == :light { settings.site.light } else { settings.site.dark }
-  claim identical(result.background, behind(run, asked_for).seen())
-  claim identical(result.text, behind(run, asked_for).under(lettering(run, asked_for)).seen())
+  spec blended = behind(run, theme, settings.site)
+  claim identical(result.background, blended.seen())
+  claim identical(result.text, blended.under(lettering(run, theme, settings.site)).seen())
   claim result.target == settings.targets.for_font(run.font)
 
   // Nobody is given a verdict on text that's filtered, or that lies straight on a picture.
   claim if any layer in run.layers { layer.coat is :distortion } { result.status == :unknown }
   claim if run.layers.last()?.coat is some(:color(:unreadable)) { result.status == :unknown }
 
-  colors = settings.site.colors(theme)
-  backdrop = blend.flatten(Rgb(colors.page), effects(run.layers, colors))
-  text = backdrop.under(effect(style.winning_color(run.colors), colors)).seen()
+  site = settings.site
+  backdrop = blend.flatten(Rgb(site.colors(theme).page), effects(run.layers, theme, site))
+  text = backdrop.under(effect(style.winning_color(run.colors), theme, site)).seen()
   judged(text, backdrop.seen(), settings.targets.for_font(run.font))
 }
 
 // The theme's page, under all of the run's layers in nesting order.
-pub spec fn behind(run: Run, colors: ThemeColors) -> Backdrop {
-  blend.nested(Rgb(colors.page), run.layers.map(layer => meaning(layer.coat, colors)))
+pub spec fn behind(run: Run, theme: Theme, site: Site) -> Backdrop {
+  page = Rgb(asked_for(theme, site).page)
+  blend.nested(page, run.layers.map(layer => meaning(layer.coat, theme, site)))
+}
+
+spec fn asked_for(theme: Theme, site: Site) -> ThemeColors {
+  if theme == :light { site.light } else { site.dark }
 }
 
 // Text is painted in the innermost color that it inherits, or else in the theme's.
-spec fn lettering(run: Run, colors: ThemeColors) -> Effect {
+spec fn lettering(run: Run, theme: Theme, site: Site) -> Effect {
+  colors = asked_for(theme, site)
   if run.colors.is_empty() { return :fill(Paint { rgb: Rgb(colors.text), alpha: 1.0 }) }
 
-  meaning(run.colors[run.colors.size - 1].coat, colors)
+  meaning(run.colors[run.colors.size - 1].coat, theme, site)
 }
 
-spec fn meaning(coat: Coat, colors: ThemeColors) -> Effect {
-  match coat {
+// A pair stands for its first half on the light theme, and for its second on the dark.
+spec fn meaning(coat: Coat, theme: Theme, site: Site) -> Effect {
+  colors = asked_for(theme, site)
+  single = match coat {
+    :color(:pair(first, second)) => Coat.color(if theme == :light { first } else { second })
+    else => coat
+  }
+
+  match single {
     :color(:paint(paint)) => :fill(paint)
     :color(:theme_text) => :fill(Paint { rgb: Rgb(colors.text), alpha: 1.0 })
     :color(:theme_link) => :fill(Paint { rgb: Rgb(colors.link), alpha: 1.0 })
@@ -86,16 +99,17 @@ pub fn Reading.summary(self) -> Text {
   if @status == :unknown { @status.label } else { "{@status.label}, {@ratio_text()}" }
 }
 
-pub fn effects(layers: [Layer], colors: ThemeColors) -> List<Effect> {
-  layers.map(layer => effect(layer.coat, colors))
+pub fn effects(layers: [Layer], theme: Theme, site: Site) -> List<Effect> {
+  layers.map(layer => effect(layer.coat, theme, site))
 }
 
-pub fn effect(coat: Coat, colors: ThemeColors) -> Effect {
-  match coat {
+pub fn effect(coat: Coat, theme: Theme, site: Site) -> Effect {
+  colors = site.colors(theme)
+  match coat.on(theme) {
     :color(:paint(paint)) => :fill(paint)
     :color(:theme_text) => :fill(Paint { rgb: Rgb(colors.text) })
     :color(:theme_link) => :fill(Paint { rgb: Rgb(colors.link) })
-    :color(:current | :unreadable) => :picture
+    :color(:current | :unreadable | :pair(_, _)) => :picture
     :opacity(opacity) => :fade(opacity)
     :distortion => :distortion
   }

@@ -43,7 +43,7 @@ spec fn may_precede(first: Outcome, second: Outcome) -> Bool {
 // What comes of putting `edited` in place of the article that was audited. It's none if their text
 // differs, since removing a declaration such as `visibility` can change what's hidden.
 fn outcome_of(edited: Str, audit: Audit, settings: Settings) -> Outcome? {
-  spec after = Audit(article.read(edited, settings.site.base_pixels).runs, settings).rows
+  spec after = Audit.of(edited, settings).rows
   claim (result is not none) == has_same_text(audit.rows, after)
   claim if result is some(outcome) { is_outcome(outcome, audit.rows, after) }
 
@@ -55,7 +55,7 @@ fn outcome_of(edited: Str, audit: Audit, settings: Settings) -> Outcome? {
     lowers_none(audit.rows, after)
   }
 
-  rows = Audit(article.read(edited, settings.site.base_pixels).runs, settings).rows
+  rows = Audit.of(edited, settings).rows
   if rows.size != audit.rows.size { return none }
   for i, row in rows {
     if row.run.text != audit.rows[i].run.text { return none }
@@ -157,12 +157,12 @@ fn proposals(
     nearby.candidates(culprit.coat)
   }
 
-  nearest = candidates.first_where(candidate => group.findings.all(finding => {
+  nearest = candidates.find_where(candidate => group.findings.all(finding => {
     run = recoated(audit.rows[finding.spot.run].run, culprits, candidate.coat)
     Theme.all.all(theme => Reading(run, theme, settings).status == :passes)
   }))
 
-  if nearest is some(candidate) { changes.push(:set_value(candidate.css)) }
+  if nearest is some(index) { changes.push(:set_value(candidates[index].css)) }
 
   // A highlight stays the same on both themes, so its text should too.
   behind = audit.at(group.findings[0].spot).background

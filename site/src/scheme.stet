@@ -1,27 +1,38 @@
 // Follows an article's own `color-scheme`. Where that names dark, the reader's browser chooses
-// other system colors.
+// other system colors. On a site that sets its own, any scheme stops a color following the theme.
 import html { Token }
 import ./declarations { Declaration }
-import ./ink
+import ./ink { Ink }
 import ./obstacles
 
-// `normal` goes back to the page's scheme.
-pub data Scheme { is_dark: Bool = false, is_page_dark: Bool = false }
+// `normal` goes back to the page's scheme. `is_own` means that the article has set one, of any
+// kind, and `has_pairs` that the site has.
+pub data Scheme {
+  is_dark: Bool = false,
+  is_page_dark: Bool = false,
+  is_own: Bool = false,
+  has_pairs: Bool = false,
+}
 
-// The site sets none, but a <meta> does so for the whole page, wherever it stands.
-pub fn of_page(tokens: [Token]) -> Scheme {
-  is_dark = tokens.any(token => {
-    :start(tag) = token else return false
-    tag.name == "meta"
-      and tag.get("name")?.lower_ascii() == "color-scheme"
-      and names_dark((tag.get("content") else "").lower_ascii())
+// A <meta> sets one for the whole page, wherever it stands.
+pub fn of_page(tokens: [Token], has_pairs: Bool) -> Scheme {
+  values = tokens.filter_map(token => {
+    :start(tag) = token else return none
+    if tag.name != "meta" or tag.get("name")?.lower_ascii() != "color-scheme" { return none }
+
+    (try tag.get("content")).lower_ascii()
   })
 
-  Scheme { is_dark, is_page_dark: is_dark }
+  is_dark = values.any(value => names_dark(value))
+  is_own = values.any(value => not value.is_blank())
+  Scheme { is_dark, is_page_dark: is_dark, is_own, has_pairs }
 }
 
 // Any other value may be a mistake that a browser ignores, so it leaves the scheme as it was.
 pub fn Scheme.apply(edit self, value: Str, parent: Scheme) {
+  if value.is_empty() { return }
+
+  @is_own = parent.is_own or value is not "inherit" | "unset" | "revert" | "revert-layer"
   @is_dark = match value.words().list() {
     ["inherit" | "unset" | "revert" | "revert-layer"] => parent.is_dark
     ["normal" | "initial"] => @is_page_dark
@@ -30,8 +41,14 @@ pub fn Scheme.apply(edit self, value: Str, parent: Scheme) {
   }
 }
 
-// Whether a color or a background is one of the system's. The site gives its links their color.
-pub fn sways(source: Declaration) -> Bool {
+pub fn Scheme.may_sway(self) -> Bool {
+  if @has_pairs { @is_own } else { @is_dark }
+}
+
+// Whether a color or a background is a pair, or one of the system's. The site gives its links their
+// color.
+pub fn sways(given: Ink, source: Declaration) -> Bool {
+  if given is :pair(_, _) { return true }
   if source.origin is :browser and source.tag == "a" { return false }
 
   ink.has_scheme_color(source.value) or (source.property == "color" and source.value == "initial")

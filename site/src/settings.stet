@@ -25,6 +25,7 @@ pub data Site {
     link: hex("#8ab4f8"),
   },
   base_pixels: BasePixels = 16,
+  sets_color_scheme: Bool = false,
 }
 
 pub data Targets { normal: Ratio, large: Ratio }

@@ -7,10 +7,15 @@ import ./ink { Background, Ink }
 import ./obstacles { Obstacle, Place }
 import ./paint { Alpha, Paint }
 import ./scheme { Scheme }
+import ./settings { Theme }
 import ./tags
 
 // What an element puts behind or around its text. `distortion` is a filter or the like.
 pub type Coat = color(Ink) | opacity(Alpha) | distortion
+
+pub fn Coat.on(self, theme: Theme) -> Coat {
+  if self is :color(given) { :color(given.on(theme)) } else { self }
+}
 
 pub data Layer { coat: Coat, source: Declaration }
 
@@ -66,10 +71,10 @@ pub fn Style.child(self, tag: Tag, at: Size) -> Style {
   }
 
   // The scheme may be declared after the colors that it changes.
-  if style.scheme.is_dark {
-    style.colors = style.colors.map(in_dark_scheme)
-    style.fill = style.fill.map(in_dark_scheme)
-    style.background = style.background.map(in_dark_scheme)
+  if style.scheme.may_sway() {
+    style.colors = style.colors.map(in_own_scheme)
+    style.fill = style.fill.map(in_own_scheme)
+    style.background = style.background.map(in_own_scheme)
   }
 
   // A float is a block, and so is each item of a flex box or a grid.
@@ -135,10 +140,13 @@ fn Style.apply(edit self, source: Declaration, parent: Style) {
 
   match source.property {
     "color" if value is "inherit" | "unset" | "currentcolor" => @colors = parent.colors
-    "color" => @colors.push(read_text_color(source) else return)
+    "color" if source.origin is :browser and source.tag == "a" => {
+      @colors.push(Layer { coat: :color(:theme_link), source })
+    }
+    "color" => @colors.push(@read_text_color(source) else return)
     "-webkit-text-fill-color" if value is "currentcolor" | "initial" => @fill = none
     "-webkit-text-fill-color" if value is "inherit" | "unset" => @fill = parent.fill
-    "-webkit-text-fill-color" => @fill = read_text_color(source) else return
+    "-webkit-text-fill-color" => @fill = @read_text_color(source) else return
     "background" | "background-color" => @apply_background(source, parent)
     "opacity" | "-webkit-opacity" => @opacity = Layer {
       coat: read_opacity(value, parent) else return,
@@ -165,8 +173,8 @@ fn Style.apply_background(edit self, source: Declaration, parent: Style) {
   background = match source.value {
     "inherit" => Background { has_picture: parent.obstacles.has(:picture) }
     "initial" | "unset" => Background {}
-    _ if is_shorthand => ink.read_background(source.value) else return
-    else => Background { ink: ink.read(source.value) else return }
+    _ if is_shorthand => ink.read_background(source.value, has_pairs: @scheme.has_pairs) else return
+    else => Background { ink: ink.read(source.value, has_pairs: @scheme.has_pairs) else return }
   }
 
   own = Layer { coat: :color(background.ink), source }
@@ -206,13 +214,14 @@ fn Style.set_obstacle(edit self, kind: Obstacle, is_on: Bool, source: Declaratio
   if is_on { @obstacles[kind] = source } else { _ = @obstacles.swap_remove(kind) }
 }
 
-fn in_dark_scheme(layer: Layer) -> Layer {
-  if scheme.sways(layer.source) { Layer { ..layer, coat: :color(:unreadable) } } else { layer }
+fn in_own_scheme(layer: Layer) -> Layer {
+  is_swayed = layer.coat is :color(given) and scheme.sways(given, layer.source)
+  if is_swayed { Layer { ..layer, coat: :color(:unreadable) } } else { layer }
 }
 
-fn read_text_color(source: Declaration) -> Layer? {
-  color = try ink.read(if source.value == "initial" { "canvastext" } else { source.value })
-  Layer { coat: :color(color), source }
+fn Style.read_text_color(self, source: Declaration) -> Layer? {
+  value: Str = if source.value == "initial" { "canvastext" } else { source.value }
+  Layer { coat: :color(try ink.read(value, has_pairs: @scheme.has_pairs)), source }
 }
 
 fn read_opacity(value: Str, parent: Style) -> Coat? {

@@ -4,25 +4,26 @@ import ./blend { Effect }
 import ./declarations { Declaration }
 import ./paint { Rgb }
 import ./reading
-import ./settings { ThemeColors }
+import ./settings { Site, Theme }
 
 // `so_far` is the background once this layer has been painted.
 pub data Step { source: Declaration, effect: Effect, so_far: Rgb?, is_covered: Bool }
 
-pub fn steps(run: Run, colors: ThemeColors) -> List<Step> {
+pub fn steps(run: Run, theme: Theme, site: Site) -> List<Step> {
   claim result.size == run.layers.size
   claim every i, step in result { identical(step.source, run.layers[i].source) }
 
   // The trace ends in the background that the run is judged on.
   claim if result.last() is some(step) {
-    identical(step.so_far, reading.behind(run, colors).seen())
+    identical(step.so_far, reading.behind(run, theme, site).seen())
   }
 
-  effects = reading.effects(run.layers, colors)
+  page = Rgb(site.colors(theme).page)
+  effects = reading.effects(run.layers, theme, site)
   List.filled_by(effects.size, index => Step {
     source: run.layers[index].source,
     effect: effects[index],
-    so_far: blend.flatten(Rgb(colors.page), effects[..index + 1]).seen(),
+    so_far: blend.flatten(page, effects[..index + 1]).seen(),
     is_covered: effects[index] is :fill(_) | :picture and blend.is_covered_by(effects[index + 1..]),
   })
 }
