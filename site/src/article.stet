@@ -5,6 +5,7 @@ import ./declarations { Declaration }
 import ./exits
 import ./floats { Container }
 import ./font { Font }
+import ./ink { Ink }
 import ./overlays
 import ./scheme
 import ./style { Display, Layer, Style }
@@ -41,6 +42,10 @@ fn is_style_sheet(token: html.Token) -> Bool {
   if tags.is_dropped(tag.name) { return false }
 
   tag.name == "style" or (tag.get("rel") else "").lower_ascii().contains("stylesheet")
+}
+
+pub fn Run.ink(self) -> Ink {
+  if style.winning_color(@colors) is :color(given) { given } else { :unreadable }
 }
 
 // The run's words on one line.

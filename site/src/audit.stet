@@ -39,6 +39,8 @@ pub fn Row.on(self, theme: Theme) -> Reading {
   }
 }
 
+pub fn Row.is_below(self) -> Bool { @light.status == :below or @dark.status == :below }
+
 pub fn Audit.at(self, spot: Spot) -> Reading { @rows[spot.run].on(spot.theme) }
 
 pub fn Audit.tally(self, theme: Theme) -> Tally {

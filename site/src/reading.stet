@@ -30,10 +30,13 @@ pub fn Reading.new(run: Run, theme: Theme, settings: Settings) -> Reading {
   claim if any layer in run.layers { layer.coat is :distortion } { result.status == :unknown }
   claim if run.layers.last()?.coat is some(:color(:unreadable)) { result.status == :unknown }
 
-  site = settings.site
-  backdrop = blend.flatten(Rgb(site.colors(theme).page), effects(run.layers, theme, site))
-  text = backdrop.under(effect(style.winning_color(run.colors), theme, site)).seen()
-  judged(text, backdrop.seen(), settings.targets.for_font(run.font))
+  below = backdrop(run, theme, settings.site)
+  text = below.under(effect(style.winning_color(run.colors), theme, settings.site)).seen()
+  judged(text, below.seen(), settings.targets.for_font(run.font))
+}
+
+pub fn backdrop(run: Run, theme: Theme, site: Site) -> Backdrop {
+  blend.flatten(Rgb(site.colors(theme).page), effects(run.layers, theme, site))
 }
 
 // The theme's page, under all of the run's layers in nesting order.
