@@ -28,12 +28,17 @@ pub data Article { runs: List<Run> = [], pieces: List<Piece> = [], has_style_she
 pub fn read(source: Str, base_pixels: Int, has_pairs: Bool = false) -> Article {
   tokens = html.tokens(source)
   var article = Article { has_style_sheet: tokens.any(is_style_sheet) }
-  base = Font { points: F64(base_pixels) * font.points_per_pixel }
-  site = Style { font: base, scheme: scheme.of_page(tokens, has_pairs) }
+  site = site_style(tokens, base_pixels, has_pairs)
   nodes = tree.parse(source)
   var page = Container([], site)
   article.pieces = article.add_nodes(nodes, site, Behind {}.with_overlay(nodes, site), edit page)
   article
+}
+
+// What an article inherits.
+pub fn site_style(tokens: [html.Token], base_pixels: Int, has_pairs: Bool) -> Style {
+  base = Font { points: F64(base_pixels) * font.points_per_pixel }
+  Style { font: base, scheme: scheme.of_page(tokens, has_pairs) }
 }
 
 // A sheet applies even from inside an element that's hidden.
@@ -153,7 +158,7 @@ fn Article.add_nodes(
   var pieces = List<Piece>()
   for node in nodes {
     piece = match node {
-      :text(text) => @add_text(text, parent, behind)
+      :text(text, _) => @add_text(text, parent, behind)
       :element(element) => @add_element(element, parent, behind, edit box)
       :untraced(tag, texts) => @add_untraced(tag, texts)
     }
@@ -165,7 +170,7 @@ fn Article.add_nodes(
 }
 
 fn Article.add_text(edit self, text: Str, style: Style, behind: Behind) -> Piece? {
-  if not style.is_visible or style.font.points == 0.0 { return none }
+  if not style.shows_text() { return none }
   if leaves_no_mark(text) { return :space(text) }
 
   @runs.push(Run {
@@ -197,7 +202,7 @@ fn Article.add_element(
 ) -> Piece? {
   tag = element.tag
   own = parent.child(tag, element.at)
-  if own.display == :hidden or tags.hides_contents(tag.name) { return none }
+  if own.hides_contents() { return none }
 
   var ways_out = own.geometry.moves()
   if own.geometry.float() is some(float) and box.may_lose(element.at) { ways_out.push(float) }
@@ -243,6 +248,6 @@ fn column_layers(nodes: [Node], parent: Style) -> List<Layer> {
   layers
 }
 
-fn leaves_no_mark(text: Str) -> Bool {
+pub fn leaves_no_mark(text: Str) -> Bool {
   text.chars.all(char => unicode.trim("{char}").is_empty() or unicode.is_default_ignorable(char))
 }

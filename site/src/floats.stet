@@ -67,7 +67,7 @@ fn can_clear(style: Style, parent: Style, next: read Node?) -> Bool {
   if style.display == :block { return style.layout is not :table_part | :caption }
   if style.tag != "br" or style.display != :inline { return false }
 
-  parent.display is :block | :inline_block or (next is some(:text(text)) and not text.is_blank())
+  parent.display is :block | :inline_block or (next is some(:text(text, _)) and not text.is_blank())
 }
 
 // Whether a `clear` inside it may not reach the floats before it, or not stretch their box.

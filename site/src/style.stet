@@ -86,6 +86,10 @@ pub fn Style.child(self, tag: Tag, at: Size) -> Style {
   style
 }
 
+pub fn Style.shows_text(self) -> Bool { @is_visible and @font.points != 0.0 }
+
+pub fn Style.hides_contents(self) -> Bool { @display == :hidden or tags.hides_contents(@tag) }
+
 pub fn Style.drawn_font(self) -> Font {
   if @is_scaled { Font { ..@font, points: none } } else { @font }
 }

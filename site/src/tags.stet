@@ -63,6 +63,12 @@ pub table hides_contents(name: Str) -> Bool {
   else                                  => false
 }
 
+// A <span> inside one of these would be shown as text, dropped, or moved out of it.
+pub fn takes_no_span(name: Str) -> Bool {
+  name is "textarea" | "xmp" | "plaintext" | "title" | "script" | "style" | "noframes"
+    or name is "select" | "option" | "svg" | "math"
+}
+
 // A list item closes the one before it, unless one of these is between them.
 pub fn ends_search_for_item(name: Str) -> Bool {
   is_block(name) and name is not "div" | "p" | "address"

@@ -6,11 +6,15 @@ import ./tags
 // Nesting has a limit so that walking the tree can't overflow the stack.
 pub const deepest_nesting = 250
 
-// `untraced` has all the text that follows the tag where the nesting got too deep.
-pub type Node = text(Text) | element(Element) | untraced(tag: Text, texts: List<Text>)
+pub data Span { from: Size, to: Size }
 
-// `at` is the offset of the start tag. An element that was reopened shares its original's.
-pub data Element { tag: Tag, at: Size, children: List<Node> = [] }
+// A text has no span if a tag around its source would cut it in two, or add a line to it.
+// `untraced` has all the text that follows the tag where the nesting got too deep.
+pub type Node = text(Text, Span?) | element(Element) | untraced(tag: Text, texts: List<Text>)
+
+// `at` is the offset of the start tag. An element that was reopened shares its original's, and one
+// that's implied has no tag of its own there.
+pub data Element { tag: Tag, at: Size, is_implied: Bool = false, children: List<Node> = [] }
 
 // `open` begins with a root that's never closed. `interrupted` has the formatting elements that
 // were closed only by another's end, and that will be reopened around the next text. Formatting
@@ -23,16 +27,22 @@ type Builder {
 
 pub fn parse(source: Str) -> List<Node> {
   var builder = Builder { open: [Element { tag: Tag { name: "" }, at: 0 }] }
-  var tokens = html.tokenizer(source)
+  var tokens = html.tokenizer(source), text_end: Size? = none, follows_pre = false
   while builder.open.size <= deepest_nesting {
     at = tokens.position
     token = tokens.next() else break
-    if is_dropped(token) { continue }
+    if is_dropped(token) or token is :comment(_) { continue }
+
+    // A browser drops a line break that comes straight after <pre>.
+    span = Span { from: text_end else at, to: tokens.position }
+    is_anchored = follows_pre and token is :text(text) and text.starts_with("\n")
+    text_end = if token is :text(_) { span.to } else { none }
+    follows_pre = token is :start(tag) and tag.name is "pre" | "listing"
 
     match token {
       :start(tag) => builder.start(tag, tag_start(source, at))
       :end(name) => builder.end(name)
-      :text(text) => builder.add_text(text)
+      :text(text) => builder.add_text(text, if is_anchored { none } else { span })
       :comment(_) => {}
     }
   }
@@ -95,7 +105,9 @@ fn Builder.start(edit self, take tag: Tag, at: Size) {
 
 // Opens an element whose start tag was left out, if one of its `parents` is the innermost.
 fn Builder.imply(edit self, name: Str, parents: [Str], at: Size) {
-  if @find(parents, _ => true) is not none { @open.push(Element { tag: Tag { name }, at }) }
+  if @find(parents, _ => true) is not none {
+    @open.push(Element { tag: Tag { name }, at, is_implied: true })
+  }
 }
 
 fn Builder.close_implied_by(edit self, name: Str) {
@@ -127,7 +139,7 @@ fn Builder.end(edit self, name: Str) {
     @close([name], other => other is "ul" | "ol" or tags.is_scope(other))
   } else if name is "p" | "br" and @find([name], tags.ends_search_for_paragraph) is none {
     // With nothing to close, each of these is an empty element, and so it ends a run.
-    @append(:element(Element { tag: Tag { name }, at: 0 }))
+    @append(:element(Element { tag: Tag { name }, at: 0, is_implied: true }))
   } else if tags.is_block(name) or name is "button" | "marquee" | "applet" | "object" {
     @close([name], tags.is_scope)
   } else {
@@ -163,9 +175,9 @@ fn Builder.end_formatting(edit self, name: Str) {
   }
 }
 
-fn Builder.add_text(edit self, text: Str) {
+fn Builder.add_text(edit self, text: Str, span: Span?) {
   if not text.is_blank() { @reopen_formatting() }
-  @append(:text(text))
+  @append(:text(text, span))
 }
 
 fn Builder.reopen_formatting(edit self) { @open.append(replace(edit @interrupted, [])) }
@@ -214,11 +226,17 @@ fn Builder.close_last(edit self) {
 fn Builder.append(edit self, take node: Node) {
   depth = @depth_for(node)
   edit siblings = @open[depth].children
-  if node is :text(more) and edit siblings.last() is some(:text(text)) {
+  if node is :text(more, next) and edit siblings.last() is some(:text(text, span)) {
     text.add(more)
+    span = joined(span, next)
   } else {
     siblings.push(node)
   }
+}
+
+fn joined(first: Span?, second: Span?) -> Span? {
+  (front, back) = (try first, try second)
+  if front.to == back.from { Span { from: front.from, to: back.to } } else { none }
 }
 
 // What's in a table but outside its cells goes before the table.

@@ -1,6 +1,6 @@
 fn outline(nodes: [Node]) -> Text {
   parts = nodes.map(node => match node {
-    :text(text) => text
+    :text(text, _) => text
     :element(element) => "{element.tag.name}({outline(element.children)})"
     :untraced(_, texts) => "untraced({texts.join(" ")})"
   })
