@@ -1,10 +1,21 @@
-// Changes declarations in an article's source. Only the start tags that hold them are rewritten.
+// Changes declarations in an article's source. Only the start tags that hold them are rewritten,
+// though Fix all may also put a <span> around a run.
 import html { Tag }
 import ./css
 import ./declarations { Declaration }
+import ./tree { Span }
 
 // `set_text_color` leaves the declaration alone, and gives its element a text color too.
 pub type Change = remove | set_value(Text) | set_text_color(Text)
+
+// A text color to set, or to remove if it has no value. `property` is `color` or a text fill.
+pub data Setting { property: Text, value: Text? }
+
+// `tags` goes by the offset of each start tag, and `wraps` by the source of each run.
+pub data Recoloring {
+  tags: Map<Size, List<Setting>> = Map(),
+  wraps: Map<Span, List<Setting>> = Map(),
+}
 
 // `targets` must have been read from this same source.
 pub fn apply(source: Str, targets: [Declaration], change: Change) -> Text {
@@ -12,14 +23,71 @@ pub fn apply(source: Str, targets: [Declaration], change: Change) -> Text {
   for target in targets.sorted_by(it => it.at) {
     if target.at < copied { continue }
 
-    var tokens = html.tokenizer(source[target.at..])
-    some(:start(tag)) = tokens.next() else panic("a declaration is in a start tag")
+    (tag, end) = tag_at(source, target.at)
     output.add(source[copied..target.at])
     output.add(write(changed(tag, target, change)))
-    copied = target.at + tokens.position
+    copied = end
   }
 
   output + source[copied..]
+}
+
+pub fn recolor(source: Str, recoloring: Recoloring) -> Text {
+  var splices = List<(Span, Text)>()
+  for at, settings in recoloring.tags {
+    (tag, end) = tag_at(source, at)
+    splices.push((Span { from: at, to: end }, write(recolored(tag, settings))))
+  }
+
+  for span, settings in recoloring.wraps {
+    start = write(recolored(Tag { name: "span" }, settings))
+    splices.push((span, "{start}{source[span.from..span.to]}</span>"))
+  }
+
+  var output = "", copied = 0
+  for (span, text) in splices.sorted_by(it => it.0.from) {
+    output.add(source[copied..span.from])
+    output.add(text)
+    copied = span.to
+  }
+
+  output + source[copied..]
+}
+
+// The start tag at an offset, and where it ends.
+fn tag_at(source: Str, at: Size) -> (Tag, Size) {
+  var tokens = html.tokenizer(source[at..])
+  some(:start(tag)) = tokens.next() else panic("a declaration is in a start tag")
+  (tag, at + tokens.position)
+}
+
+fn recolored(take tag: Tag, settings: [Setting]) -> Tag {
+  for setting in settings { set_color(edit tag, setting) }
+
+  tag
+}
+
+// A color is changed where it's written, if it can be.
+fn set_color(edit tag: Tag, setting: Setting) {
+  own = declarations.of(tag, 0).filter(it => it.property == setting.property)
+  change: Change = if setting.value is some(value) { :set_value(value) } else { :remove }
+  var is_set = false
+  for declaration in own {
+    if declaration.origin is :browser { continue }
+
+    // An attribute would make another color of anything but six digits.
+    fits = declaration.origin is not :attribute(_, _)
+      or (setting.value is some(value) and value.starts_with("#") and value.size == 7)
+    tag = changed(tag, declaration, if fits { change } else { :remove })
+    if fits { is_set = true }
+  }
+
+  // A new one goes first, where no unclosed quote or bracket can swallow it.
+  if setting.value is some(value) and not is_set {
+    style = tag.get("style") else ""
+    rest = if style.is_blank() { "" } else { "; {style.trim_start()}" }
+    set_attribute(edit tag, "style", "{setting.property}: {value}{rest}")
+  }
 }
 
 fn changed(take tag: Tag, target: Declaration, change: Change) -> Tag {

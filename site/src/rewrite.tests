@@ -75,3 +75,36 @@ test "an edit leaves a style's other parts as written" (
   expect edited(source, "color: red", :set_text_color("#111"))
     == source.replace("left:0", "left:0; color: #111")
 }
+
+fn colored(source: Str, value: Text?) -> Text {
+  var recoloring = Recoloring {}
+  recoloring.tags[0] = [Setting { property: "color", value }]
+  recolor(source, recoloring)
+}
+
+test "every color that a tag has is removed, and nothing else" {
+  source = `<font color=red size=2 style="color:blue;top:0;COLOR:#000!important">1`
+  expect colored(source, none) == `<font size="2" style="top:0">1`
+}
+
+test "a color is set where it's written, and otherwise at the front of the style" {
+  expect colored("<b style='top:0;color:red!important'>1", "#111111")
+    == `<b style="top:0;color: #111111 !important">1`
+  expect colored("<font color=red>1", "#111111") == `<font color="#111111">1`
+  expect colored("<a href=x>1", "#111111") == `<a href="x" style="color: #111111">1`
+  expect colored(`<b style="font-family:'A">1`, "black")
+    == `<b style="color: black; font-family:'A">1`
+}
+
+test "what an attribute can't hold goes in a style" {
+  value = each("light-dark(#000, #fff)", "rgba(0, 0, 0, 0.5)", "windowtext", "#0008")
+  expect colored("<font color=red>1", value) == "<font style=\"color: {value}\">1"
+}
+
+test "a run is wrapped as it's written" {
+  var recoloring = Recoloring {}
+  recoloring.wraps[Span { from: 3, to: 9 }] = [Setting { property: "color", value: "red" }]
+  recoloring.tags[9] = [Setting { property: "color", value: none }]
+  expect recolor("<P>a&amp;<b style=color:red>b", recoloring)
+    == `<P><span style="color: red">a&amp;</span><b>b`
+}
