@@ -11,6 +11,11 @@ pub data Dye { ink: Ink, css: Text? = none }
 // What a color comes to on each theme, however it's spelled. It's none where that's unknown.
 pub data Colors { light: Paint?, dark: Paint? }
 
+// The same, in the one spelling that each color has here.
+pub data Names { light: Text, dark: Text }
+
+pub data Shift { from: Names, to: Names }
+
 pub fn single(paint: Paint) -> Dye { Dye { ink: :paint(paint), css: nearby.css_of(paint) } }
 
 pub fn pair(light: Paint, dark: Paint) -> Dye {
@@ -25,6 +30,13 @@ pub fn Colors.new(given: Ink, site: Site) -> Colors {
 }
 
 pub fn Colors.on(self, theme: Theme) -> Paint? { if theme == :light { @light } else { @dark } }
+
+pub fn Names.new(given: Ink, site: Site) -> Names {
+  colors = Colors(given, site)
+  Names { light: name_of(colors.light), dark: name_of(colors.dark) }
+}
+
+fn name_of(paint: Paint?) -> Text { nearby.css_of(paint else return "unknown") }
 
 fn paint_of(given: Ink, theme: Theme, site: Site) -> Paint? {
   if reading.effect(:color(given), theme, site) is :fill(paint) { paint } else { none }

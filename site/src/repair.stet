@@ -1,0 +1,129 @@
+// Writes the HTML in which each run has its best fix. `placement` only proposes that HTML. It's read
+// again from the start, and wherever it isn't as intended, a fix is given up for the run's next.
+import ./audit { Audit, Row }
+import ./dye { Dye, Names, Shift }
+import ./fixes
+import ./outline { Outline }
+import ./placement
+import ./rewrite
+import ./settings { Settings, Site }
+
+// Why a finding is left.
+pub table Reason | label: Str {
+  unknown        | "unknown"
+  site           | "the site's own colors"
+  unticked       | "unticked"
+  needs_pair     | "needs a pair"
+  no_color       | "no color passes"
+  markup         | "markup that can't be fixed"
+}
+
+// The fixes that are still open to a run, the best first, and why it's left if there are none.
+pub data Prospect { dyes: List<Dye>, reason: Reason }
+
+// What's worked out once for an article, whichever rows are ticked.
+pub data Survey {
+  source: Text,
+  settings: Settings,
+  before: Audit,
+  outline: Outline,
+  prospects: List<Prospect>,
+}
+
+pub data Fix { dye: Dye, shift: Shift, is_ticked: Bool }
+
+// `fixes` has one for each run, and `after` has the results of `source`.
+pub data Repair { source: Text, after: Audit, fixes: List<Fix?>, prospects: List<Prospect> }
+
+// `before` has the results of `source`.
+pub fn Survey.new(source: Str, before: Audit, settings: Settings) -> Survey {
+  outline = Outline(source, settings.site)
+  var found = Map<Text, List<Dye>>(), prospects = List<Prospect>()
+  for run, row in before.rows {
+    need = fixes.need_of(row, outline.places[run].is_in_link, settings.site) else {
+      prospects.push(Prospect { dyes: [], reason: :site })
+      continue
+    }
+
+    key = "{need}"
+    if not found.has(key) { found[key] = fixes.for_need(need, settings.site) }
+    prospects.push(prospect_of(found[key], settings.site))
+  }
+
+  // A fix that fails with every row ticked isn't offered, so that it's in no row to be unticked.
+  var survey = Survey { source, settings, before, outline, prospects }
+  survey.prospects = Repair(survey, Set()).prospects
+  survey
+}
+
+fn prospect_of(passing: [Dye], site: Site) -> Prospect {
+  has_shade = passing.any(it => it.ink is :paint(_))
+  Prospect {
+    dyes: passing.filter(it => site.sets_color_scheme or it.ink is not :pair(_, _)),
+    reason: if has_shade { :markup } else if passing.is_empty() { :no_color } else { :needs_pair },
+  }
+}
+
+pub fn Repair.new(survey: Survey, unticked: Set<Shift>) -> Repair {
+  before = survey.before.rows
+  var prospects = survey.prospects, reach = 0
+  loop {
+    chosen = List.filled_by(before.size, run => {
+      best_fix(before[run], prospects[run], unticked, survey.settings.site)
+    })
+
+    dyes = chosen.map(applied)
+    source = rewrite.recolor(survey.source, placement.place(survey.outline, dyes))
+    after = Audit.of(source, survey.settings)
+    strays = strays_in(before, after.rows, dyes)
+    if strays.is_empty() and after.rows.size == before.size {
+      return Repair { source, after, fixes: chosen, prospects }
+    }
+
+    // If no fix has failed, one has harmed another run. It's most likely to be one nearby.
+    changed = List.filled_by(dyes.size, run => run).filter(run => dyes[run] is not none)
+    var failed = strays.filter(run => after.rows.size == before.size and dyes[run] is not none)
+    if changed.is_empty() { panic("an article that isn't changed reads as it did") }
+    while failed.is_empty() {
+      failed = changed.filter(run => strays.is_empty() or strays.any(it => (it - run).abs() <= reach))
+      reach = 2 * reach + 1
+    }
+
+    for run in failed { _ = prospects[run].dyes.remove(0) }
+  }
+}
+
+fn best_fix(row: Row, prospect: Prospect, unticked: Set<Shift>, site: Site) -> Fix? {
+  best = try prospect.dyes.get(0)
+  shift = Shift { from: Names(row.run.ink(), site), to: Names(best.ink, site) }
+  Fix { dye: best, shift, is_ticked: not unticked.has(shift) }
+}
+
+fn applied(fix: Fix?) -> Dye? {
+  if fix is some(it) and it.is_ticked { it.dye } else { none }
+}
+
+// The runs that didn't come out as intended. If one was lost or added, those after it are out of
+// step, so only the first is given.
+fn strays_in(before: [Row], after: [Row], dyes: [Dye?]) -> List<Int> {
+  var strays = List<Int>()
+  for run, row in before {
+    if after.get(run) is some(now) and is_as_intended(row, now, dyes[run]) { continue }
+    if after.size != before.size and after.get(run)?.run.text != row.run.text { return [run] }
+
+    strays.push(run)
+  }
+
+  strays
+}
+
+fn is_as_intended(before: Row, after: Row, given: read Dye?) -> Bool {
+  (was, now) = (before.run, after.run)
+  if now.text != was.text or now.font != was.font { return false }
+  if now.layers.map(it => it.coat) != was.layers.map(it => it.coat) { return false }
+
+  match given {
+    some(new) => now.ink() == new.ink and after.light.status == :passes and after.dark.status == :passes
+    none => now.ink() == was.ink() and after.light == before.light and after.dark == before.dark
+  }
+}
