@@ -25,10 +25,11 @@ pub const no_fill = Dye { ink: :current }
 pub data Slot { dye: Dye, is_own: Bool = false, leans: Bool = false, is_held: Bool = false }
 
 // An element. `at` is the offset of its start tag, if it has one. `has_default` says whether a
-// browser gives it a color.
+// browser gives it a color, and `twin` is as in the tree.
 pub data Holder {
   parent: Size,
   at: Size?,
+  twin: Size? = none,
   is_link: Bool = false,
   has_default: Bool = false,
   color: Slot,
@@ -93,6 +94,7 @@ fn Outline.add_element(edit self, element: Element, parent: Style, context: Cont
   var holder = Holder {
     parent: context.holder,
     at: if element.is_implied { none } else { element.at },
+    twin: element.twin,
     is_link,
     has_default: declarations.read(tags.default_style(tag), "", 0)
       .any(it => it.property == "color"),

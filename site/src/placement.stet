@@ -110,6 +110,12 @@ fn Placer.clear(edit self) {
       for at in @tags_up_to_site(run) else [] { @cleared.add(at) }
     }
   }
+
+  // A tag that no longer matched its twin would be reopened, and hide the site's color again.
+  for index, holder in reverse @article.holders {
+    (some(at), some(twin)) = (holder.at, holder.twin) else continue
+    if @cleared.has(twin) and @firm[index] is none and not @frozen.has(at) { @cleared.add(at) }
+  }
 }
 
 // The tags between a run and the site's color. It's none if one of them has to go on hiding that.
@@ -183,6 +189,13 @@ fn Placer.aims_of_shared_tags(self) -> Map<Size, Dye> {
     first = @wants[runs[0]]
     is_in_the_way = @slot(@article.places[runs[0]].holder).is_own and not runs.any(it => @keeps(it))
     if is_in_the_way or runs.all(it => @wants[it].ink == first.ink) { aims[at] = first }
+  }
+
+  // An old color isn't put back on a tag that also stands where there was another.
+  for index, holder in @article.holders {
+    at = holder.at else continue
+    is_old = runs_by_tag.get(at) is some(runs) and @keeps(runs[0])
+    if is_old and aims.get(at)?.ink != @slot(index).dye.ink { _ = aims.swap_remove(at) }
   }
 
   aims

@@ -74,3 +74,13 @@ test "a tag that's left open is changed if all its text agrees, and otherwise wo
   expect placed("<p><font color=navy>a<p>red")
     == "<p><font color=navy>a<p><span style='color: #ff0000'>red</span>"
 }
+
+test "a tag isn't left to be reopened in place of three like it that are cleared" {
+  expect placed("<p><font color=navy>a".repeat(5) + "<p>site")
+    == "<p style='color: navy'><font>a".repeat(5) + "<p>site"
+}
+
+test "nothing changes if no run does, though a tag is reopened in another color" {
+  source = "<p style=color:navy><b>a<p style=color:teal><i>b"
+  expect placed(source) == source
+}

@@ -1,12 +1,14 @@
-// Writes the HTML in which each run has its best fix. `placement` only proposes that HTML. It's read
-// again from the start, and wherever it isn't as intended, a fix is given up for the run's next.
+// Writes the HTML in which each run has its best fix. `placement` only proposes that HTML. It's
+// read again from the start, and wherever it isn't as intended, a fix is given up for the run's
+// next.
 import ./audit { Audit, Row }
 import ./dye { Dye, Names, Shift }
 import ./fixes
 import ./outline { Outline }
 import ./placement
+import ./reading
 import ./rewrite
-import ./settings { Settings, Site }
+import ./settings { Settings, Site, Theme }
 
 // Why a finding is left.
 pub table Reason | label: Str {
@@ -75,7 +77,7 @@ pub fn Repair.new(survey: Survey, unticked: Set<Shift>) -> Repair {
     dyes = chosen.map(applied)
     source = rewrite.recolor(survey.source, placement.place(survey.outline, dyes))
     after = Audit.of(source, survey.settings)
-    strays = strays_in(before, after.rows, dyes)
+    strays = strays_in(before, after.rows, dyes, survey.settings.site)
     if strays.is_empty() and after.rows.size == before.size {
       return Repair { source, after, fixes: chosen, prospects }
     }
@@ -85,7 +87,8 @@ pub fn Repair.new(survey: Survey, unticked: Set<Shift>) -> Repair {
     var failed = strays.filter(run => after.rows.size == before.size and dyes[run] is not none)
     if changed.is_empty() { panic("an article that isn't changed reads as it did") }
     while failed.is_empty() {
-      failed = changed.filter(run => strays.is_empty() or strays.any(it => (it - run).abs() <= reach))
+      failed =
+        changed.filter(run => strays.is_empty() or strays.any(it => (it - run).abs() <= reach))
       reach = 2 * reach + 1
     }
 
@@ -105,10 +108,10 @@ fn applied(fix: Fix?) -> Dye? {
 
 // The runs that didn't come out as intended. If one was lost or added, those after it are out of
 // step, so only the first is given.
-fn strays_in(before: [Row], after: [Row], dyes: [Dye?]) -> List<Int> {
+fn strays_in(before: [Row], after: [Row], dyes: [Dye?], site: Site) -> List<Int> {
   var strays = List<Int>()
   for run, row in before {
-    if after.get(run) is some(now) and is_as_intended(row, now, dyes[run]) { continue }
+    if after.get(run) is some(now) and is_as_intended(row, now, dyes[run], site) { continue }
     if after.size != before.size and after.get(run)?.run.text != row.run.text { return [run] }
 
     strays.push(run)
@@ -117,13 +120,16 @@ fn strays_in(before: [Row], after: [Row], dyes: [Dye?]) -> List<Int> {
   strays
 }
 
-fn is_as_intended(before: Row, after: Row, given: read Dye?) -> Bool {
+fn is_as_intended(before: Row, after: Row, given: read Dye?, site: Site) -> Bool {
   (was, now) = (before.run, after.run)
   if now.text != was.text or now.font != was.font { return false }
-  if now.layers.map(it => it.coat) != was.layers.map(it => it.coat) { return false }
+  for theme in Theme.all {
+    if reading.backdrop(now, theme, site) != reading.backdrop(was, theme, site) { return false }
+  }
 
   match given {
-    some(new) => now.ink() == new.ink and after.light.status == :passes and after.dark.status == :passes
+    some(new) =>
+      now.ink() == new.ink and after.light.status == :passes and after.dark.status == :passes
     none => now.ink() == was.ink() and after.light == before.light and after.dark == before.dark
   }
 }

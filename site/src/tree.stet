@@ -13,8 +13,15 @@ pub data Span { from: Size, to: Size }
 pub type Node = text(Text, Span?) | element(Element) | untraced(tag: Text, texts: List<Text>)
 
 // `at` is the offset of the start tag. An element that was reopened shares its original's, and one
-// that's implied has no tag of its own there.
-pub data Element { tag: Tag, at: Size, is_implied: Bool = false, children: List<Node> = [] }
+// that's implied has no tag of its own there. If it wasn't reopened because three like it were,
+// `twin` is the offset of the outermost of those.
+pub data Element {
+  tag: Tag,
+  at: Size,
+  is_implied: Bool = false,
+  twin: Size? = none,
+  children: List<Node> = [],
+}
 
 // `open` begins with a root that's never closed. `interrupted` has the formatting elements that
 // were closed only by another's end, and that will be reopened around the next text. Formatting
@@ -211,8 +218,13 @@ fn Builder.close_from(edit self, depth: Size) {
     last = @open[@open.size - 1]
 
     // The standard reopens at most three copies of a tag, so one that's never closed can't pile up.
-    copies = @interrupted.count(other => other.tag == last.tag)
-    if tags.is_formatting(last.tag.name) and copies < 3 { @interrupted.insert(0, last.emptied()) }
+    copies = @interrupted.filter_map(other => if other.tag == last.tag { other.at } else { none })
+    if copies.size >= 3 {
+      @open[@open.size - 1].twin = copies[0]
+    } else if tags.is_formatting(last.tag.name) {
+      @interrupted.insert(0, last.emptied())
+    }
+
     @close_last()
   }
 }
