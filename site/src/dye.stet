@@ -29,7 +29,9 @@ pub fn Colors.new(given: Ink, site: Site) -> Colors {
   Colors { light: paint_of(given, :light, site), dark: paint_of(given, :dark, site) }
 }
 
-pub fn Colors.on(self, theme: Theme) -> Paint? { if theme == :light { @light } else { @dark } }
+pub fn Colors.on(self, theme: Theme) -> Paint? {
+  if theme == :light { @light } else { @dark }
+}
 
 pub fn Names.new(given: Ink, site: Site) -> Names {
   colors = Colors(given, site)

@@ -1,7 +1,7 @@
 .findings { width: clamp(19rem, 25vw, 24rem); padding: 0.9rem; overflow-y: auto; border-left: 1px solid var(--border); background: var(--sidebar); scroll-padding-block: 0.9rem; }
-header { margin: 0 0.25rem 0.75rem; }
+header { display: flex; flex-wrap: wrap; align-items: center; justify-content: space-between; margin: 0 0.25rem 0.75rem; }
 h2 { font-size: 1rem; outline: none; }
-header p { margin: 0.15rem 0 0; color: var(--muted-foreground); font-size: 0.8125rem; }
+header p { width: 100%; margin: 0.15rem 0 0; color: var(--muted-foreground); font-size: 0.8125rem; }
 .alert { margin-bottom: 0.75rem; }
 .nothing { display: grid; justify-items: center; gap: 0.75rem; margin: 3rem 2rem; font-weight: 600; text-align: center; }
 .nothing :global(svg) { width: 2.75rem; height: 2.75rem; }

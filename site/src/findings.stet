@@ -3,6 +3,7 @@ import icons { Icon }
 import widgets/toasts
 import ./audit { Spot }
 import ./desk
+import ./fix_all { FixAll }
 import ./groups { Group }
 import ./remedies { Remedy }
 import ./settings { Theme }
@@ -11,6 +12,7 @@ pub view Findings() {
   <aside class="findings" aria-labelledby="findings-title">
     <header>
       <h2 id="findings-title" tabindex="-1">"Findings"</h2>
+      <FixAll/>
       if not desk.grouped.is_empty() {
         <p>{groups.summary(desk.grouped)}" Click one, or any text, to trace it."</p>
       }
