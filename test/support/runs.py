@@ -8,10 +8,10 @@ WIDTH, HEIGHT = 1000, 1000
 CHANNEL_TOLERANCE = 3
 
 # Like the site, this puts the article in a page of its own, without its <html> and <body> tags.
-DRAW = """(source, page, text, link) => {
+DRAW = """(source, page, text, link, scheme = 'normal') => {
   document.open()
   document.write(`<!doctype html><style>
-    html { background: ${page}; color: ${text}; font: 16px sans-serif }
+    html { background: ${page}; color: ${text}; font: 16px sans-serif; color-scheme: ${scheme} }
     a[href] { color: ${link} }
     * { text-decoration: none !important; list-style: none; line-height: 1.5 !important }
   </style><body>${source.replace(/<\\/?(html|body)\\b[^>]*>/gi, '')}`)
@@ -49,6 +49,7 @@ DRAW = """(source, page, text, link) => {
 
     runs.push({
       text: node.data,
+      fill: style.webkitTextFillColor,
       size: parseFloat(style.fontSize),
       scale: node.parentElement.currentCSSZoom * new DOMMatrix(style.transform).a
         * (parseFloat(style.scale) || 1),
@@ -69,9 +70,9 @@ READ_PREVIEW = """theme => [...document.querySelectorAll(`.preview.${theme} .run
 }))"""
 
 
-def drawn_runs(reference, source, theme):
+def drawn_runs(reference, source, theme, sets_scheme=False):
     """A run has no colors if it's too small to sample, or is outside the window."""
-    runs = reference.call(DRAW, source, *SITE[theme])
+    runs = reference.call(DRAW, source, *SITE[theme], theme if sets_scheme else "normal")
     sampled = [
         run for run in runs
         if run["size"] >= 6 and all(0 <= x < WIDTH and 0 <= y < HEIGHT for x, y in run["points"])
