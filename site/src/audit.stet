@@ -18,11 +18,14 @@ pub fn Audit.new(runs: [Run], settings: Settings) -> Audit {
       and every theme: Theme { identical(row.on(theme), Reading(runs[i], theme, settings)) }
   }
 
-  rows = runs.map(run => Row {
-    run,
-    light: Reading(run, :light, settings),
-    dark: Reading(run, :dark, settings),
-  })
+  var rows = List<Row>()
+  for run in runs {
+    rows.push(Row {
+      run,
+      light: Reading(run, :light, settings),
+      dark: Reading(run, :dark, settings),
+    })
+  }
 
   Audit { rows }
 }

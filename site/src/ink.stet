@@ -6,14 +6,16 @@ import ./settings { Theme }
 
 // A color as an article gives it, before a theme is chosen. `current` is the element's own text
 // color, and `unreadable` is one that a browser accepts but this page can't work out. A `pair`
-// follows the site's color-scheme, and its halves aren't pairs.
+// follows the site's color-scheme.
 pub type Ink =
   | paint(Paint)
   | theme_text
   | theme_link
   | current
   | unreadable
-  | pair(light: Ink, dark: Ink)
+  | pair(light: Half, dark: Half)
+
+pub type Half = paint(Paint) | theme_link | unreadable
 
 pub const transparent = Ink.paint(Paint { rgb: paint.black, alpha: 0.0 })
 
@@ -41,7 +43,15 @@ const units = """
 
 pub fn Ink.on(self, theme: Theme) -> Ink {
   :pair(light, dark) = self else return self
-  if theme == :light { light } else { dark }
+  if theme == :light { light.ink() } else { dark.ink() }
+}
+
+pub fn Half.ink(self) -> Ink {
+  match self {
+    :paint(paint) => :paint(paint)
+    :theme_link => :theme_link
+    :unreadable => :unreadable
+  }
 }
 
 pub fn Ink.is_transparent(self) -> Bool {
@@ -72,34 +82,35 @@ fn read_pair(value: Str) -> Ink? {
   :pair(try read_half(light, :light), try read_half(dark, :dark))
 }
 
-fn read_half(value: Str, theme: Theme) -> Ink? {
-  is_system = theme == :dark and light_system_color(value) is not none
-  half = if is_system { dark_system_color(value) } else { try read_single(value) }
-  if half is :current | :unreadable { none } else { half }
+fn read_half(value: Str, theme: Theme) -> Half? {
+  light = light_system_color(value) else return :paint(try read_paint(value))
+  half = if theme == :light { light } else { dark_system_color(value) }
+  if half is :unreadable { none } else { half }
+}
+
+fn read_paint(value: Str) -> Paint? {
+  color = try colors.parse(value)
+  Paint { rgb: Rgb(color), alpha: written_alpha(value) else (F64(color.alpha()) / 255.0) }
 }
 
 fn read_single(value: Str) -> Ink? {
-  if colors.parse(value) is some(color) {
-    alpha = written_alpha(value) else (F64(color.alpha()) / 255.0)
-    return :paint(Paint { rgb: Rgb(color), alpha })
-  }
-
+  if read_paint(value) is some(given) { return :paint(given) }
   if value == "currentcolor" { return :current }
-  if light_system_color(value) is some(ink) { return ink }
+  if light_system_color(value) is some(light) { return light.ink() }
 
   is_css = is_indirect(value) or system_colors.words().any(word => word == value)
   if is_css { :unreadable } else { none }
 }
 
 // Word writes windowtext for its automatic color. It only follows a site that sets color-scheme.
-table light_system_color(name: Str) -> Ink? {
+table light_system_color(name: Str) -> Half? {
   "linktext"                   => :theme_link
   "windowtext" or "canvastext" => :paint(Paint { rgb: paint.black })
   "window" or "canvas"         => :paint(Paint { rgb: paint.white })
   else                         => none
 }
 
-table dark_system_color(name: Str) -> Ink {
+table dark_system_color(name: Str) -> Half {
   "windowtext" or "canvastext" => :paint(Paint { rgb: paint.white })
   else                         => :unreadable
 }

@@ -2,8 +2,9 @@
 import ./article { Run }
 import ./audit { Audit, Row, Spot }
 import ./declarations { Declaration }
-import ./dye { Dye, Shift }
+import ./dye { Dye, Names, Shift }
 import ./repair { Fix, Reason, Repair, Survey }
+import ./settings { Site }
 import ./style { Layer }
 
 // A row of the plan. `before` and `after` are its first run, whether it's ticked or not.
@@ -15,15 +16,75 @@ pub data Leftover { spot: Spot, reason: Reason }
 pub data Plan { source: Text, steps: List<Step>, cleared: Int, left: List<Leftover> }
 
 pub fn Plan.new(survey: Survey, unticked: Set<Shift>) -> Plan {
+  spec site = survey.settings.site
+  spec before = survey.before
+  spec after = Audit.of(result.source, survey.settings)
+
+  // No text is lost, added or split, and no run is left harder to read, or half mended.
+  claim after.rows.size == before.rows.size
+  claim every run, row in before.rows {
+    repair.differs_only_in_color(row, after.rows[run], site)
+      and (repair.passes_on_both(after.rows[run]) or repair.is_unchanged(row, after.rows[run]))
+  }
+
+  // A row's runs go from its old colors to its new ones if it's ticked, and no other run changes.
+  claim every step in result.steps {
+    step.fix.is_ticked == not unticked.has(step.shift) and every run in step.runs {
+      0 <= run < before.rows.size and is_true_of(step, before.rows[run], after.rows[run], site)
+    }
+  }
+
+  claim every run, row in before.rows {
+    repair.is_unchanged(row, after.rows[run]) or any step in result.steps { step.runs.has(run) }
+  }
+
+  claim every i in 0..result.steps.size {
+    every j in 0..result.steps.size { i == j or result.steps[i].shift != result.steps[j].shift }
+  }
+
+  claim every i in 1..result.steps.size { may_precede(result.steps[i - 1], result.steps[i]) }
+
+  // The counts are those of the HTML that Apply puts in.
+  claim result.left.map(it => it.spot) == after.findings()
+  claim result.cleared == before.findings().count(spot => passes_at(after, spot))
+  claim every it in result.left {
+    (it.reason == :unknown) == (after.at(it.spot).status == :unknown)
+  }
+
+  claim every it in result.left {
+    if it.reason == :unticked {
+      any step in result.steps { not step.fix.is_ticked and step.runs.has(it.spot.run) }
+    }
+  }
+
   done = Repair(survey, unticked)
   left = done.after.findings().map(spot => Leftover { spot, reason: reason_for(spot, done) })
-  steps = gather(done.fixes).map((_, runs) => step_of(runs, done.fixes, survey))
   Plan {
     source: done.source,
-    steps: steps.sorted_by(step => (-step.runs.size, step.runs[0])),
-    cleared: survey.before.findings().size - left.size,
+    steps: steps_for(done.fixes, survey),
+    cleared: survey.before.findings().count(spot => done.after.at(spot).status == :passes),
     left,
   }
+}
+
+spec fn is_true_of(step: Step, before: Row, after: Row, site: Site) -> Bool {
+  Names(before.run.ink(), site) == step.shift.from
+    and if step.fix.is_ticked {
+      repair.passes_on_both(after) and Names(after.run.ink(), site) == step.shift.to
+    } else {
+      repair.is_unchanged(before, after)
+    }
+}
+
+// The row with the most runs comes first, and ties go in the article's order.
+spec fn may_precede(first: Step, second: Step) -> Bool {
+  first.runs.size > second.runs.size
+    or (first.runs.size == second.runs.size
+      and (first.runs.first() else 0) <= (second.runs.first() else 0))
+}
+
+spec fn passes_at(audit: Audit, spot: Spot) -> Bool {
+  audit.rows.get(spot.run) is some(row) and row.on(spot.theme).status == :passes
 }
 
 fn reason_for(spot: Spot, done: Repair) -> Reason {
@@ -31,7 +92,38 @@ fn reason_for(spot: Spot, done: Repair) -> Reason {
   if done.fixes[spot.run] is not none { :unticked } else { done.prospects[spot.run].reason }
 }
 
+fn steps_for(fixes: [Fix?], survey: Survey) -> List<Step> {
+  claim every step in result {
+    step.fix.shift == step.shift
+      and step.runs.first() is some(first)
+      and identical(fixes.get(first), some(some(step.fix)))
+      and every run in step.runs { 0 <= run < fixes.size and fixes[run]?.shift == step.shift }
+  }
+
+  claim every run, fix in fixes {
+    fix is none or any step in result { step.runs.has(run) }
+  }
+
+  claim every i in 0..result.size {
+    every j in 0..result.size { i == j or result[i].shift != result[j].shift }
+  }
+
+  claim every i in 1..result.size { may_precede(result[i - 1], result[i]) }
+
+  steps = gather(fixes).map((shift, runs) => step_of(shift, runs, fixes, survey))
+  steps.sorted_by(step => (-step.runs.size, step.runs[0]))
+}
+
 fn gather(fixes: [Fix?]) -> Map<Shift, List<Int>> {
+  claim every shift, runs in result {
+    not runs.is_empty()
+      and every run in runs { 0 <= run < fixes.size and fixes[run]?.shift == shift }
+  }
+
+  claim every run, fix in fixes {
+    if fix is some(it) { result.get(it.shift) is some(runs) and runs.has(run) }
+  }
+
   var runs = Map<Shift, List<Int>>()
   for run, fix in fixes {
     if fix is some(it) { runs.get_or_insert(it.shift, []).push(run) }
@@ -40,11 +132,11 @@ fn gather(fixes: [Fix?]) -> Map<Shift, List<Int>> {
   runs
 }
 
-fn step_of(runs: [Int], fixes: [Fix?], survey: Survey) -> Step {
+fn step_of(shift: Shift, runs: [Int], fixes: [Fix?], survey: Survey) -> Step {
   fix = fixes[runs[0]] else panic("only runs with a fix are gathered")
   before = survey.before.rows[runs[0]]
   after = Audit([dyed(before.run, fix.dye)], survey.settings).rows[0]
-  Step { shift: fix.shift, fix, runs, before, after }
+  Step { shift, fix, runs, before, after }
 }
 
 fn dyed(run: Run, color: Dye) -> Run {

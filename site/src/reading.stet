@@ -36,6 +36,8 @@ pub fn Reading.new(run: Run, theme: Theme, settings: Settings) -> Reading {
 }
 
 pub fn backdrop(run: Run, theme: Theme, site: Site) -> Backdrop {
+  claim identical(result, behind(run, theme, site))
+
   blend.flatten(Rgb(site.colors(theme).page), effects(run.layers, theme, site))
 }
 
@@ -61,7 +63,8 @@ spec fn lettering(run: Run, theme: Theme, site: Site) -> Effect {
 spec fn meaning(coat: Coat, theme: Theme, site: Site) -> Effect {
   colors = asked_for(theme, site)
   single = match coat {
-    :color(:pair(first, second)) => Coat.color(if theme == :light { first } else { second })
+    :color(:pair(first, second)) =>
+      Coat.color(if theme == :light { first.ink() } else { second.ink() })
     else => coat
   }
 

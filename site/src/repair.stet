@@ -21,7 +21,7 @@ pub table Reason | label: Str {
 }
 
 // The fixes that are still open to a run, the best first, and why it's left if there are none.
-pub data Prospect { dyes: List<Dye>, reason: Reason }
+pub data Prospect { dyes: List<Dye>, reason: Reason } where reason is not :unknown | :unticked
 
 // What's worked out once for an article, whichever rows are ticked.
 pub data Survey {
@@ -67,6 +67,19 @@ fn prospect_of(passing: [Dye], site: Site) -> Prospect {
 }
 
 pub fn Repair.new(survey: Survey, unticked: Set<Shift>) -> Repair {
+  claim identical(result.after, Audit.of(result.source, survey.settings))
+  claim result.after.rows.size == survey.before.rows.size == result.fixes.size
+  claim every run, row in survey.before.rows {
+    came_out(row, result.after.rows[run], result.fixes[run], survey.settings.site)
+  }
+
+  claim every run, row in survey.before.rows {
+    if result.fixes[run] is some(fix) {
+      fix.shift.from == Names(row.run.ink(), survey.settings.site)
+        and fix.is_ticked == not unticked.has(fix.shift)
+    }
+  }
+
   before = survey.before.rows
   var prospects = survey.prospects, reach = 0
   loop {
@@ -77,7 +90,7 @@ pub fn Repair.new(survey: Survey, unticked: Set<Shift>) -> Repair {
     dyes = chosen.map(applied)
     source = rewrite.recolor(survey.source, placement.place(survey.outline, dyes))
     after = Audit.of(source, survey.settings)
-    strays = strays_in(before, after.rows, dyes, survey.settings.site)
+    strays = strays_in(before, after.rows, chosen, survey.settings.site)
     if strays.is_empty() and after.rows.size == before.size {
       return Repair { source, after, fixes: chosen, prospects }
     }
@@ -96,6 +109,30 @@ pub fn Repair.new(survey: Survey, unticked: Set<Shift>) -> Repair {
   }
 }
 
+// A run passes in its new colors if its fix is ticked, and otherwise is as it was.
+pub spec fn came_out(before: Row, after: Row, fix: Fix?, site: Site) -> Bool {
+  differs_only_in_color(before, after, site)
+    and if fix is some(it) and it.is_ticked {
+      passes_on_both(after) and Names(after.run.ink(), site) == it.shift.to
+    } else {
+      is_unchanged(before, after)
+    }
+}
+
+pub spec fn differs_only_in_color(before: Row, after: Row, site: Site) -> Bool {
+  after.run.text == before.run.text and after.run.font == before.run.font and every theme: Theme {
+    reading.behind(after.run, theme, site) == reading.behind(before.run, theme, site)
+  }
+}
+
+pub spec fn passes_on_both(row: Row) -> Bool {
+  row.light.status == :passes and row.dark.status == :passes
+}
+
+pub spec fn is_unchanged(before: Row, after: Row) -> Bool {
+  after.run.ink() == before.run.ink() and after.light == before.light and after.dark == before.dark
+}
+
 fn best_fix(row: Row, prospect: Prospect, unticked: Set<Shift>, site: Site) -> Fix? {
   best = try prospect.dyes.get(0)
   shift = Shift { from: Names(row.run.ink(), site), to: Names(best.ink, site) }
@@ -108,10 +145,14 @@ fn applied(fix: Fix?) -> Dye? {
 
 // The runs that didn't come out as intended. If one was lost or added, those after it are out of
 // step, so only the first is given.
-fn strays_in(before: [Row], after: [Row], dyes: [Dye?], site: Site) -> List<Int> {
+fn strays_in(before: [Row], after: [Row], chosen: [Fix?], site: Site) -> List<Int> {
+  claim if result.is_empty() and after.size == before.size {
+    every run, row in before { came_out(row, after[run], chosen[run], site) }
+  }
+
   var strays = List<Int>()
   for run, row in before {
-    if after.get(run) is some(now) and is_as_intended(row, now, dyes[run], site) { continue }
+    if after.get(run) is some(now) and is_as_intended(row, now, chosen[run], site) { continue }
     if after.size != before.size and after.get(run)?.run.text != row.run.text { return [run] }
 
     strays.push(run)
@@ -120,16 +161,19 @@ fn strays_in(before: [Row], after: [Row], dyes: [Dye?], site: Site) -> List<Int>
   strays
 }
 
-fn is_as_intended(before: Row, after: Row, given: read Dye?, site: Site) -> Bool {
+fn is_as_intended(before: Row, after: Row, fix: read Fix?, site: Site) -> Bool {
+  claim result == came_out(before, after, fix, site)
+
   (was, now) = (before.run, after.run)
   if now.text != was.text or now.font != was.font { return false }
   for theme in Theme.all {
     if reading.backdrop(now, theme, site) != reading.backdrop(was, theme, site) { return false }
   }
 
-  match given {
-    some(new) =>
-      now.ink() == new.ink and after.light.status == :passes and after.dark.status == :passes
-    none => now.ink() == was.ink() and after.light == before.light and after.dark == before.dark
+  if fix is some(it) and it.is_ticked {
+    passes = after.light.status == :passes and after.dark.status == :passes
+    return passes and Names(now.ink(), site) == it.shift.to
   }
+
+  now.ink() == was.ink() and after.light == before.light and after.dark == before.dark
 }

@@ -57,8 +57,8 @@ fn passes(run: Run, color: Ink, themes: [Theme], chosen: Settings) -> Bool {
   themes.all(theme => reads(run, color, theme, chosen).status == :passes)
 }
 
-fn nearest(run: Run, color: Paint, themes: [Theme], chosen: Settings) -> Ink? {
-  :paint(try nearby.all_shades(color).first_where(it => passes(run, :paint(it), themes, chosen)))
+fn nearest(run: Run, color: Paint, themes: [Theme], chosen: Settings) -> Paint? {
+  nearby.all_shades(color).first_where(it => passes(run, :paint(it), themes, chosen))
 }
 
 fn model_fix(row: Row, is_link: Bool, chosen: Settings) -> Ink? {
@@ -77,10 +77,11 @@ fn model_fix(row: Row, is_link: Bool, chosen: Settings) -> Ink? {
   if (is_link or is_gray) and passes(run, own, Theme.all, chosen) { return own }
 
   start = if row.dark.status == :passes { dark } else { light }
-  if nearest(run, start, Theme.all, chosen) is some(shade) { return shade }
+  if nearest(run, start, Theme.all, chosen) is some(shade) { return :paint(shade) }
   if not chosen.site.sets_color_scheme { return none }
 
-  :pair(try nearest(run, light, [:light], chosen), try nearest(run, dark, [:dark], chosen))
+  on_light = try nearest(run, light, [:light], chosen)
+  :pair(:paint(on_light), :paint(try nearest(run, dark, [:dark], chosen)))
 }
 
 // Nothing has more contrast than black or white.
