@@ -56,6 +56,8 @@ type FontSize = points(F64) | times_parent(F64) | unknown
 fn FontSize.points_within(self, parent: Font) -> F64? {
   exact = match self {
     :points(points) => points
+    // A size can overflow, and zero times infinity isn't a number.
+    :times_parent(factor) if factor == 0.0 and parent.points is not none => 0.0
     :times_parent(factor) => factor * (try parent.points)
     :unknown => return none
   }

@@ -138,3 +138,8 @@ test "a fix that would change another run is given up, and those far from it are
   expect rows(plan) == ["1 #000000 to the site's", "1 #000003 to #5d6678"]
   expect totals(plan) == "Clears 2, leaves 0"
 }
+
+test "a size that overflows doesn't stop the plan" {
+  plan = plan_for(`<p style="font-size:1e308em;color:#000">a<b style="font-size:0em">b`)
+  expect totals(plan) == "Clears 1, leaves 0"
+}
