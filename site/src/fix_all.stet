@@ -44,7 +44,7 @@ view PlanDialog(on.close) {
       if @shown.steps.is_empty() {
         <p class="empty">"There's no text here that Fix all can recolor."</p>
       } else {
-        <ul class="steps" aria-label="Color changes">
+        <ul class="steps" tabindex="0" aria-label="Color changes">
           for step in @shown.steps row_height 150 {
             <li class="step"><StepCard step={step} on.tick={tick(step.shift, value)}/></li>
           }

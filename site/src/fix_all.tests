@@ -88,7 +88,7 @@ test "the plan works by keyboard" {
   tab.press("escape")
   expect tab.count(css("dialog")) == 0 and tab.is_focused("Fix all")
 
-  for key in ["enter", "tab", "space"] { tab.press(key) }
+  for key in ["enter", "tab", "tab", "space"] { tab.press(key) }
   expect totals(tab) == ["Clears 1, leaves 1", "unticked: 1"]
   for key in ["tab", "tab", "enter"] { tab.press(key) }
   expect source_in(tab) == late_and_done.replace(":#c00000", ": light-dark(#c00000, #ec4334)")
@@ -120,4 +120,17 @@ test "no shortcut or paste changes the article behind the plan" {
 
 test "there's nothing to fix in an article with no findings" {
   expect open_with("<p>Plain").is_disabled("Fix all")
+}
+
+test "Tab reaches the rows of a long plan that weren't drawn at first" {
+  set_time_limit(120s)
+  tab = open_with(
+    List.filled_by(40, level => "<p style='color:rgb({level},{level},{level})'>a").join("")
+  )
+  tab.click("Fix all")
+  expect tab.is_focused(css(".steps"))
+  for _ in 0..40 { tab.press("tab") }
+  tab.press("space")
+  tab.click("Apply")
+  expect source_in(tab) == "<p>a".repeat(39) + "<p style='color:rgb(39,39,39)'>a"
 }
