@@ -8,6 +8,7 @@ A web page that finds the hard-to-read text in a pasted article, on a site's lig
 2. Choose the **targets** (WCAG's AA, AAA or your own), and match **Site themes** to your intranet.
 3. A wavy underline is below its target, and a dotted one is unknown. **Click any text** to fan out the layers behind it. N and P step through the findings, and **All runs** lists every result.
 4. **Open a group** of findings to see the edits that would help, each with what it clears, adds and worsens. Apply one, or edit the HTML yourself, and then **Copy HTML**. Undo takes a change back.
+5. Or press **Fix all**, look over its plan, and apply it to the whole article at once.
 
 The settings are kept in the browser. The article is kept until its tab closes, and the page warns if it's too large to store.
 
@@ -22,7 +23,7 @@ The proofs begin with an article's runs, and end with the values that the views 
 
 | Rule | Proved | Only tested |
 |-|-|-|
-| Translucent backgrounds are blended in nesting order. | A run's background is the page of the theme that was asked for, with the run's layers applied from the outermost in. Its text is its innermost color, or the theme's, over that. The fan has a step for each layer, in order, and the last is that same background. | The arithmetic of one blend, which is compared with a separate model. The fan's earlier colors, and what it calls covered. |
+| Translucent backgrounds are blended in nesting order. | A run's background is the page of the theme that was asked for, with the run's layers applied from the outermost in. Its text is its innermost color, or the theme's, over that. A pair counts as its half for that theme. The fan has a step for each layer, in order, and the last is that same background. | The arithmetic of one blend, which is compared with a separate model. The fan's earlier colors, and what it calls covered. |
 | A ratio just below the target never passes through rounding. | A run's ratio is WCAG's, from the luminance of those two colors. It passes exactly when that reaches the target. The ratio that's shown is cut to two places, and is always on the same side of the target. | Luminance, which is in double precision, and that no alpha or blend is rounded to 8 bits. That a ratio is from 1 to 21 is checked on every call. |
 | Text over a background that can't be evaluated is unknown. | A blend is unknown exactly when it has an effect such as a filter, or an unreadable layer that nothing opaque covers. A run is unknown exactly when its text's color or its background is. | Recognizing which styles can't be evaluated. |
 | Text never passes on a background that it may have left by a float, a height or a move. | | All of it, against a model of the rule and against Chromium. |
@@ -31,12 +32,17 @@ The proofs begin with an article's runs, and end with the values that the views 
 | Findings are grouped by one declaration. | Each finding is in exactly one group, and has its run's status. All in a group have one cause and one status, and no other group has both. | Telling whether two declarations are the same, and the groups' order. |
 | A cause is to blame. | It's a declaration that its run has, and is one of the suspects that are described below. The site's own colors are blamed only if there's no suspect. | Counting how many findings share each suspect, and breaking ties. That leaving a declaration out is like deleting it from the HTML. |
 | An edit does what it says. | An offered edit's three counts are those of the very HTML that it applies, against the results that it was given. It clears at least one finding, and keeps every run's text. If it "adds none", every run that passed still passes. If it worsens none either, no finding that remains shows a lower ratio. Edits are listed by the fewest added and worsened together, and then by the most cleared. | That any edit is found, that it's the change that its button names, and that it leaves other tags and declarations alone. That the page passes in its current results, and the words and color that it gives the counts. |
+| After Fix all, each run passes on both themes, or is as it was. | The article has the same runs, with the same text, fonts and backgrounds. Each passes on both themes, or has the text color and results that it had. This is checked on every call, by reading the new HTML again, and a fix that breaks it is given up. | That the rest of the HTML stays, that a `<span>` is added only where it's needed, and that a color which can't be evaluated is still the same one. |
+| The plan is true of the HTML that Apply puts in. | A row's runs had its old colors. If it's ticked they have its new ones and pass, and no other run changes. No two rows have the same colors, and they're in order. The findings that it clears and leaves are those of that HTML. | Each row's pictures, the adding up by reason, and that Apply puts in that HTML. |
+| A run stays below its target only for the reason given. | A finding is left as unknown exactly when it's unknown, and as unticked only if it's in an unticked row. | The other reasons, that any run is fixed at all, and that it gets the first fix that passes. These are compared with a model. |
 | Runs below their target are underlined. | | All of it. |
 
 Page tests read back what's shown, and these scripts run the built page in Chromium:
 
 - **test/underlines.py** reads each kind of underline, and checks in the pixels that it has a contrast of 3:1 on light, dark and midtone backgrounds.
 - **test/large_articles.py** checks that an embedded picture doesn't slow down the runs that lie on it.
+- **test/fixes_all.py** applies Fix all to fixed and random articles, with and without the site's `color-scheme`, and has Chromium draw them before and after. A run's color may only change if it then passes, and its text, font and background may not.
+- **test/large_plans.py** checks that a plan for 3,000 runs opens within a few seconds, even if each has its own color.
 - **test/never_misleads.py** tries every CSS property that Chromium has, with a few values each, and some 130 elements. The page may say unknown, but any color or size that it gives has to be what's drawn.
 - **test/leaves_its_box.py** tries some 2,400 ways to write a float, a height or a move, and to hold a float in. Text that isn't unknown has to be drawn on the background that it's judged on.
 - **test/agrees_with_chromium.py** has Chromium draw 100 random, badly nested articles and some 50 fixed ones, on both themes. It compares the runs, their fonts, their colors (to 3/255 a channel) and their verdicts with the page's, and shrinks any article that differs. After changing how HTML is read, try more seeds: `stet build --dev && test/agrees_with_chromium.py 1000 2000` takes about five minutes.
@@ -91,6 +97,19 @@ The shades are the color itself, then those that "Change it to" tries, and then 
 
 The plan comes first. It has a row for the runs that go from the same text colors to the same text colors, and an unticked row's runs keep theirs. It counts the findings that Apply clears, and those that it leaves by reason. Apply is one step of Undo.
 
+- **The last shades end in solid white and black,** even for a translucent color. So "no color passes" means that none at all does, on one theme at least.
+- **A run that's below its target on one theme and unknown on the other** is fixed if a color can pass on both.
+- **Changed tags are written out again** with double quotes, as for an edit. A pair on a `<font>` goes in its `style`. A `<mark>` that should show the site's color gets `color: inherit`.
+- **Bullets, borders, icons and hidden text** aren't runs, and follow the text color of their element. A `currentcolor` background keeps its color.
+- **Other text prevents a color's removal** if it couldn't be given that color back. The run then gets a shade or a pair, or "needs a pair". That happens around:
+  - text whose color can't be evaluated, or may be worked out from its parent's, as with `color-mix()` of `currentcolor`, `all`, or a `var()` with no fallback color.
+  - text that's nested over 250 deep.
+  - text that would have to be wrapped, and can't be.
+- **Some markup can't be fixed,** and the plan counts it under a sixth reason, "markup that can't be fixed", or as "needs a pair" if no one shade would do:
+  - A run that needs a `<span>` can't have one in a `<textarea>`, `<xmp>`, `<select>`, SVG, MathML or the like, or if it's nested 249 deep. Nor can it if it has a stray tag in the middle, is joined from pieces outside a table's cells, or begins a `<pre>` with a line break.
+  - A browser reopens at most three unclosed tags that are alike. If recoloring one would change another run's size or background that way, the nearest fixes are given up until it doesn't.
+- **Unticking a row** can give another run its next fix, in the rare case where the unticked text prevents a removal. The plan shows that too.
+
 ## The code
 
 It's all in site/src. The rules have no vars or views:
@@ -98,12 +117,14 @@ It's all in site/src. The rules have no vars or views:
 - `tree`, `css`, `declarations`, `ink`, `font`, `obstacles`, `scheme`, `geometry`, `style`, `overlays`, `floats`, `exits` and `article` turn HTML into runs.
 - `paint`, `blend`, `contrast`, `reading` and `audit` measure and count them.
 - `trace`, `blame` and `groups` explain the findings, and `nearby`, `rewrite` and `remedies` mend them.
+- `dye` and `fixes` choose Fix all's colors, `outline` and `placement` choose its tags, `repair` checks the result, and `plan` describes it.
 
 `desk` has the state, and `app` puts the views together.
 
 It uses Stet's look, icons, data_table, code_view, undo, dialog, tabs, menus, toasts, tooltips and shortcuts. These parts might have fitted, and were left:
 
 - **panes:** the two previews keep equal widths so that their lines match, and the whole page becomes one scrolling column on a phone.
+- **data_table, for the plan:** its rows are cards in a fixed order that start ticked, and the ticks decide what the rows are.
 - **tree_view:** the findings have only two levels, and an open group holds its edits as well as rows.
 - **diff_view:** an edit is one declaration, which its button names and the HTML tab marks.
 - **uploads:** articles arrive by pasting, and nothing is sent anywhere.
