@@ -33,7 +33,7 @@ The proofs begin with an article's runs, and end with the values that the views 
 | A cause is to blame. | It's a declaration that its run has, and is one of the suspects that are described below. The site's own colors are blamed only if there's no suspect. | Counting how many findings share each suspect, and breaking ties. That leaving a declaration out is like deleting it from the HTML. |
 | An edit does what it says. | An offered edit's three counts are those of the very HTML that it applies, against the results that it was given. It clears at least one finding, and keeps every run's text. If it "adds none", every run that passed still passes. If it worsens none either, no finding that remains shows a lower ratio. Edits are listed by the fewest added and worsened together, and then by the most cleared. | That any edit is found, that it's the change that its button names, and that it leaves other tags and declarations alone. That the page passes in its current results, and the words and color that it gives the counts. |
 | After Fix all, each run passes on both themes, or is as it was. | The article has the same runs, with the same text, fonts and backgrounds. Each passes on both themes, or has the text color and results that it had. This is checked on every call, by reading the new HTML again, and a fix that breaks it is given up. | That the rest of the HTML stays, that a `<span>` is added only where it's needed, and that a color which can't be evaluated is still the same one. |
-| The plan is true of the HTML that Apply puts in. | A row's runs had its old colors. If it's ticked they have its new ones and pass, and no other run changes. No two rows have the same colors, and they're in order. The findings that it clears and leaves are those of that HTML. | Each row's pictures, the adding up by reason, and that Apply puts in that HTML. |
+| The plan is true of the HTML that Apply puts in. | A row's runs had its old colors. If it's ticked they have its new ones and pass, and no other run changes. No two rows have the same colors, and they're in order. The findings that it clears and leaves are those of that HTML. | Naming the colors, each row's pictures, the adding up by reason, that the page passes in its current results, and that Apply puts in that HTML. |
 | A run stays below its target only for the reason given. | A finding is left as unknown exactly when it's unknown, and as unticked only if it's in an unticked row. | The other reasons, that any run is fixed at all, and that it gets the first fix that passes. These are compared with a model. |
 | Runs below their target are underlined. | | All of it. |
 

@@ -46,7 +46,7 @@ def main():
             print(f"For {name}: {pasting:.1f} s to paste, {opening:.1f} to open, {ticking:.1f} to tick.")
 
             # The time to paste stands for the speed of the machine.
-            if opening > 3 + 2 * pasting:
+            if opening > 1 + 6 * pasting:
                 sys.exit("That's too slow.")
 
 
