@@ -9,6 +9,7 @@ A web page that finds the hard-to-read text in a pasted article, on a site's lig
 3. A wavy underline is below its target, and a dotted one is unknown. **Click any text** to fan out the layers behind it. N and P step through the findings, and **All runs** lists every result.
 4. **Open a group** of findings to see the edits that would help, each with what it clears, adds and worsens. Apply one, or edit the HTML yourself, and then **Copy HTML**. Undo takes a change back.
 5. Or press **Fix all**, look over its plan, and apply it to the whole article at once.
+6. To send the article back to its author, **Copy report** copies its findings as a short message.
 
 The settings are kept in the browser. The article is kept until its tab closes, and the page warns if it's too large to store.
 
@@ -109,6 +110,26 @@ The plan comes first. It has a row for the runs that go from the same text color
   - A run that needs a `<span>` can't have one in a `<textarea>`, `<xmp>`, `<select>`, SVG, MathML or the like, or if it's nested 249 deep. Nor can it if it has a stray tag in the middle, is joined from pieces outside a table's cells, or begins a `<pre>` with a line break.
   - A browser reopens at most three unclosed tags that are alike. If recoloring one would change another run's size or background that way, the nearest fixes are given up until it doesn't.
 - **Unticking a row** can give another run its next fix, in the rare case where the unticked text prevents a removal. The plan shows that too.
+
+## The report
+
+Copy report copies plain text, and says whether that worked. It's disabled while there's no text to check, and changes neither the article nor what Undo would do.
+
+    Contrast report: 3 findings in 2 groups.
+
+    color: #7030a0
+    - Dark theme: "Plan" is 2.2:1, and needs 3.0:1.
+
+    background: url(a.png)
+    - Light theme: "Welcome" has to be checked by eye.
+    - Dark theme: "Welcome" has to be checked by eye.
+
+Its counts, groups and order are the page's, and if there's nothing to list it says `Contrast report: no findings.` A group gives its first five findings, and counts the rest as in `- And 2 more.` A run of over eight words is given by its first eight and `…`. If the article has a style sheet, the report ends with a blank line and `The article's style sheet wasn't checked.` No line break follows the last line.
+
+- **A ratio is cut to one place, and a target is rounded up to one,** so that no finding seems to meet its target. 4.47 against 4.5 "is 4.4:1, and needs 4.5:1", and 4.54 against your own 4.55 "is 4.5:1, and needs 4.6:1". The page keeps two places.
+- **Any of Unicode's spaces and line breaks separates words,** including the no-break spaces that Word leaves.
+- **A title is put on one line,** as the page shows it, even if its declaration was written on several.
+- **Counts have commas from 1,000 on,** as in the page's total.
 
 ## The code
 
