@@ -2,6 +2,7 @@
 import ./paint { Rgb }
 
 pub type Hundredths = Decimal(2)
+pub type Tenths = Decimal(1)
 
 // A contrast ratio as it's shown, or as it's asked for.
 pub type Ratio = Hundredths where 1.00 <= it <= 21.00, "Enter a ratio from 1 to 21."
@@ -40,6 +41,18 @@ pub fn round_down(exact: ExactRatio) -> Ratio {
   // Multiplying rounds too, so `floor` alone could land on the wrong side.
   nearest = (exact * 100.0).round().to_int_clamped(100, 2100)
   Hundredths.units(if F64(nearest) / 100.0 <= exact { nearest } else { nearest - 1 })
+}
+
+// A ratio and its target, to one place. The ratio is cut and the target is rounded up, since 4.54
+// against 4.55 would otherwise be 4.5 against 4.5.
+pub fn in_tenths(ratio: Ratio, target: Ratio) -> (Tenths, Tenths) {
+  claim result.0.units * 10 <= ratio.units < (result.0.units + 1) * 10
+  claim (result.1.units - 1) * 10 < target.units <= result.1.units * 10
+
+  // Nobody is told that a ratio which falls short is as much as it needs.
+  claim if ratio < target { result.0 < result.1 }
+
+  (Tenths.units(ratio.units / 10), Tenths.units(target.units.ceil_div(10)))
 }
 
 // `exact` is none if the contrast couldn't be measured.

@@ -23,6 +23,11 @@ test "a ratio that's exactly the target passes" {
   }
 }
 
+expect in_tenths(4.49, 4.50) == (4.4, 4.5)
+expect in_tenths(4.54, 4.55) == (4.5, 4.6)
+expect in_tenths(4.50, 4.51) == (4.5, 4.6)
+expect in_tenths(1.00, 21.00) == (1.0, 21.0)
+
 test "the ratio agrees with Stet's own" (first: (u8, u8, u8), second: (u8, u8, u8)) {
   (a, b) = (colors.rgb(first.0, first.1, first.2), colors.rgb(second.0, second.1, second.2))
   expect (between(Rgb(a), Rgb(b)) - palette.contrast(a, b)).abs() < 0.001
