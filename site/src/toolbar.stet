@@ -4,6 +4,7 @@ import widgets/tabs
 import widgets/toasts
 import ./desk { Pane }
 import ./keys { KeyHelp }
+import ./report
 
 action copy_source() {
   skip if running
@@ -12,6 +13,17 @@ action copy_source() {
     toasts.show("The HTML is copied.", kind: :success)
   } else {
     toasts.show("This browser wouldn't copy it. Select it in the HTML tab instead.", kind: :error)
+  }
+}
+
+action copy_report() {
+  // The findings may have changed while the browser was slow to answer an earlier press.
+  restart if running
+
+  if await Clipboard.write(report.of(desk.grouped, desk.results, desk.content.has_style_sheet)) {
+    toasts.show("The report is copied.", kind: :success)
+  } else {
+    toasts.show("This browser wouldn't copy the report.", kind: :error)
   }
 }
 
@@ -59,6 +71,15 @@ pub view Toolbar() {
       >
         <Icon name={icons.clipboard_copy}/>
         <span class="wide-only">"Copy HTML"</span>
+      </button>
+      <button
+        class="ghost"
+        aria-label="Copy report"
+        disabled={desk.content.runs.is_empty()}
+        on.click={copy_report()}
+      >
+        <Icon name={icons.message_square_text}/>
+        <span class="wide-only">"Copy report"</span>
       </button>
     </div>
   </div>
