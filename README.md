@@ -36,6 +36,9 @@ The proofs begin with an article's runs, and end with the values that the views 
 | After Fix all, each run passes on both themes, or is as it was. | The article has the same runs, with the same text, fonts and backgrounds. Each passes on both themes, or has the text color and results that it had. This is checked on every call, by reading the new HTML again, and a fix that breaks it is given up. | That the rest of the HTML stays, that a `<span>` is added only where it's needed, and that a color which can't be evaluated is still the same one. |
 | The plan is true of the HTML that Apply puts in. | A row's runs had its old colors. If it's ticked they have its new ones and pass, and no other run changes. No two rows have the same colors, and they're in order. The findings that it clears and leaves are those of that HTML. | Naming the colors, each row's pictures, the adding up by reason, that the page passes in its current results, and that Apply puts in that HTML. |
 | A run stays below its target only for the reason given. | A finding is left as unknown exactly when it's unknown, and as unticked only if it's in an unticked row. | The other reasons, that any run is fixed at all, and that it gets the first fix that passes. These are compared with a model. |
+| The report's groups and counts are the page's. | It has one paragraph for each group that it's given, in order. That has a line for each of the first five findings, and then counts the rest. | That the page passes in its current groups, and that the paragraphs reach the clipboard. Adding up the first line, which the page's own total shares. The titles, each line's theme and words, and the last line about a style sheet. |
+| No finding in the report seems to meet its target. | A finding that's below its target gives its ratio cut to one place and its target rounded up to one, and the first is always less. An unknown one is to be checked by eye. | |
+| Copying a report changes neither the article nor Undo. | | All of it. |
 | Runs below their target are underlined. | | All of it. |
 
 Page tests read back what's shown, and these scripts run the built page in Chromium:
@@ -44,6 +47,7 @@ Page tests read back what's shown, and these scripts run the built page in Chrom
 - **test/large_articles.py** checks that an embedded picture doesn't slow down the runs that lie on it.
 - **test/fixes_all.py** applies Fix all to fixed and random articles, with and without the site's `color-scheme`, and has Chromium draw them before and after. A run's color may only change if it then passes, and its text, font and background may not.
 - **test/large_plans.py** checks that a plan for 3,000 runs opens within a few seconds, even if each has its own color.
+- **test/copies_report.py** reads a report back from the clipboard, and compares it with one that's made from what the page shows. It also copies one of 3,000 groups, and has the browser refuse one.
 - **test/never_misleads.py** tries every CSS property that Chromium has, with a few values each, and some 130 elements. The page may say unknown, but any color or size that it gives has to be what's drawn.
 - **test/leaves_its_box.py** tries some 2,400 ways to write a float, a height or a move, and to hold a float in. Text that isn't unknown has to be drawn on the background that it's judged on.
 - **test/agrees_with_chromium.py** has Chromium draw 100 random, badly nested articles and some 50 fixed ones, on both themes. It compares the runs, their fonts, their colors (to 3/255 a channel) and their verdicts with the page's, and shrinks any article that differs. After changing how HTML is read, try more seeds: `stet build --dev && test/agrees_with_chromium.py 1000 2000` takes about five minutes.
@@ -139,6 +143,7 @@ It's all in site/src. The rules have no vars or views:
 - `paint`, `blend`, `contrast`, `reading` and `audit` measure and count them.
 - `trace`, `blame` and `groups` explain the findings, and `nearby`, `rewrite` and `remedies` mend them.
 - `dye` and `fixes` choose Fix all's colors, `outline` and `placement` choose its tags, `repair` checks the result, and `plan` describes it.
+- `report` writes the findings out for the author.
 
 `desk` has the state, and `app` puts the views together.
 
