@@ -20,24 +20,30 @@ The settings are kept in the browser. The article is kept until its tab closes, 
 
 ## The rules
 
-The proofs begin with an article's runs, and end with the values that the views are given. **Reading the HTML and CSS is only tested, and so is all that's drawn.** No proof says that a call returns without a panic.
+A *run* is the visible text between two tags, and its *layers* are the backgrounds and effects around it. A *finding* is a run that doesn't pass on one theme.
+
+These gaps apply to every rule:
+
+- **Reading the HTML and CSS is only tested.** The proofs are about the runs as this page reads them, which a browser may draw differently. The page leaves out style sheets, layout, bullets and icons, so an edit or Fix all can make those worse without saying so.
+- **The screen and its buttons are only tested.** That covers all that's drawn, that each button works from the current article and settings, and that it applies or copies what was worked out.
+- No proof says that the page never stops with an error.
 
 | Rule | Proved | Only tested |
 |-|-|-|
-| Translucent backgrounds are blended in nesting order. | A run's background is the page of the theme that was asked for, with the run's layers applied from the outermost in. Its text is its innermost color, or the theme's, over that. A pair counts as its half for that theme. The fan has a step for each layer, in order, and the last is that same background. | The arithmetic of one blend, which is compared with a separate model. The fan's earlier colors, and what it calls covered. |
-| A ratio just below the target never passes through rounding. | A run's ratio is WCAG's, from the luminance of those two colors. It passes exactly when that reaches the target. The ratio that's shown is cut to two places, and is always on the same side of the target. | Luminance, which is in double precision, and that no alpha or blend is rounded to 8 bits. That a ratio is from 1 to 21 is checked on every call. |
-| Text over a background that can't be evaluated is unknown. | A blend is unknown exactly when it has an effect such as a filter, or an unreadable layer that nothing opaque covers. A run is unknown exactly when its text's color or its background is. | Recognizing which styles can't be evaluated. |
-| Text never passes on a background that it may have left by a float, a height or a move. | | All of it, against a model of the rule and against Chromium. |
+| Translucent backgrounds are blended in nesting order. | A run's background is its theme's page, with its layers applied from the outermost in. Its text is its innermost color, or the theme's, over that. A `light-dark()` pair counts as its half for that theme. The fan that a click opens has a step for each layer, in order, and the last is that same background. | The arithmetic of one blend, which is compared with a separate model. The fan's earlier colors, and what it calls covered. |
+| A ratio just below the target never passes through rounding. | A run's ratio is WCAG's, from the luminance of its text and its background. It passes exactly when that reaches the target. The ratio that's shown is cut to two places, and is always on the same side of the target. | Luminance, which is in double precision, and that no alpha or blend is rounded to 8 bits. That a ratio is from 1 to 21 is checked on every call. |
+| Text over a background that can't be evaluated is unknown. | A run is unknown exactly when its text's color or its background is. A background is unknown exactly when it has an effect such as a filter, or when an unreadable layer, such as a picture, still shows through. | Recognizing which styles can't be evaluated. |
+| Text never passes on a background that it may have left by a float, a height or a move. | | All of it, against a model of the rule and against Chromium. Text that overflows a narrow box, or lands on a neighbor's background, can still pass. |
 | Large text has its own target. | A run's target is the one for its own font. The large one applies from 18pt, or from 14pt if bold. Text of unknown size is held to at least both targets. | Working out sizes and weights. |
 | Each run is counted once per theme. | Each theme's three counts are right, and add up to the number of runs. A run that doesn't pass is one finding for that theme. | Cutting the HTML into runs. |
 | Findings are grouped by one declaration. | Each finding is in exactly one group, and has its run's status. All in a group have one cause and one status, and no other group has both. | Telling whether two declarations are the same, and the groups' order. |
-| A cause is to blame. | It's a declaration that its run has, and is one of the suspects that are described below. The site's own colors are blamed only if there's no suspect. | Counting how many findings share each suspect, and breaking ties. That leaving a declaration out is like deleting it from the HTML. |
-| An edit does what it says. | An offered edit's three counts are those of the very HTML that it applies, against the results that it was given. It clears at least one finding, and keeps every run's text. If it "adds none", every run that passed still passes. If it worsens none either, no finding that remains shows a lower ratio. Edits are listed by the fewest added and worsened together, and then by the most cleared. | That any edit is found, that it's the change that its button names, and that it leaves other tags and declarations alone. That the page passes in its current results, and the words and color that it gives the counts. |
-| After Fix all, each run passes on both themes, or is as it was. | The article has the same runs, with the same text, fonts and backgrounds. Each passes on both themes, or has the text color and results that it had. This is checked on every call, by reading the new HTML again, and a fix that breaks it is given up. | That the rest of the HTML stays, that a `<span>` is added only where it's needed, and that a color which can't be evaluated is still the same one. |
-| The plan is true of the HTML that Apply puts in. | A row's runs had its old colors. If it's ticked they have its new ones and pass, and no other run changes. No two rows have the same colors, and they're in order. The findings that it clears and leaves are those of that HTML. | Naming the colors, each row's pictures, the adding up by reason, that the page passes in its current results, and that Apply puts in that HTML. |
-| A run stays below its target only for the reason given. | A finding is left as unknown exactly when it's unknown, and as unticked only if it's in an unticked row. | The other reasons, that any run is fixed at all, and that it gets the first fix that passes. These are compared with a model. |
-| The report's groups and counts are the page's. | It has one paragraph for each group that it's given, in order. That has a line for each of the first five findings, and then counts the rest. | That the page passes in its current groups, and that the paragraphs reach the clipboard. Adding up the first line, which the page's own total shares. The titles, each line's theme and words, and the last line about a style sheet. |
-| No finding in the report seems to meet its target. | A finding that's below its target gives its ratio cut to one place and its target rounded up to one, and the first is always less. An unknown one is to be checked by eye. | |
+| A finding's cause is to blame for it. | It's a declaration that its run has, and is one of the *suspects* that "A finding's cause" describes below. The site's own colors are blamed only if there's no suspect. | That it's the suspect which the most findings share, and how ties are broken. That leaving a declaration out is like deleting it from the HTML. |
+| An edit does what it says. | What an edit says it clears, adds and worsens is true of its edited HTML. It clears at least one finding, and keeps every run's text. If it "adds none", every run that passed still passes. If it worsens none either, no finding that remains shows a lower ratio. Edits are listed by the fewest added and worsened together, and then by the most cleared. | That any edit is found, that it's the change that its button names, and that it leaves other tags and declarations alone. The words and color that it gives the counts. |
+| After Fix all, each run passes on both themes, or is as it was. | The article has the same runs, with the same text, fonts and backgrounds. Each passes on both themes, or has the text color and results that it had. This is checked on every call, by reading the new HTML again, and a fix that breaks it is given up. | That the rest of the HTML stays, that a `<span>` is added only where it's needed, and that an unknown color, background or size is still the same one. |
+| The plan is true of the HTML that Apply puts in. | Each row's runs start in its old colors. If it's ticked they end in its new ones and pass, and no other run changes. That's checked on every call too. No two rows make the same change, and the row with the most runs comes first. The findings that the plan clears and leaves are those of the new HTML. | Naming the colors, each row's samples, and the totals for each reason. |
+| A run stays below its target only for the reason given. | Of the findings that it leaves, the plan calls one "unknown" exactly when it is, and "unticked" only if it's in an unticked row. | The other reasons, that any run is fixed at all, and that it gets the first fix that passes. These are compared with a model. |
+| The report's groups and counts are the page's. | It has one paragraph for each group, in order. Each has a line for each of the group's first five findings, and then counts the rest. | Joining the paragraphs. Adding up the first line, which the page's own total shares. The titles, each line's theme and words, and the last line about a style sheet. |
+| No finding in the report seems to meet its target. | A finding's ratio is cut to one place and its target is rounded up to one, and the ratio is always the lower. An unknown finding says to check it by eye. | |
 | Copying a report changes neither the article nor Undo. | | All of it. |
 | Runs below their target are underlined. | | All of it. |
 
@@ -62,7 +68,7 @@ Page tests read back what's shown, and these scripts run the built page in Chrom
 - **A system color is unknown wherever the article's own `color-scheme` names `dark`,** in a style or in a `<meta>`. That covers one that's inherited there, `color: initial` and a `<dialog>`'s defaults. Other colors are unaffected, and a link keeps the site's.
 - **The site names a font for `<code>`,** so its sizes are the usual ones.
 - **The site drops `<html>` and `<body>` tags** with all their attributes, so an article is read as if they weren't there. Their contents are checked, and Copy HTML keeps the tags as written.
-- A **run** is the visible text between two tags. Hidden and blank text isn't counted.
+- **Hidden and blank text** isn't counted as a run.
 - **A color is taken to 8 bits a channel,** as Chromium draws it, so `hsl(0, 0%, 35%)` is `#595959`. Alphas and blends aren't rounded.
 - **Inline styles are read,** with old attributes such as `bgcolor` and `<font>`, and the defaults of tags such as `<a>` and `<mark>`. Style sheets and classes aren't, and an article that has a sheet gets a warning. A value that isn't CSS is ignored, as in a browser.
 - **Unknown** covers pictures, gradients, `var()` and `calc()` in colors, most system colors, filters, blend modes, masks, inset shadows, filled border images, `all`, a rare or looked-up `display`, SVG text, and backgrounds that depend on the layout: positioned text, a table's columns, a table that's only partly visible, and a highlight around a box of several lines, or around text of over twice its size.
