@@ -1,3 +1,5 @@
+import ./helpers { verdicts }
+
 fn runs(source: Str) -> List<Run> { read(source, 16).runs }
 
 fn texts(source: Str) -> List<Text> { runs(source).map(run => run.words()) }
@@ -178,3 +180,25 @@ test "an article reads as it would without its html and body tags" (
 
   expect read(framed, 16) == read(bare, 16)
 }
+
+const plain = "Passes, 15.79:1 / Passes, 14.46:1"
+const white_on_page = "Below target, 1.00:1 / Passes, 17.75:1"
+
+test "a line break carries an unclosed tag around the table that follows it" {
+  title = `<p style="background:navy"><font color="white">Title</p>`
+  table = "<table><tr><td>Cell</td></tr></table>"
+  expect verdicts("{title}\n{table}") == ["Passes, 16.00:1 / Passes, 16.00:1", white_on_page]
+  expect verdicts(title + table) == ["Passes, 16.00:1 / Passes, 16.00:1", plain]
+}
+
+test "an unclosed tag goes around the next paragraph after a space, and otherwise inside it" {
+  (one, two) = (`<p><font color="#222">One</p>`, `<p style="color:#ccc">Two</p>`)
+  dark_gray = "Passes, 15.90:1 / Below target, 1.11:1"
+  for gap in ["\n", " "] {
+    expect verdicts(one + gap + two) == [dark_gray, "Below target, 1.60:1 / Passes, 11.05:1"]
+  }
+
+  for gap in ["", "<style></style>"] { expect verdicts(one + gap + two) == [dark_gray, dark_gray] }
+}
+
+expect texts(`<ruby>A<rp>(<rt style="color:#ccc">a<rp>)</ruby>`) == ["A", "a"]

@@ -143,3 +143,12 @@ test "a size that overflows doesn't stop the plan" {
   plan = plan_for(`<p style="font-size:1e308em;color:#000">a<b style="font-size:0em">b`)
   expect totals(plan) == "Clears 1, leaves 0"
 }
+
+test "a tag that a line break carries around a table isn't given a color" {
+  source = `<p style="background:yellow"><b>Note</p>` + "\n<table><tr><td>Cell</table>"
+  found = plan_for(source)
+  expect totals(found) == "Clears 1, leaves 0"
+  expect found.source == source.replace(`style="background`, `style="color: #1f2328; background`)
+  expect verdicts(found.source)
+    == ["Passes, 14.71:1 / Passes, 14.71:1", "Passes, 15.79:1 / Passes, 14.46:1"]
+}
