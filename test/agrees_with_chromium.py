@@ -88,8 +88,7 @@ def shrink(parts, differs):
 def main(first_seed=0, count=100):
     cases = {source: articles.from_pattern(source) for source in KEPT}
     cases |= {name: articles.from_pattern(source) for name, source in articles.SURVEYS.items()}
-    for seed in range(first_seed, first_seed + count):
-        cases[f"seed {seed}"] = articles.random_article(seed)
+    cases |= articles.random_articles(first_seed, count)
 
     counts, failures = collections.Counter(), 0
     with browser.start() as chromium:

@@ -26,6 +26,7 @@ KEPT = [
     "<p><font color=black>@" * 3 + "<p style=background:yellow><font color=black>@" * 5 + "<p>@",
     "<table style=color:#000>@<td bgcolor=yellow>@<td>@</table>",
     "<p style=-webkit-text-fill-color:#111;color:red>@<b style=background:#ff0>@",
+    *[f"<p style=background:yellow><b>@</p>{gap}<table><tr><td>@</table>" for gap in articles.GAPS],
 ]
 
 
@@ -75,7 +76,7 @@ def main(first_seed=0, count=20):
         for sets_scheme in [False, True]:
             page.call(plans.SET_SCHEME, sets_scheme)
             cases = [articles.from_pattern(source) for source in KEPT]
-            cases += map(articles.random_article, range(first_seed, first_seed + count))
+            cases += articles.random_articles(first_seed, count).values()
             for source in map("".join, cases):
                 if found := fault(page, reference, source, sets_scheme, counts):
                     failures += 1

@@ -36,6 +36,8 @@ table Markup | is_obstacle: Bool | html: Str {
   end_block  | false             | "</p></div><br>"
   end_inline | false             | "</b></font></a></mark><br>"
   end_table  | false             | "</table><br>"
+  new_line   | false             | "</p>\n<br>"
+  next_block | false             | "</p>\n<table>\n<td>a"
   pair       | true              | `<q style="color:light-dark(#999,#a00)">a`
   system     | true              | `<q style="background:window;color:linktext">a`
   scheme     | true              | `<div style="color-scheme:light">a`

@@ -29,6 +29,8 @@ STYLES = [
 
 ATTRIBUTES = 'href="#" color="green" color=00B050 size=5 size=2px size="-1" bgcolor=navy'.split()
 
+GAPS = [" ", "\n", "\r\n\t", "<style></style>", "<meta>", "<o:p></o:p>"]
+
 RARER_TAGS = """
   article section main aside nav address header footer figure figcaption hgroup ol menu pre summary
   form fieldset code tt nobr strike sub sup cite
@@ -92,3 +94,21 @@ def random_article(seed):
         else:
             parts.append(text(number))
     return parts
+
+
+def spaced(parts, seed):
+    """The same article, with something that shows nothing before about half of its tags."""
+    rng, result = random.Random(seed), []
+    for part in parts:
+        result += [rng.choice(GAPS), part] if part[0] == "<" and rng.random() < 0.5 else [part]
+    return result
+
+
+def random_articles(first_seed, count):
+    """Each seed's article by a name for it, and every third one spaced out too."""
+    articles = {}
+    for seed in range(first_seed, first_seed + count):
+        articles[f"seed {seed}"] = random_article(seed)
+        if seed % 3 == 0:
+            articles[f"seed {seed}, spaced"] = spaced(random_article(seed), seed)
+    return articles

@@ -40,7 +40,10 @@ DRAW = """(source, page, text, link, scheme = 'normal') => {
   const walker = document.createTreeWalker(document.body, NodeFilter.SHOW_TEXT)
   while (walker.nextNode()) {
     const node = walker.currentNode, style = getComputedStyle(node.parentElement)
-    const boxes = [0, 2].map(at => {
+    const first = node.data.search(/\\S/)
+    if (first < 0) continue
+
+    const boxes = [first, first + 2].map(at => {
       range.setStart(node, at)
       range.setEnd(node, at + 1)
       return range.getBoundingClientRect()
