@@ -69,6 +69,7 @@ Page tests read back what's shown, and these scripts run the built page in Chrom
 - **A system color is unknown wherever the article's own `color-scheme` names `dark`,** in a style or in a `<meta>`. That covers one that's inherited there, `color: initial` and a `<dialog>`'s defaults. Other colors are unaffected, and a link keeps the site's.
 - **The site names a font for `<code>`,** so its sizes are the usual ones.
 - **The site drops `<html>` and `<body>` tags** with all their attributes, so an article is read as if they weren't there. Their contents are checked, and Copy HTML keeps the tags as written.
+- **A tag such as `<b>` or `<font>` that's left open is reopened where a browser does it.** Even a space or a line break between two blocks does that, and the tag then goes around the next block, and not inside it.
 - **Hidden and blank text** isn't counted as a run.
 - **A color is taken to 8 bits a channel,** as Chromium draws it, so `hsl(0, 0%, 35%)` is `#595959`. Alphas and blends aren't rounded.
 - **Inline styles are read,** with old attributes such as `bgcolor` and `<font>`, and the defaults of tags such as `<a>` and `<mark>`. Style sheets and classes aren't, and an article that has a sheet gets a warning. A value that isn't CSS is ignored, as in a browser.
@@ -93,7 +94,8 @@ Page tests read back what's shown, and these scripts run the built page in Chrom
 - **Some rare markup is known to differ from Chromium,** and the comparison leaves it out:
   - Chromium draws a keyword size smaller in a plain `monospace` font, so that `x-large` is 20px and not 24px.
   - Text in a closed `<details>`, `<dialog>`, `<select>` or popover is checked, since it can be opened, and so is an `<object>`'s fallback. A popover's own default colors aren't known, and an `<input>`'s text isn't checked.
-  - A `background` whose words are all CSS is read even if their order is wrong, and `</form>` closes what's still open inside it.
+  - A `background` whose words are all CSS is read even if their order is wrong.
+  - A tag that's unclosed or out of place inside a `<template>`, a `<noscript>`, SVG or MathML can change how a browser reads what follows. So can a `</form>` in a table that its form didn't begin in.
   - A weight that has to be looked up, such as `revert`, is taken to be normal.
 - Once tags are nested 250 deep, the rest of the article is unknown.
 

@@ -40,17 +40,50 @@ pub fn holds_only_table_parts(name: Str) -> Bool {
   name is "table" | "thead" | "tbody" | "tfoot" | "tr"
 }
 
+// Anything else that's in a table but outside its cells goes before the table.
+pub fn may_stand_in_table(tag: Tag) -> Bool {
+  is_table_part(tag.name)
+    or tag.name is "script" | "style" | "template" | "form"
+    or is_hidden_field(tag)
+}
+
+pub fn is_hidden_field(tag: Tag) -> Bool {
+  tag.name == "input" and tag.get("type")?.lower_ascii() == "hidden"
+}
+
 // These go on into the next block if they're left open.
 pub fn is_formatting(name: Str) -> Bool {
   name is "a" | "b" | "big" | "code" | "em" | "font" | "i" | "nobr"
     or name is "s" | "small" | "strike" | "strong" | "tt" | "u"
 }
 
+// Whether its start tag has a browser first reopen the formatting that was left open.
+pub table reopens_formatting(name: Str) -> Bool {
+  "xmp" => true
+  "base" or "basefont" or "bgsound" or "link" or "meta" or "noscript" or "template" => false
+  "param" or "source" or "track" or "rb" or "rp" or "rt" or "rtc" => false
+  else  => not is_block(name) and not holds_only_text(name)
+}
+
+// Everything up to the end tag of one of these is its text.
+pub fn holds_only_text(name: Str) -> Bool {
+  name is "script" | "style" | "title" | "textarea" | "xmp" | "iframe" | "noembed" | "noframes"
+}
+
+pub fn has_optional_end(name: Str) -> Bool {
+  name is "p" | "li" | "dt" | "dd" | "option" | "optgroup" | "rb" | "rp" | "rt" | "rtc"
+}
+
+pub fn is_object(name: Str) -> Bool { name is "object" | "applet" | "marquee" }
+
 // A tag inside one of these doesn't close anything outside it.
 pub fn is_scope(name: Str) -> Bool {
-  is_cell(name)
-    or name is "table" | "template" | "noscript" | "foreignobject"
-    or name is "object" | "applet" | "marquee"
+  is_cell(name) or is_object(name) or name is "table" | "select" | "foreignobject"
+}
+
+// The end tag of an inline element around one of these doesn't close it.
+pub fn is_special(name: Str) -> Bool {
+  (is_block(name) and name is not "dialog" | "search") or is_scope(name) or name == "button"
 }
 
 pub fn ends_search_for_paragraph(name: Str) -> Bool { is_scope(name) or name == "button" }
@@ -71,7 +104,7 @@ pub fn takes_no_span(name: Str) -> Bool {
 
 // A list item closes the one before it, unless one of these is between them.
 pub fn ends_search_for_item(name: Str) -> Bool {
-  is_block(name) and name is not "div" | "p" | "address"
+  is_special(name) and name is not "div" | "p" | "address"
 }
 
 // The parts of a browser's own style sheet that bear on contrast, or on the preview.

@@ -6,6 +6,8 @@ import ./tags
 // Nesting has a limit so that walking the tree can't overflow the stack.
 pub const deepest_nesting = 250
 
+const spaces = ascii_set(" \t\n\r\u{c}")
+
 pub data Span { from: Size, to: Size }
 
 // A text has no span if a tag around its source would cut it in two, or add a line to it.
@@ -23,13 +25,18 @@ pub data Element {
   children: List<Node> = [],
 }
 
-// `open` begins with a root that's never closed. `interrupted` has the formatting elements that
-// were closed only by another's end, and that will be reopened around the next text. Formatting
-// neither enters nor leaves a table's cell, so each open cell has put such a list in `set_aside`.
+// - `open` begins with a root that's never closed.
+// - `formatting` has the elements such as <b> whose end tags haven't come. One that was closed by
+//   another's end is reopened around what follows. Formatting neither enters nor leaves a table's
+//   cell or the like, so each of those has put the list so far in `set_aside`.
+// - `ended` has the offsets of elements whose end came too soon to close what's inside them.
+// - `form` is the offset of a <form> whose end tag hasn't come.
 type Builder {
   open: List<Element>,
-  interrupted: List<Element> = [],
+  formatting: List<Element> = [],
   set_aside: List<List<Element>> = [],
+  ended: Set<Size> = Set(),
+  form: Size? = none,
 }
 
 pub fn parse(source: Str) -> List<Node> {
@@ -38,6 +45,7 @@ pub fn parse(source: Str) -> List<Node> {
   while builder.open.size <= deepest_nesting {
     at = tokens.position
     token = tokens.next() else break
+    if token is :comment(_) { follows_pre = false }
     if is_dropped(token) or token is :comment(_) { continue }
 
     // A browser drops a line break that comes straight after <pre>.
@@ -47,8 +55,10 @@ pub fn parse(source: Str) -> List<Node> {
     follows_pre = token is :start(tag) and tag.name is "pre" | "listing"
 
     match token {
+      _ if builder.passes_over(token) => {}
       :start(tag) => builder.start(tag, tag_start(source, at))
       :end(name) => builder.end(name)
+      :text("\n") if is_anchored => {}
       :text(text) => builder.add_text(text, if is_anchored { none } else { span })
       :comment(_) => {}
     }
@@ -93,22 +103,69 @@ fn tag_start(source: Str, from: Size) -> Size {
   at
 }
 
-fn Builder.start(edit self, take tag: Tag, at: Size) {
-  if tags.is_table_part(tag.name) and @find(["table"], _ => false) is none { return }
-  if tag.name == "form" and @find(["form"], _ => false) is not none { return }
+// Nothing inside a <noscript> or a <template> is shown, or has any effect outside it.
+fn Builder.passes_over(self, token: html.Token) -> Bool {
+  name = @innermost()
+  if name is not "noscript" | "template" { return false }
 
-  @close_implied_by(tag.name)
-  if tag.name is "tr" | "td" | "th" { @imply("tbody", ["table"], at) }
-  if tag.name is "td" | "th" { @imply("tr", ["thead", "tbody", "tfoot"], at) }
-  if not tags.is_block(tag.name) { @reopen_formatting() }
-
-  is_foreign = tag.foreign or tag.name is "svg" | "math"
-  is_void = html.is_void(tag.name) or tag.name == "image"
-  is_empty = is_void or (is_foreign and tag.is_self_closing)
-  if tags.is_cell(tag.name) { @set_aside.push(replace(edit @interrupted, [])) }
-  @open.push(Element { tag, at })
-  if is_empty { @close_last() }
+  match token {
+    :start(tag) => not (name == "template" and tag.name is "noscript" | "template")
+    :end(other) => other != name
+    else => true
+  }
 }
+
+fn Builder.start(edit self, take tag: Tag, at: Size) {
+  if html.is_breakout_tag(tag) { @leave_foreign() }
+  if @is_in_foreign() or tag.name is "svg" | "math" { return @start_foreign(tag, at) }
+
+  tag.foreign = false
+  name = copy tag.name
+  if name is not "col" | "template" { @close(["colgroup"], _ => true) }
+  if @ignores(name) { return }
+  if name == "select" and @is_in(name) { return @end(name) }
+  if name == "form" { @form = at }
+
+  // A table keeps these where they stand, with nothing in them.
+  if (name == "form" or tags.is_hidden_field(tag)) and @is_outside_cells() {
+    return @append(:element(Element { tag, at }))
+  }
+
+  @close_implied_by(name)
+  if name is "tr" | "td" | "th" { @imply("tbody", ["table"], at) }
+  if name is "td" | "th" { @imply("tr", ["thead", "tbody", "tfoot"], at) }
+  if tags.reopens_formatting(name) { @reopen_formatting() }
+  if tags.is_formatting(name) { @note_formatting(Element { tag, at }) }
+  if tags.is_cell(name) or tags.is_object(name) { @set_aside.push(replace(edit @formatting, [])) }
+
+  @open.push(Element { tag, at })
+  if html.is_void(name) or name == "image" { @close_last() }
+}
+
+// Inside SVG or MathML, a tag has none of its meaning in HTML.
+fn Builder.start_foreign(edit self, take tag: Tag, at: Size) {
+  if not @is_in_foreign() {
+    @close(["colgroup"], _ => true)
+    @reopen_formatting()
+  }
+
+  @open.push(Element { tag: Tag { ..tag, foreign: true }, at })
+  if tag.is_self_closing { @close_last() }
+}
+
+fn Builder.is_in_foreign(self) -> Bool { @innermost() == "#foreign" }
+
+fn Builder.leave_foreign(edit self) {
+  while @is_in_foreign() { @close_at(@open.size - 1) }
+}
+
+fn Builder.ignores(self, name: Str) -> Bool {
+  name is "head" | "frame" | "frameset"
+    or (name == "form" and @form is not none)
+    or (tags.is_table_part(name) and @find(["table"], _ => false) is none)
+}
+
+fn Builder.is_outside_cells(self) -> Bool { @find(["table"], tags.is_cell) is not none }
 
 // Opens an element whose start tag was left out, if one of its `parents` is the innermost.
 fn Builder.imply(edit self, name: Str, parents: [Str], at: Size) {
@@ -124,76 +181,188 @@ fn Builder.close_implied_by(edit self, name: Str) {
     "td" | "th" => @close_inside(["tr", "thead", "tbody", "tfoot", "table"])
     "tr" => @close_inside(["thead", "tbody", "tfoot", "table"])
     "thead" | "tbody" | "tfoot" | "caption" | "colgroup" => @close_inside(["table"])
+    "col" => @close_inside(["colgroup", "table"])
     "table" => @close(["table"], tags.is_cell)
-    "a" | "nobr" => @end_formatting(name)
+    "button" => @close(["button"], tags.is_scope)
+    "input" => @close(["select"], tags.is_scope)
+    "option" if @is_in("select") => @close_optional(except: "optgroup")
+    "optgroup" if @is_in("select") => @close_optional()
+    "option" | "optgroup" => @close(["option"], _ => true)
+    "rb" | "rtc" if @is_in("ruby") => @close_optional()
+    "rp" | "rt" if @is_in("ruby") => @close_optional(except: "rtc")
+    "a" => @end_link()
+    "nobr" => {
+      @reopen_formatting()
+      if @is_in(name) { @end_formatting(name) }
+    }
     else => {}
   }
 
   if tags.is_block(name) { @close(["p"], tags.ends_search_for_paragraph) }
   if tags.headings.has(name) { @close(tags.headings, _ => true) }
+  if name == "hr" and @is_in("select") { @close_optional() }
 }
 
 fn Builder.end(edit self, name: Str) {
+  if name is "p" | "br" { @leave_foreign() }
+  for depth, element in reverse @open {
+    if not element.tag.foreign { break }
+    if element.tag.name == name { return @close_at(copy depth) }
+  }
+
   if tags.is_formatting(name) {
     @end_formatting(name)
   } else if tags.headings.has(name) {
     @close(tags.headings, tags.is_scope)
   } else if name == "table" or tags.is_table_part(name) {
     @close([name], other => other == "table")
-  } else if name is "template" | "noscript" {
-    @close([name], _ => false)
   } else if name == "li" {
     @close([name], other => other is "ul" | "ol" or tags.is_scope(other))
   } else if name is "p" | "br" and @find([name], tags.ends_search_for_paragraph) is none {
     // With nothing to close, each of these is an empty element, and so it ends a run.
+    if name == "br" { @reopen_formatting() }
     @append(:element(Element { tag: Tag { name }, at: 0, is_implied: true }))
-  } else if tags.is_block(name) or name is "button" | "marquee" | "applet" | "object" {
+  } else if name == "form" {
+    @end_form()
+  } else if tags.is_object(name) {
+    @close_at(@find([name], tags.is_scope) else return)
+    @resume_formatting()
+  } else if tags.is_block(name) or name is "button" | "select" {
     @close([name], tags.is_scope)
   } else {
-    @close([name], tags.is_block)
+    @close([name], tags.is_special)
+  }
+}
+
+fn Builder.end_form(edit self) {
+  at = @form.take() else return
+  depth = @find(["form"], tags.is_scope) else return
+  if @open[depth].at != at { return }
+
+  @close_optional()
+  @ended.add(at)
+  @close_ended()
+}
+
+// A link ends the one before it, even from inside a table.
+fn Builder.end_link(edit self) {
+  at = @formatting.last_where(element => element.tag.name == "a")?.at else return
+  is_in_reach = @is_in("a")
+  @end_formatting("a")
+  if not is_in_reach {
+    @formatting.retain(element => element.at != at)
+    @ended.add(at)
   }
 }
 
 // Ends an element such as <b>. A block that's still open inside it moves out, and takes a copy of
-// the element for what it holds so far, so `<b><p>1</b>2` becomes `<p><b>1</b>2`.
+// the element for what it holds so far, so `<b><p>1</b>2` becomes `<p><b>1</b>2`. The standard
+// does that for eight blocks at most.
 fn Builder.end_formatting(edit self, name: Str) {
-  if @interrupted.find_last_where(element => element.tag.name == name) is some(index) {
-    _ = @interrupted.remove(index)
-    return
+  innermost = @open.size - 1
+  if @innermost() == name and not @is_noted(@open[innermost]) {
+    @open[innermost].twin = none
+    return @close_at(innermost)
   }
 
-  while @find([name], tags.is_scope) is some(depth) {
-    offset = @open[depth..].find_where(element => tags.is_block(element.tag.name))
-      else return @close_at(depth)
+  for _ in 0..8 {
+    index = @formatting.find_last_where(element => element.tag.name == name)
+      else return @close([name], tags.is_special)
+    depth = @depth_of(@formatting[index]) else {
+      _ = @formatting.remove(index)
+      return
+    }
 
-    var moved = List<Element>()
-    while @open.size > depth + offset { moved.push(@open.remove(depth + offset)) }
+    if @open[depth..].any(element => tags.is_scope(element.role())) { return }
 
-    children = replace(edit moved[0].children, [])
-    moved.insert(1, Element { ..@open[depth].emptied(), children })
+    offset = @open[depth..].find_where(
+      element => tags.is_special(element.role()) and not @ended.has(element.at)
+    ) else {
+      _ = @formatting.remove(index)
+      return @close_at(depth)
+    }
 
-    // Of the three elements nearest the block, the formatting is reopened around it.
-    nearest = @open[max(depth + 1, @open.size - 3)..].map(element => element.emptied())
-    waiting = replace(edit @interrupted, [])
-    @close_at(depth)
-    @interrupted = waiting
-    @open.append(nearest.filter(element => tags.is_formatting(element.tag.name)))
-    @open.append(moved)
+    @move_out(depth + offset, depth)
   }
 }
 
+// Moves the block at one depth out of the formatting element at another.
+fn Builder.move_out(edit self, block: Size, depth: Size) {
+  var moved = List<Element>()
+  while @open.size > block { moved.push(@open.remove(block)) }
+
+  outer = @open[depth].emptied()
+  children = replace(edit moved[0].children, [])
+  moved.insert(1, Element { ..outer, children })
+
+  // Of the three elements nearest the block, the formatting is reopened around it.
+  between = @open[depth + 1..].filter_map(it => if @ended.has(it.at) { none } else { it.emptied() })
+  nearest = max(between.size - 3, 0)
+  @formatting.retain(element => not between[..nearest].any(it => it.at == element.at))
+  kept = between[nearest..].filter(it => @is_noted(it))
+  if kept.last() is some(last) {
+    @formatting.retain(element => element.at != outer.at)
+    place = @formatting.find_where(it => it.at == last.at) else panic("it's noted")
+    @formatting.insert(place + 1, outer)
+  }
+
+  @close_at(depth)
+  @open.append(kept + moved)
+}
+
+// Even a space reopens formatting, unless it stands between the parts of a table.
 fn Builder.add_text(edit self, text: Str, span: Span?) {
-  if not text.is_blank() { @reopen_formatting() }
+  around = copy @innermost()
+  is_in_frame = around == "colgroup" or tags.holds_only_table_parts(around)
+  if is_in_frame and text.bytes.all(byte => spaces.has(byte)) { return }
+
+  @close(["colgroup"], _ => true)
+  if not tags.holds_only_text(around) and not @is_in_foreign() { @reopen_formatting() }
   @append(:text(text, span))
 }
 
-fn Builder.reopen_formatting(edit self) { @open.append(replace(edit @interrupted, [])) }
+// The standard reopens at most three tags that are alike, so that unclosed ones can't pile up.
+fn Builder.note_formatting(edit self, take element: Element) {
+  alike =
+    @formatting.filter_map(it => if is_alike(it.tag, element.tag) { it.emptied() } else { none })
+  if alike is [first, second, _] {
+    if @depth_of(first) is some(depth) { @open[depth].twin = second.at }
+    @formatting.retain(it => it.at != first.at)
+  }
+
+  @formatting.push(element)
+}
+
+fn is_alike(first: Tag, second: Tag) -> Bool {
+  first.name == second.name
+    and first.attributes.size == second.attributes.size
+    and first.attributes.all(it => second.attributes.has(it))
+}
+
+fn Builder.reopen_formatting(edit self) {
+  last_open = @formatting.find_last_where(element => @depth_of(element) is not none)
+  @open.extend(@formatting[(last_open else -1) + 1..])
+}
+
+fn Builder.resume_formatting(edit self) { @formatting = @set_aside.remove(@set_aside.size - 1) }
+
+fn Builder.is_noted(self, element: Element) -> Bool { @formatting.any(it => it.at == element.at) }
+
+// Where a formatting element, or the copy of it that was reopened, is open.
+fn Builder.depth_of(self, element: Element) -> Size? {
+  @open.find_last_where(it => it.at == element.at and it.tag.name == element.tag.name)
+}
+
+fn Builder.innermost(self) -> Str { @open[@open.size - 1].role() }
+
+fn Builder.is_in(self, name: Str) -> Bool { @find([name], tags.is_scope) is not none }
 
 // The depth of the innermost open element with one of these names, unless a barrier is nearer.
 fn Builder.find(self, names: [Str], is_barrier: fn(Str) -> Bool) -> Size? {
   for depth, element in reverse @open {
-    if names.has(element.tag.name) { return depth }
-    if is_barrier(element.tag.name) { return none }
+    if @ended.has(element.at) { continue }
+    if names.has(element.role()) { return depth }
+    if is_barrier(element.role()) { return none }
   }
 
   none
@@ -207,31 +376,27 @@ fn Builder.close_inside(edit self, names: [Str]) {
   if @find(names, _ => false) is some(depth) { @close_from(depth + 1) }
 }
 
-fn Builder.close_at(edit self, depth: Size) {
-  @close_from(depth + 1)
-  @close_last()
+// Closes the innermost elements, for as long as their end tags may be left out.
+fn Builder.close_optional(edit self, except: Str = "") {
+  while tags.has_optional_end(@innermost()) and @innermost() != except { @close_at(@open.size - 1) }
 }
 
-// Closes elements whose own end tags haven't come.
+fn Builder.close_at(edit self, depth: Size) {
+  @close_from(depth)
+  @close_ended()
+}
+
+fn Builder.close_ended(edit self) {
+  while @open.size > 1 and @ended.has(@open[@open.size - 1].at) { @close_last() }
+}
+
 fn Builder.close_from(edit self, depth: Size) {
-  while @open.size > depth {
-    last = @open[@open.size - 1]
-
-    // The standard reopens at most three copies of a tag, so one that's never closed can't pile up.
-    copies = @interrupted.filter_map(other => if other.tag == last.tag { other.at } else { none })
-    if copies.size >= 3 {
-      @open[@open.size - 1].twin = copies[0]
-    } else if tags.is_formatting(last.tag.name) {
-      @interrupted.insert(0, last.emptied())
-    }
-
-    @close_last()
-  }
+  while @open.size > depth { @close_last() }
 }
 
 fn Builder.close_last(edit self) {
   element = @open.remove(@open.size - 1)
-  if tags.is_cell(element.tag.name) { @interrupted = @set_aside.remove(@set_aside.size - 1) }
+  if tags.is_cell(element.role()) { @resume_formatting() }
   @append(:element(element))
 }
 
@@ -254,10 +419,16 @@ fn joined(first: Span?, second: Span?) -> Span? {
 // What's in a table but outside its cells goes before the table.
 fn Builder.depth_for(self, node: Node) -> Size {
   innermost = @open.size - 1
-  if not tags.holds_only_table_parts(@open[innermost].tag.name) { return innermost }
-  if node is :element(element) and tags.is_table_part(element.tag.name) { return innermost }
+  if not tags.holds_only_table_parts(@innermost()) { return innermost }
+  if node is :element(element) and tags.may_stand_in_table(element.tag) { return innermost }
 
   (@find(["table"], _ => false) else panic("a row is always in a table")) - 1
 }
 
 fn Element.emptied(self) -> Element { Element { tag: @tag, at: @at } }
+
+// The name that the rules go by. In SVG or MathML, all that matters is whether it can hold HTML.
+fn Element.role(self) -> Str {
+  if not @tag.foreign { return @tag.name }
+  if html.is_integration_tag(@tag.name) { "foreignobject" } else { "#foreign" }
+}

@@ -59,20 +59,60 @@ test "cases that a comparison with Chromium found" {
   expect shape("<p><b>1</p>".repeat(200)).ends_with(" p(b(b(b(b(1)))))")
 }
 
+test "a space reopens formatting, but not between a table's parts or straight after a <pre>" {
+  expect shape("<p><b>1</p> <p>2") == "p(b(1)) b(  p(2))"
+  expect shape("<p><b>1</p><table> <tr>\n<td>2") == "p(b(1)) table(tbody(tr(td(2))))"
+  expect shape("<p><b>1</p><pre>\n<p>2") == "p(b(1)) pre(p(b(2)))"
+}
+
+test "some tags reopen formatting, and others don't" {
+  expect shape("<p><b>1</p></br><p>2") == "p(b(1)) b(br() p(2))"
+  expect shape("<p><b>1</p><style>s</style><meta><p>2") == "p(b(1)) style(s) meta() p(b(2))"
+}
+
+test "tags are alike whatever the order of their attributes, and three are reopened" {
+  expect shape("<p><b c d><b d c><b c d><b d c></p>1") == "p(b(b(b(b())))) b(b(b(1)))"
+  expect shape("<p><b><b><b><b></b></p>1") == "p(b(b(b(b())))) b(b(1))"
+}
+
+test "a column ends a cell, and the end of a form or a link may leave what's inside it open" {
+  expect shape("<table><td>1<col>2") == "2 table(tbody(tr(td(1))) col())"
+  expect shape("<form><span>1</form>2</span>3") == "form(span(12)) 3"
+  expect shape("<a><table><a></table></a>1") == "a(a() table()) 1"
+}
+
 test "text that's nested too deeply is kept, but not traced" {
   deep = "<div>".repeat(250)
   expect shape(deep) == "div(".repeat(250) + ")".repeat(250)
   expect shape("{deep}1&amp;2<script>x</script><b>3").ends_with(") untraced(1&2 3)")
 }
 
-type Name = p | b | a | font | span | div | li | ul | table | tr | td | h1
-type Piece = open(Name) | close(Name) | letter
+type Name =
+  | p
+  | b
+  | a
+  | font
+  | span
+  | div
+  | li
+  | ul
+  | table
+  | tr
+  | td
+  | h1
+  | col
+  | form
+  | object
+  | svg
+
+type Piece = open(Name) | close(Name) | letter | space
 
 test "no text is lost or repeated, however tangled the tags are" (pieces: List<Piece>) {
   parts = pieces.map(piece => match piece {
     :open(tag) => "<{tag.name}>"
     :close(tag) => "</{tag.name}>"
     :letter => "X"
+    :space => " "
   })
 
   expect shape(parts.join("")).bytes.count(c => c == 'X') == pieces.count(piece => piece is :letter)
