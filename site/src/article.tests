@@ -202,3 +202,28 @@ test "an unclosed tag goes around the next paragraph after a space, and otherwis
 }
 
 expect texts(`<ruby>A<rp>(<rt style="color:#ccc">a<rp>)</ruby>`) == ["A", "a"]
+
+fn styled(css: Str) -> List<Text> { verdicts("<p style=\"{css}\">Hello</p>") }
+
+test styled {
+  "background:hsl(210,100,20);color:white"                 => [white_on_page]
+  "background:rgb(0,20%,40%);color:white"                  => [white_on_page]
+  "background:navy;background:hsl(210,100,20);color:white" => ["Passes, 16.00:1 / Passes, 16.00:1"]
+  "background:hsl(210 100 20);color:white"                 => ["Passes, 12.60:1 / Passes, 12.60:1"]
+  "color:#c00000;color:rgb(1,2)"                           => ["Passes, 6.47:1 / Below target, 2.74:1"]
+  "color:rgb(var(--x))"                                    => ["Unknown / Unknown"]
+}
+
+test "a font counts only if a browser takes it" {
+  ignored: List<Str> = ["bold 24px inherit", "24px Source Sans 3"]
+  for value in ignored + ["24px'Arial'", "24px 'Source Sans 3'", "24px Source Sans Pro"] {
+    (size, status) = if ignored.has(value) { ("16px", "Below target") } else { ("24px", "Passes") }
+    expect runs("<p style=\"font:{value}\">a")[0].font.label() == size
+    expect styled("font:{value};color:#888") == ["{status}, 3.54:1 / Passes, 5.00:1"]
+  }
+}
+
+test "an old color attribute that holds only a space is black" {
+  expect verdicts(`<table><td bgcolor=" ">a</table><font color=" ">b</font><font color="">c`)
+    == verdicts(`<table><td bgcolor="black">a</table><font color="black">b</font>c`)
+}
