@@ -64,7 +64,7 @@ Page tests read back what's shown, and these scripts run the built page in Chrom
 
 - **The site's colors are stand-ins,** which the editor can set in Site themes. Headings get a browser's usual sizes.
 - **The site sets no `color-scheme`,** unless "The site sets color-scheme" is ticked in Site themes. While it isn't, Word's `windowtext` stays black on the dark theme and is reported, and `light-dark()` is unknown. While it is:
-  - A *pair*, `light-dark(A, B)`, is A on the light theme and B on the dark. It's unknown on both if either half can't be read on its own theme, or is `currentcolor` or another pair.
+  - A *pair*, `light-dark(A, B)`, is A on the light theme and B on the dark. It's unknown on both if either half can't be read on its own theme, or is `currentcolor` or another pair. It's ignored if either isn't a color at all.
   - On the dark theme, `windowtext`, `canvastext` and `color: initial` are white, and other system colors are unknown.
   - Pairs and system colors are unknown under any `color-scheme` of the article's own, even `light` or `normal`. That covers a `<meta>`, and a color that's only inherited there.
 - **A system color is unknown wherever the article's own `color-scheme` names `dark`,** in a style or in a `<meta>`. That covers one that's inherited there, `color: initial` and a `<dialog>`'s defaults. Other colors are unaffected, and a link keeps the site's.
@@ -73,7 +73,8 @@ Page tests read back what's shown, and these scripts run the built page in Chrom
 - **A tag such as `<b>` or `<font>` that's left open is reopened where a browser does it.** Even a space or a line break between two blocks does that, and the tag then goes around the next block, and not inside it.
 - **Hidden and blank text** isn't counted as a run.
 - **A color is taken to 8 bits a channel,** as Chromium draws it, so `hsl(0, 0%, 35%)` is `#595959`. Alphas and blends aren't rounded.
-- **Inline styles are read,** with old attributes such as `bgcolor` and `<font>`, and the defaults of tags such as `<a>` and `<mark>`. Style sheets and classes aren't, and an article that has a sheet gets a warning. A value that isn't CSS is ignored, as in a browser.
+- **Inline styles are read,** with old attributes such as `bgcolor` and `<font>`, and the defaults of tags such as `<a>` and `<mark>`. Style sheets and classes aren't, and an article that has a sheet gets a warning.
+- **A value that isn't CSS is ignored, as in a browser,** so the one before it still counts. That covers near misses such as `hsl(210,100,20)`, `rgb(1,2)`, `var(brand)` and `font: 24px Source Sans 3`. A color that's valid but can't be evaluated is unknown.
 - **Unknown** covers pictures, gradients, `var()` and `calc()` in colors, most system colors, filters, blend modes, masks, inset shadows, filled border images, `all`, a rare or looked-up `display`, SVG text, and backgrounds that depend on the layout: positioned text, a table's columns, a table that's only partly visible, and a highlight around a box of several lines, or around text of over twice its size.
 - **A positioned picture or backdrop** (`absolute` or `fixed`) may lie behind its neighbors. So the text in its parent, and in the nearest positioned element around it, is unknown unless it has a solid background of its own.
 - **Text is unknown if it may have left a box whose background shows behind it,** in one of three ways. The float, the height or the move is its cause, and has a chip in the fan. The preview draws the text on stripes. This flags some sound articles.
@@ -97,7 +98,9 @@ Page tests read back what's shown, and these scripts run the built page in Chrom
   - Text in a closed `<details>`, `<dialog>`, `<select>` or popover is checked, since it can be opened, and so is an `<object>`'s fallback. A popover's own default colors aren't known, and an `<input>`'s text isn't checked.
   - A `background` whose words are all CSS is read even if their order is wrong.
   - A tag that's unclosed or out of place inside a `<template>`, a `<noscript>`, SVG or MathML can change how a browser reads what follows. So can a `</form>` in a table that its form didn't begin in.
-  - A weight that has to be looked up, such as `revert`, is taken to be normal.
+  - A weight that has to be looked up or calculated, such as `revert`, is taken to be normal.
+  - Mistakes aren't looked for in a `calc()`, a picture, a gradient or a shadow, so one that a browser ignores is still unknown.
+  - `linktext` is taken for the site's link color, and a `#` color with an escaped digit is ignored.
 - Once tags are nested 250 deep, the rest of the article is unknown.
 
 ## Fix all
@@ -149,7 +152,7 @@ Its counts, groups and order are the page's, and if there's nothing to list it s
 
 It's all in site/src. The rules have no vars or views:
 
-- `tree`, `css`, `declarations`, `ink`, `font`, `obstacles`, `scheme`, `geometry`, `style`, `overlays`, `floats`, `exits` and `article` turn HTML into runs.
+- `tree`, `css`, `values`, `declarations`, `color_syntax`, `ink`, `font`, `obstacles`, `scheme`, `geometry`, `style`, `overlays`, `floats`, `exits` and `article` turn HTML into runs.
 - `paint`, `blend`, `contrast`, `reading` and `audit` measure and count them.
 - `trace`, `blame` and `groups` explain the findings, and `nearby`, `rewrite` and `remedies` mend them.
 - `dye` and `fixes` choose Fix all's colors, `outline` and `placement` choose its tags, `repair` checks the result, and `plan` describes it.

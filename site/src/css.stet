@@ -5,7 +5,7 @@ import html/css_syntax
 
 const longest_address = 200
 
-const spaces = ascii_set(" \t\n\r\u{c}")
+pub const spaces = ascii_set(" \t\n\r\u{c}")
 const hex_digits = ascii_set("0123456789abcdefABCDEF")
 
 // The parts are as they were written, so joining them with semicolons gives the style back.
@@ -60,7 +60,7 @@ pub fn abridged(address: Str) -> Text {
 }
 
 // A comment, a string, an escape or an unquoted url() is one token, and so is any other byte.
-fn token_end(style: [u8], at: Size) -> Size {
+pub fn token_end(style: [u8], at: Size) -> Size {
   rest = style[at..]
   if rest.starts_with("/*") {
     return at + 4 + (rest[2..].find_bytes("*/") else return style.size)
@@ -76,7 +76,7 @@ fn token_end(style: [u8], at: Size) -> Size {
   if style.get(end) is some(next) and spaces.has(next) { end + 1 } else { end }
 }
 
-fn is_bare_address(rest: [u8]) -> Bool {
+pub fn is_bare_address(rest: [u8]) -> Bool {
   rest[..min(rest.size, 4)].equals_no_case_ascii("url(")
     and rest.get(rest.skip(4, spaces)) is not some('"' | '\'')
 }

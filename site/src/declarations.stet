@@ -3,6 +3,7 @@ import colors
 import html { Tag }
 import html/css_syntax
 import ./css
+import ./ink
 import ./tags
 
 const punctuation = ascii_set(":,/()=\"")
@@ -43,7 +44,7 @@ pub fn of(tag: Tag, at: Size) -> List<Declaration> {
   for edit declaration in found { declaration.origin = :browser }
 
   for (name, written) in tag.attributes {
-    (property, value) = from_attribute(tag.name, name, written.trim().lower_ascii()) else continue
+    (property, value) = from_attribute(tag.name, name, written) else continue
     origin = Origin.attribute(name, css.abridged(written))
     found.push(Declaration { property, value, origin, tag: tag.name, at })
   }
@@ -63,8 +64,12 @@ pub fn read(style: Str, tag: Str, at: Size) -> List<Declaration> {
 }
 
 // The CSS that an old attribute, such as bgcolor, stands for.
-fn from_attribute(tag: Str, name: Str, value: Str) -> (Text, Text)? {
+fn from_attribute(tag: Str, name: Str, written: Str) -> (Text, Text)? {
   if name == "hidden" { return ("display", "none") }
+
+  // A browser makes black of a color that's only spaces.
+  is_black = name is "color" | "bgcolor" and written.is_blank() and not written.is_empty()
+  value = if is_black { "black" } else { written.trim().lower_ascii() }
   if value is "" | "transparent" { return none }
 
   has_background = tag == "table" or (tags.is_table_part(tag) and tag != "caption")
@@ -87,7 +92,7 @@ fn legacy_color(value: Str) -> Text {
   if value.size == 6 and value.parse_digits(16) is not none { return "#{value}" }
 
   is_plain = if value.starts_with("#") { value.size is 4 | 7 } else { not value.has('(') }
-  if is_plain and colors.parse(value) is not none { value } else { "unknown()" }
+  if is_plain and colors.parse(value) is not none { value } else { ink.odd_color }
 }
 
 fn legacy_length(value: Str) -> Text {

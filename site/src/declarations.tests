@@ -31,7 +31,7 @@ expect values(`<font size="+2">`) == ["x-large"]
 expect values(`<font size="2">`) == ["small"]
 expect values(`<font size="2px">`) == ["small"]
 expect values(`<p style="color:red !ie">`) == []
-expect values(`<td bgcolor="chucknorris">`) == ["unknown()"]
+expect values(`<td bgcolor="chucknorris">`) == [ink.odd_color]
 expect values(`<caption bgcolor="red">`) == []
 expect values(`<div bgcolor="red" color="red">`) == []
 expect Set.of(found_in("<mark>").map(it => it.key())).size == 2

@@ -1,6 +1,6 @@
 // Works out a font's size and weight, which decide the target that its text is held to.
-import html/css_syntax
 import ./ink
+import ./values
 
 pub const points_per_pixel = 0.75
 
@@ -71,7 +71,7 @@ fn read_size(value: Str) -> FontSize? {
   match value {
     "larger" => :times_parent(1.2)
     "smaller" => :times_parent(1.0 / 1.2)
-    _ if value is "math" | "-webkit-xxx-large" or ink.is_indirect(value) => :unknown
+    _ if value is "math" | "-webkit-xxx-large" or is_indirect(value) => :unknown
     else => read_length(value)
   }
 }
@@ -101,7 +101,7 @@ fn read_weight(value: Str, parent: Int) -> Int? {
     "bolder" => if parent < 350 { 400 } else if parent < 550 { 700 } else { 900 }
     "lighter" => if parent < 550 { 100 } else if parent < 750 { 400 } else { 700 }
     // Text that may not be bold doesn't get bold text's easier target.
-    _ if ink.is_indirect(value) => 400
+    _ if is_indirect(value) => 400
     else => {
       number = try ink.read_number(value)
       if 1.0 <= number <= 1000.0 { number.floor().to_int() } else { none }
@@ -113,30 +113,91 @@ fn read_weight(value: Str, parent: Int) -> Int? {
 fn read_shorthand(value: Str, parent: Font) -> Font? {
   if value == "initial" { return Font { points: 12.0 } }
 
-  is_system = value is "caption" | "icon" | "menu" | "message-box" | "small-caption" | "status-bar"
-  if is_system or ink.is_indirect(value) { return Font { points: none } }
+  if is_system_font(value) or values.is_looked_up(value) { return Font { points: none } }
 
-  var font = Font { points: none }
-  words = css_syntax.split_at_spaces(value)
-  for index, word in words {
-    is_before_family = index + 1 < words.size
-    if is_before_family and read_size(word.cut('/').0) is some(size) {
-      return Font { ..font, points: size.points_within(parent) }
-    }
+  words = values.words(value)
+  at = try [0, 1, 2, 3, 4, 5].first_where(at => is_size_and_family(words[min(at, words.size)..]))
+  font = try read_traits(words[..at], parent)
 
-    if is_slanted(word) {
-      font.is_italic = true
-    } else if not only_shapes_letters(word) {
-      font.weight = try read_weight(word, parent.weight)
-    }
-  }
-
-  none
+  // A mistake in any calculation would undo the size too.
+  size = if words.any(values.is_calculation) { FontSize.unknown } else { try read_size(words[at]) }
+  Font { ..font, points: size.points_within(parent) }
 }
 
-fn only_shapes_letters(word: Str) -> Bool {
-  word is "normal" | "small-caps"
-    or ["condensed", "expanded", "deg"].any(end => word.ends_with(end))
+fn is_system_font(value: Str) -> Bool {
+  value is "caption" | "icon" | "menu" | "message-box" | "small-caption" | "status-bar"
+    or value is "-webkit-control" | "-webkit-small-control" | "-webkit-mini-control"
+}
+
+type Trait = slant | caps | weight | width
+
+// Reads what comes before the size, which is each trait once at most. `normal` stands for any.
+fn read_traits(words: [Str], parent: Font) -> Font? {
+  var font = Font { points: none }, given = Set<Trait>(), count = 0
+  for index, word in words {
+    if index > 0 and words[index - 1] == "oblique" and is_slope(word) { continue }
+
+    count += 1
+    if word == "normal" { continue }
+
+    kind = trait_of(word)
+    if given.has(kind) or is_reserved(word) { return none }
+
+    given.add(kind)
+    if kind == :slant { font.is_italic = true }
+    if kind == :weight { font.weight = try read_weight(word, parent.weight) }
+  }
+
+  if count <= Trait.all.size { font } else { none }
+}
+
+fn trait_of(word: Str) -> Trait {
+  is_width = ["", "semi-", "extra-", "ultra-"].any(
+    degree => word.strip_prefix(degree) is some("condensed" | "expanded")
+  )
+  if is_width { return :width }
+  if is_slanted(word) { :slant } else if word == "small-caps" { :caps } else { :weight }
+}
+
+// Chromium takes up to 90 of any unit.
+fn is_slope(word: Str) -> Bool {
+  number = ink.read_number(word.trim_suffix(values.unit(word) else ""))
+  values.is_calculation(word)
+    or (values.is_angle(word) and number?.abs() is some(it) and it <= 90.0)
+}
+
+fn is_size_and_family(words: [Str]) -> Bool {
+  [size, ..] = words else return false
+  has_height = words is [_, "/", height, ..] and is_line_height(height)
+  families = values.at_commas(words[if has_height { 3 } else { 1 }..])
+  not is_reserved(size) and read_size(size) is not none and families.all(it => is_family(it))
+}
+
+fn is_line_height(word: Str) -> Bool {
+  number = ink.read_number(word) else ink.read_length(word)?.0
+  word == "normal" or values.is_calculation(word) or (number is some(it) and it >= 0.0)
+}
+
+// Without quotes, each of its words has to be a name, which `3` isn't.
+fn is_family(words: [Str]) -> Bool {
+  match words {
+    [word] => values.is_string(word) or (values.is_name(word) and not is_reserved(word))
+    [first, ..] => words.all(values.is_name) and not is_generic(first)
+    [] => false
+  }
+}
+
+fn is_reserved(word: Str) -> Bool {
+  word is "inherit" | "initial" | "unset" | "default" or values.is_looked_up(word)
+}
+
+fn is_generic(word: Str) -> Bool {
+  word is "serif" | "sans-serif" | "monospace" | "cursive" | "fantasy" | "system-ui" | "math"
+    or word == "-webkit-body"
+}
+
+fn is_indirect(value: Str) -> Bool {
+  values.is_looked_up(value) or (values.words(value) is [word] and values.is_calculation(word))
 }
 
 fn is_slanted(value: Str) -> Bool { value is "italic" | "oblique" }

@@ -3,7 +3,7 @@
 import html/css_syntax
 import ./declarations { Declaration }
 import ./ink
-import ./obstacles
+import ./values
 
 // `isolation` is a property such as `contain`, which may have a box laid out apart from the rest.
 type Kind =
@@ -37,7 +37,7 @@ pub fn Geometry.apply(edit self, source: Declaration, parent: Geometry) {
   if kind == :margin and is_plain and @settings.is_empty() { return }
 
   names = longhands(source.property)
-  is_whole = names.size == 1 or obstacles.is_looked_up(source.value)
+  is_whole = names.size == 1 or values.is_looked_up(source.value)
   words = if is_whole { [source.value[..]] } else { css_syntax.split_at_spaces(source.value) }
   if not 1 <= words.size <= names.size or words.any(word => matters(kind, word) is none) { return }
 
@@ -155,7 +155,7 @@ fn longhands(property: Str) -> List<Text> {
 // It's none if a browser would ignore the value. One that has to be looked up may be anything.
 fn matters(kind: Kind, value: Str) -> Bool? {
   if value is "inherit" | "initial" | "unset" | "revert" | "revert-layer" { return false }
-  if obstacles.is_looked_up(value) { return true }
+  if values.is_looked_up(value) { return true }
 
   match kind {
     :margin | :offset | :height if value == "auto" => false

@@ -1,8 +1,10 @@
 // Reads CSS's colors and backgrounds. A reader returns none for what a browser would ignore.
 import colors
 import html/css_syntax
+import ./color_syntax
 import ./paint { Alpha, Paint, Rgb }
 import ./settings { Theme }
+import ./values
 
 // A color as an article gives it, before a theme is chosen. `current` is the element's own text
 // color, and `unreadable` is one that a browser accepts but this page can't work out. A `pair`
@@ -22,16 +24,9 @@ pub const transparent = Ink.paint(Paint { rgb: paint.black, alpha: 0.0 })
 // `is_clipped` means that it's painted only inside the letters, or on the border.
 pub data Background { ink: Ink = transparent, has_picture: Bool = false, is_clipped: Bool = false }
 
-// These depend on the reader's system.
-const system_colors = """
-  accentcolor accentcolortext activeborder activecaption activetext appworkspace background
-  buttonborder buttonface buttonhighlight buttonshadow buttontext captiontext field fieldtext
-  graytext highlight highlighttext inactiveborder inactivecaption inactivecaptiontext infobackground
-  infotext mark marktext menu menutext scrollbar selecteditem selecteditemtext threeddarkshadow
-  threedface threedhighlight threedlightshadow threedshadow visitedtext windowframe -webkit-link
-  """
+// It stands for a color that isn't worked out. No style can have it, since they're in lower case.
+pub const odd_color = "ODD"
 
-const separators = ascii_set(" \t\n,/")
 const placement_words = """
   none repeat repeat-x repeat-y no-repeat space round scroll fixed local left right top bottom
   center auto cover contain border-box padding-box content-box
@@ -68,6 +63,9 @@ pub fn Ink.is_solid(self) -> Bool {
 
 // `has_pairs` says whether the site sets color-scheme.
 pub fn read(value: Str, has_pairs: Bool = false) -> Ink? {
+  if value == odd_color or values.is_looked_up(value) { return :unreadable }
+  if not color_syntax.is_color(value) { return none }
+
   if has_pairs and value.starts_with("light-dark(") { return read_pair(value) else :unreadable }
   if has_pairs and light_system_color(value) is some(light) {
     return :pair(light, dark_system_color(value))
@@ -89,17 +87,25 @@ fn read_half(value: Str, theme: Theme) -> Half? {
 }
 
 fn read_paint(value: Str) -> Paint? {
+  if is_oversaturated(value) { return none }
+
   color = try colors.parse(value)
   Paint { rgb: Rgb(color), alpha: written_alpha(value) else (F64(color.alpha()) / 255.0) }
 }
 
-fn read_single(value: Str) -> Ink? {
+// Without commas, Chromium lets a saturation go over 100%, and `colors.parse` doesn't.
+fn is_oversaturated(value: Str) -> Bool {
+  if not value.starts_with("hsl") { return false }
+
+  some((_, [_, saturation, ..])) = values.call(value) else return false
+  read_number(saturation.trim_suffix("%")) is some(number) and number > 100.0
+}
+
+fn read_single(value: Str) -> Ink {
   if read_paint(value) is some(given) { return :paint(given) }
   if value == "currentcolor" { return :current }
-  if light_system_color(value) is some(light) { return light.ink() }
 
-  is_css = is_indirect(value) or system_colors.words().any(word => word == value)
-  if is_css { :unreadable } else { none }
+  light_system_color(value)?.ink() else :unreadable
 }
 
 // Word writes windowtext for its automatic color. It only follows a site that sets color-scheme.
@@ -117,7 +123,7 @@ table dark_system_color(name: Str) -> Half {
 
 // Whether a color or a background names one that's only known in a light scheme.
 pub fn has_scheme_color(value: Str) -> Bool {
-  css_syntax.split_outside(value, separators).any(word => light_system_color(word) is not none)
+  values.words(value).any(word => light_system_color(word) is not none)
 }
 
 // Whether a value has to be looked up or calculated, as with var() or calc().
@@ -135,9 +141,8 @@ pub fn read_alpha(value: Str) -> Alpha? {
   ((try read_number(digits)) / whole).clamp(0.0, 1.0)
 }
 
-// In CSS, a point has to be followed by a digit.
 pub fn read_number(digits: Str) -> F64? {
-  if digits.ends_with(".") { none } else { digits.to_float() }
+  if values.unit(digits) == "" { digits.to_float() } else { none }
 }
 
 // Reads a number and its unit, such as `1.5em` or `50%`. Only zero can do without a unit.
@@ -155,32 +160,39 @@ pub fn read_length(word: Str) -> (F64, Str)? {
 
 // Reads the shorthand property.
 pub fn read_background(value: Str, has_pairs: Bool = false) -> Background? {
-  if value.is_empty() { return none }
+  words = values.words(value)
+  if words.is_empty() { return none }
 
-  var background = Background {}, has_color = false
-  for word in css_syntax.split_outside(value, separators) {
-    if word.is_empty() or is_placement(word) { continue }
-    if is_clip(word) {
-      background.is_clipped = true
+  var background = Background { is_clipped: words.any(is_clip) }, has_color = false
+  if values.is_looked_up(value) {
+    return Background { ..background, ink: :unreadable, has_picture: true }
+  }
+
+  for word in words {
+    if word is "," | "/" or is_placement(word) or is_clip(word) { continue }
+    if may_be_picture(word) {
+      background.has_picture = true
       continue
     }
 
-    ink = try read(word, has_pairs: has_pairs)
-    if ink is :unreadable {
-      background.has_picture = true
-
-      // What isn't plainly a picture may be a color, which outlasts `background-image: none`.
-      if not word.starts_with("url(") and not word.cut('(').0.ends_with("gradient") {
-        background.ink = :unreadable
-      }
-    } else {
-      if has_color { return none }
-      background.ink = ink
-      has_color = true
-    }
+    if has_color { return none }
+    background.ink = try read(word, has_pairs: has_pairs)
+    has_color = true
   }
 
   background
+}
+
+// A calculation only places a picture, but a mistake in it would undo the whole background.
+fn may_be_picture(word: Str) -> Bool {
+  (name, arguments) = values.call(word) else return false
+  if name == "light-dark" and arguments is [light, ",", dark] {
+    return [light, dark].all(it => it == "none" or may_be_picture(it))
+  }
+
+  name is "url" | "src" | "paint"
+    or ["gradient", "image", "image-set", "cross-fade", "element"].any(end => name.ends_with(end))
+    or values.is_calculation(word)
 }
 
 pub fn is_clip(word: Str) -> Bool { word is "text" | "border-area" }

@@ -26,3 +26,20 @@ test "the background shorthand has a color and perhaps a picture" {
   expect read_background("linear-gradient(red, blue)") == Background { has_picture: true }
   expect read_background(each("", "333333", "reddish", "red blue")) is none
 }
+
+test "a function is ignored unless it's a color's, with the arguments that it takes" {
+  value = each(
+    "rbg(1, 2, 3)",
+    "rgb(calc(1), 2)",
+    "hsl(210, 100, 20)",
+    "var(brand)",
+    "url(a.png)",
+    "color-mix(in srgb, red, rgb(1, 2))",
+  )
+  expect read(value) is none
+}
+
+expect read(each("rgb(1, 2, 3", "rgb(calc(1), 2, 3)", "hsl(0 150% 25%)")) == Ink.unreadable
+expect read("light-dark(red,".repeat(10000)) == Ink.unreadable
+expect read_background("url(a.png) rgb(1, 2)") is none
+expect read_background("rgb(255,0,0)0 0") == Background { ink: solid("red") }

@@ -1,6 +1,7 @@
 // Recognizes the declarations whose effect on the colors can't be evaluated.
 import ./declarations { Declaration }
 import ./ink
+import ./values
 
 // An obstacle lies behind its element's background, changes the whole element, or lies in front of
 // its background.
@@ -31,7 +32,7 @@ pub table Obstacle | place: Place | off: Str {
 // Any other value may be a mistake that a browser ignores, so it leaves the obstacle as it was.
 pub fn read(source: Declaration) -> (Obstacle, Bool)? {
   (kind, is_on) = try recognize(source)
-  if is_on or source.value == "inherit" or is_looked_up(source.value) { return (kind, true) }
+  if is_on or source.value == "inherit" or values.is_looked_up(source.value) { return (kind, true) }
 
   is_off = source.value is "initial" | "unset" or kind.off.words().any(word => word == source.value)
   if is_off { (kind, false) } else { none }
@@ -63,17 +64,12 @@ fn recognize(source: Declaration) -> (Obstacle, Bool)? {
   }
 }
 
-// Whether a value comes from somewhere else, and so could be anything.
-pub fn is_looked_up(value: Str) -> Bool {
-  value.starts_with("revert") or ["var(", "env(", "attr(", "if("].any(name => value.contains(name))
-}
-
 // Whether it may draw its element at another size than the font's.
 pub fn is_scaling(source: Declaration) -> Bool {
   value = source.value
   match source.property.trim_prefix("-webkit-") {
     "zoom" | "scale" => value is not "" | "1" | "100%" | "none" | "normal" | "initial" | "unset"
-    "transform" => value.contains("scale") or value.contains("matrix") or is_looked_up(value)
+    "transform" => value.contains("scale") or value.contains("matrix") or values.is_looked_up(value)
     else => false
   }
 }

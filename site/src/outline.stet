@@ -1,14 +1,14 @@
 // An article's elements, as far as they hand text colors down, and where each of its runs stands.
-import colors
 import html
 import ./article
 import ./declarations { Declaration }
 import ./dye { Dye }
-import ./obstacles
+import ./ink
 import ./settings { Site }
 import ./style { Layer, Style }
 import ./tags
 import ./tree { Element, Node, Span }
+import ./values
 
 // Each is inherited by itself, and a fill overrides a color.
 pub table Property | css: Str {
@@ -151,7 +151,7 @@ fn slot_of(own: read Layer?, inherited: read Layer?, otherwise: Dye) -> Slot {
 fn may_inherit(value: Str) -> Bool {
   fallback = value.strip_prefix("var(")?.strip_suffix(")")?.cut(',').1 else ""
   value.contains("currentcolor")
-    or (obstacles.is_looked_up(value) and colors.parse(fallback.trim()) is none)
+    or (values.is_looked_up(value) and ink.read(fallback.trim()) is not some(:paint(_)))
 }
 
 fn paints_in_text_color(own: Style) -> Bool {

@@ -46,7 +46,13 @@ test "a color is copied as it's spelled, unless it's the site's or can't be eval
 
 test "a color leans on its parent's if it may be worked out from it" {
   expect may_inherit(
-    each("var(--a)", "var(--a, var(--b))", "revert", "rgb(from currentcolor r g b)")
+    each(
+      "var(--a)",
+      "var(--a, var(--b))",
+      "var(--a, hsl(1, 2, 3))",
+      "revert",
+      "rgb(from currentcolor r g b)",
+    )
   )
   expect not may_inherit(
     each("var(--a, rgb(1, 2, 3))", "graytext", "color-mix(in srgb, red, blue)")

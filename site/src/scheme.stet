@@ -3,7 +3,7 @@
 import html { Token }
 import ./declarations { Declaration }
 import ./ink { Ink }
-import ./obstacles
+import ./values
 
 // `normal` goes back to the page's scheme. `is_own` means that the article has set one, of any
 // kind, and `has_pairs` that the site has.
@@ -37,7 +37,7 @@ pub fn Scheme.apply(edit self, value: Str, parent: Scheme) {
     ["inherit" | "unset" | "revert" | "revert-layer"] => parent.is_dark
     ["normal" | "initial"] => @is_page_dark
     ["light"] | ["only", "light"] | ["light", "only"] => false
-    else => @is_dark or names_dark(value) or obstacles.is_looked_up(value)
+    else => @is_dark or names_dark(value) or values.is_looked_up(value)
   }
 }
 

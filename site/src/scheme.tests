@@ -1,4 +1,5 @@
 import ./helpers { causes, verdicts, with_pairs }
+import ./settings { Settings }
 
 const unknown = "Unknown / Unknown"
 
@@ -91,14 +92,19 @@ test "a pair is unknown on both themes if either half can't be read" {
     "var(--a), #fff",
     "#000, graytext",
     "#000, canvas",
-    "#000, junk",
     "currentcolor, #fff",
     "light-dark(#000, #111), #fff",
-    "#000",
-    "#000, #fff, #fff",
   )
   expect paired("<p style='{each(Use.all).css.replace("@", "light-dark({halves})")}'>a")
     == [unknown]
+}
+
+test "a pair that a browser ignores is ignored, whether or not the site sets color-scheme" {
+  (use, halves) = (each(Use.all), each("#000, junk", "#000, rgb(1, 2)", "#000", "#000, #fff, #fff"))
+  for chosen in [Settings {}, with_pairs] {
+    expect verdicts("<p style='{use.css.replace("@", "light-dark({halves})")}'>a", chosen: chosen)
+      == verdicts("<p style='{use.css.replace("@", "")}'>a", chosen: chosen)
+  }
 }
 
 test "pairs and system colors are unknown under any scheme of the article's own" {

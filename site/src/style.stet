@@ -9,6 +9,7 @@ import ./paint { Alpha, Paint }
 import ./scheme { Scheme }
 import ./settings { Theme }
 import ./tags
+import ./values
 
 // What an element puts behind or around its text. `distortion` is a filter or the like.
 pub type Coat = color(Ink) | opacity(Alpha) | distortion
@@ -158,7 +159,7 @@ fn Style.apply(edit self, source: Declaration, parent: Style) {
     }
     "color-scheme" => @scheme.apply(value, parent.scheme)
     "display" => @apply_display(source, parent)
-    "float" | "visibility" if obstacles.is_looked_up(value) => {
+    "float" | "visibility" if values.is_looked_up(value) => {
       @set_obstacle(:lookup, true, source)
       @is_visible = true
     }

@@ -1,0 +1,157 @@
+// Cuts a declaration's value into words as CSS does, which needs no spaces in `24px'Arial'`. A word
+// is a name, a number with its unit, a string, a function with its arguments, or one other byte.
+import html/css_syntax
+import ./css
+
+// A value whose functions are nested deeper is taken to be looked up, and so is unknown.
+const deepest_call = 16
+
+const digits = ascii_set("0123456789")
+
+const calculations = """
+  calc -webkit-calc min max clamp round mod rem abs sign pow sqrt hypot log exp sin cos tan asin acos
+  atan atan2 progress random sibling-index sibling-count
+  """
+
+pub fn words(value: Str) -> List<Str> {
+  var found = List<Str>(), at = 0
+  while at < value.size {
+    end = word_end(value.bytes, at)
+    if not css.spaces.has(value[at]) { found.push(value[at..end]) }
+    at = end
+  }
+
+  found
+}
+
+// The words between each comma and the next.
+pub fn at_commas(words: [Str]) -> List<List<Str>> {
+  var groups: List<List<Str>> = [[]]
+  for word in words {
+    if word == "," { groups.push([]) } else { groups[groups.size - 1].push(word) }
+  }
+
+  groups
+}
+
+// A function's name and its arguments. The last one in a style needs no closing bracket.
+pub fn call(word: Str) -> (Str, List<Str>)? {
+  (name, some(inside)) = word.cut('(') else return none
+  if is_name(name) { (name, words(inside.trim_suffix(")"))) } else { none }
+}
+
+// What follows a number, which may be nothing. It's none if the word isn't a number.
+pub fn unit(word: Str) -> Str? {
+  end = number_end(word.bytes, 0)
+  if end == 0 { none } else { word[end..] }
+}
+
+pub fn is_angle(word: Str) -> Bool { unit(word) is some("deg" | "grad" | "rad" | "turn") }
+
+pub fn is_name(word: Str) -> Bool {
+  starts_name(word.bytes) and name_end(word.bytes, 0) == word.size
+}
+
+pub fn is_string(word: Str) -> Bool {
+  (word.starts_with("'") or word.starts_with("\"")) and not word.replace("\\\n", "").has('\n')
+}
+
+// Nothing is calculated here, so a mistake inside one isn't noticed.
+pub fn is_calculation(word: Str) -> Bool {
+  call(word) is some((name, _)) and calculations.words().any(other => other == name)
+}
+
+// Whether a value comes from somewhere else, and so could be anything. A browser takes such a value
+// whatever else it says.
+pub fn is_looked_up(value: Str) -> Bool {
+  if value is "revert" | "revert-layer" | "revert-rule" { return true }
+  if not value.has('(') { return false }
+
+  all = words(value)
+  found = calls_in(all, 0) else return true
+  not all.has(")")
+    and found.any(it => is_lookup(it.0, it.1))
+    and found.all(it => it.0 != "var" or is_lookup(it.0, it.1))
+}
+
+// The functions among these words, at any depth. It's none if they're nested too deeply.
+fn calls_in(words: [Str], depth: Int) -> List<(Str, List<Str>)>? {
+  if depth > deepest_call { return none }
+
+  var found = List<(Str, List<Str>)>()
+  for (name, arguments) in words.filter_map(call) {
+    if name != "url" { found += try calls_in(arguments, depth + 1) }
+    found.push((name, arguments))
+  }
+
+  found
+}
+
+fn is_lookup(name: Str, arguments: [Str]) -> Bool {
+  match (name, arguments) {
+    ("var", [variable] | [variable, ",", ..]) => is_name(variable) and is_custom(variable)
+    ("env" | "attr", [first, ..]) => is_name(first)
+    ("if", _) => arguments.has(":")
+    else => is_custom(name)
+  }
+}
+
+fn is_custom(name: Str) -> Bool { name.starts_with("--") and name.size > 2 }
+
+fn word_end(value: [u8], at: Size) -> Size {
+  if css.is_bare_address(value[at..]) { return css.token_end(value, at) }
+  if value[at] == '#' { return name_end(value, at + 1) }
+
+  digits_end = number_end(value, at)
+  if digits_end > at and value.get(digits_end) == '%' { return digits_end + 1 }
+  if not starts_name(value[digits_end..]) { return max(digits_end, css.token_end(value, at)) }
+
+  end = name_end(value, digits_end)
+  if digits_end == at and value.get(end) == '(' { call_end(value, end) } else { end }
+}
+
+fn call_end(value: [u8], bracket: Size) -> Size {
+  var at = bracket + 1, depth = 1
+  while at < value.size and depth > 0 {
+    if value[at] == '(' { depth += 1 }
+    if value[at] == ')' { depth -= 1 }
+    at = css.token_end(value, at)
+  }
+
+  at
+}
+
+fn starts_name(rest: [u8]) -> Bool {
+  first = (rest.strip_prefix("-") else rest).first() else return false
+  first == '\\' or (css_syntax.is_ident_byte(first) and not first.is_digit())
+}
+
+fn name_end(value: [u8], from: Size) -> Size {
+  var at = from
+  while at < value.size and (value[at] == '\\' or css_syntax.is_ident_byte(value[at])) {
+    at = if value[at] == '\\' { css.token_end(value, at) } else { at + 1 }
+  }
+
+  at
+}
+
+// It's `from` if no number begins there. A point and an exponent each need a digit after them.
+fn number_end(value: [u8], from: Size) -> Size {
+  start = past_sign(value, from)
+  var end = value.skip(start, digits)
+  if value.get(end) == '.' and is_digit_at(value, end + 1) { end = value.skip(end + 1, digits) }
+  if end == start { return from }
+
+  exponent = past_sign(value, end + 1)
+  if value.get(end) == 'e' and is_digit_at(value, exponent) {
+    value.skip(exponent, digits)
+  } else {
+    end
+  }
+}
+
+fn past_sign(value: [u8], at: Size) -> Size {
+  if value.get(at) is some('+' | '-') { at + 1 } else { at }
+}
+
+fn is_digit_at(value: [u8], at: Size) -> Bool { value.get(at)?.is_digit() == true }
