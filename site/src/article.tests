@@ -227,3 +227,12 @@ test "an old color attribute that holds only a space is black" {
   expect verdicts(`<table><td bgcolor=" ">a</table><font color=" ">b</font><font color="">c`)
     == verdicts(`<table><td bgcolor="black">a</table><font color="black">b</font>c`)
 }
+
+test "a caption that's made with display is judged as a real one is" {
+  figure = `<figure style="display:table;background:navy;color:white"><img width=99 height=50>`
+    + `<figcaption style="display:table-caption;caption-side:bottom">Caption</figcaption></figure>`
+  expect verdicts(figure) == [white_on_page]
+  expect verdicts(figure.replace("bottom", "bottom;background:#000"))
+    == ["Passes, 21.00:1 / Passes, 21.00:1"]
+  expect verdicts(figure.replace("display:table;", "")) == ["Passes, 16.00:1 / Passes, 16.00:1"]
+}
