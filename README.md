@@ -56,6 +56,7 @@ Page tests read back what's shown, and these scripts run the built page in Chrom
 - **test/copies_report.py** reads a report back from the clipboard, and compares it with one that's made from what the page shows. It also copies one of 3,000 groups, and has the browser refuse one.
 - **test/never_misleads.py** tries every CSS property that Chromium has, with a few values each, and some 130 elements. The page may say unknown, but any color or size that it gives has to be what's drawn.
 - **test/ignores_as_chromium.py** makes some 13,000 small slips in colors and fonts. One that Chromium ignores has to change nothing, and one that it takes has to count.
+- **test/lays_tables_as_chromium.py** makes some 600 tables, captions, rows and columns out of any tags by `display`. Text that isn't unknown has to be drawn on the background that it's judged on.
 - **test/leaves_its_box.py** tries some 2,400 ways to write a float, a height or a move, and to hold a float in. Text that isn't unknown has to be drawn on the background that it's judged on.
 - **test/nests_as_chromium.py** checks that each text lies in the same elements as in Chromium. It tries every element among unclosed tags, and 400 random tangles of tags, spaces and line breaks.
 - **test/agrees_with_chromium.py** has Chromium draw 100 random, badly nested articles and some 50 fixed ones, on both themes. A third of the random ones are drawn again with spaces, line breaks and empty tags between their tags. It compares the runs, their fonts, their colors (to 3/255 a channel) and their verdicts with the page's, and shrinks any article that differs. After changing how HTML is read, try more seeds: `stet build --dev && test/agrees_with_chromium.py 1000 2000` takes about five minutes.

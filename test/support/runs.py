@@ -28,7 +28,7 @@ DRAW = """(source, page, text, link, scheme = 'normal') => {
     if (element == document.documentElement) return false
     const style = getComputedStyle(element), parent = element.parentElement
     return style.backgroundImage != 'none'
-      || parent.matches('table, tbody, tr')
+      || (parent.matches('table, tbody, tr') || style.display.startsWith('table-'))
         && style.visibility != getComputedStyle(parent).visibility
       || style.display.startsWith('table-') && isHighlighted(parent)
       || style.display.startsWith('inline-') && element.children.length && isHighlighted(parent)
