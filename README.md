@@ -77,6 +77,7 @@ Page tests read back what's shown, and these scripts run the built page in Chrom
 - **Inline styles are read,** with old attributes such as `bgcolor` and `<font>`, and the defaults of tags such as `<a>` and `<mark>`. Style sheets and classes aren't, and an article that has a sheet gets a warning.
 - **A value that isn't CSS is ignored, as in a browser,** so the one before it still counts. That covers near misses such as `hsl(210,100,20)`, `rgb(1,2)`, `var(brand)` and `font: 24px Source Sans 3`. A color that's valid but can't be evaluated is unknown.
 - **Unknown** covers pictures, gradients, `var()` and `calc()` in colors, most system colors, filters, blend modes, masks, inset shadows, filled border images, `all`, a rare or looked-up `display`, SVG text, and backgrounds that depend on the layout: positioned text, a table's columns, a table that's only partly visible, and a highlight around a box of several lines, or around text of over twice its size.
+- **A table's background color isn't behind its caption,** whether tags or `display` make them. A caption that's floated is a plain block inside the table.
 - **A positioned picture or backdrop** (`absolute` or `fixed`) may lie behind its neighbors. So the text in its parent, and in the nearest positioned element around it, is unknown unless it has a solid background of its own.
 - **Text is unknown if it may have left a box whose background shows behind it,** in one of three ways. The float, the height or the move is its cause, and has a chip in the fan. The preview draws the text on stripes. This flags some sound articles.
   - It's in a *float* inside that box, or in a table aligned left or right, and nothing is known to hold that float in. It's held by a table cell, `overflow` of `hidden`, `auto` or `scroll`, `display: flow-root`, an inline block, a flex box, a grid or another float. A later element inside the box that clears its side holds it too, unless that's in a cell or the like of its own. Chromium ignores a `<br clear>` at the very end of an inline element, so that doesn't count.
@@ -101,6 +102,7 @@ Page tests read back what's shown, and these scripts run the built page in Chrom
   - A tag that's unclosed or out of place inside a `<template>`, a `<noscript>`, SVG or MathML can change how a browser reads what follows. So can a `</form>` in a table that its form didn't begin in.
   - A weight that has to be looked up or calculated, such as `revert`, is taken to be normal.
   - Mistakes aren't looked for in a `calc()`, a picture, a gradient or a shadow, so one that a browser ignores is still unknown.
+  - A `display: table-column` that's in no table is taken to paint nothing behind its neighbors.
   - `linktext` is taken for the site's link color, and a `#` color with an escaped digit is ignored.
 - Once tags are nested 250 deep, the rest of the article is unknown.
 

@@ -106,8 +106,9 @@ fn Behind.left_by(take self, ways_out: [Declaration]) -> Behind {
 
 // What's behind this element, before its own layers.
 fn Behind.reaching(self, element: Element, style: Style) -> Behind {
-  is_caption = style.layout is :table_part | :caption and element.tag.name == "caption"
-  if is_caption and @caption is some(outside) { return Behind { text: outside, blocks: outside } }
+  if style.is_caption() and @caption is some(outside) {
+    return Behind { text: outside, blocks: outside }
+  }
 
   // An inline background is one line high, so it lies behind only some of a box of several lines.
   if @text.size > @blocks.size and is_tall_box(element, style) {
@@ -127,7 +128,7 @@ fn Behind.unsure_text(self) -> List<Layer> {
 }
 
 fn is_tall_box(element: Element, style: Style) -> Bool {
-  if style.layout is :table_part | :caption { return true }
+  if style.layout is :table_part | :column | :caption { return true }
 
   style.display == :inline_block and breaks_line(element.children, style)
 }
@@ -209,12 +210,18 @@ fn Article.add_element(
 
   outside = around.reaching(element, own).left_by(ways_out)
   var behind = outside.inside(own).with_overlay(element.children, own)
-  if tag.name == "table" { behind.blocks += column_layers(element.children, own) }
-  if own.layout == :table {
-    behind.caption = outside.inside(Style { ..own, background: none }).blocks
+  if own.layout == :table and own.display != :contents {
+    unpainted = outside.inside(Style { ..own, background: none })
+    behind.caption = unpainted.with_overlay(element.children, own).blocks
   }
 
   layers = if own.layers().any(layer => layer.coat is :color(_)) { some(behind.text) } else { none }
+  if tag.name == "table" or own.layout == :table {
+    columns = column_layers(element.children, own)
+    behind.text += columns
+    behind.blocks += columns
+  }
+
   behind = behind.left_by(own.overflows())
   children = if floats.is_backed(own) {
     var inner = Container(element.children, own)
@@ -238,8 +245,9 @@ fn Article.add_untraced(edit self, tag: Str, texts: [Text]) -> Piece? {
 fn column_layers(nodes: [Node], parent: Style) -> List<Layer> {
   var layers = List<Layer>()
   for node in nodes {
-    if node is :element(element) and element.tag.name is "col" | "colgroup" {
-      column = parent.child(element.tag, element.at)
+    :element(element) = node else continue
+    column = parent.child(element.tag, element.at)
+    if column.layout == :column or element.tag.name is "col" | "colgroup" {
       layers += column.layers().map(unreadable)
       layers += column_layers(element.children, column)
     }

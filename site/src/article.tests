@@ -236,3 +236,13 @@ test "a caption that's made with display is judged as a real one is" {
     == ["Passes, 21.00:1 / Passes, 21.00:1"]
   expect verdicts(figure.replace("display:table;", "")) == ["Passes, 16.00:1 / Passes, 16.00:1"]
 }
+
+test "display makes a table's other parts too, and a caption only straight inside it" {
+  table = `<div style="display:table;background:red">`
+  expect layers(table + `<p style="display:contents"><b style="display:table-caption">a`) == [""]
+  expect layers(table + `<p style="display:table-caption;float:left">a`) == ["background: red"]
+  expect verdicts(table + `<p style="display:table-column;background:#000"></p>a`)
+    == ["Unknown / Unknown"]
+  expect layers(table + `<img style="position:absolute"><p style="display:table-caption">a`)
+    == ["position: absolute"]
+}

@@ -23,7 +23,7 @@ pub data Layer { coat: Coat, source: Declaration }
 pub type Display = inline | inline_block | block | contents | hidden
 
 // `items` is a flex box or a grid, and a `flow_root` holds its floats in.
-pub type Layout = flow | flow_root | items | table | table_part | caption
+pub type Layout = flow | flow_root | items | table | table_part | column | caption
 
 pub data Style {
   // These are inherited. Each of `colors` overrides those before it, and `fill`, which is
@@ -78,6 +78,14 @@ pub fn Style.child(self, tag: Tag, at: Size) -> Style {
     style.background = style.background.map(in_own_scheme)
   }
 
+  if style.layout == :caption and not tags.may_be_caption(tag.name, @tag) {
+    style.layout = :flow_root
+  }
+
+  if style.layout != :table_part and not tags.is_table_part(tag.name) {
+    _ = style.obstacles.swap_remove(:row)
+  }
+
   // A float is a block, and so is each item of a flex box or a grid.
   if style.display == :contents { style.layout = @layout }
   if style.display is :inline | :inline_block and (style.is_floated() or style.is_item) {
@@ -125,11 +133,15 @@ pub fn Style.has_backdrop(self) -> Bool {
 
 pub fn Style.is_floated(self) -> Bool { @display != :contents and @geometry.float() is not none }
 
+pub fn Style.is_caption(self) -> Bool { @layout == :caption and not @is_detached() }
+
+// A table's part that's floated, positioned or a flex box's item has become a plain block.
+fn Style.is_detached(self) -> Bool { @is_floated() or @obstacles.has(:position) or @is_item }
+
 // The declarations by which its contents may overflow it. A table and its rows and cells grow to
-// fit, but a part that's floated, positioned or a flex box's item has become a plain block.
+// fit.
 pub fn Style.overflows(self) -> List<Declaration> {
-  is_detached = @is_floated() or @obstacles.has(:position) or @is_item
-  grows = @layout == :table or (@layout == :table_part and not is_detached)
+  grows = @layout == :table or (@layout is :table_part | :column and not @is_detached())
   if grows { [] } else { @geometry.heights() }
 }
 
@@ -212,7 +224,8 @@ fn Style.apply_visibility(edit self, source: Declaration, parent: Style) {
   }
 
   // It's the cells that paint a row's background, so it's unknown if only some parts are visible.
-  @set_obstacle(:row, tags.is_table_part(source.tag) and @is_visible != parent.is_visible, source)
+  // `child` takes this away from what turns out not to be a table's part.
+  @set_obstacle(:row, @is_visible != parent.is_visible, source)
 }
 
 fn Style.set_obstacle(edit self, kind: Obstacle, is_on: Bool, source: Declaration) {
@@ -252,7 +265,7 @@ table read_display(value: Str) -> (Display, Layout)? {
   "table-row-group" or "table-header-group" or "table-footer-group" => (:block, :table_part)
   "table-row" or "table-cell"            => (:block, :table_part)
   "table-caption"                        => (:block, :caption)
-  "table-column" or "table-column-group" => (:block, :table_part)
+  "table-column" or "table-column-group" => (:block, :column)
   else                                   => none
 }
 
