@@ -246,3 +246,10 @@ test "display makes a table's other parts too, and a caption only straight insid
   expect layers(table + `<img style="position:absolute"><p style="display:table-caption">a`)
     == ["position: absolute"]
 }
+
+test "a solid background covers a small highlight for the words inside it too" {
+  source = `<p><span style="background:yellow;font-size:8pt">`
+    + `<span style="font-size:20pt;background:#000;color:#fff">Big <b>bold</b></span></span></p>`
+  expect verdicts(source) == List.filled(2, "Passes, 21.00:1 / Passes, 21.00:1")
+  expect verdicts(source.replace("background:#000;", "")) == List.filled(2, "Unknown / Unknown")
+}
