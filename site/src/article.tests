@@ -253,3 +253,42 @@ test "a solid background covers a small highlight for the words inside it too" {
   expect verdicts(source) == List.filled(2, "Passes, 21.00:1 / Passes, 21.00:1")
   expect verdicts(source.replace("background:#000;", "")) == List.filled(2, "Unknown / Unknown")
 }
+
+table Fill | css: Str {
+  bare     | ""
+  solid    | "background:#000"
+  tint     | "background:#ff08"
+}
+
+table Letters | points: Int {
+  small       | 8
+  double      | 16
+  large       | 20
+  huge        | 48
+}
+
+data Highlight { fill: Fill, letters: Letters, is_box: Bool }
+type Highlights = List<Highlight> where it.size <= 5
+
+// The nearest backgrounds show, up to a solid one. Each has to be tall enough for all that's
+// inside.
+fn shows_outgrown(nest: [Highlight]) -> Bool {
+  for index, outer in reverse nest {
+    is_outgrown = nest[index..].any(it => it.letters.points > 2 * outer.letters.points)
+    if outer.fill != :bare and not outer.is_box and is_outgrown { return true }
+    if outer.fill == :solid { return false }
+  }
+
+  false
+}
+
+test "text is unknown exactly when a highlight that it outgrows shows" (nest: Highlights) {
+  spans = nest.map(it => {
+    display = if it.is_box { "inline-block" } else { "inline" }
+    "<span style='display:{display};font-size:{it.letters.points}pt;{it.fill.css}'>"
+  })
+
+  found = verdicts(spans.join("") + "a<i>b")
+  expect found[0] == found[1]
+  expect (found[0] == "Unknown / Unknown") == shows_outgrown(nest)
+}
