@@ -76,7 +76,7 @@ Page tests read back what's shown, and these scripts run the built page in Chrom
 - **A color is taken to 8 bits a channel,** as Chromium draws it, so `hsl(0, 0%, 35%)` is `#595959`. Alphas and blends aren't rounded.
 - **Inline styles are read,** with old attributes such as `bgcolor` and `<font>`, and the defaults of tags such as `<a>` and `<mark>`. Style sheets and classes aren't, and an article that has a sheet gets a warning.
 - **A value that isn't CSS is ignored, as in a browser,** so the one before it still counts. That covers near misses such as `hsl(210,100,20)`, `rgb(1,2)`, `var(brand)` and `font: 24px Source Sans 3`. A color that's valid but can't be evaluated is unknown.
-- **Unknown** covers pictures, gradients, `var()` and `calc()` in colors, most system colors, filters, blend modes, masks, inset shadows, filled border images, `all`, a rare or looked-up `display`, SVG text, and backgrounds that depend on the layout: positioned text, a table's columns, a table that's only partly visible, and a highlight around a box of several lines, or around text of over twice its size.
+- **Unknown** covers pictures, gradients, `var()` and `calc()` in colors, most system colors, filters, blend modes, masks, inset shadows, filled border images, `all`, a rare or looked-up `display`, SVG text, and backgrounds that depend on the layout: positioned text, a table's columns, a table that's only partly visible, and a highlight around a box of several lines, or around text of over twice its size. A solid background inside such a highlight covers it.
 - **A table's background color isn't behind its caption,** whether tags or `display` make them. A caption that's floated is a plain block inside the table.
 - **A positioned picture or backdrop** (`absolute` or `fixed`) may lie behind its neighbors. So the text in its parent, and in the nearest positioned element around it, is unknown unless it has a solid background of its own.
 - **Text is unknown if it may have left a box whose background shows behind it,** in one of three ways. The float, the height or the move is its cause, and has a chip in the fan. The preview draws the text on stripes. This flags some sound articles.

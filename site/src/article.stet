@@ -67,26 +67,31 @@ pub fn Part.leaves(self) -> List<Piece> {
 }
 
 // An inline element's background is painted behind its text, but not behind a block inside it. Nor
-// is a table's behind its caption. `highlight_sizes` has each inline background's font size.
+// is a table's behind its caption.
 data Behind {
   text: List<Layer> = [],
   blocks: List<Layer> = [],
   caption: List<Layer>? = none,
-  highlight_sizes: List<F64> = [],
+  highlights: List<Highlight> = [],
 }
+
+// An inline background, by its place in `Behind.text`, and the size of its element's font.
+data Highlight { index: Size, points: F64 }
 
 fn Behind.inside(self, style: Style) -> Behind {
   own = style.layers()
   match style.display {
     :block => Behind { text: @blocks + own, blocks: @blocks + own }
-    :inline_block => Behind { text: @text + own, blocks: @text + own }
+    :inline_block => Behind { text: @text + own, blocks: @text + own, highlights: @highlights }
     :inline => {
-      var highlight_sizes = @highlight_sizes
-      if not own.all(reaches_blocks) and style.font.points is some(points) {
-        highlight_sizes.push(points)
+      var highlights = @highlights
+      for offset, layer in own {
+        if not reaches_blocks(layer) and style.font.points is some(points) {
+          highlights.push(Highlight { index: @text.size + offset, points })
+        }
       }
 
-      Behind { text: @text + own, blocks: @blocks + own.filter(reaches_blocks), highlight_sizes }
+      Behind { text: @text + own, blocks: @blocks + own.filter(reaches_blocks), highlights }
     }
     :contents | :hidden => self
   }
@@ -115,12 +120,15 @@ fn Behind.reaching(self, element: Element, style: Style) -> Behind {
     return Behind { text: @unsure_text(), blocks: @unsure_text() }
   }
 
-  // Text of over twice its size stands mostly above it.
-  if style.font.points is some(points) and @highlight_sizes.any(size => points > 2.0 * size) {
-    return Behind { ..self, text: @unsure_text() }
+  // Text of over twice a highlight's size stands mostly above that one.
+  var reached = self
+  for highlight in @highlights {
+    if style.font.points is some(points) and points > 2.0 * highlight.points {
+      reached.text[highlight.index].coat = :color(:unreadable)
+    }
   }
 
-  self
+  reached
 }
 
 fn Behind.unsure_text(self) -> List<Layer> {

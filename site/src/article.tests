@@ -267,12 +267,12 @@ table Letters | points: Int {
   huge        | 48
 }
 
-data Highlight { fill: Fill, letters: Letters, is_box: Bool }
-type Highlights = List<Highlight> where it.size <= 5
+data Level { fill: Fill, letters: Letters, is_box: Bool }
+type Levels = List<Level> where it.size <= 5
 
 // The nearest backgrounds show, up to a solid one. Each has to be tall enough for all that's
 // inside.
-fn shows_outgrown(nest: [Highlight]) -> Bool {
+fn shows_outgrown(nest: [Level]) -> Bool {
   for index, outer in reverse nest {
     is_outgrown = nest[index..].any(it => it.letters.points > 2 * outer.letters.points)
     if outer.fill != :bare and not outer.is_box and is_outgrown { return true }
@@ -282,7 +282,7 @@ fn shows_outgrown(nest: [Highlight]) -> Bool {
   false
 }
 
-test "text is unknown exactly when a highlight that it outgrows shows" (nest: Highlights) {
+test "text is unknown exactly when a highlight that it outgrows shows" (nest: Levels) {
   spans = nest.map(it => {
     display = if it.is_box { "inline-block" } else { "inline" }
     "<span style='display:{display};font-size:{it.letters.points}pt;{it.fill.css}'>"
