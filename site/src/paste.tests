@@ -84,6 +84,24 @@ test "a document keeps its formatting, though its words look like HTML" with tes
   expect tab.texts(css(".light .run.below")) == ["End with </b>"]
 }
 
+test "source is checked in place of a code editor's syntax colors" with test_tabs {
+  tab = open_tab("/")
+  starts = [`<div class="">`, "<details open>", "<picture>", "<o:p>", "<table border><tr><td>"]
+  source = each(starts) + `<p style="color:#ccc">Late</p>`
+  tab.paste(css(".top h1"), source, html: `<p style="color:#800">` + source.replace("<", "&lt;"))
+  expect tab.is_visible("Pasted as HTML source.") and tab.is_visible("Use its formatting")
+  expect tab.texts(css(".run:not(.passes)")) == ["Late"]
+  expect tab.attribute(css(".light .run"), "data-tip") == "Below target, 1.60:1"
+}
+
+test "a document that begins with a note in angle brackets is formatted text" with test_tabs {
+  tab = open_tab("/")
+  text = each("<A note from Sam>", "<Draft>") + " News"
+  tab.paste(css(".top h1"), text, html: `<p style="color:#eee">` + text.replace("<", "&lt;"))
+  expect tab.is_visible("Pasted as formatted text.") and tab.is_visible("Read it as HTML")
+  expect tab.texts(css(".light .run.below")) == [text]
+}
+
 table Words | text: Str {
   plain     | "News"
   arrow     | "< Back"
