@@ -49,6 +49,7 @@ These gaps apply to every rule:
 
 Page tests read back what's shown, and these scripts run the built page in Chromium:
 
+- **test/takes_source.py** pastes source that begins with each element, and with each of Chromium's attributes that needs no value, and documents that begin with a phrase in angle brackets.
 - **test/underlines.py** reads each kind of underline, and checks in the pixels that it has a contrast of 3:1 on light, dark and midtone backgrounds.
 - **test/large_articles.py** checks that an embedded picture doesn't slow down the runs that lie on it.
 - **test/fixes_all.py** applies Fix all to fixed and random articles, with and without the site's `color-scheme`, and has Chromium draw them before and after. A run's color may only change if it then passes, and its text, font and background may not.
