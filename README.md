@@ -4,7 +4,7 @@ A web page that finds the hard-to-read text in a pasted article, on a site's lig
 
 ## Using it
 
-1. **Paste** an article's HTML onto the page, or text that was copied with its formatting. If it could be either, it's taken as HTML when it begins with a tag, and a notice offers the other choice.
+1. **Paste** an article's HTML onto the page, or text that was copied with its formatting. If it could be either, it's taken as HTML when it begins with a real tag, and a notice offers the other choice.
 2. Choose the **targets** (WCAG's AA, AAA or your own), and match **Site themes** to your intranet.
 3. A wavy underline is below its target, and a dotted one is unknown. **Click any text** to fan out the layers behind it. N and P step through the findings, and **All runs** lists every result.
 4. **Open a group** of findings to see the edits that would help, each with what it clears, adds and worsens. Apply one, or edit the HTML yourself, and then **Copy HTML**. Undo takes a change back.
@@ -64,6 +64,7 @@ Page tests read back what's shown, and these scripts run the built page in Chrom
 
 ## What was decided
 
+- **A paste that could be either is HTML source if it begins with a real tag.** That's a comment, a doctype, or the name of one of HTML's or Word's elements with nothing after it but attributes. Words count as attributes if the tag has an `=`, or if each is one that HTML writes alone, such as `open` or `border`. So `<o:p>` and `<table border>` are source, and `<Draft>` and `<A note from Sam>` aren't. The limit is that only the beginning is looked at: a document that begins with `<Summary>` or `<Picture required>` is taken as source, and source that begins with text or `<my-card>` is taken as formatted. The notice's button mends either.
 - **The site's colors are stand-ins,** which the editor can set in Site themes. Headings get a browser's usual sizes.
 - **The site sets no `color-scheme`,** unless "The site sets color-scheme" is ticked in Site themes. While it isn't, Word's `windowtext` stays black on the dark theme and is reported, and `light-dark()` is unknown. While it is:
   - A *pair*, `light-dark(A, B)`, is A on the light theme and B on the dark. It's unknown on both if either half can't be read on its own theme, or is `currentcolor` or another pair. It's ignored if either isn't a color at all.

@@ -13,13 +13,14 @@ fn markup_in(text: Str, formatted: Str) -> Text {
 
 // A document may begin with `<Draft>` or `<A note from Sam>`, and neither is taken for a tag.
 fn begins_as_source(text: Str) -> Bool {
-  var tokens = html.tokenizer(text.trim())
+  start = text.trim()
+  var tokens = html.tokenizer(start)
   match tokens.next() {
     some(:start(tag)) => {
-      is_phrase = not tag.attributes.is_empty() and tag.attributes.all(it => it.1.is_empty())
-      tags.is_common(tag.name) and not is_phrase
+      has_value = start[..tokens.position].has('=')
+      tags.is_element(tag.name) and (has_value or tag.attributes.all(it => tags.stands_alone(it.0)))
     }
-    else => text.trim().starts_with("<!") or text.trim().starts_with("<?xml")
+    else => start.starts_with("<!") or start.starts_with("<?xml")
   }
 }
 

@@ -3,6 +3,23 @@ import html { Tag }
 
 pub const headings: List<Str> = ["h1", "h2", "h3", "h4", "h5", "h6"]
 
+const other_elements = """
+  abbr acronym applet audio bdi bdo blink button canvas cite data datalist del dfn head iframe image
+  ins kbd label legend map mark marquee math meter noembed noframes noscript object optgroup option
+  output picture progress q rb rp rt rtc ruby samp script select slot span style sub sup svg template
+  textarea time title var video
+  """
+
+const lone_attributes = """
+  allowfullscreen allowpaymentrequest alt async autofocus autoplay border cellpadding cellspacing
+  checked class compact contenteditable controls credentialless crossorigin declare default defer
+  disabled disablepictureinpicture disableremoteplayback download draggable focusgroupstart
+  formnovalidate hidden href id incremental inert ismap itemscope loop multiple muted nohref nomodule
+  noshade novalidate nowrap open playsinline popover readonly required reversed sandbox selected
+  shadowrootclonable shadowrootdelegatesfocus shadowrootserializable spellcheck style truespeed
+  webkitdirectory
+  """
+
 pub table is_block(name: Str) -> Bool {
   "div" or "p" or "pre" or "hr" or "center" => true
   "h1" or "h2" or "h3" or "h4" or "h5" or "h6" or "hgroup" => true
@@ -14,13 +31,19 @@ pub table is_block(name: Str) -> Bool {
   else                                      => is_table_part(name)
 }
 
-// Whether an article's source might well begin with it.
-pub fn is_common(name: Str) -> Bool {
+// Whether HTML has or once had such an element, or Word writes it, as with <o:p>.
+pub fn is_element(name: Str) -> Bool {
   is_block(name)
     or is_formatting(name)
     or is_dropped(name)
     or html.is_void(name)
-    or name is "span" | "mark" | "head" | "title" | "style" | "script" | "svg"
+    or other_elements.words().any(other => other == name)
+    or name.cut(':') is ("o" | "w" | "v" | "m" | "x" | "st1", some(_))
+}
+
+// Whether source might well have this attribute with no value.
+pub fn stands_alone(attribute: Str) -> Bool {
+  attribute.starts_with("data-") or lone_attributes.words().any(other => other == attribute)
 }
 
 // The site puts an article in its own page, and drops these tags with all their attributes.
