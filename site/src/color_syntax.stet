@@ -21,8 +21,8 @@ pub fn is_color(value: Str) -> Bool {
       or system_colors.words().any(word => word == value)
   }
 
-  [word] = values.words(value) else return false
-  (name, arguments) = values.call(word) else return false
+  // If anything follows the function, its closing bracket is among these, and matches nothing.
+  (name, arguments) = values.call(value) else return false
   match (name, arguments) {
     ("light-dark", [light, ",", dark]) => is_color(light) and is_color(dark)
     ("contrast-color", [color]) => is_color(color)

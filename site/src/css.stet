@@ -6,6 +6,7 @@ import html/css_syntax
 const longest_address = 200
 
 pub const spaces = ascii_set(" \t\n\r\u{c}")
+const token_starts = ascii_set("/\"'\\uU")
 const hex_digits = ascii_set("0123456789abcdefABCDEF")
 
 // The parts are as they were written, so joining them with semicolons gives the style back.
@@ -61,6 +62,8 @@ pub fn abridged(address: Str) -> Text {
 
 // A comment, a string, an escape or an unquoted url() is one token, and so is any other byte.
 pub fn token_end(style: [u8], at: Size) -> Size {
+  if not token_starts.has(style[at]) { return at + 1 }
+
   rest = style[at..]
   if rest.starts_with("/*") {
     return at + 4 + (rest[2..].find_bytes("*/") else return style.size)

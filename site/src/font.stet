@@ -168,9 +168,11 @@ fn is_slope(word: Str) -> Bool {
 
 fn is_size_and_family(words: [Str]) -> Bool {
   [size, ..] = words else return false
+  if is_reserved(size) or read_size(size) is none { return false }
+
   has_height = words is [_, "/", height, ..] and is_line_height(height)
   families = values.at_commas(words[if has_height { 3 } else { 1 }..])
-  not is_reserved(size) and read_size(size) is not none and families.all(it => is_family(it))
+  families.all(it => is_family(it))
 }
 
 fn is_line_height(word: Str) -> Bool {
@@ -197,7 +199,7 @@ fn is_generic(word: Str) -> Bool {
 }
 
 fn is_indirect(value: Str) -> Bool {
-  values.is_looked_up(value) or (values.words(value) is [word] and values.is_calculation(word))
+  values.is_looked_up(value) or (values.is_calculation(value) and values.words(value).size == 1)
 }
 
 fn is_slanted(value: Str) -> Bool { value is "italic" | "oblique" }

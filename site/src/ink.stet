@@ -185,8 +185,8 @@ pub fn read_background(value: Str, has_pairs: Bool = false) -> Background? {
 
 // A calculation only places a picture, but a mistake in it would undo the whole background.
 fn may_be_picture(word: Str) -> Bool {
-  (name, arguments) = values.call(word) else return false
-  if name == "light-dark" and arguments is [light, ",", dark] {
+  (name, some(_)) = word.cut('(') else return false
+  if name == "light-dark" and values.call(word) is some((_, [light, ",", dark])) {
     return [light, dark].all(it => it == "none" or may_be_picture(it))
   }
 

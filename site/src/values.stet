@@ -58,14 +58,20 @@ pub fn is_string(word: Str) -> Bool {
 
 // Nothing is calculated here, so a mistake inside one isn't noticed.
 pub fn is_calculation(word: Str) -> Bool {
-  call(word) is some((name, _)) and calculations.words().any(other => other == name)
+  word.cut('(') is (name, some(_)) and calculations.words().any(other => other == name)
 }
 
 // Whether a value comes from somewhere else, and so could be anything. A browser takes such a value
 // whatever else it says.
 pub fn is_looked_up(value: Str) -> Bool {
   if value is "revert" | "revert-layer" | "revert-rule" { return true }
-  if not value.has('(') { return false }
+
+  // Most values have no sign of it, and aren't worth cutting into words.
+  brackets = value.bytes.count(byte => byte == '(')
+  if brackets == 0 { return false }
+  if brackets <= deepest_call and not ["--", "env(", "attr(", "if("].any(it => value.contains(it)) {
+    return false
+  }
 
   all = words(value)
   found = calls_in(all, 0) else return true
@@ -99,12 +105,15 @@ fn is_lookup(name: Str, arguments: [Str]) -> Bool {
 fn is_custom(name: Str) -> Bool { name.starts_with("--") and name.size > 2 }
 
 fn word_end(value: [u8], at: Size) -> Size {
-  if css.is_bare_address(value[at..]) { return css.token_end(value, at) }
+  if value[at] == 'u' and css.is_bare_address(value[at..]) { return css.token_end(value, at) }
+  if value[at] is ' ' | ',' { return at + 1 }
   if value[at] == '#' { return name_end(value, at + 1) }
 
   digits_end = number_end(value, at)
   if digits_end > at and value.get(digits_end) == '%' { return digits_end + 1 }
-  if not starts_name(value[digits_end..]) { return max(digits_end, css.token_end(value, at)) }
+  if not starts_name(value[digits_end..]) {
+    return if digits_end > at { digits_end } else { css.token_end(value, at) }
+  }
 
   end = name_end(value, digits_end)
   if digits_end == at and value.get(end) == '(' { call_end(value, end) } else { end }
