@@ -8,7 +8,7 @@ A web page that finds the hard-to-read text in a pasted article, on a site's lig
 2. Choose the **targets** (WCAG's AA, AAA or your own), and match **Site themes** to your intranet.
 3. A wavy underline is below its target, and a dotted one is unknown. **Click any text** to fan out the layers behind it. N and P step through the findings, and **All runs** lists every result.
 4. **Open a group** of findings to see the edits that would help, each with what it clears, adds and worsens. Apply one, or edit the HTML yourself, and then **Copy HTML**. Undo takes a change back.
-5. Or press **Fix all**, look over its plan, and apply it to the whole article at once.
+5. Or press **Fix all**, look over its plan, and apply it to the whole article at once. It also uncovers blacked-out or transparent text, unless you untick that text's row.
 6. To send the article back to its author, **Copy report** copies its findings as a short message.
 
 The settings are kept in the browser. The article is kept until its tab closes, and the page warns if it's too large to store.
@@ -86,7 +86,7 @@ Page tests read back what's shown, and these scripts run the built page in Chrom
   - The box, or an element between it and the text, has a fixed *height* or `max-height` and lets its contents overflow. Any length or percentage counts, even on an inline element. `min-height` doesn't, and nor do tables and their parts, which grow to fit. A caption doesn't grow, so it counts.
   - An element between the box and the text is *moved* by a negative margin on any side, a relative offset or a translation. A `var()` may be any of these. `text-indent` doesn't count.
   - None of this applies if only the page is behind the text, or if a solid background goes with it. One that's faded by `opacity` over the box isn't solid.
-- **A size is unknown** if it depends on the window or the typeface, or if the text is zoomed or scaled.
+- **A size is unknown** if it depends on the window or the typeface, if its `font` has a `calc()`, or if the text is zoomed or scaled.
 - **Nothing is laid out,** so no other overflow or overlap is noticed, such as a line that's too long for its box. A text shadow earns no credit, and a list's bullets aren't measured.
 - **A finding's cause** is a declaration that shows: the text's color, or a layer that nothing solid covers. If there's none, it's the site's own colors.
   - If the run is unknown, the *suspects* are those that can't be evaluated.
@@ -97,16 +97,17 @@ Page tests read back what's shown, and these scripts run the built page in Chrom
 - **Declarations are the same** if they differ only in capitals and in spaces that CSS ignores, so `#000` and `black` make two groups. An address of over 200 bytes, such as an embedded picture, is shown by its beginning and a hash.
 - **An edit** changes a declaration only in the tags behind that group's findings. Those tags are written out again with double quotes. Their other declarations, and the rest of the HTML, stay as they were.
 - **An edit's counts** are of runs on themes, across the whole article. It *clears* a finding that comes to pass, and *adds* one that wasn't there or had another status. It *worsens* one that's below its target both before and after, and whose shown ratio falls. An edit that adds or worsens any is still offered, in a warning's color.
-- **Some rare markup is known to differ from Chromium,** and the comparison leaves it out:
+- **Some markup is known to differ from Chromium,** and the comparisons leave it out:
   - Chromium draws a keyword size smaller in a plain `monospace` font, so that `x-large` is 20px and not 24px.
   - Text in a closed `<details>`, `<dialog>`, `<select>` or popover is checked, since it can be opened, and so is an `<object>`'s fallback. A popover's own default colors aren't known, and an `<input>`'s text isn't checked.
-  - A `background` whose words are all CSS is read even if their order is wrong.
+  - A `background` whose words are all CSS is read even if their order is wrong, as in `navy, none`, or `navy no-repeat center cover` with no slash. A browser ignores those.
+  - Nothing is laid out, so text is judged on its own ancestors' backgrounds though it's floated beside a colored paragraph, pulled up onto a banner, stacked on a picture by a grid, in a table that's wider than its box, or in a box with `line-height: 0`.
   - A tag that's unclosed or out of place inside a `<template>`, a `<noscript>`, SVG or MathML can change how a browser reads what follows. So can a `</form>` in a table that its form didn't begin in.
   - A weight that has to be looked up or calculated, such as `revert`, is taken to be normal.
   - Mistakes aren't looked for in a `calc()`, a picture, a gradient or a shadow, so one that a browser ignores is still unknown.
   - A `display: table-column` that's in no table is taken to paint nothing behind its neighbors.
   - `linktext` is taken for the site's link color, and a `#` color with an escaped digit is ignored.
-- Once tags are nested 250 deep, the rest of the article is unknown.
+- Once tags are nested 250 deep, the rest of the article is unknown. That many paragraphs can do it, if each leaves a `<font>` open and is followed by a line break.
 
 ## Fix all
 
@@ -120,10 +121,12 @@ The shades are the color itself, then those that "Change it to" tries, and then 
 
 The plan comes first. It has a row for the runs that go from the same text colors to the same text colors, and an unticked row's runs keep theirs. It counts the findings that Apply clears, and those that it leaves by reason. Apply is one step of Undo.
 
+- **Fix all uncovers blacked-out or transparent text, unless its row is unticked.** Black on black and `color: transparent` are findings like any other, and every row starts ticked. Delete what mustn't be read before you publish.
+- **Style sheets aren't read,** so removing a color can let a sheet's unreadable one through.
 - **The last shades end in solid white and black,** even for a translucent color. So "no color passes" means that none at all does, on one theme at least.
 - **A run that's below its target on one theme and unknown on the other** is fixed if a color can pass on both.
 - **Changed tags are written out again** with double quotes, as for an edit. A pair on a `<font>` goes in its `style`. A `<mark>` that should show the site's color gets `color: inherit`.
-- **Bullets, borders, icons and hidden text** aren't runs, and follow the text color of their element. A `currentcolor` background keeps its color.
+- **Bullets, list numbers, borders, icons and hidden text** aren't runs, and follow the text color of their element. A `currentcolor` background keeps its color.
 - **Other text prevents a color's removal** if it couldn't be given that color back. The run then gets a shade or a pair, or "needs a pair". That happens around:
   - text whose color can't be evaluated, or may be worked out from its parent's, as with `color-mix()` of `currentcolor`, `all`, or a `var()` with no fallback color.
   - text that's nested over 250 deep.

@@ -134,3 +134,14 @@ test "Tab reaches the rows of a long plan that weren't drawn at first" {
   tab.click("Apply")
   expect source_in(tab) == "<p>a".repeat(39) + "<p style='color:rgb(39,39,39)'>a"
 }
+
+test "Fix all clears the text in an unclosed tag, and leaves the table after it alone" {
+  tab = open_with(`<p style="background:yellow"><b>Note</p>` + "\n<table><tr><td>Cell</table>")
+  expect tab.texts(css(".run:not(.passes)")) == ["Note"]
+  tab.click("Fix all")
+  expect totals(tab) == ["Clears 1, leaves 0"]
+  tab.click("Apply")
+  expect tab.count(css(".run:not(.passes)")) == 0
+  expect tab.attribute(css(".light .run", text: "Cell"), "data-tip") == "Passes, 15.79:1"
+  expect tab.attribute(css(".dark .run", text: "Cell"), "data-tip") == "Passes, 14.46:1"
+}
