@@ -60,7 +60,7 @@ Page tests read back what's shown, and these scripts run the built page in Chrom
 - **test/lays_tables_as_chromium.py** makes some 600 tables, captions, rows and columns out of any tags by `display`. Text that isn't unknown has to be drawn on the background that it's judged on.
 - **test/leaves_its_box.py** tries some 2,400 ways to write a float, a height or a move, and to hold a float in. Text that isn't unknown has to be drawn on the background that it's judged on.
 - **test/nests_as_chromium.py** checks that each text lies in the same elements as in Chromium. It tries every element among unclosed tags, and 400 random tangles of tags, spaces and line breaks.
-- **test/agrees_with_chromium.py** has Chromium draw 100 random, badly nested articles and some 50 fixed ones, on both themes. A third of the random ones are drawn again with spaces, line breaks and empty tags between their tags. It compares the runs, their fonts, their colors (to 3/255 a channel) and their verdicts with the page's, and shrinks any article that differs. After changing how HTML is read, try more seeds: `stet build --dev && test/agrees_with_chromium.py 1000 2000` takes about five minutes.
+- **test/agrees_with_chromium.py** has Chromium draw 100 random, badly nested articles and some 50 fixed ones, on both themes. A third of the random ones are drawn again with spaces, line breaks and empty tags between their tags. It compares the runs, their fonts, their colors (to 3/255 a channel) and their verdicts with the page's, and shrinks any article that differs. After changing how HTML is read, try more seeds: `stet build --dev && test/agrees_with_chromium.py 1000 2000` takes about ten minutes.
 
 ## What was decided
 
@@ -98,7 +98,7 @@ Page tests read back what's shown, and these scripts run the built page in Chrom
 - **An edit** changes a declaration only in the tags behind that group's findings. Those tags are written out again with double quotes. Their other declarations, and the rest of the HTML, stay as they were.
 - **An edit's counts** are of runs on themes, across the whole article. It *clears* a finding that comes to pass, and *adds* one that wasn't there or had another status. It *worsens* one that's below its target both before and after, and whose shown ratio falls. An edit that adds or worsens any is still offered, in a warning's color.
 - **Some markup is known to differ from Chromium,** and the comparisons leave it out:
-  - Chromium draws a keyword size smaller in a plain `monospace` font, so that `x-large` is 20px and not 24px.
+  - Chromium draws a keyword size smaller in a `<pre>` or a plain `monospace` font, so that `x-large` is 20px and not 24px.
   - Text in a closed `<details>`, `<dialog>`, `<select>` or popover is checked, since it can be opened, and so is an `<object>`'s fallback. A popover's own default colors aren't known, and an `<input>`'s text isn't checked.
   - A `background` whose words are all CSS is read even if their order is wrong, as in `navy, none`, or `navy no-repeat center cover` with no slash. A browser ignores those.
   - Nothing is laid out, so text is judged on its own ancestors' backgrounds though it's floated beside a colored paragraph, pulled up onto a banner, stacked on a picture by a grid, in a table that's wider than its box, or in a box with `line-height: 0`.

@@ -26,7 +26,7 @@ KEPT = [
     "<p><font color=black>@" * 3 + "<p style=background:yellow><font color=black>@" * 5 + "<p>@",
     "<table style=color:#000>@<td bgcolor=yellow>@<td>@</table>",
     "<p style=-webkit-text-fill-color:#111;color:red>@<b style=background:#ff0>@",
-    *[f"<p style=background:yellow><b>@</p>{gap}<table><tr><td>@</table>" for gap in articles.GAPS],
+    *[f"<p style=background:yellow><b>@</p>{gap}<table><td>@</table>" for gap in articles.GAPS],
 ]
 
 

@@ -16,6 +16,7 @@ COLUMNS = ["table-column", "table-column-group"]
 DISPLAYS = list(dict.fromkeys([*styles.DISPLAYS, *PARTS, "inherit"]))
 
 NAVY = "margin:0;background:navy;color:white"
+TEAL = "min-height:99px;overflow:hidden;background:teal"
 CAPTION = "margin:0;display:table-caption"
 
 
@@ -41,7 +42,7 @@ def captions():
     extras = ["caption-side:bottom", "float:left", "background:#0f08"]
     extras.append("position:absolute;background:red")
     for table, extra in itertools.product(tables, extras):
-        yield nest("min-height:99px;overflow:hidden;background:teal", f"{NAVY};{table}", f"{CAPTION};{extra}")
+        yield nest(TEAL, f"{NAVY};{table}", f"{CAPTION};{extra}")
         yield f'<table style="{NAVY};{table}"><caption style="{extra}">@</table>'
 
 

@@ -42,7 +42,7 @@ DEEPEST = 32
 
 OURS = """() => [...document.querySelectorAll('.preview.light .run')].map(run => {
   const around = []
-  for (let part = run; part = part.parentElement.closest('.part'); ) around.unshift(part.dataset.tag)
+  for (let it = run; it = it.parentElement.closest('.part'); ) around.unshift(it.dataset.tag)
   return [run.textContent, around]
 })"""
 

@@ -6,18 +6,18 @@ pub const headings: List<Str> = ["h1", "h2", "h3", "h4", "h5", "h6"]
 const other_elements = """
   abbr acronym applet audio bdi bdo blink button canvas cite data datalist del dfn head iframe image
   ins kbd label legend map mark marquee math meter noembed noframes noscript object optgroup option
-  output picture progress q rb rp rt rtc ruby samp script select slot span style sub sup svg template
-  textarea time title var video
+  output picture progress q rb rp rt rtc ruby samp script select slot span style sub sup svg
+  template textarea time title var video
   """
 
 const lone_attributes = """
   allowfullscreen allowpaymentrequest alt async autofocus autoplay border cellpadding cellspacing
   checked class compact contenteditable controls credentialless crossorigin declare default defer
   disabled disablepictureinpicture disableremoteplayback download draggable focusgroupstart
-  formnovalidate hidden href id incremental inert ismap itemscope loop multiple muted nohref nomodule
-  noshade novalidate nowrap open playsinline popover readonly required reversed sandbox selected
-  shadowrootclonable shadowrootdelegatesfocus shadowrootserializable spellcheck style truespeed
-  webkitdirectory
+  formnovalidate hidden href id incremental inert ismap itemscope loop multiple muted nohref
+  nomodule noshade novalidate nowrap open playsinline popover readonly required reversed sandbox
+  selected shadowrootclonable shadowrootdelegatesfocus shadowrootserializable spellcheck style
+  truespeed webkitdirectory
   """
 
 pub table is_block(name: Str) -> Bool {

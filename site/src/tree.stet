@@ -313,8 +313,8 @@ fn Builder.move_out(edit self, block: Size, depth: Size) {
 // Even a space reopens formatting, unless it stands between the parts of a table.
 fn Builder.add_text(edit self, text: Str, span: Span?) {
   around = copy @innermost()
-  is_in_frame = around == "colgroup" or tags.holds_only_table_parts(around)
-  if is_in_frame and text.bytes.all(byte => spaces.has(byte)) { return }
+  is_between_parts = around == "colgroup" or tags.holds_only_table_parts(around)
+  if is_between_parts and text.bytes.all(byte => spaces.has(byte)) { return }
 
   @close(["colgroup"], _ => true)
   if not tags.holds_only_text(around) and not @is_in_foreign() { @reopen_formatting() }

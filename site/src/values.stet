@@ -9,8 +9,8 @@ const deepest_call = 16
 const digits = ascii_set("0123456789")
 
 const calculations = """
-  calc -webkit-calc min max clamp round mod rem abs sign pow sqrt hypot log exp sin cos tan asin acos
-  atan atan2 progress random sibling-index sibling-count
+  calc -webkit-calc min max clamp round mod rem abs sign pow sqrt hypot log exp sin cos tan asin
+  acos atan atan2 progress random sibling-index sibling-count
   """
 
 pub fn words(value: Str) -> List<Str> {
