@@ -1,3 +1,5 @@
+import ./helpers { causes, verdicts }
+
 fn found_in(source: Str) -> List<Declaration> {
   some(:start(tag)) = html.tokens(source).first() else panic("not a tag")
   of(tag, 0)
@@ -43,4 +45,11 @@ test "a color is found after an odd address, and when it has an escape" {
     `c\olor:whit\65`,
   )
   expect read(style, "p", 0).last()?.text() == "color: white"
+}
+
+test "an old attribute's odd color is unknown, and a style's is ignored" {
+  source = `<table><tr><td bgcolor="none">Cell</td></tr></table>`
+    + `<p style="color:#c00000;color:ODD">Late</p>`
+  expect verdicts(source) == ["Unknown / Unknown", "Passes, 6.47:1 / Below target, 2.74:1"]
+  expect causes(source) == ["color: #c00000 (1)", `bgcolor="none" (2)`]
 }

@@ -1,3 +1,5 @@
+import ./helpers { verdicts }
+
 const parent = Font { points: 20.0, weight: 700 }
 
 fn given(property: Str, value: Str) -> Font {
@@ -50,4 +52,11 @@ test "a limit is met however a size comes to it, and a visibly smaller size miss
     font.apply("font-size", size, outer)
     expect font.is_large() == is_large
   }
+}
+
+test "a superscript in large text is smaller, and so may not be large" {
+  source = `<p style="color:#888;font-size:24px">Area in m<sup>2</sup></p>`
+  expect verdicts(source)
+    == ["Passes, 3.54:1 / Passes, 5.00:1", "Below target, 3.54:1 / Passes, 5.00:1"]
+  expect helpers.runs(source).map(run => run.font.label()) == ["24px", "20px"]
 }

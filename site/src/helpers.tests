@@ -1,4 +1,5 @@
 import colors
+import ./article { Run }
 import ./audit { Audit }
 import ./groups
 import ./paint { Rgb }
@@ -7,6 +8,8 @@ import ./settings { Settings, Site }
 pub fn rgb(css: Str) -> Rgb { Rgb(colors.parse(css) else panic("not a color")) }
 
 pub const with_pairs = Settings { site: Site { sets_color_scheme: true } }
+
+pub fn runs(source: Str) -> List<Run> { article.read(source, 16).runs }
 
 // Each run's results on the light theme and the dark.
 pub fn verdicts(source: Str, chosen: Settings = Settings {}) -> List<Text> {

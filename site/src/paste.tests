@@ -102,6 +102,23 @@ test "a document that begins with a note in angle brackets is formatted text" wi
   expect tab.texts(css(".light .run.below")) == [text]
 }
 
+test "a document that begins with an element's name is taken as source at first" with test_tabs {
+  tab = open_tab("/")
+  tab.paste(css(".top h1"), "<Summary> News", html: `<p style="color:#eee">&lt;Summary&gt; News`)
+  expect tab.is_visible("Pasted as HTML source.")
+  tab.click("Use its formatting")
+  expect tab.texts(css(".light .run.below")) == ["<Summary> News"]
+}
+
+test "source that begins with a custom element is taken as formatted at first" with test_tabs {
+  tab = open_tab("/")
+  source = `<my-card><p style="color:#ccc">Late</p></my-card>`
+  tab.paste(css(".top h1"), source, html: `<p style="color:#800">` + source.replace("<", "&lt;"))
+  expect tab.is_visible("Pasted as formatted text.")
+  tab.click("Read it as HTML")
+  expect tab.texts(css(".light .run.below")) == ["Late"]
+}
+
 table Words | text: Str {
   plain     | "News"
   arrow     | "< Back"

@@ -64,6 +64,16 @@ test "text that inherited a removed color keeps it, even if it's unknown" {
   expect plan.source.contains(`<span style="color: black; background:url(a.png)">pictured`)
 }
 
+test "hidden and blank text isn't fixed, and doesn't put the runs after it out of step" {
+  unseen = `<i hidden>Draft</i><i style="font-size:0">Note</i><i>&nbsp;</i>`
+  plan =
+    plan_for(`<p style="color:#000">` + unseen + `One <b style="background:yellow">Two</b></p>`)
+  expect totals(plan) == "Clears 1, leaves 0"
+  expect verdicts(plan.source)
+    == ["Passes, 15.79:1 / Passes, 14.46:1", "Passes, 19.55:1 / Passes, 19.55:1"]
+  expect plan.source.contains(unseen)
+}
+
 const late_and_done = `<p style="color:#c00000">Late</p><font color="#00b050">Done</font>`
 
 test "red and green need pairs, and get them if the site sets color-scheme" {
@@ -85,6 +95,19 @@ test "an unticked row's tag stays as it's written" {
   expect totals(plan) == "Clears 1, leaves 1; 1 unticked"
   expect plan.source.ends_with(`<font color="#00b050">Done</font>`)
   expect plan_for(late_and_done, chosen: with_pairs, skipped: [0, 1]).source == late_and_done
+}
+
+test "blacked-out text is uncovered, unless its row is unticked" {
+  price = `<span style="background:#000;color:#000">Price</span>`
+  source = `<p>` + price + ` <span style="color:#ccc">Late</span></p>`
+  full = plan_for(source)
+  expect rows(full) == ["1 #000000 to #777777", "1 #cccccc to the site's"]
+  expect totals(full) == "Clears 3, leaves 0"
+  expect verdicts(full.source)[0] == "Passes, 4.68:1 / Passes, 4.68:1"
+
+  partial = plan_for(source, skipped: [0])
+  expect totals(partial) == "Clears 1, leaves 2; 2 unticked"
+  expect partial.source.contains(price)
 }
 
 test "one color is taken before a pair" {
@@ -123,6 +146,16 @@ test "a run takes its next fix if other text prevents the site's color" {
   source = `<div style="color:#111"><h1>a</h1><p>b</p><p style="color:var(--a)">c`
   expect rows(plan_for(source)) == ["1 #111111 to #666666"]
   expect totals(plan_for(source)) == "Clears 1, leaves 3; 2 unknown; 1 needs_pair"
+}
+
+test "a variable prevents a color's removal only if it has no fallback" {
+  source = `<p style="color:#000">One <b style="color:var(--x, #c00000)">Two</b></p>`
+  with_fallback = plan_for(source)
+  expect totals(with_fallback) == "Clears 1, leaves 2; 2 unknown"
+  expect with_fallback.source == `<p>One <b style="color:var(--x, #c00000)">Two</b></p>`
+
+  bare = plan_for(source.replace(", #c00000", ""))
+  expect (rows(bare), totals(bare)) == ([], "Clears 0, leaves 3; 2 unknown; 1 needs_pair")
 }
 
 test "a run that can be neither recolored nor wrapped is left, and the rest are fixed" {

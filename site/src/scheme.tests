@@ -67,6 +67,11 @@ test "a pair and windowtext follow the theme only on a site that sets color-sche
   expect verdicts(source) == [unknown, "Passes, 21.00:1 / Below target, 1.18:1"]
 }
 
+test "each half of a pair keeps the alpha that it's written with" {
+  expect paired(`<p style="color:light-dark(rgba(0,0,0,.5), rgb(255 255 255 / 60%))">Soft</p>`)
+    == ["Below target, 3.97:1 / Passes, 7.00:1"]
+}
+
 // What a color comes to on each theme, where the site sets color-scheme.
 table Swayed  | css: Str                             | light: Str      | dark: Str {
   pair        | "light-dark(navy, #ffa)"             | "navy"          | "#ffa"

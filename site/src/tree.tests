@@ -1,3 +1,5 @@
+import ./helpers { causes, verdicts }
+
 fn outline(nodes: [Node]) -> Text {
   parts = nodes.map(node => match node {
     :text(text, _) => text
@@ -85,6 +87,14 @@ test "text that's nested too deeply is kept, but not traced" {
   deep = "<div>".repeat(250)
   expect shape(deep) == "div(".repeat(250) + ")".repeat(250)
   expect shape("{deep}1&amp;2<script>x</script><b>3").ends_with(") untraced(1&2 3)")
+}
+
+test "paragraphs that each leave a tag open before a line break reach the nesting limit" {
+  source = (`<p><font color="#c00000">Line</p>` + "\n").repeat(300)
+  found = verdicts(source)
+  expect found[..248].all(it => it == "Passes, 6.47:1 / Below target, 2.74:1")
+  expect found[248..] == List.filled(52, "Unknown / Unknown")
+  expect causes(source) == [`color="#c00000" (248)`, "tags nested too deeply (104)"]
 }
 
 type Name =
