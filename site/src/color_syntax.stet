@@ -1,6 +1,7 @@
 // Tells the colors that a browser takes from those that it ignores. `colors.parse` can't, since it
 // takes some mistakes, such as hsl(210, 100, 20), and refuses the colors that it can't work out.
 import colors
+import ./numbers
 import ./values
 
 // These depend on the reader's system.
@@ -117,6 +118,6 @@ fn is_percentage(word: Str) -> Bool {
 
 fn is_amount(word: Str) -> Bool { is_in(word, "") or is_in(word, "%") }
 
-fn is_hue(word: Str) -> Bool { is_in(word, "") or values.is_angle(word) }
+fn is_hue(word: Str) -> Bool { is_in(word, "") or numbers.is_angle(word) }
 
 fn is_in(word: Str, unit: Str) -> Bool { values.unit(word) == unit or values.is_calculation(word) }

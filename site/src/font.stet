@@ -1,5 +1,5 @@
 // Works out a font's size and weight, which decide the target that its text is held to.
-import ./ink
+import ./numbers
 import ./values
 
 pub const points_per_pixel = 0.75
@@ -77,7 +77,7 @@ fn read_size(value: Str) -> FontSize? {
 }
 
 fn read_length(value: Str) -> FontSize? {
-  (number, unit) = try ink.read_length(value)
+  (number, unit) = try numbers.read_length(value)
   if number < 0.0 { return none }
 
   match unit {
@@ -103,7 +103,7 @@ fn read_weight(value: Str, parent: Int) -> Int? {
     // Text that may not be bold doesn't get bold text's easier target.
     _ if is_indirect(value) => 400
     else => {
-      number = try ink.read_number(value)
+      number = try numbers.read(value)
       if 1.0 <= number <= 1000.0 { number.floor().to_int() } else { none }
     }
   }
@@ -161,9 +161,9 @@ fn trait_of(word: Str) -> Trait {
 
 // Chromium takes up to 90 of any unit.
 fn is_slope(word: Str) -> Bool {
-  number = ink.read_number(word.trim_suffix(values.unit(word) else ""))
+  number = numbers.read(word.trim_suffix(values.unit(word) else ""))
   values.is_calculation(word)
-    or (values.is_angle(word) and number?.abs() is some(it) and it <= 90.0)
+    or (numbers.is_angle(word) and number?.abs() is some(it) and it <= 90.0)
 }
 
 fn is_size_and_family(words: [Str]) -> Bool {
@@ -176,7 +176,7 @@ fn is_size_and_family(words: [Str]) -> Bool {
 }
 
 fn is_line_height(word: Str) -> Bool {
-  number = ink.read_number(word) else ink.read_length(word)?.0
+  number = numbers.read(word) else numbers.read_length(word)?.0
   word == "normal" or values.is_calculation(word) or (number is some(it) and it >= 0.0)
 }
 

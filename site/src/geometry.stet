@@ -2,7 +2,7 @@
 // that's asked is whether they may take text away from a background.
 import html/css_syntax
 import ./declarations { Declaration }
-import ./ink
+import ./numbers
 import ./values
 
 // `isolation` is a property such as `contain`, which may have a box laid out apart from the rest.
@@ -161,8 +161,8 @@ fn matters(kind: Kind, value: Str) -> Bool? {
     :margin | :offset | :height if value == "auto" => false
     :translation | :max_height | :float | :clear if value == "none" => false
     :margin if value.has('(') => value.has('-')
-    :margin => (try ink.read_length(value)).0 < 0.0
-    :offset => value.has('(') or (try ink.read_length(value)).0 != 0.0
+    :margin => (try numbers.read_length(value)).0 < 0.0
+    :offset => value.has('(') or (try numbers.read_length(value)).0 != 0.0
     :position if value is "static" | "absolute" | "fixed" | "sticky" => false
     :position if value == "relative" => true
     :translation => is_translation(value)
@@ -181,13 +181,14 @@ fn is_fixed(height: Str) -> Bool? {
   if height is "min-content" | "max-content" | "fit-content" { return false }
   if height is "stretch" | "-webkit-fill-available" or height.has('(') { return true }
 
-  if (try ink.read_length(height)).0 >= 0.0 { true } else { none }
+  if (try numbers.read_length(height)).0 >= 0.0 { true } else { none }
 }
 
 // Reads `translate`, which has lengths, or `transform`, which has functions.
 fn is_translation(value: Str) -> Bool? {
   words = css_syntax.split_at_spaces(value.replace(")", ") "))
-  if words.is_empty() or words.any(word => not word.has('(') and ink.read_length(word) is none) {
+  if words.is_empty()
+      or words.any(word => not word.has('(') and numbers.read_length(word) is none) {
     return none
   }
 
@@ -207,5 +208,5 @@ fn distances_in(word: Str) -> List<Str> {
 }
 
 fn is_zero(length: Str) -> Bool {
-  ink.read_length(length.trim()) is some((number, _)) and number == 0.0
+  numbers.read_length(length.trim()) is some((number, _)) and number == 0.0
 }

@@ -2,6 +2,7 @@
 import colors
 import html/css_syntax
 import ./color_syntax
+import ./numbers
 import ./paint { Alpha, Paint, Rgb }
 import ./settings { Theme }
 import ./values
@@ -30,10 +31,6 @@ pub const odd_color = "ODD"
 const placement_words = """
   none repeat repeat-x repeat-y no-repeat space round scroll fixed local left right top bottom
   center auto cover contain border-box padding-box content-box
-  """
-
-const units = """
-  % px pt pc in cm mm q em rem ex rex ch rch cap rcap ic ric lh rlh cqw cqh cqi cqb cqmin cqmax
   """
 
 pub fn Ink.on(self, theme: Theme) -> Ink {
@@ -98,7 +95,7 @@ fn is_oversaturated(value: Str) -> Bool {
   if not value.starts_with("hsl") { return false }
 
   some((_, [_, saturation, ..])) = values.call(value) else return false
-  read_number(saturation.trim_suffix("%")) is some(number) and number > 100.0
+  numbers.read(saturation.trim_suffix("%")) is some(number) and number > 100.0
 }
 
 fn read_single(value: Str) -> Ink {
@@ -133,29 +130,7 @@ pub fn is_indirect(value: Str) -> Bool { value.has('(') or value is "revert" | "
 fn written_alpha(value: Str) -> Alpha? {
   arguments = try value.strip_suffix(")")
   separator = if arguments.bytes.count(c => c == ',') == 3 { u8(',') } else { u8('/') }
-  read_alpha((try arguments.cut_last(separator).1).trim())
-}
-
-pub fn read_alpha(value: Str) -> Alpha? {
-  (digits, whole) = if value.strip_suffix("%") is some(rest) { (rest, 100.0) } else { (value, 1.0) }
-  ((try read_number(digits)) / whole).clamp(0.0, 1.0)
-}
-
-pub fn read_number(digits: Str) -> F64? {
-  if values.unit(digits) == "" { digits.to_float() } else { none }
-}
-
-// Reads a number and its unit, such as `1.5em` or `50%`. Only zero can do without a unit.
-pub fn read_length(word: Str) -> (F64, Str)? {
-  digits = word.trim_end_chars(ascii_set("abcdefghijklmnopqrstuvwxyz%"))
-  (number, unit) = (try read_number(digits), word[digits.size..])
-  if not number.is_finite() { return none }
-  if unit.is_empty() and number == 0.0 { return (0.0, "px") }
-
-  is_of_window = ["", "s", "l", "d"].any(
-    kind => unit.strip_prefix(kind) is some("vw" | "vh" | "vi" | "vb" | "vmin" | "vmax")
-  )
-  if is_of_window or units.words().any(other => other == unit) { (number, unit) } else { none }
+  numbers.read_alpha((try arguments.cut_last(separator).1).trim())
 }
 
 // Reads the shorthand property.
@@ -198,5 +173,5 @@ fn may_be_picture(word: Str) -> Bool {
 pub fn is_clip(word: Str) -> Bool { word is "text" | "border-area" }
 
 fn is_placement(word: Str) -> Bool {
-  read_length(word) is not none or placement_words.words().any(other => other == word)
+  numbers.read_length(word) is not none or placement_words.words().any(other => other == word)
 }

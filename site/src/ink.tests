@@ -10,8 +10,6 @@ test "alpha is read as it's written" {
 expect read("#ff000033") == Ink.paint(Paint { rgb: rgb("red"), alpha: 0.2 })
 expect read("rgb(255, 0, 0)") == solid("red")
 expect read("windowtext") == solid("black")
-expect read_alpha("140%") == 1.0
-expect read_alpha("0.") is none
 
 test "a color that depends on something else is unreadable, and a mistake is ignored" {
   expect read(each("var(--brand)", "color-mix(in srgb, red, blue)", "graytext")) == Ink.unreadable

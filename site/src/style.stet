@@ -4,6 +4,7 @@ import ./declarations { Declaration }
 import ./font { Font }
 import ./geometry { Geometry }
 import ./ink { Background, Ink }
+import ./numbers
 import ./obstacles { Obstacle, Place }
 import ./paint { Alpha, Paint }
 import ./scheme { Scheme }
@@ -247,7 +248,7 @@ fn read_opacity(value: Str, parent: Style) -> Coat? {
     "inherit" => parent.opacity?.coat else :opacity(1.0)
     "initial" | "unset" => :opacity(1.0)
     _ if ink.is_indirect(value) => :distortion
-    else => :opacity(try ink.read_alpha(value))
+    else => :opacity(try numbers.read_alpha(value))
   }
 }
 

@@ -46,8 +46,6 @@ pub fn unit(word: Str) -> Str? {
   if end == 0 { none } else { word[end..] }
 }
 
-pub fn is_angle(word: Str) -> Bool { unit(word) is some("deg" | "grad" | "rad" | "turn") }
-
 pub fn is_name(word: Str) -> Bool {
   starts_name(word.bytes) and name_end(word.bytes, 0) == word.size
 }
