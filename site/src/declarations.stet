@@ -4,6 +4,7 @@ import html { Tag }
 import html/css_syntax
 import ./css
 import ./ink
+import ./keywords { Keyword }
 import ./tags
 
 const punctuation = ascii_set(":,/()=\"")
@@ -14,6 +15,8 @@ pub type Origin = browser | attribute(name: Text, value: Text) | style | importa
 
 // `property` and `value` are in lower case. `at` is the offset of the element's start tag.
 pub data Declaration { property: Text, value: Text, origin: Origin, tag: Text, at: Size }
+
+pub fn Declaration.keyword(self) -> Keyword? { keywords.of(@property, @value) }
 
 // How it's written in the article.
 pub fn Declaration.text(self) -> Text {

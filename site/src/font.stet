@@ -1,4 +1,5 @@
 // Works out a font's size and weight, which decide the target that its text is held to.
+import ./keywords
 import ./numbers
 import ./values
 
@@ -8,16 +9,18 @@ pub const points_per_pixel = 0.75
 // something that isn't known here, such as the window's width.
 pub data Font { points: F64?, weight: Int = 400, is_italic: Bool = false }
 
+const initial = Font { points: 12.0 }
+
 table keyword_pixels(word: Str) -> F64? {
-  "xx-small"            => 9.0
-  "x-small"             => 10.0
-  "small"               => 13.0
-  "medium" or "initial" => 16.0
-  "large"               => 18.0
-  "x-large"             => 24.0
-  "xx-large"            => 32.0
-  "xxx-large"           => 48.0
-  else                  => none
+  "xx-small"  => 9.0
+  "x-small"   => 10.0
+  "small"     => 13.0
+  "medium"    => 16.0
+  "large"     => 18.0
+  "x-large"   => 24.0
+  "xx-large"  => 32.0
+  "xxx-large" => 48.0
+  else        => none
 }
 
 pub fn Font.is_bold(self) -> Bool { @weight >= 700 }
@@ -37,15 +40,29 @@ pub fn Font.is_large(self) -> Bool {
 
 // Ignores other properties, and values that a browser would ignore.
 pub fn Font.apply(edit self, property: Str, value: Str, parent: Font) {
-  is_inherited = value is "inherit" | "unset"
+  match keywords.of(property, value) {
+    some(:inherit) => @take_from(parent, property)
+    some(:initial) => @take_from(initial, property)
+    else => @apply_value(property, value, parent)
+  }
+}
+
+fn Font.take_from(edit self, other: Font, property: Str) {
   match property {
-    "font" if is_inherited => self = parent
+    "font" => self = other
+    "font-size" => @points = other.points
+    "font-weight" => @weight = other.weight
+    "font-style" => @is_italic = other.is_italic
+    else => {}
+  }
+}
+
+fn Font.apply_value(edit self, property: Str, value: Str, parent: Font) {
+  match property {
     "font" => self = read_shorthand(value, parent) else return
-    "font-size" if is_inherited => @points = parent.points
     "font-size" => @points = (read_size(value) else return).points_within(parent)
-    "font-weight" if is_inherited => @weight = parent.weight
     "font-weight" => @weight = read_weight(value, parent.weight) else return
-    "font-style" => @is_italic = if is_inherited { parent.is_italic } else { is_slanted(value) }
+    "font-style" => @is_italic = is_slanted(value)
     else => {}
   }
 }
@@ -96,7 +113,7 @@ fn read_length(value: Str) -> FontSize? {
 
 fn read_weight(value: Str, parent: Int) -> Int? {
   match value {
-    "normal" | "initial" => 400
+    "normal" => 400
     "bold" => 700
     "bolder" => if parent < 350 { 400 } else if parent < 550 { 700 } else { 900 }
     "lighter" => if parent < 550 { 100 } else if parent < 750 { 400 } else { 700 }
@@ -111,8 +128,6 @@ fn read_weight(value: Str, parent: Int) -> Int? {
 
 // Reads a value such as `italic bold 12pt/1.5 Calibri`.
 fn read_shorthand(value: Str, parent: Font) -> Font? {
-  if value == "initial" { return Font { points: 12.0 } }
-
   if is_system_font(value) or values.is_looked_up(value) { return Font { points: none } }
 
   words = values.words(value)
@@ -190,7 +205,7 @@ fn is_family(words: [Str]) -> Bool {
 }
 
 fn is_reserved(word: Str) -> Bool {
-  word is "inherit" | "initial" | "unset" | "default" or values.is_looked_up(word)
+  keywords.is_keyword(word) or word == "default" or values.is_looked_up(word)
 }
 
 fn is_generic(word: Str) -> Bool {

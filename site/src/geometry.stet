@@ -2,6 +2,7 @@
 // that's asked is whether they may take text away from a background.
 import html/css_syntax
 import ./declarations { Declaration }
+import ./keywords
 import ./numbers
 import ./values
 
@@ -33,7 +34,7 @@ pub fn Geometry.apply(edit self, source: Declaration, parent: Geometry) {
   kind = kind_of(source.property) else return
 
   // Word gives nearly every paragraph a margin, and few are worth reading.
-  is_plain = not (source.value.has('-') or source.value.has('(') or source.value == "inherit")
+  is_plain = not (source.value.has('-') or source.value.has('(') or source.keyword() == :inherit)
   if kind == :margin and is_plain and @settings.is_empty() { return }
 
   names = longhands(source.property)
@@ -47,8 +48,8 @@ pub fn Geometry.apply(edit self, source: Declaration, parent: Geometry) {
   for index, name in names {
     // A side that's left out is like the opposite one, or else like the first.
     word = words.get(index) else words.get(index - 2) else words[0]
-    value = if word == "inherit" { parent.value(name) else "initial" } else { word }
-    if matters(kind, value) == true {
+    given = if keywords.of(name, word) == :inherit { parent.value(name) } else { some(word) }
+    if given is some(value) and matters(kind, value) == true {
       @settings[name] = Setting { kind, value, source }
     } else {
       _ = @settings.swap_remove(name)
@@ -154,7 +155,7 @@ fn longhands(property: Str) -> List<Text> {
 
 // It's none if a browser would ignore the value. One that has to be looked up may be anything.
 fn matters(kind: Kind, value: Str) -> Bool? {
-  if value is "inherit" | "initial" | "unset" | "revert" | "revert-layer" { return false }
+  if keywords.is_keyword(value) { return false }
   if values.is_looked_up(value) { return true }
 
   match kind {

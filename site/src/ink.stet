@@ -2,6 +2,7 @@
 import colors
 import html/css_syntax
 import ./color_syntax
+import ./keywords
 import ./numbers
 import ./paint { Alpha, Paint, Rgb }
 import ./settings { Theme }
@@ -124,7 +125,7 @@ pub fn has_scheme_color(value: Str) -> Bool {
 }
 
 // Whether a value has to be looked up or calculated, as with var() or calc().
-pub fn is_indirect(value: Str) -> Bool { value.has('(') or value is "revert" | "revert-layer" }
+pub fn is_indirect(value: Str) -> Bool { value.has('(') or keywords.is_revert(value) }
 
 // `colors.parse` rounds alpha to 8 bits, which is enough to move a ratio past its target.
 fn written_alpha(value: Str) -> Alpha? {

@@ -7,7 +7,7 @@ import ./values
 // its background.
 pub type Place = behind | throughout | in_front
 
-// `off` has the values that take it away, besides `initial` and `unset`.
+// `off` has the values that take it away, besides a keyword that resets it.
 pub table Obstacle | place: Place | off: Str {
   position         | :behind      | "static relative sticky"
   backdrop         | :behind      | "none"
@@ -32,9 +32,11 @@ pub table Obstacle | place: Place | off: Str {
 // Any other value may be a mistake that a browser ignores, so it leaves the obstacle as it was.
 pub fn read(source: Declaration) -> (Obstacle, Bool)? {
   (kind, is_on) = try recognize(source)
-  if is_on or source.value == "inherit" or values.is_looked_up(source.value) { return (kind, true) }
+  if is_on or source.keyword() == :inherit or values.is_looked_up(source.value) {
+    return (kind, true)
+  }
 
-  is_off = source.value is "initial" | "unset" or kind.off.words().any(word => word == source.value)
+  is_off = source.keyword() == :initial or kind.off.words().any(word => word == source.value)
   if is_off { (kind, false) } else { none }
 }
 
@@ -46,7 +48,7 @@ fn recognize(source: Declaration) -> (Obstacle, Bool)? {
     "position" => (:position, value is "absolute" | "fixed")
     "backdrop-filter" => (:backdrop, has_function)
     "filter" => (:filter, has_function)
-    "mix-blend-mode" => (:blending, value is not "" | "normal" | "initial" | "unset")
+    "mix-blend-mode" => (:blending, value is not "" | "normal" and source.keyword() != :initial)
     "mask" | "mask-image" => (:mask, has_function)
     "mask-box-image" | "mask-box-image-source" => (:mask_border, has_function)
     "background-clip" => (:clip, value.split(',').any(box => ink.is_clip(box.trim())))
@@ -68,7 +70,9 @@ fn recognize(source: Declaration) -> (Obstacle, Bool)? {
 pub fn is_scaling(source: Declaration) -> Bool {
   value = source.value
   match source.property.trim_prefix("-webkit-") {
-    "zoom" | "scale" => value is not "" | "1" | "100%" | "none" | "normal" | "initial" | "unset"
+    "zoom" | "scale" => {
+      value is not "" | "1" | "100%" | "none" | "normal" and source.keyword() != :initial
+    }
     "transform" => value.contains("scale") or value.contains("matrix") or values.is_looked_up(value)
     else => false
   }

@@ -29,13 +29,16 @@ pub fn of_page(tokens: [Token], has_pairs: Bool) -> Scheme {
 }
 
 // Any other value may be a mistake that a browser ignores, so it leaves the scheme as it was.
-pub fn Scheme.apply(edit self, value: Str, parent: Scheme) {
+pub fn Scheme.apply(edit self, source: Declaration, parent: Scheme) {
+  value = source.value
   if value.is_empty() { return }
 
-  @is_own = parent.is_own or value is not "inherit" | "unset" | "revert" | "revert-layer"
+  // A browser has no scheme of its own for any element, so reverting inherits too.
+  inherits = source.keyword() is some(:inherit | :revert)
+  @is_own = parent.is_own or not inherits
   @is_dark = match value.words().list() {
-    ["inherit" | "unset" | "revert" | "revert-layer"] => parent.is_dark
-    ["normal" | "initial"] => @is_page_dark
+    _ if inherits => parent.is_dark
+    _ if value == "normal" or source.keyword() == :initial => @is_page_dark
     ["light"] | ["only", "light"] | ["light", "only"] => false
     else => @is_dark or names_dark(value) or values.is_looked_up(value)
   }
@@ -51,7 +54,8 @@ pub fn sways(given: Ink, source: Declaration) -> Bool {
   if given is :pair(_, _) { return true }
   if source.origin is :browser and source.tag == "a" { return false }
 
-  ink.has_scheme_color(source.value) or (source.property == "color" and source.value == "initial")
+  ink.has_scheme_color(source.value)
+    or (source.property == "color" and source.keyword() == :initial)
 }
 
 fn names_dark(value: Str) -> Bool { value.words().any(word => word == "dark") }

@@ -153,24 +153,24 @@ fn Style.obstacle_layers(self, place: Place) -> List<Layer> {
 }
 
 fn Style.apply(edit self, source: Declaration, parent: Style) {
-  value = source.value
-  if source.property == "position" { @is_positioned = value is not "static" | "initial" | "unset" }
+  (value, keyword) = (source.value[..], source.keyword())
+  if source.property == "position" { @is_positioned = value != "static" and keyword != :initial }
 
   match source.property {
-    "color" if value is "inherit" | "unset" | "currentcolor" => @colors = parent.colors
+    "color" if keyword == :inherit or value == "currentcolor" => @colors = parent.colors
     "color" if source.origin is :browser and source.tag == "a" => {
       @colors.push(Layer { coat: :color(:theme_link), source })
     }
     "color" => @colors.push(@read_text_color(source) else return)
-    "-webkit-text-fill-color" if value is "currentcolor" | "initial" => @fill = none
-    "-webkit-text-fill-color" if value is "inherit" | "unset" => @fill = parent.fill
+    "-webkit-text-fill-color" if keyword == :initial or value == "currentcolor" => @fill = none
+    "-webkit-text-fill-color" if keyword == :inherit => @fill = parent.fill
     "-webkit-text-fill-color" => @fill = @read_text_color(source) else return
     "background" | "background-color" => @apply_background(source, parent)
     "opacity" | "-webkit-opacity" => @opacity = Layer {
-      coat: read_opacity(value, parent) else return,
+      coat: read_opacity(source, parent) else return,
       source,
     }
-    "color-scheme" => @scheme.apply(value, parent.scheme)
+    "color-scheme" => @scheme.apply(source, parent.scheme)
     "display" => @apply_display(source, parent)
     "float" | "visibility" if values.is_looked_up(value) => {
       @set_obstacle(:lookup, true, source)
@@ -188,15 +188,15 @@ fn Style.apply(edit self, source: Declaration, parent: Style) {
 
 fn Style.apply_background(edit self, source: Declaration, parent: Style) {
   is_shorthand = source.property == "background"
-  background = match source.value {
-    "inherit" => Background { has_picture: parent.obstacles.has(:picture) }
-    "initial" | "unset" => Background {}
+  background = match source.keyword() {
+    some(:inherit) => Background { has_picture: parent.obstacles.has(:picture) }
+    some(:initial) => Background {}
     _ if is_shorthand => ink.read_background(source.value, has_pairs: @scheme.has_pairs) else return
     else => Background { ink: ink.read(source.value, has_pairs: @scheme.has_pairs) else return }
   }
 
   own = Layer { coat: :color(background.ink), source }
-  @background = if source.value == "inherit" { parent.background } else { own }
+  @background = if source.keyword() == :inherit { parent.background } else { own }
   if is_shorthand {
     @set_obstacle(:picture, background.has_picture, source)
     @set_obstacle(:clip, background.is_clipped, source)
@@ -205,8 +205,9 @@ fn Style.apply_background(edit self, source: Declaration, parent: Style) {
 
 fn Style.apply_display(edit self, source: Declaration, parent: Style) {
   is_rare = is_rare_display(source.value)
-  (display, layout) = match source.value {
-    "inherit" => (parent.display, parent.layout)
+  (display, layout) = match source.keyword() {
+    some(:inherit) => (parent.display, parent.layout)
+    some(:initial) => (Display.inline, Layout.flow)
     _ if is_rare => (Display.block, Layout.flow)
     else => read_display(source.value) else return
   }
@@ -217,10 +218,10 @@ fn Style.apply_display(edit self, source: Declaration, parent: Style) {
 }
 
 fn Style.apply_visibility(edit self, source: Declaration, parent: Style) {
-  @is_visible = match source.value {
-    "visible" | "initial" => true
-    "hidden" | "collapse" => false
-    "inherit" | "unset" => parent.is_visible
+  @is_visible = match (source.keyword(), source.value[..]) {
+    (some(:inherit), _) => parent.is_visible
+    (some(:initial), _) | (_, "visible") => true
+    (_, "hidden" | "collapse") => false
     else => return
   }
 
@@ -239,23 +240,23 @@ fn in_own_scheme(layer: Layer) -> Layer {
 }
 
 fn Style.read_text_color(self, source: Declaration) -> Layer? {
-  value: Str = if source.value == "initial" { "canvastext" } else { source.value }
+  value: Str = if source.keyword() == :initial { "canvastext" } else { source.value }
   Layer { coat: :color(try ink.read(value, has_pairs: @scheme.has_pairs)), source }
 }
 
-fn read_opacity(value: Str, parent: Style) -> Coat? {
-  match value {
-    "inherit" => parent.opacity?.coat else :opacity(1.0)
-    "initial" | "unset" => :opacity(1.0)
-    _ if ink.is_indirect(value) => :distortion
-    else => :opacity(try numbers.read_alpha(value))
+fn read_opacity(source: Declaration, parent: Style) -> Coat? {
+  match source.keyword() {
+    some(:inherit) => parent.opacity?.coat else :opacity(1.0)
+    some(:initial) => :opacity(1.0)
+    _ if ink.is_indirect(source.value) => :distortion
+    else => :opacity(try numbers.read_alpha(source.value))
   }
 }
 
 table read_display(value: Str) -> (Display, Layout)? {
   "none"                                 => (:hidden, :flow)
   "contents"                             => (:contents, :flow)
-  "inline" or "initial" or "unset"       => (:inline, :flow)
+  "inline"                               => (:inline, :flow)
   "block" or "flow" or "list-item"       => (:block, :flow)
   "flow-root" or "-webkit-box"           => (:block, :flow_root)
   "flex" or "grid" or "-webkit-flex"     => (:block, :items)

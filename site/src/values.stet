@@ -2,6 +2,7 @@
 // is a name, a number with its unit, a string, a function with its arguments, or one other byte.
 import html/css_syntax
 import ./css
+import ./keywords
 
 // A value whose functions are nested deeper is taken to be looked up, and so is unknown.
 const deepest_call = 16
@@ -62,7 +63,7 @@ pub fn is_calculation(word: Str) -> Bool {
 // Whether a value comes from somewhere else, and so could be anything. A browser takes such a value
 // whatever else it says.
 pub fn is_looked_up(value: Str) -> Bool {
-  if value is "revert" | "revert-layer" | "revert-rule" { return true }
+  if keywords.is_revert(value) or value == "revert-rule" { return true }
 
   // Most values have no sign of it, and aren't worth cutting into words.
   brackets = value.bytes.count(byte => byte == '(')
