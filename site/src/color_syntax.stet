@@ -1,5 +1,6 @@
 // Tells the colors that a browser takes from those that it ignores. `colors.parse` can't, since it
 // takes some mistakes, such as hsl(210, 100, 20), and refuses the colors that it can't work out.
+// A value here mustn't be looked up, which also limits how deeply its calls are nested.
 import colors
 import ./numbers
 import ./values
@@ -14,16 +15,22 @@ const system_colors = """
   threedshadow visitedtext window windowframe windowtext -webkit-link -webkit-activelink
   """
 
-// `value` mustn't be looked up, which also limits how deeply its functions are nested.
-pub fn is_color(value: Str) -> Bool {
-  if not value.has('(') {
-    return colors.parse(value) is not none
-      or value == "currentcolor"
-      or system_colors.words().any(word => word == value)
-  }
+fn is_color(value: Str) -> Bool {
+  (name, arguments) = values.call(value) else return is_color_word(value)
+  is_color_call(name, arguments)
+}
 
-  // If anything follows the function, its closing bracket is among these, and matches nothing.
-  (name, arguments) = values.call(value) else return false
+// A color that needs no function, such as `#fff` or `navy`.
+pub fn is_color_word(word: Str) -> Bool {
+  if values.has_call(word) { return false }
+
+  colors.parse(word) is not none
+    or word == "currentcolor"
+    or system_colors.words().any(other => other == word)
+}
+
+// If anything follows the call, its closing bracket is among `arguments`, and matches nothing.
+pub fn is_color_call(name: Str, arguments: [Str]) -> Bool {
   match (name, arguments) {
     ("light-dark", [light, ",", dark]) => is_color(light) and is_color(dark)
     ("contrast-color", [color]) => is_color(color)

@@ -88,7 +88,8 @@ fn read_size(value: Str) -> FontSize? {
   match value {
     "larger" => :times_parent(1.2)
     "smaller" => :times_parent(1.0 / 1.2)
-    _ if value is "math" | "-webkit-xxx-large" or is_indirect(value) => :unknown
+    "math" | "-webkit-xxx-large" => :unknown
+    _ if values.is_looked_up_or_calculated(value) => :unknown
     else => read_length(value)
   }
 }
@@ -118,7 +119,7 @@ fn read_weight(value: Str, parent: Int) -> Int? {
     "bolder" => if parent < 350 { 400 } else if parent < 550 { 700 } else { 900 }
     "lighter" => if parent < 550 { 100 } else if parent < 750 { 400 } else { 700 }
     // Text that may not be bold doesn't get bold text's easier target.
-    _ if is_indirect(value) => 400
+    _ if values.is_looked_up_or_calculated(value) => 400
     else => {
       number = try numbers.read(value)
       if 1.0 <= number <= 1000.0 { number.floor().to_int() } else { none }
@@ -211,10 +212,6 @@ fn is_reserved(word: Str) -> Bool {
 fn is_generic(word: Str) -> Bool {
   word is "serif" | "sans-serif" | "monospace" | "cursive" | "fantasy" | "system-ui" | "math"
     or word == "-webkit-body"
-}
-
-fn is_indirect(value: Str) -> Bool {
-  values.is_looked_up(value) or (values.is_calculation(value) and values.words(value).size == 1)
 }
 
 fn is_slanted(value: Str) -> Bool { value is "italic" | "oblique" }

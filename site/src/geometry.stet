@@ -1,6 +1,5 @@
 // Reads the declarations that size and place an element's box. Nothing is laid out here, so all
 // that's asked is whether they may take text away from a background.
-import html/css_syntax
 import ./declarations { Declaration }
 import ./keywords
 import ./numbers
@@ -34,21 +33,22 @@ pub fn Geometry.apply(edit self, source: Declaration, parent: Geometry) {
   kind = kind_of(source.property) else return
 
   // Word gives nearly every paragraph a margin, and few are worth reading.
-  is_plain = not (source.value.has('-') or source.value.has('(') or source.keyword() == :inherit)
+  is_plain =
+    not (source.value.has('-') or values.has_call(source.value) or source.keyword() == :inherit)
   if kind == :margin and is_plain and @settings.is_empty() { return }
 
   names = longhands(source.property)
   is_whole = names.size == 1 or values.is_looked_up(source.value)
-  words = if is_whole { [source.value[..]] } else { css_syntax.split_at_spaces(source.value) }
-  if not 1 <= words.size <= names.size or words.any(word => matters(kind, word) is none) { return }
+  parts = if is_whole { [source.value[..]] } else { values.parts(source.value) }
+  if not 1 <= parts.size <= names.size or parts.any(part => matters(kind, part) is none) { return }
 
   // These override the logical sides too, which are otherwise kept apart from the physical ones.
   if source.property is "margin" | "inset" { @settings.retain((_, other) => other.kind != kind) }
 
   for index, name in names {
     // A side that's left out is like the opposite one, or else like the first.
-    word = words.get(index) else words.get(index - 2) else words[0]
-    given = if keywords.of(name, word) == :inherit { parent.value(name) } else { some(word) }
+    part = parts.get(index) else parts.get(index - 2) else parts[0]
+    given = if keywords.of(name, part) == :inherit { parent.value(name) } else { some(part) }
     if given is some(value) and matters(kind, value) == true {
       @settings[name] = Setting { kind, value, source }
     } else {
@@ -161,9 +161,9 @@ fn matters(kind: Kind, value: Str) -> Bool? {
   match kind {
     :margin | :offset | :height if value == "auto" => false
     :translation | :max_height | :float | :clear if value == "none" => false
-    :margin if value.has('(') => value.has('-')
+    :margin if values.has_call(value) => value.has('-')
     :margin => (try numbers.read_length(value)).0 < 0.0
-    :offset => value.has('(') or (try numbers.read_length(value)).0 != 0.0
+    :offset => values.has_call(value) or (try numbers.read_length(value)).0 != 0.0
     :position if value is "static" | "absolute" | "fixed" | "sticky" => false
     :position if value == "relative" => true
     :translation => is_translation(value)
@@ -180,27 +180,24 @@ fn matters(kind: Kind, value: Str) -> Bool? {
 // A percentage may be of a height that's fixed.
 fn is_fixed(height: Str) -> Bool? {
   if height is "min-content" | "max-content" | "fit-content" { return false }
-  if height is "stretch" | "-webkit-fill-available" or height.has('(') { return true }
+  if height is "stretch" | "-webkit-fill-available" or values.has_call(height) { return true }
 
   if (try numbers.read_length(height)).0 >= 0.0 { true } else { none }
 }
 
 // Reads `translate`, which has lengths, or `transform`, which has functions.
 fn is_translation(value: Str) -> Bool? {
-  words = css_syntax.split_at_spaces(value.replace(")", ") "))
-  if words.is_empty()
-      or words.any(word => not word.has('(') and numbers.read_length(word) is none) {
-    return none
-  }
+  parts = values.transform_parts(value)
+  is_mistaken = parts.any(part => not values.has_call(part) and numbers.read_length(part) is none)
+  if parts.is_empty() or is_mistaken { return none }
 
-  words.any(word => not distances_in(word).all(is_zero))
+  parts.any(part => not distances_in(part).all(is_zero))
 }
 
-fn distances_in(word: Str) -> List<Str> {
-  (name, some(inside)) = word.trim_suffix(")").cut('(') else return [word]
+fn distances_in(part: Str) -> List<Str> {
+  (name, arguments) = values.call_in_part(part) else return [part]
   if ["rotate", "scale", "skew", "perspective"].any(kind => name.starts_with(kind)) { return [] }
 
-  arguments = css_syntax.split_outside(inside, ",")
   match name {
     "matrix" if arguments.size == 6 => arguments[4..]
     "matrix3d" if arguments.size == 16 => arguments[12..15]

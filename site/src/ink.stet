@@ -1,8 +1,6 @@
 // Reads CSS's colors and backgrounds. A reader returns none for what a browser would ignore.
 import colors
-import html/css_syntax
 import ./color_syntax
-import ./keywords
 import ./numbers
 import ./paint { Alpha, Paint, Rgb }
 import ./settings { Theme }
@@ -62,48 +60,58 @@ pub fn Ink.is_solid(self) -> Bool {
 // `has_pairs` says whether the site sets color-scheme.
 pub fn read(value: Str, has_pairs: Bool = false) -> Ink? {
   if value == odd_color or values.is_looked_up(value) { return :unreadable }
-  if not color_syntax.is_color(value) { return none }
 
-  if has_pairs and value.starts_with("light-dark(") { return read_pair(value) else :unreadable }
-  if has_pairs and light_system_color(value) is some(light) {
-    return :pair(light, dark_system_color(value))
+  (name, arguments) = values.call(value) else return read_word(value, has_pairs)
+  if not color_syntax.is_color_call(name, arguments) { return none }
+
+  // A browser closes a call that's left open, but it isn't worked out here.
+  if not value.ends_with(")") { return :unreadable }
+  if has_pairs and name == "light-dark" and arguments is [light, ",", dark] {
+    return read_pair(light, dark) else :unreadable
   }
 
-  read_single(value)
+  :paint(read_paint(value, arguments) else return :unreadable)
 }
 
-fn read_pair(value: Str) -> Ink? {
-  arguments = try (try value.strip_prefix("light-dark(")).strip_suffix(")")
-  [light, dark] = css_syntax.split_outside(arguments, ",") else return none
+fn read_word(word: Str, has_pairs: Bool) -> Ink? {
+  if not color_syntax.is_color_word(word) { return none }
+  if word == "currentcolor" { return :current }
+
+  light = light_system_color(word) else return :paint(read_paint(word, []) else return :unreadable)
+  if has_pairs { :pair(light, dark_system_color(word)) } else { light.ink() }
+}
+
+fn read_pair(light: Str, dark: Str) -> Ink? {
   :pair(try read_half(light, :light), try read_half(dark, :dark))
 }
 
-fn read_half(value: Str, theme: Theme) -> Half? {
-  light = light_system_color(value) else return :paint(try read_paint(value))
-  half = if theme == :light { light } else { dark_system_color(value) }
+fn read_half(word: Str, theme: Theme) -> Half? {
+  light =
+    light_system_color(word) else return :paint(try read_paint(word, values.call(word)?.1 else []))
+  half = if theme == :light { light } else { dark_system_color(word) }
   if half is :unreadable { none } else { half }
 }
 
-fn read_paint(value: Str) -> Paint? {
-  if is_oversaturated(value) { return none }
+// `arguments` are the color's own, if it's a call.
+fn read_paint(value: Str, arguments: [Str]) -> Paint? {
+  if value.starts_with("hsl") and is_oversaturated(arguments) { return none }
 
   color = try colors.parse(value)
-  Paint { rgb: Rgb(color), alpha: written_alpha(value) else (F64(color.alpha()) / 255.0) }
+  Paint { rgb: Rgb(color), alpha: written_alpha(arguments) else (F64(color.alpha()) / 255.0) }
 }
 
 // Without commas, Chromium lets a saturation go over 100%, and `colors.parse` doesn't.
-fn is_oversaturated(value: Str) -> Bool {
-  if not value.starts_with("hsl") { return false }
-
-  some((_, [_, saturation, ..])) = values.call(value) else return false
+fn is_oversaturated(arguments: [Str]) -> Bool {
+  [_, saturation, ..] = arguments else return false
   numbers.read(saturation.trim_suffix("%")) is some(number) and number > 100.0
 }
 
-fn read_single(value: Str) -> Ink {
-  if read_paint(value) is some(given) { return :paint(given) }
-  if value == "currentcolor" { return :current }
-
-  light_system_color(value)?.ink() else :unreadable
+// `colors.parse` rounds alpha to 8 bits, which is enough to move a ratio past its target.
+fn written_alpha(arguments: [Str]) -> Alpha? {
+  match arguments {
+    [.., "/", alpha] | [_, ",", _, ",", _, ",", alpha] => numbers.read_alpha(alpha)
+    else => none
+  }
 }
 
 // Word writes windowtext for its automatic color. It only follows a site that sets color-scheme.
@@ -122,16 +130,6 @@ table dark_system_color(name: Str) -> Half {
 // Whether a color or a background names one that's only known in a light scheme.
 pub fn has_scheme_color(value: Str) -> Bool {
   values.words(value).any(word => light_system_color(word) is not none)
-}
-
-// Whether a value has to be looked up or calculated, as with var() or calc().
-pub fn is_indirect(value: Str) -> Bool { value.has('(') or keywords.is_revert(value) }
-
-// `colors.parse` rounds alpha to 8 bits, which is enough to move a ratio past its target.
-fn written_alpha(value: Str) -> Alpha? {
-  arguments = try value.strip_suffix(")")
-  separator = if arguments.bytes.count(c => c == ',') == 3 { u8(',') } else { u8('/') }
-  numbers.read_alpha((try arguments.cut_last(separator).1).trim())
 }
 
 // Reads the shorthand property.
@@ -161,7 +159,7 @@ pub fn read_background(value: Str, has_pairs: Bool = false) -> Background? {
 
 // A calculation only places a picture, but a mistake in it would undo the whole background.
 fn may_be_picture(word: Str) -> Bool {
-  (name, some(_)) = word.cut('(') else return false
+  name = values.call_name(word) else return false
   if name == "light-dark" and values.call(word) is some((_, [light, ",", dark])) {
     return [light, dark].all(it => it == "none" or may_be_picture(it))
   }

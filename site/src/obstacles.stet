@@ -42,25 +42,25 @@ pub fn read(source: Declaration) -> (Obstacle, Bool)? {
 
 fn recognize(source: Declaration) -> (Obstacle, Bool)? {
   value = source.value
-  has_function = value.has('(')
+  has_call = values.has_call(value)
   match source.property.trim_prefix("-webkit-") {
     // What's behind an element that has been moved depends on the layout.
     "position" => (:position, value is "absolute" | "fixed")
-    "backdrop-filter" => (:backdrop, has_function)
-    "filter" => (:filter, has_function)
+    "backdrop-filter" => (:backdrop, has_call)
+    "filter" => (:filter, has_call)
     "mix-blend-mode" => (:blending, value is not "" | "normal" and source.keyword() != :initial)
-    "mask" | "mask-image" => (:mask, has_function)
-    "mask-box-image" | "mask-box-image-source" => (:mask_border, has_function)
+    "mask" | "mask-image" => (:mask, has_call)
+    "mask-box-image" | "mask-box-image-source" => (:mask_border, has_call)
     "background-clip" => (:clip, value.split(',').any(box => ink.is_clip(box.trim())))
-    "content" => (:content, has_function)
+    "content" => (:content, has_call)
     "content-visibility" => (:skipping, value == "hidden")
     "fill" if source.tag == "svg" => (:svg, true)
-    "background-image" => (:picture, has_function)
+    "background-image" => (:picture, has_call)
     "box-shadow" => (:shadow, value.contains("inset"))
     // The prefixed property fills the box without being told to.
     "border-image" | "border-image-slice" => {
       is_prefixed = source.property.starts_with("-")
-      (:border_image, value.contains("fill") or (is_prefixed and has_function))
+      (:border_image, value.contains("fill") or (is_prefixed and has_call))
     }
     else => none
   }

@@ -149,9 +149,9 @@ fn slot_of(own: read Layer?, inherited: read Layer?, otherwise: Dye) -> Slot {
 
 // A variable that isn't defined is inherited, unless it has a fallback.
 fn may_inherit(value: Str) -> Bool {
-  fallback = value.strip_prefix("var(")?.strip_suffix(")")?.cut(',').1 else ""
   value.contains("currentcolor")
-    or (values.is_looked_up(value) and ink.read(fallback.trim()) is not some(:paint(_)))
+    or (values.is_looked_up(value)
+      and ink.read(values.fallback(value) else "") is not some(:paint(_)))
 }
 
 fn paints_in_text_color(own: Style) -> Bool {

@@ -248,7 +248,7 @@ fn read_opacity(source: Declaration, parent: Style) -> Coat? {
   match source.keyword() {
     some(:inherit) => parent.opacity?.coat else :opacity(1.0)
     some(:initial) => :opacity(1.0)
-    _ if ink.is_indirect(source.value) => :distortion
+    _ if values.has_call_or_reverts(source.value) => :distortion
     else => :opacity(try numbers.read_alpha(source.value))
   }
 }
@@ -273,5 +273,7 @@ table read_display(value: Str) -> (Display, Layout)? {
 
 // These may well be CSS, such as `inline flex`, but aren't worked out here.
 fn is_rare_display(value: Str) -> Bool {
-  value is "ruby" | "ruby-text" | "math" or value.words().list().size > 1 or ink.is_indirect(value)
+  value is "ruby" | "ruby-text" | "math"
+    or value.words().list().size > 1
+    or values.has_call_or_reverts(value)
 }

@@ -1,5 +1,5 @@
-// Cuts a declaration's value into words as CSS does, which needs no spaces in `24px'Arial'`. A word
-// is a name, a number with its unit, a string, a function with its arguments, or one other byte.
+// Cuts up a declaration's value, and says whether it depends on something that isn't known here.
+// Only a value that can hold nothing but names, such as `color-scheme`, is split anywhere else.
 import html/css_syntax
 import ./css
 import ./keywords
@@ -14,6 +14,8 @@ const calculations = """
   acos atan atan2 progress random sibling-index sibling-count
   """
 
+// Cuts it as CSS does, which needs no spaces in `24px'Arial'`. A word is a name, a number with its
+// unit, a string, a call with its arguments, or one other byte.
 pub fn words(value: Str) -> List<Str> {
   var found = List<Str>(), at = 0
   while at < value.size {
@@ -41,6 +43,34 @@ pub fn call(word: Str) -> (Str, List<Str>)? {
   if is_name(name) { (name, words(inside.trim_suffix(")"))) } else { none }
 }
 
+pub fn call_name(word: Str) -> Str? {
+  if word.cut('(') is (name, some(_)) { name } else { none }
+}
+
+// It only looks for a bracket, so a mistake such as `junk(` counts.
+pub fn has_call(value: Str) -> Bool { value.has('(') }
+
+// What a var() comes to if its variable isn't defined. That's a whole value, so it's left as text:
+// all that follows the first comma, even one that's escaped.
+pub fn fallback(value: Str) -> Str? {
+  value.strip_prefix("var(")?.strip_suffix(")")?.cut(',').1?.trim()
+}
+
+// A coarser cut than `words`, for margins, offsets and the like: only a space ends a part. So
+// `5%-9px` is two words, but one part, which isn't a length.
+pub fn parts(value: Str) -> List<Str> { css_syntax.split_at_spaces(value) }
+
+// A transform's calls need no space between them, so there a closing bracket ends a part too.
+pub fn transform_parts(value: Str) -> List<Text> {
+  parts(value.replace(")", ") ")).map(part => "{part}")
+}
+
+// Unlike `call`, it checks nothing: the name may be any text, and so may what's between two commas.
+pub fn call_in_part(part: Str) -> (Str, List<Str>)? {
+  (name, some(inside)) = part.trim_suffix(")").cut('(') else return none
+  (name, css_syntax.split_outside(inside, ","))
+}
+
 // What follows a number, which may be nothing. It's none if the word isn't a number.
 pub fn unit(word: Str) -> Str? {
   end = number_end(word.bytes, 0)
@@ -57,7 +87,7 @@ pub fn is_string(word: Str) -> Bool {
 
 // Nothing is calculated here, so a mistake inside one isn't noticed.
 pub fn is_calculation(word: Str) -> Bool {
-  word.cut('(') is (name, some(_)) and calculations.words().any(other => other == name)
+  call_name(word) is some(name) and calculations.words().any(other => other == name)
 }
 
 // Whether a value comes from somewhere else, and so could be anything. A browser takes such a value
@@ -78,6 +108,16 @@ pub fn is_looked_up(value: Str) -> Bool {
     and found.any(it => is_lookup(it.0, it.1))
     and found.all(it => it.0 != "var" or is_lookup(it.0, it.1))
 }
+
+// For a font's size or weight, which may also be one calc() and nothing else. Colors aren't asked
+// this, since a calc() alone is no color, and a browser ignores it.
+pub fn is_looked_up_or_calculated(value: Str) -> Bool {
+  is_looked_up(value) or (is_calculation(value) and words(value).size == 1)
+}
+
+// A rougher form of that, for `opacity` and `display`. It takes any call on trust, even `junk(1)`,
+// and leaves out `revert-rule`.
+pub fn has_call_or_reverts(value: Str) -> Bool { has_call(value) or keywords.is_revert(value) }
 
 // The functions among these words, at any depth. It's none if they're nested too deeply.
 fn calls_in(words: [Str], depth: Int) -> List<(Str, List<Str>)>? {
