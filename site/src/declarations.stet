@@ -3,7 +3,6 @@ import colors
 import html { Tag }
 import html/css_syntax
 import ./css
-import ./ink
 import ./keywords { Keyword }
 import ./tags
 
@@ -14,7 +13,16 @@ const punctuation = ascii_set(":,/()=\"")
 pub type Origin = browser | attribute(name: Text, value: Text) | style | important | too_deep
 
 // `property` and `value` are in lower case. `at` is the offset of the element's start tag.
-pub data Declaration { property: Text, value: Text, origin: Origin, tag: Text, at: Size }
+// A browser makes a color of any text in an old attribute, even `bgcolor="none"`. That isn't worked
+// out here, so such a declaration `is_odd_color`, and its `value` is empty.
+pub data Declaration {
+  property: Text,
+  value: Text,
+  is_odd_color: Bool = false,
+  origin: Origin,
+  tag: Text,
+  at: Size,
+}
 
 pub fn Declaration.keyword(self) -> Keyword? { keywords.of(@property, @value) }
 
@@ -48,8 +56,14 @@ pub fn of(tag: Tag, at: Size) -> List<Declaration> {
 
   for (name, written) in tag.attributes {
     (property, value) = from_attribute(tag.name, name, written) else continue
-    origin = Origin.attribute(name, css.abridged(written))
-    found.push(Declaration { property, value, origin, tag: tag.name, at })
+    found.push(Declaration {
+      property,
+      value: value else "",
+      is_odd_color: value is none,
+      origin: :attribute(name, css.abridged(written)),
+      tag: tag.name,
+      at,
+    })
   }
 
   found + read(tag.get("style") else "", tag.name, at).sorted_by(it => it.origin is :important)
@@ -66,8 +80,8 @@ pub fn read(style: Str, tag: Str, at: Size) -> List<Declaration> {
   })
 }
 
-// The CSS that an old attribute, such as bgcolor, stands for.
-fn from_attribute(tag: Str, name: Str, written: Str) -> (Text, Text)? {
+// The CSS that an old attribute, such as bgcolor, stands for. An odd color has no value.
+fn from_attribute(tag: Str, name: Str, written: Str) -> (Text, Text?)? {
   if name == "hidden" { return ("display", "none") }
 
   // A browser makes black of a color that's only spaces.
@@ -90,12 +104,12 @@ fn from_attribute(tag: Str, name: Str, written: Str) -> (Text, Text)? {
   }
 }
 
-// A browser makes a color of any text here. The odd ones become a value that's read as unknown.
-fn legacy_color(value: Str) -> Text {
+// It's none unless it's a name, or digits that mean the same here as in CSS.
+fn legacy_color(value: Str) -> Text? {
   if value.size == 6 and value.parse_digits(16) is not none { return "#{value}" }
 
   is_plain = if value.starts_with("#") { value.size is 4 | 7 } else { not value.has('(') }
-  if is_plain and colors.parse(value) is not none { value } else { ink.odd_color }
+  if is_plain and colors.parse(value) is not none { value } else { none }
 }
 
 fn legacy_length(value: Str) -> Text {

@@ -33,7 +33,6 @@ expect values(`<font size="+2">`) == ["x-large"]
 expect values(`<font size="2">`) == ["small"]
 expect values(`<font size="2px">`) == ["small"]
 expect values(`<p style="color:red !ie">`) == []
-expect values(`<td bgcolor="chucknorris">`) == [ink.odd_color]
 expect values(`<caption bgcolor="red">`) == []
 expect values(`<div bgcolor="red" color="red">`) == []
 expect Set.of(found_in("<mark>").map(it => it.key())).size == 2
@@ -45,6 +44,12 @@ test "a color is found after an odd address, and when it has an escape" {
     `c\olor:whit\65`,
   )
   expect read(style, "p", 0).last()?.text() == "color: white"
+}
+
+test "an old attribute's odd color is marked, and is never read as CSS" {
+  [found] = found_in("<td bgcolor={each("chucknorris", "inherit", "currentcolor")}>")
+    else panic("it has one declaration")
+  expect found.is_odd_color and found.value == ""
 }
 
 test "an old attribute's odd color is unknown, and a style's is ignored" {

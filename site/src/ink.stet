@@ -24,9 +24,6 @@ pub const transparent = Ink.paint(Paint { rgb: paint.black, alpha: 0.0 })
 // `is_clipped` means that it's painted only inside the letters, or on the border.
 pub data Background { ink: Ink = transparent, has_picture: Bool = false, is_clipped: Bool = false }
 
-// It stands for a color that isn't worked out. No style can have it, since they're in lower case.
-pub const odd_color = "ODD"
-
 const placement_words = """
   none repeat repeat-x repeat-y no-repeat space round scroll fixed local left right top bottom
   center auto cover contain border-box padding-box content-box
@@ -59,7 +56,7 @@ pub fn Ink.is_solid(self) -> Bool {
 
 // `has_pairs` says whether the site sets color-scheme.
 pub fn read(value: Str, has_pairs: Bool = false) -> Ink? {
-  if value == odd_color or values.is_looked_up(value) { return :unreadable }
+  if values.is_looked_up(value) { return :unreadable }
 
   (name, arguments) = values.call(value) else return read_word(value, has_pairs)
   if not color_syntax.is_color_call(name, arguments) { return none }

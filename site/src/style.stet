@@ -192,7 +192,7 @@ fn Style.apply_background(edit self, source: Declaration, parent: Style) {
     some(:inherit) => Background { has_picture: parent.obstacles.has(:picture) }
     some(:initial) => Background {}
     _ if is_shorthand => ink.read_background(source.value, has_pairs: @scheme.has_pairs) else return
-    else => Background { ink: ink.read(source.value, has_pairs: @scheme.has_pairs) else return }
+    else => Background { ink: @read_color(source) else return }
   }
 
   own = Layer { coat: :color(background.ink), source }
@@ -240,8 +240,19 @@ fn in_own_scheme(layer: Layer) -> Layer {
 }
 
 fn Style.read_text_color(self, source: Declaration) -> Layer? {
-  value: Str = if source.keyword() == :initial { "canvastext" } else { source.value }
-  Layer { coat: :color(try ink.read(value, has_pairs: @scheme.has_pairs)), source }
+  given = if source.keyword() == :initial {
+    ink.read("canvastext", has_pairs: @scheme.has_pairs)
+  } else {
+    @read_color(source)
+  }
+
+  Layer { coat: :color(try given), source }
+}
+
+fn Style.read_color(self, source: Declaration) -> Ink? {
+  if source.is_odd_color { return :unreadable }
+
+  ink.read(source.value, has_pairs: @scheme.has_pairs)
 }
 
 fn read_opacity(source: Declaration, parent: Style) -> Coat? {
