@@ -1,6 +1,7 @@
 // Turns HTML into runs of text, each with all that it inherits. Nothing here depends on the theme.
 import html
 import unicode
+import ./boxes { Display }
 import ./declarations { Declaration }
 import ./exits
 import ./floats { Container }
@@ -8,7 +9,7 @@ import ./font { Font }
 import ./ink { Ink }
 import ./overlays
 import ./scheme
-import ./style { Display, Layer, Style }
+import ./style { Layer, Style }
 import ./tags
 import ./tree { Element, Node }
 

@@ -11,7 +11,7 @@ pub type Place = behind | throughout | in_front
 pub table Obstacle | place: Place | off: Str {
   position         | :behind      | "static relative sticky"
   backdrop         | :behind      | "none"
-  row              | :behind      | ""
+  partly_visible   | :behind      | ""
   filter           | :throughout  | "none"
   blending         | :throughout  | "normal"
   mask             | :throughout  | "none"

@@ -59,13 +59,6 @@ pub fn is_picture(name: Str) -> Bool {
 
 pub fn is_cell(name: Str) -> Bool { name is "td" | "th" | "caption" }
 
-// Some elements lay out themselves or their contents in their own way, whatever their `display`.
-pub fn may_be_caption(name: Str, parent: Str) -> Bool {
-  name is not "fieldset" | "legend"
-    and parent is not "button" | "fieldset" | "marquee"
-    and (parent != "details" or name == "summary")
-}
-
 pub fn holds_only_table_parts(name: Str) -> Bool {
   name is "table" | "thead" | "tbody" | "tfoot" | "tr"
 }
