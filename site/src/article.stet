@@ -1,13 +1,13 @@
 // Turns HTML into runs of text, each with all that it inherits. Nothing here depends on the theme.
 import html
 import unicode
+import ./behind { Behind }
 import ./boxes { Display }
 import ./declarations { Declaration }
 import ./exits
 import ./floats { Container }
 import ./font { Font }
 import ./ink { Ink }
-import ./overlays
 import ./scheme
 import ./style { Layer, Style }
 import ./tags
@@ -32,7 +32,7 @@ pub fn read(source: Str, base_pixels: Int, has_pairs: Bool = false) -> Article {
   site = site_style(tokens, base_pixels, has_pairs)
   nodes = tree.parse(source)
   var page = Container([], site)
-  article.pieces = article.add_nodes(nodes, site, Behind {}.with_overlay(nodes, site), edit page)
+  article.pieces = article.add_nodes(nodes, site, Behind.of_page(nodes, site), edit page)
   article
 }
 
@@ -67,96 +67,6 @@ pub fn Part.leaves(self) -> List<Piece> {
   leaves
 }
 
-// An inline element's background is painted behind its text, but not behind a block inside it. Nor
-// is a table's behind its caption.
-data Behind {
-  text: List<Layer> = [],
-  blocks: List<Layer> = [],
-  caption: List<Layer>? = none,
-  highlights: List<Highlight> = [],
-}
-
-// An inline background, by its place in `Behind.text`, and the size of its element's font.
-data Highlight { index: Size, points: F64 }
-
-fn Behind.inside(self, style: Style) -> Behind {
-  own = style.layers()
-  match style.display {
-    :block => Behind { text: @blocks + own, blocks: @blocks + own }
-    :inline_block => Behind { text: @text + own, blocks: @text + own, highlights: @highlights }
-    :inline => {
-      var highlights = @highlights
-      for offset, layer in own {
-        if not reaches_blocks(layer) and style.font.points is some(points) {
-          highlights.push(Highlight { index: @text.size + offset, points })
-        }
-      }
-
-      Behind { text: @text + own, blocks: @blocks + own.filter(reaches_blocks), highlights }
-    }
-    :contents | :hidden => self
-  }
-}
-
-fn Behind.with_overlay(take self, children: [Node], parent: Style) -> Behind {
-  source = overlays.among(children, parent) else return self
-  layer = Layer { coat: :color(:unreadable), source }
-  Behind { ..self, text: @text + [layer], blocks: @blocks + [layer] }
-}
-
-fn Behind.left_by(take self, ways_out: [Declaration]) -> Behind {
-  @text += exits.from(@text, ways_out)
-  @blocks += exits.from(@blocks, ways_out)
-  self
-}
-
-// What's behind this element, before its own layers.
-fn Behind.reaching(self, element: Element, style: Style) -> Behind {
-  if style.is_caption() and @caption is some(outside) {
-    return Behind { text: outside, blocks: outside }
-  }
-
-  // An inline background is one line high, so it lies behind only some of a box of several lines.
-  if @text.size > @blocks.size and is_tall_box(element, style) {
-    return Behind { text: @unsure_text(), blocks: @unsure_text() }
-  }
-
-  // Text of over twice a highlight's size stands mostly above that one.
-  var reached = self
-  for highlight in @highlights {
-    if style.font.points is some(points) and points > 2.0 * highlight.points {
-      reached.text[highlight.index].coat = :color(:unreadable)
-    }
-  }
-
-  reached
-}
-
-fn Behind.unsure_text(self) -> List<Layer> {
-  @text.map(layer => if @blocks.has(layer) { layer } else { unreadable(layer) })
-}
-
-fn is_tall_box(element: Element, style: Style) -> Bool {
-  if style.layout is :table_part | :column | :caption { return true }
-
-  style.display == :inline_block and breaks_line(element.children, style)
-}
-
-fn breaks_line(nodes: [Node], parent: Style) -> Bool {
-  nodes.any(node => {
-    :element(element) = node else return false
-    own = parent.child(element.tag, element.at)
-    own.display != :hidden
-      and (own.display == :block or element.tag.name == "br" or breaks_line(element.children, own))
-  })
-}
-
-fn unreadable(layer: Layer) -> Layer { Layer { ..layer, coat: :color(:unreadable) } }
-
-fn reaches_blocks(layer: Layer) -> Bool {
-  layer.coat is :opacity(_) | :distortion | :color(:unreadable)
-}
-
 // `box` is the nearest one around them that has a background. It's empty if there's only the page.
 fn Article.add_nodes(
   edit self,
@@ -187,20 +97,10 @@ fn Article.add_text(edit self, text: Str, style: Style, behind: Behind) -> Piece
     text,
     font: style.drawn_font(),
     colors: style.text_colors(),
-    layers: without_repeats(exits.without_covered(behind.text)),
+    layers: behind.run_layers(),
   })
 
   :run(@runs.size - 1)
-}
-
-// One declaration can make a background unreadable in two ways, and is shown once.
-fn without_repeats(layers: [Layer]) -> List<Layer> {
-  var kept = List<Layer>()
-  for layer in layers {
-    if layer.coat is not :color(:unreadable) or kept.last() != layer { kept.push(layer) }
-  }
-
-  kept
 }
 
 fn Article.add_element(
@@ -210,28 +110,12 @@ fn Article.add_element(
   around: Behind,
   edit box: Container,
 ) -> Piece? {
-  tag = element.tag
-  own = parent.child(tag, element.at)
+  own = parent.child(element.tag, element.at)
   if own.hides_contents() { return none }
 
-  var ways_out = own.geometry.moves()
-  if own.geometry.float() is some(float) and box.may_lose(element.at) { ways_out.push(float) }
-
-  outside = around.reaching(element, own).left_by(ways_out)
-  var behind = outside.inside(own).with_overlay(element.children, own)
-  if own.layout == :table and own.display != :contents {
-    unpainted = outside.inside(Style { ..own, background: none })
-    behind.caption = unpainted.with_overlay(element.children, own).blocks
-  }
-
-  layers = if own.layers().any(layer => layer.coat is :color(_)) { some(behind.text) } else { none }
-  if tag.name == "table" or own.layout == :table {
-    columns = column_layers(element.children, own)
-    behind.text += columns
-    behind.blocks += columns
-  }
-
-  behind = behind.left_by(own.overflows())
+  on_box = around.on_box(element, own, exits.ways_out(element, own, edit box))
+  layers = if own.layers().any(layer => layer.coat is :color(_)) { some(on_box.text) } else { none }
+  behind = on_box.for_contents(element, own)
   children = if floats.is_backed(own) {
     var inner = Container(element.children, own)
     @add_nodes(element.children, own, behind, edit inner)
@@ -239,7 +123,7 @@ fn Article.add_element(
     @add_nodes(element.children, own, behind, edit box)
   }
 
-  :part(Part { tag: tag.name, display: own.display, layers, children })
+  :part(Part { tag: own.tag, display: own.display, layers, children })
 }
 
 fn Article.add_untraced(edit self, tag: Str, texts: [Text]) -> Piece? {
@@ -248,21 +132,6 @@ fn Article.add_untraced(edit self, tag: Str, texts: [Text]) -> Piece? {
   unknown = Style { font: Font { points: none } }
   children = texts.filter_map(text => @add_text("{text} ", unknown, behind))
   :part(Part { tag: "div", display: :block, layers: behind.text, children })
-}
-
-// Which cells a column's background lies behind depends on the table's layout, so it's unreadable.
-fn column_layers(nodes: [Node], parent: Style) -> List<Layer> {
-  var layers = List<Layer>()
-  for node in nodes {
-    :element(element) = node else continue
-    column = parent.child(element.tag, element.at)
-    if column.layout == :column or element.tag.name is "col" | "colgroup" {
-      layers += column.layers().map(unreadable)
-      layers += column_layers(element.children, column)
-    }
-  }
-
-  layers
 }
 
 pub fn leaves_no_mark(text: Str) -> Bool {

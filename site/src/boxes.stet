@@ -7,6 +7,8 @@ pub type Display = inline | inline_block | block | contents | hidden
 // `items` is a flex box or a grid, and a `flow_root` holds its floats in.
 pub type Layout = flow | flow_root | items | table | table_part | column | caption
 
+pub fn Layout.is_within_table(self) -> Bool { self is :table_part | :column | :caption }
+
 // What an element's tag or its `display` asks for. Where it stands may give it another.
 pub data BoxKind { display: Display, layout: Layout = :flow }
 

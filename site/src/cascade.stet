@@ -133,7 +133,7 @@ fn Style.set_obstacle(edit self, kind: Obstacle, is_on: Bool, source: Declaratio
 
 fn in_own_scheme(layer: Layer) -> Layer {
   is_swayed = layer.coat is :color(given) and scheme.sways(given, layer.source)
-  if is_swayed { Layer { ..layer, coat: :color(:unreadable) } } else { layer }
+  if is_swayed { layer.unreadable() } else { layer }
 }
 
 fn Style.read_text_color(self, source: Declaration) -> Layer? {

@@ -1,18 +1,34 @@
 // An exit is a layer that stands where text may leave the backgrounds behind it. What it lies on
 // from there can't be evaluated, unless a solid background goes with it.
 import ./declarations { Declaration }
+import ./floats { Container }
 import ./geometry
-import ./style { Coat, Layer }
+import ./style { Coat, Layer, Style }
+import ./tables
+import ./tree { Element }
+
+// The declarations by which an element may leave `box`, the nearest around it with a background.
+pub fn ways_out(element: Element, style: Style, edit box: Container) -> List<Declaration> {
+  var found = style.geometry.moves()
+  if style.geometry.float() is some(float) and box.may_lose(element.at) { found.push(float) }
+
+  found
+}
+
+// The declarations by which an element's contents may overflow it.
+pub fn overflows(style: Style) -> List<Declaration> {
+  if tables.grows_to_fit(style) { [] } else { style.geometry.heights() }
+}
 
 // The exits to put on top of `layers`. There are none if only the page is behind.
-pub fn from(layers: [Layer], ways_out: [Declaration]) -> List<Layer> {
-  if ways_out.is_empty() { return [] }
+pub fn from(layers: [Layer], sources: [Declaration]) -> List<Layer> {
+  if sources.is_empty() { return [] }
 
   // A background still shows through whatever is faded over it, so nothing can cover this exit.
   first = layers.find_where(is_background) else return []
   is_faded = layers[first..].any(layer => layer.coat is :opacity(_))
   coat: Coat = if is_faded { :distortion } else { :color(:unreadable) }
-  ways_out.map(source => Layer { coat, source })
+  sources.map(source => Layer { coat, source })
 }
 
 pub fn is_exit(layer: Layer) -> Bool { geometry.is_way_out(layer.source) }

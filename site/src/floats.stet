@@ -64,7 +64,7 @@ fn holds_floats(style: Style) -> Bool {
 // Of inline elements only a <br> clears, and in Chromium not if it ends another inline element.
 fn can_clear(style: Style, parent: Style, next: read Node?) -> Bool {
   if may_be_out_of_flow(style) { return false }
-  if style.display == :block { return style.layout is not :table_part | :column | :caption }
+  if style.display == :block { return not style.layout.is_within_table() }
   if style.tag != "br" or style.display != :inline { return false }
 
   parent.display is :block | :inline_block or (next is some(:text(text, _)) and not text.is_blank())

@@ -24,6 +24,8 @@ pub fn Coat.on(self, theme: Theme) -> Coat {
 
 pub data Layer { coat: Coat, source: Declaration }
 
+pub fn Layer.unreadable(self) -> Layer { Layer { ..self, coat: :color(:unreadable) } }
+
 pub data Style {
   // These are inherited. Each of `colors` overrides those before it, and `fill`, which is
   // -webkit-text-fill-color, overrides them all.
@@ -89,18 +91,6 @@ pub fn Style.has_backdrop(self) -> Bool {
 }
 
 pub fn Style.is_floated(self) -> Bool { @display != :contents and @geometry.float() is not none }
-
-pub fn Style.is_caption(self) -> Bool { @layout == :caption and not @is_detached() }
-
-// A table's part that's floated, positioned or a flex box's item has become a plain block.
-fn Style.is_detached(self) -> Bool { @is_floated() or @obstacles.has(:position) or @is_item }
-
-// The declarations by which its contents may overflow it. A table and its rows and cells grow to
-// fit.
-pub fn Style.overflows(self) -> List<Declaration> {
-  grows = @layout == :table or (@layout is :table_part | :column and not @is_detached())
-  if grows { [] } else { @geometry.heights() }
-}
 
 fn Style.obstacle_layers(self, place: Place) -> List<Layer> {
   coat: Coat = if place == :throughout { :distortion } else { :color(:unreadable) }
