@@ -8,7 +8,7 @@ import ./exits
 import ./floats { Container }
 import ./font { Font }
 import ./ink { Ink }
-import ./scheme
+import ./shown { Stretch }
 import ./style { Layer, Style }
 import ./tags
 import ./tree { Element, Node }
@@ -29,17 +29,11 @@ pub data Article { runs: List<Run> = [], pieces: List<Piece> = [], has_style_she
 pub fn read(source: Str, base_pixels: Int, has_pairs: Bool = false) -> Article {
   tokens = html.tokens(source)
   var article = Article { has_style_sheet: tokens.any(is_style_sheet) }
-  site = site_style(tokens, base_pixels, has_pairs)
+  site = style.of_site(tokens, base_pixels, has_pairs)
   nodes = tree.parse(source)
   var page = Container([], site)
   article.pieces = article.add_nodes(nodes, site, Behind.of_page(nodes, site), edit page)
   article
-}
-
-// What an article inherits.
-pub fn site_style(tokens: [html.Token], base_pixels: Int, has_pairs: Bool) -> Style {
-  base = Font { points: F64(base_pixels) * font.points_per_pixel }
-  Style { font: base, scheme: scheme.of_page(tokens, has_pairs) }
 }
 
 // A sheet applies even from inside an element that's hidden.
@@ -77,24 +71,24 @@ fn Article.add_nodes(
 ) -> List<Piece> {
   var pieces = List<Piece>()
   for node in nodes {
-    piece = match node {
-      :text(text, _) => @add_text(text, parent, behind)
-      :element(element) => @add_element(element, parent, behind, edit box)
+    seen = shown.of(node, parent) else continue
+    piece = match seen {
+      :text(stretch) => @add_text(stretch, parent, behind)
+      :element(element, own) => @add_element(element, own, behind, edit box)
       :untraced(tag, texts) => @add_untraced(tag, texts)
     }
 
-    pieces.push(piece else continue)
+    pieces.push(piece)
   }
 
   pieces
 }
 
-fn Article.add_text(edit self, text: Str, style: Style, behind: Behind) -> Piece? {
-  if not style.shows_text() { return none }
-  if leaves_no_mark(text) { return :space(text) }
+fn Article.add_text(edit self, stretch: Stretch, style: Style, behind: Behind) -> Piece {
+  if not stretch.is_run { return :space(stretch.text) }
 
   @runs.push(Run {
-    text,
+    text: stretch.text,
     font: style.drawn_font(),
     colors: style.text_colors(),
     layers: behind.run_layers(),
@@ -106,13 +100,10 @@ fn Article.add_text(edit self, text: Str, style: Style, behind: Behind) -> Piece
 fn Article.add_element(
   edit self,
   element: Element,
-  parent: Style,
+  own: Style,
   around: Behind,
   edit box: Container,
-) -> Piece? {
-  own = parent.child(element.tag, element.at)
-  if own.hides_contents() { return none }
-
+) -> Piece {
   on_box = around.on_box(element, own, exits.ways_out(element, own, edit box))
   layers = if own.layers().any(layer => layer.coat is :color(_)) { some(on_box.text) } else { none }
   behind = on_box.for_contents(element, own)
@@ -126,14 +117,10 @@ fn Article.add_element(
   :part(Part { tag: own.tag, display: own.display, layers, children })
 }
 
-fn Article.add_untraced(edit self, tag: Str, texts: [Text]) -> Piece? {
+fn Article.add_untraced(edit self, tag: Str, texts: [Stretch]) -> Piece {
   source = Declaration { property: "", value: "", origin: :too_deep, tag, at: 0 }
   behind = Behind { text: [Layer { coat: :distortion, source }] }
   unknown = Style { font: Font { points: none } }
-  children = texts.filter_map(text => @add_text("{text} ", unknown, behind))
+  children = texts.map(stretch => @add_text(stretch, unknown, behind))
   :part(Part { tag: "div", display: :block, layers: behind.text, children })
-}
-
-pub fn leaves_no_mark(text: Str) -> Bool {
-  text.chars.all(char => unicode.trim("{char}").is_empty() or unicode.is_default_ignorable(char))
 }

@@ -1,10 +1,10 @@
 // An article's elements, as far as they hand text colors down, and where each of its runs stands.
 import html
-import ./article
 import ./declarations { Declaration }
 import ./dye { Dye }
 import ./ink
 import ./settings { Site }
+import ./shown { Stretch }
 import ./style { Layer, Style }
 import ./tags
 import ./tree { Element, Node, Span }
@@ -40,7 +40,7 @@ pub data Holder {
 pub data Place { holder: Size, span: Span?, is_in_link: Bool }
 
 // The first holder is the site's page, and each of the others comes after its parent. `places`
-// has one for each of the article's runs.
+// has one for each of the article's runs, since both come from `shown`.
 pub data Outline { holders: List<Holder>, places: List<Place> = [] }
 
 data Context { holder: Size = 0, depth: Int = 0, is_in_link: Bool = false, takes_span: Bool = true }
@@ -49,7 +49,7 @@ pub fn Outline.new(source: Str, site: Site) -> Outline {
   color = Slot { dye: Dye { ink: :theme_text }, is_own: true, is_held: true }
   page = Holder { parent: 0, at: none, color, fill: Slot { ..color, dye: no_fill } }
   var outline = Outline { holders: [page] }
-  inherited = article.site_style(html.tokens(source), site.base_pixels, site.sets_color_scheme)
+  inherited = style.of_site(html.tokens(source), site.base_pixels, site.sets_color_scheme)
   outline.add_nodes(tree.parse(source), inherited, Context {})
   outline
 }
@@ -63,33 +63,31 @@ pub fn Holder.slot(self, property: Property) -> edit Slot {
 
 fn Outline.add_nodes(edit self, nodes: [Node], parent: Style, context: Context) {
   for node in nodes {
-    match node {
-      :text(text, span) => if parent.shows_text() { @add_text(text, span, context) }
-      :element(element) => @add_element(element, parent, context)
+    seen = shown.of(node, parent) else continue
+    match seen {
+      :text(stretch) => @add_text(stretch, context)
+      :element(element, own) => @add_element(element, own, parent, context)
       :untraced(_, texts) => {
         @seal_open_elements()
-        for text in texts { @add_text(text, none, context) }
+        for stretch in texts { @add_text(stretch, context) }
       }
     }
   }
 }
 
-fn Outline.add_text(edit self, text: Str, span: Span?, context: Context) {
-  if article.leaves_no_mark(text) { return }
+fn Outline.add_text(edit self, stretch: Stretch, context: Context) {
+  if not stretch.is_run { return }
 
   has_room = context.takes_span and context.depth + 2 <= tree.deepest_nesting
   @places.push(Place {
     holder: context.holder,
-    span: if has_room { span } else { none },
+    span: if has_room { stretch.span } else { none },
     is_in_link: context.is_in_link,
   })
 }
 
-fn Outline.add_element(edit self, element: Element, parent: Style, context: Context) {
+fn Outline.add_element(edit self, element: Element, own: Style, parent: Style, context: Context) {
   tag = element.tag
-  own = parent.child(tag, element.at)
-  if own.hides_contents() { return }
-
   is_link = tag.name == "a" and tag.get("href") is not none
   var holder = Holder {
     parent: context.holder,

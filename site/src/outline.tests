@@ -1,3 +1,5 @@
+import ./article
+
 // The source of each run, or nothing for one that can't be wrapped.
 fn spans(source: Str) -> List<Text> {
   Outline(source, Site {}).places.map(place => {

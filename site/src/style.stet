@@ -10,7 +10,6 @@ import ./obstacles { Obstacle, Place }
 import ./paint { Alpha, Paint }
 import ./scheme { Scheme }
 import ./settings { Theme }
-import ./tags
 import ./values
 
 part cascade
@@ -47,16 +46,18 @@ pub data Style {
   obstacles: Map<Obstacle, Declaration> = Map(),
 }
 
+// What an article inherits.
+pub fn of_site(tokens: [html.Token], base_pixels: Int, has_pairs: Bool) -> Style {
+  base = Font { points: F64(base_pixels) * font.points_per_pixel }
+  Style { font: base, scheme: scheme.of_page(tokens, has_pairs) }
+}
+
 pub fn Style.child(self, tag: Tag, at: Size) -> Style {
   var cascade = Cascade(tag.name, self)
   for declaration in declarations.of(tag, at) { cascade.apply(declaration, self) }
 
   cascade.finish(self)
 }
-
-pub fn Style.shows_text(self) -> Bool { @is_visible and @font.points != 0.0 }
-
-pub fn Style.hides_contents(self) -> Bool { @display == :hidden or tags.hides_contents(@tag) }
 
 pub fn Style.drawn_font(self) -> Font {
   if @is_scaled { Font { ..@font, points: none } } else { @font }
