@@ -6,8 +6,10 @@ To try other articles, run `stet build --dev`, and then this with a first seed a
 import collections
 import sys
 
-from support import articles, browser, wcag
-from support.runs import CHANNEL_TOLERANCE, HEIGHT, READ_PREVIEW, WIDTH, colors_differ, drawn_runs
+from support import articles, browser
+from support.runs import (
+    HEIGHT, READ_PREVIEW, WIDTH, colors_differ, drawn_runs, fair_statuses, size_differs,
+)
 
 # These were once read wrongly. Each @ stands for some text.
 KEPT = [
@@ -32,24 +34,8 @@ KEPT = [
 ]
 
 
-def extremes(color):
-    errors = [-CHANNEL_TOLERANCE, CHANNEL_TOLERANCE]
-    return [[min(max(channel + error, 0), 255) for channel in color] for error in errors]
-
-
-def fair_statuses(drawn):
-    """What the drawn colors could earn, given how far they may have been rounded."""
-    points = drawn["size"] * 0.75 + 0.001
-    target = 3 if points >= 18 or (points >= 14 and drawn["weight"] >= 700) else 4.5
-    text, background = map(extremes, drawn["colors"])
-    ratios = [wcag.contrast(a, b) for a in text for b in background]
-    return {"passes" if ratio >= target else "below" for ratio in ratios}
-
-
 def run_difference(ours, drawn, counts):
-    # The preview keeps its sizes from 7 to 64 pixels.
-    size = min(max(drawn["size"], 7), 64)
-    if abs((ours["size"] or 0) - size) > 0.01 or ours["weight"] != drawn["weight"]:
+    if size_differs(ours, drawn["size"]) or ours["weight"] != drawn["weight"]:
         return "font"
     if ours["status"] == "unknown":
         counts["unknown"] += 1
@@ -77,14 +63,6 @@ def difference(page, reference, parts, counts):
                 return f"{kind}, on the {theme} theme\n  page: {pair[0]}\n  Chromium: {pair[1]}"
 
 
-def shrink(parts, differs):
-    for index in reversed(range(len(parts))):
-        fewer = parts[:index] + parts[index + 1 :]
-        if fewer and differs(fewer):
-            parts = fewer
-    return parts
-
-
 def main(first_seed=0, count=100):
     cases = {source: articles.from_pattern(source) for source in KEPT}
     cases |= {name: articles.from_pattern(source) for name, source in articles.SURVEYS.items()}
@@ -101,7 +79,7 @@ def main(first_seed=0, count=100):
         for name, parts in cases.items():
             if failures < 8 and difference(page, reference, parts, counts):
                 failures += 1
-                smallest = shrink(parts, differs)
+                smallest = articles.shrink(parts, differs)
                 print(f"{name}: {differs(smallest)}\n  in {''.join(smallest)}", flush=True)
 
     print(f"{failures} of {len(cases)} articles differ. Runs on themes: {dict(counts)}")

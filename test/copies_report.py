@@ -7,7 +7,7 @@ import sys
 import time
 from decimal import Decimal
 
-from support import browser, plans
+from support import browser
 
 SAMPLE = pathlib.Path("site/src/sample.html").read_text()
 MANY_GROUPS = "".join(f"<p style=color:#{i * 5591 % 0x1000000:06x}>Run {i}" for i in range(3000))
@@ -37,7 +37,7 @@ COUNTS = "() => document.querySelector('.findings header p').innerText.split(' C
 
 # Presses the button, and waits for the page to say this.
 COPY = f"""async notice => {{
-  await ({plans.PRESS})('Copy report')
+  await ({browser.PRESS})('Copy report')
   for (let frame = 0; frame < 600; frame++) {{
     if (document.body.innerText.includes(notice)) return
     await new Promise(requestAnimationFrame)

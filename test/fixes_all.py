@@ -6,9 +6,8 @@ To try other articles, run `stet build --dev`, and then this with a first seed a
 import collections
 import sys
 
-from agrees_with_chromium import fair_statuses
 from support import articles, browser, plans
-from support.runs import HEIGHT, READ_PREVIEW, WIDTH, colors_differ, drawn_runs
+from support.runs import HEIGHT, READ_PREVIEW, WIDTH, colors_differ, drawn_runs, fair_statuses
 
 # Each @ stands for some text.
 KEPT = [

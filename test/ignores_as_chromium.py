@@ -10,7 +10,7 @@ import re
 import sys
 
 from support import browser, styles
-from support.runs import CHANNEL_TOLERANCE, READ_PREVIEW
+from support.runs import READ_PREVIEW, colors_differ, size_differs
 
 COLORS = """
   rgb(9,90,200); rgba(9%,40%,80%,.5); rgb(9 40% none / 50%); hsl(210,100%,20%); hsl(2rad 50 20%);
@@ -128,13 +128,9 @@ def mistake(value, ours, drawn, base):
     if is_unknown:
         return None if re.search("|".join(UNREADABLE), value) else "It's needlessly unknown."
 
-    channels = zip(sum(ours["colors"], []), sum(drawn["colors"], []), strict=True)
-    if any(abs(a - b) > CHANNEL_TOLERANCE for a, b in channels):
+    if colors_differ(ours, drawn):
         return f"It says {ours['colors']}, and not {drawn['colors']}."
-
-    # The preview keeps its sizes from 7 to 64 pixels.
-    size = min(max(drawn["size"], 7), 64)
-    if abs(ours["size"] - size) > 0.01 or ours["weight"] != drawn["weight"]:
+    if size_differs(ours, drawn["size"]) or ours["weight"] != drawn["weight"]:
         return f"It says {ours}, and not {drawn}."
 
 

@@ -38,11 +38,11 @@ def main():
         page.call(plans.SET_SCHEME, True)
         for name, (source, total) in CASES.items():
             pasting = seconds_for(page, browser.PASTE, source)
-            opening = seconds_for(page, plans.PRESS, "Fix all")
+            opening = seconds_for(page, browser.PRESS, "Fix all")
             if not page.call(plans.TOTAL).endswith(total):
                 sys.exit(f"The plan for {name} says: {page.call(plans.TOTAL)}")
             ticking = seconds_for(page, TICK)
-            page.call(plans.PRESS, "Cancel")
+            page.press("Cancel")
             print(f"For {name}: {pasting:.1f} s to paste, {opening:.1f} to open, {ticking:.1f} to tick.")
 
             # The time to paste stands for the speed of the machine.

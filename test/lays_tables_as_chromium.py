@@ -3,13 +3,9 @@
 
 The page may call a run unknown. What it does say has to be what Chromium draws.
 """
-import collections
 import itertools
-import sys
 
-from never_misleads import AT_ONCE, mistakes
-from support import browser, elements, styles
-from support.runs import HEIGHT, WIDTH
+from support import elements, grid, styles
 
 PARTS = [f"table-{part}" for part in "caption cell row row-group footer-group".split()]
 COLUMNS = ["table-column", "table-column-group"]
@@ -68,20 +64,9 @@ def rows_and_columns():
         yield nest(f"{NAVY};display:{outer}", f"display:{inner};{hidden}", shown)
 
 
-def main():
-    cases = [*displays(), *captions(), *tags(), *rows_and_columns()]
-    counts, found = collections.Counter(), []
-    with browser.start() as chromium:
-        page, reference = chromium.open_site(), browser.Tab(chromium)
-        reference.resize(WIDTH, HEIGHT)
-        for start in range(0, len(cases), AT_ONCE):
-            found += mistakes(page, reference, cases[start : start + AT_ONCE], counts)
-
-    print(*found, f"{len(found)} of {len(cases)} cases are wrong. {dict(counts)}", sep="\n")
-    if counts["compared"] < 0.7 * len(cases):
-        sys.exit("Too few cases were compared.")
-    sys.exit(bool(found))
+def cases(_reference):
+    return [*displays(), *captions(), *tags(), *rows_and_columns()]
 
 
 if __name__ == "__main__":
-    main()
+    grid.check(cases, least_share=0.7)

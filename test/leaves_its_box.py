@@ -3,13 +3,9 @@
 
 The properties come from Chromium, so this finds spellings that the page never thought of.
 """
-import collections
 import re
-import sys
 
-from never_misleads import AT_ONCE, mistakes
-from support import browser, elements, styles
-from support.runs import HEIGHT, WIDTH
+from support import elements, grid, styles
 
 # There's room around the box, so that text which leaves it is still drawn.
 BOX = "margin:45px;width:50px;white-space:nowrap;background:navy;color:white"
@@ -92,20 +88,9 @@ def floats(reference):
             yield boxed(f"{FLOAT}<{tag}><br clear=all></{name}>")
 
 
-def main():
-    counts, found = collections.Counter(), []
-    with browser.start() as chromium:
-        page, reference = chromium.open_site(), browser.Tab(chromium)
-        reference.resize(WIDTH, HEIGHT)
-        cases = [*moves(reference), *heights(reference), *floats(reference)]
-        for start in range(0, len(cases), AT_ONCE):
-            found += mistakes(page, reference, cases[start : start + AT_ONCE], counts)
-
-    print(*found, f"{len(found)} of {len(cases)} cases are wrong. {dict(counts)}", sep="\n")
-    if counts["compared"] < 0.4 * len(cases):
-        sys.exit("Too few cases were compared.")
-    sys.exit(bool(found))
+def cases(reference):
+    return [*moves(reference), *heights(reference), *floats(reference)]
 
 
 if __name__ == "__main__":
-    main()
+    grid.check(cases, least_share=0.4)

@@ -8,7 +8,6 @@ import random
 import re
 import sys
 
-from agrees_with_chromium import shrink
 from support import articles, browser, elements
 
 NAMES = [name for name in elements.NAMES if name not in ["html", "body"]]
@@ -110,7 +109,7 @@ def main(first_seed=0, count=400):
         for parts in filter(difference, cases):
             failures += 1
             if failures <= 4:
-                print(difference(shrink(parts, difference)), flush=True)
+                print(difference(articles.shrink(parts, difference)), flush=True)
 
     print(f"{failures} of {len(cases)} articles differ.")
     sys.exit(bool(failures))

@@ -3,69 +3,12 @@
 
 The page may call a run or its size unknown. What it does say has to be what Chromium draws.
 """
-import collections
-import re
-import sys
-
-from support import articles, browser, elements, styles
-from support.runs import HEIGHT, READ_PREVIEW, WIDTH, colors_differ, drawn_runs
-
-# Many cases are drawn at once, each in a box that it can't get out of.
-BOX_WIDTH, BOX_HEIGHT = 140, 120
-BOX = f'<div style="float:left;width:{BOX_WIDTH}px;height:{BOX_HEIGHT}px;contain:strict">'
-AT_ONCE = (WIDTH // BOX_WIDTH) * (HEIGHT // BOX_HEIGHT)
+from support import elements, grid, styles
 
 
-def mistake(ours, drawn):
-    if not ours:
-        return "It misses this text." if drawn else None
-    if ours["status"] == "unknown":
-        return None
-    if not drawn:
-        return "It judges text that isn't drawn."
-
-    # The preview keeps its sizes from 7 to 64 pixels.
-    size = min(max(drawn["size"] * drawn["scale"], 7), 64)
-    if ours["size"] and abs(ours["size"] - size) > 0.01:
-        return f"It says {ours['size']}px, and not {size}px."
-    if ours["size"] and ours["weight"] >= 700 > drawn["weight"]:
-        return "It says that the text is bold."
-    if "colors" in drawn and drawn["text"].startswith("█") and colors_differ(ours, drawn):
-        return f"It says {ours['colors']}, and not {drawn['colors']}."
-
-
-def by_number(runs):
-    """In an element such as <xmp>, a text's &nbsp; is left as it's written."""
-    return {int(n): run for run in runs for n in re.findall(r"[\xa0;](\d+) ", run["text"])}
-
-
-def mistakes(page, reference, cases, counts):
-    filled = [case.replace("@", articles.text(number)) for number, case in enumerate(cases)]
-    source = "".join(f"{BOX}{case}</div>" for case in filled)
-    page.paste(source)
-    ours = by_number(page.call(READ_PREVIEW, "light"))
-    drawn = by_number(drawn_runs(reference, source, "light"))
-    for number, case in enumerate(cases):
-        is_judged = number in ours and ours[number]["status"] != "unknown"
-        counts["compared" if is_judged and "colors" in drawn.get(number, {}) else "other"] += 1
-        if found := mistake(ours.get(number), drawn.get(number)):
-            yield f"{case}\n  {found}"
-
-
-def main():
-    counts, found = collections.Counter(), []
-    with browser.start() as chromium:
-        page, reference = chromium.open_site(), browser.Tab(chromium)
-        reference.resize(WIDTH, HEIGHT)
-        cases = styles.cases(reference) + elements.cases()
-        for start in range(0, len(cases), AT_ONCE):
-            found += mistakes(page, reference, cases[start : start + AT_ONCE], counts)
-
-    print(*found, f"{len(found)} of {len(cases)} cases are wrong. {dict(counts)}", sep="\n")
-    if counts["compared"] < 0.8 * len(cases):
-        sys.exit("Too few cases were compared.")
-    sys.exit(bool(found))
+def cases(reference):
+    return styles.cases(reference) + elements.cases()
 
 
 if __name__ == "__main__":
-    main()
+    grid.check(cases, least_share=0.8)

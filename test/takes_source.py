@@ -34,20 +34,6 @@ PHRASES = """
   <sam@example.com> <https://example.com/?a=b> <Re:Budget> <Follow-up> <3 days left>
 """.replace("> <", ">\n<").strip().splitlines()
 
-IS_TAKEN_AS_SOURCE = """async (text, formatted) => {
-  while (!document.querySelector('.app')) await new Promise(requestAnimationFrame)
-  const clipboardData = new DataTransfer()
-  clipboardData.setData('text/plain', text)
-  clipboardData.setData('text/html', formatted)
-  const event = new ClipboardEvent('paste', {clipboardData, bubbles: true, cancelable: true})
-  document.querySelector('.app').dispatchEvent(event)
-  for (let frame = 0; frame < 600; frame++) {
-    await new Promise(requestAnimationFrame)
-    if ([text, formatted].includes(sessionStorage.article)) return sessionStorage.article == text
-  }
-  throw new Error('The page did not take this article: ' + text)
-}"""
-
 
 def main():
     with browser.start() as chromium:
@@ -59,7 +45,7 @@ def main():
         for start in cases:
             text = f'{start}<p style="color:#ccc">Late</p>'
             formatted = '<p style="color:#800">' + text.replace("<", "&lt;")
-            if page.call(IS_TAKEN_AS_SOURCE, text, formatted) != (start in tags):
+            if page.paste(text, formatted) != (start in tags):
                 wrong.append(start)
 
     print(*wrong, f"{len(wrong)} of {len(cases)} pastes are taken wrongly.", sep="\n")

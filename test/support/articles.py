@@ -112,3 +112,12 @@ def random_articles(first_seed, count):
         if seed % 3 == 0:
             articles[f"seed {seed}, spaced"] = spaced(random_article(seed), seed)
     return articles
+
+
+def shrink(parts, differs):
+    """Leaves out each part that the difference does not need."""
+    for index in reversed(range(len(parts))):
+        fewer = parts[:index] + parts[index + 1 :]
+        if fewer and differs(fewer):
+            parts = fewer
+    return parts

@@ -12,19 +12,31 @@ import threading
 
 THEMES = ["light", "dark"]
 
-PASTE = """async source => {
+# `formatted` is the clipboard's HTML, if it has any. It returns whether the page took `source`.
+PASTE = """async (source, formatted = null) => {
   while (!document.querySelector('.app')) await new Promise(requestAnimationFrame)
   const clipboardData = new DataTransfer()
   clipboardData.setData('text/plain', source)
+  if (formatted) clipboardData.setData('text/html', formatted)
   const event = new ClipboardEvent('paste', {clipboardData, bubbles: true, cancelable: true})
   document.querySelector('.app').dispatchEvent(event)
 
   // The page stores its article once it has taken it in.
   for (let frame = 0; frame < 600; frame++) {
     await new Promise(requestAnimationFrame)
-    if (Object.values(sessionStorage).includes(source)) return
+    const {article} = sessionStorage
+    if (article === source || article === formatted) return article === source
   }
   throw new Error('The page did not take this article: ' + source)
+}"""
+
+# Presses a button, and waits for the page to be drawn. It gives up if the button is disabled.
+PRESS = """async label => {
+  const button = [...document.querySelectorAll('button')].find(it => it.innerText.trim() == label)
+  if (button.disabled) return false
+  button.click()
+  for (let frame = 0; frame < 2; frame++) await new Promise(requestAnimationFrame)
+  return true
 }"""
 
 READ_PIXELS = """async (png, points) => {
@@ -94,8 +106,11 @@ class Tab:
             raise RuntimeError(reply["result"].get("description"))
         return reply["result"].get("value")
 
-    def paste(self, source):
-        self.call(PASTE, source)
+    def paste(self, source, formatted=None):
+        return self.call(PASTE, source, formatted)
+
+    def press(self, label):
+        return self.call(PRESS, label)
 
     def pixels(self, points):
         """The red, green and blue that are drawn at each of these points of the window."""

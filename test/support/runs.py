@@ -1,4 +1,5 @@
 """Reads an article's runs, as the page has them and as Chromium draws them."""
+from support import wcag
 
 # The page, text and link colors of the site's default themes.
 SITE = {"light": ("#ffffff", "#1f2328", "#0b57d0"), "dark": ("#16181d", "#e6e8eb", "#8ab4f8")}
@@ -6,6 +7,9 @@ WIDTH, HEIGHT = 1000, 1000
 
 # Chromium rounds each layer to 8 bits, and the page doesn't.
 CHANNEL_TOLERANCE = 3
+
+# The preview keeps its sizes within these, as preview.stet says.
+LEAST_PIXELS, MOST_PIXELS = 7, 64
 
 # Like the site, this puts the article in a page of its own, without its <html> and <body> tags.
 DRAW = """(source, page, text, link, scheme = 'normal') => {
@@ -89,3 +93,22 @@ def drawn_runs(reference, source, theme, sets_scheme=False):
 def colors_differ(ours, drawn):
     channels = zip(sum(ours["colors"], []), sum(drawn["colors"], []), strict=True)
     return any(abs(a - b) > CHANNEL_TOLERANCE for a, b in channels)
+
+
+def size_differs(ours, pixels):
+    """Whether the preview has another size than it would for these pixels, or an unknown one."""
+    return abs((ours["size"] or 0) - min(max(pixels, LEAST_PIXELS), MOST_PIXELS)) > 0.01
+
+
+def extremes(color):
+    errors = [-CHANNEL_TOLERANCE, CHANNEL_TOLERANCE]
+    return [[min(max(channel + error, 0), 255) for channel in color] for error in errors]
+
+
+def fair_statuses(drawn):
+    """What the drawn colors could earn, given how far they may have been rounded."""
+    points = drawn["size"] * 0.75 + 0.001
+    target = 3 if points >= 18 or (points >= 14 and drawn["weight"] >= 700) else 4.5
+    text, background = map(extremes, drawn["colors"])
+    ratios = [wcag.contrast(a, b) for a in text for b in background]
+    return {"passes" if ratio >= target else "below" for ratio in ratios}
