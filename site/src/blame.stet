@@ -1,6 +1,6 @@
 // Finds the declarations that could be why a run doesn't pass.
 import ./article { Run }
-import ./audit { Row }
+import ./audit { Entry }
 import ./blend
 import ./reading { Reading }
 import ./settings { Settings, Site, Theme }
@@ -10,23 +10,23 @@ import ./style { Coat, Layer }
 pub type Relief = no_help | helps | cures
 
 // The nearest to the text comes first. There are none if the theme's own colors are all that shows.
-pub fn suspects(row: Row, theme: Theme, settings: Settings) -> List<Layer> {
-  claim every layer in result { is_suspect(layer, row, theme, settings) }
+pub fn suspects(entry: Entry, theme: Theme, settings: Settings) -> List<Layer> {
+  claim every layer in result { is_suspect(layer, entry, theme, settings) }
   claim every layer: Layer {
-    if is_suspect(layer, row, theme, settings) {
+    if is_suspect(layer, entry, theme, settings) {
       any found in result { identical(found, layer) }
     }
   }
 
-  showing = showing_layers(row.run, theme, settings.site)
-  if row.on(theme).status == :unknown {
+  showing = showing_layers(entry.run, theme, settings.site)
+  if entry.on(theme).status == :unknown {
     return showing.filter(layer => layer.coat.on(theme) is :distortion | :color(:unreadable))
   }
 
-  trials = showing.map(layer => (layer, Int(relief(layer, row, theme, settings))))
+  trials = showing.map(layer => (layer, Int(relief(layer, entry, theme, settings))))
   best = trials.map(trial => trial.1).max()
   prove every layer in showing {
-    best is some(most) and Int(relief(layer, row, theme, settings)) <= most
+    best is some(most) and Int(relief(layer, entry, theme, settings)) <= most
   }
 
   trials.filter(trial => trial.1 == best).map(trial => trial.0)
@@ -34,33 +34,38 @@ pub fn suspects(row: Row, theme: Theme, settings: Settings) -> List<Layer> {
 
 // A suspect shows. It can't be evaluated if the run is unknown, and otherwise no other that shows
 // would do more good by being left out.
-pub spec fn is_suspect(layer: Layer, row: Row, theme: Theme, settings: Settings) -> Bool {
-  if not shows(layer, row.run, theme) { return false }
-  if row.on(theme).status == :unknown {
+pub spec fn is_suspect(layer: Layer, entry: Entry, theme: Theme, settings: Settings) -> Bool {
+  if not shows(layer, entry.run, theme) { return false }
+  if entry.on(theme).status == :unknown {
     return layer.coat.on(theme) is :distortion | :color(:unreadable)
   }
 
   every other: Layer {
-    if shows(other, row.run, theme) {
-      Int(relief(other, row, theme, settings)) <= Int(relief(layer, row, theme, settings))
+    if shows(other, entry.run, theme) {
+      Int(relief(other, entry, theme, settings)) <= Int(relief(layer, entry, theme, settings))
     }
   }
 }
 
 // Measures the run again without the colors and layers that come from this layer's declaration.
-pub fn relief(layer: Layer, row: Row, theme: Theme, settings: Settings) -> Relief {
-  spec judged_on = if theme == :dark and row.dark != row.light { Theme.dark } else { Theme.light }
-  spec after = Reading(without(row.run, layer.source.key()), judged_on, settings)
-  spec rises = row.on(theme).exact is some(from) and after.exact is some(to) and to > from
+pub fn relief(layer: Layer, entry: Entry, theme: Theme, settings: Settings) -> Relief {
+  spec judged_on = if theme == :dark and entry.dark != entry.light {
+    Theme.dark
+  } else {
+    Theme.light
+  }
+
+  spec after = Reading(without(entry.run, layer.source.key()), judged_on, settings)
+  spec rises = entry.on(theme).exact is some(from) and after.exact is some(to) and to > from
   claim (result == :cures) == (after.status == :passes)
   claim (result == :helps) == (after.status != :passes and rises)
 
   // A run that looks the same on both themes has one cause. It was written for a light page.
-  tried_on = if row.light == row.dark { Theme.light } else { theme }
-  trial = Reading(without(row.run, layer.source.key()), tried_on, settings)
+  tried_on = if entry.light == entry.dark { Theme.light } else { theme }
+  trial = Reading(without(entry.run, layer.source.key()), tried_on, settings)
   if trial.status == :passes { return :cures }
 
-  (some(ratio), some(changed)) = (row.on(theme).exact, trial.exact) else return :no_help
+  (some(ratio), some(changed)) = (entry.on(theme).exact, trial.exact) else return :no_help
   if changed > ratio { :helps } else { :no_help }
 }
 

@@ -1,16 +1,16 @@
 import ./audit { Audit }
 
-fn row_of(source: Str) -> Row { Audit(article.read(source, 16).runs, Settings {}).rows[0] }
+fn entry_of(source: Str) -> Entry { Audit(article.read(source, 16).runs, Settings {}).entries[0] }
 
 fn suspected(source: Str, theme: Theme) -> List<Text> {
-  suspects(row_of(source), theme, Settings {}).map(layer => layer.source.text())
+  suspects(entry_of(source), theme, Settings {}).map(layer => layer.source.text())
 }
 
 test "a run that looks the same on both themes is tried on the light one" {
   source = `<p style="background:#444"><i style="color:navy">a</i></p>`
   expect suspected(source, each(Theme.light, Theme.dark)) == ["background: #444"]
 
-  uncovered = row_of(source.replace("background:#444", ""))
+  uncovered = entry_of(source.replace("background:#444", ""))
   expect (uncovered.light.status, uncovered.dark.status) == (:passes, :below)
 }
 
@@ -63,16 +63,17 @@ fn model_showing(rules: [Rule]) -> List<Rule> {
 }
 
 test "the suspects are those that deleting each declaration from the HTML finds" (rules: Rules) {
-  row = row_of(nest(rules))
-  looks_the_same = row.light.text == row.dark.text and row.light.background == row.dark.background
+  entry = entry_of(nest(rules))
+  looks_the_same =
+    entry.light.text == entry.dark.text and entry.light.background == entry.dark.background
   for theme in Theme.all {
     showing = model_showing(rules)
     var curing = List<Rule>(), helping = List<Rule>()
     for rule in showing {
-      edited = row_of(nest(rules.filter(other => other != rule)))
+      edited = entry_of(nest(rules.filter(other => other != rule)))
       after = if looks_the_same { edited.light } else { edited.on(theme) }
       if after.status == :passes { curing.push(rule) }
-      if (after.exact else 0.0) > (row.on(theme).exact else 0.0) { helping.push(rule) }
+      if (after.exact else 0.0) > (entry.on(theme).exact else 0.0) { helping.push(rule) }
     }
 
     expected = [curing, helping].first_where(found => not found.is_empty()) else showing

@@ -1,7 +1,7 @@
 // The layers behind the chosen run, spread out like a hand of paint chips.
 import icons { Icon }
 import ./article { Run }
-import ./audit { Row, Spot }
+import ./audit { Entry, Spot }
 import ./declarations { Declaration }
 import ./desk
 import ./font { Font }
@@ -11,11 +11,11 @@ import ./settings { Theme }
 import ./trace { Step }
 
 pub view Tracer(spot: Spot) {
-  row = desk.results.rows.get(spot.run) else return
+  entry = desk.results.entries.get(spot.run) else return
 
   <section class="tracer {spot.theme.name}" aria-label="Layers behind the chosen text">
-    <Verdict row={row} spot={spot}/>
-    <Fan key={spot.run} row={row} theme={spot.theme}/>
+    <Verdict entry={entry} spot={spot}/>
+    <Fan key={spot.run} entry={entry} theme={spot.theme}/>
     <p class="legend">"Outermost first. The foot of each chip is the blend so far."</p>
     <button class="ghost icon close" aria-label="Close the layers" on.click={desk.deselect()}>
       <Icon name={icons.x}/>
@@ -23,12 +23,12 @@ pub view Tracer(spot: Spot) {
   </section>
 }
 
-view Verdict(row: Row, spot: Spot) {
-  result = row.on(spot.theme)
+view Verdict(entry: Entry, spot: Spot) {
+  result = entry.on(spot.theme)
 
   <div class="verdict {result.status.name}">
     <div role="status">
-      <q>{row.run.words()}</q>
+      <q>{entry.run.words()}</q>
       <p class="ratio">{result.ratio_text()}</p>
       <p class="ruling">
         match result.status {
@@ -37,7 +37,7 @@ view Verdict(row: Row, spot: Spot) {
           :unknown => "Check by eye. It needs {result.target}:1"
         }
       </p>
-      <p class="size">{describe(row.run.font)}</p>
+      <p class="size">{describe(entry.run.font)}</p>
     </div>
     <div class="segmented" role="group" aria-label="Theme to trace">
       for theme in Theme.all {
@@ -46,7 +46,7 @@ view Verdict(row: Row, spot: Spot) {
           aria-pressed={theme == spot.theme}
           on.click={desk.select(Spot { ..spot, theme })}
         >
-          "{theme.label} {row.on(theme).ratio_text()}"
+          "{theme.label} {entry.on(theme).ratio_text()}"
         </button>
       }
     </div>
@@ -59,9 +59,9 @@ fn describe(font: Font) -> Text {
   "{font.label()}, which is {if font.is_large() { "large" } else { "normal" }} text"
 }
 
-view Fan(row: Row, theme: Theme) {
+view Fan(entry: Entry, theme: Theme) {
   live colors = desk.chosen.site.colors(theme)
-  live steps = trace.steps(row.run, theme, desk.chosen.site)
+  live steps = trace.steps(entry.run, theme, desk.chosen.site)
   live count = @steps.size + 2
 
   <ol class="fan" tabindex="0" aria-label="Layers, from the page to the text">
@@ -78,10 +78,10 @@ view Fan(row: Row, theme: Theme) {
     <Chip
       place={@count - 1}
       count={@count}
-      outcome={row.on(theme).text}
-      source={row.run.colors.last()?.source}
+      outcome={entry.on(theme).text}
+      source={entry.run.colors.last()?.source}
     >
-      <TextFace run={row.run} result={row.on(theme)}/>
+      <TextFace run={entry.run} result={entry.on(theme)}/>
     </Chip>
   </ol>
 }

@@ -85,7 +85,7 @@ view Specimen(spot: Spot) {
 }
 
 view Member(spot: Spot) {
-  row = desk.results.rows[spot.run]
+  entry = desk.results.entries[spot.run]
 
   <button
     class="plain member"
@@ -93,8 +93,8 @@ view Member(spot: Spot) {
     on.click={desk.select(spot, is_from_list: true)}
   >
     <span class="theme">{spot.theme.label}</span>
-    <span class="words">{row.run.words()}</span>
-    <span class="figure">{row.on(spot.theme).ratio_text()}</span>
+    <span class="words">{entry.run.words()}</span>
+    <span class="figure">{entry.on(spot.theme).ratio_text()}</span>
   </button>
 }
 

@@ -2,7 +2,7 @@
 import icons { Icon }
 import widgets/dialog
 import widgets/toasts
-import ./audit { Row }
+import ./audit { Entry }
 import ./desk
 import ./dye { Names, Shift }
 import ./plan { Plan, Step }
@@ -67,25 +67,25 @@ view StepCard(step: Step, on.tick: Bool) {
   </label>
   <div class="looks">
     for theme in Theme.all {
-      <Look caption="{theme.label}, before" row={step.before} theme={theme}/>
-      <Look caption="{theme.label}, after" row={step.after} theme={theme}/>
+      <Look caption="{theme.label}, before" entry={step.before} theme={theme}/>
+      <Look caption="{theme.label}, after" entry={step.after} theme={theme}/>
     }
   </div>
 }
 
-view Look(caption: Str, row: Row, theme: Theme) {
-  result = row.on(theme)
+view Look(caption: Str, entry: Entry, theme: Theme) {
+  result = entry.on(theme)
 
   <figure class="look">
     <p
       class="words"
       class.hatched={result.status == :unknown}
-      class.italic={row.run.font.is_italic}
+      class.italic={entry.run.font.is_italic}
       style.color={if result.text is some(color) { "{color.color()}" }}
       style.background-color={if result.background is some(color) { "{color.color()}" }}
-      style.font-weight="{row.run.font.weight}"
+      style.font-weight="{entry.run.font.weight}"
     >
-      {row.run.words()}
+      {entry.run.words()}
     </p>
     <figcaption>"{caption} "<b class={result.status.name}>{result.ratio_text()}</b></figcaption>
   </figure>

@@ -1,5 +1,5 @@
 // Finds the text colors that would take one run to its target on both themes.
-import ./audit { Row }
+import ./audit { Entry }
 import ./blend { Backdrop }
 import ./contrast { Ratio }
 import ./dye { Colors, Dye }
@@ -15,21 +15,21 @@ const widest_gray = 16
 pub data Need { colors: Colors, is_link: Bool, target: Ratio, light: Backdrop, dark: Backdrop }
 
 // It's none for a run that Fix all leaves alone.
-pub fn need_of(row: Row, is_link: Bool, site: Site) -> Need? {
-  if not row.is_below() or is_left_to_site(row) { return none }
+pub fn need_of(entry: Entry, is_link: Bool, site: Site) -> Need? {
+  if not entry.is_below() or is_left_to_site(entry) { return none }
 
   Need {
-    colors: Colors(row.run.ink(), site),
+    colors: Colors(entry.run.ink(), site),
     is_link,
-    target: row.light.target,
-    light: reading.backdrop(row.run, :light, site),
-    dark: reading.backdrop(row.run, :dark, site),
+    target: entry.light.target,
+    light: reading.backdrop(entry.run, :light, site),
+    dark: reading.backdrop(entry.run, :dark, site),
   }
 }
 
 // Whether it's unfaded text in the site's own colors, on the bare page.
-pub fn is_left_to_site(row: Row) -> Bool {
-  row.run.ink() is :theme_text | :theme_link and row.run.layers.is_empty()
+pub fn is_left_to_site(entry: Entry) -> Bool {
+  entry.run.ink() is :theme_text | :theme_link and entry.run.layers.is_empty()
 }
 
 // Whichever pass of the site's own color, one shade and a pair, in that order. The pair is listed

@@ -3,8 +3,8 @@ import ./helpers { rgb, with_pairs }
 import ./settings { Settings }
 
 fn listed(source: Str, chosen: Settings = Settings {}) -> List<Text> {
-  row = Audit.of(source, chosen).rows[0]
-  need = need_of(row, source.contains("<a "), chosen.site) else return []
+  entry = Audit.of(source, chosen).entries[0]
+  need = need_of(entry, source.contains("<a "), chosen.site) else return []
   for_need(need, chosen.site).map(it => it.css else "{it.ink}")
 }
 

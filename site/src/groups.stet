@@ -59,7 +59,9 @@ pub fn of(audit: Audit, settings: Settings) -> List<Group> {
   // Nobody is sent to look for a declaration that the run doesn't have.
   claim every group in result {
     every finding in group.findings {
-      if finding.cause is some(cause) { has_declaration(audit.rows[finding.spot.run].run, cause) }
+      if finding.cause is some(cause) {
+        has_declaration(audit.entries[finding.spot.run].run, cause)
+      }
     }
   }
 
@@ -71,13 +73,13 @@ pub fn of(audit: Audit, settings: Settings) -> List<Group> {
 spec fn is_explained(finding: Finding, audit: Audit, settings: Settings) -> Bool {
   opaque
 
-  row = audit.rows.get(finding.spot.run) else return false
+  entry = audit.entries.get(finding.spot.run) else return false
   theme = finding.spot.theme
-  finding.status == row.on(theme).status and match finding.cause {
+  finding.status == entry.on(theme).status and match finding.cause {
     some(cause) => any layer: Layer {
-      blame.is_suspect(layer, row, theme, settings) and identical(layer.source, cause)
+      blame.is_suspect(layer, entry, theme, settings) and identical(layer.source, cause)
     }
-    none => every layer: Layer { not blame.is_suspect(layer, row, theme, settings) }
+    none => every layer: Layer { not blame.is_suspect(layer, entry, theme, settings) }
   }
 }
 
@@ -90,7 +92,7 @@ fn explain(audit: Audit, settings: Settings) -> List<Finding> {
   claim every finding in result { is_explained(finding, audit, settings) }
 
   spots = audit.findings()
-  suspects = spots.map(spot => blame.suspects(audit.rows[spot.run], spot.theme, settings))
+  suspects = spots.map(spot => blame.suspects(audit.entries[spot.run], spot.theme, settings))
   shared_by = count_keys(suspects)
   List.filled_by(spots.size, i => Finding {
     spot: spots[i],

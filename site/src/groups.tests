@@ -81,7 +81,7 @@ test "a cause is the suspect that the most findings share" (pieces: List<Markup>
   results = Audit(article.read(source, 16).runs, Settings {})
   findings = of(results, Settings {}).flat_map(group => group.findings)
   suspected = findings.map(finding => {
-    layers = blame.suspects(results.rows[finding.spot.run], finding.spot.theme, Settings {})
+    layers = blame.suspects(results.entries[finding.spot.run], finding.spot.theme, Settings {})
     layers.map(layer => layer.source.text())
   })
 

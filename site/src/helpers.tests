@@ -13,7 +13,7 @@ pub fn runs(source: Str) -> List<Run> { article.read(source, 16).runs }
 
 // Each run's results on the light theme and the dark.
 pub fn verdicts(source: Str, chosen: Settings = Settings {}) -> List<Text> {
-  Audit.of(source, chosen).rows.map(row => "{row.light.summary()} / {row.dark.summary()}")
+  Audit.of(source, chosen).entries.map(entry => "{entry.light.summary()} / {entry.dark.summary()}")
 }
 
 // Each group's title, and how many findings it has.

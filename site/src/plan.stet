@@ -1,6 +1,6 @@
 // What Fix all would do, as the editor is told it.
 import ./article { Run }
-import ./audit { Audit, Row, Spot }
+import ./audit { Audit, Entry, Spot }
 import ./declarations { Declaration }
 import ./dye { Dye, Names, Shift }
 import ./repair { Fix, Reason, Repair, Survey }
@@ -8,7 +8,7 @@ import ./settings { Site }
 import ./style { Layer }
 
 // A row of the plan. `before` and `after` are its first run, whether it's ticked or not.
-pub data Step { key shift: Shift, fix: Fix, runs: List<Int>, before: Row, after: Row }
+pub data Step { key shift: Shift, fix: Fix, runs: List<Int>, before: Entry, after: Entry }
 
 pub data Leftover { spot: Spot, reason: Reason }
 
@@ -21,21 +21,24 @@ pub fn Plan.new(survey: Survey, unticked: Set<Shift>) -> Plan {
   spec after = Audit.of(result.source, survey.settings)
 
   // No text is lost, added or split, and no run is left harder to read, or half mended.
-  claim after.rows.size == before.rows.size
-  claim every run, row in before.rows {
-    repair.differs_only_in_color(row, after.rows[run], site)
-      and (repair.passes_on_both(after.rows[run]) or repair.is_unchanged(row, after.rows[run]))
+  claim after.entries.size == before.entries.size
+  claim every run, entry in before.entries {
+    repair.differs_only_in_color(entry, after.entries[run], site)
+      and (repair.passes_on_both(after.entries[run])
+        or repair.is_unchanged(entry, after.entries[run]))
   }
 
   // A row's runs go from its old colors to its new ones if it's ticked, and no other run changes.
   claim every step in result.steps {
     step.fix.is_ticked == not unticked.has(step.shift) and every run in step.runs {
-      0 <= run < before.rows.size and is_true_of(step, before.rows[run], after.rows[run], site)
+      0 <= run < before.entries.size
+        and is_true_of(step, before.entries[run], after.entries[run], site)
     }
   }
 
-  claim every run, row in before.rows {
-    repair.is_unchanged(row, after.rows[run]) or any step in result.steps { step.runs.has(run) }
+  claim every run, entry in before.entries {
+    repair.is_unchanged(entry, after.entries[run])
+      or any step in result.steps { step.runs.has(run) }
   }
 
   claim every i in 0..result.steps.size {
@@ -67,7 +70,7 @@ pub fn Plan.new(survey: Survey, unticked: Set<Shift>) -> Plan {
   }
 }
 
-spec fn is_true_of(step: Step, before: Row, after: Row, site: Site) -> Bool {
+spec fn is_true_of(step: Step, before: Entry, after: Entry, site: Site) -> Bool {
   Names(before.run.ink(), site) == step.shift.from
     and if step.fix.is_ticked {
       repair.passes_on_both(after) and Names(after.run.ink(), site) == step.shift.to
@@ -84,7 +87,7 @@ spec fn may_precede(first: Step, second: Step) -> Bool {
 }
 
 spec fn passes_at(audit: Audit, spot: Spot) -> Bool {
-  audit.rows.get(spot.run) is some(row) and row.on(spot.theme).status == :passes
+  audit.entries.get(spot.run) is some(entry) and entry.on(spot.theme).status == :passes
 }
 
 fn reason_for(spot: Spot, done: Repair) -> Reason {
@@ -134,8 +137,8 @@ fn gather(fixes: [Fix?]) -> Map<Shift, List<Int>> {
 
 fn step_of(shift: Shift, runs: [Int], fixes: [Fix?], survey: Survey) -> Step {
   fix = fixes[runs[0]] else panic("only runs with a fix are gathered")
-  before = survey.before.rows[runs[0]]
-  after = Audit([dyed(before.run, fix.dye)], survey.settings).rows[0]
+  before = survey.before.entries[runs[0]]
+  after = Audit([dyed(before.run, fix.dye)], survey.settings).entries[0]
   Step { shift, fix, runs, before, after }
 }
 

@@ -87,11 +87,11 @@ view PartBox(part: Part, theme: Theme, depth: Int) {
 }
 
 view RunText(spot: Spot) {
-  row = desk.results.rows.get(spot.run) else return
-  (font, result) = (row.run.font, row.on(spot.theme))
+  entry = desk.results.entries.get(spot.run) else return
+  (font, result) = (entry.run.font, entry.on(spot.theme))
 
   // Text that may have left its box is drawn on the striped page, and not on that box.
-  may_have_left = row.run.layers.any(exits.is_exit)
+  may_have_left = entry.run.layers.any(exits.is_exit)
   page = Rgb(desk.chosen.site.colors(spot.theme).page)
   behind = if may_have_left { some(page) } else { result.background }
 
@@ -115,6 +115,6 @@ view RunText(spot: Spot) {
     on.keydown.enter={desk.select(spot)}
     on.keydown.space.prevent={desk.select(spot)}
   >
-    {row.run.text}
+    {entry.run.text}
   </span>
 }

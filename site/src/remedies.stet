@@ -1,7 +1,7 @@
 // Finds edits that would help a group. A search proposes each one, and what it does is then counted
 // by checking the edited article from the start.
 import ./article { Run }
-import ./audit { Audit, Row }
+import ./audit { Audit, Entry }
 import ./groups { Group }
 import ./nearby { Candidate }
 import ./paint { Paint, Rgb }
@@ -43,44 +43,44 @@ spec fn may_precede(first: Outcome, second: Outcome) -> Bool {
 // What comes of putting `edited` in place of the article that was audited. It's none if their text
 // differs, since removing a declaration such as `visibility` can change what's hidden.
 fn outcome_of(edited: Str, audit: Audit, settings: Settings) -> Outcome? {
-  spec after = Audit.of(edited, settings).rows
-  claim (result is not none) == has_same_text(audit.rows, after)
-  claim if result is some(outcome) { is_outcome(outcome, audit.rows, after) }
+  spec after = Audit.of(edited, settings).entries
+  claim (result is not none) == has_same_text(audit.entries, after)
+  claim if result is some(outcome) { is_outcome(outcome, audit.entries, after) }
 
   // An edit that's said to add nothing never makes a passing run stop passing.
-  claim if result is some(outcome) and outcome.added == 0 { does_no_harm(audit.rows, after) }
+  claim if result is some(outcome) and outcome.added == 0 { does_no_harm(audit.entries, after) }
 
   // Nor does one that carries no warning make any finding harder to read.
   claim if result is some(outcome) and not outcome.needs_warning() {
-    lowers_none(audit.rows, after)
+    lowers_none(audit.entries, after)
   }
 
-  rows = Audit.of(edited, settings).rows
-  if rows.size != audit.rows.size { return none }
-  for i, row in rows {
-    if row.run.text != audit.rows[i].run.text { return none }
+  entries = Audit.of(edited, settings).entries
+  if entries.size != audit.entries.size { return none }
+  for i, entry in entries {
+    if entry.run.text != audit.entries[i].run.text { return none }
   }
 
-  compare(audit.rows, rows)
+  compare(audit.entries, entries)
 }
 
-spec fn has_same_text(before: [Row], after: [Row]) -> Bool {
-  before.size == after.size and every i, row in before { row.run.text == after[i].run.text }
+spec fn has_same_text(before: [Entry], after: [Entry]) -> Bool {
+  before.size == after.size and every i, entry in before { entry.run.text == after[i].run.text }
 }
 
-spec fn does_no_harm(before: [Row], after: [Row]) -> Bool {
-  before.size == after.size and every i, row in before {
+spec fn does_no_harm(before: [Entry], after: [Entry]) -> Bool {
+  before.size == after.size and every i, entry in before {
     every theme: Theme {
-      row.on(theme).status != :passes or after[i].on(theme).status == :passes
+      entry.on(theme).status != :passes or after[i].on(theme).status == :passes
     }
   }
 }
 
-spec fn lowers_none(before: [Row], after: [Row]) -> Bool {
+spec fn lowers_none(before: [Entry], after: [Entry]) -> Bool {
   opaque
 
-  before.size == after.size and every i, row in before {
-    every theme: Theme { is_no_worse(row.on(theme), after[i].on(theme)) }
+  before.size == after.size and every i, entry in before {
+    every theme: Theme { is_no_worse(entry.on(theme), after[i].on(theme)) }
   }
 }
 
@@ -95,7 +95,7 @@ spec fn is_no_worse(before: Reading, after: Reading) -> Bool {
 
 // A finding is cleared if it comes to pass. One is added if it wasn't there, or had another status.
 // One is worsened if it's below its target both before and after, and its shown ratio falls.
-spec fn is_outcome(outcome: Outcome, before: [Row], after: [Row]) -> Bool {
+spec fn is_outcome(outcome: Outcome, before: [Entry], after: [Entry]) -> Bool {
   if before.size != after.size { return false }
 
   all_cleared = range_list(0, before.size).sum(i => {
@@ -132,7 +132,7 @@ pub fn culprits_of(group: Group, audit: Audit) -> Map<Int, Layer> {
   var culprits = Map<Int, Layer>()
   key = group.cause()?.key()
   for finding in group.findings {
-    run = audit.rows[finding.spot.run].run
+    run = audit.entries[finding.spot.run].run
     for layer in run.colors + run.layers {
       if layer.source.key() == key { culprits[layer.source.at] = layer }
     }
@@ -158,7 +158,7 @@ fn proposals(
   }
 
   nearest = candidates.find_where(candidate => group.findings.all(finding => {
-    run = recoated(audit.rows[finding.spot.run].run, culprits, candidate.coat)
+    run = recoated(audit.entries[finding.spot.run].run, culprits, candidate.coat)
     Theme.all.all(theme => Reading(run, theme, settings).status == :passes)
   }))
 
@@ -189,7 +189,7 @@ fn recoat(layers: [Layer], culprits: Map<Int, Layer>, coat: Coat) -> List<Layer>
   })
 }
 
-fn compare(before: [Row], after: [Row]) -> Outcome {
+fn compare(before: [Entry], after: [Entry]) -> Outcome {
   proved require before.size == after.size
 
   claim is_outcome(result, before, after)
@@ -197,9 +197,9 @@ fn compare(before: [Row], after: [Row]) -> Outcome {
   claim if result.added == 0 and result.worsened == 0 { lowers_none(before, after) }
 
   var outcome = Outcome { cleared: 0, added: 0, worsened: 0 }
-  for i, row in before {
-    outcome.count(row.light, after[i].light)
-    outcome.count(row.dark, after[i].dark)
+  for i, entry in before {
+    outcome.count(entry.light, after[i].light)
+    outcome.count(entry.dark, after[i].dark)
   }
 
   outcome

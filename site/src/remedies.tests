@@ -90,7 +90,7 @@ test "any article's remedies keep its text" (pieces: List<Markup>) {
   for group in groups.of(results, Settings {}) {
     for remedy in for_group(group, source, results, Settings {}) {
       expect article.read(remedy.source, 16).runs.map(run => run.text)
-        == results.rows.map(row => row.run.text)
+        == results.entries.map(entry => entry.run.text)
     }
   }
 }
@@ -100,7 +100,7 @@ test "an edit rewrites only the tags behind its group's findings" (pieces: List<
   results = Audit(article.read(source, 16).runs, Settings {})
   before = source.split('<').list()
   for group in groups.of(results, Settings {}) {
-    runs = group.findings.map(finding => results.rows[finding.spot.run].run)
+    runs = group.findings.map(finding => results.entries[finding.spot.run].run)
     layers = runs.flat_map(run => run.colors + run.layers)
     blamed = layers.filter(it => it.source.text() == group.title()).map(it => Int(it.source.at))
     for remedy in for_group(group, source, results, Settings {}) {

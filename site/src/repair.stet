@@ -1,7 +1,7 @@
 // Writes the HTML in which each run has its best fix. `placement` only proposes that HTML. It's
 // read again from the start, and wherever it isn't as intended, a fix is given up for the run's
 // next.
-import ./audit { Audit, Row }
+import ./audit { Audit, Entry }
 import ./dye { Dye, Names, Shift }
 import ./fixes
 import ./outline { Outline }
@@ -41,8 +41,8 @@ pub data Repair { source: Text, after: Audit, fixes: List<Fix?>, prospects: List
 pub fn Survey.new(source: Str, before: Audit, settings: Settings) -> Survey {
   outline = Outline(source, settings.site)
   var found = Map<Text, List<Dye>>(), prospects = List<Prospect>()
-  for run, row in before.rows {
-    need = fixes.need_of(row, outline.places[run].is_in_link, settings.site) else {
+  for run, entry in before.entries {
+    need = fixes.need_of(entry, outline.places[run].is_in_link, settings.site) else {
       prospects.push(Prospect { dyes: [], reason: :site })
       continue
     }
@@ -68,19 +68,19 @@ fn prospect_of(passing: [Dye], site: Site) -> Prospect {
 
 pub fn Repair.new(survey: Survey, unticked: Set<Shift>) -> Repair {
   claim identical(result.after, Audit.of(result.source, survey.settings))
-  claim result.after.rows.size == survey.before.rows.size == result.fixes.size
-  claim every run, row in survey.before.rows {
-    came_out(row, result.after.rows[run], result.fixes[run], survey.settings.site)
+  claim result.after.entries.size == survey.before.entries.size == result.fixes.size
+  claim every run, entry in survey.before.entries {
+    came_out(entry, result.after.entries[run], result.fixes[run], survey.settings.site)
   }
 
-  claim every run, row in survey.before.rows {
+  claim every run, entry in survey.before.entries {
     if result.fixes[run] is some(fix) {
-      fix.shift.from == Names(row.run.ink(), survey.settings.site)
+      fix.shift.from == Names(entry.run.ink(), survey.settings.site)
         and fix.is_ticked == not unticked.has(fix.shift)
     }
   }
 
-  before = survey.before.rows
+  before = survey.before.entries
   var prospects = survey.prospects, reach = 0
   loop {
     chosen = List.filled_by(before.size, run => {
@@ -90,14 +90,14 @@ pub fn Repair.new(survey: Survey, unticked: Set<Shift>) -> Repair {
     dyes = chosen.map(applied)
     source = rewrite.recolor(survey.source, placement.place(survey.outline, dyes))
     after = Audit.of(source, survey.settings)
-    strays = strays_in(before, after.rows, chosen, survey.settings.site)
-    if strays.is_empty() and after.rows.size == before.size {
+    strays = strays_in(before, after.entries, chosen, survey.settings.site)
+    if strays.is_empty() and after.entries.size == before.size {
       return Repair { source, after, fixes: chosen, prospects }
     }
 
     // If no fix has failed, one has harmed another run. It's most likely to be one nearby.
     changed = List.filled_by(dyes.size, run => run).filter(run => dyes[run] is not none)
-    var failed = strays.filter(run => after.rows.size == before.size and dyes[run] is not none)
+    var failed = strays.filter(run => after.entries.size == before.size and dyes[run] is not none)
     if changed.is_empty() { panic("an article that isn't changed reads as it did") }
     while failed.is_empty() {
       failed =
@@ -110,7 +110,7 @@ pub fn Repair.new(survey: Survey, unticked: Set<Shift>) -> Repair {
 }
 
 // A run passes in its new colors if its fix is ticked, and otherwise is as it was.
-pub spec fn came_out(before: Row, after: Row, fix: Fix?, site: Site) -> Bool {
+pub spec fn came_out(before: Entry, after: Entry, fix: Fix?, site: Site) -> Bool {
   differs_only_in_color(before, after, site)
     and if fix is some(it) and it.is_ticked {
       passes_on_both(after) and Names(after.run.ink(), site) == it.shift.to
@@ -119,23 +119,23 @@ pub spec fn came_out(before: Row, after: Row, fix: Fix?, site: Site) -> Bool {
     }
 }
 
-pub spec fn differs_only_in_color(before: Row, after: Row, site: Site) -> Bool {
+pub spec fn differs_only_in_color(before: Entry, after: Entry, site: Site) -> Bool {
   after.run.text == before.run.text and after.run.font == before.run.font and every theme: Theme {
     reading.behind(after.run, theme, site) == reading.behind(before.run, theme, site)
   }
 }
 
-pub spec fn passes_on_both(row: Row) -> Bool {
-  row.light.status == :passes and row.dark.status == :passes
+pub spec fn passes_on_both(entry: Entry) -> Bool {
+  entry.light.status == :passes and entry.dark.status == :passes
 }
 
-pub spec fn is_unchanged(before: Row, after: Row) -> Bool {
+pub spec fn is_unchanged(before: Entry, after: Entry) -> Bool {
   after.run.ink() == before.run.ink() and after.light == before.light and after.dark == before.dark
 }
 
-fn best_fix(row: Row, prospect: Prospect, unticked: Set<Shift>, site: Site) -> Fix? {
+fn best_fix(entry: Entry, prospect: Prospect, unticked: Set<Shift>, site: Site) -> Fix? {
   best = try prospect.dyes.get(0)
-  shift = Shift { from: Names(row.run.ink(), site), to: Names(best.ink, site) }
+  shift = Shift { from: Names(entry.run.ink(), site), to: Names(best.ink, site) }
   Fix { dye: best, shift, is_ticked: not unticked.has(shift) }
 }
 
@@ -145,15 +145,15 @@ fn applied(fix: Fix?) -> Dye? {
 
 // The runs that didn't come out as intended. If one was lost or added, those after it are out of
 // step, so only the first is given.
-fn strays_in(before: [Row], after: [Row], chosen: [Fix?], site: Site) -> List<Int> {
+fn strays_in(before: [Entry], after: [Entry], chosen: [Fix?], site: Site) -> List<Int> {
   claim if result.is_empty() and after.size == before.size {
-    every run, row in before { came_out(row, after[run], chosen[run], site) }
+    every run, entry in before { came_out(entry, after[run], chosen[run], site) }
   }
 
   var strays = List<Int>()
-  for run, row in before {
-    if after.get(run) is some(now) and is_as_intended(row, now, chosen[run], site) { continue }
-    if after.size != before.size and after.get(run)?.run.text != row.run.text { return [run] }
+  for run, entry in before {
+    if after.get(run) is some(now) and is_as_intended(entry, now, chosen[run], site) { continue }
+    if after.size != before.size and after.get(run)?.run.text != entry.run.text { return [run] }
 
     strays.push(run)
   }
@@ -161,7 +161,7 @@ fn strays_in(before: [Row], after: [Row], chosen: [Fix?], site: Site) -> List<In
   strays
 }
 
-fn is_as_intended(before: Row, after: Row, fix: read Fix?, site: Site) -> Bool {
+fn is_as_intended(before: Entry, after: Entry, fix: read Fix?, site: Site) -> Bool {
   claim result == came_out(before, after, fix, site)
 
   (was, now) = (before.run, after.run)

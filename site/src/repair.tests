@@ -63,9 +63,9 @@ fn nearest(run: Run, color: Paint, themes: [Theme], chosen: Settings) -> Paint? 
   nearby.all_shades(color).first_where(it => passes(run, :paint(it), themes, chosen))
 }
 
-fn model_fix(row: Row, is_link: Bool, chosen: Settings) -> Ink? {
-  run = row.run
-  if row.light.status != :below and row.dark.status != :below { return none }
+fn model_fix(entry: Entry, is_link: Bool, chosen: Settings) -> Ink? {
+  run = entry.run
+  if entry.light.status != :below and entry.dark.status != :below { return none }
   if run.ink() is :theme_text | :theme_link and run.layers.is_empty() { return none }
 
   colors = dye.Colors(run.ink(), chosen.site)
@@ -78,7 +78,7 @@ fn model_fix(row: Row, is_link: Bool, chosen: Settings) -> Ink? {
   own: Ink = if is_link { :theme_link } else { :theme_text }
   if (is_link or is_gray) and passes(run, own, Theme.all, chosen) { return own }
 
-  start = if row.dark.status == :passes { dark } else { light }
+  start = if entry.dark.status == :passes { dark } else { light }
   if nearest(run, start, Theme.all, chosen) is some(shade) { return :paint(shade) }
   if not chosen.site.sets_color_scheme { return none }
 
@@ -114,15 +114,15 @@ fn check_plan(survey: Survey, found: Plan, has_obstacle: Bool) {
   (before, chosen) = (survey.before, survey.settings)
   after = Audit.of(found.source, chosen)
   expect without_text_colors(found.source) == without_text_colors(survey.source)
-  expect after.rows.map(it => it.run.text) == before.rows.map(it => it.run.text)
+  expect after.entries.map(it => it.run.text) == before.entries.map(it => it.run.text)
   expect found.left.map(it => it.spot) == after.findings()
   expect found.cleared == before.findings().count(it => after.at(it).status == :passes)
 
-  for run, row in before.rows {
-    now = after.rows[run]
+  for run, entry in before.entries {
+    now = after.entries[run]
     step = found.steps.first_where(it => it.runs.has(run))
     if not has_obstacle {
-      expect step?.fix.dye.ink == model_fix(row, survey.outline.places[run].is_in_link, chosen)
+      expect step?.fix.dye.ink == model_fix(entry, survey.outline.places[run].is_in_link, chosen)
     }
 
     if step is some(it) and it.fix.is_ticked {
@@ -132,12 +132,12 @@ fn check_plan(survey: Survey, found: Plan, has_obstacle: Bool) {
         expect (now.light, now.dark) == (it.after.light, it.after.dark)
       }
     } else {
-      expect (now.run.ink(), now.light, now.dark) == (row.run.ink(), row.light, row.dark)
+      expect (now.run.ink(), now.light, now.dark) == (entry.run.ink(), entry.light, entry.dark)
     }
   }
 
   for leftover in found.left {
-    run = before.rows[leftover.spot.run].run
+    run = before.entries[leftover.spot.run].run
     expect (leftover.reason == :unknown) == (after.at(leftover.spot).status == :unknown)
     expect match leftover.reason {
       :unknown => true

@@ -52,7 +52,7 @@ fn line_for(spot: Spot, audit: Audit) -> Text {
     }
   }
 
-  subject = "- {spot.theme.label} theme: \"{excerpt(audit.rows[spot.run].run.text)}\""
+  subject = "- {spot.theme.label} theme: \"{excerpt(audit.entries[spot.run].run.text)}\""
   reading = audit.at(spot)
   ratio = reading.ratio() else return "{subject} has to be checked by eye."
   (has, needs) = contrast.in_tenths(ratio, reading.target)

@@ -11,7 +11,7 @@ Line is fields.Fields
 
 pub view RunTable() {
   live lines =
-    List.filled_by(desk.results.rows.size, index => line(index, desk.results.rows[index]))
+    List.filled_by(desk.results.entries.size, index => line(index, desk.results.entries[index]))
   live columns = [
     data_table.column("text", "Text", cell_class: "wrap"),
     data_table.column("number", "Run", searchable: false),
@@ -27,7 +27,7 @@ pub view RunTable() {
       view cell(record, field) {
         run = record.number - 1
         match field {
-          "size" => "{desk.results.rows.get(run)?.run.font.label() else ""}"
+          "size" => "{desk.results.entries.get(run)?.run.font.label() else ""}"
           "target" => "{record.target}:1"
           "light" => <Result spot={Spot { run, theme: :light }}/>
           "dark" => <Result spot={Spot { run, theme: :dark }}/>
@@ -39,7 +39,7 @@ pub view RunTable() {
 }
 
 view Result(spot: Spot) {
-  result = (desk.results.rows.get(spot.run) else return).on(spot.theme)
+  result = (desk.results.entries.get(spot.run) else return).on(spot.theme)
 
   <button
     class="plain result {result.status.name}"
@@ -51,13 +51,13 @@ view Result(spot: Spot) {
   </button>
 }
 
-fn line(index: Int, row: audit.Row) -> Line {
+fn line(index: Int, entry: audit.Entry) -> Line {
   Line {
     number: index + 1,
-    text: row.run.words(),
-    size: row.run.font.pixels(),
-    target: row.light.target,
-    light: row.light.ratio(),
-    dark: row.dark.ratio(),
+    text: entry.run.words(),
+    size: entry.run.font.pixels(),
+    target: entry.light.target,
+    light: entry.light.ratio(),
+    dark: entry.dark.ratio(),
   }
 }
