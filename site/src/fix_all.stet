@@ -5,7 +5,7 @@ import widgets/toasts
 import ./audit { Entry }
 import ./desk
 import ./dye { Names, Shift }
-import ./plan { Plan, Step }
+import ./plan { Plan, Row }
 import ./repair { Survey }
 import ./settings { Theme }
 
@@ -41,12 +41,12 @@ view PlanDialog(on.close) {
         <h2 id="plan-title">"Fix all"</h2>
         <p>"Only text colors change, and nothing does until you apply them."</p>
       </hgroup>
-      if @shown.steps.is_empty() {
+      if @shown.rows.is_empty() {
         <p class="empty">"There's no text here that Fix all can recolor."</p>
       } else {
         <ul class="steps" tabindex="0" aria-label="Color changes">
-          for step in @shown.steps row_height 150 {
-            <li class="step"><StepCard step={step} on.tick={tick(step.shift, value)}/></li>
+          for row in @shown.rows row_height 150 {
+            <li class="step"><RowCard row={row} on.tick={tick(row.shift, value)}/></li>
           }
         </ul>
       }
@@ -59,16 +59,16 @@ view PlanDialog(on.close) {
   </dialog.Dialog>
 }
 
-view StepCard(step: Step, on.tick: Bool) {
+view RowCard(row: Row, on.tick: Bool) {
   <label class="shift">
-    <input type="checkbox" checked={step.fix.is_ticked} on.change={on.tick(checked)}/>
-    <span class="colors">"{describe(step.shift.from)} → {destination(step)}"</span>
-    <small>{step.runs.size.with_noun("run", "runs")}</small>
+    <input type="checkbox" checked={row.fix.is_ticked} on.change={on.tick(checked)}/>
+    <span class="colors">"{describe(row.shift.from)} → {destination(row)}"</span>
+    <small>{row.runs.size.with_noun("run", "runs")}</small>
   </label>
   <div class="looks">
     for theme in Theme.all {
-      <Look caption="{theme.label}, before" entry={step.before} theme={theme}/>
-      <Look caption="{theme.label}, after" entry={step.after} theme={theme}/>
+      <Look caption="{theme.label}, before" entry={row.before} theme={theme}/>
+      <Look caption="{theme.label}, after" entry={row.after} theme={theme}/>
     }
   </div>
 }
@@ -114,7 +114,7 @@ fn describe(names: Names) -> Text {
   "{names.light} on light, {names.dark} on dark"
 }
 
-fn destination(step: Step) -> Text {
-  names = describe(step.shift.to)
-  if step.fix.dye.is_sites() { "the site's color ({names})" } else { names }
+fn destination(row: Row) -> Text {
+  names = describe(row.shift.to)
+  if row.fix.dye.is_sites() { "the site's color ({names})" } else { names }
 }

@@ -18,11 +18,11 @@ type Kind =
   | clear
   | isolation
 
-// `value` is this longhand's own part of `source`.
-type Setting { kind: Kind, value: Text, source: Declaration }
+// One property, such as `margin-top`. `value` is its own part of `source`.
+type Longhand { kind: Kind, value: Text, source: Declaration }
 
 // It has the longhands whose values matter, such as a margin that's negative.
-pub type Geometry { settings: Map<Text, Setting> = Map() }
+pub type Geometry { longhands: Map<Text, Longhand> = Map() }
 
 const sides: List<Text> = ["top", "right", "bottom", "left"]
 
@@ -35,31 +35,31 @@ pub fn Geometry.apply(edit self, source: Declaration, parent: Geometry) {
   // Word gives nearly every paragraph a margin, and few are worth reading.
   is_plain =
     not (source.value.has('-') or values.has_call(source.value) or source.keyword() == :inherit)
-  if kind == :margin and is_plain and @settings.is_empty() { return }
+  if kind == :margin and is_plain and @longhands.is_empty() { return }
 
-  names = longhands(source.property)
+  names = longhands_of(source.property)
   is_whole = names.size == 1 or values.is_looked_up(source.value)
   parts = if is_whole { [source.value[..]] } else { values.parts(source.value) }
   if not 1 <= parts.size <= names.size or parts.any(part => matters(kind, part) is none) { return }
 
   // These override the logical sides too, which are otherwise kept apart from the physical ones.
-  if source.property is "margin" | "inset" { @settings.retain((_, other) => other.kind != kind) }
+  if source.property is "margin" | "inset" { @longhands.retain((_, other) => other.kind != kind) }
 
   for index, name in names {
     // A side that's left out is like the opposite one, or else like the first.
     part = parts.get(index) else parts.get(index - 2) else parts[0]
     given = if keywords.of(name, part) == :inherit { parent.value(name) } else { some(part) }
     if given is some(value) and matters(kind, value) == true {
-      @settings[name] = Setting { kind, value, source }
+      @longhands[name] = Longhand { kind, value, source }
     } else {
-      _ = @settings.swap_remove(name)
+      _ = @longhands.swap_remove(name)
     }
   }
 }
 
 // The declarations that move the element from its place.
 pub fn Geometry.moves(self) -> List<Declaration> {
-  offsets = if @settings.has("position") { @sources(:offset) } else { [] }
+  offsets = if @longhands.has("position") { @sources(:offset) } else { [] }
   @sources(:margin) + offsets + @sources(:translation)
 }
 
@@ -82,7 +82,7 @@ pub fn Geometry.clears(self, other: Geometry) -> Bool {
 
 // Whether what's inside it may have no effect on the layout around it.
 pub fn Geometry.may_isolate(self) -> Bool {
-  @settings.any((_, setting) => setting.kind is :height | :max_height | :overflow | :isolation)
+  @longhands.any((_, longhand) => longhand.kind is :height | :max_height | :overflow | :isolation)
 }
 
 // Whether such a declaration can take text out of a box.
@@ -100,12 +100,12 @@ fn is_scrolling(overflow: Str) -> Bool { overflow is "hidden" | "auto" | "scroll
 
 fn is_side(value: Str) -> Bool { value is "left" | "right" | "inline-start" | "inline-end" }
 
-fn Geometry.value(self, name: Str) -> Str? { (try @settings.get(name)).value }
+fn Geometry.value(self, name: Str) -> Str? { (try @longhands.get(name)).value }
 
 fn Geometry.sources(self, kind: Kind) -> List<Declaration> {
   var sources = List<Declaration>()
-  for _, setting in @settings {
-    if setting.kind == kind and not sources.has(setting.source) { sources.push(setting.source) }
+  for _, longhand in @longhands {
+    if longhand.kind == kind and not sources.has(longhand.source) { sources.push(longhand.source) }
   }
 
   sources
@@ -136,7 +136,7 @@ fn is_isolating(property: Str) -> Bool {
     or property == "writing-mode"
 }
 
-fn longhands(property: Str) -> List<Text> {
+fn longhands_of(property: Str) -> List<Text> {
   match property {
     "margin" => sides.map(side => "margin-{side}")
     "inset" => sides

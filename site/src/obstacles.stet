@@ -5,10 +5,10 @@ import ./values
 
 // An obstacle lies behind its element's background, changes the whole element, or lies in front of
 // its background.
-pub type Place = behind | throughout | in_front
+pub type Plane = behind | throughout | in_front
 
 // `off` has the values that take it away, besides a keyword that resets it.
-pub table Obstacle | place: Place | off: Str {
+pub table Obstacle | plane: Plane | off: Str {
   position         | :behind      | "static relative sticky"
   backdrop         | :behind      | "none"
   partly_visible   | :behind      | ""

@@ -3,7 +3,7 @@
 import ./dye { Dye }
 import ./ink { Ink }
 import ./outline { Holder, Outline, Property, Slot }
-import ./rewrite { Recoloring, Setting }
+import ./rewrite { Recoloring, TextColor }
 
 // What the text inside an element asks of it. It `needs` a color if the text would otherwise have
 // to be wrapped, and only `likes` one that a tag further in could give.
@@ -230,13 +230,13 @@ fn Placer.write(self, aims: [Dye?], edit recoloring: Recoloring) {
 
   property = @property.css
   for at, value in edits {
-    recoloring.tags.get_or_insert(at, []).push(Setting { property, value })
+    recoloring.tags.get_or_insert(at, []).push(TextColor { property, value })
   }
 
   for run, place in @article.places {
     (some(span), some(value)) = (place.span, @wants[run].css) else continue
     if inks[place.holder] != @wants[run].ink {
-      recoloring.wraps.get_or_insert(span, []).push(Setting { property, value })
+      recoloring.wraps.get_or_insert(span, []).push(TextColor { property, value })
     }
   }
 }

@@ -7,13 +7,14 @@ import ./repair { Fix, Reason, Repair, Survey }
 import ./settings { Site }
 import ./style { Layer }
 
-// A row of the plan. `before` and `after` are its first run, whether it's ticked or not.
-pub data Step { key shift: Shift, fix: Fix, runs: List<Int>, before: Entry, after: Entry }
+// The runs that make one change of color. `before` and `after` are the first of them, whether the
+// row is ticked or not.
+pub data Row { key shift: Shift, fix: Fix, runs: List<Int>, before: Entry, after: Entry }
 
 pub data Leftover { spot: Spot, reason: Reason }
 
 // `source` is the HTML that Apply puts in.
-pub data Plan { source: Text, steps: List<Step>, cleared: Int, left: List<Leftover> }
+pub data Plan { source: Text, rows: List<Row>, cleared: Int, left: List<Leftover> }
 
 pub fn Plan.new(survey: Survey, unticked: Set<Shift>) -> Plan {
   spec site = survey.settings.site
@@ -29,23 +30,22 @@ pub fn Plan.new(survey: Survey, unticked: Set<Shift>) -> Plan {
   }
 
   // A row's runs go from its old colors to its new ones if it's ticked, and no other run changes.
-  claim every step in result.steps {
-    step.fix.is_ticked == not unticked.has(step.shift) and every run in step.runs {
+  claim every row in result.rows {
+    row.fix.is_ticked == not unticked.has(row.shift) and every run in row.runs {
       0 <= run < before.entries.size
-        and is_true_of(step, before.entries[run], after.entries[run], site)
+        and is_true_of(row, before.entries[run], after.entries[run], site)
     }
   }
 
   claim every run, entry in before.entries {
-    repair.is_unchanged(entry, after.entries[run])
-      or any step in result.steps { step.runs.has(run) }
+    repair.is_unchanged(entry, after.entries[run]) or any row in result.rows { row.runs.has(run) }
   }
 
-  claim every i in 0..result.steps.size {
-    every j in 0..result.steps.size { i == j or result.steps[i].shift != result.steps[j].shift }
+  claim every i in 0..result.rows.size {
+    every j in 0..result.rows.size { i == j or result.rows[i].shift != result.rows[j].shift }
   }
 
-  claim every i in 1..result.steps.size { may_precede(result.steps[i - 1], result.steps[i]) }
+  claim every i in 1..result.rows.size { may_precede(result.rows[i - 1], result.rows[i]) }
 
   // The counts are those of the HTML that Apply puts in.
   claim result.left.map(it => it.spot) == after.findings()
@@ -56,7 +56,7 @@ pub fn Plan.new(survey: Survey, unticked: Set<Shift>) -> Plan {
 
   claim every it in result.left {
     if it.reason == :unticked {
-      any step in result.steps { not step.fix.is_ticked and step.runs.has(it.spot.run) }
+      any row in result.rows { not row.fix.is_ticked and row.runs.has(it.spot.run) }
     }
   }
 
@@ -64,23 +64,23 @@ pub fn Plan.new(survey: Survey, unticked: Set<Shift>) -> Plan {
   left = done.after.findings().map(spot => Leftover { spot, reason: reason_for(spot, done) })
   Plan {
     source: done.source,
-    steps: steps_for(done.fixes, survey),
+    rows: rows_for(done.fixes, survey),
     cleared: survey.before.findings().count(spot => done.after.at(spot).status == :passes),
     left,
   }
 }
 
-spec fn is_true_of(step: Step, before: Entry, after: Entry, site: Site) -> Bool {
-  Names(before.run.ink(), site) == step.shift.from
-    and if step.fix.is_ticked {
-      repair.passes_on_both(after) and Names(after.run.ink(), site) == step.shift.to
+spec fn is_true_of(row: Row, before: Entry, after: Entry, site: Site) -> Bool {
+  Names(before.run.ink(), site) == row.shift.from
+    and if row.fix.is_ticked {
+      repair.passes_on_both(after) and Names(after.run.ink(), site) == row.shift.to
     } else {
       repair.is_unchanged(before, after)
     }
 }
 
 // The row with the most runs comes first, and ties go in the article's order.
-spec fn may_precede(first: Step, second: Step) -> Bool {
+spec fn may_precede(first: Row, second: Row) -> Bool {
   first.runs.size > second.runs.size
     or (first.runs.size == second.runs.size
       and (first.runs.first() else 0) <= (second.runs.first() else 0))
@@ -95,16 +95,16 @@ fn reason_for(spot: Spot, done: Repair) -> Reason {
   if done.fixes[spot.run] is not none { :unticked } else { done.prospects[spot.run].reason }
 }
 
-fn steps_for(fixes: [Fix?], survey: Survey) -> List<Step> {
-  claim every step in result {
-    step.fix.shift == step.shift
-      and step.runs.first() is some(first)
-      and identical(fixes.get(first), some(some(step.fix)))
-      and every run in step.runs { 0 <= run < fixes.size and fixes[run]?.shift == step.shift }
+fn rows_for(fixes: [Fix?], survey: Survey) -> List<Row> {
+  claim every row in result {
+    row.fix.shift == row.shift
+      and row.runs.first() is some(first)
+      and identical(fixes.get(first), some(some(row.fix)))
+      and every run in row.runs { 0 <= run < fixes.size and fixes[run]?.shift == row.shift }
   }
 
   claim every run, fix in fixes {
-    fix is none or any step in result { step.runs.has(run) }
+    fix is none or any row in result { row.runs.has(run) }
   }
 
   claim every i in 0..result.size {
@@ -113,8 +113,8 @@ fn steps_for(fixes: [Fix?], survey: Survey) -> List<Step> {
 
   claim every i in 1..result.size { may_precede(result[i - 1], result[i]) }
 
-  steps = gather(fixes).map((shift, runs) => step_of(shift, runs, fixes, survey))
-  steps.sorted_by(step => (-step.runs.size, step.runs[0]))
+  rows = gather(fixes).map((shift, runs) => row_of(shift, runs, fixes, survey))
+  rows.sorted_by(row => (-row.runs.size, row.runs[0]))
 }
 
 fn gather(fixes: [Fix?]) -> Map<Shift, List<Int>> {
@@ -135,11 +135,11 @@ fn gather(fixes: [Fix?]) -> Map<Shift, List<Int>> {
   runs
 }
 
-fn step_of(shift: Shift, runs: [Int], fixes: [Fix?], survey: Survey) -> Step {
+fn row_of(shift: Shift, runs: [Int], fixes: [Fix?], survey: Survey) -> Row {
   fix = fixes[runs[0]] else panic("only runs with a fix are gathered")
   before = survey.before.entries[runs[0]]
   after = Audit([dyed(before.run, fix.dye)], survey.settings).entries[0]
-  Step { shift, fix, runs, before, after }
+  Row { shift, fix, runs, before, after }
 }
 
 fn dyed(run: Run, color: Dye) -> Run {
@@ -154,7 +154,7 @@ fn dyed(run: Run, color: Dye) -> Run {
   Run { ..run, colors: [Layer { coat: :color(color.ink), source }] }
 }
 
-pub fn Plan.can_apply(self) -> Bool { @steps.any(step => step.fix.is_ticked) }
+pub fn Plan.can_apply(self) -> Bool { @rows.any(row => row.fix.is_ticked) }
 
 pub fn Plan.summary(self) -> Text {
   "Clears {@cleared.with_commas()}, leaves {@left.size.with_commas()}"

@@ -7,24 +7,24 @@ const sample: Str = embed "sample.html"
 fn plan_for(source: Str, chosen: Settings = Settings {}, skipped: [Int] = []) -> Plan {
   survey = Survey(source, Audit.of(source, chosen), chosen)
   full = Plan(survey, Set())
-  Plan(survey, Set.of(skipped.map(index => full.steps[index].shift)))
+  Plan(survey, Set.of(skipped.map(index => full.rows[index].shift)))
 }
 
 fn totals(plan: Plan) -> Text {
   ([plan.summary()] + plan.reasons().map(it => "{it.1} {it.0.name}")).join("; ")
 }
 
-fn rows(plan: Plan) -> List<Text> {
-  plan.steps.map(it => "{it.runs.size} {it.shift.from.light} to {it.fix.dye.css else "the site's"}")
+fn listed(plan: Plan) -> List<Text> {
+  plan.rows.map(it => "{it.runs.size} {it.shift.from.light} to {it.fix.dye.css else "the site's"}")
 }
 
 test "the sample has four rows, and six if it can use pairs" {
   single = plan_for(sample)
-  expect rows(single).size == 4 and rows(single)[0] == "3 #000000 to the site's"
+  expect listed(single).size == 4 and listed(single)[0] == "3 #000000 to the site's"
   expect totals(single) == "Clears 7, leaves 10; 2 unknown; 4 needs_pair; 4 no_color"
 
   paired = plan_for(sample, chosen: with_pairs)
-  expect rows(paired) == [
+  expect listed(paired) == [
     "3 #000000 to the site's",
     "2 #00b050 to light-dark(#00892a, #00b050)",
     "1 #a6a6a6 to the site's",
@@ -45,7 +45,7 @@ test "nested colors are removed, and spellings of one color share a row" {
     `<div style="color:#000"><p style="color:black"><span style="color:#111">a</span></p></div>`
       + `<p style="color:windowtext">b</p><font color="#000000">c</font>`
   )
-  expect plan.steps.map(it => it.runs) == [[1, 2], [0]]
+  expect plan.rows.map(it => it.runs) == [[1, 2], [0]]
   expect totals(plan) == "Clears 3, leaves 0"
   expect plan.source == "<div><p><span>a</span></p></div><p>b</p><font>c</font>"
 }
@@ -78,7 +78,7 @@ const late_and_done = `<p style="color:#c00000">Late</p><font color="#00b050">Do
 
 test "red and green need pairs, and get them if the site sets color-scheme" {
   single = plan_for(late_and_done)
-  expect (rows(single), totals(single)) == ([], "Clears 0, leaves 2; 2 needs_pair")
+  expect (listed(single), totals(single)) == ([], "Clears 0, leaves 2; 2 needs_pair")
   expect not single.can_apply()
 
   paired = plan_for(late_and_done, chosen: with_pairs)
@@ -101,7 +101,7 @@ test "blacked-out text is uncovered, unless its row is unticked" {
   price = `<span style="background:#000;color:#000">Price</span>`
   source = `<p>` + price + ` <span style="color:#ccc">Late</span></p>`
   full = plan_for(source)
-  expect rows(full) == ["1 #000000 to #777777", "1 #cccccc to the site's"]
+  expect listed(full) == ["1 #000000 to #777777", "1 #cccccc to the site's"]
   expect totals(full) == "Clears 3, leaves 0"
   expect verdicts(full.source)[0] == "Passes, 4.68:1 / Passes, 4.68:1"
 
@@ -115,7 +115,7 @@ test "one color is taken before a pair" {
     + `<p style="background:#1f3864"><a href="/">Menu</a></p>`
   plan = plan_for(source, chosen: each(Settings {}, with_pairs))
   expect totals(plan) == "Clears 3, leaves 0"
-  expect rows(plan) == ["1 #1f497d to #3d679e", "1 #1155cc to the site's", "1 #0b57d0 to #8ab4f8"]
+  expect listed(plan) == ["1 #1f497d to #3d679e", "1 #1155cc to the site's", "1 #0b57d0 to #8ab4f8"]
   expect verdicts(plan.source) == [
     "Passes, 5.78:1 / Passes, 3.07:1",
     "Passes, 6.38:1 / Passes, 8.42:1",
@@ -127,7 +127,7 @@ test "a pair can't be used under the article's own scheme" {
   source = `<div style="color-scheme:light"><p style="color:#c00000">Late</p>`
     + `<p style="color:light-dark(#000, #fff)">X</p></div>`
   plan = plan_for(source, chosen: with_pairs)
-  expect (rows(plan), totals(plan)) == ([], "Clears 0, leaves 3; 2 unknown; 1 needs_pair")
+  expect (listed(plan), totals(plan)) == ([], "Clears 0, leaves 3; 2 unknown; 1 needs_pair")
 }
 
 test "such text joins no row, even one that's unticked" {
@@ -139,12 +139,12 @@ test "such text joins no row, even one that's unticked" {
 
 test "the site's own colors on the bare page are left to the site" {
   plan = plan_for(`<p><a href="/">Link</a></p>`, chosen: Settings { targets: settings.level_aaa })
-  expect (rows(plan), totals(plan)) == ([], "Clears 0, leaves 1; 1 site")
+  expect (listed(plan), totals(plan)) == ([], "Clears 0, leaves 1; 1 site")
 }
 
 test "a run takes its next fix if other text prevents the site's color" {
   source = `<div style="color:#111"><h1>a</h1><p>b</p><p style="color:var(--a)">c`
-  expect rows(plan_for(source)) == ["1 #111111 to #666666"]
+  expect listed(plan_for(source)) == ["1 #111111 to #666666"]
   expect totals(plan_for(source)) == "Clears 1, leaves 3; 2 unknown; 1 needs_pair"
 }
 
@@ -155,7 +155,7 @@ test "a variable prevents a color's removal only if it has no fallback" {
   expect with_fallback.source == `<p>One <b style="color:var(--x, #c00000)">Two</b></p>`
 
   bare = plan_for(source.replace(", #c00000", ""))
-  expect (rows(bare), totals(bare)) == ([], "Clears 0, leaves 3; 2 unknown; 1 needs_pair")
+  expect (listed(bare), totals(bare)) == ([], "Clears 0, leaves 3; 2 unknown; 1 needs_pair")
 }
 
 test "a run that can be neither recolored nor wrapped is left, and the rest are fixed" {
@@ -168,7 +168,7 @@ test "a fix that would change another run is given up, and those far from it are
   // Of four tags that have become alike, a browser reopens only three, so "e" would be smaller.
   unclosed = ["0", "1", "2", "3"].map(it => "<big style='color:#00000{it}'>").join("")
   plan = plan_for(`<p style="color:#000">a<p>b<p>c<p>` + unclosed + "d<p><mark>e")
-  expect rows(plan) == ["1 #000000 to the site's", "1 #000003 to #5d6678"]
+  expect listed(plan) == ["1 #000000 to the site's", "1 #000003 to #5d6678"]
   expect totals(plan) == "Clears 2, leaves 0"
 }
 

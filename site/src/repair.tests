@@ -120,12 +120,12 @@ fn check_plan(survey: Survey, found: Plan, has_obstacle: Bool) {
 
   for run, entry in before.entries {
     now = after.entries[run]
-    step = found.steps.first_where(it => it.runs.has(run))
+    row = found.rows.first_where(it => it.runs.has(run))
     if not has_obstacle {
-      expect step?.fix.dye.ink == model_fix(entry, survey.outline.places[run].is_in_link, chosen)
+      expect row?.fix.dye.ink == model_fix(entry, survey.outline.places[run].is_in_link, chosen)
     }
 
-    if step is some(it) and it.fix.is_ticked {
+    if row is some(it) and it.fix.is_ticked {
       expect (now.light.status, now.dark.status) == (:passes, :passes)
       expect Names(now.run.ink(), chosen.site) == it.shift.to
       if it.runs[0] == run {
@@ -142,7 +142,7 @@ fn check_plan(survey: Survey, found: Plan, has_obstacle: Bool) {
     expect match leftover.reason {
       :unknown => true
       :site => run.layers.is_empty() and run.ink() is :theme_text | :theme_link
-      :unticked => found.steps.any(it => it.runs.has(leftover.spot.run) and not it.fix.is_ticked)
+      :unticked => found.rows.any(it => it.runs.has(leftover.spot.run) and not it.fix.is_ticked)
       :needs_pair =>
         some_pair_passes(run, chosen) and (has_obstacle or not chosen.site.sets_color_scheme)
       :no_color => not some_pair_passes(run, chosen)
@@ -159,12 +159,12 @@ fn check_article(pieces: [Markup], chosen: Settings, ticks: u16) {
   check_plan(survey, full, has_obstacle)
 
   var unticked = Set<Shift>()
-  for index, step in full.steps {
-    if (ticks >> (index % 16)) & 1 == 0 { unticked.add(step.shift) }
+  for index, row in full.rows {
+    if (ticks >> (index % 16)) & 1 == 0 { unticked.add(row.shift) }
   }
 
   check_plan(survey, Plan(survey, unticked), has_obstacle)
-  expect Plan(survey, Set.of(full.steps.map(it => it.shift))).source == source
+  expect Plan(survey, Set.of(full.rows.map(it => it.shift))).source == source
 }
 
 const strict = Settings { targets: settings.level_aaa }

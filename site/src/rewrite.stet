@@ -9,12 +9,12 @@ import ./tree { Span }
 pub type Change = remove | set_value(Text) | set_text_color(Text)
 
 // A text color to set, or to remove if it has no value. `property` is `color` or a text fill.
-pub data Setting { property: Text, value: Text? }
+pub data TextColor { property: Text, value: Text? }
 
 // `tags` goes by the offset of each start tag, and `wraps` by the source of each run.
 pub data Recoloring {
-  tags: Map<Size, List<Setting>> = Map(),
-  wraps: Map<Span, List<Setting>> = Map(),
+  tags: Map<Size, List<TextColor>> = Map(),
+  wraps: Map<Span, List<TextColor>> = Map(),
 }
 
 // `targets` must have been read from this same source.
@@ -34,13 +34,13 @@ pub fn apply(source: Str, targets: [Declaration], change: Change) -> Text {
 
 pub fn recolor(source: Str, recoloring: Recoloring) -> Text {
   var splices = List<(Span, Text)>()
-  for at, settings in recoloring.tags {
+  for at, colors in recoloring.tags {
     (tag, end) = tag_at(source, at)
-    splices.push((Span { from: at, to: end }, write(recolored(tag, settings))))
+    splices.push((Span { from: at, to: end }, write(recolored(tag, colors))))
   }
 
-  for span, settings in recoloring.wraps {
-    start = write(recolored(Tag { name: "span" }, settings))
+  for span, colors in recoloring.wraps {
+    start = write(recolored(Tag { name: "span" }, colors))
     splices.push((span, "{start}{source[span.from..span.to]}</span>"))
   }
 
@@ -61,32 +61,32 @@ fn tag_at(source: Str, at: Size) -> (Tag, Size) {
   (tag, at + tokens.position)
 }
 
-fn recolored(take tag: Tag, settings: [Setting]) -> Tag {
-  for setting in settings { set_color(edit tag, setting) }
+fn recolored(take tag: Tag, colors: [TextColor]) -> Tag {
+  for color in colors { set_color(edit tag, color) }
 
   tag
 }
 
 // A color is changed where it's written, if it can be.
-fn set_color(edit tag: Tag, setting: Setting) {
-  own = declarations.of(tag, 0).filter(it => it.property == setting.property)
-  change: Change = if setting.value is some(value) { :set_value(value) } else { :remove }
+fn set_color(edit tag: Tag, color: TextColor) {
+  own = declarations.of(tag, 0).filter(it => it.property == color.property)
+  change: Change = if color.value is some(value) { :set_value(value) } else { :remove }
   var is_set = false
   for declaration in own {
     if declaration.origin is :browser { continue }
 
     // An attribute would make another color of anything but six digits.
     fits = declaration.origin is not :attribute(_, _)
-      or (setting.value is some(value) and value.starts_with("#") and value.size == 7)
+      or (color.value is some(value) and value.starts_with("#") and value.size == 7)
     tag = changed(tag, declaration, if fits { change } else { :remove })
     if fits { is_set = true }
   }
 
   // A new one goes first, where no unclosed quote or bracket can swallow it.
-  if setting.value is some(value) and not is_set {
+  if color.value is some(value) and not is_set {
     style = tag.get("style") else ""
     rest = if style.is_blank() { "" } else { "; {style.trim_start()}" }
-    set_attribute(edit tag, "style", "{setting.property}: {value}{rest}")
+    set_attribute(edit tag, "style", "{color.property}: {value}{rest}")
   }
 }
 

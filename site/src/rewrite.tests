@@ -78,7 +78,7 @@ test "an edit leaves a style's other parts as written" (
 
 fn colored(source: Str, value: Text?) -> Text {
   var recoloring = Recoloring {}
-  recoloring.tags[0] = [Setting { property: "color", value }]
+  recoloring.tags[0] = [TextColor { property: "color", value }]
   recolor(source, recoloring)
 }
 
@@ -103,8 +103,8 @@ test "what an attribute can't hold goes in a style" {
 
 test "a run is wrapped as it's written" {
   var recoloring = Recoloring {}
-  recoloring.wraps[Span { from: 3, to: 9 }] = [Setting { property: "color", value: "red" }]
-  recoloring.tags[9] = [Setting { property: "color", value: none }]
+  recoloring.wraps[Span { from: 3, to: 9 }] = [TextColor { property: "color", value: "red" }]
+  recoloring.tags[9] = [TextColor { property: "color", value: none }]
   expect recolor("<P>a&amp;<b style=color:red>b", recoloring)
     == `<P><span style="color: red">a&amp;</span><b>b`
 }

@@ -6,7 +6,7 @@ import ./font { Font }
 import ./geometry { Geometry }
 import ./ink { Background, Ink }
 import ./numbers
-import ./obstacles { Obstacle, Place }
+import ./obstacles { Obstacle, Plane }
 import ./paint { Alpha, Paint }
 import ./scheme { Scheme }
 import ./settings { Theme }
@@ -93,8 +93,8 @@ pub fn Style.has_backdrop(self) -> Bool {
 
 pub fn Style.is_floated(self) -> Bool { @display != :contents and @geometry.float() is not none }
 
-fn Style.obstacle_layers(self, place: Place) -> List<Layer> {
-  coat: Coat = if place == :throughout { :distortion } else { :color(:unreadable) }
-  kinds = Obstacle.all.filter(kind => kind.place == place)
+fn Style.obstacle_layers(self, plane: Plane) -> List<Layer> {
+  coat: Coat = if plane == :throughout { :distortion } else { :color(:unreadable) }
+  kinds = Obstacle.all.filter(kind => kind.plane == plane)
   kinds.filter_map(kind => Layer { coat, source: try @obstacles.get(kind) })
 }
