@@ -17,48 +17,48 @@ pub data Recoloring {
   wraps: Map<Span, List<TextColor>> = Map(),
 }
 
-// `targets` must have been read from this same source.
+// The text that takes the place of a span of the source.
+data Splice { span: Span, text: Text }
+
+// Makes one of a group's edits. `targets` must have been read from this same source, and a tag is
+// changed once, however often it's among them.
 pub fn apply(source: Str, targets: [Declaration], change: Change) -> Text {
-  var output = "", copied = 0
-  for target in targets.sorted_by(it => it.at) {
-    if target.at < copied { continue }
-
-    (tag, end) = tag_at(source, target.at)
-    output.add(source[copied..target.at])
-    output.add(write(changed(tag, target, change)))
-    copied = end
-  }
-
-  output + source[copied..]
+  by_tag = Map.of(targets, target => (target.at, target))
+  spliced(
+    source,
+    by_tag.map((at, target) => retag(source, at, tag => changed(tag, target, change))),
+  )
 }
 
+// Makes all of Fix all's changes.
 pub fn recolor(source: Str, recoloring: Recoloring) -> Text {
-  var splices = List<(Span, Text)>()
-  for at, colors in recoloring.tags {
-    (tag, end) = tag_at(source, at)
-    splices.push((Span { from: at, to: end }, write(recolored(tag, colors))))
-  }
+  retagged = recoloring.tags.map((at, colors) => retag(source, at, tag => recolored(tag, colors)))
+  wrapped = recoloring.wraps.map((span, colors) => wrap(source, span, colors))
+  spliced(source, retagged + wrapped)
+}
 
-  for span, colors in recoloring.wraps {
-    start = write(recolored(Tag { name: "span" }, colors))
-    splices.push((span, "{start}{source[span.from..span.to]}</span>"))
-  }
-
+// The splices may come in any order, but mustn't overlap.
+fn spliced(source: Str, splices: [Splice]) -> Text {
   var output = "", copied = 0
-  for (span, text) in splices.sorted_by(it => it.0.from) {
-    output.add(source[copied..span.from])
-    output.add(text)
-    copied = span.to
+  for splice in splices.sorted_by(it => it.span.from) {
+    output.add(source[copied..splice.span.from])
+    output.add(splice.text)
+    copied = splice.span.to
   }
 
   output + source[copied..]
 }
 
-// The start tag at an offset, and where it ends.
-fn tag_at(source: Str, at: Size) -> (Tag, Size) {
+// Writes the start tag at an offset out again, as `alter` leaves it.
+fn retag(source: Str, at: Size, alter: fn(take Tag) -> Tag) -> Splice {
   var tokens = html.tokenizer(source[at..])
   some(:start(tag)) = tokens.next() else panic("a declaration is in a start tag")
-  (tag, at + tokens.position)
+  Splice { span: Span { from: at, to: at + tokens.position }, text: write(alter(tag)) }
+}
+
+fn wrap(source: Str, span: Span, colors: [TextColor]) -> Splice {
+  start = write(recolored(Tag { name: "span" }, colors))
+  Splice { span, text: "{start}{source[span.from..span.to]}</span>" }
 }
 
 fn recolored(take tag: Tag, colors: [TextColor]) -> Tag {
