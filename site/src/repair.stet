@@ -40,22 +40,30 @@ pub data Repair { source: Text, after: Audit, fixes: List<Fix?>, prospects: List
 // `before` has the results of `source`.
 pub fn Survey.new(source: Str, before: Audit, settings: Settings) -> Survey {
   outline = Outline(source, settings.site)
-  var found = Map<Text, List<Dye>>(), prospects = List<Prospect>()
-  for run, entry in before.entries {
-    need = fixes.need_of(entry, outline.places[run].is_in_link, settings.site) else {
-      prospects.push(Prospect { dyes: [], reason: :site })
-      continue
-    }
-
-    key = "{need}"
-    if not found.has(key) { found[key] = fixes.for_need(need, settings.site) }
-    prospects.push(prospect_of(found[key], settings.site))
-  }
+  prospects = prospects_for(before, outline, settings.site)
 
   // A fix that fails with every row ticked isn't offered, so that it's in no row to be unticked.
   var survey = Survey { source, settings, before, outline, prospects }
   survey.prospects = Repair(survey, Set()).prospects
   survey
+}
+
+// Looking for fixes is slow, and many runs have the same need, so each need's are kept. A need has
+// floats, which can't be in a map's key. Printed, it has all their digits, and so is as exact.
+fn prospects_for(before: Audit, outline: Outline, site: Site) -> List<Prospect> {
+  var by_need = Map<Text, List<Dye>>(), prospects = List<Prospect>()
+  for run, entry in before.entries {
+    need = fixes.need_of(entry, outline.places[run].is_in_link, site) else {
+      prospects.push(Prospect { dyes: [], reason: :site })
+      continue
+    }
+
+    key = "{need}"
+    if not by_need.has(key) { by_need[key] = fixes.for_need(need, site) }
+    prospects.push(prospect_of(by_need[key], site))
+  }
+
+  prospects
 }
 
 fn prospect_of(passing: [Dye], site: Site) -> Prospect {
@@ -80,32 +88,17 @@ pub fn Repair.new(survey: Survey, unticked: Set<Shift>) -> Repair {
     }
   }
 
-  before = survey.before.entries
-  var prospects = survey.prospects, reach = 0
+  (before, site) = (survey.before.entries[..], survey.settings.site)
+  var prospects = survey.prospects, hunt = Hunt {}
   loop {
-    chosen = List.filled_by(before.size, run => {
-      best_fix(before[run], prospects[run], unticked, survey.settings.site)
-    })
+    tried = attempt(survey, prospects, unticked)
+    strays = strays_in(before, tried.after.entries, tried.fixes, site)
+    is_in_step = tried.after.entries.size == before.size
+    if strays.is_empty() and is_in_step { return tried }
 
-    dyes = chosen.map(applied)
-    source = rewrite.recolor(survey.source, placement.place(survey.outline, dyes))
-    after = Audit.of(source, survey.settings)
-    strays = strays_in(before, after.entries, chosen, survey.settings.site)
-    if strays.is_empty() and after.entries.size == before.size {
-      return Repair { source, after, fixes: chosen, prospects }
+    for run in hunt.runs_to_give_up(tried.fixes, strays, is_in_step) {
+      _ = prospects[run].dyes.remove(0)
     }
-
-    // If no fix has failed, one has harmed another run. It's most likely to be one nearby.
-    changed = List.filled_by(dyes.size, run => run).filter(run => dyes[run] is not none)
-    var failed = strays.filter(run => after.entries.size == before.size and dyes[run] is not none)
-    if changed.is_empty() { panic("an article that isn't changed reads as it did") }
-    while failed.is_empty() {
-      failed =
-        changed.filter(run => strays.is_empty() or strays.any(it => (it - run).abs() <= reach))
-      reach = 2 * reach + 1
-    }
-
-    for run in failed { _ = prospects[run].dyes.remove(0) }
   }
 }
 
@@ -131,6 +124,17 @@ pub spec fn passes_on_both(entry: Entry) -> Bool {
 
 pub spec fn is_unchanged(before: Entry, after: Entry) -> Bool {
   after.run.ink() == before.run.ink() and after.light == before.light and after.dark == before.dark
+}
+
+// Gives each run the best fix that's still open to it, and reads the HTML that comes of that.
+fn attempt(survey: Survey, prospects: [Prospect], unticked: Set<Shift>) -> Repair {
+  before = survey.before.entries
+  chosen = List.filled_by(before.size, run => {
+    best_fix(before[run], prospects[run], unticked, survey.settings.site)
+  })
+
+  source = rewrite.recolor(survey.source, placement.place(survey.outline, chosen.map(applied)))
+  Repair { source, after: Audit.of(source, survey.settings), fixes: chosen, prospects }
 }
 
 fn best_fix(entry: Entry, prospect: Prospect, unticked: Set<Shift>, site: Site) -> Fix? {
@@ -176,4 +180,25 @@ fn is_as_intended(before: Entry, after: Entry, fix: read Fix?, site: Site) -> Bo
   }
 
   now.ink() == was.ink() and after.light == before.light and after.dark == before.dark
+}
+
+// The search for the fixes that spoil an attempt. `reach` is how far from a stray it looks, in
+// runs. That only grows, so a fix that's far from the run which it harms is found in a few rounds.
+type Hunt { reach: Int = 0 }
+
+// `is_in_step` says that no run was lost or added. Only then can a stray be its own fix's failure.
+fn Hunt.runs_to_give_up(edit self, chosen: [Fix?], strays: [Int], is_in_step: Bool) -> List<Int> {
+  dyes = chosen.map(applied)
+  changed = List.filled_by(dyes.size, run => run).filter(run => dyes[run] is not none)
+  if changed.is_empty() { panic("an article that isn't changed reads as it did") }
+
+  failed = strays.filter(run => is_in_step and dyes[run] is not none)
+  if not failed.is_empty() { return failed }
+
+  // If no fix has failed, one has harmed another run. It's most likely to be one nearby.
+  loop {
+    near = changed.filter(run => strays.is_empty() or strays.any(it => (it - run).abs() <= @reach))
+    @reach = 2 * @reach + 1
+    if not near.is_empty() { return near }
+  }
 }
