@@ -5,6 +5,7 @@ import html/css_syntax
 
 const longest_address = 200
 
+// HTML's are the same.
 pub const spaces = ascii_set(" \t\n\r\u{c}")
 const token_starts = ascii_set("/\"'\\uU")
 const hex_digits = ascii_set("0123456789abcdefABCDEF")

@@ -1,12 +1,11 @@
 // Builds a tree from pasted HTML. Such HTML often leaves tags open or closes them out of order,
 // which decides what inherits from what, so this follows the standard's main rules for mending it.
 import html { Tag }
+import ./css
 import ./tags
 
 // Nesting has a limit so that walking the tree can't overflow the stack.
 pub const deepest_nesting = 250
-
-const spaces = ascii_set(" \t\n\r\u{c}")
 
 pub data Span { from: Size, to: Size }
 
@@ -115,37 +114,60 @@ fn Builder.passes_over(self, token: html.Token) -> Bool {
   }
 }
 
+// A tag such as <p> ends any SVG or MathML, so that's done before asking whether it's inside one.
 fn Builder.start(edit self, take tag: Tag, at: Size) {
   if html.is_breakout_tag(tag) { @leave_foreign() }
-  if @is_in_foreign() or tag.name is "svg" | "math" { return @start_foreign(tag, at) }
-
-  tag.foreign = false
-  name = copy tag.name
-  if name is not "col" | "template" { @close(["colgroup"], _ => true) }
-  if @ignores(name) { return }
-  if name == "select" and @is_in(name) { return @end(name) }
-  if name == "form" { @form = at }
-
-  // A table keeps these where they stand, with nothing in them.
-  if (name == "form" or tags.is_hidden_field(tag)) and @is_outside_cells() {
-    return @append(:element(Element { tag, at }))
+  if @is_in_foreign() or tag.name is "svg" | "math" {
+    @start_foreign(tag, at)
+  } else {
+    @start_html(Element { tag: Tag { ..tag, foreign: false }, at })
   }
+}
 
+// What a start tag does. A table keeps a form or a hidden field where it stands, but `empty`.
+type Treatment = ignored | ends_select | empty | opened
+
+fn Builder.start_html(edit self, take element: Element) {
+  // Even a tag that's then ignored does this.
+  if element.tag.name is not "col" | "template" { @leave_column_group() }
+
+  treatment = @treatment_of(element.tag)
+  if element.tag.name == "form" and treatment != :ignored { @form = element.at }
+  match treatment {
+    :ignored => {}
+    :ends_select => @end("select")
+    :empty => @append(:element(element))
+    :opened => @open_element(element)
+  }
+}
+
+// The first arm that fits wins, so a second form is ignored even in a table.
+fn Builder.treatment_of(self, tag: Tag) -> Treatment {
+  match tag.name {
+    "head" | "frame" | "frameset" => :ignored
+    "form" if @form is not none => :ignored
+    _ if tags.is_table_part(tag.name) and @find_anywhere(["table"]) is none => :ignored
+    "select" if @is_in("select") => :ends_select
+    _ if (tag.name == "form" or tags.is_hidden_field(tag)) and @is_outside_cells() => :empty
+    else => :opened
+  }
+}
+
+// Each of these steps decides where the next one happens: what the element ends is closed, what
+// has to be around it is opened, and then it is.
+fn Builder.open_element(edit self, take element: Element) {
+  name = copy element.tag.name
   @close_implied_by(name)
-  if name is "tr" | "td" | "th" { @imply("tbody", ["table"], at) }
-  if name is "td" | "th" { @imply("tr", ["thead", "tbody", "tfoot"], at) }
-  if tags.reopens_formatting(name) { @reopen_formatting() }
-  if tags.is_formatting(name) { @note_formatting(Element { tag, at }) }
-  if tags.is_cell(name) or tags.is_object(name) { @set_aside.push(replace(edit @formatting, [])) }
-
-  @open.push(Element { tag, at })
+  @open_implied_by(name, element.at)
+  @prepare_formatting(element)
+  @open.push(element)
   if html.is_void(name) or name == "image" { @close_last() }
 }
 
 // Inside SVG or MathML, a tag has none of its meaning in HTML.
 fn Builder.start_foreign(edit self, take tag: Tag, at: Size) {
   if not @is_in_foreign() {
-    @close(["colgroup"], _ => true)
+    @leave_column_group()
     @reopen_formatting()
   }
 
@@ -159,17 +181,19 @@ fn Builder.leave_foreign(edit self) {
   while @is_in_foreign() { @close_at(@open.size - 1) }
 }
 
-fn Builder.ignores(self, name: Str) -> Bool {
-  name is "head" | "frame" | "frameset"
-    or (name == "form" and @form is not none)
-    or (tags.is_table_part(name) and @find(["table"], _ => false) is none)
-}
+// A <colgroup> holds only columns, and its end tag may be left out, so anything else ends it.
+fn Builder.leave_column_group(edit self) { @close_if_innermost(["colgroup"]) }
 
 fn Builder.is_outside_cells(self) -> Bool { @find(["table"], tags.is_cell) is not none }
 
-// Opens an element whose start tag was left out, if one of its `parents` is the innermost.
+// A cell needs a row, and a row needs a body, though their start tags may be left out.
+fn Builder.open_implied_by(edit self, name: Str, at: Size) {
+  if name is "tr" | "td" | "th" { @imply("tbody", ["table"], at) }
+  if name is "td" | "th" { @imply("tr", ["thead", "tbody", "tfoot"], at) }
+}
+
 fn Builder.imply(edit self, name: Str, parents: [Str], at: Size) {
-  if @find(parents, _ => true) is not none {
+  if @find_innermost(parents) is not none {
     @open.push(Element { tag: Tag { name }, at, is_implied: true })
   }
 }
@@ -187,19 +211,16 @@ fn Builder.close_implied_by(edit self, name: Str) {
     "input" => @close(["select"], tags.is_scope)
     "option" if @is_in("select") => @close_optional(except: "optgroup")
     "optgroup" if @is_in("select") => @close_optional()
-    "option" | "optgroup" => @close(["option"], _ => true)
+    "option" | "optgroup" => @close_if_innermost(["option"])
     "rb" | "rtc" if @is_in("ruby") => @close_optional()
     "rp" | "rt" if @is_in("ruby") => @close_optional(except: "rtc")
     "a" => @end_link()
-    "nobr" => {
-      @reopen_formatting()
-      if @is_in(name) { @end_formatting(name) }
-    }
+    "nobr" => @end_nobr()
     else => {}
   }
 
   if tags.is_block(name) { @close(["p"], tags.ends_search_for_paragraph) }
-  if tags.headings.has(name) { @close(tags.headings, _ => true) }
+  if tags.headings.has(name) { @close_if_innermost(tags.headings) }
   if name == "hr" and @is_in("select") { @close_optional() }
 }
 
@@ -253,6 +274,12 @@ fn Builder.end_link(edit self) {
     @formatting.retain(element => element.at != at)
     @ended.add(at)
   }
+}
+
+// A <nobr> ends the one before it too, even if that has to be reopened first.
+fn Builder.end_nobr(edit self) {
+  @reopen_formatting()
+  if @is_in("nobr") { @end_formatting("nobr") }
 }
 
 // Ends an element such as <b>. A block that's still open inside it moves out, and takes a copy of
@@ -314,11 +341,19 @@ fn Builder.move_out(edit self, block: Size, depth: Size) {
 fn Builder.add_text(edit self, text: Str, span: Span?) {
   around = copy @innermost()
   is_between_parts = around == "colgroup" or tags.holds_only_table_parts(around)
-  if is_between_parts and text.bytes.all(byte => spaces.has(byte)) { return }
+  if is_between_parts and text.bytes.all(byte => css.spaces.has(byte)) { return }
 
-  @close(["colgroup"], _ => true)
+  @leave_column_group()
   if not tags.holds_only_text(around) and not @is_in_foreign() { @reopen_formatting() }
   @append(:text(text, span))
+}
+
+// What has to happen to the formatting just before an element is opened.
+fn Builder.prepare_formatting(edit self, element: Element) {
+  name = element.tag.name
+  if tags.reopens_formatting(name) { @reopen_formatting() }
+  if tags.is_formatting(name) { @note_formatting(element) }
+  if tags.is_cell(name) or tags.is_object(name) { @set_aside.push(replace(edit @formatting, [])) }
 }
 
 // The standard reopens at most three tags that are alike, so that unclosed ones can't pile up.
@@ -368,12 +403,22 @@ fn Builder.find(self, names: [Str], is_barrier: fn(Str) -> Bool) -> Size? {
   none
 }
 
+// Every other element is a barrier, so this looks no further than the innermost.
+fn Builder.find_innermost(self, names: [Str]) -> Size? { @find(names, _ => true) }
+
+// Nothing is a barrier.
+fn Builder.find_anywhere(self, names: [Str]) -> Size? { @find(names, _ => false) }
+
 fn Builder.close(edit self, names: [Str], is_barrier: fn(Str) -> Bool) {
   if @find(names, is_barrier) is some(depth) { @close_at(depth) }
 }
 
+fn Builder.close_if_innermost(edit self, names: [Str]) {
+  if @find_innermost(names) is some(depth) { @close_at(depth) }
+}
+
 fn Builder.close_inside(edit self, names: [Str]) {
-  if @find(names, _ => false) is some(depth) { @close_from(depth + 1) }
+  if @find_anywhere(names) is some(depth) { @close_from(depth + 1) }
 }
 
 // Closes the innermost elements, for as long as their end tags may be left out.
@@ -422,7 +467,7 @@ fn Builder.depth_for(self, node: Node) -> Size {
   if not tags.holds_only_table_parts(@innermost()) { return innermost }
   if node is :element(element) and tags.may_stand_in_table(element.tag) { return innermost }
 
-  (@find(["table"], _ => false) else panic("a row is always in a table")) - 1
+  (@find_anywhere(["table"]) else panic("a row is always in a table")) - 1
 }
 
 fn Element.emptied(self) -> Element { Element { tag: @tag, at: @at } }
