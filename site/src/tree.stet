@@ -1,8 +1,12 @@
 // Builds a tree from pasted HTML. Such HTML often leaves tags open or closes them out of order,
 // which decides what inherits from what, so this follows the standard's main rules for mending it.
+// This file says what each token does, formatting.stet mends tags such as <b>, and stack.stet keeps
+// the elements that are open.
 import html { Tag }
 import ./css
 import ./tags
+
+part formatting, stack
 
 // Nesting has a limit so that walking the tree can't overflow the stack.
 pub const deepest_nesting = 250
@@ -265,78 +269,6 @@ fn Builder.end_form(edit self) {
   @close_ended()
 }
 
-// A link ends the one before it, even from inside a table.
-fn Builder.end_link(edit self) {
-  at = @formatting.last_where(element => element.tag.name == "a")?.at else return
-  is_in_reach = @is_in("a")
-  @end_formatting("a")
-  if not is_in_reach {
-    @formatting.retain(element => element.at != at)
-    @ended.add(at)
-  }
-}
-
-// A <nobr> ends the one before it too, even if that has to be reopened first.
-fn Builder.end_nobr(edit self) {
-  @reopen_formatting()
-  if @is_in("nobr") { @end_formatting("nobr") }
-}
-
-// Ends an element such as <b>. A block that's still open inside it moves out, and takes a copy of
-// the element for what it holds so far, so `<b><p>1</b>2` becomes `<p><b>1</b>2`. The standard
-// does that for eight blocks at most.
-fn Builder.end_formatting(edit self, name: Str) {
-  innermost = @open.size - 1
-  if @innermost() == name and not @is_noted(@open[innermost]) {
-    @open[innermost].twin = none
-    return @close_at(innermost)
-  }
-
-  for _ in 0..8 {
-    index = @formatting.find_last_where(element => element.tag.name == name)
-      else return @close([name], tags.is_special)
-    depth = @depth_of(@formatting[index]) else {
-      _ = @formatting.remove(index)
-      return
-    }
-
-    if @open[depth..].any(element => tags.is_scope(element.role())) { return }
-
-    offset = @open[depth..].find_where(
-      element => tags.is_special(element.role()) and not @ended.has(element.at)
-    ) else {
-      _ = @formatting.remove(index)
-      return @close_at(depth)
-    }
-
-    @move_out(depth + offset, depth)
-  }
-}
-
-// Moves the block at one depth out of the formatting element at another.
-fn Builder.move_out(edit self, block: Size, depth: Size) {
-  var moved = List<Element>()
-  while @open.size > block { moved.push(@open.remove(block)) }
-
-  outer = @open[depth].emptied()
-  children = replace(edit moved[0].children, [])
-  moved.insert(1, Element { ..outer, children })
-
-  // Of the three elements nearest the block, the formatting is reopened around it.
-  between = @open[depth + 1..].filter_map(it => if @ended.has(it.at) { none } else { it.emptied() })
-  nearest = max(between.size - 3, 0)
-  @formatting.retain(element => not between[..nearest].any(it => it.at == element.at))
-  kept = between[nearest..].filter(it => @is_noted(it))
-  if kept.last() is some(last) {
-    @formatting.retain(element => element.at != outer.at)
-    place = @formatting.find_where(it => it.at == last.at) else panic("it's noted")
-    @formatting.insert(place + 1, outer)
-  }
-
-  @close_at(depth)
-  @open.append(kept + moved)
-}
-
 // Even a space reopens formatting, unless it stands between the parts of a table.
 fn Builder.add_text(edit self, text: Str, span: Span?) {
   around = copy @innermost()
@@ -346,134 +278,4 @@ fn Builder.add_text(edit self, text: Str, span: Span?) {
   @leave_column_group()
   if not tags.holds_only_text(around) and not @is_in_foreign() { @reopen_formatting() }
   @append(:text(text, span))
-}
-
-// What has to happen to the formatting just before an element is opened.
-fn Builder.prepare_formatting(edit self, element: Element) {
-  name = element.tag.name
-  if tags.reopens_formatting(name) { @reopen_formatting() }
-  if tags.is_formatting(name) { @note_formatting(element) }
-  if tags.is_cell(name) or tags.is_object(name) { @set_aside.push(replace(edit @formatting, [])) }
-}
-
-// The standard reopens at most three tags that are alike, so that unclosed ones can't pile up.
-fn Builder.note_formatting(edit self, take element: Element) {
-  alike =
-    @formatting.filter_map(it => if is_alike(it.tag, element.tag) { it.emptied() } else { none })
-  if alike is [first, second, _] {
-    if @depth_of(first) is some(depth) { @open[depth].twin = second.at }
-    @formatting.retain(it => it.at != first.at)
-  }
-
-  @formatting.push(element)
-}
-
-fn is_alike(first: Tag, second: Tag) -> Bool {
-  first.name == second.name
-    and first.attributes.size == second.attributes.size
-    and first.attributes.all(it => second.attributes.has(it))
-}
-
-fn Builder.reopen_formatting(edit self) {
-  last_open = @formatting.find_last_where(element => @depth_of(element) is not none)
-  @open.extend(@formatting[(last_open else -1) + 1..])
-}
-
-fn Builder.resume_formatting(edit self) { @formatting = @set_aside.remove(@set_aside.size - 1) }
-
-fn Builder.is_noted(self, element: Element) -> Bool { @formatting.any(it => it.at == element.at) }
-
-// Where a formatting element, or the copy of it that was reopened, is open.
-fn Builder.depth_of(self, element: Element) -> Size? {
-  @open.find_last_where(it => it.at == element.at and it.tag.name == element.tag.name)
-}
-
-fn Builder.innermost(self) -> Str { @open[@open.size - 1].role() }
-
-fn Builder.is_in(self, name: Str) -> Bool { @find([name], tags.is_scope) is not none }
-
-// The depth of the innermost open element with one of these names, unless a barrier is nearer.
-fn Builder.find(self, names: [Str], is_barrier: fn(Str) -> Bool) -> Size? {
-  for depth, element in reverse @open {
-    if @ended.has(element.at) { continue }
-    if names.has(element.role()) { return depth }
-    if is_barrier(element.role()) { return none }
-  }
-
-  none
-}
-
-// Every other element is a barrier, so this looks no further than the innermost.
-fn Builder.find_innermost(self, names: [Str]) -> Size? { @find(names, _ => true) }
-
-// Nothing is a barrier.
-fn Builder.find_anywhere(self, names: [Str]) -> Size? { @find(names, _ => false) }
-
-fn Builder.close(edit self, names: [Str], is_barrier: fn(Str) -> Bool) {
-  if @find(names, is_barrier) is some(depth) { @close_at(depth) }
-}
-
-fn Builder.close_if_innermost(edit self, names: [Str]) {
-  if @find_innermost(names) is some(depth) { @close_at(depth) }
-}
-
-fn Builder.close_inside(edit self, names: [Str]) {
-  if @find_anywhere(names) is some(depth) { @close_from(depth + 1) }
-}
-
-// Closes the innermost elements, for as long as their end tags may be left out.
-fn Builder.close_optional(edit self, except: Str = "") {
-  while tags.has_optional_end(@innermost()) and @innermost() != except { @close_at(@open.size - 1) }
-}
-
-fn Builder.close_at(edit self, depth: Size) {
-  @close_from(depth)
-  @close_ended()
-}
-
-fn Builder.close_ended(edit self) {
-  while @open.size > 1 and @ended.has(@open[@open.size - 1].at) { @close_last() }
-}
-
-fn Builder.close_from(edit self, depth: Size) {
-  while @open.size > depth { @close_last() }
-}
-
-fn Builder.close_last(edit self) {
-  element = @open.remove(@open.size - 1)
-  if tags.is_cell(element.role()) { @resume_formatting() }
-  @append(:element(element))
-}
-
-fn Builder.append(edit self, take node: Node) {
-  depth = @depth_for(node)
-  edit siblings = @open[depth].children
-  if node is :text(more, next) and edit siblings.last() is some(:text(text, span)) {
-    text.add(more)
-    span = joined(span, next)
-  } else {
-    siblings.push(node)
-  }
-}
-
-fn joined(first: Span?, second: Span?) -> Span? {
-  (front, back) = (try first, try second)
-  if front.to == back.from { Span { from: front.from, to: back.to } } else { none }
-}
-
-// What's in a table but outside its cells goes before the table.
-fn Builder.depth_for(self, node: Node) -> Size {
-  innermost = @open.size - 1
-  if not tags.holds_only_table_parts(@innermost()) { return innermost }
-  if node is :element(element) and tags.may_stand_in_table(element.tag) { return innermost }
-
-  (@find_anywhere(["table"]) else panic("a row is always in a table")) - 1
-}
-
-fn Element.emptied(self) -> Element { Element { tag: @tag, at: @at } }
-
-// The name that the rules go by. In SVG or MathML, all that matters is whether it can hold HTML.
-fn Element.role(self) -> Str {
-  if not @tag.foreign { return @tag.name }
-  if html.is_integration_tag(@tag.name) { "foreignobject" } else { "#foreign" }
 }
