@@ -3,7 +3,7 @@ test "each run is counted once on each theme" {
     plain <b style="color:black">black</b> <b style="color:#777">gray</b>
     <b style="background:url(a)">pictured</b> <b style="color:black">black</b>
     """
-  audit = Audit(article.read(source, 16).runs, Settings {})
+  audit = Audit.of(source, Settings {})
   expect audit.tally(:light) == Tally { below: 1, unknown: 1, passes: 3 }
   expect audit.tally(:dark) == Tally { below: 3, unknown: 1, passes: 1 }
   expect audit.findings().map(spot => "{spot.run} {spot.theme.name}")

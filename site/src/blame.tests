@@ -1,6 +1,6 @@
 import ./audit { Audit }
 
-fn entry_of(source: Str) -> Entry { Audit(article.read(source, 16).runs, Settings {}).entries[0] }
+fn entry_of(source: Str) -> Entry { Audit.of(source, Settings {}).entries[0] }
 
 fn suspected(source: Str, theme: Theme) -> List<Text> {
   suspects(entry_of(source), theme, Settings {}).map(layer => layer.source.text())
@@ -14,7 +14,7 @@ test "a run that looks the same on both themes is tried on the light one" {
   expect (uncovered.light.status, uncovered.dark.status) == (:passes, :below)
 }
 
-test "any other run is tried on its finding's own theme" {
+test "a run that differs between the themes is tried on its finding's own" {
   source = `<p style="background:#777c"><i style="color:#999">a`
   expect suspected(source, :light) == ["color: #999"]
   expect suspected(source, :dark) == ["color: #999", "background: #777c"]

@@ -24,7 +24,7 @@ test "a picture is unknown until something opaque covers it" {
   expect on_white([:picture, fill("red"), :fade(0.2), fill("blue")]) == "#cc0033"
 }
 
-expect on_white([:distortion, fill("red")]) == "unknown"
+test "nothing covers a distortion" { expect on_white([:distortion, fill("red")]) == "unknown" }
 
 type Percent = Int where 0 <= it <= 100
 type Step = fill(gray: u8, alpha: Percent) | fade(Percent)
@@ -37,7 +37,7 @@ fn effect_of(step: Step) -> Effect {
 }
 
 // The model works from the inside out, with premultiplied alpha, as a browser's compositor does.
-test "agrees with compositing from the inside out" (page: u8, steps: List<Step>) {
+test "blending agrees with compositing from the inside out" (page: u8, steps: List<Step>) {
   var light = 0.0, coverage = 0.0
   for step in reverse steps {
     match step {

@@ -4,10 +4,12 @@ import ./helpers { rgb }
 
 fn shown(text: Str, background: Str) -> Ratio { round_down(between(rgb(text), rgb(background))) }
 
-expect shown("black", "white") == 21.00
-expect shown("teal", "teal") == 1.00
-expect shown("#767676", "white") == 4.54
-expect shown("white", "#777777") == 4.47
+test "a ratio is shown cut to two places" {
+  expect shown("black", "white") == 21.00
+  expect shown("teal", "teal") == 1.00
+  expect shown("#767676", "white") == 4.54
+  expect shown("white", "#777777") == 4.47
+}
 
 test "a ratio just below the target fails, and is shown below it" {
   exact = each(4.495, 4.4999, 4.499999999999999)
@@ -23,10 +25,12 @@ test "a ratio that's exactly the target passes" {
   }
 }
 
-expect in_tenths(4.49, 4.50) == (4.4, 4.5)
-expect in_tenths(4.54, 4.55) == (4.5, 4.6)
-expect in_tenths(4.50, 4.51) == (4.5, 4.6)
-expect in_tenths(1.00, 21.00) == (1.0, 21.0)
+test "in tenths, a ratio is cut and its target is rounded up" {
+  expect in_tenths(4.49, 4.50) == (4.4, 4.5)
+  expect in_tenths(4.54, 4.55) == (4.5, 4.6)
+  expect in_tenths(4.50, 4.51) == (4.5, 4.6)
+  expect in_tenths(1.00, 21.00) == (1.0, 21.0)
+}
 
 test "the ratio agrees with Stet's own" (first: (u8, u8, u8), second: (u8, u8, u8)) {
   (a, b) = (colors.rgb(first.0, first.1, first.2), colors.rgb(second.0, second.1, second.2))

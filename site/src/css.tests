@@ -1,6 +1,11 @@
-expect split("a:b; c:url(d;e) ;") == ["a:b", " c:url(d;e) ", ""]
-expect plain("#E/**/EE") == "#e ee"
-expect plain(`\52 \65\00006 4\31 \5B8B`) == `re\00006 4\31 \5b8b`
+test "a style is split at its semicolons, but not inside an address" {
+  expect split("a:b; c:url(d;e) ;") == ["a:b", " c:url(d;e) ", ""]
+}
+
+test "a comment becomes a space, and an escaped letter is spelled out" {
+  expect plain("#E/**/EE") == "#e ee"
+  expect plain(`\52 \65\00006 4\31 \5B8B`) == `re\00006 4\31 \5b8b`
+}
 
 test "any text can be split, and none of it is lost" (style: Text) {
   expect split(style).join(";") == style

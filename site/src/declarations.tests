@@ -29,13 +29,24 @@ test "a space between two numbers does make a difference, but not how wide it is
   expect keys == ["color:rgb(20 0 200/.5)", "color:rgb(200 20 0/.5)"]
 }
 
-expect values(`<font size="+2">`) == ["x-large"]
-expect values(`<font size="2">`) == ["small"]
-expect values(`<font size="2px">`) == ["small"]
-expect values(`<p style="color:red !ie">`) == []
-expect values(`<caption bgcolor="red">`) == []
-expect values(`<div bgcolor="red" color="red">`) == []
-expect Set.of(found_in("<mark>").map(it => it.key())).size == 2
+test "a <font>'s size is one of seven keywords" {
+  expect values(`<font size="+2">`) == ["x-large"]
+  expect values(`<font size="2">`) == ["small"]
+  expect values(`<font size="2px">`) == ["small"]
+}
+
+test "a declaration with any flag but important is ignored" {
+  expect values(`<p style="color:red !ie">`) == []
+}
+
+test "an old attribute counts only on the tags that have it" {
+  expect values(`<caption bgcolor="red">`) == []
+  expect values(`<div bgcolor="red" color="red">`) == []
+}
+
+test "each of a tag's defaults is a declaration of its own" {
+  expect Set.of(found_in("<mark>").map(it => it.key())).size == 2
+}
 
 test "a color is found after an odd address, and when it has an escape" {
   style = each(

@@ -36,12 +36,17 @@ test "the shorthand resets what it leaves out, and needs a family" {
   expect given("font", "9pt") == parent
 }
 
-expect given("font", "caption").points is none
-expect given("font-weight", "lighter").weight == 400
-expect given("font-weight", "heavy").weight == 700
+test "a system font's size is unknown" { expect given("font", "caption").points is none }
 
-// This is how Google Docs writes 14pt.
-expect given("font-size", "13.999999999999998pt").is_large()
+test "a weight may follow the parent's, and a mistaken one is ignored" {
+  expect given("font-weight", "lighter").weight == 400
+  expect given("font-weight", "heavy").weight == 700
+}
+
+test "a size is kept to fewer digits than a float has, as in a browser" {
+  // This is how Google Docs writes 14pt.
+  expect given("font-size", "13.999999999999998pt").is_large()
+}
 
 test "a limit is met however a size comes to it, and a visibly smaller size misses it" {
   (limit, weight) = each((14.0, 700), (18.0, 400))

@@ -92,7 +92,8 @@ fn nest(levels: [Level]) -> Text {
   source
 }
 
-// The ticket's rule, for the box at `outer` and one level that's no further out.
+// Whether the level at `inner` may take text out of the box at `outer`, by a float that nothing
+// holds in, a fixed height or a move.
 fn model_leaves(levels: [Level], outer: Int, inner: Int) -> Bool {
   shape = levels[inner].shape
   is_held = levels[outer..inner].any(level => {
@@ -173,7 +174,7 @@ test "a height or a move that does nothing, or is overridden, leaves the text as
   expect verdicts(in_box(style)) == [on_navy]
 }
 
-test "one that's only partly overridden, or overridden by a mistake, still counts" {
+test "a height or a move still counts if it's overridden only in part, or by a mistake" {
   style = each(
     "margin:-9px;margin-left:0",
     "margin-left:-9px;margin-left:junk",
@@ -184,8 +185,13 @@ test "one that's only partly overridden, or overridden by a mistake, still count
   expect verdicts(in_box(style)) == [unknown]
 }
 
-expect verdicts(`<div style="NAVY;margin:-9px"><p style="margin-top:inherit">a`) == [unknown]
-expect verdicts(`<mark><b style="position:relative;top:1em">a`) == [unknown]
+test "a negative margin that's inherited moves text too" {
+  expect verdicts(`<div style="NAVY;margin:-9px"><p style="margin-top:inherit">a`) == [unknown]
+}
+
+test "text may be moved off a highlight" {
+  expect verdicts(`<mark><b style="position:relative;top:1em">a`) == [unknown]
+}
 
 test "a table grows to fit, but its caption doesn't" {
   source = `<table style="NAVY;height:9px"><caption style="NAVY;height:9px">a<tr height=9><td>b`
@@ -206,7 +212,9 @@ test "text that takes a solid background with it keeps its cause" {
   expect causes(source) == ["background: #333 (2)"]
 }
 
-expect causes(`<p style="position:absolute;height:9px">a`) == ["position: absolute (2)"]
+test "positioned text is blamed on its position, and not on its height" {
+  expect causes(`<p style="position:absolute;height:9px">a`) == ["position: absolute (2)"]
+}
 
 fn after_float(markup: Str) -> List<Text> {
   verdicts("<div style='NAVY'><div><p style='float:right'>a</p></div>{markup}</div>")
@@ -223,7 +231,7 @@ test "a float is held by a later element that clears its side" {
   expect after_float(clearing) == [on_navy]
 }
 
-test "it isn't held by one that's elsewhere, or that can't clear it" {
+test "a float isn't held by an element that's elsewhere, or that can't clear it" {
   other = each(
     "</div><hr style=clear:both>",
     "<br clear=left>",
@@ -239,11 +247,21 @@ test "it isn't held by one that's elsewhere, or that can't clear it" {
   expect after_float(other) == [unknown]
 }
 
-expect verdicts(`<div style="NAVY"><hr style="clear:both"><p style="float:left">a`) == [unknown]
-expect verdicts(`<table><td style="NAVY"><table align=right><td>a`) == [on_navy]
-expect verdicts(`<table><td><div style="NAVY"><p style="float:left">a`) == [unknown]
-expect verdicts(`<div style="NAVY"><table align=left style="float:none"><td>a`) == [on_navy]
-expect verdicts(`<div style="NAVY"><img style="float:left">a`) == [on_navy]
+test "a float isn't held by an element that clears before it" {
+  expect verdicts(`<div style="NAVY"><hr style="clear:both"><p style="float:left">a`) == [unknown]
+}
 
-expect verdicts(`<div style="NAVY"><table align=left bgcolor=black><caption>a<td>b`)
-  == [unknown, on_black]
+test "a cell holds a float in its own background, but not in that of a box inside it" {
+  expect verdicts(`<table><td style="NAVY"><table align=right><td>a`) == [on_navy]
+  expect verdicts(`<table><td><div style="NAVY"><p style="float:left">a`) == [unknown]
+}
+
+test "text stays if its table's float is overridden, or only a picture beside it floats" {
+  expect verdicts(`<div style="NAVY"><table align=left style="float:none"><td>a`) == [on_navy]
+  expect verdicts(`<div style="NAVY"><img style="float:left">a`) == [on_navy]
+}
+
+test "a floated table takes its background with it, but not behind its caption" {
+  expect verdicts(`<div style="NAVY"><table align=left bgcolor=black><caption>a<td>b`)
+    == [unknown, on_black]
+}

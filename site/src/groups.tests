@@ -1,7 +1,5 @@
-import ./article
-
 fn groups_in(source: Str, chosen: Settings = Settings {}) -> List<Text> {
-  of(Audit(article.read(source, 16).runs, chosen), chosen).map(group => {
+  of(Audit.of(source, chosen), chosen).map(group => {
     spots = group.findings.map(finding => "{finding.spot.run} {finding.spot.theme.name}")
     "{group.title()} = {spots.join(", ")}"
   })
@@ -52,7 +50,7 @@ test "with no declaration to blame, it's the site's colors" {
   expect groups_in("a", chosen: strict) == ["The site's own colors = 0 dark"]
 }
 
-expect groups_in("") == []
+test "an empty article has no groups" { expect groups_in("") == [] }
 
 test "a tie goes to the suspect that's nearest the text" {
   source = `<p style="background:#999"><i style="color:#666">a`
@@ -78,7 +76,7 @@ table Markup | html: Str {
 
 test "a cause is the suspect that the most findings share" (pieces: List<Markup>) {
   source = pieces[..min(pieces.size, 16)].map(piece => piece.html).join("") + "z"
-  results = Audit(article.read(source, 16).runs, Settings {})
+  results = Audit.of(source, Settings {})
   findings = of(results, Settings {}).flat_map(group => group.findings)
   suspected = findings.map(finding => {
     layers = blame.suspects(results.entries[finding.spot.run], finding.spot.theme, Settings {})

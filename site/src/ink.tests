@@ -7,9 +7,11 @@ test "alpha is read as it's written" {
   expect read(value) == Ink.paint(Paint { rgb: rgb("red"), alpha: 0.5 })
 }
 
-expect read("#ff000033") == Ink.paint(Paint { rgb: rgb("red"), alpha: 0.2 })
-expect read("rgb(255, 0, 0)") == solid("red")
-expect read("windowtext") == solid("black")
+test "a color may be digits, a function or one of the system's" {
+  expect read("#ff000033") == Ink.paint(Paint { rgb: rgb("red"), alpha: 0.2 })
+  expect read("rgb(255, 0, 0)") == solid("red")
+  expect read("windowtext") == solid("black")
+}
 
 test "a color that depends on something else is unreadable, and a mistake is ignored" {
   expect read(each("var(--brand)", "color-mix(in srgb, red, blue)", "graytext")) == Ink.unreadable
@@ -37,7 +39,12 @@ test "a function is ignored unless it's a color's, with the arguments that it ta
   expect read(value) is none
 }
 
-expect read(each("rgb(1, 2, 3", "rgb(calc(1), 2, 3)", "hsl(0 150% 25%)")) == Ink.unreadable
-expect read("light-dark(red,".repeat(10000)) == Ink.unreadable
-expect read_background("url(a.png) rgb(1, 2)") is none
-expect read_background("rgb(255,0,0)0 0") == Background { ink: solid("red") }
+test "a color that's left open, calculated, oversaturated or nested too deeply is unreadable" {
+  expect read(each("rgb(1, 2, 3", "rgb(calc(1), 2, 3)", "hsl(0 150% 25%)")) == Ink.unreadable
+  expect read("light-dark(red,".repeat(10000)) == Ink.unreadable
+}
+
+test "a background's color has to be one, and needs no space after it" {
+  expect read_background("url(a.png) rgb(1, 2)") is none
+  expect read_background("rgb(255,0,0)0 0") == Background { ink: solid("red") }
+}

@@ -3,7 +3,7 @@ test "unset inherits a property that's inherited anyway, and resets any other" {
   expect of(each("background", "opacity", "display"), "unset") == Keyword.initial
 }
 
-test "the other keywords mean the same for every property" {
+test "inherit, initial and revert mean the same for every property" {
   property = each("color", "background")
   expect of(property, "inherit") == Keyword.inherit
   expect of(property, "initial") == Keyword.initial

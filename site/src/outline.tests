@@ -1,4 +1,4 @@
-import ./article
+import ./helpers
 
 // The source of each run, or nothing for one that can't be wrapped.
 fn spans(source: Str) -> List<Text> {
@@ -36,8 +36,10 @@ test "a run has no span where a tag around it would change its text" {
   expect spans(source) == [""]
 }
 
-expect spans("<pre>a\n<b>b</b>\nc") == ["a\n", "b", "\nc"]
-expect spans("<div>".repeat(248) + "a") == ["a"]
+test "a run has its span in a <pre>, and as deep as a wrap has room" {
+  expect spans("<pre>a\n<b>b</b>\nc") == ["a\n", "b", "\nc"]
+  expect spans("<div>".repeat(248) + "a") == ["a"]
+}
 
 test "a color is copied as it's spelled, unless it's the site's or can't be evaluated" {
   source = `<p>a<font color=00b050>b<b>c</b><a href="/">d</a></font><mark>e</mark>`
@@ -75,5 +77,5 @@ table Markup | html: Str {
 
 test "there's a place for each run" (pieces: List<Markup>) {
   source = "<div>".repeat(each(0, 247)) + pieces[..min(pieces.size, 12)].map(it => it.html).join("")
-  expect Outline(source, Site {}).places.size == article.read(source, 16).runs.size
+  expect Outline(source, Site {}).places.size == helpers.runs(source).size
 }

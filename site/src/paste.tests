@@ -2,11 +2,13 @@ import test_tabs { css, open_tab }
 import ./tree
 import ./page_helpers { open_with }
 
-expect markup_in("<p>a</p>", "<span>&lt;p&gt;a</span>") == "<p>a</p>"
-expect markup_in("a < b", "<b>a &lt; b</b>") == "<b>a &lt; b</b>"
-expect markup_in("a", "") == "a"
-expect markup_in(each("<A note from Sam>", "<https://a.test/?b=c>", "< Back"), "<p>a") == "<p>a"
-expect markup_in(each(" <!doctype html>", "<!-- a -->", "<span id=a>"), "<p>a") != "<p>a"
+test "a paste's formatting is taken, unless it has none or its text begins as source" {
+  expect markup_in("<p>a</p>", "<span>&lt;p&gt;a</span>") == "<p>a</p>"
+  expect markup_in("a < b", "<b>a &lt; b</b>") == "<b>a &lt; b</b>"
+  expect markup_in("a", "") == "a"
+  expect markup_in(each("<A note from Sam>", "<https://a.test/?b=c>", "< Back"), "<p>a") == "<p>a"
+  expect markup_in(each(" <!doctype html>", "<!-- a -->", "<span id=a>"), "<p>a") != "<p>a"
+}
 
 const box = "Its HTML, or text copied with its formatting"
 

@@ -1,4 +1,3 @@
-import ./article
 import ./helpers { rgb }
 import ./paint { Paint }
 import ./settings { Site }
@@ -7,7 +6,7 @@ import ./settings { Site }
 // Any other keeps its own.
 fn placed(source: Str) -> Text {
   shape = Outline(source, Site {})
-  runs = article.read(source, 16).runs
+  runs = helpers.runs(source)
   dyes: List<Dye?> = List.filled_by(runs.size, run => match runs[run].words() {
     "site" => Dye { ink: if shape.places[run].is_in_link { :theme_link } else { :theme_text } }
     "red" | "blue" => dye.single(Paint { rgb: rgb(runs[run].words()) })

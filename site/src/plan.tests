@@ -130,7 +130,7 @@ test "a pair can't be used under the article's own scheme" {
   expect (listed(plan), totals(plan)) == ([], "Clears 0, leaves 3; 2 unknown; 1 needs_pair")
 }
 
-test "such text joins no row, even one that's unticked" {
+test "text under the article's own scheme joins no pair's row, even one that's unticked" {
   source = `<p style="color:#c00000">a<b style="color-scheme:light">b`
   expect totals(plan_for(source, chosen: with_pairs)) == "Clears 1, leaves 1; 1 needs_pair"
   expect totals(plan_for(source, chosen: with_pairs, skipped: [0]))

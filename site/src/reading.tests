@@ -73,7 +73,7 @@ test "a highlight is unknown behind a box of several lines" {
   expect on_theme("<mark><b style=display:inline-block>a<br>b", :dark).status == :unknown
 }
 
-test "so is one behind text of over twice its size, unless that has its own" {
+test "a highlight is unknown behind text of over twice its size, unless that has its own" {
   expect on_theme("<mark><b style=font-size:32px>a", :dark).status == :passes
   expect on_theme("<mark><b style=font-size:33px>a", :dark).status == :unknown
   expect on_theme("<mark><b style=font-size:48px;background:white>a", :dark).status == :passes

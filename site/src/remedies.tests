@@ -1,5 +1,7 @@
+import ./helpers
+
 fn remedies(source: Str) -> List<Remedy> {
-  results = Audit(article.read(source, 16).runs, Settings {})
+  results = Audit.of(source, Settings {})
   for_group(groups.of(results, Settings {})[0], source, results, Settings {})
 }
 
@@ -8,7 +10,7 @@ fn offers(source: Str) -> List<Text> {
 }
 
 fn counted(before: Str, after: Str) -> Outcome? {
-  results = Audit(article.read("<p style=background:#fff;{before}>a", 16).runs, Settings {})
+  results = Audit.of("<p style=background:#fff;{before}>a", Settings {})
   outcome_of("<p style=background:#fff;{after}>a", results, Settings {})
 }
 
@@ -62,8 +64,8 @@ test "an edit that would uncover hidden text isn't offered" {
   expect offers(source) == []
 }
 
-test "nor is one that would hide as many runs as it uncovers" {
-  before = Audit(article.read("<p hidden>secret<p style=color:#000>shown", 16).runs, Settings {})
+test "an edit that would hide as many runs as it uncovers isn't offered" {
+  before = Audit.of("<p hidden>secret<p style=color:#000>shown", Settings {})
   expect outcome_of("<p>secret<p hidden>shown", before, Settings {}) is none
   expect outcome_of("<p hidden>secret<p>shown", before, Settings {})
     == Outcome { cleared: 1, added: 0, worsened: 0 }
@@ -86,10 +88,10 @@ table Markup | html: Str {
 
 test "any article's remedies keep its text" (pieces: List<Markup>) {
   source = pieces[..min(pieces.size, 12)].map(piece => piece.html).join("") + "z"
-  results = Audit(article.read(source, 16).runs, Settings {})
+  results = Audit.of(source, Settings {})
   for group in groups.of(results, Settings {}) {
     for remedy in for_group(group, source, results, Settings {}) {
-      expect article.read(remedy.source, 16).runs.map(run => run.text)
+      expect helpers.runs(remedy.source).map(run => run.text)
         == results.entries.map(entry => entry.run.text)
     }
   }
@@ -97,7 +99,7 @@ test "any article's remedies keep its text" (pieces: List<Markup>) {
 
 test "an edit rewrites only the tags behind its group's findings" (pieces: List<Markup>) {
   source = pieces[..min(pieces.size, 12)].map(piece => piece.html).join("") + "z"
-  results = Audit(article.read(source, 16).runs, Settings {})
+  results = Audit.of(source, Settings {})
   before = source.split('<').list()
   for group in groups.of(results, Settings {}) {
     runs = group.findings.map(finding => results.entries[finding.spot.run].run)

@@ -1,4 +1,4 @@
-// Fix all on generated articles, against a slow model that's written from the ticket's words.
+// Fix all on generated articles, against a slow model that's written from README.md's rules.
 import html
 import random
 import ./article { Run }
@@ -182,7 +182,7 @@ test "whatever is in the way, the plan is true and harms nothing" (pieces: Piece
 }
 
 // Generated lists are mostly short, and it takes many unclosed tags to trouble the parser.
-test "so it is in long, badly nested articles" {
+test "the plan is true and harms nothing in long, badly nested articles" {
   set_time_limit(120s)
   var rng = random.new(each(0..4))
   for round in 0..100 {

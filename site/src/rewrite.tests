@@ -1,8 +1,8 @@
-import ./article
+import ./helpers
 
 // Changes every declaration that reads as `text`.
 fn edited(source: Str, text: Str, change: Change) -> Text {
-  layers = article.read(source, 16).runs.flat_map(run => run.colors + run.layers)
+  layers = helpers.runs(source).flat_map(run => run.colors + run.layers)
   apply(source, layers.map(layer => layer.source).filter(it => it.text() == text), change)
 }
 
@@ -25,14 +25,17 @@ test "old attributes and a browser's defaults can be changed too" {
     == `<a href="x" style="color: #111">1`
 }
 
-expect edited("<b style=background:red>1", "background: red", :set_text_color("#000"))
-  == `<b style="background:red; color: #000">1`
+test "a text color is added after the background that it's for" {
+  expect edited("<b style=background:red>1", "background: red", :set_text_color("#000"))
+    == `<b style="background:red; color: #000">1`
+}
 
-expect edited("<b style='top:0; color:red;'>1", "color: red", :set_value("#111"))
-  == `<b style="top:0; color: #111;">1`
-
-expect edited("<mark style='top:0; '>1", "default color of <mark>", :set_value("#111"))
-  == `<mark style="top:0; color: #111">1`
+test "an edit keeps a style's spacing, and doesn't double its last semicolon" {
+  expect edited("<b style='top:0; color:red;'>1", "color: red", :set_value("#111"))
+    == `<b style="top:0; color: #111;">1`
+  expect edited("<mark style='top:0; '>1", "default color of <mark>", :set_value("#111"))
+    == `<mark style="top:0; color: #111">1`
+}
 
 test "a tag is found whatever comes before it" {
   before =
@@ -68,7 +71,7 @@ test "an edit leaves a style's other parts as written" (
   before = "top:0;" + front.map(it => "{it.css};").join("")
   after = back.map(it => ";{it.css}").join("") + ";left:0"
   source = "<p style=\"{before}color:red{after}\">1"
-  expect article.read(source, 16).runs[0].colors.map(it => it.source.text()) == ["color: red"]
+  expect helpers.runs(source)[0].colors.map(it => it.source.text()) == ["color: red"]
 
   expect edited(source, "color: red", :remove) == source.replace(";color:red", "")
   expect edited(source, "color: red", :set_value("#111")) == source.replace(":red", ": #111")

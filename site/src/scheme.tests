@@ -48,9 +48,11 @@ test "a dark scheme makes every system color unknown, and changes nothing else" 
   }
 }
 
-expect verdicts(`<p style="color-scheme:dark;color:initial">a`) == [unknown]
-expect verdicts(`<dialog open style="color-scheme:dark">a`) == [unknown]
-expect verdicts(`<div style="color:windowtext"><p style="color-scheme:dark">a`) == [unknown]
+test "a dark scheme also reaches an initial color, a dialog's and one that's inherited" {
+  expect verdicts(`<p style="color-scheme:dark;color:initial">a`) == [unknown]
+  expect verdicts(`<dialog open style="color-scheme:dark">a`) == [unknown]
+  expect verdicts(`<div style="color:windowtext"><p style="color-scheme:dark">a`) == [unknown]
+}
 
 test "the site's own colors and a mark's aren't the system's" {
   source = `a<a href="/">b</a><mark>c</mark><b style="background:initial">d`
@@ -124,10 +126,12 @@ test "pairs and system colors are unknown under any scheme of the article's own"
   }
 }
 
-expect paired(`<p style="color:initial">a`) == ["Passes, 21.00:1 / Passes, 17.75:1"]
-expect paired(`<meta name=color-scheme content=light><p style="color:initial">a`) == [unknown]
-expect paired(`<div style="color:windowtext"><p style="color-scheme:light">a`) == [unknown]
-expect paired(`<p style="color-scheme:inherit;color:windowtext">a`) != [unknown]
+test "an initial or inherited system color follows the site's scheme, and no other" {
+  expect paired(`<p style="color:initial">a`) == ["Passes, 21.00:1 / Passes, 17.75:1"]
+  expect paired(`<meta name=color-scheme content=light><p style="color:initial">a`) == [unknown]
+  expect paired(`<div style="color:windowtext"><p style="color-scheme:light">a`) == [unknown]
+  expect paired(`<p style="color-scheme:inherit;color:windowtext">a`) != [unknown]
+}
 
 test "the site's own colors and a mark's read the same whoever sets a scheme" {
   source = each("", `<p style="color-scheme:light">`) + `a<a href="/">b</a><mark>c</mark>`

@@ -1,3 +1,4 @@
+// A word ends where CSS's grammar ends it, with or without a space.
 test words {
   "24px'a b'/1.5,c"          => ["24px", "'a b'", "/", "1.5", ",", "c"]
   "1%2e1-.5 1.e1"            => ["1%", "2e1", "-.5", "1", ".", "e1"]
