@@ -1,4 +1,4 @@
-import ./helpers { causes, verdicts }
+import ./helpers { causes, layers, runs, verdicts }
 
 fn found_in(source: Str) -> List<Declaration> {
   some(:start(tag)) = html.tokens(source).first() else panic("not a tag")
@@ -57,6 +57,15 @@ test "a color is found after an odd address, and when it has an escape" {
   expect read(style, "p", 0).last()?.text() == "color: white"
 }
 
+test "a <marquee> has an old background color too" {
+  expect layers("<marquee bgcolor=black>a") == [`bgcolor="black"`]
+}
+
+test "an old color attribute that holds only a space is black" {
+  expect verdicts(`<table><td bgcolor=" ">a</table><font color=" ">b</font><font color="">c`)
+    == verdicts(`<table><td bgcolor="black">a</table><font color="black">b</font>c`)
+}
+
 test "an old attribute's odd color is marked, and is never read as CSS" {
   [found] = found_in("<td bgcolor={each("chucknorris", "inherit", "currentcolor")}>")
     else panic("it has one declaration")
@@ -68,4 +77,24 @@ test "an old attribute's odd color is unknown, and a style's is ignored" {
     + `<p style="color:#c00000;color:ODD">Late</p>`
   expect verdicts(source) == ["Unknown / Unknown", "Passes, 6.47:1 / Below target, 2.74:1"]
   expect causes(source) == ["color: #c00000 (1)", `bgcolor="none" (2)`]
+}
+
+// Each run has its own copy of its declarations, and each finding works out their keys.
+test "a run's declarations stay short wherever a picture is embedded, and still tell two apart" {
+  markup = each(
+    `<p style="background:url(@)">a`,
+    `<p style="background:red URL( '@' ) no-repeat">a`,
+    `<p style='background-image:image-set("@" 1x)'>a`,
+    `<p style="mask:url(@)">a`,
+    `<p style="filter:url('@">a`,
+    `<table background="@"><td>a`,
+  )
+  half = "é".repeat(5000)
+  sources = ["1", "1", "2"].map(middle => {
+    runs(markup.replace("@", "data:,{half}{middle}{half}"))[0].layers.map(layer => layer.source)
+  })
+
+  expect sources[0].all(source => source.text().size < 300 and source.value.size < 300)
+  keys = sources.map(found => found.map(source => source.key()))
+  expect keys[0] == keys[1] and keys[0] != keys[2]
 }

@@ -1,4 +1,4 @@
-import ./helpers { verdicts }
+import ./helpers { on_theme, runs, verdicts }
 
 const parent = Font { points: 20.0, weight: 700 }
 
@@ -63,5 +63,30 @@ test "a superscript in large text is smaller, and so may not be large" {
   source = `<p style="color:#888;font-size:24px">Area in m<sup>2</sup></p>`
   expect verdicts(source)
     == ["Passes, 3.54:1 / Passes, 5.00:1", "Below target, 3.54:1 / Passes, 5.00:1"]
-  expect helpers.runs(source).map(run => run.font.label()) == ["24px", "20px"]
+  expect runs(source).map(run => run.font.label()) == ["24px", "20px"]
+}
+
+test "relative sizes compound" {
+  found = runs(`<div style="font-size:150%">a<h1>b<span style="font-size:.5em">c</span></h1></div>`)
+  expect found.map(run => (run.font.pixels() else 0.0, run.font.weight))
+    == [(24.0, 400), (48.0, 700), (24.0, 700)]
+}
+
+test "ruby text is half its parent's size" {
+  expect runs("<h2><ruby>a<rt>b").map(run => run.font.pixels() else 0.0) == [24.0, 12.0]
+}
+
+test "a heading that's made small doesn't keep large text's target" {
+  style = each("font:initial", "font-size:1e1px", "font-size:1svmin", "zoom:.4", "scale:.4")
+  expect on_theme("<h1 style='color:#888;{style}'><b>a", :light).status == :below
+}
+
+test "a font counts only if a browser takes it" {
+  ignored: List<Str> = ["bold 24px inherit", "24px Source Sans 3"]
+  for value in ignored + ["24px'Arial'", "24px 'Source Sans 3'", "24px Source Sans Pro"] {
+    (size, status) = if ignored.has(value) { ("16px", "Below target") } else { ("24px", "Passes") }
+    expect runs("<p style=\"font:{value}\">a")[0].font.label() == size
+    expect verdicts("<p style=\"font:{value};color:#888\">Hello</p>")
+      == ["{status}, 3.54:1 / Passes, 5.00:1"]
+  }
 }

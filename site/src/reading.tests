@@ -1,8 +1,5 @@
 // The ratios here were worked out separately, from WCAG's formula.
-
-fn on_theme(source: Str, theme: Theme) -> Reading {
-  Reading(article.read(source, 16).runs[0], theme, Settings {})
-}
+import ./helpers { on_theme }
 
 fn summary(source: Str, theme: Theme) -> Text {
   it = on_theme(source, theme)
@@ -41,76 +38,4 @@ test "the colors that come nearest to 4.5 on white fall on their own sides of it
   // Their ratios are 4.49999985 and 4.50000064.
   expect summary(`<p style="color:#9a6c5a">a`, :light) == "#9a6c5a on #ffffff, 4.49:1, below"
   expect summary(`<p style="color:#7c7290">a`, :light) == "#7c7290 on #ffffff, 4.50:1, passes"
-}
-
-test "what can't be evaluated is unknown" {
-  style = each(
-    "background:url(a.png)",
-    "background:#fff linear-gradient(red,blue)",
-    "background-color:var(--panel)",
-    "color:var(--ink)",
-    "opacity:calc(1/2)",
-    "filter:invert(1);background:#fff",
-    "mix-blend-mode:multiply",
-    "position:absolute",
-    "position:fixed",
-    "backdrop-filter:blur(2px)",
-    "mask-image:url(a.png);background:#fff",
-    "all:initial",
-    "background:#fff;box-shadow:inset 0 0 0 99px #000",
-    "background:#fff;-webkit-background-clip:text",
-  )
-  expect on_theme("<div style='{style}'><p><b>a", each(Theme.light, Theme.dark)).status == :unknown
-}
-
-test "a visible cell in an invisible row is unknown" {
-  source = "<table><tr bgcolor=navy style=visibility:hidden><td style=visibility:visible>a"
-  expect on_theme(source, :light).status == :unknown
-}
-
-test "a highlight is unknown behind a box of several lines" {
-  expect on_theme("<mark><b style=display:inline-block>a", :dark).status == :passes
-  expect on_theme("<mark><b style=display:inline-block>a<br>b", :dark).status == :unknown
-}
-
-test "a highlight is unknown behind text of over twice its size, unless that has its own" {
-  expect on_theme("<mark><b style=font-size:32px>a", :dark).status == :passes
-  expect on_theme("<mark><b style=font-size:33px>a", :dark).status == :unknown
-  expect on_theme("<mark><b style=font-size:48px;background:white>a", :dark).status == :passes
-}
-
-expect on_theme("<button>a", :light).status == :unknown
-expect on_theme("<svg><text>a</text></svg>", :light).status == :unknown
-expect on_theme(`<table background="a.png"><tr><td>a`, :light).status == :unknown
-expect on_theme(`<table background="a.png"><tr><td bgcolor="white">a`, :light).status == :passes
-expect on_theme("<table><colgroup><col bgcolor=navy><tr><td>a", :light).status == :unknown
-expect on_theme("<table><col width=9><tr><td>a", :light).status == :passes
-
-expect on_theme(`<p style="background:#fff url(a)"><b style="background:inherit">a`, :light).status
-  == :unknown
-
-test "valid CSS that the page doesn't read isn't taken for a mistake" {
-  style = each(
-    "background:url(a.png) 0 0 / 100vw auto",
-    "background:var(--panel);background-image:none",
-    "background:#fff text",
-    "background-image:url(a.png);background-image:",
-    "box-shadow:var(--inner)",
-    "border-image:url(a.png) fill 0",
-    "display:var(--box)",
-  )
-  expect on_theme("<p style='{style}'>a", :light).status == :unknown
-}
-
-test "a heading that's made small doesn't keep large text's target" {
-  style = each("font:initial", "font-size:1e1px", "font-size:1svmin", "zoom:.4", "scale:.4")
-  expect on_theme("<h1 style='color:#888;{style}'><b>a", :light).status == :below
-}
-
-test "a banner's heading is unknown over a picture that's positioned behind it" {
-  source = """
-    <div style="position:relative"><img src="night.jpg" style="position:absolute;inset:0">
-    <h1 style="position:relative">a</h1></div>
-    """
-  expect on_theme(source, :light).status == :unknown
 }

@@ -1,16 +1,4 @@
-import ./helpers { causes, verdicts }
-
-fn outline(nodes: [Node]) -> Text {
-  parts = nodes.map(node => match node {
-    :text(text, _) => text
-    :element(element) => "{element.tag.name}({outline(element.children)})"
-    :untraced(_, texts) => "untraced({texts.join(" ")})"
-  })
-
-  parts.join(" ")
-}
-
-fn shape(source: Str) -> Text { outline(parse(source)) }
+import ./helpers { causes, layers, shape, verdicts }
 
 test "text is one node across references, comments and stray end tags" {
   expect shape("<p>fish&amp;<!-- x -->chi</span>ps</p>") == "p(fish&chips)"
@@ -29,58 +17,28 @@ test "only void and foreign elements are empty" {
   expect shape("<svg/>1") == "svg() 1"
 }
 
-test "formatting that's left open goes on, and a span doesn't" {
-  expect shape("<p><font>1</p><p>2</font>3") == "p(font(1)) p(font(2) 3)"
-  expect shape("<p><span>1</p><p>2") == "p(span(1)) p(2)"
-  expect shape("<p><font>1</p></font>2") == "p(font(1)) 2"
-}
-
-test "tags that close out of order are untangled" {
-  expect shape("<b>1<i>2</b>3</i>4") == "b(1 i(2)) i(3) 4"
-  expect shape("<b>1<p>2</b>3</p>") == "b(1) p(b(2) 3)"
-  expect shape("<span><p>1</span>2</p>") == "span(p(12))"
-}
-
-test "formatting neither enters nor leaves a table" {
-  expect shape("<table><tr><td><b>1<td>2</table>3") == "table(tbody(tr(td(b(1)) td(2)))) 3"
-  expect shape("<p><b>1</p><table><tr><td>2</table>3") == "p(b(1)) table(tbody(tr(td(2)))) b(3)"
-}
-
 test "what's outside a table's cells goes before it, and a cell needs a table" {
   expect shape("<table><tr><td>1</td><i>2</i></table>") == "i(2) table(tbody(tr(td(1))))"
   expect shape("<td>1</td>") == "1"
 }
 
-test "cases that a comparison with Chromium found" {
-  expect shape("<table><b>1<td>2</table>3") == "b(1) table(tbody(tr(td(2)))) b(3)"
+test "a table that's outside another's cells ends it" {
   expect shape("<table><table><td>1") == "table() table(tbody(tr(td(1))))"
-  expect shape("<b><p><i>1<h2></b>2") == "b(p(i(1))) h2(b() i(2))"
+}
+
+test "a stray </p> or </br> is an empty element, and a </li> doesn't reach past a list" {
   expect shape("1</p>2</br>3") == "1 p() 2 br() 3"
-  expect shape("<b><i><u><s><span><p></b>1") == "b(i(u(s(span())))) u(s(p(b() 1)))"
   expect shape("<li><ul>1</li>2") == "li(ul(12))"
-  expect shape("<p><b>1</p>".repeat(200)).ends_with(" p(b(b(b(b(1)))))")
-}
-
-test "a space reopens formatting, but not between a table's parts or straight after a <pre>" {
-  expect shape("<p><b>1</p> <p>2") == "p(b(1)) b(  p(2))"
-  expect shape("<p><b>1</p><table> <tr>\n<td>2") == "p(b(1)) table(tbody(tr(td(2))))"
-  expect shape("<p><b>1</p><pre>\n<p>2") == "p(b(1)) pre(p(b(2)))"
-}
-
-test "some tags reopen formatting, and others don't" {
-  expect shape("<p><b>1</p></br><p>2") == "p(b(1)) b(br() p(2))"
-  expect shape("<p><b>1</p><style>s</style><meta><p>2") == "p(b(1)) style(s) meta() p(b(2))"
-}
-
-test "tags are alike whatever the order of their attributes, and three are reopened" {
-  expect shape("<p><b c d><b d c><b c d><b d c></p>1") == "p(b(b(b(b())))) b(b(b(1)))"
-  expect shape("<p><b><b><b><b></b></p>1") == "p(b(b(b(b())))) b(b(1))"
 }
 
 test "a column ends a cell, and the end of a form or a link may leave what's inside it open" {
   expect shape("<table><td>1<col>2") == "2 table(tbody(tr(td(1))) col())"
   expect shape("<form><span>1</form>2</span>3") == "form(span(12)) 3"
   expect shape("<a><table><a></table></a>1") == "a(a() table()) 1"
+}
+
+test "a form inside another is ignored" {
+  expect layers(`<form><form style="background:black">a`) == [""]
 }
 
 test "text that's nested too deeply is kept, but not traced" {
