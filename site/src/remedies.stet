@@ -193,6 +193,7 @@ fn compare(before: [Entry], after: [Entry]) -> Outcome {
   proved require before.size == after.size
 
   claim is_outcome(result, before, after)
+  claim result.added >= 0 and result.worsened >= 0
   claim if result.added == 0 { does_no_harm(before, after) }
   claim if result.added == 0 and result.worsened == 0 { lowers_none(before, after) }
 
