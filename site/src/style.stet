@@ -94,6 +94,9 @@ pub fn Style.has_backdrop(self) -> Bool {
 pub fn Style.is_floated(self) -> Bool { @display != :contents and @geometry.float() is not none }
 
 fn Style.obstacle_layers(self, plane: Plane) -> List<Layer> {
+  // There are seldom any, and each element is asked several times.
+  if not @obstacles.any((kind, _) => kind.plane == plane) { return [] }
+
   coat: Coat = if plane == :throughout { :distortion } else { :color(:unreadable) }
   kinds = Obstacle.all.filter(kind => kind.plane == plane)
   kinds.filter_map(kind => Layer { coat, source: try @obstacles.get(kind) })
