@@ -1,6 +1,7 @@
 #!/usr/bin/env python3
 """Compares the built page's runs with what Chromium draws for the same articles, on both themes.
 
+A third of the random ones are drawn again with spaces, line breaks and empty tags put in.
 To try other articles, run `stet build --dev`, and then this with a first seed and a count.
 """
 import collections

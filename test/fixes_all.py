@@ -1,6 +1,7 @@
 #!/usr/bin/env python3
 """Applies Fix all in the built page, and has Chromium draw each article before and after.
 
+Each is tried with and without the site's color-scheme.
 To try other articles, run `stet build --dev`, and then this with a first seed and a count.
 """
 import collections

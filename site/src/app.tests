@@ -19,6 +19,36 @@ test "the page opens on a sample, with its hard-to-read runs underlined" {
   expect tab.texts(css(".dark .score li")) == ["8 below target", "1 unknown", "18 passing"]
 }
 
+test "README.md's example runs as it's shown" {
+  tab = open_tab("/")
+  tab.paste(css(".top h1"), """
+    <p style="color:#c00000">Late</p>
+    <p>On time</p>
+    <p style="background:url(a.png)">Welcome</p>
+    """)
+  expect tab.has_text(css(".findings header p"), "3 findings in 2 groups.")
+  expect tab.texts(css(".dark .run.below")) == ["Late"] and tab.count(css(".run.below")) == 1
+  expect tab.texts(css(".run.unknown")) == ["Welcome", "Welcome"]
+
+  tab.click("Copy report")
+  expect tab.copied() == """
+    Contrast report: 3 findings in 2 groups.
+
+    color: #c00000
+    - Dark theme: "Late" is 2.7:1, and needs 4.5:1.
+
+    background: url(a.png)
+    - Light theme: "Welcome" has to be checked by eye.
+    - Dark theme: "Welcome" has to be checked by eye.
+    """
+
+  tab.click(css(".heading code", text: "color: #c00000"))
+  expect tab.texts(css(".ratio, .ruling")) == ["2.74:1", "Below its target of 4.50:1"]
+  expect tab.texts(css(".remedy small")) == ["Clears 1, adds none"]
+  tab.click("Remove it")
+  expect tab.texts(css(".run.passes")) == ["Late", "On time", "Late", "On time"]
+}
+
 test "a theme's bar is divided as its runs are" {
   tab = open_tab("/")
   expect tab.attribute(css(".dark .shares .below"), "style") == "flex-grow: 8;"
